@@ -1,0 +1,3 @@
+// A lock that shares holding time between groups of callers, by weight.
+
+pub module
