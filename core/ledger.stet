@@ -1,0 +1,150 @@
+// Works out how far each group is ahead of its weighted share, or behind it.
+//
+// A group's *usage* is the time that it has held the lock, over its weight. *Par* is the usage that
+// every active group would have if each got exactly its share, so it rises with the time that
+// passes, over their total weight. A group above par has to cool off until par catches up with it.
+// For a hold of t ticks, that takes t * (the others' weight) / (its own weight).
+//
+// A group is *active* while it has a request open, and for `idle_after` ticks more.
+
+import ./meter { Meter }
+import ./units { Mode, Ticks, Weight }
+
+// What one tick adds to the usage of a group of weight 1. Every number up to 42 divides it, so
+// small weights need no rounding, and the largest weight loses under one part in 10^11.
+const full_tick = 219_060_189_739_591_200
+
+type Account {
+  weight: Weight,
+  usage: i128,
+  open_requests: Size = 0,
+  is_active: Bool = false,
+  has_reminder: Bool = false,
+  left_at: Ticks,  // This is when its last request ended.
+}
+
+// A time at which a group may turn idle. A group has at most one, which isn't moved when the group
+// comes back, so that brief holds don't touch the heap.
+data Reminder { at: Int, group: Size }
+
+pub type Ledger {
+  idle_after: Ticks,
+  pub readonly now: Ticks = 0,
+  pub readonly meter: Meter = Meter.new(),
+  accounts: List<Account> = [],
+  par: i128 = 0,
+  pub readonly active_groups: Size = 0,
+  active_weight: Int = 0,
+  reminders: Heap<Reminder> = Heap(),
+  open_writes: Size = 0,
+  writers_idle_at: Int = 0,
+}
+
+pub fn Ledger.new(idle_after: Ticks) -> Ledger { Ledger { idle_after } }
+
+// Opens an account at par. Groups are numbered from 0.
+pub fn Ledger.add_group(edit self, weight: Weight) {
+  @meter.add_group()
+  @accounts.push(Account { weight, usage: @par, left_at: @now })
+}
+
+pub fn Ledger.usage(self, group: Size) -> i128 { @accounts[group].usage }
+
+pub fn Ledger.is_ahead(self, group: Size) -> Bool { @accounts[group].usage > @par }
+
+// Records that a group has asked for the lock.
+pub fn Ledger.open_request(edit self, group: Size, mode: Mode) {
+  edit account = @accounts[group]
+  account.open_requests += 1
+  if mode == :write { @open_writes += 1 }
+  if not account.is_active {
+    account.is_active = true
+    @active_groups += 1
+    @active_weight += account.weight
+  }
+}
+
+// Records that a request has been released or withdrawn.
+pub fn Ledger.close_request(edit self, group: Size, mode: Mode) {
+  if mode == :write {
+    @open_writes -= 1
+    @writers_idle_at = @now + @idle_after
+  }
+
+  edit account = @accounts[group]
+  account.open_requests -= 1
+  if account.open_requests > 0 { return }
+
+  account.left_at = @now
+  if not account.has_reminder {
+    account.has_reminder = true
+    @reminders.push(Reminder { at: @now + @idle_after, group }, is_sooner)
+    @retire_idle_groups()  // If `idle_after` is 0, this one is idle already.
+  }
+}
+
+pub fn Ledger.start_hold(edit self, group: Size) {
+  @meter.start_hold(group, @accounts[group].weight)
+}
+
+pub fn Ledger.end_hold(edit self, group: Size) { @meter.end_hold(group) }
+
+// Charges the holders for the time up to `now`, and moves par on.
+pub fn Ledger.advance(edit self, now: Ticks) {
+  require now >= @now
+
+  @meter.charge(@now, now)
+  if not @meter.holders.is_empty() {
+    cost = i128(now - @now) * tick_cost(@meter.class_weight())
+    for holder in @meter.holders { @accounts[holder.group].usage += cost }
+  }
+
+  while @now < now {
+    until = min(now, @pace_lasts_until())
+    @par += i128(until - @now) * @pace()
+    @now = until
+    @retire_idle_groups()
+  }
+}
+
+// How much par rises in a tick.
+fn Ledger.pace(self) -> Int {
+  has_writers = @open_writes > 0 or @now < @writers_idle_at
+  if @active_groups == 0 {
+    full_tick  // This is the fastest pace, so a quiet lock forgets every debt.
+  } else if has_writers or @meter.holders.is_empty() {
+    tick_cost(@active_weight)
+  } else {
+    // Readers with no writer around keep nobody out, so par keeps up with them.
+    tick_cost(@meter.class_weight())
+  }
+}
+
+// Returns a time before which the pace won't change by itself.
+fn Ledger.pace_lasts_until(self) -> Int {
+  next_reminder = @reminders.peek()?.at else Int.max_value()
+  if @now < @writers_idle_at { min(next_reminder, @writers_idle_at) } else { next_reminder }
+}
+
+fn Ledger.retire_idle_groups(edit self) {
+  while @reminders.peek() is some(Reminder { at, group }) and at <= @now {
+    @reminders.pop(is_sooner)
+    edit account = @accounts[group]
+    idle_at = account.left_at + @idle_after
+    if account.open_requests > 0 {
+      account.has_reminder = false
+    } else if idle_at > @now {
+      @reminders.push(Reminder { at: idle_at, group }, is_sooner)
+    } else {
+      account.has_reminder = false
+      account.is_active = false
+      @active_groups -= 1
+      @active_weight -= account.weight
+    }
+  }
+}
+
+// What one tick adds to the usage of each of some groups, if they share it and have this weight.
+fn tick_cost(weight: Int) -> Int { full_tick / weight }
+
+fn is_sooner(a: Reminder, b: Reminder) -> Bool { a.at < b.at }

@@ -1,0 +1,75 @@
+const export_job = 0
+const desk = 1
+
+fn ledger_for(weights: [Weight], idle_after: Ticks = 1_000_000) -> Ledger {
+  var ledger = Ledger.new(idle_after)
+  for weight in weights { ledger.add_group(weight) }
+  ledger
+}
+
+fn Ledger.hold(edit self, group: Size, mode: Mode, ticks: Ticks) {
+  @open_request(group, mode)
+  @start_hold(group)
+  @advance(@now + ticks)
+  @end_hold(group)
+  @close_request(group, mode)
+}
+
+// Lets time pass until a group is no longer ahead, and returns how long that took.
+fn Ledger.cool_off(edit self, group: Size) -> Int {
+  start = @now
+  while @is_ahead(group) { @advance(@now + 1) }
+  @now - start
+}
+
+fn cooling_off_after(ticks: Ticks, own_weight: Weight, other_weight: Weight) -> Int {
+  var ledger = ledger_for([own_weight, other_weight])
+  ledger.hold(desk, :write, 0)
+  ledger.hold(export_job, :write, ticks)
+  ledger.cool_off(export_job)
+}
+
+test cooling_off_after {
+  100, 1, 1               => 100
+  200, 1, 1               => 200
+  100, 1, 9               => 900
+  90, 9, 1                => 10
+  0, 1, 1                 => 0
+  100, 500_000, 1_000_000 => 200
+}
+
+test "a group that's alone never gets ahead" (weight: Weight, ticks: u32) {
+  var ledger = ledger_for([weight, 5])
+  ledger.hold(export_job, :write, ticks)
+  expect not ledger.is_ahead(export_job)
+}
+
+test "a group stops counting once it has been away for idle_after" {
+  var ledger = ledger_for([1, 1], idle_after: 40)
+  ledger.hold(desk, :write, 0)
+  ledger.advance(20)
+  ledger.hold(desk, :write, 0)
+  ledger.advance(59)
+  expect ledger.active_groups == 1
+  ledger.advance(60)
+  expect ledger.active_groups == 0
+}
+
+test "a reader gets ahead only while a writer is around" {
+  var ledger = ledger_for([1, 1])
+  ledger.hold(desk, :read, 0)
+  ledger.hold(export_job, :read, 100)
+  expect not ledger.is_ahead(export_job)
+
+  ledger.hold(desk, :write, 0)
+  ledger.hold(export_job, :read, 100)
+  expect ledger.cool_off(export_job) == 100
+}
+
+test "a quiet lock forgets a debt" {
+  var ledger = ledger_for([1, 9], idle_after: 0)
+  ledger.open_request(desk, :write)
+  ledger.hold(export_job, :write, 100)
+  ledger.close_request(desk, :write)
+  expect ledger.cool_off(export_job) == 90
+}
