@@ -5,6 +5,8 @@
 // passes, over their total weight. A group above par has to cool off until par catches up with it.
 // For a hold of t ticks, that takes t * (the others' weight) / (its own weight).
 //
+// A group below par has *credit*, which is measured in the ticks of holding that it's short of.
+//
 // A group is *active* while it has a request open, and for `idle_after` ticks more.
 
 import ./meter { Meter }
@@ -20,14 +22,19 @@ type Account {
   open_requests: Size = 0,
   is_active: Bool = false,
   has_reminder: Bool = false,
-  left_at: Ticks,  // This is when its last request ended.
+
+  // When its last request ended, and how far below par it was then.
+  left_at: Ticks,
+  lag_on_leaving: i128 = 0,
 }
+  claim @is_active or @open_requests == 0
 
 // A time at which a group may turn idle. A group has at most one, which isn't moved when the group
 // comes back, so that brief holds don't touch the heap.
 data Reminder { at: Int, group: Size }
 
 pub type Ledger {
+  max_credit: Ticks,
   idle_after: Ticks,
   pub readonly now: Ticks = 0,
   pub readonly meter: Meter = Meter.new(),
@@ -40,7 +47,9 @@ pub type Ledger {
   writers_idle_at: Int = 0,
 }
 
-pub fn Ledger.new(idle_after: Ticks) -> Ledger { Ledger { idle_after } }
+pub fn Ledger.new(max_credit: Ticks, idle_after: Ticks) -> Ledger {
+  Ledger { max_credit, idle_after }
+}
 
 // Opens an account at par. Groups are numbered from 0.
 pub fn Ledger.add_group(edit self, weight: Weight) {
@@ -54,14 +63,27 @@ pub fn Ledger.is_ahead(self, group: Size) -> Bool { @accounts[group].usage > @pa
 
 // Records that a group has asked for the lock.
 pub fn Ledger.open_request(edit self, group: Size, mode: Mode) {
+  // An idle group comes back with at most `max_credit`.
+  claim if not (old @accounts)[group].is_active {
+    @par - @usage(group) <= @max_credit * (full_tick / @accounts[group].weight)
+  }
+
+  // No group gains credit or loses a debt by asking.
+  claim @par == old @par and @usage(group) >= (old self).usage(group)
+
   edit account = @accounts[group]
-  account.open_requests += 1
-  if mode == :write { @open_writes += 1 }
+  if account.open_requests == 0 {
+    account.usage = max(account.usage, @par - account.allowed_lag(@now, @max_credit))
+  }
+
   if not account.is_active {
     account.is_active = true
     @active_groups += 1
     @active_weight += account.weight
   }
+
+  account.open_requests += 1
+  if mode == :write { @open_writes += 1 }
 }
 
 // Records that a request has been released or withdrawn.
@@ -76,6 +98,7 @@ pub fn Ledger.close_request(edit self, group: Size, mode: Mode) {
   if account.open_requests > 0 { return }
 
   account.left_at = @now
+  account.lag_on_leaving = @par - account.usage
   if not account.has_reminder {
     account.has_reminder = true
     @reminders.push(Reminder { at: @now + @idle_after, group }, is_sooner)
@@ -105,6 +128,16 @@ pub fn Ledger.advance(edit self, now: Ticks) {
     @now = until
     @retire_idle_groups()
   }
+}
+
+// How far below par a group may be when it comes back after having no request open.
+fn Account.allowed_lag(self, now: Ticks, max_credit: Ticks) -> i128 {
+  cost = i128(tick_cost(@weight))
+  if not @is_active { return max_credit * cost }
+
+  // A group can be owed more than the limit if it was kept waiting. Cutting that at once would rob
+  // a brief user at its first pause, so it loses a tick for each tick that it stays away.
+  max(max_credit * cost, @lag_on_leaving - (now - @left_at) * cost)
 }
 
 // How much par rises in a tick.

@@ -1,8 +1,9 @@
 const export_job = 0
 const desk = 1
+const max_credit = 10
 
 fn ledger_for(weights: [Weight], idle_after: Ticks = 1_000_000) -> Ledger {
-  var ledger = Ledger.new(idle_after)
+  var ledger = Ledger.new(max_credit, idle_after)
   for weight in weights { ledger.add_group(weight) }
   ledger
 }
@@ -72,4 +73,44 @@ test "a quiet lock forgets a debt" {
   ledger.hold(export_job, :write, 100)
   ledger.close_request(desk, :write)
   expect ledger.cool_off(export_job) == 90
+}
+
+// How many ticks of holding the desk is short of when it next asks.
+fn Ledger.credit_of_desk(edit self) -> i128 {
+  @open_request(desk, :write)
+  (@par - @usage(desk)) * @accounts[desk].weight / full_tick
+}
+
+test "an idle group saves up credit as far as the limit" {
+  var ledger = ledger_for([1, 2])
+  ticks = each(0, 3, 5, 6, 1 << 60)
+  ledger.hold(export_job, :write, ticks)
+  expect ledger.credit_of_desk() == min(2 * ticks, max_credit)
+}
+
+test "a group that stays active by brief visits can't save up more" {
+  var ledger = ledger_for([1, 1])
+  for _ in 0..100 {
+    ledger.hold(desk, :write, 0)
+    ledger.hold(export_job, :write, 50)
+  }
+
+  expect ledger.credit_of_desk() == max_credit
+}
+
+fn credit_after_long_wait(ticks_away: Ticks, idle_after: Ticks) -> i128 {
+  var ledger = ledger_for([1, 1], idle_after)
+  ledger.open_request(desk, :write)
+  ledger.hold(export_job, :write, 200)
+  ledger.close_request(desk, :write)
+  ledger.advance(200 + ticks_away)
+  ledger.credit_of_desk()
+}
+
+test credit_after_long_wait {
+  0, 1000   => 100
+  30, 1000  => 70
+  500, 1000 => 10
+  29, 30    => 71
+  30, 30    => 10
 }
