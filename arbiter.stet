@@ -1,0 +1,188 @@
+// Decides who holds the lock. It has no clock and never waits: each call is told the time, in any
+// unit, so it suits an event loop or a simulation. For a lock that blocks, see fairlock.stet.
+
+pub module
+
+import ./core/ledger { Ledger }
+import ./core/line { Entry, Line }
+import ./core/requests { Request, Requests }
+import ./core/units
+
+pub type Ticks = units.Ticks
+pub type Weight = units.Weight
+pub type Mode = units.Mode
+pub type Ticket = requests.Ticket
+pub type Status = requests.Status
+
+pub data Options {
+  // How long a group that wins the lock can come back without waiting in line.
+  slice: Ticks,
+  // The most holding time that a group can be owed for having stayed away.
+  max_credit: Ticks,
+  // How long after its last request a group keeps its share, so that heavy users sit out for it.
+  idle_after: Ticks,
+}
+
+// The turn of the group that last won the lock. `mode` is that of the request that won it.
+data Slice { owner: Size, mode: Mode, ends_at: Int }
+
+pub type Arbiter {
+  slice_length: Ticks,
+  ledger: Ledger,
+  requests: Requests = Requests.new(),
+  line: Line = Line.new(),
+  slice: Slice? = none,
+  has_writer: Bool = false,
+
+  // The waiting requests that were given the lock by the latest call that was told the time.
+  pub readonly granted: List<Ticket> = [],
+}
+
+pub fn Arbiter.new(options: Options) -> Arbiter {
+  Arbiter {
+    slice_length: options.slice,
+    ledger: Ledger.new(options.max_credit, options.idle_after),
+  }
+}
+
+// Adds a group, and returns its number. Groups are numbered from 0.
+pub fn Arbiter.add_group(edit self, weight: Weight) -> Size {
+  @ledger.add_group(weight)
+  @requests.add_group()
+  @line.add_group()
+  @group_count() - 1
+}
+
+pub fn Arbiter.group_count(self) -> Size { @ledger.meter.charges.size }
+
+// The latest time that a call was told. No call may be told an earlier one.
+pub fn Arbiter.now(self) -> Ticks { @ledger.now }
+
+// Says how a request stands. The ticket has to come from this arbiter.
+pub fn Arbiter.status(self, ticket: Ticket) -> Status { @requests.status(ticket) }
+
+// Asks for the lock. If the ticket's status isn't `:holding` at once, a later call lists it in
+// `granted`. Either way, pass it to `release` in the end.
+pub fn Arbiter.request(edit self, group: Size, mode: Mode, now: Ticks) -> Ticket {
+  require group < @group_count(), now >= @now()
+
+  @move_clock(now)
+  @ledger.open_request(group, mode)
+  request = Request { group, mode, asked_at: now }
+
+  // Coming back within a slice takes no look at the other groups.
+  if @owns_slice(group) and @has_room_for(mode) and @requests.first_waiting(group) is none {
+    @start_hold(request)
+    return @requests.add_holder(request)
+  }
+
+  ticket = @requests.add_waiter(request)
+  @update_line(group)
+  @grant_waiters()
+  @granted.retain(other => other != ticket)
+  ticket
+}
+
+// Releases the lock if the ticket holds it, or else gives up waiting. Doing so twice is harmless.
+pub fn Arbiter.release(edit self, ticket: Ticket, now: Ticks) {
+  require now >= @now()
+
+  @move_clock(now)
+  status = @requests.status(ticket)
+  if status != :finished {
+    request = @requests.get(ticket)
+    @requests.finish(ticket)
+    if status == :holding { @end_hold(request) } else { @update_line(request.group) }
+    @ledger.close_request(request.group, request.mode)
+  }
+
+  @grant_waiters()
+}
+
+// Lets time pass, which may end a slice or a cooling-off period, and so grant the lock.
+pub fn Arbiter.advance(edit self, now: Ticks) {
+  require now >= @now()
+
+  @move_clock(now)
+  @grant_waiters()
+}
+
+// Every call that's told the time begins here.
+fn Arbiter.move_clock(edit self, now: Ticks) {
+  @granted.clear()
+  if now == @now() { return }
+
+  @ledger.advance(now)
+  if @line.size() == 0 { return }
+
+  // The holders were just charged, so those that have waiters too move back in line.
+  for at in 0..@ledger.meter.holders.size { @update_line(@ledger.meter.holders[at].group) }
+}
+
+fn Arbiter.update_line(edit self, group: Size) {
+  if @requests.first_waiting(group) is some(ticket) {
+    @line.put(Entry { group, usage: @ledger.usage(group), arrival: ticket.serial })
+  } else {
+    @line.remove(group)
+  }
+}
+
+fn Arbiter.grant_waiters(edit self) {
+  while @next_in_line() is some(ticket) {
+    request = @requests.get(ticket)
+    if not @may_enter(request) { return }
+
+    if @running_slice() is none {
+      @slice = Slice { owner: request.group, mode: request.mode, ends_at: @now() + @slice_length }
+    }
+
+    @requests.promote(ticket)
+    @update_line(request.group)
+    @start_hold(request)
+    @granted.push(ticket)
+  }
+}
+
+// Returns the only waiter that may be granted next. Nobody passes it, even if it can't enter yet,
+// so a stream of readers can't starve a writer.
+fn Arbiter.next_in_line(self) -> Ticket? {
+  if @running_slice() is some(slice) and @requests.first_waiting(slice.owner) is some(ticket) {
+    return ticket
+  }
+
+  @requests.first_waiting(try @line.first())
+}
+
+fn Arbiter.may_enter(self, request: Request) -> Bool {
+  @has_room_for(request.mode) and not @is_kept_out_by_slice(request)
+}
+
+fn Arbiter.has_room_for(self, mode: Mode) -> Bool {
+  match mode {
+    :write => @ledger.meter.holders.is_empty()
+    :read => not @has_writer
+  }
+}
+
+// A slice is for its owner alone, except that one which a reader won is open to other readers.
+fn Arbiter.is_kept_out_by_slice(self, request: Request) -> Bool {
+  slice = @running_slice() else return false
+  slice.owner != request.group and (slice.mode == :write or request.mode == :write)
+}
+
+fn Arbiter.running_slice(self) -> Slice? {
+  slice = try @slice
+  if @now() < slice.ends_at { slice } else { none }
+}
+
+fn Arbiter.owns_slice(self, group: Size) -> Bool { @running_slice()?.owner == group }
+
+fn Arbiter.start_hold(edit self, request: Request) {
+  @has_writer = request.mode == :write
+  @ledger.start_hold(request.group)
+}
+
+fn Arbiter.end_hold(edit self, request: Request) {
+  @has_writer = false
+  @ledger.end_hold(request.group)
+}
