@@ -23,6 +23,9 @@ pub data Options {
   idle_after: Ticks,
 }
 
+// When to call `advance`, and the waiter that may be granted then.
+pub data Alarm { at: Ticks, ticket: Ticket }
+
 // The turn of the group that last won the lock. `mode` is that of the request that won it.
 data Slice { owner: Size, mode: Mode, ends_at: Int }
 
@@ -73,7 +76,9 @@ pub fn Arbiter.request(edit self, group: Size, mode: Mode, now: Ticks) -> Ticket
   // Coming back within a slice takes no look at the other groups.
   if @owns_slice(group) and @has_room_for(mode) and @requests.first_waiting(group) is none {
     @start_hold(request)
-    return @requests.add_holder(request)
+    holder = @requests.add_holder(request)
+    if mode == :read { @grant_waiters() }  // Another reader may have just finished cooling off.
+    return holder
   }
 
   ticket = @requests.add_waiter(request)
@@ -107,6 +112,23 @@ pub fn Arbiter.advance(edit self, now: Ticks) {
   @grant_waiters()
 }
 
+// Says when `advance` is next needed, if no other call comes first. It may be early, but a free
+// lock is never due to a waiter before then. Ask again after each call.
+pub fn Arbiter.next_alarm(self) -> Alarm? {
+  ticket = try @requests.first_waiting(try @line.first())
+  request = @requests.get(ticket)
+
+  // This ignores whether the lock is held, so that it stays put while a slice's owner comes and
+  // goes.
+  var at = @now()
+  if @is_cooling_off(request.group) { at = try @ledger.stays_ahead_until(request.group) }
+  if @running_slice() is some(slice) and @is_held_up_by(slice, request) {
+    at = max(at, try Ticks.of(slice.ends_at))
+  }
+
+  if at > @now() { Alarm { at, ticket } } else { none }
+}
+
 // Every call that's told the time begins here.
 fn Arbiter.move_clock(edit self, now: Ticks) {
   @granted.clear()
@@ -132,6 +154,7 @@ fn Arbiter.grant_waiters(edit self) {
     request = @requests.get(ticket)
     if not @may_enter(request) { return }
 
+    if not @owns_slice(request.group) { @ledger.waive_cooling_off(request.group) }
     if @running_slice() is none {
       @slice = Slice { owner: request.group, mode: request.mode, ends_at: @now() + @slice_length }
     }
@@ -154,7 +177,15 @@ fn Arbiter.next_in_line(self) -> Ticket? {
 }
 
 fn Arbiter.may_enter(self, request: Request) -> Bool {
-  @has_room_for(request.mode) and not @is_kept_out_by_slice(request)
+  if not @has_room_for(request.mode) { return false }
+  if @running_slice() is some(slice) and @is_held_up_by(slice, request) { return false }
+  not @is_cooling_off(request.group)
+}
+
+// A group that's ahead of its share sits out, once its own slice is over. That's to leave the lock
+// to active groups that aren't in line, so if there are none, the first in line needn't.
+fn Arbiter.is_cooling_off(self, group: Size) -> Bool {
+  @ledger.is_ahead(group) and @line.size() < @ledger.active_groups and not @owns_slice(group)
 }
 
 fn Arbiter.has_room_for(self, mode: Mode) -> Bool {
@@ -164,10 +195,11 @@ fn Arbiter.has_room_for(self, mode: Mode) -> Bool {
   }
 }
 
-// A slice is for its owner alone, except that one which a reader won is open to other readers.
-fn Arbiter.is_kept_out_by_slice(self, request: Request) -> Bool {
-  slice = @running_slice() else return false
-  slice.owner != request.group and (slice.mode == :write or request.mode == :write)
+// A slice is for its owner alone, except that one which a reader won is open to other readers while
+// its owner isn't waiting.
+fn Arbiter.is_held_up_by(self, slice: Slice, request: Request) -> Bool {
+  if slice.owner == request.group { return false }
+  slice.mode == :write or request.mode == :write or @requests.first_waiting(slice.owner) is not none
 }
 
 fn Arbiter.running_slice(self) -> Slice? {

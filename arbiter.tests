@@ -93,3 +93,62 @@ test "releasing a ticket again doesn't release the one that took its slot" {
   arbiter.release(first, 2)
   expect second.slot == first.slot and arbiter.status(second) == :holding
 }
+
+// The desk uses the lock for an instant, and then the export holds it for 100 ticks and asks again.
+fn after_long_export(weights: [Weight], idle_after: Ticks) -> (Arbiter, Ticket) {
+  var arbiter = arbiter_for(weights, slice: 0, idle_after)
+  arbiter.release(arbiter.request(desk, :write, 0), 0)
+  arbiter.release(arbiter.request(export_job, :write, 0), 100)
+  again = arbiter.request(export_job, :write, 100)
+  (arbiter, again)
+}
+
+// Advances from alarm to alarm, and returns the time at which the ticket holds the lock.
+fn Arbiter.follow_alarms(edit self, ticket: Ticket) -> Ticks? {
+  while @status(ticket) == :waiting { @advance((try @next_alarm()).at) }
+  @now()
+}
+
+fn export_resumes_at(desk_weight: Weight, idle_after: Ticks) -> Ticks? {
+  var (arbiter, again) = after_long_export([1, desk_weight], idle_after)
+  arbiter.follow_alarms(again)
+}
+
+test export_resumes_at {
+  1, 1000 => 200
+  3, 1000 => 400
+  3, 250  => 250  // Nobody sits out for a group that has turned idle.
+  3, 0    => 100
+}
+
+test "a brief user finds the lock free while a heavy one cools off" {
+  var (arbiter, again) = after_long_export([1, 1], 1000)
+  brief = arbiter.request(desk, :write, 150)
+  expect arbiter.status(brief) == :holding
+  arbiter.release(brief, 151)
+  expect arbiter.next_alarm() == Alarm { at: 200, ticket: again }
+}
+
+test "the alarm stays put while a slice's owner comes and goes" {
+  var arbiter = arbiter_for([1, 1], slice: 10)
+  var holder = arbiter.request(desk, :write, 0)
+  ticket = arbiter.request(export_job, :write, 0)
+  for now in 1..10 {
+    expect arbiter.next_alarm() == Alarm { at: 10, ticket }
+    arbiter.release(holder, now)
+    expect arbiter.next_alarm() == Alarm { at: 10, ticket }
+    holder = arbiter.request(desk, :write, now)
+  }
+}
+
+test "the largest options, weights and times don't overflow" {
+  last = (1 << 62) - 1
+  var arbiter = Arbiter.new(Options { slice: each(0, last), max_credit: last, idle_after: last })
+  for weight in [1, 1_000_000] { _ = arbiter.add_group(weight) }
+  arbiter.release(arbiter.request(desk, :read, 1), 1)
+  arbiter.release(arbiter.request(export_job, each(Mode.all), 1), last - 1)
+  waiter = arbiter.request(export_job, :write, last - 1)
+  _ = arbiter.follow_alarms(waiter)
+  arbiter.release(waiter, last)
+  expect arbiter.status(waiter) == :finished
+}

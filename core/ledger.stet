@@ -61,6 +61,22 @@ pub fn Ledger.usage(self, group: Size) -> i128 { @accounts[group].usage }
 
 pub fn Ledger.is_ahead(self, group: Size) -> Bool { @accounts[group].usage > @par }
 
+// Returns a time, later than now, up to which a group that's ahead stays ahead and no group turns
+// idle, unless a request begins or ends first. It's none if that lasts for all time.
+pub fn Ledger.stays_ahead_until(self, group: Size) -> Ticks? {
+  require @is_ahead(group)
+
+  // Par never gains on a group that's holding the lock.
+  if @meter.is_holding(group) { return Ticks.of(@pace_lasts_until()) }
+
+  pace = @pace()
+  caught_up_at = @now + (@usage(group) - @par + pace - 1) / pace
+  Ticks.of(Int(min(caught_up_at, i128(@pace_lasts_until()))))
+}
+
+// Raises par to a group's usage, if it's ahead, and so ends its cooling-off period.
+pub fn Ledger.waive_cooling_off(edit self, group: Size) { @par = max(@par, @usage(group)) }
+
 // Records that a group has asked for the lock.
 pub fn Ledger.open_request(edit self, group: Size, mode: Mode) {
   // An idle group comes back with at most `max_credit`.
