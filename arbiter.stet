@@ -26,6 +26,14 @@ pub data Options {
 // When to call `advance`, and the waiter that may be granted then.
 pub data Alarm { at: Ticks, ticket: Ticket }
 
+pub data GroupReport {
+  weight: Weight,
+  // The time that the group has been charged, which includes its part of any overlap of readers.
+  held: Ticks,
+  // This counts a wait that was given up, or that's still going on.
+  longest_wait: Ticks,
+}
+
 // The turn of the group that last won the lock. `mode` is that of the request that won it.
 data Slice { owner: Size, mode: Mode, ends_at: Int }
 
@@ -36,6 +44,7 @@ pub type Arbiter {
   line: Line = Line.new(),
   slice: Slice? = none,
   has_writer: Bool = false,
+  longest_ended_waits: List<Ticks> = [],
 
   // The waiting requests that were given the lock by the latest call that was told the time.
   pub readonly granted: List<Ticket> = [],
@@ -53,6 +62,7 @@ pub fn Arbiter.add_group(edit self, weight: Weight) -> Size {
   @ledger.add_group(weight)
   @requests.add_group()
   @line.add_group()
+  @longest_ended_waits.push(0)
   @group_count() - 1
 }
 
@@ -97,7 +107,7 @@ pub fn Arbiter.release(edit self, ticket: Ticket, now: Ticks) {
   if status != :finished {
     request = @requests.get(ticket)
     @requests.finish(ticket)
-    if status == :holding { @end_hold(request) } else { @update_line(request.group) }
+    if status == :holding { @end_hold(request) } else { @end_wait(request) }
     @ledger.close_request(request.group, request.mode)
   }
 
@@ -127,6 +137,21 @@ pub fn Arbiter.next_alarm(self) -> Alarm? {
   }
 
   if at > @now() { Alarm { at, ticket } } else { none }
+}
+
+// How long anyone has held the lock, up to `now()`. It's the sum of the groups' `held`.
+pub fn Arbiter.total_held(self) -> Ticks { @ledger.meter.total }
+
+// Reports on a group, up to `now()`.
+pub fn Arbiter.report(self, group: Size) -> GroupReport {
+  require group < @group_count()
+
+  var longest_wait = @longest_ended_waits[group]
+  if @requests.first_waiting(group) is some(oldest) {
+    longest_wait = max(longest_wait, @now() - @requests.get(oldest).asked_at)
+  }
+
+  GroupReport { weight: @ledger.weight(group), held: @ledger.meter.charges[group], longest_wait }
 }
 
 // Every call that's told the time begins here.
@@ -160,7 +185,7 @@ fn Arbiter.grant_waiters(edit self) {
     }
 
     @requests.promote(ticket)
-    @update_line(request.group)
+    @end_wait(request)
     @start_hold(request)
     @granted.push(ticket)
   }
@@ -208,6 +233,13 @@ fn Arbiter.running_slice(self) -> Slice? {
 }
 
 fn Arbiter.owns_slice(self, group: Size) -> Bool { @running_slice()?.owner == group }
+
+// Follows a request's leaving its queue, whether it was granted or withdrawn.
+fn Arbiter.end_wait(edit self, request: Request) {
+  waited = @now() - request.asked_at
+  if waited > @longest_ended_waits[request.group] { @longest_ended_waits[request.group] = waited }
+  @update_line(request.group)
+}
 
 fn Arbiter.start_hold(edit self, request: Request) {
   @has_writer = request.mode == :write

@@ -152,3 +152,33 @@ test "the largest options, weights and times don't overflow" {
   arbiter.release(waiter, last)
   expect arbiter.status(waiter) == :finished
 }
+
+test "a report counts the hold and the wait that are going on" {
+  var arbiter = arbiter_for([1, 3])
+  holder = arbiter.request(export_job, :write, 10)
+  _ = arbiter.request(desk, :write, 20)
+  arbiter.advance(50)
+  expect arbiter.report(export_job) == GroupReport { weight: 1, held: 40, longest_wait: 0 }
+  expect arbiter.report(desk) == GroupReport { weight: 3, held: 0, longest_wait: 30 }
+
+  arbiter.release(holder, 60)
+  arbiter.advance(65)
+  expect arbiter.report(desk) == GroupReport { weight: 3, held: 5, longest_wait: 40 }
+  expect arbiter.total_held() == 55
+}
+
+test "a wait that was given up can be the longest" {
+  var arbiter = arbiter_for([1, 1])
+  _ = arbiter.request(export_job, :write, 0)
+  arbiter.release(arbiter.request(desk, :read, 0), 70)
+  arbiter.release(arbiter.request(desk, :read, 70), 75)
+  expect arbiter.report(desk).longest_wait == 70
+}
+
+test "readers of two groups pay once between them for their overlap" {
+  var arbiter = arbiter_for([1, 3])
+  long = arbiter.request(export_job, :read, 0)
+  arbiter.release(arbiter.request(desk, :read, 20), 60)
+  arbiter.release(long, 100)
+  expect arbiter.report(export_job).held == 70 and arbiter.report(desk).held == 30
+}

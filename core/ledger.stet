@@ -57,6 +57,8 @@ pub fn Ledger.add_group(edit self, weight: Weight) {
   @accounts.push(Account { weight, usage: @par, left_at: @now })
 }
 
+pub fn Ledger.weight(self, group: Size) -> Weight { @accounts[group].weight }
+
 pub fn Ledger.usage(self, group: Size) -> i128 { @accounts[group].usage }
 
 pub fn Ledger.is_ahead(self, group: Size) -> Bool { @accounts[group].usage > @par }

@@ -1,0 +1,131 @@
+// Runs the arbiter beside its plain version, and compares them after every call.
+
+import random
+import ../arbiter { Arbiter, Mode, Options, Ticket }
+import ./plain { Plain, parts }
+
+type Few = Int where 0 <= it <= 12
+
+// A u8 picks a group, or one of the open requests.
+type Call = request(u8, Mode) | release(u8) | release_again(u8) | advance | add_group
+
+// The call is made after `ticks` have passed.
+data Step { ticks: Few, call: Call }
+
+const weights = [1, 3, 1, 2, 3]
+
+// `tickets` lines up with the plain version's requests. `overlaps` counts the charges that were
+// split, each of which may round by under a tick.
+type Pair { arbiter: Arbiter, plain: Plain, tickets: List<Ticket> = [], overlaps: Int = 0 }
+
+fn Pair.new(slice: Few, max_credit: Few, idle_after: Int) -> Pair {
+  var pair = Pair {
+    arbiter: Arbiter.new(Options { slice, max_credit, idle_after }),
+    plain: Plain { slice, max_credit, idle_after },
+  }
+
+  for _ in 0..3 { pair.add_group() }
+  pair
+}
+
+fn Pair.add_group(edit self) {
+  weight = weights.get(@plain.groups.size) else return
+  _ = @arbiter.add_group(weight)
+  @plain.add_group(weight)
+}
+
+fn Pair.take_step(edit self, step: Step) {
+  if step.call == :add_group { @add_group() }
+  holding = @plain.requests.filter(request => request.is_holding())
+  if holding.any(request => request.group != holding[0].group) { @overlaps += 1 }
+  for _ in 0..step.ticks { @plain.tick() }
+
+  now = @plain.now
+  older_requests = @tickets.size
+  match step.call {
+    :request(pick, mode) => {
+      group = Int(pick) % @plain.groups.size
+      @plain.request(group, mode == :write)
+      @tickets.push(@arbiter.request(group, mode, now))
+    }
+    :release(pick) => @release_one(pick, is_open: true)
+    :release_again(pick) => @release_one(pick, is_open: false)
+    :advance | :add_group => @arbiter.advance(now)
+  }
+
+  granted = @plain.grant().filter(index => index < older_requests)
+  expect @arbiter.granted == granted.map(index => @tickets[index])
+  @compare()
+  @check_alarm()
+}
+
+fn Pair.release_one(edit self, pick: u8, is_open: Bool) {
+  all = List.filled_by(@tickets.size, index => index)
+  choices = all.filter(index => @plain.requests[index].is_open() == is_open)
+  if choices.is_empty() { return @arbiter.advance(@plain.now) }
+
+  index = choices[Int(pick) % choices.size]
+  @plain.release(index)
+  @arbiter.release(@tickets[index], @plain.now)
+}
+
+fn Pair.compare(self) {
+  for index, request in @plain.requests {
+    status = @arbiter.status(@tickets[index])
+    expect (status == :holding) == request.is_holding()
+    expect (status == :waiting) == request.is_waiting()
+  }
+
+  expect @arbiter.total_held() * parts == @plain.groups.sum(group => group.held_parts)
+  for number, group in @plain.groups {
+    report = @arbiter.report(number)
+    expect report.longest_wait == @plain.longest_wait(number)
+    expect (report.held * parts - group.held_parts).abs() <= @overlaps * (parts - 1)
+  }
+}
+
+// If the lock is free and someone is waiting, there's an alarm, and nothing is due before it.
+fn Pair.check_alarm(self) {
+  if @plain.requests.any(request => request.is_holding()) { return }
+  if not @plain.requests.any(request => request.is_waiting()) { return }
+
+  alarm = @arbiter.next_alarm() else panic("a waiter would sleep forever")
+  expect alarm.at > @plain.now and @arbiter.status(alarm.ticket) == :waiting
+  var future = copy @plain
+  while future.now + 1 < alarm.at {
+    future.tick()
+    expect future.grant() == []
+  }
+}
+
+test "the arbiter agrees with its plain version" (
+  slice: Few,
+  max_credit: Few,
+  idle_after: Few,
+  steps: List<Step>,
+) {
+  var pair = Pair.new(slice, max_credit, 4 * idle_after)
+  for step in steps { pair.take_step(step) }
+}
+
+// Generated lists are short, and pile up requests. Here the lock is often free, as it has to be for
+// cooling off and credit to matter.
+test "they agree over a long run with few requests open" (seed: u32) {
+  set_time_limit(120s)
+  var rng = random.new(seed)
+  var pair = Pair.new(rng.below(6), rng.below(6), rng.below(40))
+  write_percent = rng.below(101)
+  for _ in 0..120 {
+    open = pair.plain.requests.count(request => request.is_open())
+    pick = u8(rng.below(240))
+    call: Call = if rng.below(4) == 0 {
+      if rng.below(20) == 0 { :add_group } else { :advance }
+    } else if rng.below(5) >= open {
+      :request(pick, if rng.below(100) < write_percent { :write } else { :read })
+    } else {
+      :release(pick)
+    }
+
+    pair.take_step(Step { ticks: rng.below(if rng.below(4) == 0 { 13 } else { 3 }), call })
+  }
+}

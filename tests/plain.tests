@@ -1,0 +1,137 @@
+// A plain version of the arbiter, written from README.md's rules. It steps one tick at a time,
+// keeps every request in one list, and works everything else out by searching. It calls none of the
+// package's code.
+
+// Usage is counted in these parts of a tick. That's exact while the weights add up to 10 or less.
+pub const parts = 2520
+
+pub data PlainRequest {
+  group: Int,
+  is_write: Bool,
+  asked_at: Int,
+  granted_at: Int? = none,
+  ended_at: Int? = none,
+}
+
+pub fn PlainRequest.is_open(self) -> Bool { @ended_at is none }
+
+pub fn PlainRequest.is_holding(self) -> Bool { @is_open() and @granted_at is not none }
+
+pub fn PlainRequest.is_waiting(self) -> Bool { @is_open() and @granted_at is none }
+
+pub data PlainGroup { weight: Int, usage: Int, credit_on_leaving: Int = 0, held_parts: Int = 0 }
+
+pub data Plain {
+  slice: Int,
+  max_credit: Int,
+  idle_after: Int,
+  now: Int = 0,
+  par: Int = 0,
+  groups: List<PlainGroup> = [],
+  requests: List<PlainRequest> = [],
+  slice_winner: Int? = none,  // This is the request that won the latest slice.
+}
+
+pub fn Plain.add_group(edit self, weight: Int) { @groups.push(PlainGroup { weight, usage: @par }) }
+
+pub fn Plain.tick(edit self) {
+  holding = @weight_where(request => request.is_holding())
+  active = @weight_where(request => @is_recent(request))
+  has_writers = @requests.any(request => request.is_write and @is_recent(request))
+  for number, edit group in @groups {
+    if @requests.any(request => request.group == number and request.is_holding()) {
+      group.usage += parts / holding
+      group.held_parts += parts / holding * group.weight
+    }
+  }
+
+  @par += parts / if holding > 0 and not has_writers { holding } else { max(active, 1) }
+  @now += 1
+}
+
+pub fn Plain.request(edit self, number: Int, is_write: Bool) {
+  own = @requests.filter(request => request.group == number)
+  if not own.any(request => request.is_open()) {
+    edit group = @groups[number]
+    var allowed = @max_credit * parts
+    if own.filter_map(request => request.ended_at).max() is some(left_at) {
+      away = @now - left_at
+      if away < @idle_after {
+        allowed = max(allowed, group.credit_on_leaving - away * parts)
+      }
+    }
+
+    group.usage = max(group.usage, @par - allowed / group.weight)
+  }
+
+  @requests.push(PlainRequest { group: number, is_write, asked_at: @now })
+}
+
+pub fn Plain.release(edit self, index: Int) {
+  if not @requests[index].is_open() { return }
+
+  @requests[index].ended_at = @now
+  edit group = @groups[@requests[index].group]
+  group.credit_on_leaving = (@par - group.usage) * group.weight
+}
+
+// Grants all that can be granted now, and returns those requests in order.
+pub fn Plain.grant(edit self) -> List<Int> {
+  var granted = List<Int>()
+  while @choose() is some(index) {
+    group = @requests[index].group
+    if @running_slice()?.group != group { @par = max(@par, @groups[group].usage) }
+    if @running_slice() is none { @slice_winner = index }
+    @requests[index].granted_at = @now
+    granted.push(index)
+  }
+
+  granted
+}
+
+pub fn Plain.longest_wait(self, group: Int) -> Int {
+  own = @requests.filter(request => request.group == group)
+  own.map(request => (request.granted_at else request.ended_at else @now) - request.asked_at).max()
+    else 0
+}
+
+fn Plain.choose(self) -> Int? {
+  waiting = List.filled_by(@requests.size, index => index).filter(i => @requests[i].is_waiting())
+  slice = @running_slice()
+  if waiting.first_where(i => slice?.group == @requests[i].group) is some(own) {
+    return if @fits(@requests[own]) { own } else { none }
+  }
+
+  index = try waiting.min_by(i => (@groups[@requests[i].group].usage, i))
+  request = @requests[index]
+  is_reserved = slice is some(winner) and (winner.is_write or request.is_write)
+  all_in_line = @weight_where(each => each.is_waiting()) == @weight_where(each => @is_recent(each))
+  sits_out = @groups[request.group].usage > @par and not all_in_line
+  if @fits(request) and not is_reserved and not sits_out { index } else { none }
+}
+
+fn Plain.fits(self, request: PlainRequest) -> Bool {
+  not @requests.any(other => other.is_holding() and (other.is_write or request.is_write))
+}
+
+fn Plain.running_slice(self) -> PlainRequest? {
+  winner = @requests[try @slice_winner]
+  if @now < (try winner.granted_at) + @slice { winner } else { none }
+}
+
+fn Plain.is_recent(self, request: PlainRequest) -> Bool {
+  ended_at = request.ended_at else return true
+  @now < ended_at + @idle_after
+}
+
+// The total weight of the groups that have such a request.
+fn Plain.weight_where(self, matches: fn(PlainRequest) -> Bool) -> Int {
+  var total = 0
+  for number, group in @groups {
+    if @requests.any(request => request.group == number and matches(request)) {
+      total += group.weight
+    }
+  }
+
+  total
+}
