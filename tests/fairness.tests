@@ -1,0 +1,167 @@
+// Runs whole workloads through the arbiter, and judges only what a user would see. Unlike the plain
+// version, these tests know nothing of how the arbiter decides.
+
+import ../arbiter { Arbiter, Mode, Options, Ticket, Weight }
+
+const options = Options { slice: 20, max_credit: 100, idle_after: 1000 }
+
+// A thread that holds the lock for `hold` ticks and pauses for `pause`, over and over.
+data Worker { group: Size, hold: Int, pause: Int = 0, mode: Mode = :write, starts_at: Int = 0 }
+
+type Activity = pausing_until(Int) | waiting(Ticket) | holding_until(Int, Ticket)
+
+type Run {
+  arbiter: Arbiter,
+  workers: List<Worker>,
+  activities: List<Activity>,
+  busy_ticks: Int = 0,
+}
+
+fn Run.new(weights: [Weight], workers: [Worker]) -> Run {
+  var arbiter = Arbiter.new(options)
+  for weight in weights { _ = arbiter.add_group(weight) }
+  Run { arbiter, workers, activities: workers.map(worker => :pausing_until(worker.starts_at)) }
+}
+
+// Goes from event to event, and lets the arbiter act only when a worker calls it or an alarm is
+// due.
+fn Run.until(edit self, end: Int) {
+  while @arbiter.now() < end {
+    var now = min(end, @arbiter.next_alarm()?.at else end), actor: Int? = none
+    for index, activity in @activities {
+      if activity is :pausing_until(at) | :holding_until(at, _) and at < now {
+        (now, actor) = (at, index)
+      }
+    }
+
+    if @activities.any(activity => activity is :holding_until(_, _)) {
+      @busy_ticks += now - @arbiter.now()
+    }
+
+    if actor is some(index) { @act(index, now) } else { @arbiter.advance(now) }
+    @start_holds()
+  }
+
+  charged = List.filled_by(@arbiter.group_count(), group => @held(group)).sum()
+  expect charged == @busy_ticks and @arbiter.total_held() == @busy_ticks
+}
+
+fn Run.act(edit self, index: Int, now: Int) {
+  worker = @workers[index]
+  if @activities[index] is :holding_until(_, ticket) {
+    @arbiter.release(ticket, now)
+    @activities[index] = :pausing_until(now + worker.pause)
+  } else {
+    @activities[index] = :waiting(@arbiter.request(worker.group, worker.mode, now))
+  }
+}
+
+fn Run.start_holds(edit self) {
+  var holders = 0, writers = 0
+  for index, worker in @workers {
+    if @activities[index] is :waiting(ticket) and @arbiter.status(ticket) == :holding {
+      @activities[index] = :holding_until(@arbiter.now() + worker.hold, ticket)
+    }
+
+    if @activities[index] is :holding_until(_, _) {
+      holders += 1
+      if worker.mode == :write { writers += 1 }
+    }
+  }
+
+  expect writers == 0 or holders == 1
+}
+
+fn Run.held(self, group: Size) -> Int { @arbiter.report(group).held }
+
+fn Run.longest_wait(self, group: Size) -> Int { @arbiter.report(group).longest_wait }
+
+type SmallWeight = Int where 1 <= it <= 9
+type Length = Int where 5 <= it <= 500
+
+test "busy groups get their weights' shares, however long their holds are" (
+  groups: [(SmallWeight, Length); 3],
+) {
+  weights = groups.map(((weight, _)) => Weight(weight))
+  var run = Run.new(weights, List.filled_by(3, group => Worker { group, hold: groups[group].1 }))
+  run.until(50_000)
+
+  // Nobody can be ahead by more than one turn, so nobody can be behind by more than two.
+  turn = 500 + options.slice
+  expect run.busy_ticks == 50_000
+  for group, weight in weights {
+    expect -2 * turn <= run.held(group) - 50_000 * weight / weights.sum() <= turn
+  }
+}
+
+test "a desk that pauses between brief holds gets its portion beside a long export" {
+  export_job = Worker { group: 0, hold: 1000, mode: each(Mode.all) }
+  var run = Run.new([1, 1], [export_job, Worker { group: 1, hold: 9, pause: 1 }])
+  run.until(100_000)
+
+  // The desk pauses for a tenth of its half. If they took turns, it would get under 1%.
+  expect 49_000 <= run.held(0) <= 51_000
+  expect 44_000 <= run.held(1) <= 46_000
+  expect run.longest_wait(1) <= 1000
+}
+
+test "more threads don't buy a larger share" {
+  crowd = List.filled(20, Worker { group: 0, hold: 30 })
+  var run = Run.new([1, 1], crowd + [Worker { group: 1, hold: 30 }])
+  run.until(60_000)
+  expect (run.held(0) - run.held(1)).abs() <= 30
+}
+
+test "groups that leave their slices empty can't crowd out a busy one" {
+  idlers = [1, 2].map(group => Worker { group, hold: 1, pause: options.slice })
+  var run = Run.new([8, 1, 1], idlers + List.filled(2, Worker { group: 0, hold: 10 }))
+  run.until(100_000)
+  expect run.held(0) >= 79_000
+}
+
+test "a group that's back from a long rest can't shut the others out" {
+  sleeper = Worker { group: 1, hold: 10, starts_at: 100_000 }
+  var run = Run.new([1, 1], [Worker { group: 0, hold: 10 }, sleeper])
+  run.until(110_000)
+  expect run.held(1) <= 5000 + options.max_credit + options.slice
+  expect run.longest_wait(0) <= 2 * (options.max_credit + options.slice)
+}
+
+test "a group that has the lock to itself never waits" (hold: Length, pause: u8, mode: Mode) {
+  var run = Run.new([1, 9], [Worker { group: 0, hold, pause, mode }])
+  run.until(20_000)
+  expect run.longest_wait(0) == 0
+}
+
+test "readers never wait if nobody writes" (groups: [(SmallWeight, Length, u8); 3]) {
+  readers = List.filled_by(3, group => {
+    Worker { group, hold: groups[group].1, pause: groups[group].2, mode: :read }
+  })
+
+  var run = Run.new(groups.map(((weight, _, _)) => Weight(weight)), readers)
+  run.until(20_000)
+  for group in 0..3 { expect run.longest_wait(group) == 0 }
+}
+
+test "readers that always overlap don't starve a writer, even one who comes late" {
+  readers =
+    List.filled_by(6, n => Worker { group: n % 2, hold: 100, mode: :read, starts_at: 17 * n })
+  var run = Run.new([1, 5, 2], readers + [Worker { group: 2, hold: 10, starts_at: 50_000 }])
+  run.until(150_000)
+  expect 24_000 <= run.held(2) <= 26_000
+  for group in 0..3 { expect run.longest_wait(group) <= 1000 }
+}
+
+data Habit { group: Int where 0 <= it < 3, hold: Length, pause: u16, mode: Mode }
+
+test "no mix of workers starves a group" (weights: [SmallWeight; 3], habits: [Habit; 5]) {
+  workers = habits.map(Habit { group, hold, pause, mode } => Worker { group, hold, pause, mode })
+  var run = Run.new(weights.map(weight => Weight(weight)), workers)
+  run.until(200_000)
+
+  // At worst a worker waits behind its group's four others, and each sits out for 18 times its
+  // turn. That's under a third of the run.
+  for group in 0..3 {
+    expect run.longest_wait(group) <= 6 * 19 * (500 + options.slice)
+  }
+}
