@@ -1,3 +1,128 @@
-// A lock that shares holding time between groups of callers, by weight.
+// A lock that shares holding time between groups of callers, by weight. A group that has held it
+// for long has to sit out, so that brief users get their portion. It works between tasks and
+// between cores, and may be held across waits.
+//
+//     with fairlock.Locks = fairlock.provider() {
+//       tickets = fairlock.Lock.new()
+//       desk = tickets.add_group("desk", weight: 3)
+//       tickets.write(desk, () => close_ticket(17))
+//     }
 
 pub module
+
+part stripe
+
+import tasks { CancelReason, Notify }
+import ./arbiter { Arbiter, Mode, Ticket }
+
+// Locks take turns at this many mutexes, so that unrelated ones seldom slow each other down.
+const stripe_count = 64
+
+pub type Weight = arbiter.Weight
+pub type Period = Duration where it >= 0s
+
+pub data Options {
+  // How long a group that wins the lock can come back without waiting in line.
+  slice: Period = 2ms,
+  // The most holding time that a group can be owed for having stayed away.
+  max_credit: Period = 10ms,
+  // How long after its last use a group keeps its share, so that heavy users sit out for it.
+  idle_after: Period = 100ms,
+}
+
+// Keeps the state of every lock. Provide it once, around the call that starts tasks or cores.
+pub locked port Locks = Stripe
+
+pub fn provider() -> List<Stripe> { List.filled_by(stripe_count, _ => Stripe {}) }
+
+// Tasks share a lock by borrowing it.
+pub unique type Lock { stripe: Int, key: Notify } cleanup Locks.close(stripe, key)
+
+// Callers that are charged together. It belongs to the lock that it was added to.
+pub type Group { lock_key: Notify, number: Size }
+
+// A place in line, and then the lock itself. Being a cleanup, it's given back even after a panic.
+unique type Hold { stripe: Int, key: Notify, ticket: Ticket }
+  cleanup Locks.release(stripe, key, ticket)
+
+pub fn Lock.new(options: Options = Options {}) -> Lock uses Locks, tasks {
+  in_micros = arbiter.Options {
+    slice: options.slice.micros(),
+    max_credit: options.max_credit.micros(),
+    idle_after: options.idle_after.micros(),
+  }
+
+  lock = Lock { stripe: Locks.next_number(0), key: Notify.new() }
+  Locks.open(lock.stripe, lock.key, in_micros)
+  lock
+}
+
+// Adds a group, even while the lock is in use. The name is only for reports.
+pub fn Lock.add_group(self, name: Str, weight: Weight = 1) -> Group uses Locks {
+  Group { lock_key: @key, number: Locks.add_group(@stripe, @key, name, weight) }
+}
+
+// Calls `work` while holding the lock alone, and charges the time to `group`. The lock is released
+// however `work` ends.
+//
+// It fails without calling `work` if the task is canceled, or with `:timed_out` if `timeout` or the
+// task's deadline passes first. `timeout` limits only the wait, and with 0s there is none.
+//
+// Careful: `work` mustn't ask for the same lock, or it can wait forever for itself.
+pub fn Lock.write<R: Any, E>(
+  self,
+  group: Group,
+  timeout: Duration = forever,
+  work: fn() -> R fails E | CancelReason,
+) -> R fails E | CancelReason uses Locks, tasks, Clock {
+  @hold_while(group, :write, timeout, work)
+}
+
+// Like `write`, but other readers may hold the lock too. Time in which they overlap is charged
+// once, and split between their groups by weight.
+pub fn Lock.read<R: Any, E>(
+  self,
+  group: Group,
+  timeout: Duration = forever,
+  work: fn() -> R fails E | CancelReason,
+) -> R fails E | CancelReason uses Locks, tasks, Clock {
+  @hold_while(group, :read, timeout, work)
+}
+
+fn Lock.hold_while<R: Any, E>(
+  self,
+  group: Group,
+  mode: Mode,
+  timeout: Duration,
+  work: fn() -> R fails E | CancelReason,
+) -> R fails E | CancelReason {
+  if group.lock_key != @key { panic("this group belongs to another lock") }
+
+  // This also lets the core's other tasks run now and then, so that they can get in line.
+  if not tasks.may_wait() { fail tasks.cancel_reason() else CancelReason.timed_out }
+
+  (ticket, wake) = Locks.request(@stripe, @key, group.number, mode)
+  hold = Hold { stripe: @stripe, key: @key, ticket }
+  if wake is some(key) { hold.wait(key, timeout) }
+  result = work()
+  _ = take hold
+  result
+}
+
+// Returns once this holds the lock.
+fn Hold.wait(self, wake: Notify, timeout: Duration) fails CancelReason {
+  started = Clock.monotonic()
+  loop {
+    // The watch catches a wake that comes between looking and going to sleep.
+    is_held = wake.watch(watch => {
+      sleep = Locks.time_to_sleep(@stripe, @key, @ticket) else return true
+      time_left = timeout - (Clock.monotonic() - started)
+      if time_left <= 0s { fail CancelReason.timed_out }
+      _ = watch.wait(min(sleep, time_left))
+      if tasks.cancel_reason() is some(reason) { fail reason }
+      false
+    })
+
+    if is_held { return }
+  }
+}

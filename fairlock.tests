@@ -1,0 +1,171 @@
+import cores
+import sim
+
+with Locks = provider()
+
+// Stands for the data that a lock protects, and notices if a writer overlaps anyone.
+locked port Room = Occupants { enter, leave, visits, most_inside }
+
+type Occupants { inside: Int = 0, writers: Int = 0, entered: Int = 0, peak: Int = 0 }
+
+fn Occupants.enter(edit self, mode: Mode) {
+  @inside += 1
+  @entered += 1
+  if mode == :write { @writers += 1 }
+  @peak = max(@peak, @inside)
+  expect @writers == 0 or @inside == 1
+}
+
+fn Occupants.leave(edit self, mode: Mode) {
+  @inside -= 1
+  if mode == :write { @writers -= 1 }
+}
+
+fn Occupants.visits(self) -> Int { @entered }
+
+fn Occupants.most_inside(self) -> Int { @peak }
+
+with Room = Occupants {}
+
+fn Lock.visit(self, group: Group, mode: Mode, length: Duration, timeout: Duration = forever) {
+  match mode {
+    :write => @write(group, timeout, () => stay(mode, length))
+    :read => @read(group, timeout, () => stay(mode, length))
+  }
+}
+
+fn stay(mode: Mode, length: Duration) {
+  Room.enter(mode)
+  _ = tasks.sleep(length)
+  Room.leave(mode)
+}
+
+fn time_of<E>(work: fn() fails E) -> Duration fails E {
+  start = Clock.monotonic()
+  work()
+  Clock.monotonic() - start
+}
+
+data Broken {}
+
+test "work's result or failure is passed on, and the lock is released" {
+  lock = Lock.new()
+  desk = lock.add_group("desk")
+  expect lock.write(desk, () => 7) == 7
+  expect lock.read(desk, () => if true { fail Broken {} }) fails Broken {}
+  expect lock.write(desk, 0s, () => "free") == "free"
+}
+
+test "readers of different groups overlap" {
+  sim.set_max_delay(0ms)
+  lock = Lock.new()
+  groups = [lock.add_group("desk"), lock.add_group("audit")]
+  taken = time_of(() => tasks.each_index(4, n => lock.visit(groups[n % 2], :read, 10ms)))
+  expect taken == 10ms and Room.most_inside() == 4
+}
+
+test "a waiter wakes by itself when a slice ends on a free lock" {
+  sim.set_max_delay(0ms)
+  lock = Lock.new(Options { slice: 20ms })
+  lock.visit(lock.add_group("desk"), :write, 1ms)
+  expect time_of(() => lock.visit(lock.add_group("audit"), :write, 0s)) == 19ms
+}
+
+test "a heavy user wakes by itself when it has cooled off" {
+  sim.set_max_delay(0ms)
+  lock = Lock.new(Options { slice: 0s, max_credit: 0s, idle_after: 1s })
+  export_job = lock.add_group("export")
+  lock.visit(lock.add_group("desk", weight: 3), :write, 0s)
+  lock.visit(export_job, :write, 50ms)
+  expect time_of(() => lock.visit(export_job, :write, 0s)) == 150ms
+}
+
+test "when the waiter that was keeping time gives up, the next one takes over" {
+  sim.set_max_delay(0ms)
+  lock = Lock.new(Options { slice: 20ms })
+  lock.visit(lock.add_group("desk"), :write, 0s)
+  audit = lock.add_group("audit")
+  (_, waited) = tasks.all(
+    () => {
+      expect lock.visit(audit, :write, 0s, timeout: 5ms) fails CancelReason.timed_out
+    },
+    () => time_of(() => lock.visit(audit, :write, 0s)),
+  )
+
+  expect waited == 20ms
+}
+
+test "a caller that's past its deadline or canceled doesn't get the lock" {
+  lock = Lock.new()
+  desk = lock.add_group("desk")
+  lock.write(desk, () => {
+    expect lock.visit(desk, :read, 0s, timeout: 0s) fails CancelReason.timed_out
+    expect tasks.limit_waits(5ms, () => lock.visit(desk, :read, 0s)) fails CancelReason.timed_out
+    expect tasks.cancel_when(
+      () => lock.visit(desk, :read, 0s),
+      () => { _ = tasks.sleep(5ms) },
+    ) fails CancelReason.by_sibling
+  })
+
+  tasks.limit_waits(1ms, () => {
+    _ = tasks.sleep(1s)
+    expect lock.visit(desk, :write, 0s) fails CancelReason.timed_out
+  })
+
+  expect Room.visits() == 0
+  expect lock.visit(desk, :write, 0s, timeout: 0s) succeeds
+}
+
+test "a holder that panics releases the lock" {
+  sim.allow_panics(1)
+  lock = Lock.new()
+  desk = lock.add_group("desk")
+  expect tasks.isolated(() => lock.write(desk, () => if true {
+    panic("a bug")
+  })) fails tasks.StopReport { .. }
+
+  expect lock.visit(desk, :write, 0s, timeout: 1s) succeeds
+}
+
+test "a group can't be used with another lock" {
+  sim.allow_panics(1)
+  (first, second) = (Lock.new(), Lock.new())
+  _ = second.add_group("audit")
+  desk = first.add_group("desk")
+  expect tasks.isolated(() => second.visit(desk, :write, 0s)) fails tasks.StopReport { .. }
+}
+
+test "locks are independent, even on the same stripe" {
+  locks = List.filled_by(stripe_count + 1, _ => Lock.new())
+  groups = locks.map(lock => lock.add_group("desk"))
+  inner = locks[0].write(groups[0], () => {
+    locks[stripe_count].write(groups[stripe_count], 0s, () => "free")
+  })
+
+  expect inner == "free"
+}
+
+type Millis = Int where 0 <= it <= 5
+
+data Visit { is_desk: Bool, mode: Mode, length: Millis, patience: Millis? }
+
+test "on several cores, a writer overlaps nobody and every patient caller is served" (
+  plans: [[Visit; 2]; 3],
+  slice: Millis,
+) {
+  lock = Lock.new(Options { slice: slice * 1ms, idle_after: 20ms })
+  (desk, audit) = (lock.add_group("desk", weight: 2), lock.add_group("audit"))
+  served = simulate(only: [], () => cores.map(plans, plan => plan.count(visit => {
+    timeout = visit.patience.map(millis => millis * 1ms) else forever
+    group = if visit.is_desk { desk } else { audit }
+    lock.visit(group, visit.mode, visit.length * 1ms, timeout) catch :timed_out {
+      expect visit.patience is not none
+      return false
+    }
+
+    true
+  })))
+
+  expect Room.visits() == served.sum()
+  expect lock.visit(desk, :write, 0s, timeout: 1s) succeeds
+}
