@@ -30,6 +30,18 @@ pub data Options {
   idle_after: Period = 100ms,
 }
 
+pub data GroupReport {
+  name: Text,
+  weight: Weight,
+  // The time that the group has been charged, which includes its part of any overlap of readers.
+  held: Duration,
+  // This counts a wait that was given up, or that's still going on.
+  longest_wait: Duration,
+}
+
+// `held` is how long anyone has held the lock, which is exactly the sum of the groups' times.
+pub data Report { held: Duration, groups: List<GroupReport> }
+
 // Keeps the state of every lock. Provide it once, around the call that starts tasks or cores.
 pub locked port Locks = Stripe
 
@@ -88,6 +100,9 @@ pub fn Lock.read<R: Any, E>(
 ) -> R fails E | CancelReason uses Locks, tasks, Clock {
   @hold_while(group, :read, timeout, work)
 }
+
+// Reports on all the groups, in the order that they were added, up to this moment.
+pub fn Lock.report(self) -> Report uses Locks { Locks.report(@stripe, @key) }
 
 fn Lock.hold_while<R: Any, E>(
   self,

@@ -145,6 +145,46 @@ test "locks are independent, even on the same stripe" {
   expect inner == "free"
 }
 
+test "a report has each group's time and longest wait, up to now" {
+  sim.set_max_delay(0ms)
+  lock = Lock.new()
+  (export_job, desk) = (lock.add_group("export"), lock.add_group("desk", weight: 3))
+  (_, _, midway) = tasks.all(
+    () => lock.visit(export_job, :write, 50ms),
+    () => {
+      _ = tasks.sleep(10ms)
+      lock.visit(desk, :read, 4ms)
+    },
+    () => {
+      _ = tasks.sleep(30ms)
+      lock.report()
+    },
+  )
+
+  expect midway.held == 30ms and midway.groups[1].longest_wait == 20ms
+  expect lock.report() == Report {
+    held: 54ms,
+    groups: [
+      GroupReport { name: "export", weight: 1, held: 50ms, longest_wait: 0s },
+      GroupReport { name: "desk", weight: 3, held: 4ms, longest_wait: 40ms },
+    ],
+  }
+}
+
+test "a brief user gets its weight's share beside a long export" {
+  sim.set_max_delay(0ms)
+  lock = Lock.new()
+  users = [(lock.add_group("export"), 50ms), (lock.add_group("desk", weight: 3), 1ms)]
+  end = Clock.monotonic() + 2s
+  _ = tasks.map(users, ((group, length)) => {
+    while Clock.monotonic() < end { lock.visit(group, :write, length) }
+  })
+
+  [export_job, desk] = lock.report().groups else panic("there are two groups")
+  expect (export_job.held - 500ms).abs() <= 50ms and (desk.held - 1500ms).abs() <= 50ms
+  expect desk.longest_wait == 50ms
+}
+
 type Millis = Int where 0 <= it <= 5
 
 data Visit { is_desk: Bool, mode: Mode, length: Millis, patience: Millis? }
@@ -166,6 +206,8 @@ test "on several cores, a writer overlaps nobody and every patient caller is ser
     true
   })))
 
+  report = lock.report()
+  expect report.groups[0].held + report.groups[1].held == report.held
   expect Room.visits() == served.sum()
   expect lock.visit(desk, :write, 0s, timeout: 1s) succeeds
 }

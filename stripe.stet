@@ -78,6 +78,23 @@ internal fn Stripe.release(edit self, _stripe: Int, key: Notify, ticket: Ticket)
   lock.wake_waiters()
 }
 
+internal fn Stripe.report(edit self, _stripe: Int, key: Notify) -> Report uses Clock, tasks {
+  edit lock = @lock(key)
+  lock.arbiter.advance(Clock.monotonic_micros())
+  lock.wake_waiters()
+  groups = List.filled_by(lock.names.size, group => {
+    arbiter.GroupReport { weight, held, longest_wait } = lock.arbiter.report(group)
+    GroupReport {
+      name: lock.names[group],
+      weight,
+      held: held * 1us,
+      longest_wait: longest_wait * 1us,
+    }
+  })
+
+  Report { held: lock.arbiter.total_held() * 1us, groups }
+}
+
 fn Stripe.lock(self, key: Notify) -> edit LockState {
   @locks.get(key) else panic("a lock has to be used under the `with` in which it was made")
 }
