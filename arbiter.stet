@@ -23,7 +23,7 @@ pub data Options {
   idle_after: Ticks,
 }
 
-// When to call `advance`, and the waiter that may be granted then.
+// When to call `advance`, which may be at once, and the waiter that may be granted then.
 pub data Alarm { at: Ticks, ticket: Ticket }
 
 pub data GroupReport {
@@ -84,7 +84,7 @@ pub fn Arbiter.request(edit self, group: Size, mode: Mode, now: Ticks) -> Ticket
   request = Request { group, mode, asked_at: now }
 
   // Coming back within a slice takes no look at the other groups.
-  if @owns_slice(group) and @has_room_for(mode) and @requests.first_waiting(group) is none {
+  if @owns_slice(group) and @may_reenter(request) {
     @start_hold(request)
     holder = @requests.add_holder(request)
     if mode == :read { @grant_waiters() }  // Another reader may have just finished cooling off.
@@ -111,7 +111,9 @@ pub fn Arbiter.release(edit self, ticket: Ticket, now: Ticks) {
     @ledger.close_request(request.group, request.mode)
   }
 
-  @grant_waiters()
+  // A sleeping thread takes far longer to wake than a brief hold lasts. So inside a slice, the lock
+  // stays free until the next call, and a thread of the owner's that's awake may take it first.
+  if @waiter_on_offer() is none { @grant_waiters() }
 }
 
 // Lets time pass, which may end a slice or a cooling-off period, and so grant the lock.
@@ -125,6 +127,8 @@ pub fn Arbiter.advance(edit self, now: Ticks) {
 // Says when `advance` is next needed, if no other call comes first. It may be early, but a free
 // lock is never due to a waiter before then. Ask again after each call.
 pub fn Arbiter.next_alarm(self) -> Alarm? {
+  if @waiter_on_offer() is some(ticket) { return Alarm { at: @now(), ticket } }
+
   ticket = try @requests.first_waiting(try @line.first())
   request = @requests.get(ticket)
 
@@ -201,6 +205,18 @@ fn Arbiter.next_in_line(self) -> Ticket? {
   @requests.first_waiting(try @line.first())
 }
 
+// Returns the first waiter of the running slice's owner, if the lock is free for it.
+fn Arbiter.waiter_on_offer(self) -> Ticket? {
+  if not @is_free() { return none }
+  @requests.first_waiting((try @running_slice()).owner)
+}
+
+// A slice's owner may take a free lock ahead of its own waiters, but can't keep it from them by
+// adding readers.
+fn Arbiter.may_reenter(self, request: Request) -> Bool {
+  @is_free() or (@has_room_for(request.mode) and @requests.first_waiting(request.group) is none)
+}
+
 fn Arbiter.may_enter(self, request: Request) -> Bool {
   if not @has_room_for(request.mode) { return false }
   if @running_slice() is some(slice) and @is_held_up_by(slice, request) { return false }
@@ -213,9 +229,11 @@ fn Arbiter.is_cooling_off(self, group: Size) -> Bool {
   @ledger.is_ahead(group) and @line.size() < @ledger.active_groups and not @owns_slice(group)
 }
 
+fn Arbiter.is_free(self) -> Bool { @ledger.meter.holders.is_empty() }
+
 fn Arbiter.has_room_for(self, mode: Mode) -> Bool {
   match mode {
-    :write => @ledger.meter.holders.is_empty()
+    :write => @is_free()
     :read => not @has_writer
   }
 }

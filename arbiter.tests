@@ -42,9 +42,26 @@ test "a group's own requests are served in order" {
   var arbiter = arbiter_for([1], slice: 100)
   tickets = [Mode.read, :write, :read, :read].map(mode => arbiter.request(0, mode, 0))
   arbiter.release(tickets[0], 1)
+  expect arbiter.next_alarm() == Alarm { at: 1, ticket: tickets[1] }
+  arbiter.advance(1)
   expect arbiter.granted == [tickets[1]]
   arbiter.release(tickets[1], 2)
+  arbiter.advance(2)
   expect arbiter.granted == [tickets[2], tickets[3]]
+}
+
+test "a thread may pass its own group's sleeping waiter, but only until the slice ends" {
+  var arbiter = arbiter_for([1], slice: 10)
+  var holder = arbiter.request(0, :write, 0)
+  sleeper = arbiter.request(0, :write, 0)
+  for now in 1..10 {
+    arbiter.release(holder, now)
+    holder = arbiter.request(0, :write, now)
+    expect arbiter.status(holder) == :holding
+  }
+
+  arbiter.release(holder, 10)
+  expect arbiter.granted == [sleeper]
 }
 
 test "a slice's owner comes back ahead of the line until the slice ends" {

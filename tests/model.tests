@@ -42,31 +42,38 @@ fn Pair.take_step(edit self, step: Step) {
 
   now = @plain.now
   older_requests = @tickets.size
+  var is_release = false
   match step.call {
     :request(pick, mode) => {
       group = Int(pick) % @plain.groups.size
       @plain.request(group, mode == :write)
       @tickets.push(@arbiter.request(group, mode, now))
     }
-    :release(pick) => @release_one(pick, is_open: true)
-    :release_again(pick) => @release_one(pick, is_open: false)
+    :release(pick) => is_release = @release_one(pick, is_open: true)
+    :release_again(pick) => is_release = @release_one(pick, is_open: false)
     :advance | :add_group => @arbiter.advance(now)
   }
 
-  granted = @plain.grant().filter(index => index < older_requests)
+  is_put_off = is_release and @plain.is_on_offer()
+  granted = if is_put_off { [] } else { @plain.grant().filter(index => index < older_requests) }
   expect @arbiter.granted == granted.map(index => @tickets[index])
   @compare()
   @check_alarm()
 }
 
-fn Pair.release_one(edit self, pick: u8, is_open: Bool) {
+// If there's no such request, this only advances the arbiter, and returns false.
+fn Pair.release_one(edit self, pick: u8, is_open: Bool) -> Bool {
   all = List.filled_by(@tickets.size, index => index)
   choices = all.filter(index => @plain.requests[index].is_open() == is_open)
-  if choices.is_empty() { return @arbiter.advance(@plain.now) }
+  if choices.is_empty() {
+    @arbiter.advance(@plain.now)
+    return false
+  }
 
   index = choices[Int(pick) % choices.size]
   @plain.release(index)
   @arbiter.release(@tickets[index], @plain.now)
+  true
 }
 
 fn Pair.compare(self) {
@@ -86,11 +93,12 @@ fn Pair.compare(self) {
 
 // If the lock is free and someone is waiting, there's an alarm, and nothing is due before it.
 fn Pair.check_alarm(self) {
-  if @plain.requests.any(request => request.is_holding()) { return }
+  if not @plain.is_free() { return }
   if not @plain.requests.any(request => request.is_waiting()) { return }
 
   alarm = @arbiter.next_alarm() else panic("a waiter would sleep forever")
-  expect alarm.at > @plain.now and @arbiter.status(alarm.ticket) == :waiting
+  expect @arbiter.status(alarm.ticket) == :waiting
+  expect if @plain.is_on_offer() { alarm.at == @plain.now } else { alarm.at > @plain.now }
   var future = copy @plain
   while future.now + 1 < alarm.at {
     future.tick()

@@ -64,7 +64,9 @@ pub fn Plain.request(edit self, number: Int, is_write: Bool) {
     group.usage = max(group.usage, @par - allowed / group.weight)
   }
 
-  @requests.push(PlainRequest { group: number, is_write, asked_at: @now })
+  reenters = @is_free() and @running_slice()?.group == number
+  granted_at = if reenters { some(@now) } else { none }
+  @requests.push(PlainRequest { group: number, is_write, asked_at: @now, granted_at })
 }
 
 pub fn Plain.release(edit self, index: Int) {
@@ -74,6 +76,15 @@ pub fn Plain.release(edit self, index: Int) {
   edit group = @groups[@requests[index].group]
   group.credit_on_leaving = (@par - group.usage) * group.weight
 }
+
+// Whether the lock is free while the running slice's owner has a waiter. If a release leaves it so,
+// nothing is granted until the next call.
+pub fn Plain.is_on_offer(self) -> Bool {
+  owner = @running_slice()?.group
+  @is_free() and @requests.any(request => request.is_waiting() and owner == request.group)
+}
+
+pub fn Plain.is_free(self) -> Bool { not @requests.any(request => request.is_holding()) }
 
 // Grants all that can be granted now, and returns those requests in order.
 pub fn Plain.grant(edit self) -> List<Int> {
