@@ -1,0 +1,89 @@
+// Runs the lock on real threads and the real clock, where a lost wake would hang it. It checks only
+// what has to hold on a machine of any speed.
+
+import cores
+import fairlock { Group, Lock, Locks, Options }
+import random
+import tasks
+
+const threads = 4
+
+locked port Room = Occupants { enter, leave, visits }
+
+type Occupants { inside: Int = 0, writers: Int = 0, entered: Int = 0 }
+
+fn Occupants.enter(edit self, is_writer: Bool) {
+  @inside += 1
+  @entered += 1
+  @writers += Int(is_writer)
+  if @writers > 0 and @inside > 1 { panic("a writer overlapped someone") }
+}
+
+fn Occupants.leave(edit self, is_writer: Bool) {
+  @inside -= 1
+  @writers -= Int(is_writer)
+}
+
+fn Occupants.visits(self) -> Int { @entered }
+
+fn stay(is_writer: Bool, length: Duration) {
+  Room.enter(is_writer)
+  if length > 0s { _ = Timer.sleep(length) }
+  Room.leave(is_writer)
+}
+
+// Makes one visit of a random kind, and returns false if it chose to give up waiting.
+fn visit(lock: Lock, groups: [Group], edit rng: random.Rng) -> Bool {
+  group = groups[rng.below(groups.size)]
+  length = if rng.below(200) == 0 { 200us } else { 0s }
+  is_patient = rng.below(10) > 0
+  timeout = if is_patient { forever } else { rng.below(300) * 1us }
+  {
+    if rng.below(3) == 0 {
+      lock.write(group, timeout, () => stay(true, length))
+    } else {
+      lock.read(group, timeout, () => stay(false, length))
+    }
+  } catch reason {
+    if is_patient or reason != :timed_out { panic("a caller was turned away: {reason}") }
+    return false
+  }
+
+  true
+}
+
+fn run_crowd(options: Options, group_count: Int, tasks_per_thread: Int, visits_per_task: Int) {
+  with Room = Occupants {} {
+    start = Clock.monotonic()
+    lock = Lock.new(options)
+    groups = List.filled_by(group_count, n => lock.add_group("group {n}", weight: 1 + n % 5))
+    served = cores
+      .map(List.filled_by(threads, thread => thread), thread => {
+        tasks
+          .map_index(tasks_per_thread, task => {
+            var rng = random.new(thread * tasks_per_thread + task), count = 0
+            for _ in 0..visits_per_task { count += Int(visit(lock, groups, edit rng)) }
+            count
+          })
+          .sum()
+      })
+      .sum()
+
+    report = lock.report()
+    elapsed = Clock.monotonic() - start
+    charged = report.groups.sum(group => group.held.micros()) * 1us
+    if served != Room.visits() { panic("{served} calls succeeded, but {Room.visits()} ran") }
+    if charged != report.held or charged > elapsed { panic("{charged} was charged in {elapsed}") }
+    Console.print("{group_count} groups: {served} visits held it for {charged} of {elapsed}")
+  }
+}
+
+fn main() {
+  with Locks = fairlock.provider() {
+    run_crowd(Options { slice: 0s, idle_after: 0s }, 3, tasks_per_thread: 2, visits_per_task: 3000)
+    run_crowd(Options { slice: 50us }, 3, tasks_per_thread: 2, visits_per_task: 3000)
+    run_crowd(Options {}, 1, tasks_per_thread: 2, visits_per_task: 20_000)
+    run_crowd(Options {}, 8, tasks_per_thread: 2500, visits_per_task: 4)
+    run_crowd(Options { slice: 0s }, 10_000, tasks_per_thread: 2500, visits_per_task: 4)
+  }
+}
