@@ -158,6 +158,23 @@ test "the alarm stays put while a slice's owner comes and goes" {
   }
 }
 
+test "a reader that's held up by the owner's waiting writer has an alarm at the slice's end" {
+  var arbiter = arbiter_for([1, 1], slice: 10)
+  _ = arbiter.request(export_job, :read, 0)
+  _ = arbiter.request(export_job, :write, 1)
+  reader = arbiter.request(desk, :read, 2)
+  expect arbiter.follow_alarms(reader) == 10
+}
+
+test "a group that's still reading isn't woken to find that it's still ahead" {
+  var arbiter = arbiter_for([1, 1], idle_after: 1000)
+  arbiter.release(arbiter.request(desk, :write, 0), 0)
+  _ = arbiter.request(export_job, :read, 0)
+  ticket = arbiter.request(export_job, :read, 2)
+  expect arbiter.next_alarm() == Alarm { at: 1000, ticket }
+  expect arbiter.follow_alarms(ticket) == 1000
+}
+
 test "the largest options, weights and times don't overflow" {
   last = (1 << 62) - 1
   var arbiter = Arbiter.new(Options { slice: each(0, last), max_credit: last, idle_after: last })

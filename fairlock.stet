@@ -114,7 +114,9 @@ fn Lock.hold_while<R: Any, E>(
   if group.lock_key != @key { panic("this group belongs to another lock") }
 
   // This also lets the core's other tasks run now and then, so that they can get in line.
-  if not tasks.may_wait() { fail tasks.cancel_reason() else CancelReason.timed_out }
+  if not tasks.may_wait() {
+    fail tasks.cancel_reason() else panic("a task that may not wait has been canceled")
+  }
 
   (ticket, wake) = Locks.request(@stripe, @key, group.number, mode)
   hold = Hold { stripe: @stripe, key: @key, ticket }

@@ -171,6 +171,23 @@ test "a report has each group's time and longest wait, up to now" {
   }
 }
 
+test "if a report is the first to see a slice end, it wakes all who were waiting" {
+  sim.set_max_delay(0ms)
+  lock = Lock.new(Options { slice: 20ms })
+  lock.visit(lock.add_group("desk"), :write, 0s)
+  audit = lock.add_group("audit")
+  _ = tasks.all(
+    () => tasks.each_index(2, _ => lock.visit(audit, :read, 10ms)),
+    () => {
+      _ = tasks.sleep(1ms)
+      sim.block_core(25ms)
+      lock.report()
+    },
+  )
+
+  expect Room.most_inside() == 2
+}
+
 test "a brief user gets its weight's share beside a long export" {
   sim.set_max_delay(0ms)
   lock = Lock.new()
