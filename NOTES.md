@@ -21,3 +21,22 @@
 5. A group can't save up more than a fixed credit by being idle.
 6. Nobody is left waiting forever. A caller that fails, panics or gives up doesn't keep the lock or
    its place in line.
+
+## Other rules that a user would notice
+- The blocking lock's tick is a microsecond. A hold is charged from its grant, so that includes the
+  time that a waiter takes to wake.
+- The part of a slice in which the lock is free isn't charged to anyone.
+- Groups that are equally far behind go in the order that their oldest waiters asked.
+- A group's waiters are served in order. But during its slice, a new caller of that group may take
+  a free lock before a waiter has woken. Each new slice starts with the oldest waiter.
+- Outside a slice, a reader doesn't join other readers if a writer is ahead of it in line, or if its
+  own group is cooling off.
+- A group that was kept waiting can be owed more than `max_credit`. It loses a tick of the excess
+  for each tick that it stays away, and all of the excess once it's idle.
+- A new group starts level with its share, and then earns credit as an idle one does.
+- A debt outlasts a group's turning idle, and wears off with time even if nobody uses the lock.
+- A timeout of 0s fails on a free lock too, if the group is cooling off or the slice is another's.
+- The longest wait counts waits that were given up, and those that are still going on.
+- When groups' readers overlap, each one's reported part is rounded to whole ticks, up or down, so
+  that the parts add up exactly.
+- Groups can't be removed or given a new weight. An idle one costs only its memory.

@@ -1,6 +1,6 @@
-// A plain version of the arbiter, written from README.md's rules. It steps one tick at a time,
-// keeps every request in one list, and works everything else out by searching. It calls none of the
-// package's code.
+// A plain version of the arbiter, for the rules in README.md and NOTES.md. It steps one tick at a
+// time, keeps every request in one list, and works everything else out by searching. It calls none
+// of the package's code.
 
 // Usage is counted in these parts of a tick. That's exact while the weights add up to 10 or less.
 pub const parts = 2520
