@@ -1,0 +1,249 @@
+// A plain version of the arbiter that gives its exact answers, for any weights and times: each
+// ticket's slot, each alarm, and how each reader's part is rounded. plain.tests has the rules
+// alone. This one charges every holder in every call, and finds everything by searching. It calls
+// none of the package's code.
+
+const full_tick = 219_060_189_739_591_200
+
+// A request is known by its serial number.
+pub data ExactRequest {
+  serial: Int,
+  slot: Int,
+  group: Int,
+  is_write: Bool,
+  asked_at: Int,
+  is_holding: Bool = false,
+}
+
+pub data ExactGroup {
+  weight: Int,
+  usage: i128,
+  left_at: Int,
+  lag_on_leaving: i128 = 0,
+  is_active: Bool = false,
+  reminder: Int? = none,  // This is when to see whether it has turned idle. Alarms stop there too.
+  held: Int = 0,
+  longest_ended_wait: Int = 0,
+}
+
+pub data ExactSlice { owner: Int, is_write: Bool, ends_at: Int }
+
+pub data Exact {
+  slice_length: Int,
+  max_credit: Int,
+  idle_after: Int,
+  now: Int = 0,
+  par: i128 = 0,
+  writers_idle_at: Int = 0,
+  groups: List<ExactGroup> = [],
+  open: List<ExactRequest> = [],  // These are in the order that they were made.
+  holders: List<Int> = [],        // These groups' order decides the rounding.
+  vacant_slots: List<Int> = [],
+  last_serial: Int = 0,
+  slice: ExactSlice? = none,
+  granted: List<Int> = [],
+}
+
+pub fn Exact.add_group(edit self, weight: Int) {
+  @groups.push(ExactGroup { weight, usage: @par, left_at: @now })
+}
+
+pub fn Exact.request(edit self, number: Int, is_write: Bool, now: Int) -> ExactRequest {
+  @move_clock(now)
+  if not @has_request(number) {
+    edit group = @groups[number]
+    cost = i128(full_tick / group.weight)
+    var allowed = @max_credit * cost
+    if group.is_active {
+      allowed = max(allowed, group.lag_on_leaving - (now - group.left_at) * cost)
+    }
+
+    group.usage = max(group.usage, @par - allowed)
+    group.is_active = true
+  }
+
+  @last_serial += 1
+  slot = @vacant_slots.pop() else @open.size
+  request = ExactRequest { serial: @last_serial, slot, group: number, is_write, asked_at: now }
+  reenters = @owner() == number
+    and (@holders.is_empty() or (@fits(request) and @first_waiting(number) is none))
+  @open.push(request)
+  if reenters { @start_hold(request) }
+  if not (reenters and is_write) { @grant() }
+  @granted.retain(serial => serial != request.serial)
+  request
+}
+
+pub fn Exact.release(edit self, serial: Int, now: Int) {
+  @move_clock(now)
+  if @open.find_where(request => request.serial == serial) is some(index) {
+    @finish(@open.remove(index))
+  }
+
+  if @on_offer() is none { @grant() }
+}
+
+pub fn Exact.advance(edit self, now: Int) {
+  @move_clock(now)
+  @grant()
+}
+
+// Returns the alarm's time, and its waiter's serial number.
+pub fn Exact.next_alarm(self) -> (Int, Int)? {
+  if @on_offer() is some(request) { return (@now, request.serial) }
+
+  first = try @first_in_line()
+  var at = i128(@now)
+  if @is_cooling_off(first.group) {
+    at = @pace_lasts_until()
+    if not @holders.has(first.group) {
+      at = min(at, @now + (@groups[first.group].usage - @par + @pace() - 1) / @pace())
+    }
+  }
+
+  if @running_slice() is some(slice) and @is_held_up(first) { at = max(at, slice.ends_at) }
+  if @now < at < 1 << 62 { (Int(at), first.serial) } else { none }
+}
+
+pub fn Exact.longest_wait(self, group: Int) -> Int {
+  max(@groups[group].longest_ended_wait, @now - (@first_waiting(group)?.asked_at else @now))
+}
+
+fn Exact.finish(edit self, request: ExactRequest) {
+  @vacant_slots.push(request.slot)
+  if not request.is_holding { @end_wait(request) }
+  if not @open.any(other => other.group == request.group and other.is_holding) {
+    if @holders.find(request.group) is some(index) { _ = @holders.swap_remove(index) }
+  }
+
+  if request.is_write { @writers_idle_at = @now + @idle_after }
+  if @has_request(request.group) { return }
+
+  edit group = @groups[request.group]
+  group.left_at = @now
+  group.lag_on_leaving = @par - group.usage
+  group.reminder = group.reminder else @now + @idle_after
+  @retire_idle_groups()
+}
+
+fn Exact.move_clock(edit self, now: Int) {
+  @granted.clear()
+  whole = @class_weight()
+  var carry = i128(if whole > 0 { @now % whole } else { 0 })
+  for number in @holders {
+    edit group = @groups[number]
+    due = i128(now - @now) * group.weight + carry
+    group.held += Int(due / whole)
+    carry = due % whole
+    group.usage += i128(now - @now) * (full_tick / whole)
+  }
+
+  while @now < now {
+    until = min(now, @pace_lasts_until())
+    @par += i128(until - @now) * @pace()
+    @now = until
+    @retire_idle_groups()
+  }
+}
+
+fn Exact.retire_idle_groups(edit self) {
+  for number in 0..@groups.size {
+    if (@groups[number].reminder else continue) > @now { continue }
+
+    is_busy = @has_request(number)
+    edit group = @groups[number]
+    idle_at = group.left_at + @idle_after
+    group.is_active = is_busy or idle_at > @now
+    group.reminder = if group.is_active and not is_busy { idle_at } else { none }
+  }
+}
+
+fn Exact.pace(self) -> Int {
+  has_writers = @open.any(request => request.is_write) or @now < @writers_idle_at
+  if not has_writers and not @holders.is_empty() { return full_tick / @class_weight() }
+  full_tick / max(1, @groups.sum(group => if group.is_active { group.weight } else { 0 }))
+}
+
+fn Exact.pace_lasts_until(self) -> Int {
+  until = @groups.filter_map(group => group.reminder).min() else Int.max_value()
+  if @now < @writers_idle_at { min(until, @writers_idle_at) } else { until }
+}
+
+fn Exact.grant(edit self) {
+  while (@owners_waiter() else @first_in_line()) is some(request) {
+    if not @fits(request) or @is_held_up(request) or @is_cooling_off(request.group) { return }
+
+    if @owner() != request.group { @par = max(@par, @groups[request.group].usage) }
+    if @owner() is none {
+      ends_at = @now + @slice_length
+      @slice = ExactSlice { owner: request.group, is_write: request.is_write, ends_at }
+    }
+
+    @end_wait(request)
+    @start_hold(request)
+    @granted.push(request.serial)
+  }
+}
+
+fn Exact.start_hold(edit self, request: ExactRequest) {
+  for edit other in @open {
+    if other.serial == request.serial { other.is_holding = true }
+  }
+
+  @holders.push_unique(request.group)
+}
+
+fn Exact.end_wait(edit self, request: ExactRequest) {
+  edit group = @groups[request.group]
+  group.longest_ended_wait = max(group.longest_ended_wait, @now - request.asked_at)
+}
+
+fn Exact.first_in_line(self) -> ExactRequest? {
+  var first: ExactRequest? = none
+  for request in @open {
+    if request.is_holding { continue }
+    if first is some(best) and @groups[best.group].usage <= @groups[request.group].usage {
+      continue
+    }
+
+    first = request
+  }
+
+  first
+}
+
+fn Exact.is_cooling_off(self, number: Int) -> Bool {
+  if @groups[number].usage <= @par or @owner() == number { return false }
+  any other in 0..@groups.size { @groups[other].is_active and @first_waiting(other) is none }
+}
+
+fn Exact.is_held_up(self, request: ExactRequest) -> Bool {
+  slice = @running_slice() else return false
+  slice.owner != request.group
+    and (slice.is_write or request.is_write or @owners_waiter() is not none)
+}
+
+fn Exact.fits(self, request: ExactRequest) -> Bool {
+  not @open.any(other => other.is_holding and (other.is_write or request.is_write))
+}
+
+fn Exact.on_offer(self) -> ExactRequest? {
+  if @holders.is_empty() { @owners_waiter() } else { none }
+}
+
+fn Exact.owners_waiter(self) -> ExactRequest? { @first_waiting(try @owner()) }
+
+fn Exact.first_waiting(self, group: Int) -> ExactRequest? {
+  @open.first_where(request => request.group == group and not request.is_holding)
+}
+
+fn Exact.has_request(self, group: Int) -> Bool { @open.any(request => request.group == group) }
+
+fn Exact.class_weight(self) -> Int { @holders.sum(group => @groups[group].weight) }
+
+fn Exact.owner(self) -> Int? { @running_slice()?.owner }
+
+fn Exact.running_slice(self) -> ExactSlice? {
+  slice = try @slice
+  if @now < slice.ends_at { slice } else { none }
+}
