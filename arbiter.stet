@@ -66,7 +66,7 @@ pub fn Arbiter.add_group(edit self, weight: Weight) -> Size {
   @group_count() - 1
 }
 
-pub fn Arbiter.group_count(self) -> Size { @ledger.meter.charges.size }
+pub fn Arbiter.group_count(self) -> Size { @ledger.group_count() }
 
 // The latest time that a call was told. No call may be told an earlier one.
 pub fn Arbiter.now(self) -> Ticks { @ledger.now }
@@ -155,7 +155,7 @@ pub fn Arbiter.report(self, group: Size) -> GroupReport {
     longest_wait = max(longest_wait, @now() - @requests.get(oldest).asked_at)
   }
 
-  GroupReport { weight: @ledger.weight(group), held: @ledger.meter.charges[group], longest_wait }
+  GroupReport { weight: @ledger.weight(group), held: @ledger.meter.charged(group), longest_wait }
 }
 
 // Every call that's told the time begins here.
@@ -167,7 +167,7 @@ fn Arbiter.move_clock(edit self, now: Ticks) {
   if @line.size() == 0 { return }
 
   // The holders were just charged, so those that have waiters too move back in line.
-  for at in 0..@ledger.meter.holders.size { @update_line(@ledger.meter.holders[at].group) }
+  for at in 0..@ledger.meter.holders.size { @update_line(@ledger.meter.holders[at]) }
 }
 
 fn Arbiter.update_line(edit self, group: Size) {
@@ -229,7 +229,7 @@ fn Arbiter.is_cooling_off(self, group: Size) -> Bool {
   @ledger.is_ahead(group) and @line.size() < @ledger.active_groups and not @owns_slice(group)
 }
 
-fn Arbiter.is_free(self) -> Bool { @ledger.meter.holders.is_empty() }
+fn Arbiter.is_free(self) -> Bool { @ledger.meter.is_free() }
 
 fn Arbiter.has_room_for(self, mode: Mode) -> Bool {
   match mode {

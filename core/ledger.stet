@@ -18,6 +18,8 @@ const full_tick = 219_060_189_739_591_200
 
 type Account {
   weight: Weight,
+
+  // While the group holds the lock, `class_usage` has to be added to this.
   usage: i128,
   open_requests: Size = 0,
   is_active: Bool = false,
@@ -40,6 +42,9 @@ pub type Ledger {
   pub readonly meter: Meter = Meter.new(),
   accounts: List<Account> = [],
   par: i128 = 0,
+
+  // All holders' usage rises alike. This is how much it has risen since the start.
+  pub readonly class_usage: i128 = 0,
   pub readonly active_groups: Size = 0,
   active_weight: Int = 0,
   reminders: Heap<Reminder> = Heap(),
@@ -57,11 +62,15 @@ pub fn Ledger.add_group(edit self, weight: Weight) {
   @accounts.push(Account { weight, usage: @par, left_at: @now })
 }
 
+pub fn Ledger.group_count(self) -> Size { @accounts.size }
+
 pub fn Ledger.weight(self, group: Size) -> Weight { @accounts[group].weight }
 
-pub fn Ledger.usage(self, group: Size) -> i128 { @accounts[group].usage }
+pub fn Ledger.usage(self, group: Size) -> i128 {
+  @accounts[group].usage + if @meter.is_holding(group) { @class_usage } else { 0 }
+}
 
-pub fn Ledger.is_ahead(self, group: Size) -> Bool { @accounts[group].usage > @par }
+pub fn Ledger.is_ahead(self, group: Size) -> Bool { @usage(group) > @par }
 
 // Returns a time, later than now, up to which a group that's ahead stays ahead and no group turns
 // idle, unless a request begins or ends first. It's none if that lasts for all time.
@@ -82,12 +91,12 @@ pub fn Ledger.waive_cooling_off(edit self, group: Size) { @par = max(@par, @usag
 // Records that a group has asked for the lock.
 pub fn Ledger.open_request(edit self, group: Size, mode: Mode) {
   // An idle group comes back with at most `max_credit`.
-  claim if not (old @accounts)[group].is_active {
+  tested claim if not (old @accounts)[group].is_active {
     @par - @usage(group) <= @max_credit * (full_tick / @accounts[group].weight)
   }
 
   // No group gains credit or loses a debt by asking.
-  claim @par == old @par and @usage(group) >= (old self).usage(group)
+  tested claim @par == old @par and @usage(group) >= (old self).usage(group)
 
   edit account = @accounts[group]
   if account.open_requests == 0 {
@@ -125,19 +134,21 @@ pub fn Ledger.close_request(edit self, group: Size, mode: Mode) {
 }
 
 pub fn Ledger.start_hold(edit self, group: Size) {
-  @meter.start_hold(group, @accounts[group].weight)
+  edit account = @accounts[group]
+  if @meter.start_hold(group, account.weight) { account.usage -= @class_usage }
 }
 
-pub fn Ledger.end_hold(edit self, group: Size) { @meter.end_hold(group) }
+pub fn Ledger.end_hold(edit self, group: Size) {
+  if @meter.end_hold(group) { @accounts[group].usage += @class_usage }
+}
 
 // Charges the holders for the time up to `now`, and moves par on.
 pub fn Ledger.advance(edit self, now: Ticks) {
   require now >= @now
 
   @meter.charge(@now, now)
-  if not @meter.holders.is_empty() {
-    cost = i128(now - @now) * tick_cost(@meter.class_weight())
-    for holder in @meter.holders { @accounts[holder.group].usage += cost }
+  if not @meter.is_free() {
+    @class_usage += i128(now - @now) * tick_cost(@meter.class_weight())
   }
 
   while @now < now {
@@ -163,7 +174,7 @@ fn Ledger.pace(self) -> Int {
   has_writers = @open_writes > 0 or @now < @writers_idle_at
   if @active_groups == 0 {
     full_tick  // This is the fastest pace, so a quiet lock forgets every debt.
-  } else if has_writers or @meter.holders.is_empty() {
+  } else if has_writers or @meter.is_free() {
     tick_cost(@active_weight)
   } else {
     // Readers with no writer around keep nobody out, so par keeps up with them.

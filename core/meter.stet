@@ -1,78 +1,111 @@
 // Knows which groups hold the lock, and charges each held tick to exactly one of them.
 
+import ./edges { Edges }
 import ./units { Ticks, Weight }
 
-// A group that holds the lock. It has several holds if several of its readers overlap.
-pub data Holder { group: Size, weight: Weight, holds: Size }
+// A group has several holds if several of its readers overlap. While it has any, it's at `place`
+// among the holders, and its part there has to be added to `settled`.
+type Tab { settled: Int = 0, holds: Size = 0, place: Size = 0 }
 
 pub type Meter {
-  pub readonly holders: List<Holder> = [],
-  pub readonly charges: List<Int> = [],
+  tabs: List<Tab> = [],
+  pub readonly holders: List<Size> = [],
+  edges: Edges = Edges.new(),
   pub readonly total: Int = 0,
 }
+  // The holders are the groups that have holds, and each is where its tab and the edges say.
+  tested claim @holders.size == @tabs.count(tab => tab.holds > 0) and @holders.size == @edges.size
+  tested claim every place, group in @holders {
+    @tabs.get(group) is some(tab)
+      and tab.holds > 0
+      and tab.place == place
+      and @edges.weight(place) > 0
+  }
+
   // The groups' charges add up to the time for which the lock was held.
-  claim @charges.sum() == @total
+  tested claim @charges().sum() == @total
 
 pub fn Meter.new() -> Meter { Meter {} }
 
 // Opens an account for one more group. Groups are numbered from 0.
-pub fn Meter.add_group(edit self) { @charges.push(0) }
+pub fn Meter.add_group(edit self) { @tabs.push(Tab {}) }
 
-pub fn Meter.is_holding(self, group: Size) -> Bool { @holders.any(holder => holder.group == group) }
+pub fn Meter.is_free(self) -> Bool { @holders.is_empty() }
+
+pub fn Meter.is_holding(self, group: Size) -> Bool { @tabs[group].holds > 0 }
 
 // The total weight of the groups that hold the lock.
-pub fn Meter.class_weight(self) -> Int { @holders.sum(holder => holder.weight) }
+pub fn Meter.class_weight(self) -> Int { @edges.total_weight }
 
-pub fn Meter.start_hold(edit self, group: Size, weight: Weight) {
-  if edit @holders.first_where(holder => holder.group == group) is some(holder) {
-    holder.holds += 1
-  } else {
-    @holders.push(Holder { group, weight, holds: 1 })
-  }
+pub fn Meter.charged(self, group: Size) -> Int {
+  tab = @tabs[group]
+  tab.settled + if tab.holds > 0 { @edges.part(tab.place) } else { 0 }
 }
 
-pub fn Meter.end_hold(edit self, group: Size) {
-  at = @holders.find_where(holder => holder.group == group) else panic("the group has no hold")
-  @holders[at].holds -= 1
-  if @holders[at].holds == 0 { _ = @holders.swap_remove(at) }
+fn Meter.charges(self) -> List<Int> { List.filled_by(@tabs.size, group => @charged(group)) }
+
+// Returns whether this is the group's only hold.
+pub fn Meter.start_hold(edit self, group: Size, weight: Weight) -> Bool {
+  edit tab = @tabs[group]
+  tab.holds += 1
+  if tab.holds > 1 { return false }
+
+  tab.place = @holders.size
+  @holders.push(group)
+  @edges.push(weight)
+  true
+}
+
+// Returns whether that was the group's last hold.
+pub fn Meter.end_hold(edit self, group: Size) -> Bool {
+  require @is_holding(group)
+
+  edit tab = @tabs[group]
+  tab.holds -= 1
+  if tab.holds > 0 { return false }
+
+  place = tab.place
+  tab.settled += @edges.swap_remove(place)
+  @tabs[@holders[@holders.size - 1]].place = place
+  _ = @holders.swap_remove(place)
+  true
 }
 
 // Charges the time from `from` to `to` to the groups that hold the lock, split by their weights.
 // Each pays its exact part, rounded up or down to a whole tick.
 pub fn Meter.charge(edit self, from: Ticks, to: Ticks) {
   require from <= to
-  claim @total == old @total + if @holders.is_empty() { 0 } else { to - from }
-  claim every group, charge in old @charges {
-    if @is_holding(group) { @charges[group] >= charge } else { @charges[group] == charge }
+  tested claim @total == old @total + if @is_free() { 0 } else { to - from }
+  tested claim every group, charge in (old self).charges() {
+    if @is_holding(group) { @charged(group) >= charge } else { @charged(group) == charge }
   }
 
   ticks = to - from
   match @holders {
     [] => return
-    [only] => @charges[only.group] += ticks
-    else => split(edit @charges, @holders, @class_weight(), ticks, offset: from)
+    [only] => @tabs[only].settled += ticks
+    else => {
+      // Without this, a run of one-tick charges would all go to the last holder.
+      offset = from % @edges.total_weight
+      if not @edges.try_split(ticks, offset) { split(edit @tabs, @holders, @edges, ticks, offset) }
+    }
   }
 
   @total += ticks
 }
 
-// Each holder carries its fraction of a tick over to the next, so the parts add up exactly. The
-// first carry comes from `offset`, or else a run of one-tick charges would all go to the last one.
-fn split(edit charges: [Int], holders: [Holder], whole: Int, ticks: Ticks, offset: Ticks) {
-  proved require whole == holders.sum(holder => holder.weight) and whole > 0
-  claim charges.sum() == (old charges).sum() + ticks
-
+// Gives the same parts as `Edges.try_split`, for numbers of any size. Each holder carries its
+// fraction of a tick over to the next, so the parts add up exactly.
+fn split(edit tabs: [Tab], holders: [Size], edges: Edges, ticks: Ticks, offset: Int) {
   // Whole rounds are taken out first, since `ticks * weight` could overflow.
+  whole = edges.total_weight
   rounds = ticks / whole
   rest = ticks % whole
-  var carry = offset % whole
-  for at, holder in holders {
-    invariant 0 <= carry < whole
-    invariant (charges.sum() - (old charges).sum()) * whole + carry
-      == ticks * holders[..at].sum(done => done.weight) + offset % whole
-
-    due = rest * holder.weight + carry
-    charges[holder.group] += rounds * holder.weight + due / whole
+  var carry = offset
+  for place, group in holders {
+    weight = edges.weight(place)
+    due = rest * weight + carry
+    tabs[group].settled += rounds * weight + due / whole
     carry = due % whole
   }
 }
