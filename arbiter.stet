@@ -61,7 +61,6 @@ pub fn Arbiter.new(options: Options) -> Arbiter {
 pub fn Arbiter.add_group(edit self, weight: Weight) -> Size {
   @ledger.add_group(weight)
   @requests.add_group()
-  @line.add_group()
   @longest_ended_waits.push(0)
   @group_count() - 1
 }
@@ -86,6 +85,7 @@ pub fn Arbiter.request(edit self, group: Size, mode: Mode, now: Ticks) -> Ticket
   // Coming back within a slice takes no look at the other groups.
   if @owns_slice(group) and @may_reenter(request) {
     @start_hold(request)
+    if @requests.first_waiting(group) is not none { @update_line(group) }
     holder = @requests.add_holder(request)
     if mode == :read { @grant_waiters() }  // Another reader may have just finished cooling off.
     return holder
@@ -129,7 +129,7 @@ pub fn Arbiter.advance(edit self, now: Ticks) {
 pub fn Arbiter.next_alarm(self) -> Alarm? {
   if @waiter_on_offer() is some(ticket) { return Alarm { at: @now(), ticket } }
 
-  ticket = try @requests.first_waiting(try @line.first())
+  ticket = try @requests.first_waiting(try @first_in_line())
   request = @requests.get(ticket)
 
   // This ignores whether the lock is held, so that it stays put while a slice's owner comes and
@@ -161,18 +161,16 @@ pub fn Arbiter.report(self, group: Size) -> GroupReport {
 // Every call that's told the time begins here.
 fn Arbiter.move_clock(edit self, now: Ticks) {
   @granted.clear()
-  if now == @now() { return }
-
-  @ledger.advance(now)
-  if @line.size() == 0 { return }
-
-  // The holders were just charged, so those that have waiters too move back in line.
-  for at in 0..@ledger.meter.holders.size { @update_line(@ledger.meter.holders[at]) }
+  if now > @now() { @ledger.advance(now) }
 }
 
+fn Arbiter.first_in_line(self) -> Size? { @line.first(@ledger.class_usage) }
+
+// This has to follow a change to a group's first waiter, or to whether it holds the lock.
 fn Arbiter.update_line(edit self, group: Size) {
   if @requests.first_waiting(group) is some(ticket) {
-    @line.put(Entry { group, usage: @ledger.usage(group), arrival: ticket.serial })
+    entry = Entry { group, usage: @ledger.usage(group), arrival: ticket.serial }
+    @line.put(entry, @ledger.meter.is_holding(group), @ledger.class_usage)
   } else {
     @line.remove(group)
   }
@@ -189,8 +187,8 @@ fn Arbiter.grant_waiters(edit self) {
     }
 
     @requests.promote(ticket)
-    @end_wait(request)
     @start_hold(request)
+    @end_wait(request)
     @granted.push(ticket)
   }
 }
@@ -202,7 +200,7 @@ fn Arbiter.next_in_line(self) -> Ticket? {
     return ticket
   }
 
-  @requests.first_waiting(try @line.first())
+  @requests.first_waiting(try @first_in_line())
 }
 
 // Returns the first waiter of the running slice's owner, if the lock is free for it.
@@ -267,4 +265,5 @@ fn Arbiter.start_hold(edit self, request: Request) {
 fn Arbiter.end_hold(edit self, request: Request) {
   @has_writer = false
   @ledger.end_hold(request.group)
+  if @requests.first_waiting(request.group) is not none { @update_line(request.group) }
 }

@@ -9,7 +9,7 @@ type Tab { settled: Int = 0, holds: Size = 0, place: Size = 0 }
 
 pub type Meter {
   tabs: List<Tab> = [],
-  pub readonly holders: List<Size> = [],
+  holders: List<Size> = [],
   edges: Edges = Edges.new(),
   pub readonly total: Int = 0,
 }
