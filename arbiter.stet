@@ -3,6 +3,7 @@
 
 pub module
 
+import hint
 import ./core/ledger { Ledger }
 import ./core/line { Entry, Line }
 import ./core/requests { Request, Requests }
@@ -42,7 +43,7 @@ pub type Arbiter {
   ledger: Ledger,
   requests: Requests = Requests.new(),
   line: Line = Line.new(),
-  slice: Slice? = none,
+  slice: Slice? = none,  // This is none once the slice has ended.
   has_writer: Bool = false,
   longest_ended_waits: List<Ticks> = [],
 
@@ -85,14 +86,23 @@ pub fn Arbiter.request(edit self, group: Size, mode: Mode, now: Ticks) -> Ticket
   // Coming back within a slice takes no look at the other groups.
   if @owns_slice(group) and @may_reenter(request) {
     @start_hold(request)
-    if @requests.first_waiting(group) is not none { @update_line(group) }
+    if @requests.has_waiter(group) { @update_line(group) }
     holder = @requests.add_holder(request)
     if mode == :read { @grant_waiters() }  // Another reader may have just finished cooling off.
     return holder
   }
 
+  // A request that would go to the front of the line and be granted there needn't join it.
+  is_first_of_group = not @requests.has_waiter(group)
+  if is_first_of_group and @would_lead_line(group) and @may_enter(request, @line.size() + 1) {
+    @start_turn(request)
+    holder = @requests.add_holder(request)
+    @grant_waiters()
+    return holder
+  }
+
   ticket = @requests.add_waiter(request)
-  @update_line(group)
+  if is_first_of_group { @update_line(group) }
   @grant_waiters()
   @granted.retain(other => other != ticket)
   ticket
@@ -135,8 +145,11 @@ pub fn Arbiter.next_alarm(self) -> Alarm? {
   // This ignores whether the lock is held, so that it stays put while a slice's owner comes and
   // goes.
   var at = @now()
-  if @is_cooling_off(request.group) { at = try @ledger.stays_ahead_until(request.group) }
-  if @running_slice() is some(slice) and @is_held_up_by(slice, request) {
+  if @is_cooling_off(request.group, @line.size()) {
+    at = try @ledger.stays_ahead_until(request.group)
+  }
+
+  if @slice is some(slice) and @is_held_up_by(slice, request) {
     at = max(at, try Ticks.of(slice.ends_at))
   }
 
@@ -161,10 +174,20 @@ pub fn Arbiter.report(self, group: Size) -> GroupReport {
 // Every call that's told the time begins here.
 fn Arbiter.move_clock(edit self, now: Ticks) {
   @granted.clear()
-  if now > @now() { @ledger.advance(now) }
+  if now == @now() { return }
+
+  @ledger.advance(now)
+  if @slice is some(slice) and slice.ends_at <= now { @slice = none }
 }
 
-fn Arbiter.first_in_line(self) -> Size? { @line.first(@ledger.class_usage) }
+fn Arbiter.first_in_line(self) -> Size? { @line.first(@ledger.class_usage)?.group }
+
+// Whether a group that has no waiter would be served next, if it asked now.
+fn Arbiter.would_lead_line(self, group: Size) -> Bool {
+  if @slice is some(slice) and @requests.has_waiter(slice.owner) { return false }
+  first = @line.first(@ledger.class_usage) else return true
+  @ledger.usage(group) < first.usage
+}
 
 // This has to follow a change to a group's first waiter, or to whether it holds the lock.
 fn Arbiter.update_line(edit self, group: Size) {
@@ -176,27 +199,36 @@ fn Arbiter.update_line(edit self, group: Size) {
   }
 }
 
-fn Arbiter.grant_waiters(edit self) {
-  while @next_in_line() is some(ticket) {
-    request = @requests.get(ticket)
-    if not @may_enter(request) { return }
-
-    if not @owns_slice(request.group) { @ledger.waive_cooling_off(request.group) }
-    if @running_slice() is none {
-      @slice = Slice { owner: request.group, mode: request.mode, ends_at: @now() + @slice_length }
-    }
-
-    @requests.promote(ticket)
-    @start_hold(request)
-    @end_wait(request)
-    @granted.push(ticket)
+inline fn Arbiter.grant_waiters(edit self) {
+  while not @has_writer and @next_in_line() is some(ticket) {
+    if not @may_enter(@requests.get(ticket), @line.size()) { return }
+    @grant(ticket)
   }
+}
+
+fn Arbiter.grant(edit self, ticket: Ticket) {
+  hint.no_inline()
+  request = @requests.get(ticket)
+  @requests.promote(ticket)
+  @start_turn(request)
+  @end_wait(request)
+  @granted.push(ticket)
+}
+
+// Starts the hold of the request that's next in line, and a slice if none is running.
+fn Arbiter.start_turn(edit self, request: Request) {
+  if not @owns_slice(request.group) { @ledger.waive_cooling_off(request.group) }
+  if @slice is none and @slice_length > 0 {
+    @slice = Slice { owner: request.group, mode: request.mode, ends_at: @now() + @slice_length }
+  }
+
+  @start_hold(request)
 }
 
 // Returns the only waiter that may be granted next. Nobody passes it, even if it can't enter yet,
 // so a stream of readers can't starve a writer.
 fn Arbiter.next_in_line(self) -> Ticket? {
-  if @running_slice() is some(slice) and @requests.first_waiting(slice.owner) is some(ticket) {
+  if @slice is some(slice) and @requests.first_waiting(slice.owner) is some(ticket) {
     return ticket
   }
 
@@ -206,25 +238,26 @@ fn Arbiter.next_in_line(self) -> Ticket? {
 // Returns the first waiter of the running slice's owner, if the lock is free for it.
 fn Arbiter.waiter_on_offer(self) -> Ticket? {
   if not @is_free() { return none }
-  @requests.first_waiting((try @running_slice()).owner)
+  @requests.first_waiting(try @slice?.owner)
 }
 
 // A slice's owner may take a free lock ahead of its own waiters, but can't keep it from them by
 // adding readers.
 fn Arbiter.may_reenter(self, request: Request) -> Bool {
-  @is_free() or (@has_room_for(request.mode) and @requests.first_waiting(request.group) is none)
+  @is_free() or (@has_room_for(request.mode) and not @requests.has_waiter(request.group))
 }
 
-fn Arbiter.may_enter(self, request: Request) -> Bool {
+// `in_line` is how many groups are waiting, which includes the request's own.
+fn Arbiter.may_enter(self, request: Request, in_line: Size) -> Bool {
   if not @has_room_for(request.mode) { return false }
-  if @running_slice() is some(slice) and @is_held_up_by(slice, request) { return false }
-  not @is_cooling_off(request.group)
+  if @slice is some(slice) and @is_held_up_by(slice, request) { return false }
+  not @is_cooling_off(request.group, in_line)
 }
 
 // A group that's ahead of its share sits out, once its own slice is over. That's to leave the lock
 // to active groups that aren't in line, so if there are none, the first in line needn't.
-fn Arbiter.is_cooling_off(self, group: Size) -> Bool {
-  @ledger.is_ahead(group) and @line.size() < @ledger.active_groups and not @owns_slice(group)
+fn Arbiter.is_cooling_off(self, group: Size, in_line: Size) -> Bool {
+  @ledger.is_ahead(group) and in_line < @ledger.active_groups and not @owns_slice(group)
 }
 
 fn Arbiter.is_free(self) -> Bool { @ledger.meter.is_free() }
@@ -240,15 +273,10 @@ fn Arbiter.has_room_for(self, mode: Mode) -> Bool {
 // its owner isn't waiting.
 fn Arbiter.is_held_up_by(self, slice: Slice, request: Request) -> Bool {
   if slice.owner == request.group { return false }
-  slice.mode == :write or request.mode == :write or @requests.first_waiting(slice.owner) is not none
+  slice.mode == :write or request.mode == :write or @requests.has_waiter(slice.owner)
 }
 
-fn Arbiter.running_slice(self) -> Slice? {
-  slice = try @slice
-  if @now() < slice.ends_at { slice } else { none }
-}
-
-fn Arbiter.owns_slice(self, group: Size) -> Bool { @running_slice()?.owner == group }
+fn Arbiter.owns_slice(self, group: Size) -> Bool { @slice?.owner == group }
 
 // Follows a request's leaving its queue, whether it was granted or withdrawn.
 fn Arbiter.end_wait(edit self, request: Request) {
@@ -265,5 +293,5 @@ fn Arbiter.start_hold(edit self, request: Request) {
 fn Arbiter.end_hold(edit self, request: Request) {
   @has_writer = false
   @ledger.end_hold(request.group)
-  if @requests.first_waiting(request.group) is not none { @update_line(request.group) }
+  if @requests.has_waiter(request.group) { @update_line(request.group) }
 }

@@ -47,6 +47,10 @@ pub type Ledger {
   pub readonly class_usage: i128 = 0,
   pub readonly active_groups: Size = 0,
   active_weight: Int = 0,
+
+  // This is `tick_cost(active_weight)`. If that weight is 0, it's the fastest pace, so that a quiet
+  // lock forgets every debt.
+  active_pace: Int = full_tick,
   reminders: Heap<Reminder> = Heap(),
   open_writes: Size = 0,
   writers_idle_at: Int = 0,
@@ -107,6 +111,7 @@ pub fn Ledger.open_request(edit self, group: Size, mode: Mode) {
     account.is_active = true
     @active_groups += 1
     @active_weight += account.weight
+    @active_pace = tick_cost(@active_weight)
   }
 
   account.open_requests += 1
@@ -155,7 +160,7 @@ pub fn Ledger.advance(edit self, now: Ticks) {
     until = min(now, @pace_lasts_until())
     @par += i128(until - @now) * @pace()
     @now = until
-    @retire_idle_groups()
+    if @reminders.peek()?.at == until { @retire_idle_groups() }
   }
 }
 
@@ -171,16 +176,11 @@ fn Account.allowed_lag(self, now: Ticks, max_credit: Ticks) -> i128 {
 
 // How much par rises in a tick.
 fn Ledger.pace(self) -> Int {
-  has_writers = @open_writes > 0 or @now < @writers_idle_at
-  if @active_groups == 0 {
-    full_tick  // This is the fastest pace, so a quiet lock forgets every debt.
-  } else if has_writers or @meter.is_free() {
-    tick_cost(@active_weight)
-  } else {
-    // Readers with no writer around keep nobody out, so par keeps up with them.
-    tick_cost(@meter.class_weight())
-  }
+  // Readers with no writer around keep nobody out, so par keeps up with them.
+  if @has_writers() or @meter.is_free() { @active_pace } else { tick_cost(@meter.class_weight()) }
 }
+
+fn Ledger.has_writers(self) -> Bool { @open_writes > 0 or @now < @writers_idle_at }
 
 // Returns a time before which the pace won't change by itself.
 fn Ledger.pace_lasts_until(self) -> Int {
@@ -202,6 +202,7 @@ fn Ledger.retire_idle_groups(edit self) {
       account.is_active = false
       @active_groups -= 1
       @active_weight -= account.weight
+      @active_pace = tick_cost(max(@active_weight, 1))
     }
   }
 }

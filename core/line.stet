@@ -17,11 +17,11 @@ pub fn Line.new() -> Line { Line {} }
 
 pub fn Line.size(self) -> Size { @resting.heap.size + @holding.heap.size }
 
-pub fn Line.first(self, class_usage: i128) -> Size? {
-  holder = @holding.heap.first() else return @resting.heap.first()?.group
-  other = @resting.heap.first() else return holder.group
-  is_holder_first = goes_before(Entry { ..holder, usage: holder.usage + class_usage }, other)
-  if is_holder_first { holder.group } else { other.group }
+pub inline fn Line.first(self, class_usage: i128) -> Entry? {
+  other = @resting.heap.first()
+  stored = @holding.heap.first() else return other
+  holder = Entry { ..stored, usage: stored.usage + class_usage }
+  if other is some(entry) and goes_before(entry, holder) { entry } else { holder }
 }
 
 // Adds a group to the line, or moves it if it's there already. If it holds the lock, its usage goes

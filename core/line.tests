@@ -11,7 +11,7 @@ test "equal usage goes by arrival" {
   var line = Line.new()
   line.put(Entry { group: 0, usage: 5, arrival: 2 }, is_holding: each(false, true), class_usage: 3)
   line.put(Entry { group: 1, usage: 5, arrival: 1 }, is_holding: each(false, true), class_usage: 3)
-  expect line.first(class_usage: 3) == 1
+  expect line.first(class_usage: 3)?.group == 1
 }
 
 test "it agrees with a list that's searched from end to end" (steps: List<Step>) {
@@ -28,7 +28,7 @@ test "it agrees with a list that's searched from end to end" (steps: List<Step>)
         line.remove(group)
         plain.retain(other => other.entry.group != group)
       }
-      :remove_first => if line.first(class_usage) is some(group) {
+      :remove_first => if line.first(class_usage)?.group is some(group) {
         line.remove(group)
         plain.retain(other => other.entry.group != group)
       }
@@ -42,7 +42,7 @@ test "it agrees with a list that's searched from end to end" (steps: List<Step>)
 
     first = plain.min_by(other => (Int(other.entry.usage), other.entry.arrival))
     expect line.size() == plain.size
-    expect line.first(class_usage) == first?.entry.group
+    expect line.first(class_usage) == first?.entry
   }
 }
 
@@ -59,7 +59,7 @@ test "a long line comes out in order after moves and removals in its middle" {
   for group in 0..300 by 3 { line.remove(group) }
 
   var usages = List<Int>()
-  while line.first(class_usage: 0) is some(group) {
+  while line.first(class_usage: 0)?.group is some(group) {
     usages.push(group * 101 % 300)
     line.remove(group)
   }

@@ -38,6 +38,8 @@ pub fn Requests.status(self, ticket: Ticket) -> Status {
 // Returns what was asked for. The ticket mustn't be finished.
 pub fn Requests.get(self, ticket: Ticket) -> Request { @slots[ticket.slot].request }
 
+pub fn Requests.has_waiter(self, group: Size) -> Bool { @queues[group].first is not none }
+
 // Returns the request that has waited longest in a group.
 pub fn Requests.first_waiting(self, group: Size) -> Ticket? {
   slot = try @queues[group].first
