@@ -3,6 +3,8 @@
 
 pub module
 
+part shortcut
+
 import hint
 import ./core/ledger { Ledger }
 import ./core/line { Entry, Line }
@@ -46,6 +48,7 @@ pub type Arbiter {
   slice: Slice? = none,  // This is none once the slice has ended.
   has_writer: Bool = false,
   longest_ended_waits: List<Ticks> = [],
+  shortcut: Shortcut = :closed,
 
   // The waiting requests that were given the lock by the latest call that was told the time.
   pub readonly granted: List<Ticket> = [],
@@ -72,12 +75,16 @@ pub fn Arbiter.group_count(self) -> Size { @ledger.group_count() }
 pub fn Arbiter.now(self) -> Ticks { @ledger.now }
 
 // Says how a request stands. The ticket has to come from this arbiter.
-pub fn Arbiter.status(self, ticket: Ticket) -> Status { @requests.status(ticket) }
+pub fn Arbiter.status(self, ticket: Ticket) -> Status {
+  if @is_shortcut_holder(ticket) { :holding } else { @requests.status(ticket) }
+}
 
 // Asks for the lock. If the ticket's status isn't `:holding` at once, a later call lists it in
 // `granted`. Either way, pass it to `release` in the end.
 pub fn Arbiter.request(edit self, group: Size, mode: Mode, now: Ticks) -> Ticket {
   require group < @group_count(), now >= @now()
+
+  if @try_reenter(group, mode, now) is some(holder) { return holder }
 
   @move_clock(now)
   @ledger.open_request(group, mode)
@@ -85,9 +92,7 @@ pub fn Arbiter.request(edit self, group: Size, mode: Mode, now: Ticks) -> Ticket
 
   // Coming back within a slice takes no look at the other groups.
   if @owns_slice(group) and @may_reenter(request) {
-    @start_hold(request)
-    if @requests.has_waiter(group) { @update_line(group) }
-    holder = @requests.add_holder(request)
+    holder = @reenter(request)
     if mode == :read { @grant_waiters() }  // Another reader may have just finished cooling off.
     return holder
   }
@@ -112,10 +117,12 @@ pub fn Arbiter.request(edit self, group: Size, mode: Mode, now: Ticks) -> Ticket
 pub fn Arbiter.release(edit self, ticket: Ticket, now: Ticks) {
   require now >= @now()
 
+  if @try_leave(ticket, now) { return }
+
   @move_clock(now)
   status = @requests.status(ticket)
+  request = @requests.get(ticket)
   if status != :finished {
-    request = @requests.get(ticket)
     @requests.finish(ticket)
     if status == :holding { @end_hold(request) } else { @end_wait(request) }
     @ledger.close_request(request.group, request.mode)
@@ -124,6 +131,7 @@ pub fn Arbiter.release(edit self, ticket: Ticket, now: Ticks) {
   // A sleeping thread takes far longer to wake than a brief hold lasts. So inside a slice, the lock
   // stays free until the next call, and a thread of the owner's that's awake may take it first.
   if @waiter_on_offer() is none { @grant_waiters() }
+  if status == :holding and @is_free() { @open_shortcut(request.group) }
 }
 
 // Lets time pass, which may end a slice or a cooling-off period, and so grant the lock.
@@ -137,7 +145,9 @@ pub fn Arbiter.advance(edit self, now: Ticks) {
 // Says when `advance` is next needed, if no other call comes first. It may be early, but a free
 // lock is never due to a waiter before then. Ask again after each call.
 pub fn Arbiter.next_alarm(self) -> Alarm? {
-  if @waiter_on_offer() is some(ticket) { return Alarm { at: @now(), ticket } }
+  if @shortcut is not :taken(_, _) and @waiter_on_offer() is some(ticket) {
+    return Alarm { at: @now(), ticket }
+  }
 
   ticket = try @requests.first_waiting(try @first_in_line())
   request = @requests.get(ticket)
@@ -171,9 +181,10 @@ pub fn Arbiter.report(self, group: Size) -> GroupReport {
   GroupReport { weight: @ledger.weight(group), held: @ledger.meter.charged(group), longest_wait }
 }
 
-// Every call that's told the time begins here.
+// Every call that's told the time begins here, unless it takes the shortcut.
 fn Arbiter.move_clock(edit self, now: Ticks) {
   @granted.clear()
+  @close_shortcut()
   if now == @now() { return }
 
   @ledger.advance(now)
@@ -213,6 +224,13 @@ fn Arbiter.grant(edit self, ticket: Ticket) {
   @start_turn(request)
   @end_wait(request)
   @granted.push(ticket)
+}
+
+// Starts a hold for the slice's owner.
+fn Arbiter.reenter(edit self, request: Request) -> Ticket {
+  @start_hold(request)
+  if @requests.has_waiter(request.group) { @update_line(request.group) }
+  @requests.add_holder(request)
 }
 
 // Starts the hold of the request that's next in line, and a slice if none is running.

@@ -216,3 +216,16 @@ test "readers of two groups pay once between them for their overlap" {
   arbiter.release(long, 100)
   expect arbiter.report(export_job).held == 70 and arbiter.report(desk).held == 30
 }
+
+test "a hold that's taken by the shortcut is charged if it outlasts the tick" {
+  var arbiter = arbiter_for([1], slice: 10, idle_after: 100)
+  arbiter.release(arbiter.request(0, :write, 0), 1)
+  brief = arbiter.try_reenter(0, :read, 1) else panic("the shortcut is closed")
+  expect arbiter.try_leave(brief, 1) and arbiter.status(brief) == :finished
+
+  long = arbiter.try_reenter(0, :write, 1) else panic("the shortcut is closed")
+  expect arbiter.status(long) == :holding and not arbiter.try_leave(brief, 1)
+  expect not arbiter.try_leave(long, 5)
+  arbiter.release(long, 5)
+  expect arbiter.total_held() == 5
+}

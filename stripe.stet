@@ -47,7 +47,10 @@ internal fn Stripe.request(
   mode: Mode,
 ) -> (Ticket, Notify?) uses Clock, tasks {
   edit lock = @lock(key)
-  ticket = lock.arbiter.request(group, mode, Clock.monotonic_micros())
+  now = Clock.monotonic_micros()
+  if lock.arbiter.try_reenter(group, mode, now) is some(holder) { return (holder, none) }
+
+  ticket = lock.arbiter.request(group, mode, now)
   wake = if lock.arbiter.status(ticket) == :waiting { some(lock.add_sleeper(ticket)) } else { none }
   lock.wake_waiters()
   (ticket, wake)
@@ -74,7 +77,10 @@ internal fn Stripe.time_to_sleep(edit self, _stripe: Int, key: Notify, ticket: T
 // Releases a lock, or gives up waiting for it. As a cleanup, it may be repeated or come late.
 internal fn Stripe.release(edit self, _stripe: Int, key: Notify, ticket: Ticket) uses Clock, tasks {
   edit lock = @locks.get(key) else return
-  lock.arbiter.release(ticket, Clock.monotonic_micros())
+  now = Clock.monotonic_micros()
+  if lock.arbiter.try_leave(ticket, now) { return }
+
+  lock.arbiter.release(ticket, now)
   lock.wake_waiters()
 }
 
@@ -113,7 +119,7 @@ fn LockState.sleeper(self, ticket: Ticket) -> edit Sleeper {
 }
 
 // Wakes those who were just granted the lock, and the alarm's waiter if it would oversleep. This
-// has to follow every call that tells the arbiter the time.
+// has to follow every call that tells the arbiter the time, except by the shortcut.
 fn LockState.wake_waiters(edit self) {
   for ticket in @arbiter.granted { @sleeper(ticket).wake.wake_all() }
 

@@ -74,6 +74,8 @@ pub fn Ledger.usage(self, group: Size) -> i128 {
   @accounts[group].usage + if @meter.is_holding(group) { @class_usage } else { 0 }
 }
 
+pub fn Ledger.is_active(self, group: Size) -> Bool { @accounts[group].is_active }
+
 pub fn Ledger.is_ahead(self, group: Size) -> Bool { @usage(group) > @par }
 
 // Returns a time, later than now, up to which a group that's ahead stays ahead and no group turns
@@ -122,7 +124,7 @@ pub fn Ledger.open_request(edit self, group: Size, mode: Mode) {
 pub fn Ledger.close_request(edit self, group: Size, mode: Mode) {
   if mode == :write {
     @open_writes -= 1
-    @writers_idle_at = @now + @idle_after
+    @note_writer()
   }
 
   edit account = @accounts[group]
@@ -137,6 +139,9 @@ pub fn Ledger.close_request(edit self, group: Size, mode: Mode) {
     @retire_idle_groups()  // If `idle_after` is 0, this one is idle already.
   }
 }
+
+// Records that a write has just ended.
+pub fn Ledger.note_writer(edit self) { @writers_idle_at = @now + @idle_after }
 
 pub fn Ledger.start_hold(edit self, group: Size) {
   edit account = @accounts[group]
@@ -180,7 +185,7 @@ fn Ledger.pace(self) -> Int {
   if @has_writers() or @meter.is_free() { @active_pace } else { tick_cost(@meter.class_weight()) }
 }
 
-fn Ledger.has_writers(self) -> Bool { @open_writes > 0 or @now < @writers_idle_at }
+pub fn Ledger.has_writers(self) -> Bool { @open_writes > 0 or @now < @writers_idle_at }
 
 // Returns a time before which the pace won't change by itself.
 fn Ledger.pace_lasts_until(self) -> Int {

@@ -35,7 +35,7 @@ pub fn Requests.status(self, ticket: Ticket) -> Status {
   if slot.serial == ticket.serial { slot.status } else { :finished }
 }
 
-// Returns what was asked for. The ticket mustn't be finished.
+// Returns what was asked for. It means nothing if the ticket is finished.
 pub fn Requests.get(self, ticket: Ticket) -> Request { @slots[ticket.slot].request }
 
 pub fn Requests.has_waiter(self, group: Size) -> Bool { @queues[group].first is not none }
@@ -45,6 +45,14 @@ pub fn Requests.first_waiting(self, group: Size) -> Ticket? {
   slot = try @queues[group].first
   Ticket { slot, serial: @slots[slot].serial }
 }
+
+// Returns the ticket that the next request will get.
+pub fn Requests.next_ticket(self) -> Ticket {
+  Ticket { slot: @vacant.last() else @slots.size, serial: @last_serial + 1 }
+}
+
+// Does what adding a request and finishing it would, if a slot is vacant.
+pub fn Requests.skip_ticket(edit self) { @last_serial += 1 }
 
 // Records a request that holds the lock without having waited.
 pub fn Requests.add_holder(edit self, request: Request) -> Ticket { @add(request, :holding, none) }

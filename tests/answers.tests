@@ -1,7 +1,7 @@
 // Runs the arbiter beside its exact plain version, and compares every answer after every call.
 
 import random
-import ../arbiter { Arbiter, GroupReport, Options, Ticket }
+import ../arbiter { Arbiter, GroupReport, Mode, Options, Ticket }
 import ./exact { Exact }
 
 const last_tick = (1 << 62) - 1
@@ -25,7 +25,9 @@ fn Twins.after(self, ticks: Int) -> Int { min(@exact.now + ticks, last_tick) }
 
 fn Twins.request(edit self, group: Int, is_write: Bool, ticks: Int) -> Ticket {
   now = @after(ticks)
-  ticket = @arbiter.request(group, if is_write { :write } else { :read }, now)
+  mode: Mode = if is_write { :write } else { :read }
+  @check_shortcut(group, mode, now)
+  ticket = @arbiter.request(group, mode, now)
   expected = @exact.request(group, is_write, now)
   expect ticket.slot == expected.slot and ticket.serial == expected.serial
   @open.push(ticket)
@@ -47,6 +49,16 @@ fn Twins.advance(edit self, ticks: Int) {
   @arbiter.advance(now)
   @exact.advance(now)
   @compare()
+}
+
+// The blocking lock wakes nobody after a call by the shortcut, so no alarm may come forward.
+fn Twins.check_shortcut(self, group: Int, mode: Mode, now: Int) {
+  var trial = copy @arbiter
+  ticket = trial.try_reenter(group, mode, now) else return
+  before = @arbiter.next_alarm()?.at else Int.max_value()
+  expect trial.granted == [] and (trial.next_alarm()?.at else before) >= before
+  expect trial.try_leave(ticket, now)
+  expect trial.granted == [] and (trial.next_alarm()?.at else before) >= before
 }
 
 fn Twins.holders(self) -> List<Ticket> { @open.filter(open => @arbiter.status(open) == :holding) }
