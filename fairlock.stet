@@ -48,14 +48,14 @@ pub locked port Locks = Stripe
 pub fn provider() -> List<Stripe> { List.filled_by(stripe_count, _ => Stripe {}) }
 
 // Tasks share a lock by borrowing it.
-pub unique type Lock { stripe: Int, key: Notify } cleanup Locks.close(stripe, key)
+pub unique type Lock { stripe: Int, address: Address } cleanup Locks.close(stripe, address)
 
 // Callers that are charged together. It belongs to the lock that it was added to.
 pub type Group { lock_key: Notify, number: Size }
 
 // A place in line, and then the lock itself. Being a cleanup, it's given back even after a panic.
-unique type Hold { stripe: Int, key: Notify, ticket: Ticket }
-  cleanup Locks.release(stripe, key, ticket)
+unique type Hold { stripe: Int, address: Address, ticket: Ticket }
+  cleanup Locks.release(stripe, address, ticket)
 
 pub fn Lock.new(options: Options = Options {}) -> Lock uses Locks, tasks {
   in_micros = arbiter.Options {
@@ -64,14 +64,13 @@ pub fn Lock.new(options: Options = Options {}) -> Lock uses Locks, tasks {
     idle_after: options.idle_after.micros(),
   }
 
-  lock = Lock { stripe: Locks.next_number(0), key: Notify.new() }
-  Locks.open(lock.stripe, lock.key, in_micros)
-  lock
+  stripe = Locks.next_number(0)
+  Lock { stripe, address: Locks.open(stripe, Notify.new(), in_micros) }
 }
 
 // Adds a group, even while the lock is in use. The name is only for reports.
 pub fn Lock.add_group(self, name: Str, weight: Weight = 1) -> Group uses Locks {
-  Group { lock_key: @key, number: Locks.add_group(@stripe, @key, name, weight) }
+  Group { lock_key: @address.key, number: Locks.add_group(@stripe, @address, name, weight) }
 }
 
 // Calls `work` while holding the lock alone, and charges the time to `group`. The lock is released
@@ -102,7 +101,7 @@ pub fn Lock.read<R: Any, E>(
 }
 
 // Reports on all the groups, in the order that they were added, up to this moment.
-pub fn Lock.report(self) -> Report uses Locks { Locks.report(@stripe, @key) }
+pub fn Lock.report(self) -> Report uses Locks { Locks.report(@stripe, @address) }
 
 fn Lock.hold_while<R: Any, E>(
   self,
@@ -111,18 +110,21 @@ fn Lock.hold_while<R: Any, E>(
   timeout: Duration,
   work: fn() -> R fails E | CancelReason,
 ) -> R fails E | CancelReason {
-  if group.lock_key != @key { panic("this group belongs to another lock") }
+  if group.lock_key != @address.key { panic("this group belongs to another lock") }
 
   // This also lets the core's other tasks run now and then, so that they can get in line.
   if not tasks.may_wait() {
     fail tasks.cancel_reason() else panic("a task that may not wait has been canceled")
   }
 
-  (ticket, wake) = Locks.request(@stripe, @key, group.number, mode)
-  hold = Hold { stripe: @stripe, key: @key, ticket }
+  (ticket, wake) = Locks.request(@stripe, @address, group.number, mode)
+  hold = Hold { stripe: @stripe, address: @address, ticket }
   if wake is some(key) { hold.wait(key, timeout) }
   result = work()
-  _ = take hold
+
+  // This is quicker than letting the cleanup do it.
+  Locks.release(@stripe, @address, ticket)
+  hold.cancel_cleanup()
   result
 }
 
@@ -132,7 +134,7 @@ fn Hold.wait(self, wake: Notify, timeout: Duration) fails CancelReason {
   loop {
     // The watch catches a wake that comes between looking and going to sleep.
     is_held = wake.watch(watch => {
-      sleep = Locks.time_to_sleep(@stripe, @key, @ticket) else return true
+      sleep = Locks.time_to_sleep(@stripe, @address, @ticket) else return true
       time_left = timeout - (Clock.monotonic() - started)
       if time_left <= 0s { fail CancelReason.timed_out }
       _ = watch.wait(min(sleep, time_left))

@@ -145,6 +145,22 @@ test "locks are independent, even on the same stripe" {
   expect inner == "free"
 }
 
+test "a late cleanup leaves alone the lock that took its own lock's place" {
+  var stripe = Stripe {}
+  options = arbiter.Options { slice: 0, max_credit: 0, idle_after: 0 }
+  closed = stripe.open(0, Notify.new(), options)
+  (stale, _) = stripe.request(0, closed, stripe.add_group(0, closed, "desk", 1), :write)
+  stripe.close(0, closed)
+
+  current = stripe.open(0, Notify.new(), options)
+  (ticket, _) = stripe.request(0, current, stripe.add_group(0, current, "desk", 1), :write)
+  expect current.index == closed.index and ticket == stale
+
+  stripe.release(0, closed, stale)
+  stripe.close(0, closed)
+  expect stripe.lock(current).arbiter.status(ticket) == :holding
+}
+
 test "a report has each group's time and longest wait, up to now" {
   sim.set_max_delay(0ms)
   lock = Lock.new()

@@ -9,10 +9,22 @@ part of fairlock
 data Sleeper { wake: Notify, wakes_at: Int? }
 
 // `sleepers` is indexed by tickets' slots. An entry means something only while its ticket waits.
-type LockState { arbiter: Arbiter, names: List<Text> = [], sleepers: List<Sleeper?> = [] }
+type LockState {
+  key: Notify,
+  arbiter: Arbiter,
+  names: List<Text> = [],
+  sleepers: List<Sleeper?> = [],
+}
+
+// Where a lock is in its stripe. A later lock may get the same `index`, but never the same `key`.
+internal data Address { index: Size, key: Notify }
 
 // Each method's first argument is the number by which the port picked this stripe.
-pub port type Stripe { locks: Map<Notify, LockState> = Map(), locks_placed: Size = 0 }
+pub port type Stripe {
+  locks: List<LockState?> = [],
+  vacant: List<Size> = [],
+  locks_placed: Size = 0,
+}
 
 // Returns 0, 1, 2 and so on. One stripe does this for all, to spread the locks over them.
 internal fn Stripe.next_number(edit self, _stripe: Int) -> Int {
@@ -20,20 +32,28 @@ internal fn Stripe.next_number(edit self, _stripe: Int) -> Int {
   @locks_placed - 1
 }
 
-internal fn Stripe.open(edit self, _stripe: Int, key: Notify, options: arbiter.Options) {
-  @locks[key] = LockState { arbiter: Arbiter.new(options) }
+internal fn Stripe.open(edit self, _stripe: Int, key: Notify, options: arbiter.Options) -> Address {
+  index = @vacant.pop() else @locks.size
+  @locks.grow_to(index + 1, none)
+  @locks[index] = LockState { key, arbiter: Arbiter.new(options) }
+  Address { index, key }
 }
 
-internal fn Stripe.close(edit self, _stripe: Int, key: Notify) { _ = @locks.swap_remove(key) }
+internal fn Stripe.close(edit self, _stripe: Int, address: Address) {
+  if @find(address) is none { return }
+
+  @locks[address.index] = none
+  @vacant.push(address.index)
+}
 
 internal fn Stripe.add_group(
   edit self,
   _stripe: Int,
-  key: Notify,
+  address: Address,
   name: Str,
   weight: Weight,
 ) -> Size {
-  edit lock = @lock(key)
+  edit lock = @lock(address)
   lock.names.push(name)
   lock.arbiter.add_group(weight)
 }
@@ -42,11 +62,11 @@ internal fn Stripe.add_group(
 internal fn Stripe.request(
   edit self,
   _stripe: Int,
-  key: Notify,
+  address: Address,
   group: Size,
   mode: Mode,
 ) -> (Ticket, Notify?) uses Clock, tasks {
-  edit lock = @lock(key)
+  edit lock = @lock(address)
   now = Clock.monotonic_micros()
   if lock.arbiter.try_reenter(group, mode, now) is some(holder) { return (holder, none) }
 
@@ -57,9 +77,13 @@ internal fn Stripe.request(
 }
 
 // Returns how long a waiter may sleep unless it's woken, or none if it now holds the lock.
-internal fn Stripe.time_to_sleep(edit self, _stripe: Int, key: Notify, ticket: Ticket) -> Duration?
-    uses Clock, tasks {
-  edit lock = @lock(key)
+internal fn Stripe.time_to_sleep(
+  edit self,
+  _stripe: Int,
+  address: Address,
+  ticket: Ticket,
+) -> Duration? uses Clock, tasks {
+  edit lock = @lock(address)
   now = Clock.monotonic_micros()
   lock.arbiter.advance(now)
   wakes_at = if lock.arbiter.next_alarm() is some(alarm) and alarm.ticket == ticket {
@@ -75,8 +99,9 @@ internal fn Stripe.time_to_sleep(edit self, _stripe: Int, key: Notify, ticket: T
 }
 
 // Releases a lock, or gives up waiting for it. As a cleanup, it may be repeated or come late.
-internal fn Stripe.release(edit self, _stripe: Int, key: Notify, ticket: Ticket) uses Clock, tasks {
-  edit lock = @locks.get(key) else return
+internal fn Stripe.release(edit self, _stripe: Int, address: Address, ticket: Ticket)
+    uses Clock, tasks {
+  edit lock = @find(address) else return
   now = Clock.monotonic_micros()
   if lock.arbiter.try_leave(ticket, now) { return }
 
@@ -84,8 +109,8 @@ internal fn Stripe.release(edit self, _stripe: Int, key: Notify, ticket: Ticket)
   lock.wake_waiters()
 }
 
-internal fn Stripe.report(edit self, _stripe: Int, key: Notify) -> Report uses Clock, tasks {
-  edit lock = @lock(key)
+internal fn Stripe.report(edit self, _stripe: Int, address: Address) -> Report uses Clock, tasks {
+  edit lock = @lock(address)
   lock.arbiter.advance(Clock.monotonic_micros())
   lock.wake_waiters()
   groups = List.filled_by(lock.names.size, group => {
@@ -101,8 +126,14 @@ internal fn Stripe.report(edit self, _stripe: Int, key: Notify) -> Report uses C
   Report { held: lock.arbiter.total_held() * 1us, groups }
 }
 
-fn Stripe.lock(self, key: Notify) -> edit LockState {
-  @locks.get(key) else panic("a lock has to be used under the `with` in which it was made")
+inline fn Stripe.find(self, address: Address) -> edit LockState? {
+  if address.index >= @locks.size { return none }
+  edit lock = try @locks[address.index]
+  if lock.key == address.key { lock } else { none }
+}
+
+inline fn Stripe.lock(self, address: Address) -> edit LockState {
+  @find(address) else panic("a lock has to be used under the `with` in which it was made")
 }
 
 fn LockState.add_sleeper(edit self, ticket: Ticket) -> Notify {
