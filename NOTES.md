@@ -29,6 +29,9 @@
 - Groups that are equally far behind go in the order that their oldest waiters asked.
 - A group's waiters are served in order. But during its slice, a new caller of that group may take
   a free lock before a waiter has woken. Each new slice starts with the oldest waiter.
+- A waiter is slower to wake while another core of its group is making calls of under about 250 ns
+  each. It naps for 125 µs and then for twice as long, at most until the slice ends, or until it has
+  used half of what was left of its timeout. A group's waiters divide 20 ms of naps between them.
 - Outside a slice, a reader doesn't join other readers if a writer is ahead of it in line, or if its
   own group is cooling off.
 - A group that was kept waiting can be owed more than `max_credit`. It loses a tick of the excess

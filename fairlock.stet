@@ -10,7 +10,7 @@
 
 pub module
 
-part stripe
+part naps, stripe
 
 import tasks { CancelReason, Notify }
 import ./arbiter { Arbiter, Mode, Ticket }
@@ -131,6 +131,7 @@ fn Lock.hold_while<R: Any, E>(
 // Returns once this holds the lock.
 fn Hold.wait(self, wake: Notify, timeout: Duration) fails CancelReason {
   started = Clock.monotonic()
+  var napped = 0s
   loop {
     // The watch catches a wake that comes between looking and going to sleep.
     is_held = wake.watch(watch => {
@@ -138,10 +139,14 @@ fn Hold.wait(self, wake: Notify, timeout: Duration) fails CancelReason {
       time_left = timeout - (Clock.monotonic() - started)
       if time_left <= 0s { fail CancelReason.timed_out }
       _ = watch.wait(min(sleep, time_left))
-      if tasks.cancel_reason() is some(reason) { fail reason }
       false
     })
 
     if is_held { return }
+    while @nap(wake, napped, timeout - (Clock.monotonic() - started)) is some(length) {
+      napped += length
+    }
+
+    if tasks.cancel_reason() is some(reason) { fail reason }
   }
 }

@@ -218,6 +218,90 @@ test "a brief user gets its weight's share beside a long export" {
   expect desk.longest_wait == 50ms
 }
 
+// Stands for a core that makes brief calls whenever the clock is read, from 2 ms until `stops_at`.
+type BusyCore { stripe: Int, address: Address, started: MonotonicTime, stops_at: Duration }
+
+BusyCore is Clock {
+  forward now, monotonic_micros
+
+  fn monotonic(self) -> MonotonicTime {
+    if 2ms <= Clock.monotonic() - @started < @stops_at {
+      for _ in 0..2 {
+        (ticket, _) = Locks.request(@stripe, @address, 0, :write)
+        Locks.release(@stripe, @address, ticket)
+      }
+    }
+
+    Clock.monotonic()
+  }
+}
+
+// A writer asks at 1 ms, behind a hold of 2 ms in a slice of 8 ms. This returns when it got the
+// lock.
+fn wait_beside_busy_core(stops_at: Duration, timeout: Duration) -> Duration {
+  sim.set_max_delay(0ms)
+  lock = Lock.new(Options { slice: 8ms })
+  desk = lock.add_group("desk")
+  started = Clock.monotonic()
+  (_, entered_at) = tasks.all(
+    () => lock.visit(desk, :write, 2ms),
+    () => with Clock = BusyCore { stripe: lock.stripe, address: lock.address, started, stops_at } {
+      _ = tasks.sleep(1ms)
+      lock.write(desk, timeout, () => Clock.monotonic())
+    },
+  )
+
+  entered_at - started
+}
+
+// In tests, each nap is rounded up to 1 ms.
+test wait_beside_busy_core {
+  0ms, forever => 2ms
+  3ms, forever => 3ms
+  1h, forever  => 8ms
+  1h, 5ms      => 4ms
+}
+
+test "a cancel ends a nap" {
+  expect tasks.cancel_when(
+    () => wait_beside_busy_core(1h, forever),
+    () => { _ = tasks.sleep(3ms) },
+  ) fails CancelReason.by_sibling
+}
+
+test "a waiter doesn't nap for brief calls that its own core has finished" {
+  sim.set_max_delay(0ms)
+  lock = Lock.new(Options { slice: 8ms })
+  desk = lock.add_group("desk")
+  (_, waited) = tasks.all(
+    () => {
+      lock.visit(desk, :write, 2ms)
+      for _ in 0..100 {
+        lock.write(desk, () => {})
+      }
+    },
+    () => {
+      _ = tasks.sleep(1ms)
+      time_of(() => lock.visit(desk, :write, 0s))
+    },
+  )
+
+  expect waited == 1ms
+}
+
+fn next_nap(callers: Size, napped: Duration) -> Duration? {
+  Passing { passes: 0, slice_left: 1s, callers }.next_nap(napped, time_left: forever)
+}
+
+test next_nap {
+  2, 0s    => 125us
+  2, 500us => 500us
+  2, 8ms   => 2ms
+  2, 10ms  => none
+  200, 0s  => 100us
+  1000, 0s => none
+}
+
 type Millis = Int where 0 <= it <= 5
 
 data Visit { is_desk: Bool, mode: Mode, length: Millis, patience: Millis? }

@@ -29,6 +29,14 @@ internal inline fn Arbiter.try_leave(edit self, ticket: Ticket, now: Ticks) -> B
   true
 }
 
+// If a ticket is the first waiter of the slice's owner, this returns the ticks that are left of the
+// slice, and how many requests the owner has open.
+internal fn Arbiter.turn_in_slice(self, ticket: Ticket) -> (Ticks, Size)? {
+  slice = try @slice
+  if @requests.first_waiting(slice.owner) != ticket { return none }
+  (slice.ends_at - @now(), @ledger.open_requests(slice.owner))
+}
+
 fn Arbiter.is_shortcut_holder(self, ticket: Ticket) -> Bool {
   @shortcut is :taken(_, _) and ticket == @requests.next_ticket()
 }

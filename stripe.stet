@@ -6,7 +6,8 @@
 part of fairlock
 
 // A waiting task. It will look again at `wakes_at` or sooner, and if that's none, only when woken.
-data Sleeper { wake: Notify, wakes_at: Int? }
+// `passes_seen` is the lock's `passes` when it last went to sleep.
+data Sleeper { wake: Notify, wakes_at: Int?, passes_seen: Int }
 
 // `sleepers` is indexed by tickets' slots. An entry means something only while its ticket waits.
 type LockState {
@@ -14,6 +15,7 @@ type LockState {
   arbiter: Arbiter,
   names: List<Text> = [],
   sleepers: List<Sleeper?> = [],
+  passes: Int = 0,  // This counts the holds that were taken by the arbiter's shortcut.
 }
 
 // Where a lock is in its stripe. A later lock may get the same `index`, but never the same `key`.
@@ -68,7 +70,10 @@ internal fn Stripe.request(
 ) -> (Ticket, Notify?) uses Clock, tasks {
   edit lock = @lock(address)
   now = Clock.monotonic_micros()
-  if lock.arbiter.try_reenter(group, mode, now) is some(holder) { return (holder, none) }
+  if lock.arbiter.try_reenter(group, mode, now) is some(holder) {
+    lock.passes += 1
+    return (holder, none)
+  }
 
   ticket = lock.arbiter.request(group, mode, now)
   wake = if lock.arbiter.status(ticket) == :waiting { some(lock.add_sleeper(ticket)) } else { none }
@@ -93,9 +98,20 @@ internal fn Stripe.time_to_sleep(
   }
 
   lock.sleeper(ticket).wakes_at = wakes_at
+  lock.sleeper(ticket).passes_seen = lock.passes
   lock.wake_waiters()
   if lock.arbiter.status(ticket) == :holding { return none }
   if wakes_at is some(at) { (at - now) * 1us } else { forever }
+}
+
+// Returns none unless a waiter is next in its group's slice, and has been passed by brief callers
+// since it went to sleep.
+internal fn Stripe.passing(self, _stripe: Int, address: Address, ticket: Ticket) -> Passing? {
+  lock = @lock(address)
+  if lock.passes == lock.sleeper(ticket).passes_seen { return none }
+
+  (slice_left, callers) = try lock.arbiter.turn_in_slice(ticket)
+  Passing { passes: lock.passes, slice_left: slice_left * 1us, callers }
 }
 
 // Releases a lock, or gives up waiting for it. As a cleanup, it may be repeated or come late.
@@ -141,7 +157,7 @@ fn LockState.add_sleeper(edit self, ticket: Ticket) -> Notify {
   @sleepers.grow_to(ticket.slot + 1, none)
 
   // It's about to call `time_to_sleep`, so no alarm has to wake it.
-  @sleepers[ticket.slot] = Sleeper { wake, wakes_at: @arbiter.now() }
+  @sleepers[ticket.slot] = Sleeper { wake, wakes_at: @arbiter.now(), passes_seen: @passes }
   wake
 }
 

@@ -76,6 +76,8 @@ pub fn Ledger.usage(self, group: Size) -> i128 {
 
 pub fn Ledger.is_active(self, group: Size) -> Bool { @accounts[group].is_active }
 
+pub fn Ledger.open_requests(self, group: Size) -> Size { @accounts[group].open_requests }
+
 pub fn Ledger.is_ahead(self, group: Size) -> Bool { @usage(group) > @par }
 
 // Returns a time, later than now, up to which a group that's ahead stays ahead and no group turns
