@@ -229,3 +229,17 @@ test "a hold that's taken by the shortcut is charged if it outlasts the tick" {
   arbiter.release(long, 5)
   expect arbiter.total_held() == 5
 }
+
+test "a group that turns idle as it leaves counts as active again during its next hold" {
+  var arbiter = arbiter_for([1, 1, 1], slice: 10, idle_after: 0)
+  first = arbiter.request(export_job, :write, 0)
+  other = arbiter.request(audit, :write, 0)
+  arbiter.release(first, 100)
+  arbiter.release(other, 100)
+  waiter = arbiter.request(export_job, :write, 100)
+  arbiter.release(arbiter.request(audit, :write, 100), 100)
+  expect arbiter.next_alarm() == Alarm { at: 110, ticket: waiter }
+
+  _ = arbiter.request(audit, :write, 100)
+  expect arbiter.next_alarm() == Alarm { at: 200, ticket: waiter }
+}
