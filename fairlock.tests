@@ -226,7 +226,7 @@ BusyCore is Clock {
 
   fn monotonic(self) -> MonotonicTime {
     if 2ms <= Clock.monotonic() - @started < @stops_at {
-      for _ in 0..2 {
+      for _ in 0..=busy_passes {
         (ticket, _) = Locks.request(@stripe, @address, 0, :write)
         Locks.release(@stripe, @address, ticket)
       }

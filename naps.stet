@@ -17,8 +17,8 @@ const nap_budget = 20ms
 
 // A core counts as busy if it takes the lock this often while the waiter reads the clock that
 // often. A call with no work in it takes about as long as five readings.
-const busy_passes = 6
-const clock_readings = 64
+const busy_passes = 3
+const clock_readings = 32
 
 // `passes` counts all the lock's brief holds, and `callers` the group's open requests.
 internal data Passing { passes: Int, slice_left: Duration, callers: Size }
@@ -33,12 +33,12 @@ fn Passing.next_nap(self, napped: Duration, time_left: Duration) -> Duration? {
 // Takes a nap if that helps, and returns how long it took. It returns none if it's time to look at
 // the lock, as it is when the nap was cut short by a grant or a cancel.
 fn Hold.nap(self, wake: Notify, napped: Duration, time_left: Duration) -> Duration? {
-  wake.watch(watch => {
-    before = try Locks.passing(@stripe, @address, @ticket)
-    length = try before.next_nap(napped, min(time_left, tasks.deadline_left()))
+  before = try Locks.passing(@stripe, @address, @ticket)
+  length = try before.next_nap(napped, min(time_left, tasks.deadline_left()))
 
-    // This doesn't wait, so any passes meanwhile come from a core that's running right now.
-    for _ in 0..clock_readings { _ = Clock.monotonic() }
+  // This doesn't wait, so any passes meanwhile come from a core that's running right now.
+  for _ in 0..clock_readings { _ = Clock.monotonic() }
+  wake.watch(watch => {
     after = try Locks.passing(@stripe, @address, @ticket)
     if after.passes - before.passes < busy_passes { return none }
 

@@ -104,11 +104,11 @@ internal fn Stripe.time_to_sleep(
   if wakes_at is some(at) { (at - now) * 1us } else { forever }
 }
 
-// Returns none unless a waiter is next in its group's slice, and has been passed by brief callers
-// since it went to sleep.
+// Returns none unless a waiter is next in its group's slice, and has been passed by brief
+// callers since it went to sleep.
 internal fn Stripe.passing(self, _stripe: Int, address: Address, ticket: Ticket) -> Passing? {
   lock = @lock(address)
-  if lock.passes == lock.sleeper(ticket).passes_seen { return none }
+  if lock.passes - lock.sleeper(ticket).passes_seen < busy_passes { return none }
 
   (slice_left, callers) = try lock.arbiter.turn_in_slice(ticket)
   Passing { passes: lock.passes, slice_left: slice_left * 1us, callers }
