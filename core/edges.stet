@@ -16,65 +16,72 @@ const exact_limit = F64(1 << 48)
 
 type Block { weights: [F64; lanes] = [0.0; lanes], ticks: [F64; lanes] = [0.0; lanes] }
 
-// Part n lies between edges n and n + 1. Past the last part's edge, the weights are 0.
+// Edge n follows part n. The last part ends at the totals, so a lone part needs no floats. From
+// there on, the blocks' weights are 0.
 pub type Edges {
   blocks: List<Block> = [],
   pub readonly size: Size = 0,
   pub readonly total_weight: Int = 0,
-  total_ticks: Int = 0,
+  pub readonly total_ticks: Int = 0,
 }
-  tested claim @size / lanes < @blocks.size and @weight_at(0) == 0.0 and @ticks_at(0) == 0.0
-  tested claim @weight_at(@size) == F64(@total_weight) and @ticks_at(@size) == F64(@total_ticks)
-  tested claim every edge in @size + 1..@blocks.size * lanes { @weight_at(edge) == 0.0 }
-  tested claim every edge in 1..=@size {
-    @ticks_at(edge - 1) <= @ticks_at(edge) <= exact_limit
-      and @ticks_at(edge).floor() == @ticks_at(edge)
-  }
+  tested claim @size - 1 <= @blocks.size * lanes
+  tested claim if @size == 0 { @total_weight == 0 and @total_ticks == 0 }
+  tested claim every edge in max(@size - 1, 0)..@blocks.size * lanes { @weight_at(edge) == 0.0 }
+  tested claim every place in 0..@size { @part(place).weight > 0 and @part(place).ticks >= 0 }
 
-pub fn Edges.new() -> Edges { Edges { blocks: [Block {}] } }
+// A part's weight, and the ticks that it has been given.
+pub data Part { weight: Int, ticks: Int }
 
-// The ticks that a part has been given.
-pub fn Edges.part(self, place: Size) -> Int { whole(@ticks_at(place + 1) - @ticks_at(place)) }
+pub fn Edges.new() -> Edges { Edges {} }
 
-pub fn Edges.weight(self, place: Size) -> Int { whole(@weight_at(place + 1) - @weight_at(place)) }
+pub inline fn Edges.part(self, place: Size) -> Part {
+  (left, right) = (@before(place), @before(place + 1))
+  Part { weight: right.weight - left.weight, ticks: right.ticks - left.ticks }
+}
 
 // Adds a part at the end, with no ticks.
-pub fn Edges.push(edit self, weight: Weight) {
+pub inline fn Edges.push(edit self, weight: Weight) {
+  if @size > 0 {
+    edge = @size - 1
+    if edge / lanes == @blocks.size { @blocks.push(Block {}) }
+    edit block = @blocks[edge / lanes]
+    block.weights[edge % lanes] = F64(@total_weight)
+    block.ticks[edge % lanes] = F64(@total_ticks)
+  }
+
   @size += 1
   @total_weight += weight
-  if @size / lanes == @blocks.size { @blocks.push(Block {}) }
-
-  edit block = @blocks[@size / lanes]
-  block.weights[@size % lanes] = F64(@total_weight)
-  block.ticks[@size % lanes] = F64(@total_ticks)
 }
 
 // Removes a part, and returns its ticks. The last part moves to its place.
-pub fn Edges.swap_remove(edit self, place: Size) -> Int {
+pub inline fn Edges.swap_remove(edit self, place: Size) -> Int {
   require place < @size
 
-  (weight, ticks) = (@weight(place), @part(place))
+  removed = @part(place)
   last = @size - 1
   if place < last {
     shift(
-      edit @blocks[..last / lanes + 1],
-      after: @weight_at(place),
-      weight: F64(@total_weight - weight) - @weight_at(last),
-      ticks: F64(@total_ticks - ticks) - @ticks_at(last),
+      edit @blocks[..last.ceil_div(lanes)],
+      from: @weight_at(place),
+      weight: F64(@total_weight - removed.weight) - @weight_at(last - 1),
+      ticks: F64(@total_ticks - removed.ticks) - @ticks_at(last - 1),
     )
   }
 
-  @blocks[@size / lanes].weights[@size % lanes] = 0.0
+  if last > 0 {
+    @blocks[(last - 1) / lanes].weights[(last - 1) % lanes] = 0.0
+  }
+
   @size = last
-  @total_weight -= weight
-  @total_ticks -= ticks
-  ticks
+  @total_weight -= removed.weight
+  @total_ticks -= removed.ticks
+  removed.ticks
 }
 
 // Gives each part its share of `ticks`, or returns false if the numbers are too large. An edge
 // gains (ticks * its weight + offset) / total_weight, rounded down.
 pub fn Edges.try_split(edit self, ticks: Ticks, offset: Int) -> Bool {
-  require 0 <= offset < @total_weight
+  require @size > 0, 0 <= offset < @total_weight
 
   total = F64(@total_weight)
   if F64(ticks + 1) * total + F64(@total_ticks) > exact_limit { return false }
@@ -82,9 +89,20 @@ pub fn Edges.try_split(edit self, ticks: Ticks, offset: Int) -> Bool {
   // The extra half puts each quotient at least 0.5 / total away from a whole number. Rounding
   // errors come to under (ticks + 1) / 2^50, which is less.
   unit = 1.0 / total
-  add_shares(edit @blocks[..@size / lanes + 1], F64(ticks) * unit, (F64(offset) + 0.5) * unit)
+  add_shares(
+    edit @blocks[..(@size - 1).ceil_div(lanes)],
+    F64(ticks) * unit,
+    (F64(offset) + 0.5) * unit,
+  )
   @total_ticks += ticks
   true
+}
+
+// The sum of the parts before a place.
+inline fn Edges.before(self, place: Size) -> Part {
+  if place == 0 { return Part { weight: 0, ticks: 0 } }
+  if place == @size { return Part { weight: @total_weight, ticks: @total_ticks } }
+  Part { weight: whole(@weight_at(place - 1)), ticks: whole(@ticks_at(place - 1)) }
 }
 
 fn Edges.weight_at(self, edge: Size) -> F64 { @blocks[edge / lanes].weights[edge % lanes] }
@@ -99,16 +117,16 @@ simd fn add_shares(edit blocks: [Block], step: F64, start: F64) {
   }
 }
 
-// Adds to each edge whose weight is over `after`.
-simd fn shift(edit blocks: [Block], after: F64, weight: F64, ticks: F64) {
+// Adds to each edge whose weight is `from` or more.
+simd fn shift(edit blocks: [Block], from: F64, weight: F64, ticks: F64) {
   for edit block in blocks {
     var weights = block.weights, row = block.ticks
     for k in 0..lanes {
-      row[k] += if weights[k] > after { ticks } else { 0.0 }
+      row[k] += if weights[k] >= from { ticks } else { 0.0 }
     }
 
     for k in 0..lanes {
-      weights[k] += if weights[k] > after { weight } else { 0.0 }
+      weights[k] += if weights[k] >= from { weight } else { 0.0 }
     }
 
     block = Block { weights, ticks: row }

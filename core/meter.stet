@@ -16,10 +16,7 @@ pub type Meter {
   // The holders are the groups that have holds, and each is where its tab and the edges say.
   tested claim @holders.size == @tabs.count(tab => tab.holds > 0) and @holders.size == @edges.size
   tested claim every place, group in @holders {
-    @tabs.get(group) is some(tab)
-      and tab.holds > 0
-      and tab.place == place
-      and @edges.weight(place) > 0
+    @tabs.get(group) is some(tab) and tab.holds > 0 and tab.place == place
   }
 
   // The groups' charges add up to the time for which the lock was held.
@@ -39,7 +36,7 @@ pub fn Meter.class_weight(self) -> Int { @edges.total_weight }
 
 pub fn Meter.charged(self, group: Size) -> Int {
   tab = @tabs[group]
-  tab.settled + if tab.holds > 0 { @edges.part(tab.place) } else { 0 }
+  tab.settled + if tab.holds > 0 { @edges.part(tab.place).ticks } else { 0 }
 }
 
 fn Meter.charges(self) -> List<Int> { List.filled_by(@tabs.size, group => @charged(group)) }
@@ -103,7 +100,7 @@ fn split(edit tabs: [Tab], holders: [Size], edges: Edges, ticks: Ticks, offset: 
   rest = ticks % whole
   var carry = offset
   for place, group in holders {
-    weight = edges.weight(place)
+    weight = edges.part(place).weight
     due = rest * weight + carry
     tabs[group].settled += rounds * weight + due / whole
     carry = due % whole
