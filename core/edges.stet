@@ -21,13 +21,21 @@ type Block { weights: [F64; lanes] = [0.0; lanes], ticks: [F64; lanes] = [0.0; l
 pub type Edges {
   blocks: List<Block> = [],
   pub readonly size: Size = 0,
-  pub readonly total_weight: Int = 0,
+  pub readonly total_weight: Size = 0,
   pub readonly total_ticks: Int = 0,
 }
-  tested claim @size - 1 <= @blocks.size * lanes
-  tested claim if @size == 0 { @total_weight == 0 and @total_ticks == 0 }
+  claim @size - 1 <= @blocks.size * lanes
+  claim if @size == 0 { @total_weight == 0 and @total_ticks == 0 }
   tested claim every edge in max(@size - 1, 0)..@blocks.size * lanes { @weight_at(edge) == 0.0 }
-  tested claim every place in 0..@size { @part(place).weight > 0 and @part(place).ticks >= 0 }
+
+  // The floats are exact, and every part makes sense.
+  tested claim F64(@total_ticks) <= exact_limit
+  tested claim every edge in 0..@size - 1 {
+    is_whole(@weight_at(edge)) and is_whole(@ticks_at(edge))
+  }
+  tested claim every place in 0..@size {
+    Weight.of(@part(place).weight) is not none and @part(place).ticks >= 0
+  }
 
 // A part's weight, and the ticks that it has been given.
 pub data Part { weight: Int, ticks: Int }
@@ -94,12 +102,13 @@ pub fn Edges.try_split(edit self, ticks: Ticks, offset: Int) -> Bool {
     F64(ticks) * unit,
     (F64(offset) + 0.5) * unit,
   )
+
   @total_ticks += ticks
   true
 }
 
 // The sum of the parts before a place.
-inline fn Edges.before(self, place: Size) -> Part {
+pub inline fn Edges.before(self, place: Size) -> Part {
   if place == 0 { return Part { weight: 0, ticks: 0 } }
   if place == @size { return Part { weight: @total_weight, ticks: @total_ticks } }
   Part { weight: whole(@weight_at(place - 1)), ticks: whole(@ticks_at(place - 1)) }
@@ -108,6 +117,8 @@ inline fn Edges.before(self, place: Size) -> Part {
 fn Edges.weight_at(self, edge: Size) -> F64 { @blocks[edge / lanes].weights[edge % lanes] }
 
 fn Edges.ticks_at(self, edge: Size) -> F64 { @blocks[edge / lanes].ticks[edge % lanes] }
+
+spec fn is_whole(edge: F64) -> Bool { edge.floor() == edge }
 
 fn whole(edge: F64) -> Int { edge.to_int() else panic("every edge is exact") }
 

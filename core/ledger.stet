@@ -39,7 +39,7 @@ pub type Ledger {
   max_credit: Ticks,
   idle_after: Ticks,
   pub readonly now: Ticks = 0,
-  pub readonly meter: Meter = Meter.new(),
+  pub readonly meter: Meter,
   accounts: List<Account> = [],
   par: i128 = 0,
 
@@ -55,9 +55,10 @@ pub type Ledger {
   open_writes: Size = 0,
   writers_idle_at: Int = 0,
 }
+  claim @class_usage >= 0 and @accounts.size == @meter.group_count()
 
 pub fn Ledger.new(max_credit: Ticks, idle_after: Ticks) -> Ledger {
-  Ledger { max_credit, idle_after }
+  Ledger { max_credit, idle_after, meter: Meter.new() }
 }
 
 // Opens an account at par. Groups are numbered from 0.
@@ -99,12 +100,12 @@ pub fn Ledger.waive_cooling_off(edit self, group: Size) { @par = max(@par, @usag
 // Records that a group has asked for the lock.
 pub fn Ledger.open_request(edit self, group: Size, mode: Mode) {
   // An idle group comes back with at most `max_credit`.
-  tested claim if not (old @accounts)[group].is_active {
+  claim if not (old @accounts)[group].is_active {
     @par - @usage(group) <= @max_credit * (full_tick / @accounts[group].weight)
   }
 
   // No group gains credit or loses a debt by asking.
-  tested claim @par == old @par and @usage(group) >= (old self).usage(group)
+  claim @par == old @par and @usage(group) >= (old self).usage(group)
 
   edit account = @accounts[group]
   if account.open_requests == 0 {

@@ -10,22 +10,27 @@ type Tab { settled: Int = 0, holds: Size = 0, place: Size = 0 }
 pub type Meter {
   tabs: List<Tab> = [],
   holders: List<Size> = [],
-  edges: Edges = Edges.new(),
+  edges: Edges,
   pub readonly total: Int = 0,
 }
   // The holders are the groups that have holds, and each is where its tab and the edges say.
-  tested claim @holders.size == @tabs.count(tab => tab.holds > 0) and @holders.size == @edges.size
-  tested claim every place, group in @holders {
+  claim @holders.size == @tabs.count(tab => tab.holds > 0) and @holders.size == @edges.size
+  claim every place, group in @holders {
     @tabs.get(group) is some(tab) and tab.holds > 0 and tab.place == place
   }
+
+  // Each held tick is either on one group's tab, or among the holders' parts.
+  claim @tabs.sum(tab => tab.settled) + @edges.total_ticks == @total
 
   // The groups' charges add up to the time for which the lock was held.
   tested claim @charges().sum() == @total
 
-pub fn Meter.new() -> Meter { Meter {} }
+pub fn Meter.new() -> Meter { Meter { edges: Edges.new() } }
 
 // Opens an account for one more group. Groups are numbered from 0.
 pub fn Meter.add_group(edit self) { @tabs.push(Tab {}) }
+
+pub fn Meter.group_count(self) -> Size { @tabs.size }
 
 pub fn Meter.is_free(self) -> Bool { @holders.is_empty() }
 
@@ -72,7 +77,7 @@ pub fn Meter.end_hold(edit self, group: Size) -> Bool {
 // Each pays its exact part, rounded up or down to a whole tick.
 pub fn Meter.charge(edit self, from: Ticks, to: Ticks) {
   require from <= to
-  tested claim @total == old @total + if @is_free() { 0 } else { to - from }
+  claim @total == old @total + if @is_free() { 0 } else { to - from }
   tested claim every group, charge in (old self).charges() {
     if @is_holding(group) { @charged(group) >= charge } else { @charged(group) == charge }
   }
@@ -94,13 +99,20 @@ pub fn Meter.charge(edit self, from: Ticks, to: Ticks) {
 // Gives the same parts as `Edges.try_split`, for numbers of any size. Each holder carries its
 // fraction of a tick over to the next, so the parts add up exactly.
 fn split(edit tabs: [Tab], holders: [Size], edges: Edges, ticks: Ticks, offset: Int) {
+  proved require holders.size == edges.size > 0 and 0 <= offset < edges.total_weight
+  claim tabs.sum(tab => tab.settled) == (old tabs).sum(tab => tab.settled) + ticks
+
   // Whole rounds are taken out first, since `ticks * weight` could overflow.
   whole = edges.total_weight
   rounds = ticks / whole
   rest = ticks % whole
   var carry = offset
   for place, group in holders {
-    weight = edges.part(place).weight
+    invariant 0 <= carry < whole
+    invariant (tabs.sum(tab => tab.settled) - (old tabs).sum(tab => tab.settled)) * whole + carry
+      == ticks * edges.before(place).weight + offset
+
+    weight = Weight(edges.part(place).weight)
     due = rest * weight + carry
     tabs[group].settled += rounds * weight + due / whole
     carry = due % whole
