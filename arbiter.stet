@@ -5,7 +5,6 @@ pub module
 
 part shortcut
 
-import hint
 import ./core/ledger { Ledger }
 import ./core/line { Entry, Line }
 import ./core/requests { Request, Requests }
@@ -218,7 +217,6 @@ inline fn Arbiter.grant_waiters(edit self) {
 }
 
 fn Arbiter.grant(edit self, ticket: Ticket) {
-  hint.no_inline()
   request = @requests.get(ticket)
   @requests.promote(ticket)
   @start_turn(request)
