@@ -21,6 +21,8 @@
 5. A group can't save up more than a fixed credit by being idle.
 6. Nobody is left waiting forever. A caller that fails, panics or gives up doesn't keep the lock or
    its place in line.
+7. A nap never costs a caller its timeout: nobody naps while any caller waits for that lock with a
+   timeout or a deadline.
 
 ## Other rules that a user would notice
 - The blocking lock's tick is a microsecond. A hold is charged from its grant, so that includes the
@@ -30,8 +32,8 @@
 - A group's waiters are served in order. But during its slice, a new caller of that group may take
   a free lock before a waiter has woken. Each new slice starts with the oldest waiter.
 - A waiter is slower to wake while another core of its group is making calls of under about 250 ns
-  each. It naps for 125 µs and then for twice as long, at most until the slice ends, or until it has
-  used half of what was left of its timeout. A group's waiters divide 20 ms of naps between them.
+  each. It naps for 125 µs and then for twice as long, at most until the slice ends. A group's
+  waiters divide 20 ms of naps between them.
 - Outside a slice, a reader doesn't join other readers if a writer is ahead of it in line, or if its
   own group is cooling off.
 - A group that was kept waiting can be owed more than `max_credit`. It loses a tick of the excess

@@ -244,17 +244,13 @@ fn Arbiter.start_turn(edit self, request: Request) {
 // Returns the only waiter that may be granted next. Nobody passes it, even if it can't enter yet,
 // so a stream of readers can't starve a writer.
 fn Arbiter.next_in_line(self) -> Ticket? {
-  if @slice is some(slice) and @requests.first_waiting(slice.owner) is some(ticket) {
-    return ticket
-  }
-
+  if @first_in_slice() is some(ticket) { return ticket }
   @requests.first_waiting(try @first_in_line())
 }
 
 // Returns the first waiter of the running slice's owner, if the lock is free for it.
 fn Arbiter.waiter_on_offer(self) -> Ticket? {
-  if not @is_free() { return none }
-  @requests.first_waiting(try @slice?.owner)
+  if @is_free() { @first_in_slice() } else { none }
 }
 
 // A slice's owner may take a free lock ahead of its own waiters, but can't keep it from them by

@@ -131,11 +131,12 @@ fn Lock.hold_while<R: Any, E>(
 // Returns once this holds the lock.
 fn Hold.wait(self, wake: Notify, timeout: Duration) fails CancelReason {
   started = Clock.monotonic()
+  is_hurried = min(timeout, tasks.deadline_left()) < forever
   var napped = 0s
   loop {
     // The watch catches a wake that comes between looking and going to sleep.
     is_held = wake.watch(watch => {
-      sleep = Locks.time_to_sleep(@stripe, @address, @ticket) else return true
+      sleep = Locks.time_to_sleep(@stripe, @address, @ticket, is_hurried) else return true
       time_left = timeout - (Clock.monotonic() - started)
       if time_left <= 0s { fail CancelReason.timed_out }
       _ = watch.wait(min(sleep, time_left))
@@ -143,10 +144,7 @@ fn Hold.wait(self, wake: Notify, timeout: Duration) fails CancelReason {
     })
 
     if is_held { return }
-    while @nap(wake, napped, timeout - (Clock.monotonic() - started)) is some(length) {
-      napped += length
-    }
-
+    while @nap(wake, napped) is some(length) { napped += length }
     if tasks.cancel_reason() is some(reason) { fail reason }
   }
 }

@@ -29,6 +29,9 @@ internal inline fn Arbiter.try_leave(edit self, ticket: Ticket, now: Ticks) -> B
   true
 }
 
+// Returns the first waiter of the running slice's owner.
+internal fn Arbiter.first_in_slice(self) -> Ticket? { @requests.first_waiting(try @slice?.owner) }
+
 // If a ticket is the first waiter of the slice's owner, this returns the ticks that are left of the
 // slice, and how many requests the owner has open.
 internal fn Arbiter.turn_in_slice(self, ticket: Ticket) -> (Ticks, Size)? {

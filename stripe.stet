@@ -16,6 +16,9 @@ type LockState {
   names: List<Text> = [],
   sleepers: List<Sleeper?> = [],
   passes: Int = 0,  // This counts the holds that were taken by the arbiter's shortcut.
+
+  // The serial numbers of the open requests that have had to wait with a timeout or a deadline.
+  hurried: Set<Int> = Set(),
 }
 
 // Where a lock is in its stripe. A later lock may get the same `index`, but never the same `key`.
@@ -87,6 +90,7 @@ internal fn Stripe.time_to_sleep(
   _stripe: Int,
   address: Address,
   ticket: Ticket,
+  is_hurried: Bool,
 ) -> Duration? uses Clock, tasks {
   edit lock = @lock(address)
   now = Clock.monotonic_micros()
@@ -101,13 +105,15 @@ internal fn Stripe.time_to_sleep(
   lock.sleeper(ticket).passes_seen = lock.passes
   lock.wake_waiters()
   if lock.arbiter.status(ticket) == :holding { return none }
+  if is_hurried { lock.hurry(ticket) }
   if wakes_at is some(at) { (at - now) * 1us } else { forever }
 }
 
-// Returns none unless a waiter is next in its group's slice, and has been passed by brief
-// callers since it went to sleep.
+// Returns none unless a waiter is next in its group's slice, has been passed by brief callers since
+// it went to sleep, and would hold up nobody who's hurried.
 internal fn Stripe.passing(self, _stripe: Int, address: Address, ticket: Ticket) -> Passing? {
   lock = @lock(address)
+  if not lock.hurried.is_empty() { return none }
   if lock.passes - lock.sleeper(ticket).passes_seen < busy_passes { return none }
 
   (slice_left, callers) = try lock.arbiter.turn_in_slice(ticket)
@@ -121,6 +127,7 @@ internal fn Stripe.release(edit self, _stripe: Int, address: Address, ticket: Ti
   now = Clock.monotonic_micros()
   if lock.arbiter.try_leave(ticket, now) { return }
 
+  if not lock.hurried.is_empty() { _ = lock.hurried.swap_remove(ticket.serial) }
   lock.arbiter.release(ticket, now)
   lock.wake_waiters()
 }
@@ -163,6 +170,15 @@ fn LockState.add_sleeper(edit self, ticket: Ticket) -> Notify {
 
 fn LockState.sleeper(self, ticket: Ticket) -> edit Sleeper {
   @sleepers[ticket.slot] else panic("every waiter has a sleeper")
+}
+
+// Stops all naps until a ticket is released, including one that has begun.
+fn LockState.hurry(edit self, ticket: Ticket) {
+  if @hurried.is_empty() and @arbiter.first_in_slice() is some(napper) and napper != ticket {
+    @sleeper(napper).wake.wake_all()
+  }
+
+  @hurried.add(ticket.serial)
 }
 
 // Wakes those who were just granted the lock, and the alarm's waiter if it would oversleep. This
