@@ -7,12 +7,17 @@
 // The numbers are floats, since vectors multiply and round those fastest. They are always whole and
 // exact, because `try_split` refuses any that are too large for that.
 
+part proofs/edges
+
 import ./units { Ticks, Weight }
 
 const lanes = 8
 
 // An F64 has 53 bits. The 5 that are spare keep the error in `try_split` well inside its margin.
 const exact_limit = F64(1 << 48)
+
+// The weight of over four billion parts, which a float still holds exactly.
+type Total = Int where 0 <= it <= 1 << 52
 
 type Block { weights: [F64; lanes] = [0.0; lanes], ticks: [F64; lanes] = [0.0; lanes] }
 
@@ -21,20 +26,20 @@ type Block { weights: [F64; lanes] = [0.0; lanes], ticks: [F64; lanes] = [0.0; l
 pub type Edges {
   blocks: List<Block> = [],
   pub readonly size: Size = 0,
-  pub readonly total_weight: Size = 0,
+  pub readonly total_weight: Total = 0,
   pub readonly total_ticks: Int = 0,
 }
   claim @size - 1 <= @blocks.size * lanes
   claim if @size == 0 { @total_weight == 0 and @total_ticks == 0 }
-  tested claim every edge in max(@size - 1, 0)..@blocks.size * lanes { @weight_at(edge) == 0.0 }
+  claim every edge in max(@size - 1, 0)..@blocks.size * lanes { weight_in(@blocks, edge) == 0.0 }
 
   // The floats are exact, and every part makes sense.
-  tested claim F64(@total_ticks) <= exact_limit
-  tested claim every edge in 0..@size - 1 {
-    is_whole(@weight_at(edge)) and is_whole(@ticks_at(edge))
+  claim 0 <= @total_ticks <= 1 << 48
+  claim every edge in 0..@size - 1 {
+    is_exact(weight_in(@blocks, edge)) and is_exact(ticks_in(@blocks, edge))
   }
-  tested claim every place in 0..@size {
-    Weight.of(@part(place).weight) is not none and @part(place).ticks >= 0
+  claim every place in 0..@size {
+    1 <= @weight_of(place) <= 1_000_000 and @ticks_of(place) >= 0
   }
 
 // A part's weight, and the ticks that it has been given.
@@ -42,13 +47,42 @@ pub data Part { weight: Int, ticks: Int }
 
 pub fn Edges.new() -> Edges { Edges {} }
 
+pub spec fn Edges.weight_of(self, place: Int) -> Int {
+  @weight_before(place + 1) - @weight_before(place)
+}
+
+pub spec fn Edges.ticks_of(self, place: Int) -> Int {
+  @ticks_before(place + 1) - @ticks_before(place)
+}
+
+pub spec fn Edges.weight_before(self, place: Int) -> Int {
+  if place <= 0 { return 0 }
+  if place >= @size { @total_weight } else { int_of(weight_in(@blocks, place - 1)) }
+}
+
+pub spec fn Edges.ticks_before(self, place: Int) -> Int {
+  if place <= 0 { return 0 }
+  if place >= @size { @total_ticks } else { int_of(ticks_in(@blocks, place - 1)) }
+}
+
 pub inline fn Edges.part(self, place: Size) -> Part {
+  claim if place < @size {
+    result.weight == @weight_of(place) and result.ticks == @ticks_of(place)
+  }
+
   (left, right) = (@before(place), @before(place + 1))
   Part { weight: right.weight - left.weight, ticks: right.ticks - left.ticks }
 }
 
 // Adds a part at the end, with no ticks.
 pub inline fn Edges.push(edit self, weight: Weight) {
+  claim @size == old @size + 1 and @weight_of(old @size) == weight and @ticks_of(old @size) == 0
+  claim @total_weight == old @total_weight + weight and @total_ticks == old @total_ticks
+  claim every place in 0..old @size {
+    @weight_of(place) == (old self).weight_of(place)
+      and @ticks_of(place) == (old self).ticks_of(place)
+  }
+
   if @size > 0 {
     edge = @size - 1
     if edge / lanes == @blocks.size { @blocks.push(Block {}) }
@@ -64,16 +98,22 @@ pub inline fn Edges.push(edit self, weight: Weight) {
 // Removes a part, and returns its ticks. The last part moves to its place.
 pub inline fn Edges.swap_remove(edit self, place: Size) -> Int {
   require place < @size
+  claim result == (old self).ticks_of(place) and @size == old @size - 1
+  claim @total_weight == old @total_weight - (old self).weight_of(place)
+  claim @total_ticks == old @total_ticks - result
+  claim every other in 0..@size {
+    was = if other == place { @size } else { other }
+    @weight_of(other) == (old self).weight_of(was) and @ticks_of(other) == (old self).ticks_of(was)
+  }
 
+  proof edges_rise(self)
   removed = @part(place)
   last = @size - 1
   if place < last {
-    shift(
-      edit @blocks[..last.ceil_div(lanes)],
-      from: @weight_at(place),
-      weight: F64(@total_weight - removed.weight) - @weight_at(last - 1),
-      ticks: F64(@total_ticks - removed.ticks) - @ticks_at(last - 1),
-    )
+    weight = F64(@total_weight - removed.weight) - @weight_at(last - 1)
+    ticks = F64(@total_ticks - removed.ticks) - @ticks_at(last - 1)
+    proof shift_is_exact(self, place, weight, ticks)
+    shift(edit @blocks[..last.ceil_div(lanes)], from: @weight_at(place), weight, ticks)
   }
 
   if last > 0 {
@@ -90,6 +130,12 @@ pub inline fn Edges.swap_remove(edit self, place: Size) -> Int {
 // gains (ticks * its weight + offset) / total_weight, rounded down.
 pub fn Edges.try_split(edit self, ticks: Ticks, offset: Int) -> Bool {
   require @size > 0, 0 <= offset < @total_weight
+  claim @size == old @size and @total_weight == old @total_weight
+  claim if result { @total_ticks == old @total_ticks + ticks } else { identical(self, old self) }
+  claim every place in 0..@size {
+    @weight_of(place) == (old self).weight_of(place)
+      and @ticks_of(place) >= (old self).ticks_of(place)
+  }
 
   total = F64(@total_weight)
   if F64(ticks + 1) * total + F64(@total_ticks) > exact_limit { return false }
@@ -97,6 +143,7 @@ pub fn Edges.try_split(edit self, ticks: Ticks, offset: Int) -> Bool {
   // The extra half puts each quotient at least 0.5 / total away from a whole number. Rounding
   // errors come to under (ticks + 1) / 2^50, which is less.
   unit = 1.0 / total
+  proof split_is_exact(self, ticks, offset)
   add_shares(
     edit @blocks[..(@size - 1).ceil_div(lanes)],
     F64(ticks) * unit,
@@ -108,7 +155,7 @@ pub fn Edges.try_split(edit self, ticks: Ticks, offset: Int) -> Bool {
 }
 
 // The sum of the parts before a place.
-pub inline fn Edges.before(self, place: Size) -> Part {
+inline fn Edges.before(self, place: Size) -> Part {
   if place == 0 { return Part { weight: 0, ticks: 0 } }
   if place == @size { return Part { weight: @total_weight, ticks: @total_ticks } }
   Part { weight: whole(@weight_at(place - 1)), ticks: whole(@ticks_at(place - 1)) }
@@ -118,11 +165,15 @@ fn Edges.weight_at(self, edge: Size) -> F64 { @blocks[edge / lanes].weights[edge
 
 fn Edges.ticks_at(self, edge: Size) -> F64 { @blocks[edge / lanes].ticks[edge % lanes] }
 
-spec fn is_whole(edge: F64) -> Bool { edge.floor() == edge }
-
 fn whole(edge: F64) -> Int { edge.to_int() else panic("every edge is exact") }
 
 simd fn add_shares(edit blocks: [Block], step: F64, start: F64) {
+  claim every edge in 0..blocks.size * lanes {
+    (weight, ticks) = (weight_in(old blocks, edge), ticks_in(old blocks, edge))
+    identical(weight_in(blocks, edge), weight)
+      and identical(ticks_in(blocks, edge), ticks + share(weight, step, start))
+  }
+
   for edit block in blocks {
     for k in 0..lanes { block.ticks[k] += (block.weights[k] * step + start).floor() }
   }
@@ -130,6 +181,12 @@ simd fn add_shares(edit blocks: [Block], step: F64, start: F64) {
 
 // Adds to each edge whose weight is `from` or more.
 simd fn shift(edit blocks: [Block], from: F64, weight: F64, ticks: F64) {
+  claim every edge in 0..blocks.size * lanes {
+    was = weight_in(old blocks, edge)
+    identical(weight_in(blocks, edge), shifted(was, was, from, weight))
+      and identical(ticks_in(blocks, edge), shifted(ticks_in(old blocks, edge), was, from, ticks))
+  }
+
   for edit block in blocks {
     var weights = block.weights, row = block.ticks
     for k in 0..lanes {

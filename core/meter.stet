@@ -18,12 +18,10 @@ pub type Meter {
   claim every place, group in @holders {
     @tabs.get(group) is some(tab) and tab.holds > 0 and tab.place == place
   }
+  claim every group, tab in @tabs { tab.holds == 0 or @holders.get(tab.place) == group }
 
   // Each held tick is either on one group's tab, or among the holders' parts.
   claim @tabs.sum(tab => tab.settled) + @edges.total_ticks == @total
-
-  // The groups' charges add up to the time for which the lock was held.
-  tested claim @charges().sum() == @total
 
 pub fn Meter.new() -> Meter { Meter { edges: Edges.new() } }
 
@@ -40,14 +38,59 @@ pub fn Meter.is_holding(self, group: Size) -> Bool { @tabs[group].holds > 0 }
 pub fn Meter.class_weight(self) -> Int { @edges.total_weight }
 
 pub fn Meter.charged(self, group: Size) -> Int {
+  claim result == @charge_of(group)
+
   tab = @tabs[group]
   tab.settled + if tab.holds > 0 { @edges.part(tab.place).ticks } else { 0 }
 }
 
-fn Meter.charges(self) -> List<Int> { List.filled_by(@tabs.size, group => @charged(group)) }
+// What a group has been charged.
+pub spec fn Meter.charge_of(self, group: Int) -> Int { @charge_within(group, @edges.size) }
+
+// The same, but leaving out the parts of the holders from place `end` on.
+spec fn Meter.charge_within(self, group: Int, end: Int) -> Int {
+  tab = @tabs.get(group) else return 0
+  tab.settled + if tab.holds > 0 and tab.place < end { @edges.ticks_of(tab.place) } else { 0 }
+}
+
+pub spec fn Meter.holds_of(self, group: Int) -> Int { @tabs.get(group)?.holds else 0 }
+
+// Whether nobody has been charged since `earlier`, and nobody has been let off.
+pub spec fn Meter.has_charges_of(self, earlier: Meter) -> Bool {
+  @total == earlier.total
+    and @tabs.size == earlier.tabs.size
+    and every group in 0..@tabs.size { @charge_of(group) == earlier.charge_of(group) }
+}
+
+// The groups' charges add up to the time for which the lock was held.
+pub proof fn Meter.charges_add_up(self) {
+  claim range_list(0, @group_count()).sum(group => @charge_of(group)) == @total
+
+  @charges_add_up_within(@edges.size)
+}
+
+proof fn Meter.charges_add_up_within(self, end: Int) {
+  require 0 <= end <= @edges.size
+  claim range_list(0, @tabs.size).sum(group => @charge_within(group, end))
+    == @tabs.sum(tab => tab.settled) + @edges.ticks_before(end)
+
+  if end > 0 {
+    @charges_add_up_within(end - 1)
+    prove every group in 0..@tabs.size {
+      @charge_within(group, end)
+        == @charge_within(group, end - 1)
+          + if group == @holders[end - 1] { @edges.ticks_of(end - 1) } else { 0 }
+    }
+  }
+}
 
 // Returns whether this is the group's only hold.
 pub fn Meter.start_hold(edit self, group: Size, weight: Weight) -> Bool {
+  claim result == ((old self).holds_of(group) == 0) and @has_charges_of(old self)
+  claim every other in 0..@group_count() {
+    @holds_of(other) == (old self).holds_of(other) + if other == group { 1 } else { 0 }
+  }
+
   edit tab = @tabs[group]
   tab.holds += 1
   if tab.holds > 1 { return false }
@@ -61,6 +104,10 @@ pub fn Meter.start_hold(edit self, group: Size, weight: Weight) -> Bool {
 // Returns whether that was the group's last hold.
 pub fn Meter.end_hold(edit self, group: Size) -> Bool {
   require @is_holding(group)
+  claim result == (@holds_of(group) == 0) and @has_charges_of(old self)
+  claim every other in 0..@group_count() {
+    @holds_of(other) == (old self).holds_of(other) - if other == group { 1 } else { 0 }
+  }
 
   edit tab = @tabs[group]
   tab.holds -= 1
@@ -78,9 +125,15 @@ pub fn Meter.end_hold(edit self, group: Size) -> Bool {
 pub fn Meter.charge(edit self, from: Ticks, to: Ticks) {
   require from <= to
   claim @total == old @total + if @is_free() { 0 } else { to - from }
-  tested claim every group, charge in (old self).charges() {
-    if @is_holding(group) { @charged(group) >= charge } else { @charged(group) == charge }
+
+  // Only holders pay, and no charge goes down.
+  claim every group in 0..@group_count() {
+    before = (old self).charge_of(group)
+    if @holds_of(group) > 0 { @charge_of(group) >= before } else { @charge_of(group) == before }
   }
+
+  claim @group_count() == (old self).group_count() and @class_weight() == (old self).class_weight()
+  claim every group in 0..@group_count() { @holds_of(group) == (old self).holds_of(group) }
 
   ticks = to - from
   match @holders {
@@ -101,6 +154,15 @@ pub fn Meter.charge(edit self, from: Ticks, to: Ticks) {
 fn split(edit tabs: [Tab], holders: [Size], edges: Edges, ticks: Ticks, offset: Int) {
   proved require holders.size == edges.size > 0 and 0 <= offset < edges.total_weight
   claim tabs.sum(tab => tab.settled) == (old tabs).sum(tab => tab.settled) + ticks
+  claim every group, tab in old tabs {
+    tabs[group].holds == tab.holds
+      and tabs[group].place == tab.place
+      and if holders.has(group) {
+        tabs[group].settled >= tab.settled
+      } else {
+        tabs[group].settled == tab.settled
+      }
+  }
 
   // Whole rounds are taken out first, since `ticks * weight` could overflow.
   whole = edges.total_weight
@@ -110,7 +172,7 @@ fn split(edit tabs: [Tab], holders: [Size], edges: Edges, ticks: Ticks, offset: 
   for place, group in holders {
     invariant 0 <= carry < whole
     invariant (tabs.sum(tab => tab.settled) - (old tabs).sum(tab => tab.settled)) * whole + carry
-      == ticks * edges.before(place).weight + offset
+      == ticks * edges.weight_before(place) + offset
 
     weight = Weight(edges.part(place).weight)
     due = rest * weight + carry

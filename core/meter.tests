@@ -11,6 +11,8 @@ fn held_by(weights: [Weight]) -> Meter {
   meter
 }
 
+fn Meter.charges(self) -> List<Int> { List.filled_by(@group_count(), group => @charged(group)) }
+
 test "a group's overlapping readers are charged once" {
   var meter = held_by([1])
   meter.charge(0, 10)
