@@ -269,7 +269,7 @@ fn Arbiter.may_enter(self, request: Request, in_line: Size) -> Bool {
 // A group that's ahead of its share sits out, once its own slice is over. That's to leave the lock
 // to active groups that aren't in line, so if there are none, the first in line needn't.
 fn Arbiter.is_cooling_off(self, group: Size, in_line: Size) -> Bool {
-  @ledger.is_ahead(group) and in_line < @ledger.active_groups and not @owns_slice(group)
+  @ledger.is_ahead(group) and in_line < @ledger.active_groups() and not @owns_slice(group)
 }
 
 fn Arbiter.is_free(self) -> Bool { @ledger.meter.is_free() }

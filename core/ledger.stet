@@ -29,40 +29,68 @@ type Account {
   left_at: Ticks,
   lag_on_leaving: i128 = 0,
 }
-  claim @is_active or @open_requests == 0
+  claim @is_active or (@open_requests == 0 and not @has_reminder)
+  claim if @is_active and @open_requests == 0 { @has_reminder }
 
 // A time at which a group may turn idle. A group has at most one, which isn't moved when the group
 // comes back, so that brief holds don't touch the heap.
 data Reminder { at: Int, group: Size }
 
+// The totals of the active groups. `pace` is `tick_cost(weight)`. If that weight is 0, it's the
+// fastest pace, so that a quiet lock forgets every debt.
+type Active { groups: Size = 0, weight: Int = 0, pace: Int = full_tick }
+
 pub type Ledger {
-  max_credit: Ticks,
-  idle_after: Ticks,
+  pub readonly max_credit: Ticks,
+  pub readonly idle_after: Ticks,
   pub readonly now: Ticks = 0,
   pub readonly meter: Meter,
   accounts: List<Account> = [],
-  par: i128 = 0,
+  pub readonly par: i128 = 0,
 
   // All holders' usage rises alike. This is how much it has risen since the start.
   pub readonly class_usage: i128 = 0,
-  pub readonly active_groups: Size = 0,
-  active_weight: Int = 0,
-
-  // This is `tick_cost(active_weight)`. If that weight is 0, it's the fastest pace, so that a quiet
-  // lock forgets every debt.
-  active_pace: Int = full_tick,
+  active: Active = Active {},
   reminders: Heap<Reminder> = Heap(),
   open_writes: Size = 0,
   writers_idle_at: Int = 0,
 }
   claim @class_usage >= 0 and @accounts.size == @meter.group_count()
+  claim @active.groups == @accounts.count(account => account.is_active)
+  claim @active.weight
+    == @accounts.sum(account => if account.is_active { account.weight } else { 0 })
+
+  // A hold belongs to an open request, and shares in a charge by its group's weight.
+  claim every group, account in @accounts {
+    @meter.holds_of(group) <= account.open_requests
+      and @meter.weight_of(group) == if @meter.holds_of(group) > 0 { account.weight } else { 0 }
+  }
+
+  // No reminder is lost or overdue, and none is later than its group could turn idle.
+  claim is_heap(@reminders.items(), is_sooner)
+  claim every group, account in @accounts {
+    account.left_at <= @now
+      and @reminders.items().count(reminder => reminder.group == group) == Int(account.has_reminder)
+  }
+  claim every reminder in @reminders.items() {
+    @accounts.get(reminder.group) is some(account)
+      and @now < reminder.at <= account.left_at + @idle_after
+  }
 
 pub fn Ledger.new(max_credit: Ticks, idle_after: Ticks) -> Ledger {
+  claim result.group_count() == 0 and result.now == 0 and result.meter.total == 0
+  claim result.max_credit == max_credit and result.idle_after == idle_after
+
   Ledger { max_credit, idle_after, meter: Meter.new() }
 }
 
 // Opens an account at par. Groups are numbered from 0.
 pub fn Ledger.add_group(edit self, weight: Weight) {
+  spec group = (old self).group_count()
+  claim @group_count() == group + 1 and @differs_in(old self, group) and @par == old @par
+  claim @standing(group) == Standing { weight, usage: @par, left_at: @now }
+  claim @active_groups() == (old self).active_groups()
+
   @meter.add_group()
   @accounts.push(Account { weight, usage: @par, left_at: @now })
 }
@@ -72,10 +100,18 @@ pub fn Ledger.group_count(self) -> Size { @accounts.size }
 pub fn Ledger.weight(self, group: Size) -> Weight { @accounts[group].weight }
 
 pub fn Ledger.usage(self, group: Size) -> i128 {
+  claim result == @standing(group).usage
+
   @accounts[group].usage + if @meter.is_holding(group) { @class_usage } else { 0 }
 }
 
-pub fn Ledger.is_active(self, group: Size) -> Bool { @accounts[group].is_active }
+pub fn Ledger.is_active(self, group: Size) -> Bool {
+  claim result == @standing(group).is_active
+
+  @accounts[group].is_active
+}
+
+pub fn Ledger.active_groups(self) -> Size { @active.groups }
 
 pub fn Ledger.open_requests(self, group: Size) -> Size { @accounts[group].open_requests }
 
@@ -95,36 +131,76 @@ pub fn Ledger.stays_ahead_until(self, group: Size) -> Ticks? {
 }
 
 // Raises par to a group's usage, if it's ahead, and so ends its cooling-off period.
-pub fn Ledger.waive_cooling_off(edit self, group: Size) { @par = max(@par, @usage(group)) }
+pub fn Ledger.waive_cooling_off(edit self, group: Size) {
+  claim @par == max(old @par, @standing(group).usage) and @differs_in(old self, group: -1)
+  claim @group_count() == (old self).group_count()
+    and @active_groups() == (old self).active_groups()
+
+  @par = max(@par, @usage(group))
+}
 
 // Records that a group has asked for the lock.
 pub fn Ledger.open_request(edit self, group: Size, mode: Mode) {
-  // An idle group comes back with at most `max_credit`.
-  claim if not (old @accounts)[group].is_active {
-    @par - @usage(group) <= @max_credit * (full_tick / @accounts[group].weight)
+  spec before = (old self).standing(group)
+
+  // A group that has been away comes back with no more credit than its break allows.
+  claim if before.open_requests == 0 { @lag(group) <= @credit_limit(before) }
+  claim if not before.is_active { @lag(group) <= before.worth(@max_credit) }
+
+  // It loses no more than that, and no group gains credit or loses a debt by asking.
+  claim @par == old @par and @lag(group) <= (old self).lag(group)
+  claim if @lag(group) < (old self).lag(group) {
+    before.open_requests == 0
+      and @lag(group)
+        == if before.is_active { @credit_limit(before) } else { before.worth(@max_credit) }
   }
 
-  // No group gains credit or loses a debt by asking.
-  claim @par == old @par and @usage(group) >= (old self).usage(group)
+  claim @standing(group) == Standing {
+    ..before,
+    usage: @standing(group).usage,
+    open_requests: before.open_requests + 1,
+    is_active: true,
+  }
 
+  claim @group_count() == (old self).group_count() and @differs_in(old self, group)
+
+  proof @turns_idle_in_time(group)
   edit account = @accounts[group]
   if account.open_requests == 0 {
     account.usage = max(account.usage, @par - account.allowed_lag(@now, @max_credit))
   }
 
+  account.open_requests += 1
   if not account.is_active {
     account.is_active = true
-    @active_groups += 1
-    @active_weight += account.weight
-    @active_pace = tick_cost(@active_weight)
+    @active.join(account.weight)
   }
 
-  account.open_requests += 1
   if mode == :write { @open_writes += 1 }
 }
 
 // Records that a request has been released or withdrawn.
 pub fn Ledger.close_request(edit self, group: Size, mode: Mode) {
+  proved require @standing(group).holds < @standing(group).open_requests
+  spec before = (old self).standing(group)
+  claim @standing(group)
+    == if before.open_requests > 1 {
+      Standing { ..before, open_requests: before.open_requests - 1 }
+    } else {
+      Standing {
+        ..before,
+        open_requests: 0,
+        is_active: @idle_after > 0,
+        left_at: @now,
+        lag_on_leaving: @par - before.usage,
+      }
+    }
+
+  claim @group_count() == (old self).group_count()
+    and @differs_in(old self, group)
+    and @par == old @par
+  claim @active_groups() == (old self).active_groups() - Int(not @standing(group).is_active)
+
   if mode == :write {
     @open_writes -= 1
     @note_writer()
@@ -136,39 +212,85 @@ pub fn Ledger.close_request(edit self, group: Size, mode: Mode) {
 
   account.left_at = @now
   account.lag_on_leaving = @par - account.usage
-  if not account.has_reminder {
+  if @idle_after == 0 {
+    account.is_active = false
+    @active.leave(account.weight)
+  } else if not account.has_reminder {
     account.has_reminder = true
     @reminders.push(Reminder { at: @now + @idle_after, group }, is_sooner)
-    @retire_idle_groups()  // If `idle_after` is 0, this one is idle already.
   }
 }
 
 // Records that a write has just ended.
-pub fn Ledger.note_writer(edit self) { @writers_idle_at = @now + @idle_after }
+pub fn Ledger.note_writer(edit self) {
+  claim @differs_in(old self, group: -1) and @par == old @par
+  claim @group_count() == (old self).group_count()
+    and @active_groups() == (old self).active_groups()
+
+  @writers_idle_at = @now + @idle_after
+}
 
 pub fn Ledger.start_hold(edit self, group: Size) {
+  proved require @standing(group).holds < @standing(group).open_requests
+  claim @has_changed_holds(old self, group, 1)
+
   edit account = @accounts[group]
   if @meter.start_hold(group, account.weight) { account.usage -= @class_usage }
 }
 
 pub fn Ledger.end_hold(edit self, group: Size) {
+  claim @has_changed_holds(old self, group, -1)
+
   if @meter.end_hold(group) { @accounts[group].usage += @class_usage }
 }
 
 // Charges the holders for the time up to `now`, and moves par on.
 pub fn Ledger.advance(edit self, now: Ticks) {
   require now >= @now
+  spec span = now - old @now
+  claim @now == now and @has_options_of(old self) and @group_count() == (old self).group_count()
+  claim @meter.total == (old @meter).total + if (old @meter).is_free() { 0 } else { span }
+  claim every group: Int {
+    before = (old @meter).charge_of(group)
+    if @standing(group).holds > 0 {
+      @meter.charge_of(group) >= before
+    } else {
+      @meter.charge_of(group) == before
+    }
+  }
+
+  // Only holders' usage rises, by the time that passed over their total weight. A group turns idle
+  // just when it has been away for `idle_after`.
+  claim @class_usage
+    == old @class_usage
+      + if (old @meter).is_free() { 0 } else { span * (full_tick / (old @meter).class_weight()) }
+  claim every group: Int {
+    before = (old self).standing(group)
+    @standing(group) == Standing {
+      ..before,
+      usage: before.usage + if before.holds > 0 { @class_usage - old @class_usage } else { 0 },
+      is_active: before.is_active
+        and (before.open_requests > 0 or now < before.left_at + @idle_after),
+    }
+  } by {
+    (old self).turns_idle_in_time(group)
+    @turns_idle_in_time(group)
+  }
 
   @meter.charge(@now, now)
   if not @meter.is_free() {
     @class_usage += i128(now - @now) * tick_cost(@meter.class_weight())
   }
 
+  spec charged = self
   while @now < now {
+    invariant @now <= now and @has_retired_since(charged, @now)
+
     until = min(now, @pace_lasts_until())
     @par += i128(until - @now) * @pace()
+    if @reminders.peek()?.at == until { @retire_idle_groups(until) }
+    proof heap_root_is_minimum(@reminders.items(), is_sooner)
     @now = until
-    if @reminders.peek()?.at == until { @retire_idle_groups() }
   }
 }
 
@@ -185,7 +307,7 @@ fn Account.allowed_lag(self, now: Ticks, max_credit: Ticks) -> i128 {
 // How much par rises in a tick.
 fn Ledger.pace(self) -> Int {
   // Readers with no writer around keep nobody out, so par keeps up with them.
-  if @has_writers() or @meter.is_free() { @active_pace } else { tick_cost(@meter.class_weight()) }
+  if @has_writers() or @meter.is_free() { @active.pace } else { tick_cost(@meter.class_weight()) }
 }
 
 pub fn Ledger.has_writers(self) -> Bool { @open_writes > 0 or @now < @writers_idle_at }
@@ -196,26 +318,146 @@ fn Ledger.pace_lasts_until(self) -> Int {
   if @now < @writers_idle_at { min(next_reminder, @writers_idle_at) } else { next_reminder }
 }
 
-fn Ledger.retire_idle_groups(edit self) {
-  while @reminders.peek() is some(Reminder { at, group }) and at <= @now {
-    @reminders.pop(is_sooner)
-    edit account = @accounts[group]
-    idle_at = account.left_at + @idle_after
-    if account.open_requests > 0 {
-      account.has_reminder = false
-    } else if idle_at > @now {
-      @reminders.push(Reminder { at: idle_at, group }, is_sooner)
-    } else {
-      account.has_reminder = false
-      account.is_active = false
-      @active_groups -= 1
-      @active_weight -= account.weight
-      @active_pace = tick_cost(max(@active_weight, 1))
-    }
+// Deals with the reminders that are due at `now`, which is about to be the ledger's time.
+fn Ledger.retire_idle_groups(edit self, now: Ticks) {
+  proved require @now <= now
+  claim @has_retired_since(old self, now) and @now == old @now
+  claim @reminders.peek() is not some(next) or next.at > now
+
+  while @reminders.peek() is some(reminder) and reminder.at <= now {
+    invariant @has_retired_since(old self, now) and @now == old @now
+
+    @take_reminder(now)
   }
+}
+
+fn Ledger.take_reminder(edit self, now: Ticks) {
+  proved require @now <= now
+  claim @has_retired_since(old self, now) and @now == old @now
+
+  Reminder { group, .. } = @reminders.pop(is_sooner) else return
+  edit account = @accounts[group]
+  prove account.has_reminder
+  idle_at = account.left_at + @idle_after
+  if account.open_requests > 0 {
+    account.has_reminder = false
+  } else if idle_at > now {
+    @reminders.push(Reminder { at: idle_at, group }, is_sooner)
+  } else {
+    account.has_reminder = false
+    account.is_active = false
+    @active.leave(account.weight)
+  }
+}
+
+fn Active.join(edit self, weight: Weight) {
+  @groups += 1
+  @weight += weight
+  @pace = tick_cost(@weight)
+}
+
+fn Active.leave(edit self, weight: Weight) {
+  @groups -= 1
+  @weight -= weight
+  @pace = tick_cost(max(@weight, 1))
 }
 
 // What one tick adds to the usage of each of some groups, if they share it and have this weight.
 fn tick_cost(weight: Int) -> Int { full_tick / weight }
 
 fn is_sooner(a: Reminder, b: Reminder) -> Bool { a.at < b.at }
+
+// All that the ledger knows of a group.
+pub spec data Standing {
+  weight: Int = 1,
+  usage: Int = 0,
+  holds: Int = 0,
+  open_requests: Int = 0,
+  is_active: Bool = false,
+  left_at: Int = 0,
+  lag_on_leaving: Int = 0,
+}
+
+pub spec fn Ledger.standing(self, group: Int) -> Standing {
+  opaque
+
+  claim result.weight >= 1
+
+  account = @accounts.get(group) else return Standing {}
+  holds = @meter.holds_of(group)
+  Standing {
+    weight: account.weight,
+    usage: account.usage + if holds > 0 { @class_usage } else { 0 },
+    holds,
+    open_requests: account.open_requests,
+    is_active: account.is_active,
+    left_at: account.left_at,
+    lag_on_leaving: account.lag_on_leaving,
+  }
+}
+
+// How far a group is below par.
+pub spec fn Ledger.lag(self, group: Int) -> Int { @par - @standing(group).usage }
+
+// What holding the lock alone for some ticks adds to the group's usage.
+pub spec fn Standing.worth(self, ticks: Int) -> Int { ticks * (full_tick / max(@weight, 1)) }
+
+// How far below par a group may be if it comes back now. That's `max_credit` after a break of
+// `idle_after`. Before then it may keep what it left with, less a tick for each tick of the break.
+pub spec fn Ledger.credit_limit(self, standing: Standing) -> Int {
+  away = @now - standing.left_at
+  kept = if away < @idle_after { standing.lag_on_leaving - standing.worth(away) } else { 0 }
+  max(standing.worth(@max_credit), kept)
+}
+
+pub spec fn Ledger.has_options_of(self, earlier: Ledger) -> Bool {
+  @max_credit == earlier.max_credit and @idle_after == earlier.idle_after
+}
+
+// Whether no time has passed since `earlier`, and no other group's standing has changed.
+pub spec fn Ledger.differs_in(self, earlier: Ledger, group: Int) -> Bool {
+  @now == earlier.now
+    and @class_usage == earlier.class_usage
+    and @has_options_of(earlier)
+    and @meter.has_charges_of(earlier.meter)
+    and every other: Int {
+      other == group or @standing(other) == earlier.standing(other)
+    }
+}
+
+pub spec fn Ledger.has_changed_holds(self, earlier: Ledger, group: Int, change: Int) -> Bool {
+  before = earlier.standing(group)
+  @standing(group) == Standing { ..before, holds: before.holds + change }
+    and @differs_in(earlier, group)
+    and @par == earlier.par
+    and @group_count() == earlier.group_count()
+    and @active_groups() == earlier.active_groups()
+}
+
+// Whether accounts have only turned idle since `earlier`, each of which was due to by `now`.
+spec fn Ledger.has_retired_since(self, earlier: Ledger, now: Int) -> Bool {
+  identical(@meter, earlier.meter)
+    and @class_usage == earlier.class_usage
+    and @has_options_of(earlier)
+    and @accounts.size == earlier.accounts.size
+    and every group, before in earlier.accounts {
+      after = @accounts[group]
+      after.weight == before.weight
+        and after.usage == before.usage
+        and after.open_requests == before.open_requests
+        and after.left_at == before.left_at
+        and after.lag_on_leaving == before.lag_on_leaving
+        and (after.is_active == before.is_active
+          or (before.is_active and now >= before.left_at + @idle_after))
+    }
+}
+
+// A group that has been away for `idle_after` is marked idle.
+pub proof fn Ledger.turns_idle_in_time(self, group: Int) {
+  standing = @standing(group)
+  claim if standing.open_requests == 0 and @now >= standing.left_at + @idle_after {
+    not standing.is_active
+  }
+
+  claim if standing.open_requests > 0 { standing.is_active }
+}

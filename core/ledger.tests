@@ -51,9 +51,9 @@ test "a group stops counting once it has been away for idle_after" {
   ledger.advance(20)
   ledger.hold(desk, :write, 0)
   ledger.advance(59)
-  expect ledger.active_groups == 1
+  expect ledger.active_groups() == 1
   ledger.advance(60)
-  expect ledger.active_groups == 0
+  expect ledger.active_groups() == 0
 }
 
 test "a reader gets ahead only while a writer is around" {

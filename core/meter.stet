@@ -1,5 +1,7 @@
 // Knows which groups hold the lock, and charges each held tick to exactly one of them.
 
+part proofs/meter
+
 import ./edges { Edges }
 import ./units { Ticks, Weight }
 
@@ -23,16 +25,30 @@ pub type Meter {
   // Each held tick is either on one group's tab, or among the holders' parts.
   claim @tabs.sum(tab => tab.settled) + @edges.total_ticks == @total
 
-pub fn Meter.new() -> Meter { Meter { edges: Edges.new() } }
+pub fn Meter.new() -> Meter {
+  claim result.group_count() == 0 and result.total == 0
+
+  Meter { edges: Edges.new() }
+}
 
 // Opens an account for one more group. Groups are numbered from 0.
-pub fn Meter.add_group(edit self) { @tabs.push(Tab {}) }
+pub fn Meter.add_group(edit self) {
+  claim @group_count() == (old self).group_count() + 1
+  claim @has_charges_of(old self) and @has_holds_of(old self, but: -1)
+  claim @holds_of(@group_count() - 1) == 0 and @weight_of(@group_count() - 1) == 0
+
+  @tabs.push(Tab {})
+}
 
 pub fn Meter.group_count(self) -> Size { @tabs.size }
 
 pub fn Meter.is_free(self) -> Bool { @holders.is_empty() }
 
-pub fn Meter.is_holding(self, group: Size) -> Bool { @tabs[group].holds > 0 }
+pub fn Meter.is_holding(self, group: Size) -> Bool {
+  claim result == (@holds_of(group) > 0)
+
+  @tabs[group].holds > 0
+}
 
 // The total weight of the groups that hold the lock.
 pub fn Meter.class_weight(self) -> Int { @edges.total_weight }
@@ -44,52 +60,12 @@ pub fn Meter.charged(self, group: Size) -> Int {
   tab.settled + if tab.holds > 0 { @edges.part(tab.place).ticks } else { 0 }
 }
 
-// What a group has been charged.
-pub spec fn Meter.charge_of(self, group: Int) -> Int { @charge_within(group, @edges.size) }
-
-// The same, but leaving out the parts of the holders from place `end` on.
-spec fn Meter.charge_within(self, group: Int, end: Int) -> Int {
-  tab = @tabs.get(group) else return 0
-  tab.settled + if tab.holds > 0 and tab.place < end { @edges.ticks_of(tab.place) } else { 0 }
-}
-
-pub spec fn Meter.holds_of(self, group: Int) -> Int { @tabs.get(group)?.holds else 0 }
-
-// Whether nobody has been charged since `earlier`, and nobody has been let off.
-pub spec fn Meter.has_charges_of(self, earlier: Meter) -> Bool {
-  @total == earlier.total
-    and @tabs.size == earlier.tabs.size
-    and every group in 0..@tabs.size { @charge_of(group) == earlier.charge_of(group) }
-}
-
-// The groups' charges add up to the time for which the lock was held.
-pub proof fn Meter.charges_add_up(self) {
-  claim range_list(0, @group_count()).sum(group => @charge_of(group)) == @total
-
-  @charges_add_up_within(@edges.size)
-}
-
-proof fn Meter.charges_add_up_within(self, end: Int) {
-  require 0 <= end <= @edges.size
-  claim range_list(0, @tabs.size).sum(group => @charge_within(group, end))
-    == @tabs.sum(tab => tab.settled) + @edges.ticks_before(end)
-
-  if end > 0 {
-    @charges_add_up_within(end - 1)
-    prove every group in 0..@tabs.size {
-      @charge_within(group, end)
-        == @charge_within(group, end - 1)
-          + if group == @holders[end - 1] { @edges.ticks_of(end - 1) } else { 0 }
-    }
-  }
-}
-
 // Returns whether this is the group's only hold.
 pub fn Meter.start_hold(edit self, group: Size, weight: Weight) -> Bool {
-  claim result == ((old self).holds_of(group) == 0) and @has_charges_of(old self)
-  claim every other in 0..@group_count() {
-    @holds_of(other) == (old self).holds_of(other) + if other == group { 1 } else { 0 }
-  }
+  claim @holds_of(group) == (old self).holds_of(group) + 1 and result == (@holds_of(group) == 1)
+  claim @weight_of(group) == if result { weight } else { (old self).weight_of(group) }
+  claim @has_charges_of(old self) and @has_holds_of(old self, but: group)
+  claim @group_count() == (old self).group_count()
 
   edit tab = @tabs[group]
   tab.holds += 1
@@ -104,10 +80,10 @@ pub fn Meter.start_hold(edit self, group: Size, weight: Weight) -> Bool {
 // Returns whether that was the group's last hold.
 pub fn Meter.end_hold(edit self, group: Size) -> Bool {
   require @is_holding(group)
-  claim result == (@holds_of(group) == 0) and @has_charges_of(old self)
-  claim every other in 0..@group_count() {
-    @holds_of(other) == (old self).holds_of(other) - if other == group { 1 } else { 0 }
-  }
+  claim @holds_of(group) == (old self).holds_of(group) - 1 and result == (@holds_of(group) == 0)
+  claim @weight_of(group) == if result { 0 } else { (old self).weight_of(group) }
+  claim @has_charges_of(old self) and @has_holds_of(old self, but: group)
+  claim @group_count() == (old self).group_count()
 
   edit tab = @tabs[group]
   tab.holds -= 1
@@ -127,13 +103,13 @@ pub fn Meter.charge(edit self, from: Ticks, to: Ticks) {
   claim @total == old @total + if @is_free() { 0 } else { to - from }
 
   // Only holders pay, and no charge goes down.
-  claim every group in 0..@group_count() {
+  claim every group: Int {
     before = (old self).charge_of(group)
     if @holds_of(group) > 0 { @charge_of(group) >= before } else { @charge_of(group) == before }
   }
 
   claim @group_count() == (old self).group_count() and @class_weight() == (old self).class_weight()
-  claim every group in 0..@group_count() { @holds_of(group) == (old self).holds_of(group) }
+  claim @has_holds_of(old self, but: -1) and @is_free() == (old self).is_free()
 
   ticks = to - from
   match @holders {
@@ -180,3 +156,55 @@ fn split(edit tabs: [Tab], holders: [Size], edges: Edges, ticks: Ticks, offset: 
     carry = due % whole
   }
 }
+
+// What a group has been charged.
+pub spec fn Meter.charge_of(self, group: Int) -> Int {
+  opaque
+  @charge_within(group, @edges.size)
+}
+
+pub spec fn Meter.holds_of(self, group: Int) -> Int {
+  opaque
+
+  claim result >= 0
+
+  @tabs.get(group)?.holds else 0
+}
+
+// The weight by which a group shares in a charge, which is 0 unless it holds the lock.
+pub spec fn Meter.weight_of(self, group: Int) -> Int {
+  opaque
+  @weight_within(group, @edges.size)
+}
+
+// Whether nobody has been charged since `earlier`, and nobody has been let off.
+pub spec fn Meter.has_charges_of(self, earlier: Meter) -> Bool {
+  @total == earlier.total and every group: Int { @charge_of(group) == earlier.charge_of(group) }
+}
+
+// Whether the same groups hold the lock as in `earlier`, leaving one aside.
+pub spec fn Meter.has_holds_of(self, earlier: Meter, but: Int) -> Bool {
+  every group: Int { group == but or @holds_of(group) == earlier.holds_of(group) }
+    and every group: Int {
+      group == but or @weight_of(group) == earlier.weight_of(group)
+    }
+}
+
+// The groups' charges add up to the time for which the lock was held, and the holders' weights to
+// the class's.
+pub proof fn Meter.adds_up(self) {
+  claim range_list(0, @group_count()).sum(group => @charge_of(group)) == @total
+  claim range_list(0, @group_count()).sum(group => @weight_of(group)) == @class_weight()
+
+  @adds_up_within(@edges.size)
+}
+
+pub proof fn Meter.is_free_without_holds(self) {
+  claim if @is_free() {
+    every group: Int { @holds_of(group) == 0 }
+  }
+
+  claim @is_free() or (0 <= @some_holder() < @group_count() and @holds_of(@some_holder()) > 0)
+}
+
+pub spec fn Meter.some_holder(self) -> Int { @holders.first() else 0 }
