@@ -15,55 +15,54 @@ internal inline fn Arbiter.try_reenter(edit self, group: Size, mode: Mode, now: 
   if now != @now() or @shortcut != :open(group) { return none }
 
   @shortcut = :taken(group, mode)
-  @requests.next_ticket()
+  @books.requests.next_ticket()
 }
 
 // The same, for `release`.
 internal inline fn Arbiter.try_leave(edit self, ticket: Ticket, now: Ticks) -> Bool {
   :taken(group, mode) = @shortcut else return false
-  if now != @now() or ticket != @requests.next_ticket() { return false }
+  if now != @now() or ticket != @books.requests.next_ticket() { return false }
 
-  if mode == :write { @ledger.note_writer() }
-  @requests.skip_ticket()
+  if mode == :write { @books.ledger.note_writer() }
+  @books.requests.skip_ticket()
   @shortcut = :open(group)
   true
 }
 
 // Returns the first waiter of the running slice's owner.
-internal fn Arbiter.first_in_slice(self) -> Ticket? { @requests.first_waiting(try @slice?.owner) }
+internal fn Arbiter.first_in_slice(self) -> Ticket? { @books.first_in_slice() }
 
 // If a ticket is the first waiter of the slice's owner, this returns the ticks that are left of the
 // slice, and how many requests the owner has open.
 internal fn Arbiter.turn_in_slice(self, ticket: Ticket) -> (Ticks, Size)? {
-  slice = try @slice
-  if @requests.first_waiting(slice.owner) != ticket { return none }
-  (slice.ends_at - @now(), @ledger.open_requests(slice.owner))
+  slice = try @books.slice
+  if @books.requests.first_waiting(slice.owner) != ticket { return none }
+  (slice.ends_at - @now(), @books.ledger.open_requests(slice.owner))
 }
 
 fn Arbiter.is_shortcut_holder(self, ticket: Ticket) -> Bool {
-  @shortcut is :taken(_, _) and ticket == @requests.next_ticket()
+  @shortcut is :taken(_, _) and ticket == @books.requests.next_ticket()
 }
 
-// Follows a release by `group` that has left the lock free.
-fn Arbiter.open_shortcut(edit self, group: Size) {
+// Whether the shortcut may open, now that `group` has released the lock.
+fn Books.allows_shortcut(self, group: Size) -> Bool {
   // An idle group's credit is cut when it comes back.
-  if not @owns_slice(group) or not @ledger.is_active(group) { return }
+  if not @is_free() or not @owns_slice(group) or not @ledger.is_active(group) { return false }
 
   // A read would let in the group's waiting reader.
   if @requests.first_waiting(group) is some(waiter) and @requests.get(waiter).mode == :read {
-    return
+    return false
   }
 
   // With no writer around, a read would speed up par, and so bring a waiter's alarm forward.
-  if @line.size() > 0 and not @ledger.has_writers() { return }
-
-  @shortcut = :open(group)
+  @line.size() == 0 or @ledger.has_writers()
 }
 
+// Every call that's told the time begins here, unless it takes the shortcut.
 inline fn Arbiter.close_shortcut(edit self) {
   if @shortcut is :taken(group, mode) {
-    @ledger.open_request(group, mode)
-    _ = @reenter(Request { group, mode, asked_at: @now() })
+    @books.ledger.open_request(group, mode)
+    _ = @books.reenter(Request { group, mode, asked_at: @now() })
   }
 
   @shortcut = :closed
