@@ -3,9 +3,9 @@
 
 pub module
 
-part books, shortcut
+part books, shortcut, terms, proofs/books
 
-import ./core/ledger { Ledger }
+import ./core/ledger { Ledger, Standing }
 import ./core/line { Entry, Line }
 import ./core/requests { Request, Requests }
 import ./core/units
@@ -43,11 +43,118 @@ pub type Arbiter {
   // The waiting requests that were given the lock by the latest call that was told the time.
   pub readonly granted: List<Ticket> = [],
 }
+  claim @books.is_sound() and @books.is_settled() and @has_sound_shortcut()
 
-pub fn Arbiter.new(options: Options) -> Arbiter { Arbiter { books: Books.new(options) } }
+  // Each tick in which anyone held the lock is charged once, and only to groups that held it.
+  claim every method {
+    @total_held()
+      == (old self).total_held() + if (old self).is_held() { @now() - (old self).now() } else { 0 }
+  }
+  claim every method {
+    every group: Int {
+      @charge(group) == (old self).charge(group)
+        or (@charge(group) > (old self).charge(group) and (old self).is_held_by(group))
+    }
+  }
+
+  // In a slice, a hold is begun only by its owner, or by a reader if a reader won it. Except for
+  // the owner's, no hold begins while a group that's further behind is left waiting.
+  claim every method {
+    every ticket: Ticket {
+      if @holder(ticket) is some(held) and (old self).holder(ticket) is none {
+        if (old @books).slice_at(@now()) is some(slice) {
+          held.group == slice.owner
+            or (slice.mode == :read and held.mode == :read and @no_waiter_is_behind(held.group))
+        } else {
+          @no_waiter_is_behind(held.group)
+        }
+      }
+    }
+  }
+
+  // A slice is never made longer or cut short, and a new one goes to a group that's furthest
+  // behind.
+  claim every method {
+    if (old @books).slice_at(@now()) is some(running) {
+      @books.slice == running
+    } else if @books.slice is some(slice) {
+      slice.ends_at == @now() + (old @books).slice_length and @no_waiter_is_behind(slice.owner)
+    } else {
+      true
+    }
+  }
+
+  // The options never change.
+  claim every method {
+    @books.slice_length == (old @books).slice_length
+      and @books.ledger.has_options_of((old @books).ledger)
+  }
+
+  // A group's break is timed from the end of its last request.
+  claim every method {
+    every group: Int {
+      if @is_away(group) and not (old self).is_away(group) {
+        @standing(group).left_at == @now()
+      } else {
+        group >= (old self).group_count() or @books.has_left_as(old @books, group)
+      }
+    }
+  }
+
+// A writer never overlaps anyone.
+pub proof fn Arbiter.keeps_writers_alone(self) {
+  claim every writer: Ticket {
+    every other: Ticket {
+      if @holder(writer)?.mode == :write and @holder(other) is not none { other == writer }
+    }
+  }
+
+  @books.reflects_tickets()
+}
+
+// Outside a slice, the lock is left free only if every waiter is ahead of its share, and some
+// active group isn't in line.
+pub proof fn Arbiter.keeps_lock_in_use(self) {
+  claim if @books.slice is none and not @is_held() {
+    every ticket: Ticket {
+      if @waiter(ticket) is some(asked) {
+        @lag(asked.group) < 0 and @books.requests.waiting_groups() < @books.ledger.active_groups()
+      }
+    }
+  }
+
+  @matches_books()
+  @books.reflects_tickets()
+}
+
+// A group that has been away for `idle_after` no longer has a share.
+pub proof fn Arbiter.retires_idle_groups(self, group: Int) {
+  claim if @is_away(group) and @now() >= @standing(group).left_at + @books.ledger.idle_after {
+    not @standing(group).is_active
+  }
+
+  claim @is_away(group) or @standing(group).is_active
+
+  @matches_books()
+  @books.ledger.turns_idle_in_time(group)
+}
+
+pub fn Arbiter.new(options: Options) -> Arbiter {
+  claim result.total_held() == 0 and result.now() == 0 and result.group_count() == 0
+  claim result.books.slice_length == options.slice and result.books.slice is none
+  claim result.books.ledger.max_credit == options.max_credit
+  claim result.books.ledger.idle_after == options.idle_after
+
+  Arbiter { books: Books.new(options) }
+}
 
 // Adds a group, and returns its number. Groups are numbered from 0.
 pub fn Arbiter.add_group(edit self, weight: Weight) -> Size {
+  claim result == (old self).group_count() and @standing(result).weight == weight
+  claim every ticket: Ticket {
+    @holder(ticket) == (old self).holder(ticket) and @waiter(ticket) == (old self).waiter(ticket)
+  }
+
   @books.add_group(weight)
   @group_count() - 1
 }
@@ -59,6 +166,10 @@ pub fn Arbiter.now(self) -> Ticks { @books.ledger.now }
 
 // Says how a request stands. The ticket has to come from this arbiter.
 pub fn Arbiter.status(self, ticket: Ticket) -> Status {
+  claim (result == :holding) == (@holder(ticket) is not none)
+  claim (result == :waiting) == (@waiter(ticket) is not none)
+
+  proof @books.reflects_tickets()
   if @is_shortcut_holder(ticket) { :holding } else { @books.requests.status(ticket) }
 }
 
@@ -66,31 +177,54 @@ pub fn Arbiter.status(self, ticket: Ticket) -> Status {
 // `granted`. Either way, pass it to `release` in the end.
 pub fn Arbiter.request(edit self, group: Size, mode: Mode, now: Ticks) -> Ticket {
   require group < @group_count(), now >= @now()
+  claim @now() == now and not (old self).is_open(result) and @lists_grants_since(old self)
+  claim (@holder(result) else @waiter(result)) == Request { group, mode, asked_at: now }
+  claim every other: Ticket { other == result or @keeps(old self, other) }
 
+  // A group comes back with no more credit than its break allows. (Another's grant can move par.)
+  claim if (old self).is_away(group) and @granted.is_empty() {
+    @lag(group) <= @books.ledger.credit_limit((old self).standing(group))
+  }
+
+  proof @matches_books()
   if @try_reenter(group, mode, now) is some(holder) { return holder }
 
   @close_shortcut()
-  @books.request(group, mode, now, edit @granted)
+  proof @matches_books()
+  ticket = @books.request(group, mode, now, edit @granted)
+  proof @matches_books()
+  proof @books.reflects_tickets()
+  ticket
 }
 
 // Releases the lock if the ticket holds it, or else gives up waiting. Doing so twice is harmless.
 pub fn Arbiter.release(edit self, ticket: Ticket, now: Ticks) {
   require now >= @now()
+  claim @now() == now and not @is_open(ticket) and @lists_grants_since(old self)
+  claim every other: Ticket { other == ticket or @keeps(old self, other) }
 
   if @try_leave(ticket, now) { return }
 
   @close_shortcut()
-  if @books.release(ticket, now, edit @granted) is some(group) and @books.allows_shortcut(group) {
-    @shortcut = :open(group)
-  }
+  proof @matches_books()
+  leaver = @books.release(ticket, now, edit @granted)
+  proof @books.reflects_tickets()
+  proof @books.is_taken_by_grants(@granted)
+  if leaver is some(group) and @books.allows_shortcut(group) { @shortcut = :open(group) }
+  proof @matches_books()
 }
 
 // Lets time pass, which may end a slice or a cooling-off period, and so grant the lock.
 pub fn Arbiter.advance(edit self, now: Ticks) {
   require now >= @now()
+  claim @now() == now and @lists_grants_since(old self)
+  claim every ticket: Ticket { @keeps(old self, ticket) }
 
   @close_shortcut()
+  proof @matches_books()
   @books.advance(now, edit @granted)
+  proof @matches_books()
+  proof @books.reflects_tickets()
 }
 
 // Says when `advance` is next needed, if no other call comes first. It may be early, but a free
@@ -104,11 +238,17 @@ pub fn Arbiter.next_alarm(self) -> Alarm? {
 }
 
 // How long anyone has held the lock, up to `now()`. It's the sum of the groups' `held`.
-pub fn Arbiter.total_held(self) -> Ticks { @books.ledger.meter.total }
+pub fn Arbiter.total_held(self) -> Ticks {
+  claim result == range_list(0, @group_count()).sum(group => @charge(group))
+
+  proof @books.ledger.meter.adds_up()
+  @books.ledger.meter.total
+}
 
 // Reports on a group, up to `now()`.
 pub fn Arbiter.report(self, group: Size) -> GroupReport {
   require group < @group_count()
+  claim result.held == @charge(group)
 
   GroupReport {
     weight: @books.ledger.weight(group),

@@ -18,6 +18,8 @@ type Books {
 }
 
 fn Books.new(options: Options) -> Books {
+  claim result.is_sound() and result.is_settled()
+
   Books {
     slice_length: options.slice,
     ledger: Ledger.new(options.max_credit, options.idle_after),
@@ -27,6 +29,10 @@ fn Books.new(options: Options) -> Books {
 }
 
 fn Books.add_group(edit self, weight: Weight) {
+  proved require @is_sound() and @is_settled()
+  claim @is_sound() and @is_settled() and @requests.is_like(old @requests)
+
+  proof @reflects_tickets()
   @ledger.add_group(weight)
   @requests.add_group()
   @longest_ended_waits.push(0)
@@ -41,10 +47,22 @@ fn Books.request(
   now: Ticks,
   edit granted: List<Ticket>,
 ) -> Ticket {
+  proved require @is_sound() and group < @group_count()
+  spec asked = Request { group, mode, asked_at: now }
+  spec before = (old @ledger).standing(group)
+  claim @now() == now and @follows(old self, granted)
+  claim (old @requests).holder(result) is none and (old @requests).waiter(result) is none
+  claim @requests.holder(result) == asked or @requests.waiter(result) == asked
+  claim every other: Ticket { other == result or @keeps(old self, other) }
+  claim every other: Int { @has_left_as(old self, other) }
+  claim if before.open_requests == 0 and granted.is_empty() {
+    @ledger.lag(group) <= @ledger.credit_limit(before)
+  }
+
   granted.clear()
   @move_clock(now)
-  @ledger.open_request(group, mode)
   request = Request { group, mode, asked_at: now }
+  @open_request(request)
 
   // Coming back within a slice takes no look at the other groups.
   if @owns_slice(group) and @may_reenter(request) {
@@ -58,14 +76,12 @@ fn Books.request(
   // A request that would go to the front of the line and be granted there needn't join it.
   is_first_of_group = not @requests.has_waiter(group)
   if is_first_of_group and @would_lead_line(group) and @may_enter(request, @line.size() + 1) {
-    @start_turn(request)
-    holder = @requests.add_holder(request)
+    holder = @pass_line(request)
     @grant_waiters(edit granted)
     return holder
   }
 
-  ticket = @requests.add_waiter(request)
-  if is_first_of_group { @update_line(group) }
+  ticket = @join_line(request)
   @grant_waiters(edit granted)
   granted.retain(other => other != ticket)
   ticket
@@ -73,15 +89,32 @@ fn Books.request(
 
 // If the ticket was holding the lock, this returns its group.
 fn Books.release(edit self, ticket: Ticket, now: Ticks, edit granted: List<Ticket>) -> Size? {
+  proved require @is_sound()
+  spec ended = (old @requests).holder(ticket) else (old @requests).waiter(ticket)
+  claim @now() == now and @follows(old self, granted)
+  claim result == (old @requests).holder(ticket)?.group
+  claim @requests.holder(ticket) is none and @requests.waiter(ticket) is none
+  claim every other: Ticket { other == ticket or @keeps(old self, other) }
+  claim every group: Int {
+    @ledger.standing(group).open_requests
+      == (old @ledger).standing(group).open_requests - Int(ended?.group == group)
+  }
+
+  claim every group: Int {
+    standing = @ledger.standing(group)
+    if ended is some(request) and request.group == group and standing.open_requests == 0 {
+      standing.left_at == now
+        and (standing.lag_on_leaving == @ledger.lag(group) or not granted.is_empty())
+    } else {
+      @has_left_as(old self, group)
+    }
+  }
+
   granted.clear()
   @move_clock(now)
   status = @requests.status(ticket)
   request = @requests.get(ticket)
-  if status != :finished {
-    @requests.finish(ticket)
-    if status == :holding { @end_hold(request) } else { @end_wait(request) }
-    @ledger.close_request(request.group, request.mode)
-  }
+  if status != :finished { @finish(ticket, request, status) }
 
   // A sleeping thread takes far longer to wake than a brief hold lasts. So inside a slice, the lock
   // stays free until the next call, and a thread of the owner's that's awake may take it first.
@@ -90,6 +123,11 @@ fn Books.release(edit self, ticket: Ticket, now: Ticks, edit granted: List<Ticke
 }
 
 fn Books.advance(edit self, now: Ticks, edit granted: List<Ticket>) {
+  proved require @is_sound()
+  claim @now() == now and @follows(old self, granted)
+  claim every ticket: Ticket { @keeps(old self, ticket) }
+  claim every group: Int { @has_left_as(old self, group) }
+
   granted.clear()
   @move_clock(now)
   @grant_waiters(edit granted)
@@ -121,6 +159,14 @@ fn Books.longest_wait(self, group: Size) -> Ticks {
 }
 
 fn Books.move_clock(edit self, now: Ticks) {
+  proved require @is_sound()
+  claim @is_sound() and @now() == now and @has_charged_since(old self)
+  claim @slice == (old self).slice_at(now) and identical(@requests, old @requests)
+  claim every group: Int { @has_left_as(old self, group) }
+  claim every group: Int {
+    @ledger.standing(group).open_requests == (old @ledger).standing(group).open_requests
+  }
+
   if now == @now() { return }
 
   @ledger.advance(now)
@@ -131,6 +177,8 @@ fn Books.first_in_line(self) -> Size? { @line.first(@ledger.class_usage)?.group 
 
 // Whether a group that has no waiter would be served next, if it asked now.
 fn Books.would_lead_line(self, group: Size) -> Bool {
+  claim if result and @lines_up_waiters() { @is_furthest_behind(group) }
+
   if @slice is some(slice) and @requests.has_waiter(slice.owner) { return false }
   first = @line.first(@ledger.class_usage) else return true
   @ledger.usage(group) < first.usage
@@ -138,6 +186,14 @@ fn Books.would_lead_line(self, group: Size) -> Bool {
 
 // This has to follow a change to a group's first waiter, or to whether it holds the lock.
 fn Books.update_line(edit self, group: Size) {
+  claim @is_in_place(group) and identical(self, Books { ..old self, line: @line })
+  claim every other: Int {
+    other == group or @line.place(other) == (old @line).place(other)
+  }
+
+  claim @line.size() - (old @line).size()
+    == Int(@line.place(group) is not none) - Int((old @line).place(group) is not none)
+
   if @requests.first_waiting(group) is some(ticket) {
     entry = Entry { group, usage: @ledger.usage(group), arrival: ticket.serial }
     @line.put(entry, @ledger.meter.is_holding(group), @ledger.class_usage)
@@ -147,7 +203,14 @@ fn Books.update_line(edit self, group: Size) {
 }
 
 inline fn Books.grant_waiters(edit self, edit granted: List<Ticket>) {
+  proved require @is_sound() and granted.is_empty()
+  claim @is_sound() and @is_settled() and @has_granted_since(old self, granted)
+
+  proof @reflects_tickets()
   while not @has_writer and @next_in_line() is some(ticket) {
+    invariant @is_sound() and @has_granted_since(old self, granted)
+
+    proof @reflects_tickets()
     if not @may_enter(@requests.get(ticket), @line.size()) { return }
     @grant(ticket)
     granted.push(ticket)
@@ -155,21 +218,123 @@ inline fn Books.grant_waiters(edit self, edit granted: List<Ticket>) {
 }
 
 fn Books.grant(edit self, ticket: Ticket) {
+  proved require @is_sound()
+  proved require @requests.waiter(ticket) is some(asked)
+    and @has_room_for(asked.mode)
+    and @is_entitled(asked, @slice)
+  claim @is_sound() and @has_granted_since(old self, [ticket])
+
+  proof @reflects_tickets()
   request = @requests.get(ticket)
   @requests.promote(ticket)
   @start_turn(request)
   @end_wait(request)
+  proof @ledger.is_free_without_holds()
+}
+
+// Enters a request in the ledger. One of the next three functions has to follow.
+inline fn Books.open_request(edit self, request: Request) {
+  proved require @is_sound()
+  spec before = (old @ledger).standing(request.group)
+  claim @is_sound_but(request.group)
+    and @is_as_old_as(old self)
+    and @is_free() == (old self).is_free()
+  claim @slice == old @slice
+    and @has_writer == old @has_writer
+    and identical(@requests, old @requests)
+  claim every group: Int { @has_left_as(old self, group) }
+  claim if before.open_requests == 0 { @ledger.lag(request.group) <= @ledger.credit_limit(before) }
+
+  proof @reflects_tickets()
+  @ledger.open_request(request.group, request.mode)
 }
 
 // Starts a hold for the slice's owner.
 fn Books.reenter(edit self, request: Request) -> Ticket {
+  proved require @is_sound_but(request.group)
+    and request.group < @group_count()
+    and @has_room_for(request.mode)
+  claim @has_issued(old self, result) and @requests.holder(result) == request
+  claim (old @requests).is_next(result)
+    and @slice == old @slice
+    and @ledger.par == (old @ledger).par
+
+  proof @reflects_tickets()
   @start_hold(request)
   if @requests.has_waiter(request.group) { @update_line(request.group) }
+  proof @ledger.is_free_without_holds()
   @requests.add_holder(request)
+}
+
+// Starts a turn for a group that has no waiter.
+inline fn Books.pass_line(edit self, request: Request) -> Ticket {
+  proved require @is_sound_but(request.group)
+    and request.group < @group_count()
+    and @has_room_for(request.mode)
+  proved require @requests.front(request.group) is none and @is_entitled(request, @slice)
+  claim @has_issued(old self, result) and @requests.holder(result) == request
+  claim @is_fair_since(old self, old @slice)
+  claim @ledger.par == (old @ledger).par or @ledger.par == @usage(request.group)
+
+  proof @reflects_tickets()
+  @start_turn(request)
+  proof @ledger.is_free_without_holds()
+  @requests.add_holder(request)
+}
+
+inline fn Books.join_line(edit self, request: Request) -> Ticket {
+  proved require @is_sound_but(request.group) and request.group < @group_count()
+  claim @has_issued(old self, result)
+    and @requests.waiter(result) == request
+    and @requests.holder(result) is none
+  claim @slice == old @slice and @ledger.par == (old @ledger).par
+
+  is_first_of_group = not @requests.has_waiter(request.group)
+  ticket = @requests.add_waiter(request)
+  if is_first_of_group { @update_line(request.group) }
+  ticket
+}
+
+// Ends a hold or a wait.
+inline fn Books.finish(edit self, ticket: Ticket, request: Request, status: Status) {
+  proved require @is_sound()
+  proved require if status == :holding {
+    @requests.holder(ticket) == request
+  } else {
+    @requests.waiter(ticket) == request
+  }
+
+  claim @is_sound()
+    and @is_as_old_as(old self)
+    and @slice == old @slice
+    and @differs_in(old self, ticket)
+  claim @requests.holder(ticket) is none and @requests.waiter(ticket) is none
+  claim every group: Int {
+    @ledger.standing(group).open_requests
+      == (old @ledger).standing(group).open_requests - Int(request.group == group)
+  }
+
+  claim every group: Int {
+    standing = @ledger.standing(group)
+    if group == request.group and standing.open_requests == 0 {
+      standing.left_at == @now() and standing.lag_on_leaving == @ledger.lag(group)
+    } else {
+      @has_left_as(old self, group)
+    }
+  }
+
+  proof @reflects_tickets()
+  @requests.finish(ticket)
+  proof @requests.is_truthful()
+  if status == :holding { @end_hold(request) } else { @end_wait(request) }
+  @ledger.close_request(request.group, request.mode)
 }
 
 // Starts the hold of the request that's next in line, and a slice if none is running.
 fn Books.start_turn(edit self, request: Request) {
+  proved require @ledger.standing(request.group).holds
+    < @ledger.standing(request.group).open_requests
+
   if not @owns_slice(request.group) { @ledger.waive_cooling_off(request.group) }
   if @slice is none and @slice_length > 0 {
     @slice = Slice { owner: request.group, mode: request.mode, ends_at: @now() + @slice_length }
@@ -181,6 +346,15 @@ fn Books.start_turn(edit self, request: Request) {
 // Returns the only waiter that may be granted next. Nobody passes it, even if it can't enter yet,
 // so a stream of readers can't starve a writer.
 fn Books.next_in_line(self) -> Ticket? {
+  proved require @is_sound()
+  claim if result is some(ticket) {
+    @requests.waiter(ticket) is some(asked)
+      and (@owns_slice(asked.group) or @is_furthest_behind(asked.group))
+  } else {
+    every group: Int { @requests.front(group) is none }
+  }
+
+  proof @reflects_tickets()
   if @first_in_slice() is some(ticket) { return ticket }
   @requests.first_waiting(try @first_in_line())
 }
@@ -238,6 +412,9 @@ fn Books.end_wait(edit self, request: Request) {
 }
 
 fn Books.start_hold(edit self, request: Request) {
+  proved require @ledger.standing(request.group).holds
+    < @ledger.standing(request.group).open_requests
+
   @has_writer = request.mode == :write
   @ledger.start_hold(request.group)
 }

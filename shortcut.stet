@@ -12,20 +12,43 @@ type Shortcut = closed | open(Size) | taken(Size, Mode)
 // Does what `request` would if the shortcut is open, and otherwise nothing. If it succeeds, nobody
 // else is granted the lock, and an alarm that was set before is still early enough.
 internal inline fn Arbiter.try_reenter(edit self, group: Size, mode: Mode, now: Ticks) -> Ticket? {
+  claim if result is some(ticket) {
+    @now() == now
+      and not (old self).is_open(ticket)
+      and @holder(ticket) == Request { group, mode, asked_at: now }
+      and @granted.is_empty()
+      and @differs_in(old self, ticket)
+  } else {
+    identical(self, old self)
+  }
+
+  proof @matches_books()
+  proof @books.reflects_tickets()
   if now != @now() or @shortcut != :open(group) { return none }
 
   @shortcut = :taken(group, mode)
-  @books.requests.next_ticket()
+  ticket = @books.requests.next_ticket()
+  proof @matches_books()
+  ticket
 }
 
 // The same, for `release`.
 internal inline fn Arbiter.try_leave(edit self, ticket: Ticket, now: Ticks) -> Bool {
+  claim if result {
+    @now() == now and not @is_open(ticket) and @granted.is_empty() and @differs_in(old self, ticket)
+  } else {
+    identical(self, old self)
+  }
+
+  proof @matches_books()
+  proof @books.reflects_tickets()
   :taken(group, mode) = @shortcut else return false
   if now != @now() or ticket != @books.requests.next_ticket() { return false }
 
   if mode == :write { @books.ledger.note_writer() }
   @books.requests.skip_ticket()
   @shortcut = :open(group)
+  proof @matches_books()
   true
 }
 
@@ -60,9 +83,25 @@ fn Books.allows_shortcut(self, group: Size) -> Bool {
 
 // Every call that's told the time begins here, unless it takes the shortcut.
 inline fn Arbiter.close_shortcut(edit self) {
+  claim @shortcut == :closed
+    and @books.is_as_old_as(old @books)
+    and @books.slice == (old @books).slice
+  claim every ticket: Ticket {
+    @holder(ticket) == (old self).holder(ticket) and @waiter(ticket) == (old self).waiter(ticket)
+  }
+
+  claim @is_held() == (old self).is_held()
+  claim every group: Int {
+    @is_held_by(group) == (old self).is_held_by(group)
+      and @is_away(group) == (old self).is_away(group)
+      and @books.has_left_as(old @books, group)
+  }
+
+  proof @books.reflects_tickets()
   if @shortcut is :taken(group, mode) {
-    @books.ledger.open_request(group, mode)
-    _ = @books.reenter(Request { group, mode, asked_at: @now() })
+    request = Request { group, mode, asked_at: @now() }
+    @books.open_request(request)
+    _ = @books.reenter(request)
   }
 
   @shortcut = :closed

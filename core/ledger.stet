@@ -461,3 +461,14 @@ pub proof fn Ledger.turns_idle_in_time(self, group: Int) {
 
   claim if standing.open_requests > 0 { standing.is_active }
 }
+
+pub proof fn Ledger.is_free_without_holds(self) {
+  claim if @meter.is_free() {
+    every group: Int { @standing(group).holds == 0 }
+  }
+
+  claim @meter.is_free()
+    or (0 <= @meter.some_holder() < @group_count() and @standing(@meter.some_holder()).holds > 0)
+
+  @meter.is_free_without_holds()
+}

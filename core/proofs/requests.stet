@@ -56,3 +56,12 @@ pub spec fn Requests.some_holder(self, group: Int) -> Ticket? {
   at = try @slots.find_where(slot => slot.status == :holding and slot.request.group == group)
   Ticket { slot: at, serial: @slots[at].serial }
 }
+
+pub proof fn Requests.has_front_if_waiting(self, group: Int) {
+  claim if @waiter_count(group) > 0 { @front(group) is not none }
+
+  if @slots.find_where(slot => slot.status == :waiting and slot.request.group == group)
+      is some(at) {
+    @front_is_oldest(at)
+  }
+}

@@ -1,0 +1,131 @@
+// The terms of the arbiter's claims. They speak of tickets, as a caller sees them, so a hold counts
+// the same whether it's in the books or was taken by the shortcut.
+
+part of arbiter
+
+// What a ticket asked for, if it holds the lock.
+spec fn Arbiter.holder(self, ticket: Ticket) -> Request? {
+  if @shortcut is :taken(group, mode) and @books.requests.is_next(ticket) {
+    return Request { group, mode, asked_at: @now() }
+  }
+
+  @books.requests.holder(ticket)
+}
+
+// The same, if it's waiting.
+spec fn Arbiter.waiter(self, ticket: Ticket) -> Request? { @books.requests.waiter(ticket) }
+
+spec fn Arbiter.is_open(self, ticket: Ticket) -> Bool {
+  @holder(ticket) is not none or @waiter(ticket) is not none
+}
+
+spec fn Arbiter.is_held(self) -> Bool {
+  opaque
+  any ticket: Ticket { @holder(ticket) is not none }
+}
+
+spec fn Arbiter.is_held_by(self, group: Int) -> Bool {
+  opaque
+  any ticket: Ticket { @holder(ticket) is some(held) and held.group == group }
+}
+
+// Whether a group neither holds the lock nor waits for it.
+spec fn Arbiter.is_away(self, group: Int) -> Bool {
+  opaque
+  not @is_held_by(group)
+    and every ticket: Ticket { @waiter(ticket) is not some(asked) or asked.group != group }
+}
+
+// The time that a group has been charged.
+spec fn Arbiter.charge(self, group: Int) -> Int { @books.ledger.meter.charge_of(group) }
+
+spec fn Arbiter.standing(self, group: Int) -> Standing { @books.ledger.standing(group) }
+
+// How far a group is behind its weighted share. It's negative if the group is ahead.
+spec fn Arbiter.lag(self, group: Int) -> Int { @books.ledger.lag(group) }
+
+spec fn Arbiter.no_waiter_is_behind(self, group: Int) -> Bool {
+  every ticket: Ticket {
+    if @waiter(ticket) is some(asked) { @lag(asked.group) <= @lag(group) }
+  }
+}
+
+// Whether a ticket is as it was in `earlier`, or else now holds the lock that it was waiting for.
+spec fn Arbiter.keeps(self, earlier: Arbiter, ticket: Ticket) -> Bool {
+  (@holder(ticket) == earlier.holder(ticket) and @waiter(ticket) == earlier.waiter(ticket))
+    or (@was_granted(earlier, ticket)
+      and @holder(ticket) == earlier.waiter(ticket)
+      and @waiter(ticket) is none)
+}
+
+// Whether every ticket but one is as it was in `earlier`.
+spec fn Arbiter.differs_in(self, earlier: Arbiter, ticket: Ticket) -> Bool {
+  every other: Ticket {
+    other == ticket
+      or (@holder(other) == earlier.holder(other) and @waiter(other) == earlier.waiter(other))
+  }
+}
+
+spec fn Arbiter.was_granted(self, earlier: Arbiter, ticket: Ticket) -> Bool {
+  earlier.waiter(ticket) is not none and @holder(ticket) is not none
+}
+
+spec fn Arbiter.lists_grants_since(self, earlier: Arbiter) -> Bool {
+  every ticket: Ticket { @granted.has(ticket) == @was_granted(earlier, ticket) }
+}
+
+// While the shortcut is in use, the books have a free lock in the owner's slice, and would have
+// nothing to note if the owner came and went.
+spec fn Arbiter.has_sound_shortcut(self) -> Bool {
+  owner = match @shortcut {
+    :closed => return true
+    :open(group) => group
+    :taken(group, _) => group
+  }
+
+  standing = @standing(owner)
+  @books.is_free()
+    and @books.owns_slice(owner)
+    and @granted.is_empty()
+    and standing.is_active
+    and (@shortcut is :open(_) or @books.requests.last_serial < Int.max_value())
+    and (standing.open_requests > 0
+      or (standing.left_at == @now() and standing.lag_on_leaving == @lag(owner)))
+}
+
+// What the terms come to in the books.
+proof fn Arbiter.matches_books(self) {
+  claim @is_held() == (@shortcut is :taken(_, _) or not @books.is_free())
+  claim every group: Int {
+    is_taken = @shortcut is :taken(owner, _) and owner == group
+    @is_held_by(group) == (is_taken or @standing(group).holds > 0)
+      and @is_away(group) == (not is_taken and @standing(group).open_requests == 0)
+  } by {
+    @matches_books_for(group)
+  }
+
+  @books.reflects_tickets()
+  if @shortcut is :taken(_, _) { prove @holder(@books.requests.next_ticket()) is not none }
+}
+
+proof fn Arbiter.matches_books_for(self, group: Int) {
+  is_taken = @shortcut is :taken(owner, _) and owner == group
+  claim @is_held_by(group) == (is_taken or @standing(group).holds > 0)
+  claim @is_away(group) == (not is_taken and @standing(group).open_requests == 0)
+
+  @books.reflects_tickets()
+  @books.requests.has_front_if_waiting(group)
+  if is_taken {
+    prove @holder(@books.requests.next_ticket()) is some(held) and held.group == group
+  }
+
+  if @standing(group).holds > 0 {
+    prove @books.requests.some_holder(group) is some(ticket)
+      and @holder(ticket) is some(held)
+      and held.group == group
+  }
+
+  if @books.requests.front(group) is some(first) {
+    prove @waiter(first) is some(asked) and asked.group == group
+  }
+}
