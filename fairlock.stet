@@ -110,6 +110,18 @@ fn Lock.hold_while<R: Any, E>(
   timeout: Duration,
   work: fn() -> R fails E | CancelReason,
 ) -> R fails E | CancelReason {
+  // The work is done only once this caller's own request holds the lock, and before it's released.
+  claim before do_work(_) {
+    Locks.request.calls.size == 1
+      and Locks.release never called
+      and last Locks.request(stripe, address, number, asked) returned (ticket, wake)
+      and stripe == @stripe
+      and address == @address
+      and number == group.number
+      and asked == mode
+      and (wake is none or last Locks.time_to_sleep(stripe, address, ticket, _) returned none)
+  } except [work]
+
   if group.lock_key != @address.key { panic("this group belongs to another lock") }
 
   // This also lets the core's other tasks run now and then, so that they can get in line.
@@ -120,13 +132,15 @@ fn Lock.hold_while<R: Any, E>(
   (ticket, wake) = Locks.request(@stripe, @address, group.number, mode)
   hold = Hold { stripe: @stripe, address: @address, ticket }
   if wake is some(key) { hold.wait(key, timeout) }
-  result = work()
+  result = do_work(work)
 
   // This is quicker than letting the cleanup do it.
   Locks.release(@stripe, @address, ticket)
   hold.cancel_cleanup()
   result
 }
+
+inline fn do_work<R: Any, E>(work: fn() -> R fails E) -> R fails E { work() }
 
 // Returns once this holds the lock.
 fn Hold.wait(self, wake: Notify, timeout: Duration) fails CancelReason {

@@ -71,6 +71,13 @@ internal fn Stripe.request(
   group: Size,
   mode: Mode,
 ) -> (Ticket, Notify?) uses Clock, tasks {
+  claim if result is (ticket, none) {
+    @state(address) is some(lock)
+      and lock.arbiter.holder(ticket) is some(held)
+      and held.group == group
+      and held.mode == mode
+  }
+
   edit lock = @lock(address)
   now = Clock.monotonic_micros()
   if lock.arbiter.try_reenter(group, mode, now) is some(holder) {
@@ -92,6 +99,12 @@ internal fn Stripe.time_to_sleep(
   ticket: Ticket,
   is_hurried: Bool,
 ) -> Duration? uses Clock, tasks {
+  claim @state(address) is some(lock)
+    and (result is none) == (lock.arbiter.holder(ticket) is not none)
+  claim if is_hurried and result is not none {
+    @state(address) is some(lock) and lock.hurried.has(ticket.serial)
+  }
+
   edit lock = @lock(address)
   now = Clock.monotonic_micros()
   lock.arbiter.advance(now)
@@ -112,6 +125,8 @@ internal fn Stripe.time_to_sleep(
 // Returns none unless a waiter is next in its group's slice, has been passed by brief callers since
 // it went to sleep, and would hold up nobody who's hurried.
 internal fn Stripe.passing(self, _stripe: Int, address: Address, ticket: Ticket) -> Passing? {
+  claim result is none or (@state(address) is some(lock) and lock.hurried.is_empty())
+
   lock = @lock(address)
   if not lock.hurried.is_empty() { return none }
   if lock.passes - lock.sleeper(ticket).passes_seen < busy_passes { return none }
@@ -133,10 +148,15 @@ internal fn Stripe.release(edit self, _stripe: Int, address: Address, ticket: Ti
 }
 
 internal fn Stripe.report(edit self, _stripe: Int, address: Address) -> Report uses Clock, tasks {
+  // The times add up, unless they are too long for a Duration.
+  claim if result.held < forever and every group in result.groups { group.held < forever } {
+    result.groups.sum(group => group.held.micros()) == result.held.micros()
+  }
+
   edit lock = @lock(address)
   lock.arbiter.advance(Clock.monotonic_micros())
   lock.wake_waiters()
-  groups = List.filled_by(lock.names.size, group => {
+  groups = List.filled_by(lock.arbiter.group_count(), group => {
     arbiter.GroupReport { weight, held, longest_wait } = lock.arbiter.report(group)
     GroupReport {
       name: lock.names[group],
@@ -146,8 +166,19 @@ internal fn Stripe.report(edit self, _stripe: Int, address: Address) -> Report u
     }
   })
 
+  prove every number, group in groups {
+    group.held >= forever or group.held.micros() == lock.arbiter.charge(number)
+  }
+
+  prove if every group in groups { group.held < forever } {
+    groups.sum(group => group.held.micros())
+      == range_list(0, groups.size).sum(number => lock.arbiter.charge(number))
+  }
+
   Report { held: lock.arbiter.total_held() * 1us, groups }
 }
+
+spec fn Stripe.state(self, address: Address) -> LockState? { try @locks.get(address.index) }
 
 inline fn Stripe.find(self, address: Address) -> edit LockState? {
   if address.index >= @locks.size { return none }

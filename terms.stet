@@ -4,7 +4,7 @@
 part of arbiter
 
 // What a ticket asked for, if it holds the lock.
-spec fn Arbiter.holder(self, ticket: Ticket) -> Request? {
+internal spec fn Arbiter.holder(self, ticket: Ticket) -> Request? {
   if @shortcut is :taken(group, mode) and @books.requests.is_next(ticket) {
     return Request { group, mode, asked_at: @now() }
   }
@@ -37,7 +37,7 @@ spec fn Arbiter.is_away(self, group: Int) -> Bool {
 }
 
 // The time that a group has been charged.
-spec fn Arbiter.charge(self, group: Int) -> Int { @books.ledger.meter.charge_of(group) }
+internal spec fn Arbiter.charge(self, group: Int) -> Int { @books.ledger.meter.charge_of(group) }
 
 spec fn Arbiter.standing(self, group: Int) -> Standing { @books.ledger.standing(group) }
 
