@@ -124,7 +124,6 @@ pub proof fn Arbiter.keeps_lock_in_use(self) {
   }
 
   @matches_books()
-  @books.reflects_tickets()
 }
 
 // A group that has been away for `idle_after` no longer has a share.
@@ -136,7 +135,6 @@ pub proof fn Arbiter.retires_idle_groups(self, group: Int) {
   claim @is_away(group) or @standing(group).is_active
 
   @matches_books()
-  @books.ledger.turns_idle_in_time(group)
 }
 
 pub fn Arbiter.new(options: Options) -> Arbiter {
@@ -169,7 +167,6 @@ pub fn Arbiter.status(self, ticket: Ticket) -> Status {
   claim (result == :holding) == (@holder(ticket) is not none)
   claim (result == :waiting) == (@waiter(ticket) is not none)
 
-  proof @books.reflects_tickets()
   if @is_shortcut_holder(ticket) { :holding } else { @books.requests.status(ticket) }
 }
 

@@ -32,7 +32,6 @@ fn Books.add_group(edit self, weight: Weight) {
   proved require @is_sound() and @is_settled()
   claim @is_sound() and @is_settled() and @requests.is_like(old @requests)
 
-  proof @reflects_tickets()
   @ledger.add_group(weight)
   @requests.add_group()
   @longest_ended_waits.push(0)
@@ -206,7 +205,6 @@ inline fn Books.grant_waiters(edit self, edit granted: List<Ticket>) {
   proved require @is_sound() and granted.is_empty()
   claim @is_sound() and @is_settled() and @has_granted_since(old self, granted)
 
-  proof @reflects_tickets()
   while not @has_writer and @next_in_line() is some(ticket) {
     invariant @is_sound() and @has_granted_since(old self, granted)
 
@@ -354,7 +352,6 @@ fn Books.next_in_line(self) -> Ticket? {
     every group: Int { @requests.front(group) is none }
   }
 
-  proof @reflects_tickets()
   if @first_in_slice() is some(ticket) { return ticket }
   @requests.first_waiting(try @first_in_line())
 }

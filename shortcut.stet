@@ -22,14 +22,10 @@ internal inline fn Arbiter.try_reenter(edit self, group: Size, mode: Mode, now: 
     identical(self, old self)
   }
 
-  proof @matches_books()
-  proof @books.reflects_tickets()
   if now != @now() or @shortcut != :open(group) { return none }
 
   @shortcut = :taken(group, mode)
-  ticket = @books.requests.next_ticket()
-  proof @matches_books()
-  ticket
+  @books.requests.next_ticket()
 }
 
 // The same, for `release`.
@@ -40,8 +36,6 @@ internal inline fn Arbiter.try_leave(edit self, ticket: Ticket, now: Ticks) -> B
     identical(self, old self)
   }
 
-  proof @matches_books()
-  proof @books.reflects_tickets()
   :taken(group, mode) = @shortcut else return false
   if now != @now() or ticket != @books.requests.next_ticket() { return false }
 

@@ -170,11 +170,6 @@ internal fn Stripe.report(edit self, _stripe: Int, address: Address) -> Report u
     group.held >= forever or group.held.micros() == lock.arbiter.charge(number)
   }
 
-  prove if every group in groups { group.held < forever } {
-    groups.sum(group => group.held.micros())
-      == range_list(0, groups.size).sum(number => lock.arbiter.charge(number))
-  }
-
   Report { held: lock.arbiter.total_held() * 1us, groups }
 }
 

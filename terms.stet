@@ -92,40 +92,3 @@ spec fn Arbiter.has_sound_shortcut(self) -> Bool {
     and (standing.open_requests > 0
       or (standing.left_at == @now() and standing.lag_on_leaving == @lag(owner)))
 }
-
-// What the terms come to in the books.
-proof fn Arbiter.matches_books(self) {
-  claim @is_held() == (@shortcut is :taken(_, _) or not @books.is_free())
-  claim every group: Int {
-    is_taken = @shortcut is :taken(owner, _) and owner == group
-    @is_held_by(group) == (is_taken or @standing(group).holds > 0)
-      and @is_away(group) == (not is_taken and @standing(group).open_requests == 0)
-  } by {
-    @matches_books_for(group)
-  }
-
-  @books.reflects_tickets()
-  if @shortcut is :taken(_, _) { prove @holder(@books.requests.next_ticket()) is not none }
-}
-
-proof fn Arbiter.matches_books_for(self, group: Int) {
-  is_taken = @shortcut is :taken(owner, _) and owner == group
-  claim @is_held_by(group) == (is_taken or @standing(group).holds > 0)
-  claim @is_away(group) == (not is_taken and @standing(group).open_requests == 0)
-
-  @books.reflects_tickets()
-  @books.requests.has_front_if_waiting(group)
-  if is_taken {
-    prove @holder(@books.requests.next_ticket()) is some(held) and held.group == group
-  }
-
-  if @standing(group).holds > 0 {
-    prove @books.requests.some_holder(group) is some(ticket)
-      and @holder(ticket) is some(held)
-      and held.group == group
-  }
-
-  if @books.requests.front(group) is some(first) {
-    prove @waiter(first) is some(asked) and asked.group == group
-  }
-}

@@ -123,6 +123,18 @@ pub inline fn Edges.swap_remove(edit self, place: Size) -> Int {
   @size = last
   @total_weight -= removed.weight
   @total_ticks -= removed.ticks
+
+  // The edges after `place` have moved by the difference between the two parts.
+  prove every other in 0..=last {
+    change = if other > place { (old self).weight_of(last) - removed.weight } else { 0 }
+    @weight_before(other) == (old self).weight_before(other) + change
+  }
+
+  prove every other in 0..=last {
+    change = if other > place { (old self).ticks_of(last) - removed.ticks } else { 0 }
+    @ticks_before(other) == (old self).ticks_before(other) + change
+  }
+
   removed.ticks
 }
 

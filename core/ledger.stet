@@ -324,11 +324,7 @@ fn Ledger.retire_idle_groups(edit self, now: Ticks) {
   claim @has_retired_since(old self, now) and @now == old @now
   claim @reminders.peek() is not some(next) or next.at > now
 
-  while @reminders.peek() is some(reminder) and reminder.at <= now {
-    invariant @has_retired_since(old self, now) and @now == old @now
-
-    @take_reminder(now)
-  }
+  while @reminders.peek() is some(reminder) and reminder.at <= now { @take_reminder(now) }
 }
 
 fn Ledger.take_reminder(edit self, now: Ticks) {

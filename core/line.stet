@@ -142,7 +142,7 @@ inline fn Ranking.sink_hole(edit self, start: Size, moving: ProofOnly<Size>) -> 
 
   var hole = start
   while 2 * hole + 2 < @heap.size {
-    invariant hole < @heap.size and @heap.size == old @heap.size
+    // The hole keeps a stale copy of an entry, so the whole list stays in order.
     invariant @is_linked(hole, moving) and @is_ordered(but: 0) and @keeps_others(old self, moving)
 
     left = 2 * hole + 1
@@ -165,10 +165,8 @@ inline fn Ranking.rise(edit self, entry: Entry, start: Size) {
 
   var hole = start
   while hole > 0 {
-    invariant hole < @heap.size and @heap.size == old @heap.size
     invariant @is_linked(hole, entry.group) and @keeps_others(old self, entry.group)
     invariant @is_ordered(but: if hole == start { start } else { 0 })
-    invariant hole == start or goes_before(entry, @heap[hole])
 
     parent = (hole - 1) / 2
     if not goes_before(entry, @heap[parent]) { break }

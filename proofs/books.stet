@@ -246,7 +246,6 @@ proof fn Books.reflects_tickets(self) {
       and @requests.holder(ticket) is not none)
 
   @requests.is_truthful()
-  @ledger.is_free_without_holds()
 }
 
 proof fn Books.is_taken_by_grants(self, granted: [Ticket]) {
@@ -259,4 +258,36 @@ proof fn Books.is_taken_by_grants(self, granted: [Ticket]) {
 
   @reflects_tickets()
   if granted.first() is some(ticket) { prove granted.has(ticket) }
+}
+
+// What the terms of the arbiter's claims come to in the books.
+proof fn Arbiter.matches_books(self) {
+  claim @is_held() == (@shortcut is :taken(_, _) or not @books.is_free())
+  claim every group: Int {
+    is_taken = @shortcut is :taken(owner, _) and owner == group
+    @is_held_by(group) == (is_taken or @standing(group).holds > 0)
+      and @is_away(group) == (not is_taken and @standing(group).open_requests == 0)
+  } by {
+    @matches_books_for(group)
+  }
+
+  @books.reflects_tickets()
+  if @shortcut is :taken(_, _) { prove @holder(@books.requests.next_ticket()) is not none }
+}
+
+proof fn Arbiter.matches_books_for(self, group: Int) {
+  is_taken = @shortcut is :taken(owner, _) and owner == group
+  claim @is_held_by(group) == (is_taken or @standing(group).holds > 0)
+  claim @is_away(group) == (not is_taken and @standing(group).open_requests == 0)
+
+  @books.requests.has_front_if_waiting(group)
+  if is_taken {
+    prove @holder(@books.requests.next_ticket()) is some(held) and held.group == group
+  }
+
+  if @standing(group).holds > 0 {
+    prove @books.requests.some_holder(group) is some(ticket)
+      and @holder(ticket) is some(held)
+      and held.group == group
+  }
 }

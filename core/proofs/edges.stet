@@ -20,16 +20,6 @@ spec fn is_exact(x: F64) -> Bool {
   fits(int_of(x)) and F64(int_of(x)) == x
 }
 
-proof fn whole_is_exact(n: Int, x: F64) {
-  require fits(n), x == F64(n)
-  claim is_exact(x) and int_of(x) == n
-}
-
-proof fn wholes_add(a: Int, b: Int) {
-  require fits(a), fits(b)
-  claim F64(a) + F64(b) == F64(a + b) and F64(a) - F64(b) == F64(a - b)
-}
-
 proof fn equals_add(x: F64, y: F64, u: F64, v: F64) {
   require x == u, y == v, x.abs() <= 1e16, y.abs() <= 1e16
   claim x + y == u + v and x - y == u - v
@@ -46,15 +36,7 @@ proof fn sum_is_exact(x: F64, y: F64) {
   }
 
   (a, b) = (int_of(x), int_of(y))
-  wholes_add(a, b)
   equals_add(F64(a), F64(b), x, y)
-  if fits(a + b) { whole_is_exact(a + b, x + y) }
-  if fits(a - b) { whole_is_exact(a - b, x - y) }
-}
-
-proof fn order_is_exact(x: F64, y: F64) {
-  require is_exact(x), is_exact(y)
-  claim (x >= y) == (int_of(x) >= int_of(y))
 }
 
 proof fn floor_is_whole(x: F64) {
@@ -67,8 +49,6 @@ proof fn floor_is_exact(x: F64, most: Int) {
   claim is_exact(x.floor()) and 0 <= int_of(x.floor()) <= most
 
   floor_is_whole(x)
-  prove int_of(x.floor()) <= most
-  whole_is_exact(int_of(x.floor()), x.floor())
 }
 
 proof fn edges_rise(edges: Edges) {
@@ -95,8 +75,6 @@ proof fn shifted_is_exact(value: F64, weight: F64, from: F64, change: F64) {
       and int_of(shifted(value, weight, from, change)) == sum
   }
 
-  order_is_exact(weight, from)
-  whole_is_exact(0, 0.0)
   sum_is_exact(value, change)
   sum_is_exact(value, 0.0)
 }
@@ -126,18 +104,12 @@ proof fn limit_is_exact(total: Int, ticks: Int, given: Int) {
   claim (ticks + 1) * total <= (1 << 48) + 1 and ticks + given <= 1 << 48 and total <= 1 << 48
 }
 
-proof fn quotient_is_in_range(n: Int, weight: F64, total: Int, ticks: Int, offset: Int) {
-  require is_small(total, ticks, offset), 0 <= n < total, weight == F64(n)
-  claim 0.0 <= weight * step_of(total, ticks) + start_of(total, offset) < F64(ticks + 1)
-}
-
 proof fn share_is_exact(weight: F64, total: Int, ticks: Int, offset: Int) {
   require is_small(total, ticks, offset), is_exact(weight), 0 <= int_of(weight) < total
 
   gain = share(weight, step_of(total, ticks), start_of(total, offset))
   claim is_exact(gain) and 0 <= int_of(gain) <= ticks
 
-  quotient_is_in_range(int_of(weight), weight, total, ticks, offset)
   floor_is_exact(weight * step_of(total, ticks) + start_of(total, offset), ticks)
 }
 
@@ -155,11 +127,8 @@ proof fn shares_rise(a: F64, b: F64, total: Int, ticks: Int, offset: Int) {
   (step, start) = (step_of(total, ticks), start_of(total, offset))
   claim int_of(share(a, step, start)) <= int_of(share(b, step, start))
 
-  order_is_exact(b, a)
   floats_rise(a, b, step, start)
-  share_is_exact(a, total, ticks, offset)
   share_is_exact(b, total, ticks, offset)
-  order_is_exact(share(b, step, start), share(a, step, start))
 }
 
 // Each edge gains a whole number, which is at least what the one before it gains, and at most what
@@ -240,14 +209,11 @@ proof fn shift_is_exact(edges: Edges, place: Int, weight: F64, ticks: F64) {
   edges_rise(edges)
   change_is_exact(edges.total_weight - edges.weight_of(place), weight_in(edges.blocks, last - 1))
   change_is_exact(edges.total_ticks - edges.ticks_of(place), ticks_in(edges.blocks, last - 1))
-  prove is_exact(weight) and int_of(weight) == edges.weight_of(last) - edges.weight_of(place)
-  prove is_exact(ticks) and int_of(ticks) == edges.ticks_of(last) - edges.ticks_of(place)
 }
 
 proof fn change_is_exact(total: Int, edge: F64) {
   require 0 <= total, fits(total), is_exact(edge), 0 <= int_of(edge)
   claim is_exact(F64(total) - edge) and int_of(F64(total) - edge) == total - int_of(edge)
 
-  whole_is_exact(total, F64(total))
   sum_is_exact(F64(total), edge)
 }

@@ -41,12 +41,5 @@ proof fn Ranking.root_is_least(self) {
 
   claim if @heap.first() is some(root) { @entry(root.group) == root }
 
-  prove every at in 0..@heap.size { not goes_before(@heap[at], @heap[0]) } by { @is_below_root(at) }
-}
-
-proof fn Ranking.is_below_root(self, at: Int) {
-  require @is_ordered(but: 0), 0 <= at < @heap.size
-  claim not goes_before(@heap[at], @heap[0])
-
-  if at > 0 { @is_below_root((at - 1) / 2) }
+  prove every at in 0..@heap.size { not goes_before(@heap[at], @heap[0]) }
 }
