@@ -39,7 +39,7 @@ fn Books.add_group(edit self, weight: Weight) {
 
 fn Books.now(self) -> Ticks { @ledger.now }
 
-fn Books.request(
+inline fn Books.request(
   edit self,
   group: Size,
   mode: Mode,
@@ -87,7 +87,12 @@ fn Books.request(
 }
 
 // If the ticket was holding the lock, this returns its group.
-fn Books.release(edit self, ticket: Ticket, now: Ticks, edit granted: List<Ticket>) -> Size? {
+inline fn Books.release(
+  edit self,
+  ticket: Ticket,
+  now: Ticks,
+  edit granted: List<Ticket>,
+) -> Size? {
   proved require @is_sound()
   spec ended = (old @requests).holder(ticket) else (old @requests).waiter(ticket)
   claim @now() == now and @follows(old self, granted)
