@@ -21,8 +21,8 @@
 5. A group can't save up more than a fixed credit by being idle.
 6. Nobody is left waiting forever. A caller that fails, panics or gives up doesn't keep the lock or
    its place in line.
-7. A nap never costs a caller its timeout: nobody naps while any caller waits for that lock with a
-   timeout or a deadline.
+7. Nobody naps while a caller waits for that lock with a timeout or a deadline, however long it is.
+   Such a caller ends a nap that has begun.
 
 ## Other rules that a user would notice
 - The blocking lock's tick is a microsecond. A hold is charged from its grant, so that includes the
