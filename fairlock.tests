@@ -46,6 +46,11 @@ fn time_of<E>(work: fn() fails E) -> Duration fails E {
   Clock.monotonic() - start
 }
 
+fn after<E>(delay: Duration, work: fn() fails E) fails E {
+  _ = tasks.sleep(delay)
+  work()
+}
+
 data Broken {}
 
 test "work's result or failure is passed on, and the lock is released" {
@@ -78,6 +83,21 @@ test "a heavy user wakes by itself when it has cooled off" {
   lock.visit(lock.add_group("desk", weight: 3), :write, 0s)
   lock.visit(export_job, :write, 50ms)
   expect time_of(() => lock.visit(export_job, :write, 0s)) == 150ms
+}
+
+test "a reader joins a long read once the reading group's writer has fallen behind it in line" {
+  sim.set_max_delay(0ms)
+  lock = Lock.new(Options { max_credit: 0s })
+  (export_job, desk) = (lock.add_group("export"), lock.add_group("desk"))
+  _ = tasks.all(
+    () => lock.visit(desk, :write, 20ms),
+    () => after(1ms, () => lock.visit(export_job, :read, 1s)),
+    () => after(2ms, () => lock.visit(export_job, :write, 0s)),
+    () => after(21ms, () => lock.visit(desk, :read, 0s)),
+  )
+
+  // The export draws level with the desk at 39 ms. In tests, a timer is rounded up to 1 ms.
+  expect 18ms < lock.report().groups[1].longest_wait <= 19ms
 }
 
 test "when the waiter that was keeping time gives up, the next one takes over" {
