@@ -91,16 +91,23 @@ fn Pair.compare(self) {
   }
 }
 
-// If the lock is free and someone is waiting, there's an alarm, and nothing is due before it.
+// Nothing is due to a waiter before the alarm, whether the lock is free or held. If it's free,
+// there has to be an alarm. Otherwise there may be none, so this looks only a little way ahead.
 fn Pair.check_alarm(self) {
-  if not @plain.is_free() { return }
   if not @plain.requests.any(request => request.is_waiting()) { return }
 
-  alarm = @arbiter.next_alarm() else panic("a waiter would sleep forever")
-  expect @arbiter.status(alarm.ticket) == :waiting
-  expect if @plain.is_on_offer() { alarm.at == @plain.now } else { alarm.at > @plain.now }
+  var until = @plain.now + 20
+  if @arbiter.next_alarm() is some(alarm) {
+    expect @arbiter.status(alarm.ticket) == :waiting
+    expect if @plain.is_on_offer() { alarm.at == @plain.now } else { alarm.at > @plain.now }
+    until = if @plain.is_free() { alarm.at } else { min(until, alarm.at) }
+  } else if @plain.is_free() {
+    panic("a waiter would sleep forever")
+  }
+
+  if @plain.requests.any(request => request.is_holding() and request.is_write) { return }
   var future = copy @plain
-  while future.now + 1 < alarm.at {
+  while future.now + 1 < until {
     future.tick()
     expect future.grant() == []
   }
