@@ -25,7 +25,7 @@ pub data Options {
   idle_after: Ticks,
 }
 
-// When to call `advance`, which may be at once, and the waiter that may be granted then.
+// When to call `advance`, which may be at once, and a waiter that can keep that time.
 pub data Alarm { at: Ticks, ticket: Ticket }
 
 pub data GroupReport {
@@ -224,8 +224,8 @@ pub fn Arbiter.advance(edit self, now: Ticks) {
   proof @books.reflects_tickets()
 }
 
-// Says when `advance` is next needed, if no other call comes first. It may be early, but a free
-// lock is never due to a waiter before then. Ask again after each call.
+// Says when `advance` is next needed, if no other call comes first. It may be early, but the lock
+// is never due to a waiter before then. Ask again after each call.
 pub fn Arbiter.next_alarm(self) -> Alarm? {
   if @shortcut is not :taken(_, _) and @books.waiter_on_offer() is some(ticket) {
     return Alarm { at: @now(), ticket }

@@ -137,13 +137,17 @@ fn Books.advance(edit self, now: Ticks, edit granted: List<Ticket>) {
   @grant_waiters(edit granted)
 }
 
-// Says when the first in line may next be let in, if time is all that holds it up.
+// Says when the first in line may next be let in, or else lose its place to one who may be.
 fn Books.line_alarm(self) -> Alarm? {
-  ticket = try @requests.first_waiting(try @first_in_line())
-  request = @requests.get(ticket)
+  group = try @first_in_line()
+  ticket = try @requests.first_waiting(group)
+  at = try sooner(@held_up_until(@requests.get(ticket)), @stays_first_until(group))
+  Alarm { at, ticket }
+}
 
-  // This ignores whether the lock is held, so that it stays put while a slice's owner comes and
-  // goes.
+// When the first in line may be let in, if time is all that holds it up. This ignores whether the
+// lock is held, so that it stays put while a slice's owner comes and goes.
+fn Books.held_up_until(self, request: Request) -> Ticks? {
   var at = @now()
   if @is_cooling_off(request.group, @line.size()) {
     at = try @ledger.stays_ahead_until(request.group)
@@ -153,7 +157,20 @@ fn Books.line_alarm(self) -> Alarm? {
     at = max(at, try Ticks.of(slice.ends_at))
   }
 
-  if at > @now() { Alarm { at, ticket } } else { none }
+  if at > @now() { at } else { none }
+}
+
+// Returns a time before which nobody passes the first in line, or none if time alone can't do that.
+// A group's own readers can put it behind another, whose reader may then join them.
+fn Books.stays_first_until(self, group: Size) -> Ticks? {
+  if @line.size() == 1 { return none }
+  if @slice is some(slice) and slice.owner == group { return Ticks.of(slice.ends_at) }
+  if not @ledger.meter.is_holding(group) { return none }
+  @ledger.stays_behind_until(group, (try @line.first_resting()).usage)
+}
+
+fn sooner(a: Ticks?, b: Ticks?) -> Ticks? {
+  if a is some(first) and b is some(second) { min(first, second) } else { a else b }
 }
 
 fn Books.longest_wait(self, group: Size) -> Ticks {

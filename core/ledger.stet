@@ -130,6 +130,15 @@ pub fn Ledger.stays_ahead_until(self, group: Size) -> Ticks? {
   Ticks.of(Int(min(caught_up_at, i128(@pace_lasts_until()))))
 }
 
+// Returns a time, later than now, before which a holder's usage stays below `usage`, unless a hold
+// begins or ends first. It's none if that lasts for all time.
+pub fn Ledger.stays_behind_until(self, holder: Size, usage: i128) -> Ticks? {
+  require @meter.is_holding(holder)
+
+  cost = tick_cost(@meter.class_weight())
+  Ticks.of(@now + max((usage - @usage(holder) + cost - 1) / cost, 1))
+}
+
 // Raises par to a group's usage, if it's ahead, and so ends its cooling-off period.
 pub fn Ledger.waive_cooling_off(edit self, group: Size) {
   claim @par == max(old @par, @standing(group).usage) and @differs_in(old self, group: -1)

@@ -68,6 +68,9 @@ pub inline fn Line.first(self, class_usage: i128) -> Entry? {
   if other is some(entry) and goes_before(entry, holder) { entry } else { holder }
 }
 
+// The first of the groups that don't hold the lock.
+pub fn Line.first_resting(self) -> Entry? { @resting.heap.first() }
+
 // Adds a group to the line, or moves it if it's there already. If it holds the lock, its usage goes
 // on rising with `class_usage`.
 pub fn Line.put(edit self, entry: Entry, is_holding: Bool, class_usage: i128) {

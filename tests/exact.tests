@@ -102,7 +102,20 @@ pub fn Exact.next_alarm(self) -> (Int, Int)? {
   }
 
   if @running_slice() is some(slice) and @is_held_up(first) { at = max(at, slice.ends_at) }
-  if @now < at < 1 << 62 { (Int(at), first.serial) } else { none }
+  if at == @now { at = 1 << 62 }
+  for other in @open {
+    if other.is_holding or other.group == first.group { continue }
+
+    if @running_slice() is some(slice) and slice.owner == first.group {
+      at = min(at, slice.ends_at)
+    } else if @holders.has(first.group) and not @holders.has(other.group) {
+      gap = @groups[other.group].usage - @groups[first.group].usage
+      cost = full_tick / @class_weight()
+      at = min(at, @now + max((gap + cost - 1) / cost, 1))
+    }
+  }
+
+  if at < 1 << 62 { (Int(at), first.serial) } else { none }
 }
 
 pub fn Exact.longest_wait(self, group: Int) -> Int {
