@@ -238,6 +238,24 @@ test "a brief user gets its weight's share beside a long export" {
   expect desk.longest_wait == 50ms
 }
 
+test "two groups that barely use their slices can't keep out a far weightier one" {
+  sim.set_max_delay(0ms)
+  lock = Lock.new()
+  pollers = [lock.add_group("metrics"), lock.add_group("audit")]
+  desk = lock.add_group("desk", weight: 1000)
+  end = Clock.monotonic() + 1s
+  _ = tasks.all(
+    () => tasks.map(
+      pollers,
+      poller => while Clock.monotonic() < end { after(1ms, () => lock.visit(poller, :write, 0s)) },
+    ),
+    () => after(200ms, () => lock.visit(desk, :write, 0s)),
+  )
+
+  // Each of them may have 10 ms of credit, and then a slice of 2 ms.
+  expect lock.report().groups[2].longest_wait <= 24ms
+}
+
 // Stands for a core that makes brief calls whenever the clock is read, from 2 ms until `stops_at`.
 data BusyCore { stripe: Int, address: Address, started: MonotonicTime, stops_at: Duration }
 
