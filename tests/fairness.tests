@@ -165,3 +165,28 @@ test "no mix of workers starves a group" (weights: [SmallWeight; 3], habits: [Ha
     expect run.longest_wait(group) <= 6 * 19 * (500 + options.slice)
   }
 }
+
+type BriefLength = Int where 1 <= it <= 2 * options.slice
+
+data Regular { weight: Int where 1 <= it <= 3, hold: BriefLength, pause: BriefLength, mode: Mode }
+
+test "a newcomer of any weight waits only for what the others can be owed" (
+  regulars: [Regular; 3],
+  weight: Weight,
+  mode: Mode,
+) {
+  workers = List.filled_by(3, group => {
+    Regular { hold, pause, mode: own_mode, .. } = regulars[group]
+    Worker { group, hold, pause, mode: own_mode }
+  })
+
+  // It asks once, since its pause outlasts the run.
+  newcomer = Worker { group: 3, hold: 1, pause: 10_000, mode, starts_at: 5000 }
+  var run = Run.new(regulars.map(each => Weight(each.weight)) + [weight], workers + [newcomer])
+  run.until(10_000)
+
+  // A group can be owed its credit, or its weight's worth of turns, and may overshoot by one more.
+  turn = 3 * options.slice
+  expect run.longest_wait(3)
+    <= regulars.sum(each => max(options.max_credit, each.weight * turn) + turn)
+}
