@@ -27,7 +27,10 @@
 ## Other rules that a user would notice
 - The blocking lock's tick is a microsecond. A hold is charged from its grant, so that includes the
   time that a waiter takes to wake.
-- The part of a slice in which the lock is free isn't charged to anyone.
+- The part of a slice in which the lock is free isn't charged to anyone. But while another group
+  waits, it uses up the credit that the owner had on winning the slice. It never makes a debt.
+- Credit counts for more in line the lighter its group is. So a weighty group can wait until the
+  light ones have used up theirs.
 - Groups that are equally far behind go in the order that their oldest waiters asked.
 - A group's waiters are served in order. But during its slice, a new caller of that group may take
   a free lock before a waiter has woken. Each new slice starts with the oldest waiter.

@@ -4,8 +4,9 @@
 
 part of arbiter
 
-// The turn of the group that last won the lock. `mode` is that of the request that won it.
-data Slice { owner: Size, mode: Mode, ends_at: Int }
+// The turn of the group that last won the lock. `mode` is that of the request that won it, and
+// `par` is the ledger's at that moment.
+data Slice { owner: Size, mode: Mode, ends_at: Int, par: i128 }
 
 type Books {
   slice_length: Ticks,
@@ -190,8 +191,20 @@ fn Books.move_clock(edit self, now: Ticks) {
 
   if now == @now() { return }
 
+  @count_wasted_time(now)
   @ledger.advance(now)
   if @slice is some(slice) and slice.ends_at <= now { @slice = none }
+}
+
+// A slice that keeps others from a free lock uses up the credit that its owner had on winning it.
+// Otherwise groups that barely use their slices would stay at the front of the line.
+fn Books.count_wasted_time(edit self, now: Ticks) {
+  slice = @slice else return
+  is_in_line = @requests.has_waiter(slice.owner)
+  if not @is_free() or @line.size() == Int(is_in_line) { return }
+
+  @ledger.spend_credit(slice.owner, min(now, slice.ends_at) - @now(), up_to: slice.par)
+  if is_in_line { @update_line(slice.owner) }
 }
 
 fn Books.first_in_line(self) -> Size? { @line.first(@ledger.class_usage)?.group }
@@ -357,7 +370,8 @@ fn Books.start_turn(edit self, request: Request) {
 
   if not @owns_slice(request.group) { @ledger.waive_cooling_off(request.group) }
   if @slice is none and @slice_length > 0 {
-    @slice = Slice { owner: request.group, mode: request.mode, ends_at: @now() + @slice_length }
+    ends_at = @now() + @slice_length
+    @slice = Slice { owner: request.group, mode: request.mode, ends_at, par: @ledger.par }
   }
 
   @start_hold(request)

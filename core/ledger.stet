@@ -148,6 +148,27 @@ pub fn Ledger.waive_cooling_off(edit self, group: Size) {
   @par = max(@par, @usage(group))
 }
 
+// Raises a group's usage as holding the lock for `ticks` would, but not past an earlier par. So it
+// never makes a debt.
+pub fn Ledger.spend_credit(edit self, group: Size, ticks: Ticks, up_to: i128) {
+  require up_to <= @par
+  spec before = (old self).standing(group)
+  claim @standing(group) == Standing {
+    ..before,
+    usage: max(before.usage, min(before.usage + before.worth(ticks), up_to)),
+  }
+
+  claim @differs_in(old self, group) and @par == old @par
+  claim @group_count() == (old self).group_count()
+    and @active_groups() == (old self).active_groups()
+
+  credit = up_to - @usage(group)
+  edit account = @accounts[group]
+  if credit > 0 {
+    account.usage += min(credit, i128(ticks) * tick_cost(account.weight))
+  }
+}
+
 // Records that a group has asked for the lock.
 pub fn Ledger.open_request(edit self, group: Size, mode: Mode) {
   spec before = (old self).standing(group)

@@ -26,7 +26,7 @@ pub data ExactGroup {
   longest_ended_wait: Int = 0,
 }
 
-pub data ExactSlice { owner: Int, is_write: Bool, ends_at: Int }
+pub data ExactSlice { owner: Int, is_write: Bool, ends_at: Int, par: i128 }
 
 pub data Exact {
   slice_length: Int,
@@ -141,6 +141,15 @@ fn Exact.finish(edit self, request: ExactRequest) {
 
 fn Exact.move_clock(edit self, now: Int) {
   @granted.clear()
+  if @running_slice() is some(slice)
+      and @holders.is_empty()
+      and @open.any(request => request.group != slice.owner) {
+    edit owner = @groups[slice.owner]
+    wasted = i128(min(now, slice.ends_at) - @now)
+    owner.usage =
+      max(owner.usage, min(owner.usage + wasted * (full_tick / owner.weight), slice.par))
+  }
+
   whole = @class_weight()
   var carry = i128(if whole > 0 { @now % whole } else { 0 })
   for number in @holders {
@@ -189,7 +198,7 @@ fn Exact.grant(edit self) {
     if @owner() != request.group { @par = max(@par, @groups[request.group].usage) }
     if @owner() is none {
       ends_at = @now + @slice_length
-      @slice = ExactSlice { owner: request.group, is_write: request.is_write, ends_at }
+      @slice = ExactSlice { owner: request.group, is_write: request.is_write, ends_at, par: @par }
     }
 
     @end_wait(request)

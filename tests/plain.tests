@@ -30,6 +30,7 @@ pub data Plain {
   groups: List<PlainGroup> = [],
   requests: List<PlainRequest> = [],
   slice_winner: Int? = none,  // This is the request that won the latest slice.
+  par_at_win: Int = 0,
 }
 
 pub fn Plain.add_group(edit self, weight: Int) { @groups.push(PlainGroup { weight, usage: @par }) }
@@ -43,6 +44,13 @@ pub fn Plain.tick(edit self) {
       group.usage += parts / holding
       group.held_parts += parts / holding * group.weight
     }
+  }
+
+  owner = @running_slice()?.group
+  others_wait = @requests.any(request => request.is_waiting() and owner != request.group)
+  if owner is some(number) and others_wait and @is_free() {
+    edit group = @groups[number]
+    group.usage += (@par_at_win - group.usage).clamp(0, parts / group.weight)
   }
 
   @par += parts / if holding > 0 and not has_writers { holding } else { max(active, 1) }
@@ -92,7 +100,7 @@ pub fn Plain.grant(edit self) -> List<Int> {
   while @choose() is some(index) {
     group = @requests[index].group
     if @running_slice()?.group != group { @par = max(@par, @groups[group].usage) }
-    if @running_slice() is none { @slice_winner = index }
+    if @running_slice() is none { (@slice_winner, @par_at_win) = (index, @par) }
     @requests[index].granted_at = @now
     granted.push(index)
   }
