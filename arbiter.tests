@@ -217,6 +217,13 @@ test "readers of two groups pay once between them for their overlap" {
   expect arbiter.report(export_job).held == 70 and arbiter.report(desk).held == 30
 }
 
+test "equal readers pay alike, though the arbiter is called at every tick" {
+  var arbiter = arbiter_for([1_000_000, 1_000_000])
+  for group in 0..2 { _ = arbiter.request(group, :read, 0) }
+  for now in 1..=10_000 { arbiter.advance(now) }
+  expect 4990 <= arbiter.report(0).held <= 5010 and arbiter.total_held() == 10_000
+}
+
 test "a hold that's taken by the shortcut is charged if it outlasts the tick" {
   var arbiter = arbiter_for([1], slice: 10, idle_after: 100)
   arbiter.release(arbiter.request(0, :write, 0), 1)
