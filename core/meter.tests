@@ -52,6 +52,36 @@ test "each part is within a tick of exact" (weights: List<Weight>, from: u32, ti
   }
 }
 
+// The class is charged for `ticks`, and then nobody is for `gap`. One group leaves and comes back.
+data Beat {
+  ticks: Int where 1 <= it <= 4,
+  gap: Int where 0 <= it <= 3,
+  leaver: Int where 0 <= it < 3,
+}
+
+test "rounding favors no group, whatever the weights and the rhythm of calls" (
+  weights: [Weight; 3],
+  first: Beat,
+  others: [Beat?; 3],
+  start: u32,
+) {
+  rhythm = [first] + others.filter_map(beat => beat)
+  var meter = held_by(weights), now = Int(start)
+  for call in 0..2500 {
+    Beat { ticks, gap, leaver } = rhythm[call % rhythm.size]
+    meter.charge(now, now + ticks)
+    now += ticks + gap
+    _ = meter.end_hold(leaver)
+    _ = meter.start_hold(leaver, weights[leaver])
+  }
+
+  // This is the square root of the number of calls. A bias would grow with the number itself.
+  whole = weights.sum()
+  for group, weight in weights {
+    expect (meter.charged(group) * whole - meter.total * weight).abs() <= 50 * whole
+  }
+}
+
 // Charges a class whose weights are about `weight`, as its members leave and come back, and returns
 // whether each paid what integer arithmetic says.
 fn splits_exactly(seed: Int, groups: Size, weight: Weight, ticks: Ticks) -> Bool {
