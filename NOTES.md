@@ -45,6 +45,7 @@
 - A debt outlasts a group's turning idle, and wears off with time even if nobody uses the lock.
 - A timeout of 0s fails on a free lock too, if the group is cooling off or the slice is another's.
 - The longest wait counts waits that were given up, and those that are still going on.
-- When groups' readers overlap, each one's reported part is rounded to whole ticks, up or down, so
-  that the parts add up exactly.
+- When groups' readers overlap, each one's part is rounded up or down to whole ticks at each call,
+  so that the parts add up exactly. The rounding favors no group, so after n calls a reported time is
+  typically off by under √n ticks. The order in line doesn't depend on it.
 - Groups can't be removed or given a new weight. An idle one costs only its memory.

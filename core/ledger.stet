@@ -307,7 +307,7 @@ pub fn Ledger.advance(edit self, now: Ticks) {
     @turns_idle_in_time(group)
   }
 
-  @meter.charge(@now, now)
+  @meter.charge(now - @now)
   if not @meter.is_free() {
     @class_usage += i128(now - @now) * tick_cost(@meter.class_weight())
   }

@@ -5,6 +5,9 @@ part proofs/meter
 import ./edges { Edges }
 import ./units { Ticks, Weight }
 
+// This is 2^64 over the golden ratio, whose multiples spread evenly as they wrap around a u64.
+const phase_step: u64 = 0x9e37_79b9_7f4a_7c15
+
 // A group has several holds if several of its readers overlap. While it has any, it's at `place`
 // among the holders, and its part there has to be added to `settled`.
 type Tab { settled: Int = 0, holds: Size = 0, place: Size = 0 }
@@ -14,6 +17,9 @@ pub type Meter {
   holders: List<Size> = [],
   edges: Edges,
   pub readonly total: Int = 0,
+
+  // The fraction of a tick, in parts of 2^64, at which the latest split was rounded.
+  phase: u64 = 0,
 }
   // The holders are the groups that have holds, and each is where its tab and the edges say.
   claim @holders.size == @tabs.count(tab => tab.holds > 0) and @holders.size == @edges.size
@@ -96,11 +102,10 @@ pub fn Meter.end_hold(edit self, group: Size) -> Bool {
   true
 }
 
-// Charges the time from `from` to `to` to the groups that hold the lock, split by their weights.
-// Each pays its exact part, rounded up or down to a whole tick.
-pub fn Meter.charge(edit self, from: Ticks, to: Ticks) {
-  require from <= to
-  claim @total == old @total + if @is_free() { 0 } else { to - from }
+// Charges some ticks to the groups that hold the lock, split by their weights. Each pays its exact
+// part, rounded up or down to a whole tick.
+pub fn Meter.charge(edit self, ticks: Ticks) {
+  claim @total == old @total + if @is_free() { 0 } else { ticks }
 
   // Only holders pay, and no charge goes down.
   claim every group: Int {
@@ -111,13 +116,14 @@ pub fn Meter.charge(edit self, from: Ticks, to: Ticks) {
   claim @group_count() == (old self).group_count() and @class_weight() == (old self).class_weight()
   claim @has_holds_of(old self, but: -1) and @is_free() == (old self).is_free()
 
-  ticks = to - from
   match @holders {
     [] => return
     [only] => @tabs[only].settled += ticks
     else => {
-      // Without this, a run of one-tick charges would all go to the last holder.
-      offset = from % @edges.total_weight
+      // Each split is rounded at a new place, so that the errors cancel out. That mustn't depend on
+      // the time or the weights, or some rhythm of calls would keep favoring one holder.
+      @phase = @phase +% phase_step
+      offset = Int((i128(@phase) * @edges.total_weight) >> 64)
       if not @edges.try_split(ticks, offset) { split(edit @tabs, @holders, @edges, ticks, offset) }
     }
   }

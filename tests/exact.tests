@@ -4,6 +4,7 @@
 // none of the package's code.
 
 const full_tick = 219_060_189_739_591_200
+const phase_step: i128 = 11_400_714_819_323_198_485
 
 // A request is known by its serial number.
 pub data ExactRequest {
@@ -38,6 +39,7 @@ pub data Exact {
   groups: List<ExactGroup> = [],
   open: List<ExactRequest> = [],  // These are in the order that they were made.
   holders: List<Int> = [],        // These groups' order decides the rounding.
+  splits: Int = 0,                // So does this count of the charges that had several holders.
   vacant_slots: List<Int> = [],
   last_serial: Int = 0,
   slice: ExactSlice? = none,
@@ -151,7 +153,8 @@ fn Exact.move_clock(edit self, now: Int) {
   }
 
   whole = @class_weight()
-  var carry = i128(if whole > 0 { @now % whole } else { 0 })
+  if @holders.size > 1 and now > @now { @splits += 1 }
+  var carry = i128(@splits) * phase_step % (1 << 64) * whole / (1 << 64)
   for number in @holders {
     edit group = @groups[number]
     due = i128(now - @now) * group.weight + carry
