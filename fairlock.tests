@@ -46,7 +46,7 @@ fn time_of<E>(work: fn() fails E) -> Duration fails E {
   Clock.monotonic() - start
 }
 
-fn after<E>(delay: Duration, work: fn() fails E) fails E {
+fn after<R: Any, E>(delay: Duration, work: fn() -> R fails E) -> R fails E {
   _ = tasks.sleep(delay)
   work()
 }
@@ -83,6 +83,15 @@ test "a heavy user wakes by itself when it has cooled off" {
   lock.visit(lock.add_group("desk", weight: 3), :write, 0s)
   lock.visit(export_job, :write, 50ms)
   expect time_of(() => lock.visit(export_job, :write, 0s)) == 150ms
+}
+
+test "a group that's added after a quiet spell starts with no credit" {
+  sim.set_max_delay(0ms)
+  lock = Lock.new()
+  lock.visit(lock.add_group("desk", weight: 3), :write, 0s)
+  export_job = after(50ms, () => lock.add_group("export"))
+  lock.visit(export_job, :write, 10ms)
+  expect time_of(() => lock.visit(export_job, :write, 0s)) == 30ms
 }
 
 test "a reader joins a long read once the reading group's writer has fallen behind it in line" {
