@@ -425,3 +425,33 @@ test "on several cores, a writer overlaps nobody and every patient caller is ser
   expect Room.visits() == served.sum()
   expect lock.visit(desk, :write, 0s, timeout: 1s) succeeds
 }
+
+type SmallWeight = Int where 1 <= it <= 3
+type Errand = pause(Millis) | add_group(SmallWeight) | visit(u8, Mode, Millis)
+
+// Runs errands one after another, and returns how long each took.
+fn run_errands(errands: [Errand], slice: Millis, is_watched: Bool) -> List<Duration> {
+  lock = Lock.new(Options { slice: slice * 1ms, idle_after: 20ms })
+  var groups = List.filled(1, lock.add_group("first")), times = List<Duration>()
+  lock.visit(groups[0], :write, 0s)
+  for errand in errands {
+    if is_watched { _ = lock.report() }
+    started = Clock.monotonic()
+    match errand {
+      :pause(length) => _ = tasks.sleep(length * 1ms)
+      :add_group(weight) => groups.push(lock.add_group("later", weight))
+      :visit(pick, mode, length) => lock.visit(groups[Int(pick) % groups.size], mode, length * 1ms)
+    }
+
+    times.push(Clock.monotonic() - started)
+  }
+
+  times
+}
+
+// A report tells the arbiter the time, so this fails if any other call works from an old one.
+test "asking for reports changes nobody's wait" (errands: List<Errand>, slice: Millis) {
+  sim.set_max_delay(0ms)
+  expect run_errands(errands, slice, is_watched: false)
+    == run_errands(errands, slice, is_watched: true)
+}
