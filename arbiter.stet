@@ -146,7 +146,8 @@ pub fn Arbiter.new(options: Options) -> Arbiter {
   Arbiter { books: Books.new(options) }
 }
 
-// Adds a group, and returns its number. Groups are numbered from 0.
+// Adds a group, and returns its number. Groups are numbered from 0. It starts level with its share
+// as of `now()`, so call `advance` first if time has passed. This leaves `granted` as it was.
 pub fn Arbiter.add_group(edit self, weight: Weight) -> Size {
   claim result == (old self).group_count() and @standing(result).weight == weight
   claim every ticket: Ticket {

@@ -57,8 +57,9 @@ internal fn Stripe.add_group(
   address: Address,
   name: Str,
   weight: Weight,
-) -> Size {
+) -> Size uses Clock, tasks {
   edit lock = @lock(address)
+  lock.catch_up()
   lock.names.push(name)
   lock.arbiter.add_group(weight)
 }
@@ -154,8 +155,7 @@ internal fn Stripe.report(edit self, _stripe: Int, address: Address) -> Report u
   }
 
   edit lock = @lock(address)
-  lock.arbiter.advance(Clock.monotonic_micros())
-  lock.wake_waiters()
+  lock.catch_up()
   groups = List.filled_by(lock.arbiter.group_count(), group => {
     arbiter.GroupReport { weight, held, longest_wait } = lock.arbiter.report(group)
     GroupReport {
@@ -183,6 +183,11 @@ inline fn Stripe.find(self, address: Address) -> edit LockState? {
 
 inline fn Stripe.lock(self, address: Address) -> edit LockState {
   @find(address) else panic("a lock has to be used under the `with` in which it was made")
+}
+
+fn LockState.catch_up(edit self) {
+  @arbiter.advance(Clock.monotonic_micros())
+  @wake_waiters()
 }
 
 fn LockState.add_sleeper(edit self, ticket: Ticket) -> Notify {
