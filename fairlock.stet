@@ -86,6 +86,10 @@ pub fn Lock.write<R: Any, E>(
   timeout: Duration = forever,
   work: fn() -> R fails E | CancelReason,
 ) -> R fails E | CancelReason uses Locks, tasks, Clock {
+  claim before Locks.request(_, _, number, mode) {
+    number == group.number and mode == :write
+  } except [work]
+
   @hold_while(group, :write, timeout, work)
 }
 
@@ -97,6 +101,10 @@ pub fn Lock.read<R: Any, E>(
   timeout: Duration = forever,
   work: fn() -> R fails E | CancelReason,
 ) -> R fails E | CancelReason uses Locks, tasks, Clock {
+  claim before Locks.request(_, _, number, mode) {
+    number == group.number and mode == :read
+  } except [work]
+
   @hold_while(group, :read, timeout, work)
 }
 

@@ -72,12 +72,12 @@ internal fn Stripe.request(
   group: Size,
   mode: Mode,
 ) -> (Ticket, Notify?) uses Clock, tasks {
-  claim if result is (ticket, none) {
-    @state(address) is some(lock)
-      and lock.arbiter.holder(ticket) is some(held)
-      and held.group == group
-      and held.mode == mode
-  }
+  claim result is (ticket, wake)
+    and @state(address) is some(lock)
+    and (if wake is none { lock.arbiter.holder(ticket) } else { lock.arbiter.waiter(ticket) })
+      is some(asked)
+    and asked.group == group
+    and asked.mode == mode
 
   edit lock = @lock(address)
   now = Clock.monotonic_micros()

@@ -13,7 +13,7 @@ internal spec fn Arbiter.holder(self, ticket: Ticket) -> Request? {
 }
 
 // The same, if it's waiting.
-spec fn Arbiter.waiter(self, ticket: Ticket) -> Request? { @books.requests.waiter(ticket) }
+internal spec fn Arbiter.waiter(self, ticket: Ticket) -> Request? { @books.requests.waiter(ticket) }
 
 spec fn Arbiter.is_open(self, ticket: Ticket) -> Bool {
   @holder(ticket) is not none or @waiter(ticket) is not none
