@@ -113,6 +113,18 @@ proof fn share_is_exact(weight: F64, total: Int, ticks: Int, offset: Int) {
   floor_is_exact(weight * step_of(total, ticks) + start_of(total, offset), ticks)
 }
 
+proof fn gain_is_exact(given: F64, weight: F64, total: Int, ticks: Int, offset: Int) {
+  require is_small(total, ticks, offset), is_exact(weight), 0 <= int_of(weight) < total
+  require is_exact(given), 0 <= int_of(given) <= 1 << 48
+
+  gain = share(weight, step_of(total, ticks), start_of(total, offset))
+  claim is_exact(given + gain) and int_of(given + gain) == int_of(given) + int_of(gain)
+  claim 0 <= int_of(gain) <= ticks
+
+  share_is_exact(weight, total, ticks, offset)
+  sum_is_exact(given, gain)
+}
+
 proof fn floats_rise(a: F64, b: F64, step: F64, start: F64) {
   require 0.0 <= a <= b <= 1e16, 0.0 <= step <= 1e16, 0.0 <= start <= 1e16
   claim share(a, step, start) <= share(b, step, start)
@@ -129,6 +141,22 @@ proof fn shares_rise(a: F64, b: F64, total: Int, ticks: Int, offset: Int) {
 
   floats_rise(a, b, step, start)
   share_is_exact(b, total, ticks, offset)
+}
+
+// The float lemmas need this of each edge. Left to a search, it isn't found again in a program that
+// imports this package (see slow/importer.sh).
+proof fn edge_is_inside(edges: Edges, edge: Int) {
+  require 0 <= edge < edges.size - 1
+
+  (weight, ticks) = (weight_in(edges.blocks, edge), ticks_in(edges.blocks, edge))
+  claim is_exact(weight) and 0 <= int_of(weight) < edges.total_weight
+  claim is_exact(ticks) and 0 <= int_of(ticks) <= 1 << 48
+  claim int_of(ticks) == edges.ticks_before(edge + 1)
+  claim edge == 0 or int_of(weight_in(edges.blocks, edge - 1)) <= int_of(weight)
+
+  edges_rise(edges)
+  prove edges.weight_before(0) < edges.weight_before(edge + 1) < edges.weight_before(edges.size)
+  prove edges.ticks_before(0) <= edges.ticks_before(edge + 1) <= edges.ticks_before(edges.size)
 }
 
 // Each edge gains a whole number, which is at least what the one before it gains, and at most what
@@ -148,14 +176,16 @@ proof fn split_is_exact(edges: Edges, ticks: Ticks, offset: Int) {
       and int_of(after) == edges.ticks_before(edge + 1) + int_of(gain)
       and 0 <= int_of(gain) <= ticks
   } by {
-    share_is_exact(weight_in(edges.blocks, edge), total, ticks, offset)
-    sum_is_exact(ticks_in(edges.blocks, edge), share(weight_in(edges.blocks, edge), step, start))
+    edge_is_inside(edges, edge)
+    gain_is_exact(ticks_in(edges.blocks, edge), weight_in(edges.blocks, edge), total, ticks, offset)
   }
 
   claim every edge in 1..edges.size - 1 {
     int_of(share(weight_in(edges.blocks, edge - 1), step, start))
       <= int_of(share(weight_in(edges.blocks, edge), step, start))
   } by {
+    edge_is_inside(edges, edge - 1)
+    edge_is_inside(edges, edge)
     shares_rise(
       weight_in(edges.blocks, edge - 1),
       weight_in(edges.blocks, edge),
@@ -166,6 +196,7 @@ proof fn split_is_exact(edges: Edges, ticks: Ticks, offset: Int) {
   }
 
   limit_is_exact(total, ticks, edges.total_ticks)
+  prove is_small(total, ticks, offset)
   edges_rise(edges)
 }
 
