@@ -156,7 +156,6 @@ proof fn edge_is_inside(edges: Edges, edge: Int) {
 
   edges_rise(edges)
   prove edges.weight_before(0) < edges.weight_before(edge + 1) < edges.weight_before(edges.size)
-  prove edges.ticks_before(0) <= edges.ticks_before(edge + 1) <= edges.ticks_before(edges.size)
 }
 
 // Each edge gains a whole number, which is at least what the one before it gains, and at most what
@@ -196,8 +195,6 @@ proof fn split_is_exact(edges: Edges, ticks: Ticks, offset: Int) {
   }
 
   limit_is_exact(total, ticks, edges.total_ticks)
-  prove is_small(total, ticks, offset)
-  edges_rise(edges)
 }
 
 // The edges from `place` on move by the difference between the last part and the one at `place`.
