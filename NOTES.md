@@ -6,6 +6,16 @@
   that is ahead of its share sits out even if the lock then stays free, as long as some other group
   is active and not in line. Otherwise a long holder would take the lock back whenever a brief user
   paused. The group furthest behind is always the first to finish cooling off, so the order holds.
+  It can cost a lot: beside a group of weight 100 that makes one empty call every 90 ms, a hold of
+  30 ms at weight 1 is followed by 3 s on a free lock.
+- **Should a slice end early if its owner has gone?** SPEC.md hands the lock on "once the current
+  slice ends", so here it doesn't. But then 100 groups that each want one brief write every 10 ms
+  get about 500 calls a second between them, and each waits 200 ms on a lock that's nearly always
+  free. The alternative is to end a slice once the lock has been free for a short while.
+- **Should a reader sit out when no writer is active?** Here it does, if its group is still ahead
+  from earlier, though the other readers gain nothing by that. After a write of 20 ms at weight 1,
+  beside a reader of weight 100, that takes about 2 s. The alternative is to let it read, and keep
+  its debt for when a writer comes back.
 - **Who pays for a class of readers?** Here the class pays once for each tick, and the groups in it
   split that by weight. The other reading is one account for all readers, but then a long export
   that only reads would make every brief reader sit out with it.
@@ -19,10 +29,12 @@
 4. A heavy user sits out in proportion to how long it held the lock, so brief users get their
    portion.
 5. A group can't save up more than a fixed credit by being idle.
-6. Nobody is left waiting forever. A caller that fails, panics or gives up doesn't keep the lock or
-   its place in line.
+6. Nobody is left waiting forever, or asleep once the lock is due to it. A caller that fails, panics
+   or gives up doesn't keep the lock or its place in line.
 7. Nobody naps while a caller waits for that lock with a timeout or a deadline, however long it is.
    Such a caller ends a nap that has begun.
+8. A group that hasn't used the lock waits only for what the others are owed, whatever its weight,
+   and however little they use their slices.
 
 ## Other rules that a user would notice
 - The blocking lock's tick is a microsecond. A hold is charged from its grant, so that includes the
