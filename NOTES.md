@@ -33,8 +33,8 @@
    or gives up doesn't keep the lock or its place in line.
 7. Nobody naps while a caller waits for that lock with a timeout or a deadline, however long it is.
    Such a caller ends a nap that has begun.
-8. A group that hasn't used the lock waits only for what the others are owed, whatever its weight,
-   and however little they use their slices.
+8. A group that hasn't used the lock waits only for what the others are owed and a turn each,
+   whatever its weight, and however little they use their slices.
 
 ## Other rules that a user would notice
 - The blocking lock's tick is a microsecond. A hold is charged from its grant, so that includes the
@@ -58,6 +58,6 @@
 - A timeout of 0s fails on a free lock too, if the group is cooling off or the slice is another's.
 - The longest wait counts waits that were given up, and those that are still going on.
 - When groups' readers overlap, each one's part is rounded up or down to whole ticks at each call,
-  so that the parts add up exactly. The rounding favors no group, so after n calls a reported time is
-  typically off by under √n ticks. The order in line doesn't depend on it.
+  so that the parts add up exactly. The rounding favors no group, so after n calls a reported time
+  is typically off by under √n ticks. The order in line doesn't depend on it.
 - Groups can't be removed or given a new weight. An idle one costs only its memory.
