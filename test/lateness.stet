@@ -4,6 +4,7 @@
 // A busy machine only ever adds delay, so each wait is judged by the best of many tries.
 
 import fairlock { Lock, Locks, Options }
+import random
 import tasks { CancelReason }
 
 const tries = 200
@@ -22,7 +23,9 @@ fn check(name: Str, length: Duration, measure: fn() -> Duration fails CancelReas
   var best = forever, best_sleep = forever
   for _ in 0..tries {
     best_sleep = min(best_sleep, time_of(() => { _ = Timer.sleep(length) }))
-    best = min(best, measure())
+    taken = measure()
+    if taken < length { panic("{name} of {length} took only {taken}") }
+    best = min(best, taken)
     if best <= best_sleep + margin and best_sleep <= length + margin { return }
   }
 
@@ -40,8 +43,34 @@ fn wait_out_slice(slice: Duration) -> Duration {
   })
 }
 
+// Beside so weighty a desk, the export sits out until the desk turns idle.
+fn cool_off(idle_after: Duration) -> Duration {
+  lock = Lock.new(Options { slice: 0s, max_credit: 0s, idle_after })
+  (desk, export_job) = (lock.add_group("desk", weight: 1_000_000), lock.add_group("export"))
+  time_of(() => {
+    lock.write(desk, () => {})
+    lock.write(export_job, () => { _ = Timer.sleep(1us) })
+    lock.write(export_job, () => {})
+  })
+}
+
+fn time_out(timeout: Duration) -> Duration {
+  lock = Lock.new(Options { slice: forever })
+  (desk, audit) = (lock.add_group("desk"), lock.add_group("audit"))
+  lock.write(desk, () => {})
+  time_of(() => lock.write(audit, timeout, () => {}) catch :timed_out {})
+}
+
 fn main() {
+  var rng = random.new(1)
+  var lengths: List<Duration> = [50us, 200us, 1ms]
+  for _ in 0..30 { lengths.push((1 + rng.below(1 << (6 + rng.below(8)))) * 1us) }
+
   with Locks = fairlock.provider() {
-    for slice in [50us, 200us] { check("a slice", slice, () => wait_out_slice(slice)) }
+    for length in lengths {
+      check("a timeout", length, () => time_out(length))
+      check("a cooling-off period", length, () => cool_off(length))
+      check("a slice", length, () => wait_out_slice(length))
+    }
   }
 }
