@@ -156,12 +156,12 @@ fn Hold.wait(self, wake: Notify, timeout: Duration) fails CancelReason {
   is_hurried = min(timeout, tasks.deadline_left()) < forever
   var napped = 0s
   loop {
-    // The watch catches a wake that comes between looking and going to sleep.
-    is_held = wake.watch(watch => {
+    // This also catches a wake that comes between looking and going to sleep.
+    is_held = tasks.cancel_on_wake(wake, () => {
       sleep = Locks.time_to_sleep(@stripe, @address, @ticket, is_hurried) else return true
       time_left = timeout - (Clock.monotonic() - started)
       if time_left <= 0s { fail CancelReason.timed_out }
-      _ = watch.wait(min(sleep, time_left))
+      _ = sleep_precisely(min(sleep, time_left))
       false
     })
 
@@ -169,4 +169,19 @@ fn Hold.wait(self, wake: Notify, timeout: Duration) fails CancelReason {
     while @nap(wake, napped) is some(length) { napped += length }
     if tasks.cancel_reason() is some(reason) { fail reason }
   }
+}
+
+// Returns false if it was interrupted. Use this for every timed wait: one on a Notify is rounded up
+// to whole milliseconds, and a `tasks.sleep` of 1 ms or more may last 1 ms too long. (`Timer.sleep`
+// is precise, but every program that uses this package would have to grant it.)
+fn sleep_precisely(time: Duration) -> Bool {
+  started = Clock.monotonic()
+  var left = time
+  while left > 0s {
+    step = if left < 1ms { left } else { max(left - 1ms, 500us) }
+    if tasks.sleep(step) != :woke { return false }
+    left = time - (Clock.monotonic() - started)
+  }
+
+  true
 }

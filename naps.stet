@@ -40,11 +40,11 @@ fn Hold.nap(self, wake: Notify, napped: Duration) -> Duration? {
 
   // This doesn't wait, so any passes meanwhile come from a core that's running right now.
   for _ in 0..clock_readings { _ = Clock.monotonic() }
-  wake.watch(watch => {
+  tasks.cancel_on_wake(wake, () => {
     after = try Locks.passing(@stripe, @address, @ticket)
     if after.passes - before.passes < busy_passes { return none }
 
     started = Clock.monotonic()
-    if watch.wait(length) == :timed_out { some(Clock.monotonic() - started) } else { none }
+    if sleep_precisely(length) { some(Clock.monotonic() - started) } else { none }
   })
 }
