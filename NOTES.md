@@ -1,25 +1,5 @@
 # Notes
 
-## Open questions
-- **Does a free lock go to a waiting group that is cooling off?** SPEC.md asks for a cooling-off
-  period, and also says that a free lock goes to the waiting group furthest behind. Here a group
-  that is ahead of its share sits out even if the lock then stays free, as long as some other group
-  is active and not in line. Otherwise a long holder would take the lock back whenever a brief user
-  paused. The group furthest behind is always the first to finish cooling off, so the order holds.
-  It can cost a lot: beside a group of weight 100 that makes one empty call every 90 ms, a hold of
-  30 ms at weight 1 is followed by 3 s on a free lock.
-- **Should a slice end early if its owner has gone?** SPEC.md hands the lock on "once the current
-  slice ends", so here it doesn't. But then 100 groups that each want one brief write every 10 ms
-  get about 500 calls a second between them, and each waits 200 ms on a lock that's nearly always
-  free. The alternative is to end a slice once the lock has been free for a short while.
-- **Should a reader sit out when no writer is active?** Here it does, if its group is still ahead
-  from earlier, though the other readers gain nothing by that. After a write of 20 ms at weight 1,
-  beside a reader of weight 100, that takes about 2 s. The alternative is to let it read, and keep
-  its debt for when a writer comes back.
-- **Who pays for a class of readers?** Here the class pays once for each tick, and the groups in it
-  split that by weight. The other reading is one account for all readers, but then a long export
-  that only reads would make every brief reader sit out with it.
-
 ## Rules that must always hold
 1. A writer never overlaps anyone.
 2. Each tick for which the lock is held is charged exactly once, however many readers overlap, and
@@ -29,14 +9,30 @@
 4. A heavy user sits out in proportion to how long it held the lock, so brief users get their
    portion.
 5. A group can't save up more than a fixed credit by being idle.
-6. Nobody is left waiting forever, or asleep once the lock is due to it. A caller that fails, panics
-   or gives up doesn't keep the lock or its place in line.
-7. Nobody naps while a caller waits for that lock with a timeout or a deadline, however long it is.
-   Such a caller ends a nap that has begun.
+6. Nobody is left waiting forever, or sleeps past the moment that the lock is due to it, beyond a
+   timer's lateness. A caller that fails, panics or gives up doesn't keep the lock or its place in
+   line.
+7. Any timeout or deadline turns naps off. Nobody naps while a caller waits for that lock with one,
+   however long it is, and such a caller ends a nap that has begun.
 8. A group that hasn't used the lock waits only for what the others are owed and a turn each,
    whatever its weight, and however little they use their slices.
+9. A slice ends at its full length, or once its owner has neither held nor waited for the lock for
+   `linger`, whichever is sooner. A group loses its slice early in no other way, and never keeps it
+   after that.
+10. A reader never sits out while no writer is active, and being spared that way clears no debt and
+    starts no slice.
 
 ## Other rules that a user would notice
+- Apart from rule 10, a group that's cooling off sits out even if the lock stays free, as long as
+  some other active group isn't in line. Beside a group of weight 100 that makes one empty call
+  every 90 ms, a write of 30 ms at weight 1 is followed by 3 s on a free lock.
+- Overlapping readers pay once for each tick, and their groups split that by weight.
+- `linger` is timed from the end of the owner's last request, even one that was given up, and
+  whether or not anyone is waiting or reading. An owner that's back after exactly `linger` is too
+  late. A slice that ended early is like any other that has ended.
+- A writer is active while any write holds or waits for the lock, and for `idle_after` more.
+- A read that's spared sitting out still waits for the end of a slice that another group's write
+  won.
 - The blocking lock's tick is a microsecond. A hold is charged from its grant, so that includes the
   time that a waiter takes to wake.
 - The part of a slice in which the lock is free isn't charged to anyone. But while another group
@@ -50,7 +46,7 @@
   each. It naps for 125 µs and then for twice as long, at most until the slice ends. A group's
   waiters divide 20 ms of naps between them.
 - Outside a slice, a reader doesn't join other readers if a writer is ahead of it in line, or if its
-  own group is cooling off.
+  own group is cooling off while a writer is active.
 - A group that was kept waiting can be owed more than `max_credit`. It loses a tick of the excess
   for each tick that it stays away, and all of the excess once it's idle.
 - A new group starts level with its share, and then earns credit as an idle one does.
