@@ -23,6 +23,8 @@ pub data Options {
   max_credit: Ticks,
   // How long after its last request a group keeps its share, so that heavy users sit out for it.
   idle_after: Ticks,
+  // How long a slice's owner can stay away before its slice ends early. By default it never does.
+  linger: Ticks = (1 << 62) - 1,
 }
 
 // When to call `advance`, which may be at once, and a waiter that can keep that time.
@@ -62,7 +64,7 @@ pub type Arbiter {
   claim every method {
     every ticket: Ticket {
       if @holder(ticket) is some(held) and (old self).holder(ticket) is none {
-        if (old @books).slice_at(@now()) is some(slice) {
+        if @surviving_slice(old self) is some(slice) {
           held.group == slice.owner
             or (slice.mode == :read and held.mode == :read and @no_waiter_is_behind(held.group))
         } else {
@@ -72,23 +74,22 @@ pub type Arbiter {
     }
   }
 
-  // A slice is never made longer or cut short, and a new one goes to a group that's furthest
-  // behind.
+  // A slice is never made longer, and is cut short exactly when its owner has been away for
+  // `linger`. A new one goes to a group that's furthest behind.
   claim every method {
-    if (old @books).slice_at(@now()) is some(running) {
+    if @surviving_slice(old self) is some(running) {
       @books.slice == running
     } else if @books.slice is some(slice) {
-      slice.ends_at == @now() + (old @books).slice_length and @no_waiter_is_behind(slice.owner)
+      slice.ends_at == @now() + (old @books).slice_length
+        and @no_waiter_is_behind(slice.owner)
+        and not @is_gone(slice.owner, @now())
     } else {
       true
     }
   }
 
   // The options never change.
-  claim every method {
-    @books.slice_length == (old @books).slice_length
-      and @books.ledger.has_options_of((old @books).ledger)
-  }
+  claim every method { @books.has_options_of(old @books) }
 
   // A group's break is timed from the end of its last request.
   claim every method {
@@ -140,6 +141,7 @@ pub proof fn Arbiter.retires_idle_groups(self, group: Int) {
 pub fn Arbiter.new(options: Options) -> Arbiter {
   claim result.total_held() == 0 and result.now() == 0 and result.group_count() == 0
   claim result.books.slice_length == options.slice and result.books.slice is none
+  claim result.books.linger == options.linger
   claim result.books.ledger.max_credit == options.max_credit
   claim result.books.ledger.idle_after == options.idle_after
 

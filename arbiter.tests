@@ -177,7 +177,13 @@ test "a group that's still reading isn't woken to find that it's still ahead" {
 
 test "the largest options, weights and times don't overflow" {
   last = (1 << 62) - 1
-  var arbiter = Arbiter.new(Options { slice: each(0, last), max_credit: last, idle_after: last })
+  var arbiter = Arbiter.new(Options {
+    slice: each(0, last),
+    max_credit: last,
+    idle_after: last,
+    linger: each(0, 1, last),
+  })
+
   for weight in [1, 1_000_000] { _ = arbiter.add_group(weight) }
   arbiter.release(arbiter.request(desk, :read, 1), 1)
   arbiter.release(arbiter.request(export_job, each(Mode.all), 1), last - 1)

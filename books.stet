@@ -5,11 +5,12 @@
 part of arbiter
 
 // The turn of the group that last won the lock. `mode` is that of the request that won it, and
-// `par` is the ledger's at that moment.
+// `par` is the ledger's at that moment. It ends before `ends_at` if its owner stays away.
 data Slice { owner: Size, mode: Mode, ends_at: Int, par: i128 }
 
 type Books {
   slice_length: Ticks,
+  linger: Ticks,
   ledger: Ledger,
   requests: Requests,
   line: Line,
@@ -23,6 +24,7 @@ fn Books.new(options: Options) -> Books {
 
   Books {
     slice_length: options.slice,
+    linger: options.linger,
     ledger: Ledger.new(options.max_credit, options.idle_after),
     requests: Requests.new(),
     line: Line.new(),
@@ -155,10 +157,18 @@ fn Books.held_up_until(self, request: Request) -> Ticks? {
   }
 
   if @slice is some(slice) and @is_held_up_by(slice, request) {
-    at = max(at, try Ticks.of(slice.ends_at))
+    at = max(at, try Ticks.of(@alarm_for(slice)))
   }
 
   if at > @now() { at } else { none }
+}
+
+// When to look whether a slice has ended. If its owner has come back, this stays where the owner's
+// leaving put it until that time has passed. Otherwise each brief hold would put the alarm off and
+// then bring it forward, and a waiter would have to be woken to hear of that.
+fn Books.alarm_for(self, slice: Slice) -> Int {
+  gone_at = @gone_at(slice.owner)
+  if gone_at > @now() { min(slice.ends_at, gone_at) } else { slice.ends_at }
 }
 
 // Returns a time before which nobody passes the first in line, or none if time alone can't do that.
@@ -183,7 +193,7 @@ fn Books.longest_wait(self, group: Size) -> Ticks {
 fn Books.move_clock(edit self, now: Ticks) {
   proved require @is_sound()
   claim @is_sound() and @now() == now and @has_charged_since(old self)
-  claim @slice == (old self).slice_at(now) and identical(@requests, old @requests)
+  claim @slice == @surviving_slice(old self) and identical(@requests, old @requests)
   claim every group: Int { @has_left_as(old self, group) }
   claim every group: Int {
     @ledger.standing(group).open_requests == (old @ledger).standing(group).open_requests
@@ -193,8 +203,20 @@ fn Books.move_clock(edit self, now: Ticks) {
 
   @count_wasted_time(now)
   @ledger.advance(now)
-  if @slice is some(slice) and slice.ends_at <= now { @slice = none }
+  @end_slice_if_over()
 }
+
+inline fn Books.end_slice_if_over(edit self) {
+  if @slice is some(slice) and @end_of(slice) <= @now() { @slice = none }
+}
+
+// When a slice ends, unless its owner comes or goes first.
+fn Books.end_of(self, slice: Slice) -> Int {
+  if @ledger.open_requests(slice.owner) > 0 { return slice.ends_at }
+  min(slice.ends_at, @gone_at(slice.owner))
+}
+
+fn Books.gone_at(self, group: Size) -> Int { @ledger.left_at(group) + @linger }
 
 // A slice that keeps others from a free lock uses up the credit that its owner had on winning it.
 // Otherwise groups that barely use their slices would stay at the front of the line.
@@ -203,7 +225,7 @@ fn Books.count_wasted_time(edit self, now: Ticks) {
   is_in_line = @requests.has_waiter(slice.owner)
   if not @is_free() or @line.size() == Int(is_in_line) { return }
 
-  @ledger.spend_credit(slice.owner, min(now, slice.ends_at) - @now(), up_to: slice.par)
+  @ledger.spend_credit(slice.owner, min(now, @end_of(slice)) - @now(), up_to: slice.par)
   if is_in_line { @update_line(slice.owner) }
 }
 
@@ -337,10 +359,8 @@ inline fn Books.finish(edit self, ticket: Ticket, request: Request, status: Stat
     @requests.waiter(ticket) == request
   }
 
-  claim @is_sound()
-    and @is_as_old_as(old self)
-    and @slice == old @slice
-    and @differs_in(old self, ticket)
+  claim @is_sound() and @is_as_old_as(old self) and @differs_in(old self, ticket)
+  claim @slice == @surviving_slice(old self)
   claim @requests.holder(ticket) is none and @requests.waiter(ticket) is none
   claim every group: Int {
     @ledger.standing(group).open_requests
@@ -361,6 +381,7 @@ inline fn Books.finish(edit self, ticket: Ticket, request: Request, status: Stat
   proof @requests.is_truthful()
   if status == :holding { @end_hold(request) } else { @end_wait(request) }
   @ledger.close_request(request.group, request.mode)
+  @end_slice_if_over()
 }
 
 // Starts the hold of the request that's next in line, and a slice if none is running.

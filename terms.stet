@@ -36,6 +36,19 @@ spec fn Arbiter.is_away(self, group: Int) -> Bool {
     and every ticket: Ticket { @waiter(ticket) is not some(asked) or asked.group != group }
 }
 
+// Whether a group will have been away for `linger` at `time`, if it doesn't ask before then.
+spec fn Arbiter.is_gone(self, group: Int, time: Int) -> Bool {
+  @is_away(group) and time >= @standing(group).left_at + @books.linger
+}
+
+// The slice that was running before a call, unless it has run its length or its owner has gone. The
+// owner may have gone before the call, or else in it, if `linger` is 0.
+spec fn Arbiter.surviving_slice(self, earlier: Arbiter) -> Slice? {
+  slice = try earlier.books.slice
+  has_owner_gone = earlier.is_gone(slice.owner, @now()) or @is_gone(slice.owner, @now())
+  if @now() >= slice.ends_at or has_owner_gone { none } else { slice }
+}
+
 // The time that a group has been charged.
 internal spec fn Arbiter.charge(self, group: Int) -> Int { @books.ledger.meter.charge_of(group) }
 

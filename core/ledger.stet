@@ -113,7 +113,18 @@ pub fn Ledger.is_active(self, group: Size) -> Bool {
 
 pub fn Ledger.active_groups(self) -> Size { @active.groups }
 
-pub fn Ledger.open_requests(self, group: Size) -> Size { @accounts[group].open_requests }
+pub fn Ledger.open_requests(self, group: Size) -> Size {
+  claim result == @standing(group).open_requests
+
+  @accounts[group].open_requests
+}
+
+// When a group last came to have no request open.
+pub fn Ledger.left_at(self, group: Size) -> Ticks {
+  claim result == @standing(group).left_at
+
+  @accounts[group].left_at
+}
 
 pub fn Ledger.is_ahead(self, group: Size) -> Bool { @usage(group) > @par }
 

@@ -56,7 +56,14 @@ spec fn Books.has_one_holder(self) -> Bool {
 
 spec fn Books.has_timely_slice(self) -> Bool {
   @slice is not some(slice)
-    or (slice.owner < @group_count() and @now() < slice.ends_at <= @now() + @slice_length)
+    or (slice.owner < @group_count()
+      and @now() < slice.ends_at <= @now() + @slice_length
+      and not @is_gone(slice.owner, @now()))
+}
+
+spec fn Books.is_gone(self, group: Int, time: Int) -> Bool {
+  standing = @ledger.standing(group)
+  standing.open_requests == 0 and time >= standing.left_at + @linger
 }
 
 spec fn Books.is_furthest_behind(self, group: Int) -> Bool {
@@ -91,12 +98,17 @@ spec fn Books.is_settled(self) -> Bool {
   }
 }
 
+spec fn Books.has_options_of(self, earlier: Books) -> Bool {
+  @slice_length == earlier.slice_length
+    and @linger == earlier.linger
+    and @ledger.has_options_of(earlier.ledger)
+}
+
 // Whether no time has passed since `earlier`, and no group has been added.
 spec fn Books.is_as_old_as(self, earlier: Books) -> Bool {
   @now() == earlier.now()
-    and @slice_length == earlier.slice_length
+    and @has_options_of(earlier)
     and @group_count() == earlier.group_count()
-    and @ledger.has_options_of(earlier.ledger)
     and @ledger.meter.has_charges_of(earlier.ledger.meter)
 }
 
@@ -168,9 +180,8 @@ spec fn Books.has_granted_since(self, earlier: Books, granted: [Ticket]) -> Bool
 // Whether the time since `earlier` has been charged to those who held the lock then.
 spec fn Books.has_charged_since(self, earlier: Books) -> Bool {
   (meter, before) = (@ledger.meter, earlier.ledger.meter)
-  @slice_length == earlier.slice_length
+  @has_options_of(earlier)
     and @group_count() == earlier.group_count()
-    and @ledger.has_options_of(earlier.ledger)
     and meter.total == before.total + if earlier.is_free() { 0 } else { @now() - earlier.now() }
     and every group: Int {
       if earlier.ledger.standing(group).holds > 0 {
@@ -181,8 +192,10 @@ spec fn Books.has_charged_since(self, earlier: Books) -> Bool {
     }
 }
 
-spec fn Books.slice_at(self, now: Int) -> Slice? {
-  if @slice is some(slice) and now < slice.ends_at { slice } else { none }
+spec fn Books.surviving_slice(self, earlier: Books) -> Slice? {
+  slice = try earlier.slice
+  has_owner_gone = earlier.is_gone(slice.owner, @now()) or @is_gone(slice.owner, @now())
+  if @now() >= slice.ends_at or has_owner_gone { none } else { slice }
 }
 
 // Whether a group's last leaving is on record as it was in `earlier`.
@@ -198,7 +211,7 @@ spec fn Books.follows(self, earlier: Books, granted: [Ticket]) -> Bool {
   @is_sound()
     and @is_settled()
     and @has_charged_since(earlier)
-    and @is_fair_since(earlier, earlier.slice_at(@now()))
+    and @is_fair_since(earlier, @surviving_slice(earlier))
     and every ticket: Ticket { granted.has(ticket) == @was_granted(earlier, ticket) }
 }
 

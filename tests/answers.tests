@@ -9,10 +9,10 @@ const last_tick = (1 << 62) - 1
 // `open` has the tickets that haven't been released.
 type Twins { arbiter: Arbiter, exact: Exact, open: List<Ticket> = [] }
 
-fn Twins.new(slice: Int, max_credit: Int, idle_after: Int) -> Twins {
+fn Twins.new(slice: Int, max_credit: Int, idle_after: Int, linger: Int) -> Twins {
   Twins {
-    arbiter: Arbiter.new(Options { slice, max_credit, idle_after }),
-    exact: Exact { slice_length: slice, max_credit, idle_after },
+    arbiter: Arbiter.new(Options { slice, max_credit, idle_after, linger }),
+    exact: Exact { slice_length: slice, max_credit, idle_after, linger },
   }
 }
 
@@ -91,6 +91,7 @@ fn run_at_random(seed: Int, most_groups: Int, most_open: Int, write_percent: Int
     slice: any_size(edit rng, tick_bits + 3),
     max_credit: any_size(edit rng, tick_bits + 3),
     idle_after: any_size(edit rng, min(tick_bits + 6, 62)),
+    linger: if rng.below(3) == 0 { last_tick } else { any_size(edit rng, tick_bits + 1) },
   )
 
   var group = 0, released: Ticket? = none
@@ -132,7 +133,8 @@ test "a crowd of readers gets exact answers" {
 // This is the last part of bench/service.stet, with fewer tenants and shorter times.
 test "an event loop's tenants get exact answers" {
   set_time_limit(120s)
-  var twins = Twins.new(slice: 200, max_credit: 1000, idle_after: 10_000)
+  var twins =
+    Twins.new(slice: 200, max_credit: 1000, idle_after: 10_000, linger: each(5, last_tick))
   for number in 0..40 { twins.add_group(1 + number % 5) }
 
   var rng = random.new(1), senders = List.filled(40, 0), ready = List.filled_by(40, n => n)
@@ -154,7 +156,12 @@ test "an event loop's tenants get exact answers" {
 test "brief calls beside sleeping waiters get exact answers" (seed: u32) {
   set_time_limit(120s)
   var rng = random.new(seed)
-  var twins = Twins.new(slice: 8, max_credit: rng.below(6), idle_after: rng.below(12))
+  var twins = Twins.new(
+    slice: 8,
+    max_credit: rng.below(6),
+    idle_after: rng.below(12),
+    linger: [0, 1, 2, last_tick][rng.below(4)],
+  )
   for number in 0..3 { twins.add_group(1 + number) }
 
   var group = 0

@@ -27,12 +27,14 @@ pub data ExactGroup {
   longest_ended_wait: Int = 0,
 }
 
-pub data ExactSlice { owner: Int, is_write: Bool, ends_at: Int, par: i128 }
+// `gone_at` is set while the owner is away.
+pub data ExactSlice { owner: Int, is_write: Bool, ends_at: Int, par: i128, gone_at: Int? = none }
 
 pub data Exact {
   slice_length: Int,
   max_credit: Int,
   idle_after: Int,
+  linger: Int,
   now: Int = 0,
   par: i128 = 0,
   writers_idle_at: Int = 0,
@@ -64,6 +66,8 @@ pub fn Exact.request(edit self, number: Int, is_write: Bool, now: Int) -> ExactR
     group.is_active = true
   }
 
+  @slice = @running_slice()
+  if edit @slice is some(slice) and slice.owner == number { slice.gone_at = none }
   @last_serial += 1
   slot = @vacant_slots.pop() else @open.size
   request = ExactRequest { serial: @last_serial, slot, group: number, is_write, asked_at: now }
@@ -103,7 +107,11 @@ pub fn Exact.next_alarm(self) -> (Int, Int)? {
     }
   }
 
-  if @running_slice() is some(slice) and @is_held_up(first) { at = max(at, slice.ends_at) }
+  if @running_slice() is some(slice) and @is_held_up(first) {
+    gone_at = @groups[slice.owner].left_at + @linger
+    at = max(at, if @now < gone_at < slice.ends_at { gone_at } else { slice.ends_at })
+  }
+
   if at == @now { at = 1 << 62 }
   for other in @open {
     if other.is_holding or other.group == first.group { continue }
@@ -138,6 +146,8 @@ fn Exact.finish(edit self, request: ExactRequest) {
   group.left_at = @now
   group.lag_on_leaving = @par - group.usage
   group.reminder = group.reminder else @now + @idle_after
+  if edit @slice is some(slice) and slice.owner == request.group { slice.gone_at = @now + @linger }
+
   @retire_idle_groups()
 }
 
@@ -147,7 +157,7 @@ fn Exact.move_clock(edit self, now: Int) {
       and @holders.is_empty()
       and @open.any(request => request.group != slice.owner) {
     edit owner = @groups[slice.owner]
-    wasted = i128(min(now, slice.ends_at) - @now)
+    wasted = i128(min(min(now, slice.ends_at), slice.gone_at else now) - @now)
     owner.usage =
       max(owner.usage, min(owner.usage + wasted * (full_tick / owner.weight), slice.par))
   }
@@ -270,5 +280,5 @@ fn Exact.owner(self) -> Int? { @running_slice()?.owner }
 
 fn Exact.running_slice(self) -> ExactSlice? {
   slice = try @slice
-  if @now < slice.ends_at { slice } else { none }
+  if @now < slice.ends_at and @now < (slice.gone_at else slice.ends_at) { slice } else { none }
 }

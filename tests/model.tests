@@ -18,10 +18,10 @@ const weights = [1, 3, 1, 2, 3]
 // split, each of which may round by under a tick.
 type Pair { arbiter: Arbiter, plain: Plain, tickets: List<Ticket> = [], overlaps: Int = 0 }
 
-fn Pair.new(slice: Few, max_credit: Few, idle_after: Int) -> Pair {
+fn Pair.new(slice: Few, max_credit: Few, idle_after: Int, linger: Few) -> Pair {
   var pair = Pair {
-    arbiter: Arbiter.new(Options { slice, max_credit, idle_after }),
-    plain: Plain { slice, max_credit, idle_after },
+    arbiter: Arbiter.new(Options { slice, max_credit, idle_after, linger }),
+    plain: Plain { slice, max_credit, idle_after, linger },
   }
 
   for _ in 0..3 { pair.add_group() }
@@ -117,9 +117,10 @@ test "the arbiter agrees with its plain version" (
   slice: Few,
   max_credit: Few,
   idle_after: Few,
+  linger: Few,
   steps: List<Step>,
 ) {
-  var pair = Pair.new(slice, max_credit, 4 * idle_after)
+  var pair = Pair.new(slice, max_credit, 4 * idle_after, linger)
   for step in steps { pair.take_step(step) }
 }
 
@@ -128,7 +129,7 @@ test "the arbiter agrees with its plain version" (
 test "they agree over a long run with few requests open" (seed: u32) {
   set_time_limit(120s)
   var rng = random.new(seed)
-  var pair = Pair.new(rng.below(6), rng.below(6), rng.below(40))
+  var pair = Pair.new(rng.below(6), rng.below(6), rng.below(40), linger: rng.below(7))
   write_percent = rng.below(101)
   for _ in 0..120 {
     open = pair.plain.requests.count(request => request.is_open())

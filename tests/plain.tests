@@ -25,6 +25,7 @@ pub data Plain {
   slice: Int,
   max_credit: Int,
   idle_after: Int,
+  linger: Int,
   now: Int = 0,
   par: Int = 0,
   groups: List<PlainGroup> = [],
@@ -55,6 +56,15 @@ pub fn Plain.tick(edit self) {
 
   @par += parts / if holding > 0 and not has_writers { holding } else { max(active, 1) }
   @now += 1
+  @end_slice_if_owner_has_gone()
+}
+
+fn Plain.end_slice_if_owner_has_gone(edit self) {
+  owner = @running_slice()?.group else return
+  own = @requests.filter(request => request.group == owner)
+  if own.all(request => request.ended_at is some(at) and @now - at >= @linger) {
+    @slice_winner = none
+  }
 }
 
 pub fn Plain.request(edit self, number: Int, is_write: Bool) {
@@ -83,6 +93,7 @@ pub fn Plain.release(edit self, index: Int) {
   @requests[index].ended_at = @now
   edit group = @groups[@requests[index].group]
   group.credit_on_leaving = (@par - group.usage) * group.weight
+  @end_slice_if_owner_has_gone()
 }
 
 // Whether the lock is free while the running slice's owner has a waiter. If a release leaves it so,

@@ -1,0 +1,149 @@
+// Worked cases, in which `advance` is called at each alarm and at no other time.
+
+import ../arbiter { Arbiter, Mode, Options, Ticket, Ticks, Weight }
+
+const a = 0
+const b = 1
+const c = 2
+
+// `grants` has the time at which each ticket, by its serial number, got the lock.
+type Timeline { arbiter: Arbiter, grants: Map<Int, Ticks> = Map() }
+
+fn Timeline.new(linger: Ticks?, weights: [Weight] = [1, 1, 1]) -> Timeline {
+  var options = Options { slice: 10, max_credit: 50, idle_after: 100 }
+  if linger is some(ticks) { options.linger = ticks }
+  var arbiter = Arbiter.new(options)
+  for weight in weights { _ = arbiter.add_group(weight) }
+  Timeline { arbiter }
+}
+
+fn Timeline.note_grants(edit self) {
+  for ticket in @arbiter.granted { @grants[ticket.serial] = @arbiter.now() }
+}
+
+// Follows the alarms that come before `end`.
+fn Timeline.run_until(edit self, end: Ticks) {
+  while @arbiter.next_alarm() is some(alarm) and alarm.at < end {
+    @arbiter.advance(alarm.at)
+    @note_grants()
+  }
+}
+
+fn Timeline.ask(edit self, group: Size, mode: Mode, at: Ticks) -> Ticket {
+  @run_until(at)
+  ticket = @arbiter.request(group, mode, at)
+  if @arbiter.status(ticket) == :holding { @grants[ticket.serial] = at }
+  @note_grants()
+  ticket
+}
+
+fn Timeline.release(edit self, ticket: Ticket, at: Ticks) {
+  @run_until(at)
+  @arbiter.release(ticket, at)
+  @note_grants()
+}
+
+// When a ticket got the lock, or will if nobody else asks or releases.
+fn Timeline.granted_at(self, ticket: Ticket) -> Ticks? {
+  var future = copy self
+  future.run_until(1_000_000)
+  future.grants.get(ticket.serial)
+}
+
+// A writes from 0 to 4, and B asks to write at 1.
+fn after_first_write(linger: Ticks?) -> (Timeline, Ticket) {
+  var timeline = Timeline.new(linger)
+  first = timeline.ask(a, :write, 0)
+  waiter = timeline.ask(b, :write, 1)
+  timeline.release(first, 4)
+  (timeline, waiter)
+}
+
+fn handover_at(linger: Ticks?) -> Ticks? {
+  (timeline, waiter) = after_first_write(linger)
+  timeline.granted_at(waiter)
+}
+
+test handover_at {
+  3    => 7
+  0    => 4
+  7    => 10
+  none => 10
+}
+
+test "with a linger of 0, the release itself hands the lock on" {
+  (timeline, waiter) = after_first_write(linger: 0)
+  expect timeline.arbiter.granted == [waiter]
+}
+
+test "an owner that's back in time keeps its slice, which gets no longer" {
+  var (timeline, waiter) = after_first_write(linger: 3)
+  again = timeline.ask(a, :write, 6)
+  timeline.release(again, 8)
+  expect timeline.granted_at(again) == 6 and timeline.granted_at(waiter) == 10
+}
+
+test "an owner that's back after exactly linger is too late" {
+  var (timeline, waiter) = after_first_write(linger: 3)
+  again = timeline.ask(a, :write, 7)
+  expect timeline.granted_at(waiter) == 7 and timeline.granted_at(again) is none
+}
+
+test "an owner that still has a caller waiting hasn't gone" {
+  var timeline = Timeline.new(linger: 0)
+  first = timeline.ask(a, :write, 0)
+  waiter = timeline.ask(b, :write, 1)
+  second = timeline.ask(a, :write, 2)
+  timeline.release(first, 4)
+  timeline.release(second, 6)
+  expect timeline.granted_at(second) == 4 and timeline.granted_at(waiter) == 6
+}
+
+test "linger is timed from the owner's last request, even one that's given up" {
+  var timeline = Timeline.new(linger: 3)
+  first = timeline.ask(a, :read, 0)
+  other = timeline.ask(c, :read, 0)
+  timeline.release(first, 1)
+  timeline.release(timeline.ask(a, :write, 2), 5)
+  waiter = timeline.ask(b, :write, 5)
+  timeline.release(other, 6)
+  expect timeline.granted_at(waiter) == 8
+}
+
+fn handover_after_readers(linger: Ticks?) -> Ticks? {
+  var timeline = Timeline.new(linger)
+  first = timeline.ask(a, :read, 0)
+  other = timeline.ask(c, :read, 0)
+  timeline.release(first, 1)
+  waiter = timeline.ask(b, :write, 1)
+  timeline.release(other, 5)
+  expect (timeline.arbiter.granted == [waiter]) == (linger is not none)
+  timeline.granted_at(waiter)
+}
+
+test handover_after_readers {
+  3    => 5
+  none => 10
+}
+
+test "a heavy user still sits out on a free lock" {
+  var timeline = Timeline.new(linger: 3, weights: [1, 3])
+  timeline.release(timeline.ask(b, :write, 0), 0)
+  first = timeline.ask(a, :write, 0)
+  timeline.release(first, 23)
+  again = timeline.ask(a, :write, 23)
+  expect timeline.granted_at(first) == 3 and timeline.granted_at(again) == 80
+}
+
+test "an owner that keeps coming straight back never brings the alarm forward" {
+  var (timeline, _) = after_first_write(linger: 3)
+  var alarms = List<Ticks>()
+  for now in 4..9 {
+    holder = timeline.ask(a, :write, now)
+    alarms.push(timeline.arbiter.next_alarm()?.at else 0)
+    timeline.release(holder, now + 1)
+    alarms.push(timeline.arbiter.next_alarm()?.at else 0)
+  }
+
+  expect alarms == [7, 8, 8, 9, 9, 10, 10, 10, 10, 10]
+}
