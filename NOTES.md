@@ -37,6 +37,9 @@
   time that a waiter takes to wake.
 - The part of a slice in which the lock is free isn't charged to anyone. But while another group
   waits, it uses up the credit that the owner had on winning the slice. It never makes a debt.
+- If a slice of the blocking lock ends early and the next waiter's timer is late, that delay uses up
+  the owner's credit too, at most to the slice's full length. Rule 8 needs this. `fairlock/arbiter`
+  doesn't do it, so its users should keep `linger` well above their timers' lateness.
 - Credit counts for more in line the lighter its group is. So a weighty group can wait until the
   light ones have used up theirs.
 - Groups that are equally far behind go in the order that their oldest waiters asked.

@@ -148,6 +148,11 @@ pub fn Arbiter.new(options: Options) -> Arbiter {
   Arbiter { books: Books.new(options) }
 }
 
+// Tells the arbiter that its alarms are kept by a timer, which can be late by far more than
+// `linger`. A slice that ends early then keeps a waiter out until the timer fires, so it uses up
+// its owner's credit until then, or else for its full length.
+internal fn Arbiter.expect_late_alarms(edit self) { @books.has_late_alarms = true }
+
 // Adds a group, and returns its number. Groups are numbered from 0. It starts level with its share
 // as of `now()`, so call `advance` first if time has passed. This leaves `granted` as it was.
 pub fn Arbiter.add_group(edit self, weight: Weight) -> Size {

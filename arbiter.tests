@@ -256,3 +256,27 @@ test "a group that turns idle as it leaves counts as active again during its nex
   _ = arbiter.request(audit, :write, 100)
   expect arbiter.next_alarm() == Alarm { at: 200, ticket: waiter }
 }
+
+// The desk wins a slice at 100 and leaves at once, while the export waits, and the alarm is kept at
+// `woken_at`. This returns how much of the desk's credit that used.
+fn credit_used(expects_lateness: Bool, is_export_ahead: Bool, woken_at: Ticks) -> Int {
+  var arbiter = Arbiter.new(Options { slice: 10, max_credit: 50, idle_after: 1000, linger: 2 })
+  if expects_lateness { arbiter.expect_late_alarms() }
+  for _ in 0..2 { _ = arbiter.add_group(1) }
+  arbiter.release(arbiter.request(desk, :write, 0), 0)
+  arbiter.release(arbiter.request(export_job, :write, 2), if is_export_ahead { 100 } else { 2 })
+  arbiter.release(arbiter.request(desk, :write, 100), 100)
+  _ = arbiter.request(export_job, :write, 100)
+
+  before = arbiter.books.ledger.usage(desk)
+  arbiter.advance(woken_at)
+  Int((arbiter.books.ledger.usage(desk) - before) / 219_060_189_739_591_200)
+}
+
+test credit_used {
+  false, false, 107 => 2
+  true, false, 102  => 2
+  true, false, 107  => 7
+  true, false, 130  => 10
+  true, true, 107   => 2  // The export is cooling off, so no alarm was missed.
+}

@@ -11,6 +11,7 @@ data Slice { owner: Size, mode: Mode, ends_at: Int, par: i128 }
 type Books {
   slice_length: Ticks,
   linger: Ticks,
+  has_late_alarms: Bool = false,
   ledger: Ledger,
   requests: Requests,
   line: Line,
@@ -225,8 +226,14 @@ fn Books.count_wasted_time(edit self, now: Ticks) {
   is_in_line = @requests.has_waiter(slice.owner)
   if not @is_free() or @line.size() == Int(is_in_line) { return }
 
-  @ledger.spend_credit(slice.owner, min(now, @end_of(slice)) - @now(), up_to: slice.par)
+  var end = @end_of(slice)
+  if end < now and @has_late_alarms and @has_ready_waiter() { end = slice.ends_at }
+  @ledger.spend_credit(slice.owner, min(now, end) - @now(), up_to: slice.par)
   if is_in_line { @update_line(slice.owner) }
+}
+
+fn Books.has_ready_waiter(self) -> Bool {
+  @first_in_line() is some(group) and not @is_cooling_off(group, @line.size())
 }
 
 fn Books.first_in_line(self) -> Size? { @line.first(@ledger.class_usage)?.group }

@@ -28,6 +28,8 @@ pub data Options {
   max_credit: Period = 10ms,
   // How long after its last use a group keeps its share, so that heavy users sit out for it.
   idle_after: Period = 100ms,
+  // How long a slice's owner can stay away before its slice ends early.
+  linger: Period = 50us,
 }
 
 pub data GroupReport {
@@ -62,6 +64,7 @@ pub fn Lock.new(options: Options = Options {}) -> Lock uses Locks, tasks {
     slice: options.slice.micros(),
     max_credit: options.max_credit.micros(),
     idle_after: options.idle_after.micros(),
+    linger: options.linger.micros(),
   }
 
   stripe = Locks.next_number(0)

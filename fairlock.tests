@@ -71,9 +71,69 @@ test "readers of different groups overlap" {
 
 test "a waiter wakes by itself when a slice ends on a free lock" {
   sim.set_max_delay(0ms)
-  lock = Lock.new(Options { slice: 20ms })
+  lock = Lock.new(Options { slice: 20ms, linger: forever })
   lock.visit(lock.add_group("desk"), :write, 1ms)
   expect time_of(() => lock.visit(lock.add_group("audit"), :write, 0s)) == 19ms
+}
+
+// The desk holds the lock for `hold` at a time, with the given pauses before each hold. This
+// returns when the audit, which asks at 1 ms, got the lock.
+fn handover_at(linger: Duration, hold: Duration, pauses: [Duration]) -> Duration {
+  sim.set_max_delay(0ms)
+  lock = Lock.new(Options { slice: 20ms, linger })
+  (desk, audit) = (lock.add_group("desk"), lock.add_group("audit"))
+  (_, waited) = tasks.all(
+    () => for pause in pauses { after(pause, () => lock.visit(desk, :write, hold)) },
+    () => time_of(() => after(1ms, () => lock.visit(audit, :write, 0s))),
+  )
+
+  waited
+}
+
+test handover_at {
+  3ms, 4ms, [0s]                => 7ms
+  0s, 4ms, [0s]                 => 4ms
+  forever, 4ms, [0s]            => 20ms
+  3ms, 4ms, [0s, 2ms]           => 13ms
+  3ms, 4ms, [0s, 3ms]           => 7ms
+  3ms, 1ms, [0s, 1ms, 1ms]      => 8ms
+  3ms, 5ms, [0s, 2ms, 2ms]      => 20ms
+  3ms, 4ms, [0s, 2ms, 2ms, 2ms] => 22ms
+}
+
+test "by default a slice ends 50 µs after its owner has gone" {
+  sim.set_max_delay(0ms)
+  lock = Lock.new()
+  lock.visit(lock.add_group("desk"), :write, 0s)
+  audit = lock.add_group("audit")
+  expect Options {}.linger == 50us
+  expect lock.visit(audit, :write, 0s, timeout: 0s) fails CancelReason.timed_out
+
+  // In tests, a timer is rounded up to 1 ms.
+  expect time_of(() => lock.visit(audit, :write, 0s)) == 1ms
+}
+
+fn lock_with(linger: Duration) { _ = Lock.new(Options { linger }) }
+
+test "a negative linger is refused" {
+  sim.allow_panics(1)
+  expect tasks.isolated(() => lock_with(linger: -1us)) fails tasks.StopReport { .. }
+}
+
+test "a waiter isn't woken over and over by a long hold or by brief ones" {
+  (hold, count) = each((19ms, 1), (0s, 1000))
+  sim.set_max_delay(0ms)
+  lock = Lock.new(Options { slice: 20ms, linger: 2ms })
+  (desk, audit) = (lock.add_group("desk"), lock.add_group("audit"))
+  _ = tasks.all(
+    () => {
+      lock.visit(desk, :write, 2ms)
+      for _ in 0..count { lock.visit(desk, :write, hold) }
+    },
+    () => after(1ms, () => lock.visit(audit, :write, 0s)),
+  )
+
+  expect Locks.time_to_sleep.calls.size <= 5
 }
 
 test "a heavy user wakes by itself when it has cooled off" {
@@ -111,7 +171,7 @@ test "a reader joins a long read once the reading group's writer has fallen behi
 
 test "when the waiter that was keeping time gives up, the next one takes over" {
   sim.set_max_delay(0ms)
-  lock = Lock.new(Options { slice: 20ms })
+  lock = Lock.new(Options { slice: 20ms, linger: forever })
   lock.visit(lock.add_group("desk"), :write, 0s)
   audit = lock.add_group("audit")
   (_, waited) = tasks.all(
@@ -218,7 +278,7 @@ test "a report has each group's time and longest wait, up to now" {
 
 test "if a report is the first to see a slice end, it wakes all who were waiting" {
   sim.set_max_delay(0ms)
-  lock = Lock.new(Options { slice: 20ms })
+  lock = Lock.new(Options { slice: 20ms, linger: forever })
   lock.visit(lock.add_group("desk"), :write, 0s)
   audit = lock.add_group("audit")
   _ = tasks.all(
@@ -249,7 +309,7 @@ test "a brief user gets its weight's share beside a long export" {
 
 test "two groups that barely use their slices can't keep out a far weightier one" {
   sim.set_max_delay(0ms)
-  lock = Lock.new()
+  lock = Lock.new(Options { linger: each(0s, 1us, 50us, 1ms, forever) })
   pollers = [lock.add_group("metrics"), lock.add_group("audit")]
   desk = lock.add_group("desk", weight: 1000)
   end = Clock.monotonic() + 1s
@@ -406,8 +466,9 @@ data Visit { is_desk: Bool, mode: Mode, length: Millis, patience: Millis? }
 test "on several cores, a writer overlaps nobody and every patient caller is served" (
   plans: [[Visit; 2]; 3],
   slice: Millis,
+  linger: Millis,
 ) {
-  lock = Lock.new(Options { slice: slice * 1ms, idle_after: 20ms })
+  lock = Lock.new(Options { slice: slice * 1ms, idle_after: 20ms, linger: linger * 1ms })
   (desk, audit) = (lock.add_group("desk", weight: 2), lock.add_group("audit"))
   served = simulate(only: [], () => cores.map(plans, plan => plan.count(visit => {
     timeout = visit.patience.map(millis => millis * 1ms) else forever
@@ -430,8 +491,8 @@ type SmallWeight = Int where 1 <= it <= 3
 type Errand = pause(Millis) | add_group(SmallWeight) | visit(u8, Mode, Millis)
 
 // Runs errands one after another, and returns how long each took.
-fn run_errands(errands: [Errand], slice: Millis, is_watched: Bool) -> List<Duration> {
-  lock = Lock.new(Options { slice: slice * 1ms, idle_after: 20ms })
+fn run_errands(errands: [Errand], options: Options, is_watched: Bool) -> List<Duration> {
+  lock = Lock.new(options)
   var groups = List.filled(1, lock.add_group("first")), times = List<Duration>()
   lock.visit(groups[0], :write, 0s)
   for errand in errands {
@@ -450,8 +511,13 @@ fn run_errands(errands: [Errand], slice: Millis, is_watched: Bool) -> List<Durat
 }
 
 // A report tells the arbiter the time, so this fails if any other call works from an old one.
-test "asking for reports changes nobody's wait" (errands: List<Errand>, slice: Millis) {
+test "asking for reports changes nobody's wait" (
+  errands: List<Errand>,
+  slice: Millis,
+  linger: Millis,
+) {
   sim.set_max_delay(0ms)
-  expect run_errands(errands, slice, is_watched: false)
-    == run_errands(errands, slice, is_watched: true)
+  options = Options { slice: slice * 1ms, idle_after: 20ms, linger: linger * 1ms }
+  expect run_errands(errands, options, is_watched: false)
+    == run_errands(errands, options, is_watched: true)
 }

@@ -40,7 +40,9 @@ internal fn Stripe.next_number(edit self, _stripe: Int) -> Int {
 internal fn Stripe.open(edit self, _stripe: Int, key: Notify, options: arbiter.Options) -> Address {
   index = @vacant.pop() else @locks.size
   @locks.grow_to(index + 1, none)
-  @locks[index] = LockState { key, arbiter: Arbiter.new(options) }
+  var lock = LockState { key, arbiter: Arbiter.new(options) }
+  lock.arbiter.expect_late_alarms()
+  @locks[index] = lock
   Address { index, key }
 }
 

@@ -34,8 +34,8 @@ fn check(name: Str, length: Duration, measure: fn() -> Duration fails CancelReas
   }
 }
 
-fn wait_out_slice(slice: Duration) -> Duration {
-  lock = Lock.new(Options { slice })
+fn wait_out_slice(slice: Duration, linger: Duration) -> Duration {
+  lock = Lock.new(Options { slice, linger })
   (desk, audit) = (lock.add_group("desk"), lock.add_group("audit"))
   time_of(() => {
     lock.write(desk, () => {})
@@ -55,7 +55,7 @@ fn cool_off(idle_after: Duration) -> Duration {
 }
 
 fn time_out(timeout: Duration) -> Duration {
-  lock = Lock.new(Options { slice: forever })
+  lock = Lock.new(Options { slice: forever, linger: forever })
   (desk, audit) = (lock.add_group("desk"), lock.add_group("audit"))
   lock.write(desk, () => {})
   time_of(() => lock.write(audit, timeout, () => {}) catch :timed_out {})
@@ -70,7 +70,8 @@ fn main() {
     for length in lengths {
       check("a timeout", length, () => time_out(length))
       check("a cooling-off period", length, () => cool_off(length))
-      check("a slice", length, () => wait_out_slice(length))
+      check("a slice", length, () => wait_out_slice(slice: length, linger: forever))
+      check("a linger", length, () => wait_out_slice(slice: forever, linger: length))
     }
   }
 }

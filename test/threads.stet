@@ -33,9 +33,9 @@ fn stay(is_writer: Bool, length: Duration) {
 }
 
 // Makes one visit of a random kind, and returns false if it chose to give up waiting.
-fn visit(lock: Lock, groups: [Group], may_linger: Bool, edit rng: random.Rng) -> Bool {
+fn visit(lock: Lock, groups: [Group], may_sleep: Bool, edit rng: random.Rng) -> Bool {
   group = groups[rng.below(groups.size)]
-  length = if may_linger and rng.below(200) == 0 { 200us } else { 0s }
+  length = if may_sleep and rng.below(200) == 0 { 200us } else { 0s }
   is_patient = rng.below(10) > 0
   timeout = if is_patient { forever } else { rng.below(300) * 1us }
   {
@@ -57,7 +57,7 @@ fn run_crowd(
   group_count: Int,
   tasks_per_thread: Int,
   visits_per_task: Int,
-  may_linger: Bool = true,
+  may_sleep: Bool = true,
 ) {
   with Room = Occupants {} {
     start = Clock.monotonic()
@@ -68,7 +68,7 @@ fn run_crowd(
         tasks
           .map_index(tasks_per_thread, task => {
             var rng = random.new(thread * tasks_per_thread + task), count = 0
-            for _ in 0..visits_per_task { count += Int(visit(lock, groups, may_linger, edit rng)) }
+            for _ in 0..visits_per_task { count += Int(visit(lock, groups, may_sleep, edit rng)) }
             count
           })
           .sum()
@@ -88,11 +88,15 @@ fn main() {
   with Locks = fairlock.provider() {
     run_crowd(Options { slice: 0s, idle_after: 0s }, 3, tasks_per_thread: 2, visits_per_task: 3000)
     run_crowd(Options { slice: 50us }, 3, tasks_per_thread: 2, visits_per_task: 3000)
+    for linger in [0s, 1us, forever] {
+      run_crowd(Options { linger }, 3, tasks_per_thread: 2, visits_per_task: 1000)
+    }
+
     run_crowd(Options {}, 1, tasks_per_thread: 2, visits_per_task: 20_000)
     run_crowd(Options {}, 8, tasks_per_thread: 2500, visits_per_task: 4)
     run_crowd(Options { slice: 0s }, 10_000, tasks_per_thread: 2500, visits_per_task: 4)
 
     // Here every hold is brief, so callers take the shortcut, and waiters nap.
-    run_crowd(Options {}, 1, tasks_per_thread: 2, visits_per_task: 200_000, may_linger: false)
+    run_crowd(Options {}, 1, tasks_per_thread: 2, visits_per_task: 200_000, may_sleep: false)
   }
 }
