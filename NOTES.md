@@ -32,7 +32,9 @@
   late. A slice that ended early is like any other that has ended.
 - A writer is active while any write holds or waits for the lock, and for `idle_after` more.
 - A read that's spared sitting out still waits for the end of a slice that another group's write
-  won.
+  won. It also goes on sitting out if a new write asks before its timer has fired.
+- While no writer is active, the level that shares are measured from keeps up with whoever is
+  reading. So a group's debt stays as it is while it reads, and other groups' debts wear off faster.
 - The blocking lock's tick is a microsecond. A hold is charged from its grant, so that includes the
   time that a waiter takes to wake.
 - The part of a slice in which the lock is free isn't charged to anyone. But while another group

@@ -153,9 +153,7 @@ fn Books.line_alarm(self) -> Alarm? {
 // lock is held, so that it stays put while a slice's owner comes and goes.
 fn Books.held_up_until(self, request: Request) -> Ticks? {
   var at = @now()
-  if @is_cooling_off(request.group, @line.size()) {
-    at = try @ledger.stays_ahead_until(request.group)
-  }
+  if @sits_out(request.group, @line.size()) { at = try @ledger.stays_ahead_until(request.group) }
 
   if @slice is some(slice) and @is_held_up_by(slice, request) {
     at = max(at, try Ticks.of(@alarm_for(slice)))
@@ -233,7 +231,7 @@ fn Books.count_wasted_time(edit self, now: Ticks) {
 }
 
 fn Books.has_ready_waiter(self) -> Bool {
-  @first_in_line() is some(group) and not @is_cooling_off(group, @line.size())
+  @first_in_line() is some(group) and not @sits_out(group, @line.size())
 }
 
 fn Books.first_in_line(self) -> Size? { @line.first(@ledger.class_usage)?.group }
@@ -288,8 +286,9 @@ fn Books.grant(edit self, ticket: Ticket) {
 
   proof @reflects_tickets()
   request = @requests.get(ticket)
+  is_spared = @is_cooling_off(request.group, @line.size())
   @requests.promote(ticket)
-  @start_turn(request)
+  @start_turn(request, is_spared)
   @end_wait(request)
   proof @ledger.is_free_without_holds()
 }
@@ -339,7 +338,7 @@ inline fn Books.pass_line(edit self, request: Request) -> Ticket {
   claim @ledger.par == (old @ledger).par or @ledger.par == @usage(request.group)
 
   proof @reflects_tickets()
-  @start_turn(request)
+  @start_turn(request, is_spared: @is_cooling_off(request.group, @line.size() + 1))
   proof @ledger.is_free_without_holds()
   @requests.add_holder(request)
 }
@@ -391,10 +390,13 @@ inline fn Books.finish(edit self, ticket: Ticket, request: Request, status: Stat
   @end_slice_if_over()
 }
 
-// Starts the hold of the request that's next in line, and a slice if none is running.
-fn Books.start_turn(edit self, request: Request) {
+// Starts the hold of the request that's next in line, and a slice if none is running. A read that
+// was spared sitting out gets only the hold, so its group goes on cooling off.
+fn Books.start_turn(edit self, request: Request, is_spared: Bool) {
   proved require @ledger.standing(request.group).holds
     < @ledger.standing(request.group).open_requests
+
+  if is_spared { return @start_hold(request) }
 
   if not @owns_slice(request.group) { @ledger.waive_cooling_off(request.group) }
   if @slice is none and @slice_length > 0 {
@@ -438,10 +440,15 @@ fn Books.may_reenter(self, request: Request) -> Bool {
 fn Books.may_enter(self, request: Request, in_line: Size) -> Bool {
   if not @has_room_for(request.mode) { return false }
   if @slice is some(slice) and @is_held_up_by(slice, request) { return false }
-  not @is_cooling_off(request.group, in_line)
+  not @sits_out(request.group, in_line)
 }
 
-// A group that's ahead of its share sits out, once its own slice is over. That's to leave the lock
+// With no writer active, every request is a read, and nobody would gain by its waiting.
+fn Books.sits_out(self, group: Size, in_line: Size) -> Bool {
+  @is_cooling_off(group, in_line) and @ledger.has_writers()
+}
+
+// A group that's ahead of its share cools off, once its own slice is over. That's to leave the lock
 // to active groups that aren't in line, so if there are none, the first in line needn't.
 fn Books.is_cooling_off(self, group: Size, in_line: Size) -> Bool {
   @ledger.is_ahead(group) and in_line < @ledger.active_groups() and not @owns_slice(group)

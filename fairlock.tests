@@ -145,6 +145,22 @@ test "a heavy user wakes by itself when it has cooled off" {
   expect time_of(() => lock.visit(export_job, :write, 0s)) == 150ms
 }
 
+test "a reader wakes by itself when the last writer turns idle, and its next write sits out" {
+  sim.set_max_delay(0ms)
+  lock = Lock.new(Options { max_credit: 0s })
+  (export_job, desk) = (lock.add_group("export"), lock.add_group("desk", weight: 100))
+  lock.visit(desk, :read, 0s)
+  (waits, _) = tasks.all(
+    () => {
+      lock.visit(export_job, :write, 20ms)
+      [Mode.read, :read, :write].map(mode => time_of(() => lock.visit(export_job, mode, 0s)))
+    },
+    () => for _ in 0..50 { after(50ms, () => lock.visit(desk, :read, 0s)) },
+  )
+
+  expect waits == [100ms, 0s, 1900ms]
+}
+
 test "a group that's added after a quiet spell starts with no credit" {
   sim.set_max_delay(0ms)
   lock = Lock.new()

@@ -128,8 +128,9 @@ pub fn Ledger.left_at(self, group: Size) -> Ticks {
 
 pub fn Ledger.is_ahead(self, group: Size) -> Bool { @usage(group) > @par }
 
-// Returns a time, later than now, up to which a group that's ahead stays ahead and no group turns
-// idle, unless a request begins or ends first. It's none if that lasts for all time.
+// Returns a time, later than now, up to which a group that's ahead stays ahead and neither a group
+// nor the writers turn idle, unless a request begins or ends first. It's none if that lasts for all
+// time.
 pub fn Ledger.stays_ahead_until(self, group: Size) -> Ticks? {
   require @is_ahead(group)
 

@@ -5,6 +5,7 @@ import ../arbiter { Arbiter, Mode, Options, Ticket, Ticks, Weight }
 const a = 0
 const b = 1
 const c = 2
+const d = 3
 
 // `grants` has the time at which each ticket, by its serial number, got the lock.
 type Timeline { arbiter: Arbiter, grants: Map<Int, Ticks> = Map() }
@@ -146,4 +147,50 @@ test "an owner that keeps coming straight back never brings the alarm forward" {
   }
 
   expect alarms == [7, 8, 8, 9, 9, 10, 10, 10, 10, 10]
+}
+
+// D makes an empty read at each multiple of 50 in this range.
+fn Timeline.poll(edit self, from: Ticks, to: Ticks) {
+  for at in from..=to {
+    if at % 50 == 0 { @release(@ask(d, :read, at), at) }
+  }
+}
+
+// Beside D, of weight 100, A writes from 10 to 30, and asks to read at 31. This stops at 100.
+fn with_reader_in_debt() -> (Timeline, Ticket) {
+  var timeline = Timeline.new(linger: none, weights: [1, 1, 1, 100])
+  timeline.poll(0, 0)
+  timeline.release(timeline.ask(a, :write, 10), 30)
+  reader = timeline.ask(a, :read, 31)
+  timeline.poll(31, 100)
+  (timeline, reader)
+}
+
+test "a waiting reader is let in when the last writer turns idle, and keeps its debt" {
+  var (timeline, reader) = with_reader_in_debt()
+  timeline.release(reader, 135)
+  expect timeline.granted_at(reader) == 130 and timeline.arbiter.report(a).held == 25
+
+  writer = timeline.ask(a, :write, 136)
+  timeline.poll(136, 2000)
+  expect timeline.arbiter.status(writer) == :waiting
+  expect timeline.granted_at(writer) is some(at) and at <= 2030
+}
+
+test "a reader that's spared starts no slice" {
+  var (timeline, reader) = with_reader_in_debt()
+  timeline.release(reader, 131)
+  again = timeline.ask(a, :read, 132)
+  timeline.release(again, 133)
+  writer = timeline.ask(b, :write, 133)
+  expect timeline.granted_at(again) == 132 and timeline.granted_at(writer) == 133
+}
+
+test "a reader that was spared sits out again while a writer is active" {
+  var (timeline, reader) = with_reader_in_debt()
+  timeline.release(reader, 135)
+  timeline.release(timeline.ask(b, :write, 136), 136)
+  again = timeline.ask(a, :read, 147)
+  timeline.poll(147, 200)
+  expect timeline.granted_at(again) == 236
 }

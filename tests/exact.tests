@@ -100,7 +100,7 @@ pub fn Exact.next_alarm(self) -> (Int, Int)? {
 
   first = try @first_in_line()
   var at = i128(@now)
-  if @is_cooling_off(first.group) {
+  if @sits_out(first) {
     at = @pace_lasts_until()
     if not @holders.has(first.group) {
       at = min(at, @now + (@groups[first.group].usage - @par + @pace() - 1) / @pace())
@@ -194,9 +194,12 @@ fn Exact.retire_idle_groups(edit self) {
 }
 
 fn Exact.pace(self) -> Int {
-  has_writers = @open.any(request => request.is_write) or @now < @writers_idle_at
-  if not has_writers and not @holders.is_empty() { return full_tick / @class_weight() }
+  if not @has_writers() and not @holders.is_empty() { return full_tick / @class_weight() }
   full_tick / max(1, @groups.sum(group => if group.is_active { group.weight } else { 0 }))
+}
+
+fn Exact.has_writers(self) -> Bool {
+  @open.any(request => request.is_write) or @now < @writers_idle_at
 }
 
 fn Exact.pace_lasts_until(self) -> Int {
@@ -206,10 +209,14 @@ fn Exact.pace_lasts_until(self) -> Int {
 
 fn Exact.grant(edit self) {
   while (@owners_waiter() else @first_in_line()) is some(request) {
-    if not @fits(request) or @is_held_up(request) or @is_cooling_off(request.group) { return }
+    if not @fits(request) or @is_held_up(request) or @sits_out(request) { return }
 
-    if @owner() != request.group { @par = max(@par, @groups[request.group].usage) }
-    if @owner() is none {
+    is_spared = @is_cooling_off(request.group)
+    if @owner() != request.group and not is_spared {
+      @par = max(@par, @groups[request.group].usage)
+    }
+
+    if @owner() is none and not is_spared {
       ends_at = @now + @slice_length
       @slice = ExactSlice { owner: request.group, is_write: request.is_write, ends_at, par: @par }
     }
@@ -250,6 +257,10 @@ fn Exact.first_in_line(self) -> ExactRequest? {
 fn Exact.is_cooling_off(self, number: Int) -> Bool {
   if @groups[number].usage <= @par or @owner() == number { return false }
   any other in 0..@groups.size { @groups[other].is_active and @first_waiting(other) is none }
+}
+
+fn Exact.sits_out(self, request: ExactRequest) -> Bool {
+  @is_cooling_off(request.group) and (request.is_write or @has_writers())
 }
 
 fn Exact.is_held_up(self, request: ExactRequest) -> Bool {

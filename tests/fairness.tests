@@ -190,3 +190,20 @@ test "a newcomer of any weight waits only for what the others can be owed" (
   expect run.longest_wait(3)
     <= regulars.sum(each => max(options.max_credit, each.weight * turn) + turn)
 }
+
+test "once the writers have gone no reader waits, however far ahead its group is" (
+  groups: [(SmallWeight, Length, u8); 3],
+  debt: u16,
+) {
+  readers = List.filled_by(3, group => {
+    Worker { group, hold: groups[group].1, pause: groups[group].2, mode: :read }
+  })
+
+  writer = Worker { group: 0, hold: debt, pause: 1_000_000 }
+  var run = Run.new(groups.map(((weight, _, _)) => Weight(weight)), [writer] + readers)
+  run.until(Int(debt) + options.idle_after + 1)
+  for _ in 0..200 {
+    expect not run.activities.any(activity => activity is :waiting(_))
+    run.until(run.arbiter.now() + 7)
+  }
+}

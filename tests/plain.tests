@@ -39,7 +39,7 @@ pub fn Plain.add_group(edit self, weight: Int) { @groups.push(PlainGroup { weigh
 pub fn Plain.tick(edit self) {
   holding = @weight_where(request => request.is_holding())
   active = @weight_where(request => @is_recent(request))
-  has_writers = @requests.any(request => request.is_write and @is_recent(request))
+  has_writers = @is_writer_active()
   for number, edit group in @groups {
     if @requests.any(request => request.group == number and request.is_holding()) {
       group.usage += parts / holding
@@ -110,8 +110,11 @@ pub fn Plain.grant(edit self) -> List<Int> {
   var granted = List<Int>()
   while @choose() is some(index) {
     group = @requests[index].group
-    if @running_slice()?.group != group { @par = max(@par, @groups[group].usage) }
-    if @running_slice() is none { (@slice_winner, @par_at_win) = (index, @par) }
+    if @running_slice()?.group != group and not @would_sit_out(group) {
+      @par = max(@par, @groups[group].usage)
+      if @running_slice() is none { (@slice_winner, @par_at_win) = (index, @par) }
+    }
+
     @requests[index].granted_at = @now
     granted.push(index)
   }
@@ -135,9 +138,17 @@ fn Plain.choose(self) -> Int? {
   index = try waiting.min_by(i => (@groups[@requests[i].group].usage, i))
   request = @requests[index]
   is_reserved = slice is some(winner) and (winner.is_write or request.is_write)
-  all_in_line = @weight_where(each => each.is_waiting()) == @weight_where(each => @is_recent(each))
-  sits_out = @groups[request.group].usage > @par and not all_in_line
+  sits_out = @would_sit_out(request.group) and (request.is_write or @is_writer_active())
   if @fits(request) and not is_reserved and not sits_out { index } else { none }
+}
+
+fn Plain.would_sit_out(self, group: Int) -> Bool {
+  all_in_line = @weight_where(each => each.is_waiting()) == @weight_where(each => @is_recent(each))
+  @groups[group].usage > @par and not all_in_line
+}
+
+fn Plain.is_writer_active(self) -> Bool {
+  @requests.any(request => request.is_write and @is_recent(request))
 }
 
 fn Plain.fits(self, request: PlainRequest) -> Bool {
