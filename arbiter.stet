@@ -80,9 +80,7 @@ pub type Arbiter {
     if @surviving_slice(old self) is some(running) {
       @books.slice == running
     } else if @books.slice is some(slice) {
-      slice.ends_at == @now() + (old @books).slice_length
-        and @no_waiter_is_behind(slice.owner)
-        and not @is_gone(slice.owner, @now())
+      slice.ends_at == @now() + (old @books).slice_length and @no_waiter_is_behind(slice.owner)
     } else {
       true
     }
@@ -123,6 +121,15 @@ pub proof fn Arbiter.keeps_lock_in_use(self) {
       }
     }
   }
+
+  @matches_books()
+}
+
+// A group has gone once it has neither held nor waited for `linger`, and then it owns no slice.
+pub proof fn Arbiter.ends_deserted_slices(self, group: Int, time: Int) {
+  claim @is_gone(group, time)
+    == (@is_away(group) and time >= @standing(group).left_at + @books.linger)
+  claim @books.slice is not some(slice) or not @is_gone(slice.owner, @now())
 
   @matches_books()
 }
@@ -196,7 +203,9 @@ pub fn Arbiter.request(edit self, group: Size, mode: Mode, now: Ticks) -> Ticket
 
   @close_shortcut()
   proof @matches_books()
+  spec closed = @books
   ticket = @books.request(group, mode, now, edit @granted)
+  prove @surviving_slice(old self) == @books.surviving_slice(closed)
   proof @matches_books()
   proof @books.reflects_tickets()
   ticket
@@ -212,7 +221,9 @@ pub fn Arbiter.release(edit self, ticket: Ticket, now: Ticks) {
 
   @close_shortcut()
   proof @matches_books()
+  spec closed = @books
   leaver = @books.release(ticket, now, edit @granted)
+  prove @surviving_slice(old self) == @books.surviving_slice(closed)
   proof @books.reflects_tickets()
   proof @books.is_taken_by_grants(@granted)
   if leaver is some(group) and @books.allows_shortcut(group) { @shortcut = :open(group) }
@@ -227,7 +238,9 @@ pub fn Arbiter.advance(edit self, now: Ticks) {
 
   @close_shortcut()
   proof @matches_books()
+  spec closed = @books
   @books.advance(now, edit @granted)
+  prove @surviving_slice(old self) == @books.surviving_slice(closed)
   proof @matches_books()
   proof @books.reflects_tickets()
 }

@@ -91,6 +91,12 @@ inline fn Arbiter.close_shortcut(edit self) {
       and @books.has_left_as(old @books, group)
   }
 
+  claim every group: Int {
+    @standing(group).open_requests
+      == (old self).standing(group).open_requests
+        + Int(old @shortcut is :taken(owner, _) and owner == group)
+  }
+
   proof @books.reflects_tickets()
   if @shortcut is :taken(group, mode) {
     request = Request { group, mode, asked_at: @now() }

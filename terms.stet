@@ -37,8 +37,9 @@ spec fn Arbiter.is_away(self, group: Int) -> Bool {
 }
 
 // Whether a group will have been away for `linger` at `time`, if it doesn't ask before then.
+// `ends_deserted_slices` says so in terms of tickets.
 spec fn Arbiter.is_gone(self, group: Int, time: Int) -> Bool {
-  @is_away(group) and time >= @standing(group).left_at + @books.linger
+  @books.is_gone(group, time) and not (@shortcut is :taken(owner, _) and owner == group)
 }
 
 // The slice that was running before a call, unless it has run its length or its owner has gone. The
