@@ -45,7 +45,10 @@ pub type Arbiter {
   // The waiting requests that were given the lock by the latest call that was told the time.
   pub readonly granted: List<Ticket> = [],
 }
-  claim @books.is_sound() and @books.is_settled() and @has_sound_shortcut()
+  claim @books.is_sound()
+    and @books.is_settled()
+    and @books.spares_readers()
+    and @has_sound_shortcut()
 
   // Each tick in which anyone held the lock is charged once, and only to groups that held it.
   claim every method {
@@ -134,6 +137,21 @@ pub proof fn Arbiter.ends_deserted_slices(self, group: Int, time: Int) {
   @matches_books()
 }
 
+// While no writer is active, nobody sits out. A reader can wait only for a slice that a write won,
+// or behind a waiter of the slice's owner.
+pub proof fn Arbiter.spares_readers(self) {
+  claim if not @is_writer_active() {
+    every ticket: Ticket {
+      @waiter(ticket) is none
+        or (@books.slice is some(slice)
+          and (slice.mode == :write or @books.requests.front(slice.owner) is not none))
+    }
+  }
+
+  @books.reflects_tickets()
+  @books.requests.counts_writes()
+}
+
 // A group that has been away for `idle_after` no longer has a share.
 pub proof fn Arbiter.retires_idle_groups(self, group: Int) {
   claim if @is_away(group) and @now() >= @standing(group).left_at + @books.ledger.idle_after {
@@ -148,7 +166,7 @@ pub proof fn Arbiter.retires_idle_groups(self, group: Int) {
 pub fn Arbiter.new(options: Options) -> Arbiter {
   claim result.total_held() == 0 and result.now() == 0 and result.group_count() == 0
   claim result.books.slice_length == options.slice and result.books.slice is none
-  claim result.books.linger == options.linger
+  claim result.books.linger == options.linger and result.writers_idle_at() == 0
   claim result.books.ledger.max_credit == options.max_credit
   claim result.books.ledger.idle_after == options.idle_after
 
@@ -192,6 +210,7 @@ pub fn Arbiter.request(edit self, group: Size, mode: Mode, now: Ticks) -> Ticket
   claim @now() == now and not (old self).is_open(result) and @lists_grants_since(old self)
   claim (@holder(result) else @waiter(result)) == Request { group, mode, asked_at: now }
   claim every other: Ticket { other == result or @keeps(old self, other) }
+  claim @writers_idle_at() == (old self).writers_idle_at()
 
   // A group comes back with no more credit than its break allows. (Another's grant can move par.)
   claim if (old self).is_away(group) and @granted.is_empty() {
@@ -216,6 +235,7 @@ pub fn Arbiter.release(edit self, ticket: Ticket, now: Ticks) {
   require now >= @now()
   claim @now() == now and not @is_open(ticket) and @lists_grants_since(old self)
   claim every other: Ticket { other == ticket or @keeps(old self, other) }
+  claim @times_writers_since(old self, ticket)
 
   if @try_leave(ticket, now) { return }
 
@@ -235,6 +255,7 @@ pub fn Arbiter.advance(edit self, now: Ticks) {
   require now >= @now()
   claim @now() == now and @lists_grants_since(old self)
   claim every ticket: Ticket { @keeps(old self, ticket) }
+  claim @writers_idle_at() == (old self).writers_idle_at()
 
   @close_shortcut()
   proof @matches_books()

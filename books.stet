@@ -21,7 +21,7 @@ type Books {
 }
 
 fn Books.new(options: Options) -> Books {
-  claim result.is_sound() and result.is_settled()
+  claim result.is_sound() and result.is_settled() and result.spares_readers()
 
   Books {
     slice_length: options.slice,
@@ -33,8 +33,8 @@ fn Books.new(options: Options) -> Books {
 }
 
 fn Books.add_group(edit self, weight: Weight) {
-  proved require @is_sound() and @is_settled()
-  claim @is_sound() and @is_settled() and @requests.is_like(old @requests)
+  proved require @is_sound() and @is_settled() and @spares_readers()
+  claim @is_sound() and @is_settled() and @spares_readers() and @requests.is_like(old @requests)
 
   @ledger.add_group(weight)
   @requests.add_group()
@@ -101,6 +101,8 @@ inline fn Books.release(
   spec ended = (old @requests).holder(ticket) else (old @requests).waiter(ticket)
   claim @now() == now and @follows(old self, granted)
   claim result == (old @requests).holder(ticket)?.group
+  claim @ledger.writers_idle_at
+    == if ended?.mode == :write { now + @ledger.idle_after } else { (old @ledger).writers_idle_at }
   claim @requests.holder(ticket) is none and @requests.waiter(ticket) is none
   claim every other: Ticket { other == ticket or @keeps(old self, other) }
   claim every group: Int {
@@ -265,16 +267,22 @@ fn Books.update_line(edit self, group: Size) {
 
 inline fn Books.grant_waiters(edit self, edit granted: List<Ticket>) {
   proved require @is_sound() and granted.is_empty()
-  claim @is_sound() and @is_settled() and @has_granted_since(old self, granted)
+  claim @is_sound()
+    and @is_settled()
+    and @spares_readers()
+    and @has_granted_since(old self, granted)
 
   while not @has_writer and @next_in_line() is some(ticket) {
     invariant @is_sound() and @has_granted_since(old self, granted)
 
     proof @reflects_tickets()
+    proof @has_only_readers()
     if not @may_enter(@requests.get(ticket), @line.size()) { return }
     @grant(ticket)
     granted.push(ticket)
   }
+
+  proof @has_only_readers()
 }
 
 fn Books.grant(edit self, ticket: Ticket) {
@@ -283,6 +291,8 @@ fn Books.grant(edit self, ticket: Ticket) {
     and @has_room_for(asked.mode)
     and @is_entitled(asked, @slice)
   claim @is_sound() and @has_granted_since(old self, [ticket])
+  claim (old @requests).waiter(ticket) is some(asked)
+    and not @has_let_off(old self, asked.group, (old @requests).waiting_groups())
 
   proof @reflects_tickets()
   request = @requests.get(ticket)
@@ -297,9 +307,7 @@ fn Books.grant(edit self, ticket: Ticket) {
 inline fn Books.open_request(edit self, request: Request) {
   proved require @is_sound()
   spec before = (old @ledger).standing(request.group)
-  claim @is_sound_but(request.group)
-    and @is_as_old_as(old self)
-    and @is_free() == (old self).is_free()
+  claim @is_sound_but(request) and @is_as_old_as(old self) and @is_free() == (old self).is_free()
   claim @slice == old @slice
     and @has_writer == old @has_writer
     and identical(@requests, old @requests)
@@ -312,7 +320,7 @@ inline fn Books.open_request(edit self, request: Request) {
 
 // Starts a hold for the slice's owner.
 fn Books.reenter(edit self, request: Request) -> Ticket {
-  proved require @is_sound_but(request.group)
+  proved require @is_sound_but(request)
     and request.group < @group_count()
     and @has_room_for(request.mode)
   claim @has_issued(old self, result) and @requests.holder(result) == request
@@ -329,13 +337,14 @@ fn Books.reenter(edit self, request: Request) -> Ticket {
 
 // Starts a turn for a group that has no waiter.
 inline fn Books.pass_line(edit self, request: Request) -> Ticket {
-  proved require @is_sound_but(request.group)
+  proved require @is_sound_but(request)
     and request.group < @group_count()
     and @has_room_for(request.mode)
   proved require @requests.front(request.group) is none and @is_entitled(request, @slice)
   claim @has_issued(old self, result) and @requests.holder(result) == request
   claim @is_fair_since(old self, old @slice)
   claim @ledger.par == (old @ledger).par or @ledger.par == @usage(request.group)
+  claim not @has_let_off(old self, request.group, (old @requests).waiting_groups() + 1)
 
   proof @reflects_tickets()
   @start_turn(request, is_spared: @is_cooling_off(request.group, @line.size() + 1))
@@ -344,7 +353,7 @@ inline fn Books.pass_line(edit self, request: Request) -> Ticket {
 }
 
 inline fn Books.join_line(edit self, request: Request) -> Ticket {
-  proved require @is_sound_but(request.group) and request.group < @group_count()
+  proved require @is_sound_but(request) and request.group < @group_count()
   claim @has_issued(old self, result)
     and @requests.waiter(result) == request
     and @requests.holder(result) is none
@@ -367,6 +376,13 @@ inline fn Books.finish(edit self, ticket: Ticket, request: Request, status: Stat
 
   claim @is_sound() and @is_as_old_as(old self) and @differs_in(old self, ticket)
   claim @slice == @surviving_slice(old self)
+  claim @ledger.writers_idle_at
+    == if request.mode == :write {
+      @now() + @ledger.idle_after
+    } else {
+      (old @ledger).writers_idle_at
+    }
+
   claim @requests.holder(ticket) is none and @requests.waiter(ticket) is none
   claim every group: Int {
     @ledger.standing(group).open_requests

@@ -31,7 +31,11 @@ internal inline fn Arbiter.try_reenter(edit self, group: Size, mode: Mode, now: 
 // The same, for `release`.
 internal inline fn Arbiter.try_leave(edit self, ticket: Ticket, now: Ticks) -> Bool {
   claim if result {
-    @now() == now and not @is_open(ticket) and @granted.is_empty() and @differs_in(old self, ticket)
+    @now() == now
+      and not @is_open(ticket)
+      and @granted.is_empty()
+      and @differs_in(old self, ticket)
+      and @times_writers_since(old self, ticket)
   } else {
     identical(self, old self)
   }

@@ -50,6 +50,26 @@ spec fn Arbiter.surviving_slice(self, earlier: Arbiter) -> Slice? {
   if @now() >= slice.ends_at or has_owner_gone { none } else { slice }
 }
 
+spec fn Arbiter.is_write(self, ticket: Ticket) -> Bool {
+  @holder(ticket)?.mode == :write or @waiter(ticket)?.mode == :write
+}
+
+spec fn Arbiter.is_writer_active(self) -> Bool {
+  @now() < @writers_idle_at() or any ticket: Ticket { @is_write(ticket) }
+}
+
+spec fn Arbiter.writers_idle_at(self) -> Int { @books.ledger.writers_idle_at }
+
+// Whether releasing a ticket has kept the writers active for `idle_after`, just if it was a write.
+spec fn Arbiter.times_writers_since(self, earlier: Arbiter, ticket: Ticket) -> Bool {
+  @writers_idle_at()
+    == if earlier.is_write(ticket) {
+      @now() + @books.ledger.idle_after
+    } else {
+      earlier.writers_idle_at()
+    }
+}
+
 // The time that a group has been charged.
 internal spec fn Arbiter.charge(self, group: Int) -> Int { @books.ledger.meter.charge_of(group) }
 

@@ -52,8 +52,8 @@ pub type Ledger {
   pub readonly class_usage: i128 = 0,
   active: Active = Active {},
   reminders: Heap<Reminder> = Heap(),
-  open_writes: Size = 0,
-  writers_idle_at: Int = 0,
+  pub readonly open_writes: Size = 0,
+  pub readonly writers_idle_at: Int = 0,
 }
   claim @class_usage >= 0 and @accounts.size == @meter.group_count()
   claim @active.groups == @accounts.count(account => account.is_active)
@@ -80,6 +80,7 @@ pub type Ledger {
 pub fn Ledger.new(max_credit: Ticks, idle_after: Ticks) -> Ledger {
   claim result.group_count() == 0 and result.now == 0 and result.meter.total == 0
   claim result.max_credit == max_credit and result.idle_after == idle_after
+  claim not result.has_writers()
 
   Ledger { max_credit, idle_after, meter: Meter.new() }
 }
@@ -206,6 +207,8 @@ pub fn Ledger.open_request(edit self, group: Size, mode: Mode) {
 
   claim @group_count() == (old self).group_count() and @differs_in(old self, group)
 
+  claim @open_writes == old @open_writes + Int(mode == :write)
+
   proof @turns_idle_in_time(group)
   edit account = @accounts[group]
   if account.open_requests == 0 {
@@ -242,6 +245,8 @@ pub fn Ledger.close_request(edit self, group: Size, mode: Mode) {
     and @differs_in(old self, group)
     and @par == old @par
   claim @active_groups() == (old self).active_groups() - Int(not @standing(group).is_active)
+  claim @open_writes == old @open_writes - Int(mode == :write)
+  claim @writers_idle_at == if mode == :write { @now + @idle_after } else { old @writers_idle_at }
 
   if mode == :write {
     @open_writes -= 1
@@ -268,6 +273,7 @@ pub fn Ledger.note_writer(edit self) {
   claim @differs_in(old self, group: -1) and @par == old @par
   claim @group_count() == (old self).group_count()
     and @active_groups() == (old self).active_groups()
+  claim @writers_idle_at == @now + @idle_after
 
   @writers_idle_at = @now + @idle_after
 }

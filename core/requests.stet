@@ -67,7 +67,7 @@ pub type Requests {
   }
 
 pub fn Requests.new() -> Requests {
-  claim result.group_count() == 0 and result.waiting_groups() == 0
+  claim result.group_count() == 0 and result.waiting_groups() == 0 and result.write_count() == 0
 
   Requests {}
 }
@@ -242,6 +242,16 @@ pub spec fn Requests.waiter_count(self, group: Int) -> Int {
   @slots.count(slot => slot.status == :waiting and slot.request.group == group)
 }
 
+// How many writes hold the lock or wait for it.
+pub spec fn Requests.write_count(self) -> Int {
+  opaque
+  @slots.count(slot => slot.status != :finished and slot.request.mode == :write)
+}
+
+pub spec fn Requests.is_write(self, ticket: Ticket) -> Bool {
+  @holder(ticket)?.mode == :write or @waiter(ticket)?.mode == :write
+}
+
 pub spec fn Requests.waiting_groups(self) -> Int {
   opaque
   @queues.count(queue => queue.first is not none)
@@ -255,6 +265,8 @@ pub spec fn Requests.differs_in(self, earlier: Requests, ticket: Ticket, group: 
   @group_count() == earlier.group_count()
     and @last_serial >= earlier.last_serial
     and @waiting_groups() == earlier.waiting_groups() + fronts
+    and @write_count()
+      == earlier.write_count() + Int(@is_write(ticket)) - Int(earlier.is_write(ticket))
     and every other: Ticket { other == ticket or @holder(other) == earlier.holder(other) }
     and every other: Ticket { other == ticket or @waiter(other) == earlier.waiter(other) }
     and every other in 0..@group_count() {
@@ -271,6 +283,7 @@ pub spec fn Requests.differs_in(self, earlier: Requests, ticket: Ticket, group: 
 // Whether the same requests are open as in `earlier`.
 pub spec fn Requests.is_like(self, earlier: Requests) -> Bool {
   @waiting_groups() == earlier.waiting_groups()
+    and @write_count() == earlier.write_count()
     and every ticket: Ticket { @holder(ticket) == earlier.holder(ticket) }
     and every ticket: Ticket { @waiter(ticket) == earlier.waiter(ticket) }
     and every group in 0..@group_count() { @holder_count(group) == earlier.holder_count(group) }

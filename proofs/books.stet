@@ -6,10 +6,10 @@ spec fn Books.group_count(self) -> Int { @ledger.group_count() }
 
 spec fn Books.usage(self, group: Int) -> Int { @ledger.standing(group).usage }
 
-spec fn Books.is_sound(self) -> Bool { @is_sound_but(asking: -1) }
+spec fn Books.is_sound(self) -> Bool { @is_sound_but(asking: none) }
 
-// `asking` is a group whose request is in the ledger, but has no ticket yet.
-spec fn Books.is_sound_but(self, asking: Int) -> Bool {
+// `asking` is a request that's in the ledger, but has no ticket yet.
+spec fn Books.is_sound_but(self, asking: Request?) -> Bool {
   @counts_tickets(asking)
     and @lines_up_waiters()
     and @keeps_writers_alone()
@@ -17,14 +17,16 @@ spec fn Books.is_sound_but(self, asking: Int) -> Bool {
     and 0 <= @ledger.meter.total <= @now()
 }
 
-// The ledger has the real numbers of holds and of open requests.
-spec fn Books.counts_tickets(self, asking: Int) -> Bool {
-  @requests.group_count() == @group_count() and every group in 0..@group_count() {
-    standing = @ledger.standing(group)
-    standing.holds == @requests.holder_count(group)
-      and standing.open_requests
-        == standing.holds + @requests.waiter_count(group) + Int(group == asking)
-  }
+// The ledger has the real numbers of holds, of open requests and of writes.
+spec fn Books.counts_tickets(self, asking: Request?) -> Bool {
+  @ledger.open_writes == @requests.write_count() + Int(asking?.mode == :write)
+    and @requests.group_count() == @group_count()
+    and every group in 0..@group_count() {
+      standing = @ledger.standing(group)
+      standing.holds == @requests.holder_count(group)
+        and standing.open_requests
+          == standing.holds + @requests.waiter_count(group) + Int(asking?.group == group)
+    }
 }
 
 // The line has just the groups that are waiting, each with its real usage.
@@ -96,6 +98,23 @@ spec fn Books.is_settled(self) -> Bool {
         or (@ledger.lag(group) < 0 and @requests.waiting_groups() < @ledger.active_groups())
     }
   }
+}
+
+// Whether all who wait while no writer is active are held up by a slice.
+spec fn Books.spares_readers(self) -> Bool {
+  @ledger.has_writers()
+    or (@slice is some(slice)
+      and (slice.mode == :write or @requests.front(slice.owner) is not none))
+    or every group: Int { @requests.front(group) is none }
+}
+
+// Whether a group was ahead in `earlier`, with some active group not in line, and yet has had a
+// debt waived or won a slice. `in_line` counts the group itself.
+spec fn Books.has_let_off(self, earlier: Books, group: Int, in_line: Int) -> Bool {
+  earlier.ledger.lag(group) < 0
+    and in_line < earlier.ledger.active_groups()
+    and (@slice != earlier.slice
+      or any other: Int { @ledger.lag(other) != earlier.ledger.lag(other) })
 }
 
 spec fn Books.has_options_of(self, earlier: Books) -> Bool {
@@ -210,6 +229,7 @@ spec fn Books.has_left_as(self, earlier: Books, group: Int) -> Bool {
 spec fn Books.follows(self, earlier: Books, granted: [Ticket]) -> Bool {
   @is_sound()
     and @is_settled()
+    and @spares_readers()
     and @has_charged_since(earlier)
     and @is_fair_since(earlier, @surviving_slice(earlier))
     and every ticket: Ticket { granted.has(ticket) == @was_granted(earlier, ticket) }
@@ -259,6 +279,21 @@ proof fn Books.reflects_tickets(self) {
       and @requests.holder(ticket) is not none)
 
   @requests.is_truthful()
+}
+
+// While no writer is active, every request is a read.
+proof fn Books.has_only_readers(self) {
+  require @is_sound()
+  claim @ledger.has_writers() or not @has_writer
+  claim every ticket: Ticket {
+    if @requests.waiter(ticket) is some(asked) { asked.mode == :read or @ledger.has_writers() }
+  }
+
+  @reflects_tickets()
+  @requests.counts_writes()
+  if @has_writer and @requests.some_holder(@ledger.meter.some_holder()) is some(ticket) {
+    prove @requests.is_write(ticket)
+  }
 }
 
 proof fn Books.is_taken_by_grants(self, granted: [Ticket]) {

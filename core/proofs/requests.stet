@@ -65,3 +65,12 @@ pub proof fn Requests.has_front_if_waiting(self, group: Int) {
     @front_is_oldest(at)
   }
 }
+
+pub proof fn Requests.counts_writes(self) {
+  claim (@write_count() > 0) == any ticket: Ticket { @is_write(ticket) }
+
+  if @slots.find_where(slot => slot.status != :finished and slot.request.mode == :write)
+      is some(at) {
+    prove @is_write(Ticket { slot: at, serial: @slots[at].serial })
+  }
+}
