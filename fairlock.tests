@@ -221,6 +221,23 @@ test "a caller that's past its deadline or canceled doesn't get the lock" {
   expect lock.visit(desk, :write, 0s, timeout: 0s) succeeds
 }
 
+test "being woken doesn't count as a cancel, and a canceled task's cleanup can still wait" {
+  lock = Lock.new()
+  (desk, audit) = (lock.add_group("desk"), lock.add_group("audit"))
+  _ = tasks.all(
+    () => lock.visit(desk, :write, 20ms),
+    () => after(5ms, () => {
+      expect tasks.within(1s, () => lock.visit(audit, :write, 20ms)) is :whole(_)
+    }),
+    () => tasks.limit_waits(
+      5ms,
+      () => after(1s, () => as_cleanup(() => lock.visit(audit, :write, 0s))),
+    ),
+  )
+
+  expect Room.visits() == 3
+}
+
 test "a holder that panics releases the lock" {
   sim.allow_panics(1)
   lock = Lock.new()
