@@ -31,5 +31,6 @@ fn main() {
   with Locks = fairlock.provider() {
     count_calls("default options", Options {})
     for slice in [0s, 50us, 200us] { count_calls("a slice of {slice}", Options { slice }) }
+    count_calls("no early ends", Options { linger: forever })
   }
 }
