@@ -182,6 +182,7 @@ internal fn Arbiter.expect_late_alarms(edit self) { @books.has_late_alarms = tru
 // as of `now()`, so call `advance` first if time has passed. This leaves `granted` as it was.
 pub fn Arbiter.add_group(edit self, weight: Weight) -> Size {
   claim result == (old self).group_count() and @standing(result).weight == weight
+  claim @writers_idle_at() == (old self).writers_idle_at()
   claim every ticket: Ticket {
     @holder(ticket) == (old self).holder(ticket) and @waiter(ticket) == (old self).waiter(ticket)
   }

@@ -250,12 +250,7 @@ fn Books.would_lead_line(self, group: Size) -> Bool {
 // This has to follow a change to a group's first waiter, or to whether it holds the lock.
 fn Books.update_line(edit self, group: Size) {
   claim @is_in_place(group) and identical(self, Books { ..old self, line: @line })
-  claim every other: Int {
-    other == group or @line.place(other) == (old @line).place(other)
-  }
-
-  claim @line.size() - (old @line).size()
-    == Int(@line.place(group) is not none) - Int((old @line).place(group) is not none)
+  claim @keeps_others_in_line(old self, group)
 
   if @requests.first_waiting(group) is some(ticket) {
     entry = Entry { group, usage: @ledger.usage(group), arrival: ticket.serial }
@@ -411,6 +406,25 @@ inline fn Books.finish(edit self, ticket: Ticket, request: Request, status: Stat
 fn Books.start_turn(edit self, request: Request, is_spared: Bool) {
   proved require @ledger.standing(request.group).holds
     < @ledger.standing(request.group).open_requests
+  spec before = (old @ledger).standing(request.group)
+  claim @ledger.standing(request.group) == Standing { ..before, holds: before.holds + 1 }
+  claim @ledger.differs_in(old @ledger, request.group) and @has_writer == (request.mode == :write)
+  claim @group_count() == (old self).group_count()
+    and @ledger.active_groups() == (old @ledger).active_groups()
+  claim @ledger.par
+    == if is_spared or (old self).owns_slice(request.group) {
+      (old @ledger).par
+    } else {
+      max((old @ledger).par, before.usage)
+    }
+
+  claim if is_spared or old @slice is not none or @slice_length == 0 {
+    @slice == old @slice
+  } else {
+    @slice is some(slice)
+      and slice.owner == request.group
+      and slice.ends_at == @now() + @slice_length
+  }
 
   if is_spared { return @start_hold(request) }
 
@@ -490,6 +504,8 @@ fn Books.owns_slice(self, group: Size) -> Bool { @slice?.owner == group }
 
 // Follows a request's leaving its queue, whether it was granted or withdrawn.
 fn Books.end_wait(edit self, request: Request) {
+  claim @is_in_place(request.group) and @keeps_others_in_line(old self, request.group)
+
   waited = @now() - request.asked_at
   if waited > @longest_ended_waits[request.group] { @longest_ended_waits[request.group] = waited }
   @update_line(request.group)

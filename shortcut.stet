@@ -18,6 +18,7 @@ internal inline fn Arbiter.try_reenter(edit self, group: Size, mode: Mode, now: 
       and @holder(ticket) == Request { group, mode, asked_at: now }
       and @granted.is_empty()
       and @differs_in(old self, ticket)
+      and @writers_idle_at() == (old self).writers_idle_at()
   } else {
     identical(self, old self)
   }

@@ -42,6 +42,15 @@ spec fn Books.is_in_place(self, group: Int) -> Bool {
     and place.arrival == first.serial
 }
 
+// Whether only one group has joined, left or moved in the line since `earlier`.
+spec fn Books.keeps_others_in_line(self, earlier: Books, group: Int) -> Bool {
+  @line.size() - earlier.line.size()
+      == Int(@line.place(group) is not none) - Int(earlier.line.place(group) is not none)
+    and every other: Int {
+      other == group or @line.place(other) == earlier.line.place(other)
+    }
+}
+
 spec fn Books.keeps_writers_alone(self) -> Bool {
   every ticket: Ticket {
     if @requests.holder(ticket) is some(held) { (held.mode == :write) == @has_writer }
