@@ -7,7 +7,7 @@
 3. Once the current slice ends, a free lock goes to the waiting group that is furthest behind its
    weighted share.
 4. A heavy user sits out in proportion to how long it held the lock, so brief users get their
-   portion.
+   portion. Only a loan, before it's recalled, adds nothing to that.
 5. A group can't save up more than a fixed credit by being idle.
 6. Nobody is left waiting forever, or sleeps past the moment that the lock is due to it, beyond a
    timer's lateness. A caller that fails, panics or gives up doesn't keep the lock or its place in
@@ -21,11 +21,25 @@
    after that.
 10. A reader never sits out while no writer is active, and being spared that way clears no debt and
     starts no slice.
+11. The lock is lent only when it would have stayed free, and never past a group that's further
+    behind.
+12. Borrowing takes nobody's portion and earns no credit. Time after a recall counts in full, so a
+    borrower that never gives way can't keep the others from their shares.
+13. A holder is told to give way exactly when only holders keep out the next waiter, and that waiter
+    is another group's.
 
 ## Other rules that a user would notice
-- Apart from rule 10, a group that's cooling off sits out even if the lock stays free, as long as
-  some other active group isn't in line. Beside a group of weight 100 that makes one empty call
-  every 90 ms, a write of 30 ms at weight 1 is followed by 3 s on a free lock.
+- Apart from rule 10 and loans, a group that's cooling off sits out even if the lock stays free, as
+  long as some other active group isn't in line. Beside a group of weight 100 that makes one empty
+  call every 90 ms, a write of 30 ms at weight 1 is followed by 3 s on a free lock.
+- A loan is one hold. The borrower's other callers wait meanwhile, even to read. One of them that
+  stops sitting out recalls the loan, as any waiter would, though nobody is told to give way for it.
+- A call looks for a reason to recall a loan after it has added or withdrawn its own request. So a
+  waiter that gives up before any call has found it due recalls nothing.
+- The debt that a group adds after a recall is the first to wear off, so it may borrow again once
+  it holds nothing and is back to its debt at the recall. Debt that's waived counts as worn off, but
+  not against what the group adds afterward. Debt from a later turn doesn't stop it borrowing.
+- Asking whether to give way doesn't let the core's other tasks run.
 - Overlapping readers pay once for each tick, and their groups split that by weight.
 - `linger` is timed from the end of the owner's last request, even one that was given up, and
   whether or not anyone is waiting or reading. An owner that's back after exactly `linger` is too
@@ -41,7 +55,8 @@
   waits, it uses up the credit that the owner had on winning the slice. It never makes a debt.
 - If a slice of the blocking lock ends early and the next waiter's timer is late, that delay uses up
   the owner's credit too, at most to the slice's full length. Rule 8 needs this. `fairlock/arbiter`
-  doesn't do it, so its users should keep `linger` well above their timers' lateness.
+  doesn't do it, so its users should keep `linger` well above their timers' lateness. A loan that's
+  late uses up nobody's credit.
 - Credit counts for more in line the lighter its group is. So a weighty group can wait until the
   light ones have used up theirs.
 - Groups that are equally far behind go in the order that their oldest waiters asked.
@@ -56,9 +71,11 @@
   for each tick that it stays away, and all of the excess once it's idle.
 - A new group starts level with its share, and then earns credit as an idle one does.
 - A debt outlasts a group's turning idle, and wears off with time even if nobody uses the lock.
-- A timeout of 0s fails on a free lock too, if the group is cooling off or the slice is another's.
+- A timeout of 0s fails on a free lock too, if the slice is another's, or if the group is cooling
+  off and isn't lent the lock.
 - The longest wait counts waits that were given up, and those that are still going on.
 - When groups' readers overlap, each one's part is rounded up or down to whole ticks at each call,
   so that the parts add up exactly. The rounding favors no group, so after n calls a reported time
   is typically off by under √n ticks. The order in line doesn't depend on it.
-- Groups can't be removed or given a new weight. An idle one costs only its memory.
+- Groups can't be removed, given a new weight or made borrowers later. An idle one costs only its
+  memory.
