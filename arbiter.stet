@@ -277,6 +277,16 @@ pub fn Arbiter.next_alarm(self) -> Alarm? {
   @books.line_alarm()
 }
 
+// Whether a group holds the lock, and only holders keep out the next waiter, which is another
+// group's. That's as of `now()`, so call `advance` first if time has passed.
+pub fn Arbiter.should_give_way(self, group: Size) -> Bool {
+  require group < @group_count()
+
+  is_holding =
+    @books.ledger.meter.is_holding(group) or (@shortcut is :taken(owner, _) and owner == group)
+  is_holding and @books.is_due_to_other(group)
+}
+
 // How long anyone has held the lock, up to `now()`. It's the sum of the groups' `held`.
 pub fn Arbiter.total_held(self) -> Ticks {
   claim result == range_list(0, @group_count()).sum(group => @charge(group))

@@ -468,9 +468,21 @@ fn Books.may_reenter(self, request: Request) -> Bool {
 
 // `in_line` is how many groups are waiting, which includes the request's own.
 fn Books.may_enter(self, request: Request, in_line: Size) -> Bool {
-  if not @has_room_for(request.mode) { return false }
+  @has_room_for(request.mode) and @is_due(request, in_line)
+}
+
+// Whether nothing but holders can keep a request out, if it's next in line.
+fn Books.is_due(self, request: Request, in_line: Size) -> Bool {
   if @slice is some(slice) and @is_held_up_by(slice, request) { return false }
   not @sits_out(request.group, in_line)
+}
+
+// Whether the next waiter is due, and isn't one of this group's.
+fn Books.is_due_to_other(self, group: Size) -> Bool {
+  proved require @is_sound()
+
+  request = @requests.get(@next_in_line() else return false)
+  request.group != group and @is_due(request, @line.size())
 }
 
 // With no writer active, every request is a read, and nobody would gain by its waiting.

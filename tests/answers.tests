@@ -73,6 +73,7 @@ fn Twins.compare(self) {
 
   expect @arbiter.total_held() == @exact.groups.sum(group => group.held)
   for number, group in @exact.groups {
+    expect @arbiter.should_give_way(number) == @exact.should_give_way(number)
     longest_wait = @exact.longest_wait(number)
     expect @arbiter.report(number)
       == GroupReport { weight: group.weight, held: group.held, longest_wait }

@@ -1,4 +1,5 @@
-// Worked cases, in which `advance` is called at each alarm and at no other time.
+// Worked cases, in which `advance` is called at each alarm and before asking about giving way, and
+// at no other time.
 
 import ../arbiter { Arbiter, Mode, Options, Ticket, Ticks, Weight }
 
@@ -49,6 +50,14 @@ fn Timeline.granted_at(self, ticket: Ticket) -> Ticks? {
   var future = copy self
   future.run_until(1_000_000)
   future.grants.get(ticket.serial)
+}
+
+// The groups that are told to give way at some time.
+fn Timeline.told_at(edit self, at: Ticks) -> List<Int> {
+  @run_until(at)
+  @arbiter.advance(at)
+  @note_grants()
+  List.filled_by(@arbiter.group_count(), group => group).filter(g => @arbiter.should_give_way(g))
 }
 
 // A writes from 0 to 4, and B asks to write at 1.
@@ -193,4 +202,23 @@ test "a reader that was spared sits out again while a writer is active" {
   again = timeline.ask(a, :read, 147)
   timeline.poll(147, 200)
   expect timeline.granted_at(again) == 236
+}
+
+test "a holder is told to give way when its slice ends, until the waiter gives up" {
+  var timeline = Timeline.new(linger: none)
+  _ = timeline.ask(a, each(Mode.all), 0)
+  waiter = timeline.ask(b, :write, 1)
+  expect timeline.told_at(9) == [] and timeline.told_at(10) == [a]
+
+  timeline.release(waiter, 12)
+  expect timeline.told_at(12) == []
+}
+
+test "a group isn't told to give way to its own waiter, but another reader is" {
+  var timeline = Timeline.new(linger: none)
+  _ = timeline.ask(a, :read, 0)
+  _ = timeline.ask(c, :read, 0)
+  _ = timeline.ask(a, :write, 1)
+  _ = timeline.ask(b, :write, 1)
+  expect timeline.told_at(9) == [c] and timeline.told_at(10) == [a, c]
 }

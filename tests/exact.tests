@@ -132,6 +132,12 @@ pub fn Exact.longest_wait(self, group: Int) -> Int {
   max(@groups[group].longest_ended_wait, @now - (@first_waiting(group)?.asked_at else @now))
 }
 
+pub fn Exact.should_give_way(self, group: Int) -> Bool {
+  if not @holders.has(group) { return false }
+  next = @owners_waiter() else @first_in_line() else return false
+  next.group != group and not @sits_out(next) and not @is_held_up(next)
+}
+
 fn Exact.finish(edit self, request: ExactRequest) {
   @vacant_slots.push(request.slot)
   if not request.is_holding { @end_wait(request) }

@@ -59,6 +59,7 @@ fn Pair.take_step(edit self, step: Step) {
   expect @arbiter.granted == granted.map(index => @tickets[index])
   @compare()
   @check_alarm()
+  @check_giving_way()
 }
 
 // If there's no such request, this only advances the arbiter, and returns false.
@@ -86,6 +87,7 @@ fn Pair.compare(self) {
   expect @arbiter.total_held() * parts == @plain.groups.sum(group => group.held_parts)
   for number, group in @plain.groups {
     report = @arbiter.report(number)
+    expect @arbiter.should_give_way(number) == @plain.should_give_way(number)
     expect report.longest_wait == @plain.longest_wait(number)
     expect (report.held * parts - group.held_parts).abs() <= @overlaps * (parts - 1)
   }
@@ -110,6 +112,23 @@ fn Pair.check_alarm(self) {
   while future.now + 1 < until {
     future.tick()
     expect future.grant() == []
+  }
+}
+
+// Giving way is never in vain: if the holders let go now, another group gets the lock at once.
+fn Pair.check_giving_way(self) {
+  for group in 0..@plain.groups.size {
+    if not @arbiter.should_give_way(group) { continue }
+
+    var trial = copy @arbiter
+    for index, request in @plain.requests {
+      if request.is_holding() { trial.release(@tickets[index], @plain.now) }
+    }
+
+    trial.advance(@plain.now)
+    expect any index, request in @plain.requests {
+      request.group != group and trial.status(@tickets[index]) == :holding
+    }
   }
 }
 

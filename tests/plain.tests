@@ -128,18 +128,28 @@ pub fn Plain.longest_wait(self, group: Int) -> Int {
     else 0
 }
 
+pub fn Plain.should_give_way(self, group: Int) -> Bool {
+  @requests.any(request => request.group == group and request.is_holding())
+    and @next_if_due() is some(index)
+    and @requests[index].group != group
+}
+
 fn Plain.choose(self) -> Int? {
+  index = try @next_if_due()
+  if @fits(@requests[index]) { index } else { none }
+}
+
+// The next waiter, unless it's sitting out or waiting for a slice to end.
+fn Plain.next_if_due(self) -> Int? {
   waiting = List.filled_by(@requests.size, index => index).filter(i => @requests[i].is_waiting())
   slice = @running_slice()
-  if waiting.first_where(i => slice?.group == @requests[i].group) is some(own) {
-    return if @fits(@requests[own]) { own } else { none }
-  }
+  if waiting.first_where(i => slice?.group == @requests[i].group) is some(own) { return own }
 
   index = try waiting.min_by(i => (@groups[@requests[i].group].usage, i))
   request = @requests[index]
   is_reserved = slice is some(winner) and (winner.is_write or request.is_write)
   sits_out = @would_sit_out(request.group) and (request.is_write or @is_writer_active())
-  if @fits(request) and not is_reserved and not sits_out { index } else { none }
+  if is_reserved or sits_out { none } else { index }
 }
 
 fn Plain.would_sit_out(self, group: Int) -> Bool {
