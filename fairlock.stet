@@ -111,6 +111,14 @@ pub fn Lock.read<R: Any, E>(
   @hold_while(group, :read, timeout, work)
 }
 
+// Whether `group` holds the lock, and only holders keep out the next waiter, which is another
+// group's. Long `work` can ask between rows, and return early if so. This never waits for the lock
+// or releases it.
+pub fn Lock.should_give_way(self, group: Group) -> Bool uses Locks {
+  @check_group(group)
+  Locks.should_give_way(@stripe, @address, group.number)
+}
+
 // Reports on all the groups, in the order that they were added, up to this moment.
 pub fn Lock.report(self) -> Report uses Locks { Locks.report(@stripe, @address) }
 
@@ -133,7 +141,7 @@ fn Lock.hold_while<R: Any, E>(
       and (wake is none or last Locks.time_to_sleep(stripe, address, ticket, _) returned none)
   } except [work]
 
-  if group.lock_key != @address.key { panic("this group belongs to another lock") }
+  @check_group(group)
 
   // This also lets the core's other tasks run now and then, so that they can get in line.
   if not tasks.may_wait() {
@@ -149,6 +157,10 @@ fn Lock.hold_while<R: Any, E>(
   Locks.release(@stripe, @address, ticket)
   hold.cancel_cleanup()
   result
+}
+
+inline fn Lock.check_group(self, group: Group) {
+  if group.lock_key != @address.key { panic("this group belongs to another lock") }
 }
 
 inline fn do_work<R: Any, E>(work: fn() -> R fails E) -> R fails E { work() }

@@ -250,11 +250,12 @@ test "a holder that panics releases the lock" {
 }
 
 test "a group can't be used with another lock" {
-  sim.allow_panics(1)
+  sim.allow_panics(2)
   (first, second) = (Lock.new(), Lock.new())
   _ = second.add_group("audit")
   desk = first.add_group("desk")
   expect tasks.isolated(() => second.visit(desk, :write, 0s)) fails tasks.StopReport { .. }
+  expect tasks.isolated(() => second.should_give_way(desk)) fails tasks.StopReport { .. }
 }
 
 test "locks are independent, even on the same stripe" {
@@ -324,6 +325,63 @@ test "if a report is the first to see a slice end, it wakes all who were waiting
   )
 
   expect Room.most_inside() == 2
+}
+
+// Holds the lock for rows of 1 ms until it's told to give way, and returns how many it did.
+fn Lock.do_rows(self, group: Group, mode: Mode, most: Int) -> Int {
+  match mode {
+    :write => @write(group, () => @stay_for_rows(group, mode, most))
+    :read => @read(group, () => @stay_for_rows(group, mode, most))
+  }
+}
+
+fn Lock.stay_for_rows(self, group: Group, mode: Mode, most: Int) -> Int {
+  for done in 1..most {
+    stay(mode, 1ms)
+    if @should_give_way(group) { return done }
+  }
+
+  stay(mode, 1ms)
+  most
+}
+
+// The desk asks at 3 ms, and the export's slice ends at 10 ms.
+fn rows_before_giving_way(export_mode: Mode, desk_mode: Mode) -> Int {
+  sim.set_max_delay(0ms)
+  lock = Lock.new(Options { slice: 10ms })
+  (export_job, desk) = (lock.add_group("export"), lock.add_group("desk"))
+  (rows, _) = tasks.all(
+    () => lock.do_rows(export_job, export_mode, most: 50),
+    () => after(3ms, () => lock.visit(desk, desk_mode, 0s)),
+  )
+
+  expect not lock.should_give_way(export_job)
+  rows
+}
+
+test rows_before_giving_way {
+  :write, :write => 10
+  :write, :read  => 10
+  :read, :write  => 10
+  :read, :read   => 50
+}
+
+test "a holder that never lets its core's waiter wake is still told to give way, and keeps the lock" {
+  sim.set_max_delay(0ms)
+  lock = Lock.new(Options { slice: 10ms })
+  (export_job, desk) = (lock.add_group("export"), lock.add_group("desk"))
+  _ = tasks.all(
+    () => lock.write(export_job, () => {
+      _ = tasks.sleep(2ms)
+      expect not lock.should_give_way(export_job)
+      sim.block_core(8ms)
+      expect lock.should_give_way(export_job) and not lock.should_give_way(desk)
+      stay(:write, 5ms)
+    }),
+    () => after(1ms, () => lock.visit(desk, :write, 0s)),
+  )
+
+  expect lock.report().groups[1].longest_wait == 14ms
 }
 
 test "a brief user gets its weight's share beside a long export" {

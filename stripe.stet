@@ -150,6 +150,13 @@ internal fn Stripe.release(edit self, _stripe: Int, address: Address, ticket: Ti
   lock.wake_waiters()
 }
 
+internal fn Stripe.should_give_way(edit self, _stripe: Int, address: Address, group: Size) -> Bool
+    uses Clock, tasks {
+  edit lock = @lock(address)
+  lock.catch_up()
+  lock.arbiter.should_give_way(group)
+}
+
 internal fn Stripe.report(edit self, _stripe: Int, address: Address) -> Report uses Clock, tasks {
   // The times add up, unless they are too long for a Duration.
   claim if result.held < forever and every group in result.groups { group.held < forever } {
