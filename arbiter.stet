@@ -7,6 +7,7 @@ part books, shortcut, terms, proofs/books
 
 import ./core/ledger { Ledger, Standing }
 import ./core/line { Entry, Line }
+import ./core/loans { Loans }
 import ./core/requests { Request, Requests }
 import ./core/units
 
@@ -36,6 +37,8 @@ pub data GroupReport {
   held: Ticks,
   // This counts a wait that was given up, or that's still going on.
   longest_wait: Ticks,
+  // The part of `held` that was on loan, and not yet recalled.
+  borrowed: Ticks = 0,
 }
 
 pub type Arbiter {
@@ -180,14 +183,16 @@ internal fn Arbiter.expect_late_alarms(edit self) { @books.has_late_alarms = tru
 
 // Adds a group, and returns its number. Groups are numbered from 0. It starts level with its share
 // as of `now()`, so call `advance` first if time has passed. This leaves `granted` as it was.
-pub fn Arbiter.add_group(edit self, weight: Weight) -> Size {
+//
+// A borrower is lent the lock while it's sitting out, if the lock would otherwise stay free.
+pub fn Arbiter.add_group(edit self, weight: Weight, is_borrower: Bool = false) -> Size {
   claim result == (old self).group_count() and @standing(result).weight == weight
   claim @writers_idle_at() == (old self).writers_idle_at()
   claim every ticket: Ticket {
     @holder(ticket) == (old self).holder(ticket) and @waiter(ticket) == (old self).waiter(ticket)
   }
 
-  @books.add_group(weight)
+  @books.add_group(weight, is_borrower)
   @group_count() - 1
 }
 
@@ -268,7 +273,7 @@ pub fn Arbiter.advance(edit self, now: Ticks) {
 }
 
 // Says when `advance` is next needed, if no other call comes first. It may be early, but the lock
-// is never due to a waiter before then. Ask again after each call.
+// is never due to a waiter before then, and nor is a loan or its recall. Ask again after each call.
 pub fn Arbiter.next_alarm(self) -> Alarm? {
   if @shortcut is not :taken(_, _) and @books.waiter_on_offer() is some(ticket) {
     return Alarm { at: @now(), ticket }
@@ -304,5 +309,6 @@ pub fn Arbiter.report(self, group: Size) -> GroupReport {
     weight: @books.ledger.weight(group),
     held: @books.ledger.meter.charged(group),
     longest_wait: @books.longest_wait(group),
+    borrowed: @books.loans.borrowed(group),
   }
 }

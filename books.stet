@@ -15,6 +15,7 @@ type Books {
   ledger: Ledger,
   requests: Requests,
   line: Line,
+  loans: Loans,
   slice: Slice? = none,  // This is none once the slice has ended.
   has_writer: Bool = false,
   longest_ended_waits: List<Ticks> = [],
@@ -29,13 +30,15 @@ fn Books.new(options: Options) -> Books {
     ledger: Ledger.new(options.max_credit, options.idle_after),
     requests: Requests.new(),
     line: Line.new(),
+    loans: Loans.new(),
   }
 }
 
-fn Books.add_group(edit self, weight: Weight) {
+fn Books.add_group(edit self, weight: Weight, is_borrower: Bool) {
   proved require @is_sound() and @is_settled() and @spares_readers()
   claim @is_sound() and @is_settled() and @spares_readers() and @requests.is_like(old @requests)
 
+  if is_borrower { @loans.add_borrower(@ledger.group_count()) }
   @ledger.add_group(weight)
   @requests.add_group()
   @longest_ended_waits.push(0)
@@ -143,12 +146,13 @@ fn Books.advance(edit self, now: Ticks, edit granted: List<Ticket>) {
   @grant_waiters(edit granted)
 }
 
-// Says when the first in line may next be let in, or else lose its place to one who may be.
+// Says when the first in line may next be let in, recall a loan or get one, or else lose its place
+// to one who may.
 fn Books.line_alarm(self) -> Alarm? {
   group = try @first_in_line()
   ticket = try @requests.first_waiting(group)
-  at = try sooner(@held_up_until(@requests.get(ticket)), @stays_first_until(group))
-  Alarm { at, ticket }
+  turn_at = sooner(@held_up_until(@requests.get(ticket)), @stays_first_until(group))
+  Alarm { at: try sooner(turn_at, @loan_held_up_until(group)), ticket }
 }
 
 // When the first in line may be let in, if time is all that holds it up. This ignores whether the
@@ -162,6 +166,12 @@ fn Books.held_up_until(self, request: Request) -> Ticks? {
   }
 
   if at > @now() { at } else { none }
+}
+
+// The same, for a loan. That waits for the end of any slice, even one that's open to readers.
+fn Books.loan_held_up_until(self, group: Size) -> Ticks? {
+  if not @loans.may_borrow(group) or not @sits_out(group, @line.size()) { return none }
+  Ticks.of(@alarm_for(try @slice))
 }
 
 // When to look whether a slice has ended. If its owner has come back, this stays where the owner's
@@ -178,7 +188,7 @@ fn Books.stays_first_until(self, group: Size) -> Ticks? {
   if @line.size() == 1 { return none }
   if @slice is some(slice) and slice.owner == group { return Ticks.of(slice.ends_at) }
   if not @ledger.meter.is_holding(group) { return none }
-  @ledger.stays_behind_until(group, (try @line.first_resting()).usage)
+  @ledger.stays_behind_until(group, (try @line.first_resting()).usage, @is_lent())
 }
 
 fn sooner(a: Ticks?, b: Ticks?) -> Ticks? {
@@ -203,7 +213,8 @@ fn Books.move_clock(edit self, now: Ticks) {
   if now == @now() { return }
 
   @count_wasted_time(now)
-  @ledger.advance(now)
+  @loans.charge(now - @now())
+  @ledger.advance(now, @is_lent())
   @end_slice_if_over()
 }
 
@@ -267,14 +278,18 @@ inline fn Books.grant_waiters(edit self, edit granted: List<Ticket>) {
     and @spares_readers()
     and @has_granted_since(old self, granted)
 
+  if @is_lent() and @has_ready_waiter() { @recall_loan() }
   while not @has_writer and @next_in_line() is some(ticket) {
     invariant @is_sound() and @has_granted_since(old self, granted)
 
     proof @reflects_tickets()
     proof @has_only_readers()
-    if not @may_enter(@requests.get(ticket), @line.size()) { return }
+    request = @requests.get(ticket)
+    is_loan = not @may_enter(request, @line.size())
+    if is_loan and not @may_lend_to(request.group) { return }
     @grant(ticket)
     granted.push(ticket)
+    if is_loan { @loans.lend(request.group) }
   }
 
   proof @has_only_readers()
@@ -342,6 +357,7 @@ inline fn Books.pass_line(edit self, request: Request) -> Ticket {
   claim not @has_let_off(old self, request.group, (old @requests).waiting_groups() + 1)
 
   proof @reflects_tickets()
+  @recall_loan()
   @start_turn(request, is_spared: @is_cooling_off(request.group, @line.size() + 1))
   proof @ledger.is_free_without_holds()
   @requests.add_holder(request)
@@ -401,8 +417,8 @@ inline fn Books.finish(edit self, ticket: Ticket, request: Request, status: Stat
   @end_slice_if_over()
 }
 
-// Starts the hold of the request that's next in line, and a slice if none is running. A read that
-// was spared sitting out gets only the hold, so its group goes on cooling off.
+// Starts the hold of the request that's next in line, and a slice if none is running. One that was
+// spared sitting out, as a read or by a loan, gets only the hold, so its group goes on cooling off.
 fn Books.start_turn(edit self, request: Request, is_spared: Bool) {
   proved require @ledger.standing(request.group).holds
     < @ledger.standing(request.group).open_requests
@@ -496,6 +512,16 @@ fn Books.is_cooling_off(self, group: Size, in_line: Size) -> Bool {
   @ledger.is_ahead(group) and in_line < @ledger.active_groups() and not @owns_slice(group)
 }
 
+// Whether the first in line gets a loan, if it can't have its turn.
+fn Books.may_lend_to(self, group: Size) -> Bool {
+  @loans.may_borrow(group) and @is_free() and @slice is none
+}
+
+fn Books.is_lent(self) -> Bool { @loans.lent_to is not none }
+
+// If the lock is on loan, this makes that an ordinary hold.
+fn Books.recall_loan(edit self) { @loans.end() }
+
 fn Books.is_free(self) -> Bool { @ledger.meter.is_free() }
 
 fn Books.has_room_for(self, mode: Mode) -> Bool {
@@ -533,6 +559,7 @@ fn Books.start_hold(edit self, request: Request) {
 
 fn Books.end_hold(edit self, request: Request) {
   @has_writer = false
+  @loans.end()  // A loan is the only hold.
   @ledger.end_hold(request.group)
   if @requests.has_waiter(request.group) { @update_line(request.group) }
 }

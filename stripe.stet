@@ -166,7 +166,7 @@ internal fn Stripe.report(edit self, _stripe: Int, address: Address) -> Report u
   edit lock = @lock(address)
   lock.catch_up()
   groups = List.filled_by(lock.arbiter.group_count(), group => {
-    arbiter.GroupReport { weight, held, longest_wait } = lock.arbiter.report(group)
+    arbiter.GroupReport { weight, held, longest_wait, .. } = lock.arbiter.report(group)
     GroupReport {
       name: lock.names[group],
       weight,

@@ -7,6 +7,8 @@
 //
 // A group below par has *credit*, which is measured in the ticks of holding that it's short of.
 //
+// While a group has the lock on loan, its usage rises only as par does, so its debt stays the same.
+//
 // A group is *active* while it has a request open, and for `idle_after` ticks more.
 
 import ./meter { Meter }
@@ -145,11 +147,12 @@ pub fn Ledger.stays_ahead_until(self, group: Size) -> Ticks? {
 
 // Returns a time, later than now, before which a holder's usage stays below `usage`, unless a hold
 // begins or ends first. It's none if that lasts for all time.
-pub fn Ledger.stays_behind_until(self, holder: Size, usage: i128) -> Ticks? {
+pub fn Ledger.stays_behind_until(self, holder: Size, usage: i128, is_lent: Bool) -> Ticks? {
   require @meter.is_holding(holder)
 
-  cost = tick_cost(@meter.class_weight())
-  Ticks.of(@now + max((usage - @usage(holder) + cost - 1) / cost, 1))
+  cost = if is_lent { @pace() } else { tick_cost(@meter.class_weight()) }
+  passed_at = @now + max((usage - @usage(holder) + cost - 1) / cost, 1)
+  Ticks.of(if is_lent { min(passed_at, i128(@pace_lasts_until())) } else { passed_at })
 }
 
 // Raises par to a group's usage, if it's ahead, and so ends its cooling-off period.
@@ -293,7 +296,7 @@ pub fn Ledger.end_hold(edit self, group: Size) {
 }
 
 // Charges the holders for the time up to `now`, and moves par on.
-pub fn Ledger.advance(edit self, now: Ticks) {
+pub fn Ledger.advance(edit self, now: Ticks, is_lent: Bool = false) {
   require now >= @now
   spec span = now - old @now
   claim @now == now and @has_options_of(old self) and @group_count() == (old self).group_count()
@@ -307,11 +310,17 @@ pub fn Ledger.advance(edit self, now: Ticks) {
     }
   }
 
-  // Only holders' usage rises, by the time that passed over their total weight. A group turns idle
-  // just when it has been away for `idle_after`.
-  claim @class_usage
-    == old @class_usage
-      + if (old @meter).is_free() { 0 } else { span * (full_tick / (old @meter).class_weight()) }
+  // Only holders' usage rises, by the time that passed over their total weight, or on loan by as
+  // much as par. A group turns idle just when it has been away for `idle_after`.
+  claim @class_usage - old @class_usage
+    == if (old @meter).is_free() {
+      0
+    } else if is_lent {
+      @par - old @par
+    } else {
+      span * (full_tick / (old @meter).class_weight())
+    }
+
   claim every group: Int {
     before = (old self).standing(group)
     @standing(group) == Standing {
@@ -325,11 +334,9 @@ pub fn Ledger.advance(edit self, now: Ticks) {
     @turns_idle_in_time(group)
   }
 
-  @meter.charge(now - @now)
-  if not @meter.is_free() {
-    @class_usage += i128(now - @now) * tick_cost(@meter.class_weight())
-  }
-
+  ticks = now - @now
+  first_par = @par
+  @meter.charge(ticks)
   spec charged = self
   while @now < now {
     invariant @now <= now and @has_retired_since(charged, @now)
@@ -339,6 +346,13 @@ pub fn Ledger.advance(edit self, now: Ticks) {
     if @reminders.peek()?.at == until { @retire_idle_groups(until) }
     proof heap_root_is_minimum(@reminders.items(), is_sooner)
     @now = until
+  }
+
+  if @meter.is_free() { return }
+  @class_usage += if is_lent {
+    @par - first_par
+  } else {
+    i128(ticks) * tick_cost(@meter.class_weight())
   }
 }
 

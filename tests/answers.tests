@@ -16,9 +16,9 @@ fn Twins.new(slice: Int, max_credit: Int, idle_after: Int, linger: Int) -> Twins
   }
 }
 
-fn Twins.add_group(edit self, weight: Int) {
-  expect @arbiter.add_group(weight) == @exact.groups.size
-  @exact.add_group(weight)
+fn Twins.add_group(edit self, weight: Int, is_borrower: Bool) {
+  expect @arbiter.add_group(weight, is_borrower) == @exact.groups.size
+  @exact.add_group(weight, is_borrower)
 }
 
 fn Twins.after(self, ticks: Int) -> Int { min(@exact.now + ticks, last_tick) }
@@ -75,15 +75,20 @@ fn Twins.compare(self) {
   for number, group in @exact.groups {
     expect @arbiter.should_give_way(number) == @exact.should_give_way(number)
     longest_wait = @exact.longest_wait(number)
-    expect @arbiter.report(number)
-      == GroupReport { weight: group.weight, held: group.held, longest_wait }
+    expect @arbiter.report(number) == GroupReport {
+      weight: group.weight,
+      held: group.held,
+      longest_wait,
+      borrowed: group.borrowed,
+    }
   }
 }
 
 // Returns a number below 2^bits, and is as likely to choose one size as another.
 fn any_size(edit rng: random.Rng, bits: Int) -> Int { rng.below(1 << rng.below(bits + 1)) }
 
-// Each run has its own scale of weights and of times, and its own mix of calls.
+// Each run has its own scale of weights and of times, and its own mix of calls. It's made without
+// borrowers, and then with them.
 fn run_at_random(seed: Int, most_groups: Int, most_open: Int, write_percent: Int, calls: Int) {
   var rng = random.new(seed)
   weight_bits = [2, 2, 6, 12, 20][rng.below(5)]
@@ -95,10 +100,12 @@ fn run_at_random(seed: Int, most_groups: Int, most_open: Int, write_percent: Int
     linger: if rng.below(3) == 0 { last_tick } else { any_size(edit rng, tick_bits + 1) },
   )
 
+  has_borrowers = each(false, true)
   var group = 0, released: Ticket? = none
   for call in 0..calls {
     while twins.exact.groups.size <= min(most_groups - 1, call * most_groups / 20) {
-      twins.add_group(min(1 + any_size(edit rng, weight_bits), 1_000_000))
+      weight = min(1 + any_size(edit rng, weight_bits), 1_000_000)
+      twins.add_group(weight, is_borrower: has_borrowers and rng.below(3) > 0)
     }
 
     ticks = if rng.below(2) == 0 { 0 } else { any_size(edit rng, tick_bits) }
@@ -136,7 +143,7 @@ test "an event loop's tenants get exact answers" {
   set_time_limit(120s)
   var twins =
     Twins.new(slice: 200, max_credit: 1000, idle_after: 10_000, linger: each(5, last_tick))
-  for number in 0..40 { twins.add_group(1 + number % 5) }
+  for number in 0..40 { twins.add_group(1 + number % 5, is_borrower: false) }
 
   var rng = random.new(1), senders = List.filled(40, 0), ready = List.filled_by(40, n => n)
   for _ in 0..3000 {
@@ -163,7 +170,8 @@ test "brief calls beside sleeping waiters get exact answers" (seed: u32) {
     idle_after: rng.below(12),
     linger: [0, 1, 2, last_tick][rng.below(4)],
   )
-  for number in 0..3 { twins.add_group(1 + number) }
+  borrowers = each(0, 2)
+  for number in 0..3 { twins.add_group(1 + number, is_borrower: number < borrowers) }
 
   var group = 0
   write_percent = [0, 5, 20][rng.below(3)]

@@ -19,6 +19,16 @@ fn Timeline.new(linger: Ticks?, weights: [Weight] = [1, 1, 1]) -> Timeline {
   Timeline { arbiter }
 }
 
+// A has weight 1, and is the only group that may be a borrower.
+fn Timeline.for_loans(others: [Weight], is_borrower: Bool = true, linger: Ticks? = 0) -> Timeline {
+  var options = Options { slice: 10, max_credit: 50, idle_after: 1000 }
+  if linger is some(ticks) { options.linger = ticks }
+  var arbiter = Arbiter.new(options)
+  _ = arbiter.add_group(1, is_borrower)
+  for weight in others { _ = arbiter.add_group(weight) }
+  Timeline { arbiter }
+}
+
 fn Timeline.note_grants(edit self) {
   for ticket in @arbiter.granted { @grants[ticket.serial] = @arbiter.now() }
 }
@@ -43,6 +53,18 @@ fn Timeline.release(edit self, ticket: Ticket, at: Ticks) {
   @run_until(at)
   @arbiter.release(ticket, at)
   @note_grants()
+}
+
+// Makes a write that has to be granted at once.
+fn Timeline.write(edit self, group: Size, from: Ticks, to: Ticks) {
+  ticket = @ask(group, :write, from)
+  expect @arbiter.status(ticket) == :holding
+  @release(ticket, to)
+}
+
+fn Timeline.held_and_borrowed(self, group: Size) -> (Ticks, Ticks) {
+  report = @arbiter.report(group)
+  (report.held, report.borrowed)
 }
 
 // When a ticket got the lock, or will if nobody else asks or releases.
@@ -221,4 +243,103 @@ test "a group isn't told to give way to its own waiter, but another reader is" {
   _ = timeline.ask(a, :write, 1)
   _ = timeline.ask(b, :write, 1)
   expect timeline.told_at(9) == [c] and timeline.told_at(10) == [a, c]
+}
+
+// B, of weight 3, makes an empty write at 0. A writes from 0 to 20, and then asks again.
+fn after_long_write(mode: Mode, is_borrower: Bool = true) -> (Timeline, Ticket) {
+  var timeline = Timeline.for_loans([3], is_borrower)
+  timeline.write(b, 0, 0)
+  timeline.write(a, 0, 20)
+  again = timeline.ask(a, mode, 20)
+  (timeline, again)
+}
+
+test "a borrower is lent the lock that it would have sat out" {
+  var (timeline, loan) = after_long_write(:write)
+  expect timeline.granted_at(loan) == 20
+  for at in 20..=120 { expect timeline.told_at(at) == [] }
+  timeline.release(loan, 120)
+  expect timeline.held_and_borrowed(a) == (120, 100)
+
+  (without_loans, turn) = after_long_write(:write, is_borrower: false)
+  expect without_loans.granted_at(turn) == 80
+}
+
+test "a loan leaves the borrower's debt as it was" {
+  var (timeline, loan) = after_long_write(:write)
+  timeline.release(loan, 120)
+  holder = timeline.ask(b, :write, 120)
+  _ = timeline.ask(a, :write, 120)
+  expect timeline.granted_at(holder) == 120
+  expect timeline.told_at(179) == [] and timeline.told_at(180) == [b]
+}
+
+test "a reader that's let in beside a loan recalls it" {
+  var (timeline, loan) = after_long_write(:read)
+  reader = timeline.ask(b, :read, 30)
+  expect timeline.granted_at(loan) == 20 and timeline.granted_at(reader) == 30
+  for at in 30..=38 { expect timeline.told_at(at) == [] }
+  for ticket in [loan, reader] { timeline.release(ticket, 38) }
+  expect timeline.held_and_borrowed(a) == (32, 10) and timeline.held_and_borrowed(b) == (6, 0)
+}
+
+test "a loan stays recalled when the waiter gives up" {
+  var (timeline, loan) = after_long_write(:write)
+  timeline.release(timeline.ask(b, :write, 30), 31)
+  expect timeline.told_at(31) == []
+  timeline.release(loan, 50)
+  expect timeline.held_and_borrowed(a) == (50, 10)
+}
+
+test "a borrower's second reader isn't let in beside its loan" {
+  var (timeline, loan) = after_long_write(:read)
+  second = timeline.ask(a, :read, 21)
+  timeline.release(loan, 30)
+  expect timeline.granted_at(second) == 30 and timeline.held_and_borrowed(a) == (30, 10)
+}
+
+// B has weight 2. A and then B make an empty write at 0. C writes until `ends_at`, and then A for
+// 20.
+fn after_two_long_writes(ends_at: Ticks) -> Timeline {
+  var timeline = Timeline.for_loans([2, 1])
+  for group in [a, b] { timeline.write(group, 0, 0) }
+  timeline.write(c, 0, ends_at)
+  timeline.write(a, ends_at, ends_at + 20)
+  timeline
+}
+
+test "the lock isn't lent past a group that's earlier in line" {
+  var timeline = after_two_long_writes(8)
+  first = timeline.ask(c, :write, 28)
+  loan = timeline.ask(a, :write, 28)
+  timeline.release(first, 33)
+  expect timeline.granted_at(first) == 32 and timeline.arbiter.granted == [loan]
+  expect timeline.arbiter.total_held() == 29
+}
+
+test "an alarm recalls a loan when a waiter has finished sitting out" {
+  var timeline = after_two_long_writes(20)
+  loan = timeline.ask(a, :write, 40)
+  waiter = timeline.ask(c, :write, 41)
+  expect timeline.granted_at(loan) == 40
+
+  is_asking = each(true, false)
+  if is_asking {
+    expect timeline.told_at(79) == [] and timeline.told_at(80) == [a]
+  }
+
+  timeline.release(loan, 90)
+  expect timeline.held_and_borrowed(a) == (70, 40) and timeline.arbiter.granted == [waiter]
+}
+
+test "a loan waits for the end of a slice" {
+  var timeline = Timeline.for_loans([3], linger: none)
+  first = timeline.ask(a, :write, 0)
+  waiter = timeline.ask(b, :write, 0)
+  expect timeline.told_at(9) == [] and timeline.told_at(10) == [a]
+
+  timeline.release(first, 20)
+  loan = timeline.ask(a, :write, 20)
+  timeline.release(waiter, 21)
+  expect timeline.granted_at(waiter) == 20 and timeline.granted_at(loan) == 30
 }

@@ -18,12 +18,14 @@ pub data ExactRequest {
 
 pub data ExactGroup {
   weight: Int,
+  is_borrower: Bool,
   usage: i128,
   left_at: Int,
   lag_on_leaving: i128 = 0,
   is_active: Bool = false,
   reminder: Int? = none,  // This is when to see whether it has turned idle. Alarms stop there too.
   held: Int = 0,
+  borrowed: Int = 0,
   longest_ended_wait: Int = 0,
 }
 
@@ -45,11 +47,12 @@ pub data Exact {
   vacant_slots: List<Int> = [],
   last_serial: Int = 0,
   slice: ExactSlice? = none,
+  loan: ExactRequest? = none,  // This is none once it's recalled.
   granted: List<Int> = [],
 }
 
-pub fn Exact.add_group(edit self, weight: Int) {
-  @groups.push(ExactGroup { weight, usage: @par, left_at: @now })
+pub fn Exact.add_group(edit self, weight: Int, is_borrower: Bool) {
+  @groups.push(ExactGroup { weight, is_borrower, usage: @par, left_at: @now })
 }
 
 pub fn Exact.request(edit self, number: Int, is_write: Bool, now: Int) -> ExactRequest {
@@ -107,12 +110,13 @@ pub fn Exact.next_alarm(self) -> (Int, Int)? {
     }
   }
 
-  if @running_slice() is some(slice) and @is_held_up(first) {
-    gone_at = @groups[slice.owner].left_at + @linger
-    at = max(at, if @now < gone_at < slice.ends_at { gone_at } else { slice.ends_at })
-  }
+  if @running_slice() is some(slice) and @is_held_up(first) { at = max(at, @alarm_for(slice)) }
 
   if at == @now { at = 1 << 62 }
+  if @groups[first.group].is_borrower and @sits_out(first) and @running_slice() is some(slice) {
+    at = min(at, @alarm_for(slice))
+  }
+
   for other in @open {
     if other.is_holding or other.group == first.group { continue }
 
@@ -120,7 +124,7 @@ pub fn Exact.next_alarm(self) -> (Int, Int)? {
       at = min(at, slice.ends_at)
     } else if @holders.has(first.group) and not @holders.has(other.group) {
       gap = @groups[other.group].usage - @groups[first.group].usage
-      cost = full_tick / @class_weight()
+      cost = if @loan is none { full_tick / @class_weight() } else { @pace() }
       at = min(at, @now + max((gap + cost - 1) / cost, 1))
     }
   }
@@ -138,7 +142,13 @@ pub fn Exact.should_give_way(self, group: Int) -> Bool {
   next.group != group and not @sits_out(next) and not @is_held_up(next)
 }
 
+fn Exact.alarm_for(self, slice: ExactSlice) -> Int {
+  gone_at = @groups[slice.owner].left_at + @linger
+  if @now < gone_at < slice.ends_at { gone_at } else { slice.ends_at }
+}
+
 fn Exact.finish(edit self, request: ExactRequest) {
+  if @loan?.serial == request.serial { @loan = none }
   @vacant_slots.push(request.slot)
   if not request.is_holding { @end_wait(request) }
   if not @open.any(other => other.group == request.group and other.is_holding) {
@@ -176,12 +186,18 @@ fn Exact.move_clock(edit self, now: Int) {
     due = i128(now - @now) * group.weight + carry
     group.held += Int(due / whole)
     carry = due % whole
-    group.usage += i128(now - @now) * (full_tick / whole)
+    if @loan is none {
+      group.usage += i128(now - @now) * (full_tick / whole)
+    } else {
+      group.borrowed += now - @now
+    }
   }
 
   while @now < now {
     until = min(now, @pace_lasts_until())
-    @par += i128(until - @now) * @pace()
+    rise = i128(until - @now) * @pace()
+    @par += rise
+    if @loan is some(loan) { @groups[loan.group].usage += rise }
     @now = until
     @retire_idle_groups()
   }
@@ -214,8 +230,10 @@ fn Exact.pace_lasts_until(self) -> Int {
 }
 
 fn Exact.grant(edit self) {
+  if @open.any(request => not request.is_holding and not @sits_out(request)) { @loan = none }
+
   while (@owners_waiter() else @first_in_line()) is some(request) {
-    if not @fits(request) or @is_held_up(request) or @sits_out(request) { return }
+    if not @fits(request) or @is_held_up(request) or @sits_out(request) { return @lend() }
 
     is_spared = @is_cooling_off(request.group)
     if @owner() != request.group and not is_spared {
@@ -231,6 +249,17 @@ fn Exact.grant(edit self) {
     @start_hold(request)
     @granted.push(request.serial)
   }
+}
+
+fn Exact.lend(edit self) {
+  first = @first_in_line() else return
+  if not @holders.is_empty() or @owner() is not none or not @sits_out(first) { return }
+  if not @groups[first.group].is_borrower { return }
+
+  @loan = first
+  @end_wait(first)
+  @start_hold(first)
+  @granted.push(first.serial)
 }
 
 fn Exact.start_hold(edit self, request: ExactRequest) {

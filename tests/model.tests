@@ -15,13 +15,20 @@ data Step { ticks: Few, call: Call }
 const weights = [1, 3, 1, 2, 3]
 
 // `tickets` lines up with the plain version's requests. `overlaps` counts the charges that were
-// split, each of which may round by under a tick.
-type Pair { arbiter: Arbiter, plain: Plain, tickets: List<Ticket> = [], overlaps: Int = 0 }
+// split, each of which may round by under a tick. `borrowers` has a bit for each group.
+type Pair {
+  arbiter: Arbiter,
+  plain: Plain,
+  borrowers: u8,
+  tickets: List<Ticket> = [],
+  overlaps: Int = 0,
+}
 
-fn Pair.new(slice: Few, max_credit: Few, idle_after: Int, linger: Few) -> Pair {
+fn Pair.new(slice: Few, max_credit: Few, idle_after: Int, linger: Few, borrowers: u8) -> Pair {
   var pair = Pair {
     arbiter: Arbiter.new(Options { slice, max_credit, idle_after, linger }),
     plain: Plain { slice, max_credit, idle_after, linger },
+    borrowers,
   }
 
   for _ in 0..3 { pair.add_group() }
@@ -30,8 +37,9 @@ fn Pair.new(slice: Few, max_credit: Few, idle_after: Int, linger: Few) -> Pair {
 
 fn Pair.add_group(edit self) {
   weight = weights.get(@plain.groups.size) else return
-  _ = @arbiter.add_group(weight)
-  @plain.add_group(weight)
+  is_borrower = ((@borrowers >> @plain.groups.size) & 1) == 1
+  _ = @arbiter.add_group(weight, is_borrower)
+  @plain.add_group(weight, is_borrower)
 }
 
 fn Pair.take_step(edit self, step: Step) {
@@ -88,12 +96,12 @@ fn Pair.compare(self) {
   for number, group in @plain.groups {
     report = @arbiter.report(number)
     expect @arbiter.should_give_way(number) == @plain.should_give_way(number)
-    expect report.longest_wait == @plain.longest_wait(number)
+    expect report.longest_wait == @plain.longest_wait(number) and report.borrowed == group.borrowed
     expect (report.held * parts - group.held_parts).abs() <= @overlaps * (parts - 1)
   }
 }
 
-// Nothing is due to a waiter before the alarm, whether the lock is free or held. If it's free,
+// No grant, loan or recall is due before the alarm, whether the lock is free or held. If it's free,
 // there has to be an alarm. Otherwise there may be none, so this looks only a little way ahead.
 fn Pair.check_alarm(self) {
   if not @plain.requests.any(request => request.is_waiting()) { return }
@@ -107,11 +115,14 @@ fn Pair.check_alarm(self) {
     panic("a waiter would sleep forever")
   }
 
-  if @plain.requests.any(request => request.is_holding() and request.is_write) { return }
+  is_lent = @plain.is_lent()
+  has_writer = @plain.requests.any(request => request.is_holding() and request.is_write)
+  if has_writer and not is_lent { return }
+
   var future = copy @plain
   while future.now + 1 < until {
     future.tick()
-    expect future.grant() == []
+    expect future.grant() == [] and future.is_lent() == is_lent
   }
 }
 
@@ -137,9 +148,10 @@ test "the arbiter agrees with its plain version" (
   max_credit: Few,
   idle_after: Few,
   linger: Few,
+  borrowers: u8,
   steps: List<Step>,
 ) {
-  var pair = Pair.new(slice, max_credit, 4 * idle_after, linger)
+  var pair = Pair.new(slice, max_credit, 4 * idle_after, linger, borrowers)
   for step in steps { pair.take_step(step) }
 }
 
@@ -148,7 +160,8 @@ test "the arbiter agrees with its plain version" (
 test "they agree over a long run with few requests open" (seed: u32) {
   set_time_limit(120s)
   var rng = random.new(seed)
-  var pair = Pair.new(rng.below(6), rng.below(6), rng.below(40), linger: rng.below(7))
+  borrowers = each(0, u8(1 + rng.below(31)))
+  var pair = Pair.new(rng.below(6), rng.below(6), rng.below(40), linger: rng.below(7), borrowers)
   write_percent = rng.below(101)
   for _ in 0..120 {
     open = pair.plain.requests.count(request => request.is_open())

@@ -11,6 +11,7 @@ pub data PlainRequest {
   asked_at: Int,
   granted_at: Int? = none,
   ended_at: Int? = none,
+  is_on_loan: Bool = false,  // This lasts until it's recalled or ends.
 }
 
 pub fn PlainRequest.is_open(self) -> Bool { @ended_at is none }
@@ -19,7 +20,14 @@ pub fn PlainRequest.is_holding(self) -> Bool { @is_open() and @granted_at is not
 
 pub fn PlainRequest.is_waiting(self) -> Bool { @is_open() and @granted_at is none }
 
-pub data PlainGroup { weight: Int, usage: Int, credit_on_leaving: Int = 0, held_parts: Int = 0 }
+pub data PlainGroup {
+  weight: Int,
+  is_borrower: Bool,
+  usage: Int,
+  credit_on_leaving: Int = 0,
+  held_parts: Int = 0,
+  borrowed: Int = 0,
+}
 
 pub data Plain {
   slice: Int,
@@ -34,15 +42,19 @@ pub data Plain {
   par_at_win: Int = 0,
 }
 
-pub fn Plain.add_group(edit self, weight: Int) { @groups.push(PlainGroup { weight, usage: @par }) }
+pub fn Plain.add_group(edit self, weight: Int, is_borrower: Bool) {
+  @groups.push(PlainGroup { weight, is_borrower, usage: @par })
+}
 
 pub fn Plain.tick(edit self) {
   holding = @weight_where(request => request.is_holding())
   active = @weight_where(request => @is_recent(request))
-  has_writers = @is_writer_active()
+  rise = parts / if holding > 0 and not @is_writer_active() { holding } else { max(active, 1) }
+  is_lent = @is_lent()
   for number, edit group in @groups {
     if @requests.any(request => request.group == number and request.is_holding()) {
-      group.usage += parts / holding
+      group.usage += if is_lent { rise } else { parts / holding }
+      group.borrowed += Int(is_lent)
       group.held_parts += parts / holding * group.weight
     }
   }
@@ -54,7 +66,7 @@ pub fn Plain.tick(edit self) {
     group.usage += (@par_at_win - group.usage).clamp(0, parts / group.weight)
   }
 
-  @par += parts / if holding > 0 and not has_writers { holding } else { max(active, 1) }
+  @par += rise
   @now += 1
   @end_slice_if_owner_has_gone()
 }
@@ -91,6 +103,7 @@ pub fn Plain.release(edit self, index: Int) {
   if not @requests[index].is_open() { return }
 
   @requests[index].ended_at = @now
+  @requests[index].is_on_loan = false
   edit group = @groups[@requests[index].group]
   group.credit_on_leaving = (@par - group.usage) * group.weight
   @end_slice_if_owner_has_gone()
@@ -105,8 +118,14 @@ pub fn Plain.is_on_offer(self) -> Bool {
 
 pub fn Plain.is_free(self) -> Bool { not @requests.any(request => request.is_holding()) }
 
-// Grants all that can be granted now, and returns those requests in order.
+pub fn Plain.is_lent(self) -> Bool { @requests.any(request => request.is_on_loan) }
+
+// Grants or lends all that can be now, and returns those requests in order.
 pub fn Plain.grant(edit self) -> List<Int> {
+  if @requests.any(request => request.is_waiting() and not @sits_out(request)) {
+    for edit request in @requests { request.is_on_loan = false }
+  }
+
   var granted = List<Int>()
   while @choose() is some(index) {
     group = @requests[index].group
@@ -116,6 +135,12 @@ pub fn Plain.grant(edit self) -> List<Int> {
     }
 
     @requests[index].granted_at = @now
+    granted.push(index)
+  }
+
+  if @choose_borrower() is some(index) {
+    @requests[index].granted_at = @now
+    @requests[index].is_on_loan = true
     granted.push(index)
   }
 
@@ -139,17 +164,35 @@ fn Plain.choose(self) -> Int? {
   if @fits(@requests[index]) { index } else { none }
 }
 
+fn Plain.choose_borrower(self) -> Int? {
+  if not @is_free() or @running_slice() is not none { return none }
+
+  index = try @first_in_line()
+  request = @requests[index]
+  if @groups[request.group].is_borrower and @sits_out(request) { index } else { none }
+}
+
 // The next waiter, unless it's sitting out or waiting for a slice to end.
 fn Plain.next_if_due(self) -> Int? {
-  waiting = List.filled_by(@requests.size, index => index).filter(i => @requests[i].is_waiting())
   slice = @running_slice()
-  if waiting.first_where(i => slice?.group == @requests[i].group) is some(own) { return own }
+  if @waiting().first_where(i => slice?.group == @requests[i].group) is some(own) { return own }
 
-  index = try waiting.min_by(i => (@groups[@requests[i].group].usage, i))
+  index = try @first_in_line()
   request = @requests[index]
   is_reserved = slice is some(winner) and (winner.is_write or request.is_write)
-  sits_out = @would_sit_out(request.group) and (request.is_write or @is_writer_active())
-  if is_reserved or sits_out { none } else { index }
+  if is_reserved or @sits_out(request) { none } else { index }
+}
+
+fn Plain.waiting(self) -> List<Int> {
+  List.filled_by(@requests.size, index => index).filter(i => @requests[i].is_waiting())
+}
+
+fn Plain.first_in_line(self) -> Int? {
+  @waiting().min_by(i => (@groups[@requests[i].group].usage, i))
+}
+
+fn Plain.sits_out(self, request: PlainRequest) -> Bool {
+  @would_sit_out(request.group) and (request.is_write or @is_writer_active())
 }
 
 fn Plain.would_sit_out(self, group: Int) -> Bool {
