@@ -170,8 +170,12 @@ fn Books.held_up_until(self, request: Request) -> Ticks? {
 
 // The same, for a loan. That waits for the end of any slice, even one that's open to readers.
 fn Books.loan_held_up_until(self, group: Size) -> Ticks? {
-  if not @loans.may_borrow(group) or not @sits_out(group, @line.size()) { return none }
-  Ticks.of(@alarm_for(try @slice))
+  if not @loans.is_borrower(group) or not @sits_out(group, @line.size()) { return none }
+
+  var at = @now()
+  if @exceeded_limit(group) is some(limit) { at = try @ledger.stays_ahead_until(group, limit) }
+  if @slice is some(slice) { at = max(at, try Ticks.of(@alarm_for(slice))) }
+  if at > @now() { at } else { none }
 }
 
 // When to look whether a slice has ended. If its owner has come back, this stays where the owner's
@@ -444,7 +448,11 @@ fn Books.start_turn(edit self, request: Request, is_spared: Bool) {
 
   if is_spared { return @start_hold(request) }
 
-  if not @owns_slice(request.group) { @ledger.waive_cooling_off(request.group) }
+  if not @owns_slice(request.group) and @ledger.is_ahead(request.group) {
+    @ledger.waive_cooling_off(request.group)
+    for holder in @ledger.meter.holders { @loans.note_waiver(holder, @ledger.debt(holder)) }
+  }
+
   if @slice is none and @slice_length > 0 {
     ends_at = @now() + @slice_length
     @slice = Slice { owner: request.group, mode: request.mode, ends_at, par: @ledger.par }
@@ -514,13 +522,22 @@ fn Books.is_cooling_off(self, group: Size, in_line: Size) -> Bool {
 
 // Whether the first in line gets a loan, if it can't have its turn.
 fn Books.may_lend_to(self, group: Size) -> Bool {
-  @loans.may_borrow(group) and @is_free() and @slice is none
+  @loans.is_borrower(group) and @is_free() and @slice is none and @exceeded_limit(group) is none
+}
+
+// If debt that a group has added since a recall is still there, this returns the debt that it has
+// to get down to.
+fn Books.exceeded_limit(self, group: Size) -> i128? {
+  limit = try @loans.debt_limit(group)
+  if @ledger.debt(group) > limit { limit } else { none }
 }
 
 fn Books.is_lent(self) -> Bool { @loans.lent_to is not none }
 
 // If the lock is on loan, this makes that an ordinary hold.
-fn Books.recall_loan(edit self) { @loans.end() }
+fn Books.recall_loan(edit self) {
+  if @loans.lent_to is some(group) { @loans.recall(group, @ledger.debt(group)) }
+}
 
 fn Books.is_free(self) -> Bool { @ledger.meter.is_free() }
 
@@ -553,8 +570,15 @@ fn Books.start_hold(edit self, request: Request) {
   proved require @ledger.standing(request.group).holds
     < @ledger.standing(request.group).open_requests
 
+  group = request.group
+  if @loans.debt_limit(group) is some(limit)
+      and @ledger.debt(group) <= limit
+      and not @ledger.meter.is_holding(group) {
+    @loans.lift_limit(group)
+  }
+
   @has_writer = request.mode == :write
-  @ledger.start_hold(request.group)
+  @ledger.start_hold(group)
 }
 
 fn Books.end_hold(edit self, request: Request) {

@@ -131,17 +131,20 @@ pub fn Ledger.left_at(self, group: Size) -> Ticks {
 
 pub fn Ledger.is_ahead(self, group: Size) -> Bool { @usage(group) > @par }
 
-// Returns a time, later than now, up to which a group that's ahead stays ahead and neither a group
-// nor the writers turn idle, unless a request begins or ends first. It's none if that lasts for all
-// time.
-pub fn Ledger.stays_ahead_until(self, group: Size) -> Ticks? {
-  require @is_ahead(group)
+// How far a group is above par.
+pub fn Ledger.debt(self, group: Size) -> i128 { @usage(group) - @par }
+
+// Returns a time, later than now, up to which a group stays ahead by more than `margin` and neither
+// a group nor the writers turn idle, unless a request begins or ends first. It's none if that lasts
+// for all time.
+pub fn Ledger.stays_ahead_until(self, group: Size, margin: i128 = 0) -> Ticks? {
+  require @debt(group) > margin
 
   // Par never gains on a group that's holding the lock.
   if @meter.is_holding(group) { return Ticks.of(@pace_lasts_until()) }
 
   pace = @pace()
-  caught_up_at = @now + (@usage(group) - @par + pace - 1) / pace
+  caught_up_at = @now + (@debt(group) - margin + pace - 1) / pace
   Ticks.of(Int(min(caught_up_at, i128(@pace_lasts_until()))))
 }
 

@@ -1,8 +1,13 @@
-// Knows which groups are borrowers, and which of them has the lock on loan.
+// Knows which groups are borrowers, which of them has the lock on loan, and which may borrow.
+//
+// After a recall, a group can't borrow until the debt that it adds from then on has worn off. That
+// part of a debt wears off first, so it's enough to remember how much the rest is. Debts are in the
+// ledger's units of usage.
 
 import ./units { Ticks }
 
-type Borrower { borrowed: Int = 0 }
+// `old_debt` is set from a recall until the group next begins to hold the lock with no more debt.
+type Borrower { borrowed: Int = 0, old_debt: i128? = none }
 
 pub type Loans {
   // This reaches only as far as the last borrower, so a lock without any pays nothing for it.
@@ -22,7 +27,10 @@ pub fn Loans.add_borrower(edit self, group: Size) {
 // How long a group has had the lock on loan.
 pub fn Loans.borrowed(self, group: Size) -> Int { @find(group)?.borrowed else 0 }
 
-pub fn Loans.may_borrow(self, group: Size) -> Bool { @find(group) is not none }
+pub fn Loans.is_borrower(self, group: Size) -> Bool { @find(group) is not none }
+
+// The most debt with which a borrower may borrow, or none if there's no limit.
+pub fn Loans.debt_limit(self, group: Size) -> i128? { try @find(group)?.old_debt }
 
 pub fn Loans.lend(edit self, group: Size) { @lent_to = group }
 
@@ -34,11 +42,25 @@ pub fn Loans.charge(edit self, ticks: Ticks) {
 // Ends the loan, if there is one.
 pub fn Loans.end(edit self) { @lent_to = none }
 
+// Makes the loan an ordinary hold, given the debt that its group has now.
+pub fn Loans.recall(edit self, group: Size, debt: i128) {
+  @lent_to = none
+  @borrower(group).old_debt = debt
+}
+
+// Records that some of a holder's debt was waived, which is no excuse for what it adds later.
+pub fn Loans.note_waiver(edit self, group: Size, debt: i128) {
+  if @debt_limit(group) is some(limit) and debt < limit { @borrower(group).old_debt = debt }
+}
+
+// Lifts a group's limit, so that debt from its later turns doesn't stop it borrowing.
+pub fn Loans.lift_limit(edit self, group: Size) { @borrower(group).old_debt = none }
+
 inline fn Loans.find(self, group: Size) -> edit Borrower? {
   if group >= @borrowers.size { return none }
   try @borrowers[group]
 }
 
 fn Loans.borrower(self, group: Size) -> edit Borrower {
-  @find(group) else panic("the lock is lent only to borrowers")
+  @find(group) else panic("only a borrower has loans")
 }

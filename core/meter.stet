@@ -14,7 +14,7 @@ type Tab { settled: Int = 0, holds: Size = 0, place: Size = 0 }
 
 pub type Meter {
   tabs: List<Tab> = [],
-  holders: List<Size> = [],
+  pub readonly holders: List<Size> = [],
   edges: Edges,
   pub readonly total: Int = 0,
 

@@ -265,6 +265,49 @@ test "a borrower is lent the lock that it would have sat out" {
   expect without_loans.granted_at(turn) == 80
 }
 
+// A's loan is recalled at 30, and it releases at 34 and asks again. B holds from 34 to 35.
+fn after_recall() -> (Timeline, Ticket) {
+  var (timeline, loan) = after_long_write(:write)
+  expect timeline.told_at(29) == []
+  waiter = timeline.ask(b, :write, 30)
+  for at in 30..=34 { expect timeline.told_at(at) == [a] }
+  timeline.release(loan, 34)
+  again = timeline.ask(a, :write, 34)
+  timeline.release(waiter, 35)
+  expect timeline.granted_at(waiter) == 34
+  (timeline, again)
+}
+
+test "a recalled group borrows again once the debt that it added has worn off" {
+  var (timeline, again) = after_recall()
+  expect timeline.granted_at(again) == 46
+  timeline.run_until(47)
+  expect timeline.held_and_borrowed(a) == (34, 10)
+}
+
+test "debt from a later turn doesn't stop a group borrowing" {
+  var (timeline, again) = after_recall()
+  timeline.release(again, 36)
+  timeline.write(a, 200, 500)
+  loan = timeline.ask(a, :write, 500)
+  timeline.release(loan, 510)
+  expect timeline.granted_at(loan) == 500 and timeline.held_and_borrowed(a) == (344, 20)
+}
+
+test "debt that's waived during a recalled hold doesn't excuse what's added after it" {
+  var (timeline, loan) = after_long_write(:read)
+  second = timeline.ask(a, :read, 21)
+
+  // B turns idle at 1,000. That leaves only A, whose second reader recalls the loan and goes in.
+  timeline.release(second, 1010)
+  expect timeline.granted_at(second) == 1000
+  waiter = timeline.ask(b, :write, 1010)
+  timeline.release(loan, 1014)
+  timeline.release(waiter, 1014)
+  again = timeline.ask(a, :write, 1014)
+  expect timeline.granted_at(again) == 1026
+}
+
 test "a loan leaves the borrower's debt as it was" {
   var (timeline, loan) = after_long_write(:write)
   timeline.release(loan, 120)

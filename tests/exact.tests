@@ -26,6 +26,7 @@ pub data ExactGroup {
   reminder: Int? = none,  // This is when to see whether it has turned idle. Alarms stop there too.
   held: Int = 0,
   borrowed: Int = 0,
+  debt_limit: i128? = none,  // It can't borrow until its debt is down to this.
   longest_ended_wait: Int = 0,
 }
 
@@ -103,18 +104,18 @@ pub fn Exact.next_alarm(self) -> (Int, Int)? {
 
   first = try @first_in_line()
   var at = i128(@now)
-  if @sits_out(first) {
-    at = @pace_lasts_until()
-    if not @holders.has(first.group) {
-      at = min(at, @now + (@groups[first.group].usage - @par + @pace() - 1) / @pace())
-    }
-  }
+  if @sits_out(first) { at = @debt_lasts_until(first.group, down_to: 0) }
 
   if @running_slice() is some(slice) and @is_held_up(first) { at = max(at, @alarm_for(slice)) }
 
   if at == @now { at = 1 << 62 }
-  if @groups[first.group].is_borrower and @sits_out(first) and @running_slice() is some(slice) {
-    at = min(at, @alarm_for(slice))
+  if @groups[first.group].is_borrower and @sits_out(first) {
+    var lent_at = i128(@running_slice().map(slice => @alarm_for(slice)) else @now)
+    if @groups[first.group].debt_limit is some(limit) and @debt(first.group) > limit {
+      lent_at = max(lent_at, @debt_lasts_until(first.group, down_to: limit))
+    }
+
+    if lent_at > @now { at = min(at, lent_at) }
   }
 
   for other in @open {
@@ -140,6 +141,23 @@ pub fn Exact.should_give_way(self, group: Int) -> Bool {
   if not @holders.has(group) { return false }
   next = @owners_waiter() else @first_in_line() else return false
   next.group != group and not @sits_out(next) and not @is_held_up(next)
+}
+
+fn Exact.debt(self, group: Int) -> i128 { @groups[group].usage - @par }
+
+fn Exact.debt_lasts_until(self, group: Int, down_to: i128) -> i128 {
+  until = i128(@pace_lasts_until())
+  if @holders.has(group) { return until }
+  min(until, @now + (@debt(group) - down_to + @pace() - 1) / @pace())
+}
+
+// A limit follows its group's debt down, and is gone once the group holds nothing and is within it.
+fn Exact.update_limits(edit self) {
+  for number in 0..@groups.size {
+    debt = @debt(number)
+    if debt > (@groups[number].debt_limit else continue) { continue }
+    @groups[number].debt_limit = if @holders.has(number) { debt } else { none }
+  }
 }
 
 fn Exact.alarm_for(self, slice: ExactSlice) -> Int {
@@ -201,6 +219,8 @@ fn Exact.move_clock(edit self, now: Int) {
     @now = until
     @retire_idle_groups()
   }
+
+  @update_limits()
 }
 
 fn Exact.retire_idle_groups(edit self) {
@@ -230,7 +250,12 @@ fn Exact.pace_lasts_until(self) -> Int {
 }
 
 fn Exact.grant(edit self) {
-  if @open.any(request => not request.is_holding and not @sits_out(request)) { @loan = none }
+  if @loan is some(loan) and @open.any(each => not each.is_holding and not @sits_out(each)) {
+    @groups[loan.group].debt_limit = @debt(loan.group)
+    @loan = none
+  }
+
+  @update_limits()
 
   while (@owners_waiter() else @first_in_line()) is some(request) {
     if not @fits(request) or @is_held_up(request) or @sits_out(request) { return @lend() }
@@ -238,6 +263,7 @@ fn Exact.grant(edit self) {
     is_spared = @is_cooling_off(request.group)
     if @owner() != request.group and not is_spared {
       @par = max(@par, @groups[request.group].usage)
+      @update_limits()
     }
 
     if @owner() is none and not is_spared {
@@ -254,7 +280,7 @@ fn Exact.grant(edit self) {
 fn Exact.lend(edit self) {
   first = @first_in_line() else return
   if not @holders.is_empty() or @owner() is not none or not @sits_out(first) { return }
-  if not @groups[first.group].is_borrower { return }
+  if not @groups[first.group].is_borrower or @groups[first.group].debt_limit is not none { return }
 
   @loan = first
   @end_wait(first)

@@ -27,6 +27,7 @@ pub data PlainGroup {
   credit_on_leaving: Int = 0,
   held_parts: Int = 0,
   borrowed: Int = 0,
+  debt_since_recall: Int? = none,  // While this is set, the group can't borrow.
 }
 
 pub data Plain {
@@ -47,6 +48,7 @@ pub fn Plain.add_group(edit self, weight: Int, is_borrower: Bool) {
 }
 
 pub fn Plain.tick(edit self) {
+  debts = @debts()
   holding = @weight_where(request => request.is_holding())
   active = @weight_where(request => @is_recent(request))
   rise = parts / if holding > 0 and not @is_writer_active() { holding } else { max(active, 1) }
@@ -69,6 +71,23 @@ pub fn Plain.tick(edit self) {
   @par += rise
   @now += 1
   @end_slice_if_owner_has_gone()
+  @follow_debts(debts)
+}
+
+fn Plain.debts(self) -> List<Int> { @groups.map(group => group.usage - @par) }
+
+// Counts what each recalled group's debt has gained or lost since it was as in `before`.
+fn Plain.follow_debts(edit self, before: [Int]) {
+  for number, debt in @debts() {
+    earlier = @groups[number].debt_since_recall else continue
+    added = max(0, earlier + debt - before[number])
+    has_worn_off = added == 0 and not @is_holding(number)
+    @groups[number].debt_since_recall = if has_worn_off { none } else { added }
+  }
+}
+
+fn Plain.is_holding(self, group: Int) -> Bool {
+  @requests.any(request => request.group == group and request.is_holding())
 }
 
 fn Plain.end_slice_if_owner_has_gone(edit self) {
@@ -107,6 +126,7 @@ pub fn Plain.release(edit self, index: Int) {
   edit group = @groups[@requests[index].group]
   group.credit_on_leaving = (@par - group.usage) * group.weight
   @end_slice_if_owner_has_gone()
+  @follow_debts(@debts())
 }
 
 // Whether the lock is free while the running slice's owner has a waiter. If a release leaves it so,
@@ -123,14 +143,19 @@ pub fn Plain.is_lent(self) -> Bool { @requests.any(request => request.is_on_loan
 // Grants or lends all that can be now, and returns those requests in order.
 pub fn Plain.grant(edit self) -> List<Int> {
   if @requests.any(request => request.is_waiting() and not @sits_out(request)) {
-    for edit request in @requests { request.is_on_loan = false }
+    for edit request in @requests {
+      if request.is_on_loan { @groups[request.group].debt_since_recall = 0 }
+      request.is_on_loan = false
+    }
   }
 
   var granted = List<Int>()
   while @choose() is some(index) {
     group = @requests[index].group
     if @running_slice()?.group != group and not @would_sit_out(group) {
+      debts = @debts()
       @par = max(@par, @groups[group].usage)
+      @follow_debts(debts)
       if @running_slice() is none { (@slice_winner, @par_at_win) = (index, @par) }
     }
 
@@ -154,9 +179,7 @@ pub fn Plain.longest_wait(self, group: Int) -> Int {
 }
 
 pub fn Plain.should_give_way(self, group: Int) -> Bool {
-  @requests.any(request => request.group == group and request.is_holding())
-    and @next_if_due() is some(index)
-    and @requests[index].group != group
+  @is_holding(group) and @next_if_due() is some(index) and @requests[index].group != group
 }
 
 fn Plain.choose(self) -> Int? {
@@ -169,7 +192,9 @@ fn Plain.choose_borrower(self) -> Int? {
 
   index = try @first_in_line()
   request = @requests[index]
-  if @groups[request.group].is_borrower and @sits_out(request) { index } else { none }
+  group = @groups[request.group]
+  may_borrow = group.is_borrower and group.debt_since_recall is none
+  if may_borrow and @sits_out(request) { index } else { none }
 }
 
 // The next waiter, unless it's sitting out or waiting for a slice to end.
