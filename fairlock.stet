@@ -39,6 +39,8 @@ pub data GroupReport {
   held: Duration,
   // This counts a wait that was given up, or that's still going on.
   longest_wait: Duration,
+  // The part of `held` that was on loan, and not yet recalled.
+  borrowed: Duration = 0s,
 }
 
 // `held` is how long anyone has held the lock, which is exactly the sum of the groups' times.
@@ -72,8 +74,13 @@ pub fn Lock.new(options: Options = Options {}) -> Lock uses Locks, tasks {
 }
 
 // Adds a group, even while the lock is in use. The name is only for reports.
-pub fn Lock.add_group(self, name: Str, weight: Weight = 1) -> Group uses Locks {
-  Group { lock_key: @address.key, number: Locks.add_group(@stripe, @address, name, weight) }
+//
+// A borrower is lent the lock while it's sitting out, if the lock would otherwise stay free. Its
+// long holds should ask `should_give_way`, or other groups will have to wait for them.
+pub fn Lock.add_group(self, name: Str, weight: Weight = 1, is_borrower: Bool = false) -> Group
+    uses Locks {
+  number = Locks.add_group(@stripe, @address, name, weight, is_borrower)
+  Group { lock_key: @address.key, number }
 }
 
 // Calls `work` while holding the lock alone, and charges the time to `group`. The lock is released

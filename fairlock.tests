@@ -272,11 +272,11 @@ test "a late cleanup leaves alone the lock that took its own lock's place" {
   var stripe = Stripe {}
   options = arbiter.Options { slice: 0, max_credit: 0, idle_after: 0 }
   closed = stripe.open(0, Notify.new(), options)
-  (stale, _) = stripe.request(0, closed, stripe.add_group(0, closed, "desk", 1), :write)
+  (stale, _) = stripe.request(0, closed, stripe.add_group(0, closed, "desk", 1, false), :write)
   stripe.close(0, closed)
 
   current = stripe.open(0, Notify.new(), options)
-  (ticket, _) = stripe.request(0, current, stripe.add_group(0, current, "desk", 1), :write)
+  (ticket, _) = stripe.request(0, current, stripe.add_group(0, current, "desk", 1, false), :write)
   expect current.index == closed.index and ticket == stale
 
   stripe.release(0, closed, stale)
@@ -382,6 +382,74 @@ test "a holder that never lets its core's waiter wake is still told to give way,
   )
 
   expect lock.report().groups[1].longest_wait == 14ms
+}
+
+// Beside a desk of weight 3, a borrowing export writes for 20 ms, and so has 60 ms to sit out.
+fn Lock.with_export_in_debt(self) -> (Group, Group) {
+  sim.set_max_delay(0ms)
+  (export_job, desk) = (@add_group("export", is_borrower: true), @add_group("desk", weight: 3))
+  @visit(desk, :write, 0s)
+  @visit(export_job, :write, 20ms)
+  (export_job, desk)
+}
+
+test "a borrower gets an idle lock without waiting, and the report says for how long" {
+  lock = Lock.new(Options { linger: 0s })
+  (export_job, _) = lock.with_export_in_debt()
+  lock.visit(export_job, each(Mode.all), 30ms, timeout: 0s)
+  expect lock.report().groups[0]
+    == GroupReport { name: "export", weight: 1, held: 50ms, longest_wait: 0s, borrowed: 30ms }
+}
+
+test "a borrower gives way, and wakes by itself when it may borrow again" {
+  lock = Lock.new(Options { linger: 0s })
+  (export_job, desk) = lock.with_export_in_debt()
+  (waited, _) = tasks.all(
+    () => {
+      lock.write(export_job, () => while not lock.should_give_way(export_job) { stay(:write, 7ms) })
+      time_of(() => lock.visit(export_job, :write, 0s))
+    },
+    () => after(10ms, () => lock.visit(desk, :write, 1ms)),
+  )
+
+  report = lock.report()
+  expect waited == 12ms and report.groups[0].borrowed == 10ms
+  expect report.groups[1].longest_wait == 4ms
+}
+
+test "a borrower wakes by itself when another's slice ends" {
+  lock = Lock.new(Options { slice: 10ms, linger: 3ms })
+  (export_job, desk) = lock.with_export_in_debt()
+  lock.visit(desk, each(Mode.all), 1ms)
+  expect time_of(() => lock.visit(export_job, each(Mode.all), 0s)) == 3ms
+}
+
+test "a waiter wakes by itself to recall a loan from a borrower that never asks" {
+  lock = Lock.new(Options { linger: 0s, max_credit: 0s, idle_after: 1s })
+  (export_job, desk) = lock.with_export_in_debt()
+  audit = lock.add_group("audit")
+
+  // This takes the audit further ahead than the export, and leaves it 80 ms to sit out.
+  lock.visit(audit, :write, 20ms)
+  _ = tasks.all(
+    () => lock.visit(export_job, :write, 200ms),
+    () => after(1ms, () => lock.visit(audit, :write, 0s)),
+  )
+
+  expect lock.report().groups[0].borrowed == 80ms
+  expect lock.visit(desk, :write, 0s, timeout: 0s) succeeds
+}
+
+test "a borrower that panics gives back its loan" {
+  sim.allow_panics(1)
+  lock = Lock.new(Options { linger: 0s })
+  (export_job, desk) = lock.with_export_in_debt()
+  expect tasks.isolated(() => lock.write(export_job, 0s, () => if true {
+    panic("a bug")
+  })) fails tasks.StopReport { .. }
+
+  after(5ms, () => lock.visit(desk, :write, 5ms, timeout: 0s))
+  expect lock.report().groups[0].borrowed == 0s
 }
 
 test "a brief user gets its weight's share beside a long export" {
@@ -558,9 +626,11 @@ test "on several cores, a writer overlaps nobody and every patient caller is ser
   plans: [[Visit; 2]; 3],
   slice: Millis,
   linger: Millis,
+  borrowers: (Bool, Bool),
 ) {
   lock = Lock.new(Options { slice: slice * 1ms, idle_after: 20ms, linger: linger * 1ms })
-  (desk, audit) = (lock.add_group("desk", weight: 2), lock.add_group("audit"))
+  desk = lock.add_group("desk", weight: 2, is_borrower: borrowers.0)
+  audit = lock.add_group("audit", is_borrower: borrowers.1)
   served = simulate(only: [], () => cores.map(plans, plan => plan.count(visit => {
     timeout = visit.patience.map(millis => millis * 1ms) else forever
     group = if visit.is_desk { desk } else { audit }
@@ -574,12 +644,13 @@ test "on several cores, a writer overlaps nobody and every patient caller is ser
 
   report = lock.report()
   expect report.groups[0].held + report.groups[1].held == report.held
+  expect report.groups.all(group => group.borrowed <= group.held)
   expect Room.visits() == served.sum()
   expect lock.visit(desk, :write, 0s, timeout: 1s) succeeds
 }
 
 type SmallWeight = Int where 1 <= it <= 3
-type Errand = pause(Millis) | add_group(SmallWeight) | visit(u8, Mode, Millis)
+type Errand = pause(Millis) | add_group(SmallWeight, Bool) | visit(u8, Mode, Millis)
 
 // Runs errands one after another, and returns how long each took.
 fn run_errands(errands: [Errand], options: Options, is_watched: Bool) -> List<Duration> {
@@ -591,7 +662,7 @@ fn run_errands(errands: [Errand], options: Options, is_watched: Bool) -> List<Du
     started = Clock.monotonic()
     match errand {
       :pause(length) => _ = tasks.sleep(length * 1ms)
-      :add_group(weight) => groups.push(lock.add_group("later", weight))
+      :add_group(weight, is_borrower) => groups.push(lock.add_group("later", weight, is_borrower))
       :visit(pick, mode, length) => lock.visit(groups[Int(pick) % groups.size], mode, length * 1ms)
     }
 

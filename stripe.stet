@@ -59,11 +59,12 @@ internal fn Stripe.add_group(
   address: Address,
   name: Str,
   weight: Weight,
+  is_borrower: Bool,
 ) -> Size uses Clock, tasks {
   edit lock = @lock(address)
   lock.catch_up()
   lock.names.push(name)
-  lock.arbiter.add_group(weight)
+  lock.arbiter.add_group(weight, is_borrower)
 }
 
 // Asks for a lock. If the caller has to wait, this also returns the key that will wake it.
@@ -166,12 +167,13 @@ internal fn Stripe.report(edit self, _stripe: Int, address: Address) -> Report u
   edit lock = @lock(address)
   lock.catch_up()
   groups = List.filled_by(lock.arbiter.group_count(), group => {
-    arbiter.GroupReport { weight, held, longest_wait, .. } = lock.arbiter.report(group)
+    arbiter.GroupReport { weight, held, longest_wait, borrowed } = lock.arbiter.report(group)
     GroupReport {
       name: lock.names[group],
       weight,
       held: held * 1us,
       longest_wait: longest_wait * 1us,
+      borrowed: borrowed * 1us,
     }
   })
 
