@@ -17,9 +17,13 @@ type Run {
   busy_ticks: Int = 0,
 }
 
-fn Run.new(weights: [Weight], workers: [Worker]) -> Run {
+// The first groups are the borrowers.
+fn Run.new(weights: [Weight], workers: [Worker], borrowers: Int = 0) -> Run {
   var arbiter = Arbiter.new(options)
-  for weight in weights { _ = arbiter.add_group(weight) }
+  for group, weight in weights {
+    _ = arbiter.add_group(weight, is_borrower: group < borrowers)
+  }
+
   Run { arbiter, workers, activities: workers.map(worker => :pausing_until(worker.starts_at)) }
 }
 
@@ -73,6 +77,8 @@ fn Run.start_holds(edit self) {
 }
 
 fn Run.held(self, group: Size) -> Int { @arbiter.report(group).held }
+
+fn Run.borrowed(self, group: Size) -> Int { @arbiter.report(group).borrowed }
 
 fn Run.longest_wait(self, group: Size) -> Int { @arbiter.report(group).longest_wait }
 
@@ -156,7 +162,7 @@ data Habit { group: Int where 0 <= it < 3, hold: Length, pause: u16, mode: Mode 
 
 test "no mix of workers starves a group" (weights: [SmallWeight; 3], habits: [Habit; 5]) {
   workers = habits.map(Habit { group, hold, pause, mode } => Worker { group, hold, pause, mode })
-  var run = Run.new(weights.map(weight => Weight(weight)), workers)
+  var run = Run.new(weights.map(weight => Weight(weight)), workers, borrowers: each(0, 2))
   run.until(200_000)
 
   // At worst a worker waits behind its group's four others, and each sits out for 18 times its
@@ -182,7 +188,8 @@ test "a newcomer of any weight waits only for what the others can be owed" (
 
   // It asks once, since its pause outlasts the run.
   newcomer = Worker { group: 3, hold: 1, pause: 10_000, mode, starts_at: 5000 }
-  var run = Run.new(regulars.map(each => Weight(each.weight)) + [weight], workers + [newcomer])
+  weights = regulars.map(each => Weight(each.weight)) + [weight]
+  var run = Run.new(weights, workers + [newcomer], borrowers: each(0, 3))
   run.until(10_000)
 
   // A group can be owed its credit, or its weight's worth of turns, and may overshoot by one more.
@@ -206,4 +213,52 @@ test "once the writers have gone no reader waits, however far ahead its group is
     expect not run.activities.any(activity => activity is :waiting(_))
     run.until(run.arbiter.now() + 7)
   }
+}
+
+// No worker here ever gives way.
+test "borrowers can't keep a busy group from its share" (groups: [(SmallWeight, Length, Mode); 3]) {
+  set_time_limit(120s)
+  weights = groups.map(((weight, _, _)) => Weight(weight))
+  workers = List.filled_by(3, group => {
+    Worker { group, hold: groups[group].1, mode: if group == 2 { :write } else { groups[group].2 } }
+  })
+
+  var run = Run.new(weights, workers, borrowers: 2)
+  run.until(100_000)
+
+  // Each borrower can be ahead by a turn and a loan.
+  turn = 500 + options.slice
+  expect run.held(2) >= 100_000 * weights[2] / weights.sum() - 4 * turn
+}
+
+type ThreadCount = Int where 1 <= it <= 3
+
+test "a borrower's time after recalls stays within its share, however the desk pauses" (
+  weights: [SmallWeight; 2],
+  long: Length,
+  brief: BriefLength,
+  pause: Length,
+  mode: Mode,
+  threads: ThreadCount,
+) {
+  set_time_limit(120s)
+  desk = Worker { group: 1, hold: brief, pause }
+  workers = [desk] + List.filled(threads, Worker { group: 0, hold: long, mode })
+  var run = Run.new(weights.map(weight => Weight(weight)), workers, borrowers: 1)
+  run.until(100_000)
+
+  // The shares are of the time that wasn't on loan.
+  shared_time = 100_000 - run.borrowed(0)
+  turn = long + options.slice
+  expect run.held(0) - run.borrowed(0)
+    <= shared_time * weights[0] / (weights[0] + weights[1]) + 2 * turn
+}
+
+test "a busy borrower uses the time that a far weightier group leaves idle" {
+  workers = [Worker { group: 1, hold: 1, pause: 900 }, Worker { group: 0, hold: 1 }]
+  var (alone, borrowing) = (Run.new([1, 100], workers), Run.new([1, 100], workers, borrowers: 1))
+  alone.until(100_000)
+  borrowing.until(100_000)
+  expect alone.held(0) <= 1100 and borrowing.held(0) >= 85_000
+  expect borrowing.held(1) >= alone.held(1)
 }
