@@ -26,9 +26,13 @@ fn Occupants.leave(edit self, is_writer: Bool) {
 
 fn Occupants.visits(self) -> Int { @entered }
 
-fn stay(is_writer: Bool, length: Duration) {
+fn stay(lock: Lock, group: Group, is_writer: Bool, length: Duration) {
   Room.enter(is_writer)
-  if length > 0s { _ = Timer.sleep(length) }
+  if length > 0s {
+    _ = Timer.sleep(length / 2)
+    if not lock.should_give_way(group) { _ = Timer.sleep(length / 2) }
+  }
+
   Room.leave(is_writer)
 }
 
@@ -40,9 +44,9 @@ fn visit(lock: Lock, groups: [Group], may_sleep: Bool, edit rng: random.Rng) -> 
   timeout = if is_patient { forever } else { rng.below(300) * 1us }
   {
     if rng.below(3) == 0 {
-      lock.write(group, timeout, () => stay(true, length))
+      lock.write(group, timeout, () => stay(lock, group, true, length))
     } else {
-      lock.read(group, timeout, () => stay(false, length))
+      lock.read(group, timeout, () => stay(lock, group, false, length))
     }
   } catch reason {
     if is_patient or reason != :timed_out { panic("a caller was turned away: {reason}") }
@@ -58,11 +62,15 @@ fn run_crowd(
   tasks_per_thread: Int,
   visits_per_task: Int,
   may_sleep: Bool = true,
+  borrowers: Int = 0,
 ) {
   with Room = Occupants {} {
     start = Clock.monotonic()
     lock = Lock.new(options)
-    groups = List.filled_by(group_count, n => lock.add_group("group {n}", weight: 1 + n % 5))
+    groups = List.filled_by(
+      group_count,
+      n => lock.add_group("group {n}", weight: 1 + n % 5, is_borrower: n < borrowers),
+    )
     served = cores
       .map(List.filled_by(threads, thread => thread), thread => {
         tasks
@@ -80,7 +88,10 @@ fn run_crowd(
     charged = report.groups.sum(group => group.held.micros()) * 1us
     if served != Room.visits() { panic("{served} calls succeeded, but {Room.visits()} ran") }
     if charged != report.held or charged > elapsed { panic("{charged} was charged in {elapsed}") }
+    if report.groups.any(group => group.borrowed > group.held) { panic("a loan wasn't charged") }
+    borrowed = report.groups.sum(group => group.borrowed.micros()) * 1us
     Console.print("{group_count} groups: {served} visits held it for {charged} of {elapsed}")
+    if borrowers > 0 { Console.print("  and {borrowed} of that was borrowed") }
   }
 }
 
@@ -95,6 +106,18 @@ fn main() {
     run_crowd(Options {}, 1, tasks_per_thread: 2, visits_per_task: 20_000)
     run_crowd(Options {}, 8, tasks_per_thread: 2500, visits_per_task: 4)
     run_crowd(Options { slice: 0s }, 10_000, tasks_per_thread: 2500, visits_per_task: 4)
+
+    for slice in [0s, 50us] {
+      run_crowd(Options { slice }, 8, tasks_per_thread: 1, visits_per_task: 3000, borrowers: 6)
+    }
+
+    run_crowd(
+      Options { slice: 0s },
+      10_000,
+      tasks_per_thread: 2500,
+      visits_per_task: 4,
+      borrowers: 10_000,
+    )
 
     // Here every hold is brief, so callers take the shortcut, and waiters nap.
     run_crowd(Options {}, 1, tasks_per_thread: 2, visits_per_task: 200_000, may_sleep: false)
