@@ -4,6 +4,8 @@
 
 part of arbiter
 
+import hint
+
 // The turn of the group that last won the lock. `mode` is that of the request that won it, and
 // `par` is the ledger's at that moment. It ends before `ends_at` if its owner stays away.
 data Slice { owner: Size, mode: Mode, ends_at: Int, par: i128 }
@@ -151,8 +153,9 @@ fn Books.advance(edit self, now: Ticks, edit granted: List<Ticket>) {
 fn Books.line_alarm(self) -> Alarm? {
   group = try @first_in_line()
   ticket = try @requests.first_waiting(group)
-  turn_at = sooner(@held_up_until(@requests.get(ticket)), @stays_first_until(group))
-  Alarm { at: try sooner(turn_at, @loan_held_up_until(group)), ticket }
+  var at = sooner(@held_up_until(@requests.get(ticket)), @stays_first_until(group))
+  if @loans.is_borrower(group) { at = sooner(at, @loan_held_up_until(group)) }
+  Alarm { at: try at, ticket }
 }
 
 // When the first in line may be let in, if time is all that holds it up. This ignores whether the
@@ -168,9 +171,10 @@ fn Books.held_up_until(self, request: Request) -> Ticks? {
   if at > @now() { at } else { none }
 }
 
-// The same, for a loan. That waits for the end of any slice, even one that's open to readers.
+// The same, for a borrower's loan. That waits for the end of any slice, even one that's open to
+// readers.
 fn Books.loan_held_up_until(self, group: Size) -> Ticks? {
-  if not @loans.is_borrower(group) or not @sits_out(group, @line.size()) { return none }
+  if not @sits_out(group, @line.size()) { return none }
 
   var at = @now()
   if @exceeded_limit(group) is some(limit) { at = try @ledger.stays_ahead_until(group, limit) }
@@ -217,8 +221,13 @@ fn Books.move_clock(edit self, now: Ticks) {
   if now == @now() { return }
 
   @count_wasted_time(now)
-  @loans.charge(now - @now())
-  @ledger.advance(now, @is_lent())
+  if @loans.lent_to is some(group) {
+    @loans.charge(group, now - @now())
+    @ledger.advance_on_loan(now)
+  } else {
+    @ledger.advance(now)
+  }
+
   @end_slice_if_over()
 }
 
@@ -282,18 +291,20 @@ inline fn Books.grant_waiters(edit self, edit granted: List<Ticket>) {
     and @spares_readers()
     and @has_granted_since(old self, granted)
 
-  if @is_lent() and @has_ready_waiter() { @recall_loan() }
+  if @is_lent() { @recall_if_wanted() }
   while not @has_writer and @next_in_line() is some(ticket) {
     invariant @is_sound() and @has_granted_since(old self, granted)
 
     proof @reflects_tickets()
     proof @has_only_readers()
     request = @requests.get(ticket)
-    is_loan = not @may_enter(request, @line.size())
-    if is_loan and not @may_lend_to(request.group) { return }
+    if not @may_enter(request, @line.size()) {
+      if not @may_lend_to(request.group) { return }
+      @loans.lend(request.group)
+    }
+
     @grant(ticket)
     granted.push(ticket)
-    if is_loan { @loans.lend(request.group) }
   }
 
   proof @has_only_readers()
@@ -449,8 +460,7 @@ fn Books.start_turn(edit self, request: Request, is_spared: Bool) {
   if is_spared { return @start_hold(request) }
 
   if not @owns_slice(request.group) and @ledger.is_ahead(request.group) {
-    @ledger.waive_cooling_off(request.group)
-    for holder in @ledger.meter.holders { @loans.note_waiver(holder, @ledger.debt(holder)) }
+    @waive_cooling_off(request.group)
   }
 
   if @slice is none and @slice_length > 0 {
@@ -459,6 +469,13 @@ fn Books.start_turn(edit self, request: Request, is_spared: Bool) {
   }
 
   @start_hold(request)
+}
+
+// This takes as much off every other group's debt.
+fn Books.waive_cooling_off(edit self, group: Size) {
+  hint.no_inline()
+  @ledger.waive_cooling_off(group)
+  for holder in @ledger.meter.holders { @loans.note_waiver(holder, @ledger.debt(holder)) }
 }
 
 // Returns the only waiter that may be granted next. Nobody passes it, even if it can't enter yet,
@@ -534,6 +551,12 @@ fn Books.exceeded_limit(self, group: Size) -> i128? {
 
 fn Books.is_lent(self) -> Bool { @loans.lent_to is not none }
 
+// If the first in line is sitting out, so is every waiter.
+fn Books.recall_if_wanted(edit self) {
+  hint.no_inline()
+  if @has_ready_waiter() { @recall_loan() }
+}
+
 // If the lock is on loan, this makes that an ordinary hold.
 fn Books.recall_loan(edit self) {
   if @loans.lent_to is some(group) { @loans.recall(group, @ledger.debt(group)) }
@@ -566,19 +589,21 @@ fn Books.end_wait(edit self, request: Request) {
   @update_line(request.group)
 }
 
-fn Books.start_hold(edit self, request: Request) {
+inline fn Books.start_hold(edit self, request: Request) {
   proved require @ledger.standing(request.group).holds
     < @ledger.standing(request.group).open_requests
 
-  group = request.group
-  if @loans.debt_limit(group) is some(limit)
-      and @ledger.debt(group) <= limit
-      and not @ledger.meter.is_holding(group) {
+  if @loans.is_borrower(request.group) { @lift_limit_if_met(request.group) }
+  @has_writer = request.mode == :write
+  @ledger.start_hold(request.group)
+}
+
+// Only a hold adds to a debt, so it's enough to do this before each one begins.
+fn Books.lift_limit_if_met(edit self, group: Size) {
+  hint.no_inline()
+  if @exceeded_limit(group) is none and not @ledger.meter.is_holding(group) {
     @loans.lift_limit(group)
   }
-
-  @has_writer = request.mode == :write
-  @ledger.start_hold(group)
 }
 
 fn Books.end_hold(edit self, request: Request) {

@@ -11,6 +11,7 @@
 //
 // A group is *active* while it has a request open, and for `idle_after` ticks more.
 
+import hint
 import ./meter { Meter }
 import ./units { Mode, Ticks, Weight }
 
@@ -299,7 +300,7 @@ pub fn Ledger.end_hold(edit self, group: Size) {
 }
 
 // Charges the holders for the time up to `now`, and moves par on.
-pub fn Ledger.advance(edit self, now: Ticks, is_lent: Bool = false) {
+pub inline fn Ledger.advance(edit self, now: Ticks) {
   require now >= @now
   spec span = now - old @now
   claim @now == now and @has_options_of(old self) and @group_count() == (old self).group_count()
@@ -313,17 +314,11 @@ pub fn Ledger.advance(edit self, now: Ticks, is_lent: Bool = false) {
     }
   }
 
-  // Only holders' usage rises, by the time that passed over their total weight, or on loan by as
-  // much as par. A group turns idle just when it has been away for `idle_after`.
-  claim @class_usage - old @class_usage
-    == if (old @meter).is_free() {
-      0
-    } else if is_lent {
-      @par - old @par
-    } else {
-      span * (full_tick / (old @meter).class_weight())
-    }
-
+  // Only holders' usage rises, by the time that passed over their total weight. A group turns idle
+  // just when it has been away for `idle_after`.
+  claim @class_usage
+    == old @class_usage
+      + if (old @meter).is_free() { 0 } else { span * (full_tick / (old @meter).class_weight()) }
   claim every group: Int {
     before = (old self).standing(group)
     @standing(group) == Standing {
@@ -337,9 +332,11 @@ pub fn Ledger.advance(edit self, now: Ticks, is_lent: Bool = false) {
     @turns_idle_in_time(group)
   }
 
-  ticks = now - @now
-  first_par = @par
-  @meter.charge(ticks)
+  @meter.charge(now - @now)
+  if not @meter.is_free() {
+    @class_usage += i128(now - @now) * tick_cost(@meter.class_weight())
+  }
+
   spec charged = self
   while @now < now {
     invariant @now <= now and @has_retired_since(charged, @now)
@@ -350,13 +347,14 @@ pub fn Ledger.advance(edit self, now: Ticks, is_lent: Bool = false) {
     proof heap_root_is_minimum(@reminders.items(), is_sooner)
     @now = until
   }
+}
 
-  if @meter.is_free() { return }
-  @class_usage += if is_lent {
-    @par - first_par
-  } else {
-    i128(ticks) * tick_cost(@meter.class_weight())
-  }
+// The same, while the lock is on loan. The holder is charged as usual, but its debt stays as it is.
+pub fn Ledger.advance_on_loan(edit self, now: Ticks) {
+  hint.no_inline()
+  lead = @class_usage - @par
+  @advance(now)
+  @class_usage = @par + lead
 }
 
 // How far below par a group may be when it comes back after having no request open.

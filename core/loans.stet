@@ -34,10 +34,7 @@ pub fn Loans.debt_limit(self, group: Size) -> i128? { try @find(group)?.old_debt
 
 pub fn Loans.lend(edit self, group: Size) { @lent_to = group }
 
-// Counts time that has passed as borrowed, if the lock is on loan.
-pub fn Loans.charge(edit self, ticks: Ticks) {
-  if @lent_to is some(group) { @borrower(group).borrowed += ticks }
-}
+pub fn Loans.charge(edit self, group: Size, ticks: Ticks) { @borrower(group).borrowed += ticks }
 
 // Ends the loan, if there is one.
 pub fn Loans.end(edit self) { @lent_to = none }
