@@ -58,7 +58,7 @@ pub type Ledger {
   pub readonly open_writes: Size = 0,
   pub readonly writers_idle_at: Int = 0,
 }
-  claim @class_usage >= 0 and @accounts.size == @meter.group_count()
+  claim @class_usage >= 0 and @active.pace >= 0 and @accounts.size == @meter.group_count()
   claim @active.groups == @accounts.count(account => account.is_active)
   claim @active.weight
     == @accounts.sum(account => if account.is_active { account.weight } else { 0 })
@@ -303,31 +303,13 @@ pub fn Ledger.end_hold(edit self, group: Size) {
 pub inline fn Ledger.advance(edit self, now: Ticks) {
   require now >= @now
   spec span = now - old @now
-  claim @now == now and @has_options_of(old self) and @group_count() == (old self).group_count()
-  claim @meter.total == (old @meter).total + if (old @meter).is_free() { 0 } else { span }
-  claim every group: Int {
-    before = (old @meter).charge_of(group)
-    if @standing(group).holds > 0 {
-      @meter.charge_of(group) >= before
-    } else {
-      @meter.charge_of(group) == before
-    }
-  }
+  claim @now == now and @par >= old @par and @has_charged_since(old self)
 
-  // Only holders' usage rises, by the time that passed over their total weight. A group turns idle
-  // just when it has been away for `idle_after`.
+  // Only holders' usage rises, by the time that passed over their total weight.
   claim @class_usage
     == old @class_usage
       + if (old @meter).is_free() { 0 } else { span * (full_tick / (old @meter).class_weight()) }
-  claim every group: Int {
-    before = (old self).standing(group)
-    @standing(group) == Standing {
-      ..before,
-      usage: before.usage + if before.holds > 0 { @class_usage - old @class_usage } else { 0 },
-      is_active: before.is_active
-        and (before.open_requests > 0 or now < before.left_at + @idle_after),
-    }
-  } by {
+  claim every group: Int { @has_aged_since(old self, group) } by {
     (old self).turns_idle_in_time(group)
     @turns_idle_in_time(group)
   }
@@ -339,7 +321,7 @@ pub inline fn Ledger.advance(edit self, now: Ticks) {
 
   spec charged = self
   while @now < now {
-    invariant @now <= now and @has_retired_since(charged, @now)
+    invariant @now <= now and @par >= charged.par and @has_retired_since(charged, @now)
 
     until = min(now, @pace_lasts_until())
     @par += i128(until - @now) * @pace()
@@ -351,6 +333,11 @@ pub inline fn Ledger.advance(edit self, now: Ticks) {
 
 // The same, while the lock is on loan. The holder is charged as usual, but its debt stays as it is.
 pub fn Ledger.advance_on_loan(edit self, now: Ticks) {
+  require now >= @now
+  claim @now == now and @has_charged_since(old self)
+  claim @class_usage - old @class_usage == @par - old @par
+  claim every group: Int { @has_aged_since(old self, group) }
+
   hint.no_inline()
   lead = @class_usage - @par
   @advance(now)
@@ -482,6 +469,33 @@ pub spec fn Ledger.differs_in(self, earlier: Ledger, group: Int) -> Bool {
     and every other: Int {
       other == group or @standing(other) == earlier.standing(other)
     }
+}
+
+// Whether the time since `earlier` has been charged once if the lock was held, and only to holders.
+pub spec fn Ledger.has_charged_since(self, earlier: Ledger) -> Bool {
+  @has_options_of(earlier)
+    and @group_count() == earlier.group_count()
+    and @meter.total
+      == earlier.meter.total + if earlier.meter.is_free() { 0 } else { @now - earlier.now }
+    and every group: Int {
+      if earlier.standing(group).holds > 0 {
+        @meter.charge_of(group) >= earlier.meter.charge_of(group)
+      } else {
+        @meter.charge_of(group) == earlier.meter.charge_of(group)
+      }
+    }
+}
+
+// Whether only time has changed a group's standing since `earlier`. A holder's usage has risen with
+// the class's, and a group has turned idle just if it has been away for `idle_after`.
+pub spec fn Ledger.has_aged_since(self, earlier: Ledger, group: Int) -> Bool {
+  before = earlier.standing(group)
+  @standing(group) == Standing {
+    ..before,
+    usage: before.usage + if before.holds > 0 { @class_usage - earlier.class_usage } else { 0 },
+    is_active: before.is_active
+      and (before.open_requests > 0 or @now < before.left_at + @idle_after),
+  }
 }
 
 pub spec fn Ledger.has_changed_holds(self, earlier: Ledger, group: Int, change: Int) -> Bool {

@@ -207,17 +207,7 @@ spec fn Books.has_granted_since(self, earlier: Books, granted: [Ticket]) -> Bool
 
 // Whether the time since `earlier` has been charged to those who held the lock then.
 spec fn Books.has_charged_since(self, earlier: Books) -> Bool {
-  (meter, before) = (@ledger.meter, earlier.ledger.meter)
-  @has_options_of(earlier)
-    and @group_count() == earlier.group_count()
-    and meter.total == before.total + if earlier.is_free() { 0 } else { @now() - earlier.now() }
-    and every group: Int {
-      if earlier.ledger.standing(group).holds > 0 {
-        meter.charge_of(group) >= before.charge_of(group)
-      } else {
-        meter.charge_of(group) == before.charge_of(group)
-      }
-    }
+  @has_options_of(earlier) and @ledger.has_charged_since(earlier.ledger)
 }
 
 spec fn Books.surviving_slice(self, earlier: Books) -> Slice? {
