@@ -286,7 +286,16 @@ pub fn Arbiter.next_alarm(self) -> Alarm? {
 // group's. That's as of `now()`, so call `advance` first if time has passed.
 pub fn Arbiter.should_give_way(self, group: Size) -> Bool {
   require group < @group_count()
+  claim result
+    == (@is_held_by(group)
+      and @next_waiter() is some(asked)
+      and asked.group != group
+      and not @sits_out(asked)
+      and not @waits_for_slice(asked))
 
+  proof @matches_books()
+  proof @books.reflects_tickets()
+  proof @books.requests.counts_writes()
   is_holding =
     @books.ledger.meter.is_holding(group) or (@shortcut is :taken(owner, _) and owner == group)
   is_holding and @books.is_due_to_other(group)

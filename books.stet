@@ -489,6 +489,8 @@ fn Books.next_in_line(self) -> Ticket? {
     every group: Int { @requests.front(group) is none }
   }
 
+  claim if @slice is some(slice) and @requests.front(slice.owner) is some(own) { result == own }
+
   if @first_in_slice() is some(ticket) { return ticket }
   @requests.first_waiting(try @first_in_line())
 }

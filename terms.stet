@@ -58,6 +58,23 @@ spec fn Arbiter.is_writer_active(self) -> Bool {
   @now() < @writers_idle_at() or any ticket: Ticket { @is_write(ticket) }
 }
 
+// What the only waiter that may be granted next asked for.
+spec fn Arbiter.next_waiter(self) -> Request? { @waiter(try @books.next_in_line()) }
+
+spec fn Arbiter.sits_out(self, asked: Request) -> Bool {
+  @lag(asked.group) < 0
+    and @books.slice?.owner != asked.group
+    and @books.requests.waiting_groups() < @books.ledger.active_groups()
+    and @is_writer_active()
+}
+
+// Whether the next waiter has to wait for another group's slice to end.
+spec fn Arbiter.waits_for_slice(self, asked: Request) -> Bool {
+  @books.slice is some(slice)
+    and slice.owner != asked.group
+    and not (slice.mode == :read and asked.mode == :read)
+}
+
 spec fn Arbiter.writers_idle_at(self) -> Int { @books.ledger.writers_idle_at }
 
 // Whether releasing a ticket has kept the writers active for `idle_after`, just if it was a write.
