@@ -51,6 +51,7 @@ pub type Arbiter {
   claim @books.is_sound()
     and @books.is_settled()
     and @books.spares_readers()
+    and @books.recalls_loans()
     and @has_sound_shortcut()
 
   // Each tick in which anyone held the lock is charged once, and only to groups that held it.
@@ -151,6 +152,22 @@ pub proof fn Arbiter.spares_readers(self) {
     }
   }
 
+  @books.reflects_tickets()
+  @books.requests.counts_writes()
+}
+
+// A loan that hasn't been recalled is a hold beside no other group's and outside any slice. Its
+// group is still in debt, and every waiter is sitting out.
+pub proof fn Arbiter.lends_only_idle_time(self, ticket: Ticket) {
+  claim if @books.loans.lent_to is some(borrower) {
+    @is_held_by(borrower)
+      and @lag(borrower) < 0
+      and @books.slice is none
+      and (@holder(ticket) is not some(held) or held.group == borrower)
+      and (@waiter(ticket) is not some(asked) or @sits_out(asked))
+  }
+
+  @matches_books()
   @books.reflects_tickets()
   @books.requests.counts_writes()
 }

@@ -24,7 +24,10 @@ type Books {
 }
 
 fn Books.new(options: Options) -> Books {
-  claim result.is_sound() and result.is_settled() and result.spares_readers()
+  claim result.is_sound()
+    and result.is_settled()
+    and result.spares_readers()
+    and result.recalls_loans()
 
   Books {
     slice_length: options.slice,
@@ -37,8 +40,9 @@ fn Books.new(options: Options) -> Books {
 }
 
 fn Books.add_group(edit self, weight: Weight, is_borrower: Bool) {
-  proved require @is_sound() and @is_settled() and @spares_readers()
-  claim @is_sound() and @is_settled() and @spares_readers() and @requests.is_like(old @requests)
+  proved require @is_sound() and @is_settled() and @spares_readers() and @recalls_loans()
+  claim @is_sound() and @is_settled() and @spares_readers() and @recalls_loans()
+  claim @requests.is_like(old @requests)
 
   if is_borrower { @loans.add_borrower(@ledger.group_count()) }
   @ledger.add_group(weight)
@@ -289,21 +293,24 @@ inline fn Books.grant_waiters(edit self, edit granted: List<Ticket>) {
   claim @is_sound()
     and @is_settled()
     and @spares_readers()
+    and @recalls_loans()
     and @has_granted_since(old self, granted)
 
   if @is_lent() { @recall_if_wanted() }
   while not @has_writer and @next_in_line() is some(ticket) {
-    invariant @is_sound() and @has_granted_since(old self, granted)
+    invariant @is_sound() and @recalls_loans() and @has_granted_since(old self, granted)
 
     proof @reflects_tickets()
     proof @has_only_readers()
     request = @requests.get(ticket)
-    if not @may_enter(request, @line.size()) {
-      if not @may_lend_to(request.group) { return }
-      @loans.lend(request.group)
+    if @may_enter(request, @line.size()) {
+      @grant(ticket)
+    } else if @may_lend_to(request.group) {
+      @lend(ticket)
+    } else {
+      return
     }
 
-    @grant(ticket)
     granted.push(ticket)
   }
 
@@ -311,11 +318,11 @@ inline fn Books.grant_waiters(edit self, edit granted: List<Ticket>) {
 }
 
 fn Books.grant(edit self, ticket: Ticket) {
-  proved require @is_sound()
+  proved require @is_sound() and not @is_lent()
   proved require @requests.waiter(ticket) is some(asked)
     and @has_room_for(asked.mode)
     and @is_entitled(asked, @slice)
-  claim @is_sound() and @has_granted_since(old self, [ticket])
+  claim @is_sound() and not @is_lent() and @has_granted_since(old self, [ticket])
   claim (old @requests).waiter(ticket) is some(asked)
     and not @has_let_off(old self, asked.group, (old @requests).waiting_groups())
 
@@ -326,6 +333,26 @@ fn Books.grant(edit self, ticket: Ticket) {
   @start_turn(request, is_spared)
   @end_wait(request)
   proof @ledger.is_free_without_holds()
+}
+
+// Every loan begins here.
+fn Books.lend(edit self, ticket: Ticket) {
+  // The lock would have stayed free, and no waiting group is further behind than the borrower.
+  proved require @is_sound() and @is_free() and @slice is none and @all_sit_out()
+  proved require @requests.waiter(ticket) is some(asked)
+    and @loans.is_borrower(asked.group)
+    and @is_furthest_behind(asked.group)
+  claim @is_sound() and @recalls_loans() and @has_granted_since(old self, [ticket])
+
+  // It starts no slice, and changes nobody's debt or credit.
+  claim @slice is none and every group: Int { @ledger.lag(group) == (old @ledger).lag(group) }
+
+  hint.no_inline()
+  proof @reflects_tickets()
+  proof @ledger.is_free_without_holds()
+  group = @requests.get(ticket).group
+  @grant(ticket)
+  @loans.lend(group)
 }
 
 // Enters a request in the ledger. One of the next three functions has to follow.
@@ -346,6 +373,7 @@ inline fn Books.open_request(edit self, request: Request) {
 // Starts a hold for the slice's owner.
 fn Books.reenter(edit self, request: Request) -> Ticket {
   proved require @is_sound_but(request)
+    and @owns_slice(request.group)
     and request.group < @group_count()
     and @has_room_for(request.mode)
   claim @has_issued(old self, result) and @requests.holder(result) == request
@@ -440,6 +468,7 @@ fn Books.start_turn(edit self, request: Request, is_spared: Bool) {
   spec before = (old @ledger).standing(request.group)
   claim @ledger.standing(request.group) == Standing { ..before, holds: before.holds + 1 }
   claim @ledger.differs_in(old @ledger, request.group) and @has_writer == (request.mode == :write)
+  claim @loans.lent_to == (old @loans).lent_to
   claim @group_count() == (old self).group_count()
     and @ledger.active_groups() == (old @ledger).active_groups()
   claim @ledger.par
@@ -555,6 +584,9 @@ fn Books.is_lent(self) -> Bool { @loans.lent_to is not none }
 
 // If the first in line is sitting out, so is every waiter.
 fn Books.recall_if_wanted(edit self) {
+  proved require @is_sound()
+  claim @is_sound() and @recalls_loans()
+
   hint.no_inline()
   if @has_ready_waiter() { @recall_loan() }
 }

@@ -17,7 +17,11 @@ pub type Loans {
   pub readonly lent_to: Size? = none,
 }
 
-pub fn Loans.new() -> Loans { Loans {} }
+pub fn Loans.new() -> Loans {
+  claim result.lent_to is none
+
+  Loans {}
+}
 
 pub fn Loans.add_borrower(edit self, group: Size) {
   @borrowers.grow_to(group + 1, none)

@@ -14,6 +14,7 @@ spec fn Books.is_sound_but(self, asking: Request?) -> Bool {
     and @lines_up_waiters()
     and @keeps_writers_alone()
     and @has_timely_slice()
+    and @has_lone_loan()
     and 0 <= @ledger.meter.total <= @now()
 }
 
@@ -72,6 +73,15 @@ spec fn Books.has_timely_slice(self) -> Bool {
       and not @is_gone(slice.owner, @now()))
 }
 
+spec fn Books.has_lone_loan(self) -> Bool {
+  borrower = @loans.lent_to else return true
+  @slice is none
+    and @ledger.lag(borrower) < 0
+    and not @is_free()
+    and @ledger.standing(borrower).holds == 1
+    and every group: Int { group == borrower or @ledger.standing(group).holds == 0 }
+}
+
 spec fn Books.is_gone(self, group: Int, time: Int) -> Bool {
   standing = @ledger.standing(group)
   standing.open_requests == 0 and time >= standing.left_at + @linger
@@ -115,6 +125,18 @@ spec fn Books.spares_readers(self) -> Bool {
     or (@slice is some(slice)
       and (slice.mode == :write or @requests.front(slice.owner) is not none))
     or every group: Int { @requests.front(group) is none }
+}
+
+// Whether the lock is on loan only while every waiter has to sit out.
+spec fn Books.recalls_loans(self) -> Bool { @loans.lent_to is none or @all_sit_out() }
+
+spec fn Books.all_sit_out(self) -> Bool {
+  every group: Int {
+    @requests.front(group) is none
+      or (@ledger.lag(group) < 0
+        and @requests.waiting_groups() < @ledger.active_groups()
+        and @ledger.has_writers())
+  }
 }
 
 // Whether a group was ahead in `earlier`, with some active group not in line, and yet has had a
@@ -229,6 +251,7 @@ spec fn Books.follows(self, earlier: Books, granted: [Ticket]) -> Bool {
   @is_sound()
     and @is_settled()
     and @spares_readers()
+    and @recalls_loans()
     and @has_charged_since(earlier)
     and @is_fair_since(earlier, @surviving_slice(earlier))
     and every ticket: Ticket { granted.has(ticket) == @was_granted(earlier, ticket) }
