@@ -225,14 +225,38 @@ fn Books.move_clock(edit self, now: Ticks) {
   if now == @now() { return }
 
   @count_wasted_time(now)
+  @charge_holders(now)
+  @end_slice_if_over()
+}
+
+inline fn Books.charge_holders(edit self, now: Ticks) {
+  proved require @has_lone_loan()
+  spec span = now - (old self).now()
+
+  // On loan, a holder's debt neither grows nor wears off. Any other hold counts in full.
+  claim every group: Int {
+    if (old @loans).lent_to == group {
+      @ledger.lag(group) == (old @ledger).lag(group)
+    } else if (old @ledger).standing(group).holds > 0 {
+      @usage(group) == (old self).usage(group) + (old @ledger).cost_to_holders(span)
+    } else {
+      @usage(group) == (old self).usage(group)
+    }
+  }
+
+  // Just the time on loan counts as borrowed.
+  claim every group: Size {
+    @loans.borrowed(group)
+      == (old @loans).borrowed(group) + if (old @loans).lent_to == group { span } else { 0 }
+  }
+
+  proof @ledger.is_free_without_holds()
   if @loans.lent_to is some(group) {
     @loans.charge(group, now - @now())
     @ledger.advance_on_loan(now)
   } else {
     @ledger.advance(now)
   }
-
-  @end_slice_if_over()
 }
 
 inline fn Books.end_slice_if_over(edit self) {

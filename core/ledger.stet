@@ -306,9 +306,7 @@ pub inline fn Ledger.advance(edit self, now: Ticks) {
   claim @now == now and @par >= old @par and @has_charged_since(old self)
 
   // Only holders' usage rises, by the time that passed over their total weight.
-  claim @class_usage
-    == old @class_usage
-      + if (old @meter).is_free() { 0 } else { span * (full_tick / (old @meter).class_weight()) }
+  claim @class_usage == old @class_usage + (old self).cost_to_holders(span)
   claim every group: Int { @has_aged_since(old self, group) } by {
     (old self).turns_idle_in_time(group)
     @turns_idle_in_time(group)
@@ -447,6 +445,11 @@ pub spec fn Ledger.lag(self, group: Int) -> Int { @par - @standing(group).usage 
 
 // What holding the lock alone for some ticks adds to the group's usage.
 pub spec fn Standing.worth(self, ticks: Int) -> Int { ticks * (full_tick / max(@weight, 1)) }
+
+// What some ticks add to the usage of each group that holds the lock, unless it's on loan.
+pub spec fn Ledger.cost_to_holders(self, ticks: Int) -> Int {
+  if @meter.is_free() { 0 } else { ticks * (full_tick / @meter.class_weight()) }
+}
 
 // How far below par a group may be if it comes back now. That's `max_credit` after a break of
 // `idle_after`. Before then it may keep what it left with, less a tick for each tick of the break.
