@@ -167,7 +167,6 @@ pub proof fn Arbiter.lends_only_idle_time(self, ticket: Ticket) {
       and (@waiter(ticket) is not some(asked) or @sits_out(asked))
   }
 
-  @matches_books()
   @books.reflects_tickets()
   @books.requests.counts_writes()
 }

@@ -372,7 +372,6 @@ fn Books.lend(edit self, ticket: Ticket) {
   claim @slice is none and every group: Int { @ledger.lag(group) == (old @ledger).lag(group) }
 
   hint.no_inline()
-  proof @reflects_tickets()
   proof @ledger.is_free_without_holds()
   group = @requests.get(ticket).group
   @grant(ticket)
