@@ -183,3 +183,27 @@ test "brief calls beside sleeping waiters get exact answers" (seed: u32) {
     for holder in twins.holders() { twins.release(holder, Int(rng.below(4) == 0)) }
   }
 }
+
+// The runs above seldom keep several groups in debt at once. Here group 0 is weighty and mostly
+// away, so the others borrow, queue behind their own loans and have debts waived while they read.
+test "borrowers that stay in debt get exact answers" (seed: u32) {
+  set_time_limit(120s)
+  var rng = random.new(seed)
+  var twins = Twins.new(rng.below(4), rng.below(4), idle_after: 20 + rng.below(200), linger: 0)
+  twins.add_group(1 + rng.below(8), is_borrower: false)
+  for _ in 0..2 { twins.add_group(1 + rng.below(2), is_borrower: true) }
+
+  write_percent = 10 + rng.below(50)
+  for _ in 0..300 {
+    ticks = any_size(edit rng, 4)
+    if rng.below(5) >= twins.open.size {
+      group = if rng.below(10) == 0 { 0 } else { 1 + rng.below(2) }
+      _ = twins.request(group, rng.below(100) < write_percent, ticks)
+    } else if rng.choice(if rng.below(6) == 0 { twins.open } else { twins.holders() })
+        is some(ticket) {
+      twins.release(ticket, ticks)
+    } else {
+      twins.advance(ticks)
+    }
+  }
+}

@@ -1,7 +1,7 @@
 // Worked cases, in which `advance` is called at each alarm and before asking about giving way, and
 // at no other time.
 
-import ../arbiter { Arbiter, Mode, Options, Ticket, Ticks, Weight }
+import ../arbiter { Alarm, Arbiter, Mode, Options, Ticket, Ticks, Weight }
 
 const a = 0
 const b = 1
@@ -385,4 +385,14 @@ test "a loan waits for the end of a slice" {
   loan = timeline.ask(a, :write, 20)
   timeline.release(waiter, 21)
   expect timeline.granted_at(waiter) == 20 and timeline.granted_at(loan) == 30
+}
+
+test "a borrower's waiter isn't woken early to find that it's still first in line" {
+  var timeline = after_two_long_writes(30)
+  _ = timeline.ask(a, :write, 50)
+  own = timeline.ask(a, :write, 50)
+  _ = timeline.ask(c, :write, 50)
+
+  // A is 10 behind C, and on loan gains only a quarter of each tick.
+  expect timeline.arbiter.next_alarm() == Alarm { at: 90, ticket: own }
 }
