@@ -4,8 +4,6 @@
 
 part of arbiter
 
-import hint
-
 // The turn of the group that last won the lock. `mode` is that of the request that won it, and
 // `par` is the ledger's at that moment. It ends before `ends_at` if its owner stays away.
 data Slice { owner: Size, mode: Mode, ends_at: Int, par: i128 }
@@ -371,7 +369,6 @@ fn Books.lend(edit self, ticket: Ticket) {
   // It starts no slice, and changes nobody's debt or credit.
   claim @slice is none and every group: Int { @ledger.lag(group) == (old @ledger).lag(group) }
 
-  hint.no_inline()
   proof @ledger.is_free_without_holds()
   group = @requests.get(ticket).group
   @grant(ticket)
@@ -525,7 +522,6 @@ fn Books.start_turn(edit self, request: Request, is_spared: Bool) {
 
 // This takes as much off every other group's debt.
 fn Books.waive_cooling_off(edit self, group: Size) {
-  hint.no_inline()
   @ledger.waive_cooling_off(group)
   for holder in @ledger.meter.holders { @loans.note_waiver(holder, @ledger.debt(holder)) }
 }
@@ -610,7 +606,6 @@ fn Books.recall_if_wanted(edit self) {
   proved require @is_sound()
   claim @is_sound() and @recalls_loans()
 
-  hint.no_inline()
   if @has_ready_waiter() { @recall_loan() }
 }
 
@@ -657,7 +652,6 @@ inline fn Books.start_hold(edit self, request: Request) {
 
 // Only a hold adds to a debt, so it's enough to do this before each one begins.
 fn Books.lift_limit_if_met(edit self, group: Size) {
-  hint.no_inline()
   if @exceeded_limit(group) is none and not @ledger.meter.is_holding(group) {
     @loans.lift_limit(group)
   }

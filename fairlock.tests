@@ -366,7 +366,7 @@ test rows_before_giving_way {
   :read, :read   => 50
 }
 
-test "a holder that never lets its core's waiter wake is still told to give way, and keeps the lock" {
+test "a holder is told to give way though the waiter's timer is late, and keeps the lock" {
   sim.set_max_delay(0ms)
   lock = Lock.new(Options { slice: 10ms })
   (export_job, desk) = (lock.add_group("export"), lock.add_group("desk"))

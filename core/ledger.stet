@@ -11,7 +11,6 @@
 //
 // A group is *active* while it has a request open, and for `idle_after` ticks more.
 
-import hint
 import ./meter { Meter }
 import ./units { Mode, Ticks, Weight }
 
@@ -336,7 +335,6 @@ pub fn Ledger.advance_on_loan(edit self, now: Ticks) {
   claim @class_usage - old @class_usage == @par - old @par
   claim every group: Int { @has_aged_since(old self, group) }
 
-  hint.no_inline()
   lead = @class_usage - @par
   @advance(now)
   @class_usage = @par + lead
