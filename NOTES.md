@@ -1,5 +1,11 @@
 # Notes
 
+## Open question
+- Should a higher weight multiply a group's credit? A group that isn't ahead keeps its place in
+  line, but a place that was worth 10 ms of holding at weight 1 is worth 10 s at weight 1,000. That
+  would break rule 5, and count the new weight for earlier time. So the group keeps the place for
+  one hold, and then loses the extra credit, as the rules on new weights below say.
+
 ## Rules that must always hold
 1. A writer never overlaps anyone.
 2. Each tick for which the lock is held is charged exactly once, however many readers overlap, and
@@ -27,6 +33,11 @@
     borrower that never gives way can't keep the others from their shares.
 13. A holder is told to give way exactly when only holders keep out the next waiter, and that waiter
     is another group's.
+14. A new weight counts from the moment that it's given, and never changes what was charged for
+    earlier time.
+15. A new weight leaves a group that's ahead of its share ahead by the same ticks of holding, and
+    any other group in its place in line. It makes no group active, and itself starts or ends no
+    hold or slice.
 
 ## Other rules that a user would notice
 - Apart from rule 10 and loans, a group that's cooling off sits out even if the lock stays free, as
@@ -77,5 +88,13 @@
 - When groups' readers overlap, each one's part is rounded up or down to whole ticks at each call,
   so that the parts add up exactly. The rounding favors no group, so after n calls a reported time
   is typically off by under √n ticks. The order in line doesn't depend on it.
-- Groups can't be removed, given a new weight or made borrowers later. An idle one costs only its
-  memory.
+- A call that gives a new weight looks for who's due, and for a recall, after the change. Groups
+  that are ahead can change places in line by it.
+- A new weight keeps both parts of a recalled group's debt in ticks: what it had at the recall, and
+  what it has added since.
+- A higher weight makes a group's credit worth more ticks, but only up to `max_credit`, or what it
+  was worth before if that's more. The rest only keeps the group's place in line. It's taken off
+  when one of its holds ends or its last waiter gives up, so it pays for no holding. A group that's
+  away loses it on coming back.
+- A lower weight makes a group's credit worth fewer ticks, since the group moves no further forward.
+- Groups can't be removed or made borrowers later. An idle one costs only its memory.
