@@ -288,6 +288,15 @@ pub fn Arbiter.advance(edit self, now: Ticks) {
   proof @books.reflects_tickets()
 }
 
+// Lets time pass as `advance` does, and gives a group a new weight from `now` on. A group that's
+// ahead of its share stays so by the same ticks of holding, and any other keeps its place in line.
+pub fn Arbiter.set_weight(edit self, group: Size, weight: Weight, now: Ticks) {
+  require group < @group_count(), now >= @now()
+
+  @close_shortcut()
+  @books.set_weight(group, weight, now, edit @granted)
+}
+
 // Says when `advance` is next needed, if no other call comes first. It may be early, but the lock
 // is never due to a waiter before then, and nor is a loan or its recall. Ask again after each call.
 pub fn Arbiter.next_alarm(self) -> Alarm? {

@@ -280,3 +280,24 @@ test credit_used {
   true, false, 130  => 10
   true, true, 107   => 2  // The export is cooling off, so no alarm was missed.
 }
+
+test "a new weight keeps a hold that was taken by the shortcut" {
+  var arbiter = arbiter_for([1], slice: 10, idle_after: 100)
+  arbiter.release(arbiter.request(0, :write, 0), 1)
+  holder = arbiter.try_reenter(0, :write, 1) else panic("the shortcut is closed")
+  arbiter.set_weight(0, 5, now: each(1, 3))
+  expect arbiter.status(holder) == :holding
+  arbiter.release(holder, 5)
+  expect arbiter.report(0) == GroupReport { weight: 5, held: 5, longest_wait: 0 }
+}
+
+test "the largest debt can go between the lightest and the heaviest weights" {
+  last = (1 << 62) - 1
+  (first, second) = each((1, 1_000_000), (1_000_000, 1))
+  var arbiter = arbiter_for([first, 1_000_000], slice: 0, idle_after: last)
+  arbiter.release(arbiter.request(desk, :write, 0), 0)
+  arbiter.release(arbiter.request(export_job, :write, 0), last - 1)
+  again = arbiter.request(export_job, :write, last - 1)
+  for weight in [second, first, second] { arbiter.set_weight(export_job, weight, last - 1) }
+  expect arbiter.follow_alarms(again) == last and arbiter.total_held() == last - 1
+}

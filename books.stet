@@ -150,6 +150,24 @@ fn Books.advance(edit self, now: Ticks, edit granted: List<Ticket>) {
   @grant_waiters(edit granted)
 }
 
+fn Books.set_weight(
+  edit self,
+  group: Size,
+  weight: Weight,
+  now: Ticks,
+  edit granted: List<Ticket>,
+) {
+  granted.clear()
+  @move_clock(now)
+  if weight != @ledger.weight(group) { @change_weight(group, weight) }
+  @grant_waiters(edit granted)
+}
+
+fn Books.change_weight(edit self, group: Size, weight: Weight) {
+  @ledger.set_weight(group, weight)
+  @update_line(group)
+}
+
 // Says when the first in line may next be let in, recall a loan or get one, or else lose its place
 // to one who may.
 fn Books.line_alarm(self) -> Alarm? {

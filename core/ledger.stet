@@ -188,6 +188,24 @@ pub fn Ledger.spend_credit(edit self, group: Size, ticks: Ticks, up_to: i128) {
   }
 }
 
+// Gives a group a new weight. If it's ahead, it stays so by the same ticks of holding. Otherwise it
+// keeps its usage, and so its place in line.
+pub fn Ledger.set_weight(edit self, group: Size, weight: Weight) {
+  debt = @debt(group)
+  edit account = @accounts[group]
+  if debt > 0 {
+    account.usage += rescale(debt, from: account.weight, to: weight) - debt
+  }
+
+  if account.is_active {
+    @active.leave(account.weight)
+    @active.join(weight)
+  }
+
+  account.weight = weight
+  @meter.set_weight(group, weight)
+}
+
 // Records that a group has asked for the lock.
 pub fn Ledger.open_request(edit self, group: Size, mode: Mode) {
   spec before = (old self).standing(group)
@@ -406,6 +424,12 @@ fn Active.leave(edit self, weight: Weight) {
 
 // What one tick adds to the usage of each of some groups, if they share it and have this weight.
 fn tick_cost(weight: Int) -> Int { full_tick / weight }
+
+// The usage that stands for as many ticks of holding at another weight. It's rounded up, so that no
+// debt vanishes.
+fn rescale(usage: i128, from: Weight, to: Weight) -> i128 {
+  usage.mul_div(tick_cost(to), tick_cost(from), :ceiling) else panic("no debt outlasts all time")
+}
 
 fn is_sooner(a: Reminder, b: Reminder) -> Bool { a.at < b.at }
 

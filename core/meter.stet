@@ -102,6 +102,23 @@ pub fn Meter.end_hold(edit self, group: Size) -> Bool {
   true
 }
 
+// Changes the weight by which a group shares in later charges, if it holds the lock.
+pub fn Meter.set_weight(edit self, group: Size, weight: Weight) {
+  claim @holds_of(group) == (old self).holds_of(group)
+  claim @weight_of(group) == if @holds_of(group) > 0 { weight } else { 0 }
+  claim @has_charges_of(old self) and @has_holds_of(old self, but: group)
+  claim @group_count() == (old self).group_count() and @is_free() == (old self).is_free()
+
+  holds = @tabs[group].holds
+  if holds == 0 { return }
+
+  // It leaves the holders, which settles its part so far, and joins them again.
+  @tabs[group].holds = 1
+  _ = @end_hold(group)
+  _ = @start_hold(group, weight)
+  @tabs[group].holds = holds
+}
+
 // Charges some ticks to the groups that hold the lock, split by their weights. Each pays its exact
 // part, rounded up or down to a whole tick.
 pub fn Meter.charge(edit self, ticks: Ticks) {

@@ -31,6 +31,18 @@ test "overlapping groups split the time by weight" {
   expect meter.charges() == [25, 75]
 }
 
+test "a new weight splits only later time, and keeps all of a group's holds" {
+  var meter = held_by([1, 3])
+  _ = meter.start_hold(0, 1)
+  meter.charge(100)
+  meter.set_weight(0, 9)
+  expect meter.charges() == [25, 75]
+
+  expect not meter.end_hold(0)
+  meter.charge(100)
+  expect meter.charges() == [100, 100] and meter.end_hold(0)
+}
+
 test "single ticks are spread over the class" {
   var meter = held_by([1, 2, 3])
   for _ in 0..600 { meter.charge(1) }

@@ -1,7 +1,7 @@
 // Worked cases, in which `advance` is called at each alarm and before asking about giving way, and
 // at no other time.
 
-import ../arbiter { Alarm, Arbiter, Mode, Options, Ticket, Ticks, Weight }
+import ../arbiter { Alarm, Arbiter, GroupReport, Mode, Options, Ticket, Ticks, Weight }
 
 const a = 0
 const b = 1
@@ -52,6 +52,12 @@ fn Timeline.ask(edit self, group: Size, mode: Mode, at: Ticks) -> Ticket {
 fn Timeline.release(edit self, ticket: Ticket, at: Ticks) {
   @run_until(at)
   @arbiter.release(ticket, at)
+  @note_grants()
+}
+
+fn Timeline.set_weight(edit self, group: Size, weight: Weight, at: Ticks) {
+  @run_until(at)
+  @arbiter.set_weight(group, weight, at)
   @note_grants()
 }
 
@@ -395,4 +401,74 @@ test "a borrower's waiter isn't woken early to find that it's still first in lin
 
   // A is 10 behind C, and on loan gains only a quarter of each tick.
   expect timeline.arbiter.next_alarm() == Alarm { at: 90, ticket: own }
+}
+
+test "a group that's ahead works off the same ticks at its new share" {
+  var (timeline, again) = after_long_write(:write, is_borrower: false)
+  timeline.set_weight(a, 3, at: 20)
+  timeline.run_until(51)
+  expect timeline.granted_at(again) == 50
+  expect timeline.arbiter.report(a) == GroupReport { weight: 3, held: 20, longest_wait: 30 }
+}
+
+// When A's second write is granted. C has weight 100, and never asks for the lock.
+fn turn_after_new_weight(group: Size, weight: Weight, at: Ticks) -> Ticks? {
+  var timeline = Timeline.for_loans([3, 100], is_borrower: false)
+  timeline.write(b, 0, 0)
+  timeline.write(a, 0, 20)
+  again = timeline.ask(a, :write, 20)
+  timeline.set_weight(group, weight, at)
+  timeline.granted_at(again)
+}
+
+test turn_after_new_weight {
+  a, 1, 20  => 80
+  b, 1, 40  => 60
+  c, 50, 40 => 80
+  b, 7, 40  => 120
+  b, 7, 80  => 80
+}
+
+test "a new weight counts from partway through a hold" {
+  var timeline = Timeline.for_loans([3], is_borrower: false)
+  timeline.write(b, 0, 0)
+  first = timeline.ask(a, :write, 0)
+  timeline.set_weight(a, 3, at: 8)
+  timeline.release(first, 20)
+  again = timeline.ask(a, :write, 20)
+  expect timeline.granted_at(again) == 44
+}
+
+test "a new weight counts from partway through a loan, which goes on" {
+  var (timeline, loan) = after_long_write(:write)
+  timeline.set_weight(a, 3, at: 50)
+  timeline.release(loan, 120)
+  expect timeline.granted_at(loan) == 20 and timeline.held_and_borrowed(a) == (120, 100)
+
+  holder = timeline.ask(b, :write, 120)
+  _ = timeline.ask(a, :write, 120)
+  expect timeline.granted_at(holder) == 120
+  expect timeline.told_at(149) == [] and timeline.told_at(150) == [b]
+}
+
+test "overlapping readers split only later time by a new weight" {
+  var timeline = Timeline.for_loans([3], is_borrower: false)
+  readers = [a, b].map(group => timeline.ask(group, :read, 0))
+  timeline.set_weight(b, 1, at: 40)
+  for reader in readers { timeline.release(reader, 60) }
+  expect timeline.held_and_borrowed(a) == (20, 0) and timeline.held_and_borrowed(b) == (40, 0)
+  expect timeline.arbiter.total_held() == 60
+}
+
+test "a group that isn't ahead keeps its place in line" {
+  var timeline = Timeline.for_loans([2, 2], is_borrower: false)
+  timeline.set_weight(a, 2, at: 0)
+  timeline.write(b, 0, 4)
+  holder = timeline.ask(a, :write, 4)
+  _ = timeline.ask(b, :write, 4)
+  first = timeline.ask(c, :write, 4)
+  change: (Size, Weight)? = each(none, (b, 1), (c, 4), (b, 1_000_000), (c, 1_000_000))
+  if change is some((group, weight)) { timeline.set_weight(group, weight, at: 28) }
+  timeline.release(holder, 34)
+  expect timeline.granted_at(first) == 34
 }
