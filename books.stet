@@ -164,6 +164,10 @@ fn Books.set_weight(
 }
 
 fn Books.change_weight(edit self, group: Size, weight: Weight) {
+  if @loans.debt_limit(group) is some(limit) {
+    @loans.restate_limit(group, rescale(limit, from: @ledger.weight(group), to: weight))
+  }
+
   @ledger.set_weight(group, weight)
   @update_line(group)
 }

@@ -427,7 +427,7 @@ fn tick_cost(weight: Int) -> Int { full_tick / weight }
 
 // The usage that stands for as many ticks of holding at another weight. It's rounded up, so that no
 // debt vanishes.
-fn rescale(usage: i128, from: Weight, to: Weight) -> i128 {
+pub fn rescale(usage: i128, from: Weight, to: Weight) -> i128 {
   usage.mul_div(tick_cost(to), tick_cost(from), :ceiling) else panic("no debt outlasts all time")
 }
 

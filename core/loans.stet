@@ -54,6 +54,11 @@ pub fn Loans.note_waiver(edit self, group: Size, debt: i128) {
   if @debt_limit(group) is some(limit) and debt < limit { @borrower(group).old_debt = debt }
 }
 
+// Restates a group's limit, which it has to have, for its new weight.
+pub fn Loans.restate_limit(edit self, group: Size, limit: i128) {
+  @borrower(group).old_debt = limit
+}
+
 // Lifts a group's limit, so that debt from its later turns doesn't stop it borrowing.
 pub fn Loans.lift_limit(edit self, group: Size) { @borrower(group).old_debt = none }
 

@@ -472,3 +472,16 @@ test "a group that isn't ahead keeps its place in line" {
   timeline.release(holder, 34)
   expect timeline.granted_at(first) == 34
 }
+
+// At 36, A is 17.5 ticks ahead, of which 2.5 are left from what it added after the recall.
+fn loan_after_new_weight(weight: Weight) -> Ticks? {
+  var (timeline, again) = after_recall()
+  timeline.set_weight(a, weight, at: 36)
+  timeline.granted_at(again)
+}
+
+test loan_after_new_weight {
+  1 => 46
+  2 => 43
+  3 => 41
+}
