@@ -497,6 +497,13 @@ inline fn Books.finish(edit self, ticket: Ticket, request: Request, status: Stat
   proof @reflects_tickets()
   @requests.finish(ticket)
   proof @requests.is_truthful()
+
+  // Excess credit keeps a group's place in line only until it has had a hold, or stops waiting.
+  if @ledger.has_excess(request.group)
+      and (status == :holding or not @requests.has_waiter(request.group)) {
+    @ledger.take_excess(request.group)
+  }
+
   if status == :holding { @end_hold(request) } else { @end_wait(request) }
   @ledger.close_request(request.group, request.mode)
   @end_slice_if_over()

@@ -6,6 +6,8 @@
 // For a hold of t ticks, that takes t * (the others' weight) / (its own weight).
 //
 // A group below par has *credit*, which is measured in the ticks of holding that it's short of.
+// A higher weight makes the same usage worth more ticks. What that adds past the group's limit is
+// *excess*, which keeps its place in line, but is taken off before its next turn.
 //
 // While a group has the lock on loan, its usage rises only as par does, so its debt stays the same.
 //
@@ -48,6 +50,9 @@ pub type Ledger {
   pub readonly now: Ticks = 0,
   pub readonly meter: Meter,
   accounts: List<Account> = [],
+
+  // This reaches only as far as the last group that has had any, so other locks pay nothing for it.
+  excesses: List<i128> = [],
   pub readonly par: i128 = 0,
 
   // All holders' usage rises alike. This is how much it has risen since the start.
@@ -167,21 +172,21 @@ pub fn Ledger.waive_cooling_off(edit self, group: Size) {
   @par = max(@par, @usage(group))
 }
 
-// Raises a group's usage as holding the lock for `ticks` would, but not past an earlier par. So it
-// never makes a debt.
+// Raises a group's usage as holding the lock for `ticks` would, but not past an earlier par, even
+// once its excess is taken off. So it never makes a debt.
 pub fn Ledger.spend_credit(edit self, group: Size, ticks: Ticks, up_to: i128) {
   require up_to <= @par
   spec before = (old self).standing(group)
   claim @standing(group) == Standing {
     ..before,
-    usage: max(before.usage, min(before.usage + before.worth(ticks), up_to)),
+    usage: max(before.usage, min(before.usage + before.worth(ticks), up_to - before.excess)),
   }
 
   claim @differs_in(old self, group) and @par == old @par
   claim @group_count() == (old self).group_count()
     and @active_groups() == (old self).active_groups()
 
-  credit = up_to - @usage(group)
+  credit = up_to - @usage(group) - @excess(group)
   edit account = @accounts[group]
   if credit > 0 {
     account.usage += min(credit, i128(ticks) * tick_cost(account.weight))
@@ -191,12 +196,21 @@ pub fn Ledger.spend_credit(edit self, group: Size, ticks: Ticks, up_to: i128) {
 // Gives a group a new weight. If it's ahead, it stays so by the same ticks of holding. Otherwise it
 // keeps its usage, and so its place in line.
 pub fn Ledger.set_weight(edit self, group: Size, weight: Weight) {
-  debt = @debt(group)
-  edit account = @accounts[group]
+  debt = @debt(group) + @excess(group)
+  was = @weight(group)
   if debt > 0 {
-    account.usage += rescale(debt, from: account.weight, to: weight) - debt
+    @take_excess(group)
+    @accounts[group].usage += rescale(debt, from: was, to: weight) - debt
+  } else if @open_requests(group) > 0 {
+    allowed = max(@max_credit * i128(tick_cost(weight)), carry_credit(-debt, from: was, to: weight))
+    if -debt > allowed {
+      @excesses.grow_to(group + 1, 0)
+      @excesses[group] += -debt - allowed
+    }
   }
 
+  edit account = @accounts[group]
+  if account.open_requests == 0 { account.restate_break(weight, @now) }
   if account.is_active {
     @active.leave(account.weight)
     @active.join(weight)
@@ -205,6 +219,15 @@ pub fn Ledger.set_weight(edit self, group: Size, weight: Weight) {
   account.weight = weight
   @meter.set_weight(group, weight)
 }
+
+// Takes a group's excess off its credit. What it has held since then counts against the rest.
+pub fn Ledger.take_excess(edit self, group: Size) {
+  if group < @excesses.size { @accounts[group].usage += replace(edit @excesses[group], 0) }
+}
+
+pub fn Ledger.has_excess(self, group: Size) -> Bool { @excess(group) > 0 }
+
+fn Ledger.excess(self, group: Size) -> i128 { @excesses.get(group) else 0 }
 
 // Records that a group has asked for the lock.
 pub fn Ledger.open_request(edit self, group: Size, mode: Mode) {
@@ -368,6 +391,13 @@ fn Account.allowed_lag(self, now: Ticks, max_credit: Ticks) -> i128 {
   max(max_credit * cost, @lag_on_leaving - (now - @left_at) * cost)
 }
 
+// Restates what a group left with, so that only the rest of its break counts at a new weight.
+fn Account.restate_break(edit self, weight: Weight, now: Ticks) {
+  away = i128(now - @left_at)
+  kept = @lag_on_leaving - away * tick_cost(@weight)
+  @lag_on_leaving = carry_credit(kept, from: @weight, to: weight) + away * tick_cost(weight)
+}
+
 // How much par rises in a tick.
 fn Ledger.pace(self) -> Int {
   // Readers with no writer around keep nobody out, so par keeps up with them.
@@ -431,12 +461,18 @@ pub fn rescale(usage: i128, from: Weight, to: Weight) -> i128 {
   usage.mul_div(tick_cost(to), tick_cost(from), :ceiling) else panic("no debt outlasts all time")
 }
 
+// The same credit, unless a higher weight would make that worth more ticks.
+fn carry_credit(lag: i128, from: Weight, to: Weight) -> i128 {
+  if lag > 0 and to > from { rescale(lag, from, to) } else { lag }
+}
+
 fn is_sooner(a: Reminder, b: Reminder) -> Bool { a.at < b.at }
 
 // All that the ledger knows of a group.
 pub spec data Standing {
   weight: Int = 1,
   usage: Int = 0,
+  excess: Int = 0,
   holds: Int = 0,
   open_requests: Int = 0,
   is_active: Bool = false,
@@ -454,6 +490,7 @@ pub spec fn Ledger.standing(self, group: Int) -> Standing {
   Standing {
     weight: account.weight,
     usage: account.usage + if holds > 0 { @class_usage } else { 0 },
+    excess: @excesses.get(group) else 0,
     holds,
     open_requests: account.open_requests,
     is_active: account.is_active,

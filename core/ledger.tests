@@ -114,3 +114,22 @@ test credit_after_long_wait {
   29, 30    => 71
   30, 30    => 10
 }
+
+// The desk is owed 100 ticks for its wait, and gets a new weight after some of its break of 30.
+fn credit_after_new_weight(from: Weight, to: Weight, ticks_before: Ticks) -> i128 {
+  var ledger = ledger_for([from, from])
+  ledger.open_request(desk, :write)
+  ledger.hold(export_job, :write, 200)
+  ledger.close_request(desk, :write)
+  ledger.advance(200 + ticks_before)
+  ledger.set_weight(desk, to)
+  ledger.advance(230)
+  ledger.credit_of_desk()
+}
+
+test credit_after_new_weight {
+  1, 4, 0  => 70
+  1, 4, 20 => 70
+  2, 1, 0  => 20
+  2, 1, 20 => 30
+}

@@ -485,3 +485,48 @@ test loan_after_new_weight {
   2 => 43
   3 => 41
 }
+
+// A saves all the credit that it may by 1,000, and then asks to write. It goes from weight 1 to 100
+// at one of these stages, and all of them are at 1,000.
+type Stage = idle | waiting | given_up | holding | away
+
+// After those stages, A keeps the lock for as long as it can, beside a newcomer of weight 100.
+fn newcomers_turn_after(stage: Stage) -> Ticks? {
+  var timeline = Timeline.for_loans([1], is_borrower: false)
+  if stage == :idle { timeline.set_weight(a, 100, at: 1000) }
+  blocker = timeline.ask(b, :write, 1000)
+  first = timeline.ask(a, :write, 1000)
+  if stage is :waiting | :given_up { timeline.set_weight(a, 100, at: 1000) }
+  if stage == :given_up { timeline.release(first, 1000) }
+  timeline.release(blocker, 1000)
+  if stage == :holding { timeline.set_weight(a, 100, at: 1000) }
+  if stage is :given_up | :away { timeline.release(first, 1000) }
+  if stage == :away { timeline.set_weight(a, 100, at: 1000) }
+
+  var holder = if stage is :given_up | :away { timeline.ask(a, :write, 1000) } else { first }
+  newcomer = timeline.ask(timeline.arbiter.add_group(100), :write, 1000)
+  for at in 1010..9000 by 10 {
+    next = timeline.ask(a, :write, at)
+    timeline.release(holder, at)
+    if timeline.arbiter.granted == [newcomer] { return at }
+    holder = next
+  }
+
+  none
+}
+
+test "a higher weight doesn't multiply the credit that a group has saved by being idle" {
+  expect newcomers_turn_after(each(Stage.all)) == 1050
+}
+
+test "a group with all its credit keeps its place in line, however high its new weight" {
+  var timeline = Timeline.for_loans([1, 1], is_borrower: false)
+  holder = timeline.ask(c, :write, 1000)
+  first = timeline.ask(a, :write, 1000)
+  impatient = timeline.ask(a, :write, 1000)
+  _ = timeline.ask(b, :write, 1000)
+  timeline.set_weight(a, 1_000_000, at: 1005)
+  timeline.release(impatient, 1006)
+  timeline.release(holder, 1020)
+  expect timeline.arbiter.granted == [first]
+}
