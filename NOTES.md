@@ -3,8 +3,8 @@
 ## Open question
 - Should a higher weight multiply a group's credit? A group that isn't ahead keeps its place in
   line, but a place that was worth 10 ms of holding at weight 1 is worth 10 s at weight 1,000. That
-  would break rule 5, and count the new weight for earlier time. So the group keeps the place for
-  one hold, and then loses the extra credit, as the rules on new weights below say.
+  would break rule 5, and count the new weight for earlier time. So the group keeps the place until
+  its turn, and then loses the extra credit, as the rules on new weights below say.
 
 ## Rules that must always hold
 1. A writer never overlaps anyone.
@@ -93,8 +93,7 @@
 - A new weight keeps both parts of a recalled group's debt in ticks: what it had at the recall, and
   what it has added since.
 - A higher weight makes a group's credit worth more ticks, but only up to `max_credit`, or what it
-  was worth before if that's more. The rest only keeps the group's place in line. It's taken off
-  when one of its holds ends or its last waiter gives up, so it pays for no holding. A group that's
-  away loses it on coming back.
+  was worth before if that's more. The rest only keeps the group's place in line. It's taken off as
+  soon as any time passes while the group holds the lock or owns the slice, or when it leaves.
 - A lower weight makes a group's credit worth fewer ticks, since the group moves no further forward.
 - Groups can't be removed or made borrowers later. An idle one costs only its memory.

@@ -220,6 +220,7 @@ fn Books.stays_first_until(self, group: Size) -> Ticks? {
   if @line.size() == 1 { return none }
   if @slice is some(slice) and slice.owner == group { return Ticks.of(slice.ends_at) }
   if not @ledger.meter.is_holding(group) { return none }
+  if @ledger.has_excess(group) { return Ticks.of(@now() + 1) }
   @ledger.stays_behind_until(group, (try @line.first_resting()).usage, @is_lent())
 }
 
@@ -244,9 +245,23 @@ fn Books.move_clock(edit self, now: Ticks) {
 
   if now == @now() { return }
 
+  if @ledger.has_any_excess() { @take_excesses() }
   @count_wasted_time(now)
   @charge_holders(now)
   @end_slice_if_over()
+}
+
+// Excess credit has kept a group's place until its turn. It's gone before any time passes in that.
+fn Books.take_excesses(edit self) {
+  if @slice is some(slice) { @take_excess(slice.owner) }
+  for holder in copy @ledger.meter.holders { @take_excess(holder) }
+}
+
+fn Books.take_excess(edit self, group: Size) {
+  if not @ledger.has_excess(group) { return }
+
+  @ledger.take_excess(group)
+  @update_line(group)
 }
 
 inline fn Books.charge_holders(edit self, now: Ticks) {
@@ -497,10 +512,7 @@ inline fn Books.finish(edit self, ticket: Ticket, request: Request, status: Stat
   proof @reflects_tickets()
   @requests.finish(ticket)
   proof @requests.is_truthful()
-
-  // Excess credit keeps a group's place in line only until it has had a hold, or stops waiting.
-  if @ledger.has_excess(request.group)
-      and (status == :holding or not @requests.has_waiter(request.group)) {
+  if @ledger.has_any_excess() and @ledger.open_requests(request.group) == 1 {
     @ledger.take_excess(request.group)
   }
 

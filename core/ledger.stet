@@ -7,7 +7,7 @@
 //
 // A group below par has *credit*, which is measured in the ticks of holding that it's short of.
 // A higher weight makes the same usage worth more ticks. What that adds past the group's limit is
-// *excess*, which keeps its place in line, but is taken off before its next turn.
+// *excess*, which keeps its place in line, but is taken off before the group can use it.
 //
 // While a group has the lock on loan, its usage rises only as par does, so its debt stays the same.
 //
@@ -50,9 +50,7 @@ pub type Ledger {
   pub readonly now: Ticks = 0,
   pub readonly meter: Meter,
   accounts: List<Account> = [],
-
-  // This reaches only as far as the last group that has had any, so other locks pay nothing for it.
-  excesses: List<i128> = [],
+  excesses: Map<Size, i128> = Map(),  // This has just the groups that have any.
   pub readonly par: i128 = 0,
 
   // All holders' usage rises alike. This is how much it has risen since the start.
@@ -172,21 +170,21 @@ pub fn Ledger.waive_cooling_off(edit self, group: Size) {
   @par = max(@par, @usage(group))
 }
 
-// Raises a group's usage as holding the lock for `ticks` would, but not past an earlier par, even
-// once its excess is taken off. So it never makes a debt.
+// Raises a group's usage as holding the lock for `ticks` would, but not past an earlier par. So it
+// never makes a debt.
 pub fn Ledger.spend_credit(edit self, group: Size, ticks: Ticks, up_to: i128) {
   require up_to <= @par
   spec before = (old self).standing(group)
   claim @standing(group) == Standing {
     ..before,
-    usage: max(before.usage, min(before.usage + before.worth(ticks), up_to - before.excess)),
+    usage: max(before.usage, min(before.usage + before.worth(ticks), up_to)),
   }
 
   claim @differs_in(old self, group) and @par == old @par
   claim @group_count() == (old self).group_count()
     and @active_groups() == (old self).active_groups()
 
-  credit = up_to - @usage(group) - @excess(group)
+  credit = up_to - @usage(group)
   edit account = @accounts[group]
   if credit > 0 {
     account.usage += min(credit, i128(ticks) * tick_cost(account.weight))
@@ -196,20 +194,17 @@ pub fn Ledger.spend_credit(edit self, group: Size, ticks: Ticks, up_to: i128) {
 // Gives a group a new weight. If it's ahead, it stays so by the same ticks of holding. Otherwise it
 // keeps its usage, and so its place in line.
 pub fn Ledger.set_weight(edit self, group: Size, weight: Weight) {
-  debt = @debt(group) + @excess(group)
-  was = @weight(group)
+  debt = @debt(group)
+  edit account = @accounts[group]
   if debt > 0 {
-    @take_excess(group)
-    @accounts[group].usage += rescale(debt, from: was, to: weight) - debt
-  } else if @open_requests(group) > 0 {
-    allowed = max(@max_credit * i128(tick_cost(weight)), carry_credit(-debt, from: was, to: weight))
-    if -debt > allowed {
-      @excesses.grow_to(group + 1, 0)
-      @excesses[group] += -debt - allowed
-    }
+    account.usage += rescale(debt, from: account.weight, to: weight) - debt
+  } else if account.open_requests > 0 {
+    credit = -debt - (@excesses.get(group) else 0)
+    kept = carry_credit(credit, from: account.weight, to: weight)
+    allowed = max(kept, @max_credit * i128(tick_cost(weight)))
+    if credit > allowed { @excesses[group] = -debt - allowed }
   }
 
-  edit account = @accounts[group]
   if account.open_requests == 0 { account.restate_break(weight, @now) }
   if account.is_active {
     @active.leave(account.weight)
@@ -220,14 +215,14 @@ pub fn Ledger.set_weight(edit self, group: Size, weight: Weight) {
   @meter.set_weight(group, weight)
 }
 
-// Takes a group's excess off its credit. What it has held since then counts against the rest.
+pub fn Ledger.has_any_excess(self) -> Bool { not @excesses.is_empty() }
+
+pub fn Ledger.has_excess(self, group: Size) -> Bool { @excesses.has(group) }
+
+// Takes a group's excess off its credit.
 pub fn Ledger.take_excess(edit self, group: Size) {
-  if group < @excesses.size { @accounts[group].usage += replace(edit @excesses[group], 0) }
+  @accounts[group].usage += @excesses.swap_remove(group) else 0
 }
-
-pub fn Ledger.has_excess(self, group: Size) -> Bool { @excess(group) > 0 }
-
-fn Ledger.excess(self, group: Size) -> i128 { @excesses.get(group) else 0 }
 
 // Records that a group has asked for the lock.
 pub fn Ledger.open_request(edit self, group: Size, mode: Mode) {

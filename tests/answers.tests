@@ -51,6 +51,13 @@ fn Twins.advance(edit self, ticks: Int) {
   @compare()
 }
 
+fn Twins.set_weight(edit self, group: Int, weight: Int, ticks: Int) {
+  now = @after(ticks)
+  @arbiter.set_weight(group, weight, now)
+  @exact.set_weight(group, weight, now)
+  @compare()
+}
+
 // The blocking lock wakes nobody after a call by the shortcut, so no alarm may come forward.
 fn Twins.check_shortcut(self, group: Int, mode: Mode, now: Int) {
   var trial = copy @arbiter
@@ -87,8 +94,12 @@ fn Twins.compare(self) {
 // Returns a number below 2^bits, and is as likely to choose one size as another.
 fn any_size(edit rng: random.Rng, bits: Int) -> Int { rng.below(1 << rng.below(bits + 1)) }
 
+fn any_weight(edit rng: random.Rng, bits: Int) -> Int {
+  min(1 + any_size(edit rng, bits), 1_000_000)
+}
+
 // Each run has its own scale of weights and of times, and its own mix of calls. It's made without
-// borrowers, and then with them.
+// borrowers, then with them, and then with new weights too.
 fn run_at_random(seed: Int, most_groups: Int, most_open: Int, write_percent: Int, calls: Int) {
   var rng = random.new(seed)
   weight_bits = [2, 2, 6, 12, 20][rng.below(5)]
@@ -100,16 +111,18 @@ fn run_at_random(seed: Int, most_groups: Int, most_open: Int, write_percent: Int
     linger: if rng.below(3) == 0 { last_tick } else { any_size(edit rng, tick_bits + 1) },
   )
 
-  has_borrowers = each(false, true)
+  (has_borrowers, has_new_weights) = each((false, false), (true, false), (true, true))
   var group = 0, released: Ticket? = none
   for call in 0..calls {
     while twins.exact.groups.size <= min(most_groups - 1, call * most_groups / 20) {
-      weight = min(1 + any_size(edit rng, weight_bits), 1_000_000)
+      weight = any_weight(edit rng, weight_bits)
       twins.add_group(weight, is_borrower: has_borrowers and rng.below(3) > 0)
     }
 
     ticks = if rng.below(2) == 0 { 0 } else { any_size(edit rng, tick_bits) }
-    if rng.below(8) == 0 {
+    if has_new_weights and rng.below(6) == 0 {
+      twins.set_weight(rng.below(twins.exact.groups.size), any_weight(edit rng, weight_bits), ticks)
+    } else if rng.below(8) == 0 {
       alarm_at = twins.arbiter.next_alarm()?.at else twins.after(ticks)
       twins.advance(if rng.below(2) == 0 { ticks } else { alarm_at - twins.exact.now })
     } else if rng.below(30) == 0 and released is some(again) {
@@ -194,9 +207,12 @@ test "borrowers that stay in debt get exact answers" (seed: u32) {
   for _ in 0..2 { twins.add_group(1 + rng.below(2), is_borrower: true) }
 
   write_percent = 10 + rng.below(50)
+  has_new_weights = each(false, true)
   for _ in 0..300 {
     ticks = any_size(edit rng, 4)
-    if rng.below(5) >= twins.open.size {
+    if has_new_weights and rng.below(10) == 0 {
+      twins.set_weight(1 + rng.below(2), 1 + rng.below(4), ticks)
+    } else if rng.below(5) >= twins.open.size {
       group = if rng.below(10) == 0 { 0 } else { 1 + rng.below(2) }
       _ = twins.request(group, rng.below(100) < write_percent, ticks)
     } else if rng.choice(if rng.below(6) == 0 { twins.open } else { twins.holders() })

@@ -530,3 +530,24 @@ test "a group with all its credit keeps its place in line, however high its new 
   timeline.release(holder, 1020)
   expect timeline.arbiter.granted == [first]
 }
+
+test "a write keeps its place when its group's read ends, since another has given way for it" {
+  var timeline = Timeline.for_loans([1], is_borrower: false)
+  (other, own) = (timeline.ask(b, :read, 1000), timeline.ask(a, :read, 1000))
+  writer = timeline.ask(a, :write, 1020)
+  _ = timeline.ask(b, :write, 1020)
+  timeline.set_weight(a, 100, at: 1020)
+  expect timeline.told_at(1020) == [b]
+  for reader in [own, other] { timeline.release(reader, 1020) }
+  expect timeline.arbiter.granted == [writer]
+}
+
+test "a reader joins as soon as the group before it has lost its excess credit" {
+  var timeline = Timeline.for_loans([2, 1], is_borrower: false)
+  _ = timeline.ask(c, :read, 1000)
+  _ = timeline.ask(a, :read, 1000)
+  _ = timeline.ask(a, :write, 1000)
+  reader = timeline.ask(b, :read, 1000)
+  timeline.set_weight(a, 100, at: 1000)
+  expect timeline.granted_at(reader) == 1001
+}

@@ -21,6 +21,7 @@ pub data ExactGroup {
   is_borrower: Bool,
   usage: i128,
   left_at: Int,
+  excess: i128 = 0,  // This much of its credit only keeps its place in line.
   lag_on_leaving: i128 = 0,
   is_active: Bool = false,
   reminder: Int? = none,  // This is when to see whether it has turned idle. Alarms stop there too.
@@ -98,6 +99,42 @@ pub fn Exact.advance(edit self, now: Int) {
   @grant()
 }
 
+pub fn Exact.set_weight(edit self, number: Int, weight: Int, now: Int) {
+  @move_clock(now)
+  if weight != @groups[number].weight { @change_weight(number, weight) }
+  @grant()
+}
+
+fn Exact.change_weight(edit self, number: Int, weight: Int) {
+  is_away = not @has_request(number)
+  edit group = @groups[number]
+  (was, cost) = (i128(full_tick / group.weight), i128(full_tick / weight))
+  credit = @par - group.usage - group.excess
+  if credit < 0 {
+    group.usage = @par + same_ticks(-credit, was, cost)
+  } else if not is_away and cost < was {
+    group.excess += max(0, credit - max(@max_credit * cost, same_ticks(credit, was, cost)))
+  }
+
+  if is_away {
+    var kept = group.lag_on_leaving - (@now - group.left_at) * was
+    if kept > 0 and cost < was { kept = same_ticks(kept, was, cost) }
+    group.lag_on_leaving = kept + (@now - group.left_at) * cost
+  }
+
+  group.debt_limit = group.debt_limit.map(limit => same_ticks(limit, was, cost))
+  group.weight = weight
+  if @holders.find(number) is some(index) {
+    _ = @holders.swap_remove(index)
+    @holders.push(number)
+  }
+}
+
+// What some usage comes to, rounded up, if a tick used to cost `was`.
+fn same_ticks(usage: i128, was: i128, cost: i128) -> i128 {
+  usage / was * cost + (usage % was * cost + was - 1) / was
+}
+
 // Returns the alarm's time, and its waiter's serial number.
 pub fn Exact.next_alarm(self) -> (Int, Int)? {
   if @on_offer() is some(request) { return (@now, request.serial) }
@@ -123,6 +160,8 @@ pub fn Exact.next_alarm(self) -> (Int, Int)? {
 
     if @running_slice() is some(slice) and slice.owner == first.group {
       at = min(at, slice.ends_at)
+    } else if @holders.has(first.group) and @groups[first.group].excess > 0 {
+      at = min(at, @now + 1)
     } else if @holders.has(first.group) and not @holders.has(other.group) {
       gap = @groups[other.group].usage - @groups[first.group].usage
       cost = if @loan is none { full_tick / @class_weight() } else { @pace() }
@@ -176,6 +215,7 @@ fn Exact.finish(edit self, request: ExactRequest) {
   if request.is_write { @writers_idle_at = @now + @idle_after }
   if @has_request(request.group) { return }
 
+  @take_excess(request.group)
   edit group = @groups[request.group]
   group.left_at = @now
   group.lag_on_leaving = @par - group.usage
@@ -185,8 +225,17 @@ fn Exact.finish(edit self, request: ExactRequest) {
   @retire_idle_groups()
 }
 
+fn Exact.take_excess(edit self, number: Int) {
+  @groups[number].usage += @groups[number].excess
+  @groups[number].excess = 0
+}
+
 fn Exact.move_clock(edit self, now: Int) {
   @granted.clear()
+  for number in 0..@groups.size {
+    if now > @now and (@holders.has(number) or @owner() == number) { @take_excess(number) }
+  }
+
   if @running_slice() is some(slice)
       and @holders.is_empty()
       and @open.any(request => request.group != slice.owner) {

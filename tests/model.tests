@@ -6,8 +6,16 @@ import ./plain { Plain, parts }
 
 type Few = Int where 0 <= it <= 12
 
+type SmallWeight = Int where 1 <= it <= 3
+
 // A u8 picks a group, or one of the open requests.
-type Call = request(u8, Mode) | release(u8) | release_again(u8) | advance | add_group
+type Call =
+  | request(u8, Mode)
+  | release(u8)
+  | release_again(u8)
+  | advance
+  | add_group
+  | set_weight(u8, SmallWeight)
 
 // The call is made after `ticks` have passed.
 data Step { ticks: Few, call: Call }
@@ -59,6 +67,13 @@ fn Pair.take_step(edit self, step: Step) {
     }
     :release(pick) => is_release = @release_one(pick, is_open: true)
     :release_again(pick) => is_release = @release_one(pick, is_open: false)
+    :set_weight(pick, weight) => {
+      group = Int(pick) % @plain.groups.size
+
+      // Where the plain version would have to round, this gives the weight that the group has.
+      @plain.set_weight(group, weight)
+      @arbiter.set_weight(group, @plain.groups[group].weight, now)
+    }
     :advance | :add_group => @arbiter.advance(now)
   }
 
@@ -96,6 +111,7 @@ fn Pair.compare(self) {
   for number, group in @plain.groups {
     report = @arbiter.report(number)
     expect @arbiter.should_give_way(number) == @plain.should_give_way(number)
+    expect report.weight == group.weight
     expect report.longest_wait == @plain.longest_wait(number) and report.borrowed == group.borrowed
     expect (report.held * parts - group.held_parts).abs() <= @overlaps * (parts - 1)
   }
@@ -160,13 +176,17 @@ test "the arbiter agrees with its plain version" (
 test "they agree over a long run with few requests open" (seed: u32) {
   set_time_limit(120s)
   var rng = random.new(seed)
-  borrowers = each(0, u8(1 + rng.below(31)))
+  some_borrowers = u8(1 + rng.below(31))
+  (borrowers, has_new_weights) =
+    each((u8(0), false), (some_borrowers, false), (some_borrowers, true))
   var pair = Pair.new(rng.below(6), rng.below(6), rng.below(40), linger: rng.below(7), borrowers)
   write_percent = rng.below(101)
   for _ in 0..120 {
     open = pair.plain.requests.count(request => request.is_open())
     pick = u8(rng.below(240))
-    call: Call = if rng.below(4) == 0 {
+    call: Call = if has_new_weights and rng.below(6) == 0 {
+      :set_weight(pick, 1 + rng.below(3))
+    } else if rng.below(4) == 0 {
       if rng.below(20) == 0 { :add_group } else { :advance }
     } else if rng.below(5) >= open {
       :request(pick, if rng.below(100) < write_percent { :write } else { :read })

@@ -2,8 +2,8 @@
 // time, keeps every request in one list, and works everything else out by searching. It calls none
 // of the package's code.
 
-// Usage is counted in these parts of a tick. That's exact while the weights add up to 10 or less.
-pub const parts = 2520
+// Usage is counted in these parts of a tick. That's exact while the weights add up to 16 or less.
+pub const parts = 2520 * 11 * 13 * 60
 
 pub data PlainRequest {
   group: Int,
@@ -24,6 +24,7 @@ pub data PlainGroup {
   weight: Int,
   is_borrower: Bool,
   usage: Int,
+  excess: Int = 0,  // This much of its credit only keeps its place in line.
   credit_on_leaving: Int = 0,
   held_parts: Int = 0,
   borrowed: Int = 0,
@@ -48,6 +49,10 @@ pub fn Plain.add_group(edit self, weight: Int, is_borrower: Bool) {
 }
 
 pub fn Plain.tick(edit self) {
+  for number in 0..@groups.size {
+    if @is_holding(number) or @running_slice()?.group == number { @take_excess(number) }
+  }
+
   debts = @debts()
   holding = @weight_where(request => request.is_holding())
   active = @weight_where(request => @is_recent(request))
@@ -72,6 +77,11 @@ pub fn Plain.tick(edit self) {
   @now += 1
   @end_slice_if_owner_has_gone()
   @follow_debts(debts)
+}
+
+fn Plain.take_excess(edit self, number: Int) {
+  @groups[number].usage += @groups[number].excess
+  @groups[number].excess = 0
 }
 
 fn Plain.debts(self) -> List<Int> { @groups.map(group => group.usage - @par) }
@@ -123,10 +133,44 @@ pub fn Plain.release(edit self, index: Int) {
 
   @requests[index].ended_at = @now
   @requests[index].is_on_loan = false
-  edit group = @groups[@requests[index].group]
+  number = @requests[index].group
+  if not @requests.any(request => request.group == number and request.is_open()) {
+    @take_excess(number)
+  }
+
+  edit group = @groups[number]
   group.credit_on_leaving = (@par - group.usage) * group.weight
   @end_slice_if_owner_has_gone()
   @follow_debts(@debts())
+}
+
+// This changes nothing if the answer would have a fraction of a part.
+pub fn Plain.set_weight(edit self, number: Int, weight: Int) {
+  if weight == @groups[number].weight { return }
+
+  own = @requests.filter(request => request.group == number)
+  edit group = @groups[number]
+
+  // These are all in parts of a tick of holding.
+  ahead = (group.usage + group.excess - @par) * group.weight
+  added = (group.debt_since_recall else 0) * group.weight
+  away = (@now - (own.filter_map(request => request.ended_at).max() else @now)) * parts
+  kept = group.credit_on_leaving - away
+  if ahead % weight != 0 or added % weight != 0 or kept % weight != 0 { return }
+
+  if ahead > 0 {
+    group.usage = @par + ahead / weight
+  } else if own.any(request => request.is_open()) {
+    allowed = max(@max_credit * parts, -ahead) / weight
+    group.excess = max(group.excess, @par - group.usage - allowed)
+  }
+
+  if weight < group.weight {
+    group.credit_on_leaving = kept / group.weight * weight + away
+  }
+
+  if group.debt_since_recall is not none { group.debt_since_recall = added / weight }
+  group.weight = weight
 }
 
 // Whether the lock is free while the running slice's owner has a waiter. If a release leaves it so,
