@@ -83,6 +83,14 @@ pub fn Lock.add_group(self, name: Str, weight: Weight = 1, is_borrower: Bool = f
   Group { lock_key: @address.key, number }
 }
 
+// Gives a group a new weight from this moment on. A group that's ahead of its share stays so by the
+// same holding time, and any other keeps its place in line. This never waits for the lock, so
+// `work` may call it too.
+pub fn Lock.set_weight(self, group: Group, weight: Weight) uses Locks {
+  @check_group(group)
+  Locks.set_weight(@stripe, @address, group.number, weight)
+}
+
 // Calls `work` while holding the lock alone, and charges the time to `group`. The lock is released
 // however `work` ends.
 //

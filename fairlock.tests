@@ -250,12 +250,24 @@ test "a holder that panics releases the lock" {
 }
 
 test "a group can't be used with another lock" {
-  sim.allow_panics(2)
+  sim.allow_panics(3)
   (first, second) = (Lock.new(), Lock.new())
   _ = second.add_group("audit")
   desk = first.add_group("desk")
   expect tasks.isolated(() => second.visit(desk, :write, 0s)) fails tasks.StopReport { .. }
   expect tasks.isolated(() => second.should_give_way(desk)) fails tasks.StopReport { .. }
+  expect tasks.isolated(() => second.set_weight(desk, 2)) fails tasks.StopReport { .. }
+}
+
+fn Lock.set_any_weight(self, group: Group, weight: Int) { @set_weight(group, weight) }
+
+test "a new weight that's out of range is refused, and the lock carries on" {
+  sim.allow_panics(1)
+  lock = Lock.new()
+  desk = lock.add_group("desk", weight: 3)
+  weight = each(-1, 0, 1_000_001)
+  expect tasks.isolated(() => lock.set_any_weight(desk, weight)) fails tasks.StopReport { .. }
+  expect lock.write(desk, 0s, () => lock.report().groups[0].weight) == 3
 }
 
 test "locks are independent, even on the same stripe" {
@@ -452,6 +464,62 @@ test "a borrower that panics gives back its loan" {
   expect lock.report().groups[0].borrowed == 0s
 }
 
+// An export of weight 1 writes for 30 ms beside an admin of weight 100, and asks again. The admin
+// gets a new weight 10 ms later. This returns how long the export waits in all.
+fn wait_with_new_weight(admin_weight: Weight) -> Duration {
+  sim.set_max_delay(0ms)
+  lock = Lock.new(Options { idle_after: 10s, linger: 0s })
+  (admin, export_job) = (lock.add_group("admin", weight: 100), lock.add_group("export"))
+  lock.visit(admin, :write, 0s)
+  lock.visit(export_job, :write, 30ms)
+  (waited, _) = tasks.all(
+    () => time_of(() => lock.visit(export_job, :write, 0s)),
+    () => after(10ms, () => lock.set_weight(admin, admin_weight)),
+  )
+
+  waited
+}
+
+// Large weights round a cooling-off period up by 1 µs, and in tests a timer is rounded up to 1 ms.
+test wait_with_new_weight {
+  100 => 3001ms
+  1   => 70ms
+  201 => 5991ms
+}
+
+test "work can give its own group a new weight, and the report carries on" {
+  sim.set_max_delay(0ms)
+  lock = Lock.new(Options { linger: 0s })
+  (export_job, desk) = (lock.add_group("export"), lock.add_group("desk", weight: 3))
+  lock.visit(desk, :write, 0s)
+  lock.write(export_job, () => {
+    stay(:write, 8ms)
+    lock.set_weight(export_job, 3)
+    stay(:write, 12ms)
+  })
+
+  lock.visit(export_job, :write, 5ms)
+  expect lock.report().groups[0]
+    == GroupReport { name: "export", weight: 3, held: 25ms, longest_wait: 24ms }
+}
+
+test "if a new weight is the first to see a slice end, it wakes all who were waiting" {
+  sim.set_max_delay(0ms)
+  lock = Lock.new(Options { slice: 20ms, linger: forever })
+  lock.visit(lock.add_group("desk"), :write, 0s)
+  audit = lock.add_group("audit")
+  _ = tasks.all(
+    () => tasks.each_index(2, _ => lock.visit(audit, :read, 10ms)),
+    () => {
+      _ = tasks.sleep(1ms)
+      sim.block_core(25ms)
+      lock.set_weight(audit, each(1, 2))
+    },
+  )
+
+  expect Room.most_inside() == 2
+}
+
 test "a brief user gets its weight's share beside a long export" {
   sim.set_max_delay(0ms)
   lock = Lock.new()
@@ -620,7 +688,7 @@ test next_nap {
 
 type Millis = Int where 0 <= it <= 5
 
-data Visit { is_desk: Bool, mode: Mode, length: Millis, patience: Millis? }
+data Visit { is_desk: Bool, mode: Mode, length: Millis, patience: Millis?, new_weight: Weight? }
 
 test "on several cores, a writer overlaps nobody and every patient caller is served" (
   plans: [[Visit; 2]; 3],
@@ -634,6 +702,7 @@ test "on several cores, a writer overlaps nobody and every patient caller is ser
   served = simulate(only: [], () => cores.map(plans, plan => plan.count(visit => {
     timeout = visit.patience.map(millis => millis * 1ms) else forever
     group = if visit.is_desk { desk } else { audit }
+    if visit.new_weight is some(weight) { lock.set_weight(group, weight) }
     lock.visit(group, visit.mode, visit.length * 1ms, timeout) catch :timed_out {
       expect visit.patience is not none
       return false
@@ -650,7 +719,12 @@ test "on several cores, a writer overlaps nobody and every patient caller is ser
 }
 
 type SmallWeight = Int where 1 <= it <= 3
-type Errand = pause(Millis) | add_group(SmallWeight, Bool) | visit(u8, Mode, Millis)
+
+type Errand =
+  | pause(Millis)
+  | add_group(SmallWeight, Bool)
+  | visit(u8, Mode, Millis)
+  | set_weight(u8, SmallWeight)
 
 // Runs errands one after another, and returns how long each took.
 fn run_errands(errands: [Errand], options: Options, is_watched: Bool) -> List<Duration> {
@@ -664,6 +738,7 @@ fn run_errands(errands: [Errand], options: Options, is_watched: Bool) -> List<Du
       :pause(length) => _ = tasks.sleep(length * 1ms)
       :add_group(weight, is_borrower) => groups.push(lock.add_group("later", weight, is_borrower))
       :visit(pick, mode, length) => lock.visit(groups[Int(pick) % groups.size], mode, length * 1ms)
+      :set_weight(pick, weight) => lock.set_weight(groups[Int(pick) % groups.size], weight)
     }
 
     times.push(Clock.monotonic() - started)

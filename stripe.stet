@@ -67,6 +67,18 @@ internal fn Stripe.add_group(
   lock.arbiter.add_group(weight, is_borrower)
 }
 
+internal fn Stripe.set_weight(
+  edit self,
+  _stripe: Int,
+  address: Address,
+  group: Size,
+  weight: Weight,
+) uses Clock, tasks {
+  edit lock = @lock(address)
+  lock.arbiter.set_weight(group, weight, Clock.monotonic_micros())
+  lock.wake_waiters()
+}
+
 // Asks for a lock. If the caller has to wait, this also returns the key that will wake it.
 internal fn Stripe.request(
   edit self,
