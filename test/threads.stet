@@ -63,6 +63,7 @@ fn run_crowd(
   visits_per_task: Int,
   may_sleep: Bool = true,
   borrowers: Int = 0,
+  changes_weights: Bool = false,
 ) {
   with Room = Occupants {} {
     start = Clock.monotonic()
@@ -76,7 +77,14 @@ fn run_crowd(
         tasks
           .map_index(tasks_per_thread, task => {
             var rng = random.new(thread * tasks_per_thread + task), count = 0
-            for _ in 0..visits_per_task { count += Int(visit(lock, groups, may_sleep, edit rng)) }
+            for _ in 0..visits_per_task {
+              if changes_weights {
+                lock.set_weight(groups[rng.below(group_count)], 1 + rng.below(9))
+              }
+
+              count += Int(visit(lock, groups, may_sleep, edit rng))
+            }
+
             count
           })
           .sum()
@@ -117,6 +125,23 @@ fn main() {
       tasks_per_thread: 2500,
       visits_per_task: 4,
       borrowers: 10_000,
+    )
+
+    // Here each visit follows a new weight for some group, which may be holding or waiting.
+    run_crowd(
+      Options { slice: 50us },
+      8,
+      tasks_per_thread: 2,
+      visits_per_task: 3000,
+      borrowers: 4,
+      changes_weights: true,
+    )
+    run_crowd(
+      Options { slice: 0s },
+      10_000,
+      tasks_per_thread: 2500,
+      visits_per_task: 4,
+      changes_weights: true,
     )
 
     // Here every hold is brief, so callers take the shortcut, and waiters nap.

@@ -76,6 +76,11 @@ fn Run.start_holds(edit self) {
   expect writers == 0 or holders == 1
 }
 
+fn Run.set_weight(edit self, group: Size, weight: Weight) {
+  @arbiter.set_weight(group, weight, @arbiter.now())
+  @start_holds()
+}
+
 fn Run.held(self, group: Size) -> Int { @arbiter.report(group).held }
 
 fn Run.borrowed(self, group: Size) -> Int { @arbiter.report(group).borrowed }
@@ -261,4 +266,43 @@ test "a busy borrower uses the time that a far weightier group leaves idle" {
   borrowing.until(100_000)
   expect alone.held(0) <= 1100 and borrowing.held(0) >= 85_000
   expect borrowing.held(1) >= alone.held(1)
+}
+
+test "busy groups get the shares of their new weights, from the moment of the change" (
+  groups: [(SmallWeight, SmallWeight, Length); 3],
+) {
+  set_time_limit(120s)
+  workers = List.filled_by(3, group => Worker { group, hold: groups[group].2 })
+  var run = Run.new(groups.map(((weight, _, _)) => Weight(weight)), workers)
+  run.until(20_000)
+  before = List.filled_by(3, group => run.held(group))
+  weights = groups.map(((_, weight, _)) => Weight(weight))
+  for group, weight in weights { run.set_weight(group, weight) }
+  run.until(70_000)
+
+  // Nobody is over a turn ahead, or two behind, either at the change or at the end.
+  turn = 500 + options.slice
+  for group, weight in weights {
+    expect (run.held(group) - before[group] - 50_000 * weight / weights.sum()).abs() <= 3 * turn
+  }
+}
+
+type NearLongHold = Int where 4900 <= it <= 5600
+
+// Group 0 saves credit at weight 1, by being idle and then by waiting for a hold of 500.
+test "raising a group's weight doesn't let it shut out one that's just as weighty" (
+  weight: Weight,
+  raised_at: NearLongHold,
+) {
+  workers = [
+    Worker { group: 2, hold: 500, pause: 100_000, starts_at: 4999 },
+    Worker { group: 0, hold: 10, starts_at: 5000 },
+    Worker { group: 1, hold: 10, starts_at: 5600 },
+  ]
+
+  var run = Run.new([1, weight, 1], workers)
+  run.until(raised_at)
+  run.set_weight(0, weight)
+  run.until(10_000)
+  expect run.longest_wait(1) <= options.max_credit + 500 + 2 * options.slice
 }
