@@ -102,8 +102,16 @@ pub type Arbiter {
       if @is_away(group) and not (old self).is_away(group) {
         @standing(group).left_at == @now()
       } else {
-        group >= (old self).group_count() or @books.has_left_as(old @books, group)
+        group >= (old self).group_count()
+          or @standing(group).left_at == (old self).standing(group).left_at
       }
+    }
+  }
+
+  // Until it next leaves, only `set_weight` changes its weight or restates what it left with.
+  claim every method except [set_weight] {
+    every group in 0..(old self).group_count() {
+      (@is_away(group) and not (old self).is_away(group)) or @books.has_left_as(old @books, group)
     }
   }
 
@@ -292,9 +300,18 @@ pub fn Arbiter.advance(edit self, now: Ticks) {
 // ahead of its share stays so by the same ticks of holding, and any other keeps its place in line.
 pub fn Arbiter.set_weight(edit self, group: Size, weight: Weight, now: Ticks) {
   require group < @group_count(), now >= @now()
+  claim @now() == now and @lists_grants_since(old self) and @standing(group).weight == weight
+  claim every ticket: Ticket { @keeps(old self, ticket) }
+  claim every other: Int { other == group or @books.has_left_as(old @books, other) }
+  claim @writers_idle_at() == (old self).writers_idle_at()
 
   @close_shortcut()
+  proof @matches_books()
+  spec closed = @books
   @books.set_weight(group, weight, now, edit @granted)
+  prove @surviving_slice(old self) == @books.surviving_slice(closed)
+  proof @matches_books()
+  proof @books.reflects_tickets()
 }
 
 // Says when `advance` is next needed, if no other call comes first. It may be early, but the lock
@@ -337,7 +354,7 @@ pub fn Arbiter.total_held(self) -> Ticks {
 // Reports on a group, up to `now()`.
 pub fn Arbiter.report(self, group: Size) -> GroupReport {
   require group < @group_count()
-  claim result.held == @charge(group)
+  claim result.held == @charge(group) and result.weight == @standing(group).weight
 
   GroupReport {
     weight: @books.ledger.weight(group),

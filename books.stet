@@ -157,6 +157,17 @@ fn Books.set_weight(
   now: Ticks,
   edit granted: List<Ticket>,
 ) {
+  proved require @is_sound() and group < @group_count()
+  spec before = (old @ledger).standing(group)
+  claim @now() == now and @follows(old self, granted)
+  claim every ticket: Ticket { @keeps(old self, ticket) }
+  claim every other: Int { other == group or @has_left_as(old self, other) }
+  claim @ledger.standing(group).weight == weight
+    and @ledger.standing(group).left_at == before.left_at
+  claim every other: Int {
+    @ledger.standing(other).open_requests == (old @ledger).standing(other).open_requests
+  }
+
   granted.clear()
   @move_clock(now)
   if weight != @ledger.weight(group) { @change_weight(group, weight) }
@@ -164,6 +175,19 @@ fn Books.set_weight(
 }
 
 fn Books.change_weight(edit self, group: Size, weight: Weight) {
+  proved require @is_sound() and group < @group_count()
+  spec before = (old @ledger).standing(group)
+  claim @is_sound() and @ledger.standing(group).weight == weight
+
+  // It changes no charge, no other group's standing and nobody's being active.
+  claim @is_as_old_as(old self) and @ledger.differs_in(old @ledger, group)
+  claim @ledger.par == (old @ledger).par and @ledger.standing(group).is_active == before.is_active
+  claim @ledger.standing(group).keeps_lead_or_place(before, @ledger.par)
+
+  // It starts or ends no hold, slice or loan.
+  claim identical(@requests, old @requests) and @slice == old @slice
+  claim @loans.lent_to == (old @loans).lent_to and @ledger.standing(group).left_at == before.left_at
+
   if @loans.debt_limit(group) is some(limit) {
     @loans.restate_limit(group, rescale(limit, from: @ledger.weight(group), to: weight))
   }
@@ -253,11 +277,25 @@ fn Books.move_clock(edit self, now: Ticks) {
 
 // Excess credit has kept a group's place until its turn. It's gone before any time passes in that.
 fn Books.take_excesses(edit self) {
+  proved require @is_sound()
+  claim @has_only_lost_excess_since(old self) and @has_no_excess_in_use()
+
   if @slice is some(slice) { @take_excess(slice.owner) }
-  for holder in copy @ledger.meter.holders { @take_excess(holder) }
+  holders = copy @ledger.meter.holders
+  proof @ledger.meter.lists_holders()
+  for done, holder in holders {
+    invariant @has_only_lost_excess_since(old self)
+    invariant @slice is not some(slice) or @ledger.standing(slice.owner).excess == 0
+    invariant every at in 0..done { @ledger.standing(holders[at]).excess == 0 }
+
+    @take_excess(holder)
+  }
 }
 
 fn Books.take_excess(edit self, group: Size) {
+  proved require @is_sound()
+  claim @has_only_lost_excess_since(old self) and @ledger.standing(group).excess == 0
+
   if not @ledger.has_excess(group) { return }
 
   @ledger.take_excess(group)
@@ -265,7 +303,7 @@ fn Books.take_excess(edit self, group: Size) {
 }
 
 inline fn Books.charge_holders(edit self, now: Ticks) {
-  proved require @has_lone_loan()
+  proved require @has_lone_loan() and @has_no_excess_in_use()
   spec span = now - (old self).now()
 
   // On loan, a holder's debt neither grows nor wears off. Any other hold counts in full.

@@ -64,6 +64,7 @@ pub type Ledger {
   claim @active.groups == @accounts.count(account => account.is_active)
   claim @active.weight
     == @accounts.sum(account => if account.is_active { account.weight } else { 0 })
+  claim every group, excess in @excesses { group < @accounts.size and excess > 0 }
 
   // A hold belongs to an open request, and shares in a charge by its group's weight.
   claim every group, account in @accounts {
@@ -194,6 +195,36 @@ pub fn Ledger.spend_credit(edit self, group: Size, ticks: Ticks, up_to: i128) {
 // Gives a group a new weight. If it's ahead, it stays so by the same ticks of holding. Otherwise it
 // keeps its usage, and so its place in line.
 pub fn Ledger.set_weight(edit self, group: Size, weight: Weight) {
+  spec before = (old self).standing(group)
+  claim @standing(group) == Standing {
+    ..before,
+    weight,
+    usage: @standing(group).usage,
+    excess: @standing(group).excess,
+    lag_on_leaving: @standing(group).lag_on_leaving,
+  }
+
+  claim @standing(group).keeps_lead_or_place(before, @par)
+  claim @differs_in(old self, group) and @par == old @par
+  claim @group_count() == (old self).group_count()
+    and @active_groups() == (old self).active_groups()
+  claim @meter.is_free() == (old @meter).is_free()
+  claim @standing(group).excess == before.excess
+    or (before.open_requests > 0 and @standing(group).excess <= @lag(group))
+
+  // Apart from its excess, its credit is worth at most `max_credit`, or else no more than it was.
+  claim if before.open_requests > 0 and @lag(group) >= 0 {
+    (credit, earlier) = (@lag(group) - @standing(group).excess, @lag(group) - before.excess)
+    credit <= @standing(group).worth(@max_credit)
+      or is_worth_no_more(credit, weight, earlier, before.weight)
+  }
+
+  // If it's away, what it still has of the credit that it left with is worth no more than it was.
+  claim if before.open_requests == 0 {
+    (kept, earlier) = (@standing(group).kept_at(@now), before.kept_at(@now))
+    kept <= 0 or is_worth_no_more(kept, weight, earlier, before.weight)
+  }
+
   debt = @debt(group)
   edit account = @accounts[group]
   if debt > 0 {
@@ -215,12 +246,26 @@ pub fn Ledger.set_weight(edit self, group: Size, weight: Weight) {
   @meter.set_weight(group, weight)
 }
 
-pub fn Ledger.has_any_excess(self) -> Bool { not @excesses.is_empty() }
+pub fn Ledger.has_any_excess(self) -> Bool {
+  claim result or every group: Int { @standing(group).excess == 0 }
 
-pub fn Ledger.has_excess(self, group: Size) -> Bool { @excesses.has(group) }
+  not @excesses.is_empty()
+}
+
+pub fn Ledger.has_excess(self, group: Size) -> Bool {
+  claim result == (@standing(group).excess > 0)
+
+  @excesses.has(group)
+}
 
 // Takes a group's excess off its credit.
 pub fn Ledger.take_excess(edit self, group: Size) {
+  spec before = (old self).standing(group)
+  claim @standing(group) == Standing { ..before, usage: before.usage + before.excess, excess: 0 }
+  claim @differs_in(old self, group) and @par == old @par
+  claim @group_count() == (old self).group_count()
+    and @active_groups() == (old self).active_groups()
+
   @accounts[group].usage += @excesses.swap_remove(group) else 0
 }
 
@@ -453,11 +498,17 @@ fn tick_cost(weight: Int) -> Int { full_tick / weight }
 // The usage that stands for as many ticks of holding at another weight. It's rounded up, so that no
 // debt vanishes.
 pub fn rescale(usage: i128, from: Weight, to: Weight) -> i128 {
+  claim is_worth_as_much(result, to, usage, from) and (result > 0 or usage <= 0)
+
   usage.mul_div(tick_cost(to), tick_cost(from), :ceiling) else panic("no debt outlasts all time")
 }
 
 // The same credit, unless a higher weight would make that worth more ticks.
 fn carry_credit(lag: i128, from: Weight, to: Weight) -> i128 {
+  claim if lag >= 0 {
+    0 <= result <= lag and is_worth_no_more(result, to, lag, from)
+  }
+
   if lag > 0 and to > from { rescale(lag, from, to) } else { lag }
 }
 
@@ -478,7 +529,7 @@ pub spec data Standing {
 pub spec fn Ledger.standing(self, group: Int) -> Standing {
   opaque
 
-  claim result.weight >= 1
+  claim result.weight >= 1 and result.excess >= 0
 
   account = @accounts.get(group) else return Standing {}
   holds = @meter.holds_of(group)
@@ -500,6 +551,28 @@ pub spec fn Ledger.lag(self, group: Int) -> Int { @par - @standing(group).usage 
 // What holding the lock alone for some ticks adds to the group's usage.
 pub spec fn Standing.worth(self, ticks: Int) -> Int { ticks * (full_tick / max(@weight, 1)) }
 
+// The lag that a group left with, less a tick for each tick of its break.
+pub spec fn Standing.kept_at(self, now: Int) -> Int { @lag_on_leaving - @worth(now - @left_at) }
+
+// Whether `usage` at `weight` is no more ticks of holding than `earlier` is at the weight `was`, if
+// it's rounded up to a unit of usage.
+pub spec fn is_worth_no_more(usage: Int, weight: Int, earlier: Int, was: Int) -> Bool {
+  opaque
+  (usage - 1) * (full_tick / max(was, 1)) < earlier * (full_tick / max(weight, 1))
+}
+
+// The same, for just as many ticks.
+pub spec fn is_worth_as_much(usage: Int, weight: Int, earlier: Int, was: Int) -> Bool {
+  is_worth_no_more(usage, weight, earlier, was)
+    and not is_worth_no_more(usage + 1, weight, earlier, was)
+}
+
+// Whether a group that was ahead of `par` is so by as many ticks, and any other has the same usage.
+pub spec fn Standing.keeps_lead_or_place(self, before: Standing, par: Int) -> Bool {
+  if before.usage <= par { return @usage == before.usage }
+  @usage > par and is_worth_as_much(@usage - par, @weight, before.usage - par, before.weight)
+}
+
 // What some ticks add to the usage of each group that holds the lock, unless it's on loan.
 pub spec fn Ledger.cost_to_holders(self, ticks: Int) -> Int {
   if @meter.is_free() { 0 } else { ticks * (full_tick / @meter.class_weight()) }
@@ -509,7 +582,7 @@ pub spec fn Ledger.cost_to_holders(self, ticks: Int) -> Int {
 // `idle_after`. Before then it may keep what it left with, less a tick for each tick of the break.
 pub spec fn Ledger.credit_limit(self, standing: Standing) -> Int {
   away = @now - standing.left_at
-  kept = if away < @idle_after { standing.lag_on_leaving - standing.worth(away) } else { 0 }
+  kept = if away < @idle_after { standing.kept_at(@now) } else { 0 }
   max(standing.worth(@max_credit), kept)
 }
 
@@ -567,6 +640,7 @@ pub spec fn Ledger.has_changed_holds(self, earlier: Ledger, group: Int, change: 
 // Whether accounts have only turned idle since `earlier`, each of which was due to by `now`.
 spec fn Ledger.has_retired_since(self, earlier: Ledger, now: Int) -> Bool {
   identical(@meter, earlier.meter)
+    and identical(@excesses, earlier.excesses)
     and @class_usage == earlier.class_usage
     and @has_options_of(earlier)
     and @accounts.size == earlier.accounts.size

@@ -230,4 +230,8 @@ pub proof fn Meter.is_free_without_holds(self) {
   claim @is_free() or (0 <= @some_holder() < @group_count() and @holds_of(@some_holder()) > 0)
 }
 
+pub proof fn Meter.lists_holders(self) {
+  claim every group: Int { @holds_of(group) == 0 or @holders.has(group) }
+}
+
 pub spec fn Meter.some_holder(self) -> Int { @holders.first() else 0 }

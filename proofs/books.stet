@@ -15,6 +15,7 @@ spec fn Books.is_sound_but(self, asking: Request?) -> Bool {
     and @keeps_writers_alone()
     and @has_timely_slice()
     and @has_lone_loan()
+    and @covers_excesses()
     and 0 <= @ledger.meter.total <= @now()
 }
 
@@ -80,6 +81,31 @@ spec fn Books.has_lone_loan(self) -> Bool {
     and not @is_free()
     and @ledger.standing(borrower).holds == 1
     and every group: Int { group == borrower or @ledger.standing(group).holds == 0 }
+}
+
+// Excess is part of the credit of a group that has a request open, so taking it makes no debt.
+spec fn Books.covers_excesses(self) -> Bool {
+  every group: Int {
+    standing = @ledger.standing(group)
+    standing.excess == 0 or (standing.open_requests > 0 and standing.excess <= @ledger.lag(group))
+  }
+}
+
+// Whether no group that holds the lock or owns the slice has excess credit.
+spec fn Books.has_no_excess_in_use(self) -> Bool {
+  (@slice is not some(slice) or @ledger.standing(slice.owner).excess == 0) and every group: Int {
+    @ledger.standing(group).holds == 0 or @ledger.standing(group).excess == 0
+  }
+}
+
+// Whether all that has happened since `earlier` is that some groups' excess was taken off.
+spec fn Books.has_only_lost_excess_since(self, earlier: Books) -> Bool {
+  @is_sound() and @is_as_old_as(earlier) and @is_free() == earlier.is_free() and every group: Int {
+    before = earlier.ledger.standing(group)
+    @ledger.standing(group) == before
+      or @ledger.standing(group)
+        == Standing { ..before, usage: before.usage + before.excess, excess: 0 }
+  }
 }
 
 spec fn Books.is_gone(self, group: Int, time: Int) -> Bool {
