@@ -281,8 +281,7 @@ fn Books.take_excesses(edit self) {
   claim @has_only_lost_excess_since(old self) and @has_no_excess_in_use()
 
   if @slice is some(slice) { @take_excess(slice.owner) }
-  holders = copy @ledger.meter.holders
-  proof @ledger.meter.lists_holders()
+  holders = @ledger.holders_with_excess()
   for done, holder in holders {
     invariant @has_only_lost_excess_since(old self)
     invariant @slice is not some(slice) or @ledger.standing(slice.owner).excess == 0

@@ -258,6 +258,20 @@ pub fn Ledger.has_excess(self, group: Size) -> Bool {
   @excesses.has(group)
 }
 
+pub fn Ledger.holders_with_excess(self) -> List<Size> {
+  claim every group: Size {
+    @standing(group).holds == 0 or @standing(group).excess == 0 or result.has(group)
+  }
+
+  // Every call asks this while some waiter has excess, so it searches whichever are fewer.
+  proof @meter.lists_holders()
+  if @excesses.size < @meter.holders.size {
+    @excesses.keys().filter(group => @meter.is_holding(group))
+  } else {
+    @meter.holders.filter(group => @has_excess(group))
+  }
+}
+
 // Takes a group's excess off its credit.
 pub fn Ledger.take_excess(edit self, group: Size) {
   spec before = (old self).standing(group)
