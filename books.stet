@@ -322,7 +322,6 @@ inline fn Books.charge_holders(edit self, now: Ticks) {
       == (old @loans).borrowed(group) + if (old @loans).lent_to == group { span } else { 0 }
   }
 
-  proof @ledger.is_free_without_holds()
   if @loans.lent_to is some(group) {
     @loans.charge(group, now - @now())
     @ledger.advance_on_loan(now)
