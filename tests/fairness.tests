@@ -1,91 +1,8 @@
 // Runs whole workloads through the arbiter, and judges only what a user would see. Unlike the plain
 // version, these tests know nothing of how the arbiter decides.
 
-import ../arbiter { Arbiter, Mode, Options, Ticket, Weight }
-
-const options = Options { slice: 20, max_credit: 100, idle_after: 1000 }
-
-// A thread that holds the lock for `hold` ticks and pauses for `pause`, over and over.
-data Worker { group: Size, hold: Int, pause: Int = 0, mode: Mode = :write, starts_at: Int = 0 }
-
-type Activity = pausing_until(Int) | waiting(Ticket) | holding_until(Int, Ticket)
-
-type Run {
-  arbiter: Arbiter,
-  workers: List<Worker>,
-  activities: List<Activity>,
-  busy_ticks: Int = 0,
-}
-
-// The first groups are the borrowers.
-fn Run.new(weights: [Weight], workers: [Worker], borrowers: Int = 0) -> Run {
-  var arbiter = Arbiter.new(options)
-  for group, weight in weights {
-    _ = arbiter.add_group(weight, is_borrower: group < borrowers)
-  }
-
-  Run { arbiter, workers, activities: workers.map(worker => :pausing_until(worker.starts_at)) }
-}
-
-// Goes from event to event, and lets the arbiter act only when a worker calls it or an alarm is
-// due.
-fn Run.until(edit self, end: Int) {
-  while @arbiter.now() < end {
-    var now = min(end, @arbiter.next_alarm()?.at else end), actor: Int? = none
-    for index, activity in @activities {
-      if activity is :pausing_until(at) | :holding_until(at, _) and at < now {
-        (now, actor) = (at, index)
-      }
-    }
-
-    if @activities.any(activity => activity is :holding_until(_, _)) {
-      @busy_ticks += now - @arbiter.now()
-    }
-
-    if actor is some(index) { @act(index, now) } else { @arbiter.advance(now) }
-    @start_holds()
-  }
-
-  charged = List.filled_by(@arbiter.group_count(), group => @held(group)).sum()
-  expect charged == @busy_ticks and @arbiter.total_held() == @busy_ticks
-}
-
-fn Run.act(edit self, index: Int, now: Int) {
-  worker = @workers[index]
-  if @activities[index] is :holding_until(_, ticket) {
-    @arbiter.release(ticket, now)
-    @activities[index] = :pausing_until(now + worker.pause)
-  } else {
-    @activities[index] = :waiting(@arbiter.request(worker.group, worker.mode, now))
-  }
-}
-
-fn Run.start_holds(edit self) {
-  var holders = 0, writers = 0
-  for index, worker in @workers {
-    if @activities[index] is :waiting(ticket) and @arbiter.status(ticket) == :holding {
-      @activities[index] = :holding_until(@arbiter.now() + worker.hold, ticket)
-    }
-
-    if @activities[index] is :holding_until(_, _) {
-      holders += 1
-      if worker.mode == :write { writers += 1 }
-    }
-  }
-
-  expect writers == 0 or holders == 1
-}
-
-fn Run.set_weight(edit self, group: Size, weight: Weight) {
-  @arbiter.set_weight(group, weight, @arbiter.now())
-  @start_holds()
-}
-
-fn Run.held(self, group: Size) -> Int { @arbiter.report(group).held }
-
-fn Run.borrowed(self, group: Size) -> Int { @arbiter.report(group).borrowed }
-
-fn Run.longest_wait(self, group: Size) -> Int { @arbiter.report(group).longest_wait }
+import ../arbiter { Mode, Weight }
+import ./workload { Run, Worker, options }
 
 type SmallWeight = Int where 1 <= it <= 9
 type Length = Int where 5 <= it <= 500
