@@ -551,3 +551,28 @@ test "a reader joins as soon as the group before it has lost its excess credit" 
   timeline.set_weight(a, 100, at: 1000)
   expect timeline.granted_at(reader) == 1001
 }
+
+// A's write wins a slice that outlasts `idle_after`, and A reads for all of it while B waits.
+test "a brief wait behind a light reader isn't repaid many times over" {
+  weight = each(100, 10_000)
+  var timeline = Timeline {
+    arbiter: Arbiter.new(Options { slice: 100, max_credit: 50, idle_after: 50 }),
+  }
+
+  for each_weight in [1, weight] { _ = timeline.arbiter.add_group(each_weight) }
+  timeline.write(a, 0, 0)
+  reader = timeline.ask(a, :read, 0)
+  var holder = timeline.ask(b, :read, 0)
+  timeline.release(reader, 100)
+  expect timeline.granted_at(holder) == 100
+
+  newcomer = timeline.ask(timeline.arbiter.add_group(weight), :write, 100)
+  for at in 110..=300 by 10 {
+    if timeline.arbiter.status(newcomer) == :holding { break }
+    next = timeline.ask(b, :write, at)
+    timeline.release(holder, at)
+    holder = next
+  }
+
+  expect timeline.arbiter.status(newcomer) == :holding
+}
