@@ -1,3 +1,5 @@
+import random
+
 const export_job = 0
 const desk = 1
 const audit = 2
@@ -300,4 +302,61 @@ test "the largest debt can go between the lightest and the heaviest weights" {
   again = arbiter.request(export_job, :write, last - 1)
   for weight in [second, first, second] { arbiter.set_weight(export_job, weight, last - 1) }
   expect arbiter.follow_alarms(again) == last and arbiter.total_held() == last - 1
+}
+
+// The credit that a group could use, in ticks of holding.
+fn Arbiter.credit(self, group: Size) -> Int {
+  ledger = @books.ledger
+  Int(-ledger.debt(group) / (219_060_189_739_591_200 / ledger.weight(group)))
+}
+
+// Whether another group is what keeps a waiting group out: it holds the lock, owns the slice, or is
+// first in line.
+fn Arbiter.is_kept_waiting(self, group: Size) -> Bool {
+  @books.requests.has_waiter(group)
+    and (@books.ledger.meter.holders.any(holder => holder != group)
+      or (@books.slice?.owner else @books.first_in_line()) != group)
+}
+
+// Lets one tick pass without granting anything, as it does before a late alarm. Only being kept
+// waiting may take a group's credit past the limit, and only by that tick.
+fn Arbiter.tick_and_check_credit(edit self) {
+  @close_shortcut()
+  before = copy self
+  @books.move_clock(@now() + 1)
+  for group in 0..@group_count() {
+    if @books.ledger.open_requests(group) == 0 { continue }
+
+    limit = max(before.credit(group), @books.ledger.max_credit)
+    expect @credit(group) <= limit + Int(before.is_kept_waiting(group))
+  }
+}
+
+test "credit beyond the limit comes only from being kept waiting, a tick for a tick" (seed: u32) {
+  set_time_limit(120s)
+  var rng = random.new(seed)
+  var arbiter = Arbiter.new(Options {
+    slice: rng.below(30),
+    max_credit: rng.below(10),
+    idle_after: rng.below(40),
+    linger: rng.below(30),
+  })
+
+  for _ in 0..3 {
+    _ = arbiter.add_group([1, 1, 3, 100, 10_000][rng.below(5)], rng.below(4) == 0)
+  }
+
+  var open = List<Ticket>()
+  for _ in 0..200 {
+    if rng.below(5) >= open.size {
+      open.push(arbiter.request(rng.below(3), Mode.all[rng.below(2)], arbiter.now()))
+    } else {
+      arbiter.release(open.remove(rng.below(open.size)), arbiter.now())
+    }
+
+    for _ in 0..rng.below(1 << rng.below(5)) {
+      arbiter.advance(arbiter.now())
+      arbiter.tick_and_check_credit()
+    }
+  }
 }
