@@ -38,6 +38,8 @@
 15. A new weight leaves a group that's ahead of its share ahead by the same ticks of holding, and
     any other group in its place in line. It makes no group active, and itself starts or ends no
     hold or slice.
+16. A group never gets to use more credit than `max_credit` plus the time for which other groups
+    kept it waiting.
 
 ## Other rules that a user would notice
 - Apart from rule 10 and loans, a group that's cooling off sits out even if the lock stays free, as
@@ -58,8 +60,9 @@
 - A writer is active while any write holds or waits for the lock, and for `idle_after` more.
 - A read that's spared sitting out still waits for the end of a slice that another group's write
   won. It also goes on sitting out if a new write asks before its timer has fired.
-- While no writer is active, the level that shares are measured from keeps up with whoever is
-  reading. So a group's debt stays as it is while it reads, and other groups' debts wear off faster.
+- While no writer is active and nobody is waiting, the level that shares are measured from keeps up
+  with whoever is reading. So a group's debt stays as it is while it reads, and other groups' debts
+  wear off faster.
 - The blocking lock's tick is a microsecond. A hold is charged from its grant, so that includes the
   time that a waiter takes to wake.
 - The part of a slice in which the lock is free isn't charged to anyone. But while another group

@@ -322,11 +322,12 @@ inline fn Books.charge_holders(edit self, now: Ticks) {
       == (old @loans).borrowed(group) + if (old @loans).lent_to == group { span } else { 0 }
   }
 
+  has_waiters = @line.size() > 0
   if @loans.lent_to is some(group) {
     @loans.charge(group, now - @now())
-    @ledger.advance_on_loan(now)
+    @ledger.advance_on_loan(now, has_waiters)
   } else {
-    @ledger.advance(now)
+    @ledger.advance(now, has_waiters)
   }
 }
 

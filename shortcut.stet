@@ -72,12 +72,7 @@ fn Books.allows_shortcut(self, group: Size) -> Bool {
   if not @is_free() or not @owns_slice(group) or not @ledger.is_active(group) { return false }
 
   // A read would let in the group's waiting reader.
-  if @requests.first_waiting(group) is some(waiter) and @requests.get(waiter).mode == :read {
-    return false
-  }
-
-  // With no writer around, a read would speed up par, and so bring a waiter's alarm forward.
-  @line.size() == 0 or @ledger.has_writers()
+  @requests.first_waiting(group) is not some(waiter) or @requests.get(waiter).mode == :write
 }
 
 // Every call that's told the time begins here, unless it takes the shortcut.

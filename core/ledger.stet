@@ -138,26 +138,26 @@ pub fn Ledger.is_ahead(self, group: Size) -> Bool { @usage(group) > @par }
 // How far a group is above par.
 pub fn Ledger.debt(self, group: Size) -> i128 { @usage(group) - @par }
 
-// Returns a time, later than now, up to which a group stays ahead by more than `margin` and neither
-// a group nor the writers turn idle, unless a request begins or ends first. It's none if that lasts
-// for all time.
+// Returns a time, later than now, up to which a waiting group stays ahead by more than `margin` and
+// neither a group nor the writers turn idle, unless a request begins or ends first. It's none if
+// that lasts for all time.
 pub fn Ledger.stays_ahead_until(self, group: Size, margin: i128 = 0) -> Ticks? {
   require @debt(group) > margin
 
   // Par never gains on a group that's holding the lock.
   if @meter.is_holding(group) { return Ticks.of(@pace_lasts_until()) }
 
-  pace = @pace()
+  pace = @active.pace
   caught_up_at = @now + (@debt(group) - margin + pace - 1) / pace
   Ticks.of(Int(min(caught_up_at, i128(@pace_lasts_until()))))
 }
 
-// Returns a time, later than now, before which a holder's usage stays below `usage`, unless a hold
-// begins or ends first. It's none if that lasts for all time.
+// Returns a time, later than now, before which a waiting holder's usage stays below `usage`, unless
+// a hold begins or ends first. It's none if that lasts for all time.
 pub fn Ledger.stays_behind_until(self, holder: Size, usage: i128, is_lent: Bool) -> Ticks? {
   require @meter.is_holding(holder)
 
-  cost = if is_lent { @pace() } else { tick_cost(@meter.class_weight()) }
+  cost = if is_lent { @active.pace } else { tick_cost(@meter.class_weight()) }
   passed_at = @now + max((usage - @usage(holder) + cost - 1) / cost, 1)
   Ticks.of(if is_lent { min(passed_at, i128(@pace_lasts_until())) } else { passed_at })
 }
@@ -394,7 +394,7 @@ pub fn Ledger.end_hold(edit self, group: Size) {
 }
 
 // Charges the holders for the time up to `now`, and moves par on.
-pub inline fn Ledger.advance(edit self, now: Ticks) {
+pub inline fn Ledger.advance(edit self, now: Ticks, has_waiters: Bool = false) {
   require now >= @now
   spec span = now - old @now
   claim @now == now and @par >= old @par and @has_charged_since(old self)
@@ -416,7 +416,7 @@ pub inline fn Ledger.advance(edit self, now: Ticks) {
     invariant @now <= now and @par >= charged.par and @has_retired_since(charged, @now)
 
     until = min(now, @pace_lasts_until())
-    @par += i128(until - @now) * @pace()
+    @par += i128(until - @now) * @pace(has_waiters)
     if @reminders.peek()?.at == until { @retire_idle_groups(until) }
     proof heap_root_is_minimum(@reminders.items(), is_sooner)
     @now = until
@@ -424,14 +424,14 @@ pub inline fn Ledger.advance(edit self, now: Ticks) {
 }
 
 // The same, while the lock is on loan. The holder is charged as usual, but its debt stays as it is.
-pub fn Ledger.advance_on_loan(edit self, now: Ticks) {
+pub fn Ledger.advance_on_loan(edit self, now: Ticks, has_waiters: Bool) {
   require now >= @now
   claim @now == now and @has_charged_since(old self)
   claim @class_usage - old @class_usage == @par - old @par
   claim every group: Int { @has_aged_since(old self, group) }
 
   lead = @class_usage - @par
-  @advance(now)
+  @advance(now, has_waiters)
   @class_usage = @par + lead
 }
 
@@ -453,9 +453,12 @@ fn Account.restate_break(edit self, weight: Weight, now: Ticks) {
 }
 
 // How much par rises in a tick.
-fn Ledger.pace(self) -> Int {
-  // Readers with no writer around keep nobody out, so par keeps up with them.
-  if @has_writers() or @meter.is_free() { @active.pace } else { tick_cost(@meter.class_weight()) }
+fn Ledger.pace(self, has_waiters: Bool) -> Int {
+  if has_waiters or @has_writers() or @meter.is_free() { return @active.pace }
+
+  // Par keeps up with readers that keep nobody out. That can be far faster than another group's
+  // share grows, so a waiter would be owed many ticks for each one that it waited.
+  tick_cost(@meter.class_weight())
 }
 
 pub fn Ledger.has_writers(self) -> Bool { @open_writes > 0 or @now < @writers_idle_at }

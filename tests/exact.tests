@@ -285,7 +285,8 @@ fn Exact.retire_idle_groups(edit self) {
 }
 
 fn Exact.pace(self) -> Int {
-  if not @has_writers() and not @holders.is_empty() { return full_tick / @class_weight() }
+  is_shared = not @has_writers() and @open.all(request => request.is_holding)
+  if is_shared and not @holders.is_empty() { return full_tick / @class_weight() }
   full_tick / max(1, @groups.sum(group => if group.is_active { group.weight } else { 0 }))
 }
 

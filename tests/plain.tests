@@ -56,7 +56,8 @@ pub fn Plain.tick(edit self) {
   debts = @debts()
   holding = @weight_where(request => request.is_holding())
   active = @weight_where(request => @is_recent(request))
-  rise = parts / if holding > 0 and not @is_writer_active() { holding } else { max(active, 1) }
+  keeps_nobody_out = holding > 0 and not @is_writer_active() and @waiting().is_empty()
+  rise = parts / if keeps_nobody_out { holding } else { max(active, 1) }
   is_lent = @is_lent()
   for number, edit group in @groups {
     if @requests.any(request => request.group == number and request.is_holding()) {
