@@ -346,6 +346,8 @@ test "credit beyond the limit comes only from being kept waiting, a tick for a t
     _ = arbiter.add_group([1, 1, 3, 100, 10_000][rng.below(5)], rng.below(4) == 0)
   }
 
+  has_late_alarms = each(false, true)
+  if rng.below(2) == 0 { arbiter.expect_late_alarms() }
   var open = List<Ticket>()
   for _ in 0..200 {
     if rng.below(5) >= open.size {
@@ -354,8 +356,9 @@ test "credit beyond the limit comes only from being kept waiting, a tick for a t
       arbiter.release(open.remove(rng.below(open.size)), arbiter.now())
     }
 
-    for _ in 0..rng.below(1 << rng.below(5)) {
-      arbiter.advance(arbiter.now())
+    is_late = has_late_alarms and rng.below(2) == 0
+    for _ in 0..rng.below(1 << rng.below(6)) {
+      if not is_late { arbiter.advance(arbiter.now()) }
       arbiter.tick_and_check_credit()
     }
   }
