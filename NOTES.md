@@ -66,7 +66,10 @@
 - The blocking lock's tick is a microsecond. A hold is charged from its grant, so that includes the
   time that a waiter takes to wake.
 - The part of a slice in which the lock is free isn't charged to anyone. But while another group
-  waits, it uses up the credit that the owner had on winning the slice. It never makes a debt.
+  waits, it uses up the credit that the owner had on winning the slice, and while anyone waits, the
+  owner's credit beyond `max_credit`. It never makes a debt.
+- Outside a slice, a waiter that's slow to wake for a free lock earns credit only up to
+  `max_credit`. From then until the next call, nobody's share grows and no debt wears off.
 - If a slice of the blocking lock ends early and the next waiter's timer is late, that delay uses up
   the owner's credit too, at most to the slice's full length. Rule 8 needs this. `fairlock/arbiter`
   doesn't do it, so its users should keep `linger` well above their timers' lateness. A loan that's

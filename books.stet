@@ -270,8 +270,7 @@ fn Books.move_clock(edit self, now: Ticks) {
   if now == @now() { return }
 
   if @ledger.has_any_excess() { @take_excesses() }
-  @count_wasted_time(now)
-  @charge_holders(now)
+  if @is_free() and @line.size() > 0 { @leave_lock_free(now) } else { @charge_holders(now) }
   @end_slice_if_over()
 }
 
@@ -343,16 +342,26 @@ fn Books.end_of(self, slice: Slice) -> Int {
 
 fn Books.gone_at(self, group: Size) -> Int { @ledger.left_at(group) + @linger }
 
-// A slice that keeps others from a free lock uses up the credit that its owner had on winning it.
-// Otherwise groups that barely use their slices would stay at the front of the line.
-fn Books.count_wasted_time(edit self, now: Ticks) {
-  slice = @slice else return
-  is_in_line = @requests.has_waiter(slice.owner)
-  if not @is_free() or @line.size() == Int(is_in_line) { return }
+// Lets time pass on a free lock that someone is waiting for. Nobody is keeping the next waiter out,
+// so however slow that one is to wake, its credit grows only as far as the limit.
+fn Books.leave_lock_free(edit self, now: Ticks) {
+  if @slice is some(slice) { @waste_slice(slice, now) }
+  if now > @now() and @first_in_line() is some(first) { @ledger.advance_up_to_limit(now, first) }
+}
 
-  var end = @end_of(slice)
-  if end < now and @has_late_alarms and @has_ready_waiter() { end = slice.ends_at }
-  @ledger.spend_credit(slice.owner, min(now, end) - @now(), up_to: slice.par)
+// Moves the clock to `now` or the slice's end. That time uses up its owner's credit beyond the
+// limit, and if it keeps others from the lock, all the credit that the owner had on winning it.
+// Otherwise groups that barely use their slices would stay at the front of the line.
+fn Books.waste_slice(edit self, slice: Slice, now: Ticks) {
+  end = min(now, @end_of(slice))
+  is_late = end < now and @has_late_alarms and @has_ready_waiter()
+  wasted = (if is_late { min(now, slice.ends_at) } else { end }) - @now()
+  @ledger.advance(end)
+
+  is_in_line = @requests.has_waiter(slice.owner)
+  var up_to = @ledger.par - @ledger.full_credit(slice.owner)
+  if @line.size() > Int(is_in_line) { up_to = max(up_to, slice.par) }
+  @ledger.spend_credit(slice.owner, wasted, up_to)
   if is_in_line { @update_line(slice.owner) }
 }
 

@@ -138,6 +138,13 @@ pub fn Ledger.is_ahead(self, group: Size) -> Bool { @usage(group) > @par }
 // How far a group is above par.
 pub fn Ledger.debt(self, group: Size) -> i128 { @usage(group) - @par }
 
+// How far below par a group is if it has just `max_credit`.
+pub fn Ledger.full_credit(self, group: Size) -> i128 {
+  claim result == @standing(group).worth(@max_credit) and result >= 0
+
+  @max_credit * i128(tick_cost(@accounts[group].weight))
+}
+
 // Returns a time, later than now, up to which a waiting group stays ahead by more than `margin` and
 // neither a group nor the writers turn idle, unless a request begins or ends first. It's none if
 // that lasts for all time.
@@ -225,12 +232,12 @@ pub fn Ledger.set_weight(edit self, group: Size, weight: Weight) {
     kept <= 0 or is_worth_no_more(kept, weight, earlier, before.weight)
   }
 
-  debt = @debt(group)
+  (debt, excess) = (@debt(group), @excess(group))
   edit account = @accounts[group]
   if debt > 0 {
     account.usage += rescale(debt, from: account.weight, to: weight) - debt
   } else if account.open_requests > 0 {
-    credit = -debt - (@excesses.get(group) else 0)
+    credit = -debt - excess
     kept = carry_credit(credit, from: account.weight, to: weight)
     allowed = max(kept, @max_credit * i128(tick_cost(weight)))
     if credit > allowed { @excesses[group] = -debt - allowed }
@@ -245,6 +252,8 @@ pub fn Ledger.set_weight(edit self, group: Size, weight: Weight) {
   account.weight = weight
   @meter.set_weight(group, weight)
 }
+
+fn Ledger.excess(self, group: Size) -> i128 { @excesses.get(group) else 0 }
 
 pub fn Ledger.has_any_excess(self) -> Bool {
   claim result or every group: Int { @standing(group).excess == 0 }
@@ -433,6 +442,19 @@ pub fn Ledger.advance_on_loan(edit self, now: Ticks, has_waiters: Bool) {
   lead = @class_usage - @par
   @advance(now, has_waiters)
   @class_usage = @par + lead
+}
+
+// The same, while the lock is free. Par stops once `waiter` has `max_credit`. Cutting the waiter's
+// credit instead would move it back in line, and leave those behind it to pile theirs up.
+pub fn Ledger.advance_up_to_limit(edit self, now: Ticks, waiter: Size) {
+  require now >= @now
+  claim @now == now and @par >= old @par and @has_charged_since(old self)
+  claim @class_usage == old @class_usage + (old self).cost_to_holders(now - old @now)
+  claim every group: Int { @has_aged_since(old self, group) }
+
+  limit = max(@par, @usage(waiter) + @excess(waiter) + @full_credit(waiter))
+  @advance(now)
+  @par = min(@par, limit)
 }
 
 // How far below par a group may be when it comes back after having no request open.

@@ -236,14 +236,7 @@ fn Exact.move_clock(edit self, now: Int) {
     if now > @now and (@holders.has(number) or @owner() == number) { @take_excess(number) }
   }
 
-  if @running_slice() is some(slice)
-      and @holders.is_empty()
-      and @open.any(request => request.group != slice.owner) {
-    edit owner = @groups[slice.owner]
-    wasted = i128(min(min(now, slice.ends_at), slice.gone_at else now) - @now)
-    owner.usage =
-      max(owner.usage, min(owner.usage + wasted * (full_tick / owner.weight), slice.par))
-  }
+  if @holders.is_empty() and not @open.is_empty() and now > @now { @leave_free(now) }
 
   whole = @class_weight()
   if @holders.size > 1 and now > @now { @splits += 1 }
@@ -260,6 +253,36 @@ fn Exact.move_clock(edit self, now: Int) {
     }
   }
 
+  @raise_par(now)
+  @update_limits()
+}
+
+fn Exact.leave_free(edit self, now: Int) {
+  if @running_slice() is some(slice) {
+    end = min(min(now, slice.ends_at), slice.gone_at else now)
+    wasted = i128(end - @now) * (full_tick / @groups[slice.owner].weight)
+    @raise_par(end)
+    var spent = @extra_credit(slice.owner)
+    if @open.any(request => request.group != slice.owner) {
+      spent = max(spent, slice.par - @groups[slice.owner].usage)
+    }
+
+    @groups[slice.owner].usage += max(0, min(spent, wasted))
+  }
+
+  first = @first_in_line() else panic("someone is waiting")
+  par = @par
+  @raise_par(now)
+  @par = max(par, @par - max(0, @extra_credit(first.group)))
+}
+
+// How far past `max_credit` the credit that a group could use is.
+fn Exact.extra_credit(self, number: Int) -> i128 {
+  group = @groups[number]
+  @par - group.usage - group.excess - @max_credit * i128(full_tick / group.weight)
+}
+
+fn Exact.raise_par(edit self, now: Int) {
   while @now < now {
     until = min(now, @pace_lasts_until())
     rise = i128(until - @now) * @pace()
@@ -268,8 +291,6 @@ fn Exact.move_clock(edit self, now: Int) {
     @now = until
     @retire_idle_groups()
   }
-
-  @update_limits()
 }
 
 fn Exact.retire_idle_groups(edit self) {

@@ -68,16 +68,28 @@ pub fn Plain.tick(edit self) {
   }
 
   owner = @running_slice()?.group
-  others_wait = @requests.any(request => request.is_waiting() and owner != request.group)
-  if owner is some(number) and others_wait and @is_free() {
-    edit group = @groups[number]
-    group.usage += (@par_at_win - group.usage).clamp(0, parts / group.weight)
+  @par += rise
+  if @is_free() and @first_in_line() is some(first) {
+    if owner is some(number) {
+      others_wait = @requests.any(request => request.is_waiting() and number != request.group)
+      extra = @extra_credit(number)
+      edit group = @groups[number]
+      spent = if others_wait { max(extra, @par_at_win - group.usage) } else { extra }
+      group.usage += spent.clamp(0, parts / group.weight)
+    } else {
+      @par -= @extra_credit(@requests[first].group).clamp(0, rise)
+    }
   }
 
-  @par += rise
   @now += 1
   @end_slice_if_owner_has_gone()
   @follow_debts(debts)
+}
+
+// How far past `max_credit` the credit that a group could use is.
+fn Plain.extra_credit(self, number: Int) -> Int {
+  group = @groups[number]
+  @par - group.usage - group.excess - @max_credit * parts / group.weight
 }
 
 fn Plain.take_excess(edit self, number: Int) {
