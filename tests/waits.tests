@@ -54,3 +54,46 @@ test "busy groups that are slow to wake still get their weights' shares" (
     expect (run.held(group) * 1000 / run.busy_ticks - 1000 * weight / weights.sum()).abs() <= 10
   }
 }
+
+const desk = 0
+const export_job = 1
+
+// The desk is busy. The export asks at 5, writes for 2,000, and rests before it asks again.
+fn with_export(weights: [Weight], rest: Int) -> Run {
+  var workers: List<Worker> = [
+    Worker { group: desk, hold: 10, is_busy: true },
+    Worker { group: export_job, hold: 2000, pause: rest, starts_at: 5 },
+  ]
+
+  if weights.size > 2 { workers.push(poller(2)) }
+  Run.new(weights, workers, chosen: options)
+}
+
+test "a busy group that was once kept waiting doesn't stay owed for it" {
+  var run = with_export(if each(false, true) { [100, 100, 1] } else { [3, 1] }, rest: never_again)
+  run.until(20_000)
+  expect run.wait_of_newcomer(run.arbiter.report(desk).weight) <= 60
+}
+
+test "a well-rested export doesn't wait longer each time that it runs" {
+  var run = with_export([3, 1], rest: 20_000)
+  run.until(8 * 22_000)
+  expect run.held(export_job) == 8 * 2000 and run.longest_wait(export_job) <= 60
+}
+
+test "an export that doesn't rest waits until the desk has had its share" {
+  var run = with_export([3, 1], rest: 0)
+  run.until(8001)
+  expect run.held(export_job) == 2001 and run.longest_wait(export_job) == 8000 - 2010
+}
+
+test "an export that pauses gets no more than its share" {
+  workers = [
+    Worker { group: desk, hold: 10, is_busy: true },
+    Worker { group: export_job, hold: 500, pause: 250 },
+  ]
+
+  var run = Run.new([1, 1], workers, chosen: options)
+  run.until(100_000)
+  expect 49_000 <= run.held(export_job) <= 51_000
+}
