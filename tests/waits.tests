@@ -97,3 +97,34 @@ test "an export that pauses gets no more than its share" {
   run.until(100_000)
   expect 49_000 <= run.held(export_job) <= 51_000
 }
+
+type Length = Int where 1 <= it <= 3000
+
+// The desk's two threads overlap if they read, and so does a third group's reader. The export may
+// get a new weight while it's in debt.
+test "once a long hold has been made up for, nobody is still owed for it" (
+  weights: [SmallWeight; 3],
+  long: Length,
+  hold: Length,
+  mode: Mode,
+  new_weight: Weight,
+) {
+  set_time_limit(120s)
+  var workers: List<Worker> = [
+    Worker { group: export_job, hold: long, pause: never_again },
+    Worker { group: desk, hold, mode, is_busy: true, starts_at: 1 },
+    Worker { group: desk, hold, mode, is_busy: true, starts_at: 1 + hold / 2 },
+  ]
+
+  if mode == :read {
+    workers.push(Worker { group: 2, hold: 70, mode, starts_at: 1 })
+  }
+
+  var run = Run.new(weights.map(weight => Weight(weight)), workers, chosen: options)
+  run.until(long + options.idle_after + 1)
+  run.set_weight(export_job, new_weight)
+
+  // No debt takes longer than this to wear off, even at weight 1.
+  run.until(9 * long + 2 * options.idle_after)
+  expect run.wait_of_newcomer(1) <= 2 * (options.max_credit + options.slice) + 2 * max(hold, 70)
+}
