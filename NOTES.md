@@ -86,6 +86,8 @@
   own group is cooling off while a writer is active.
 - A group that was kept waiting can be owed more than `max_credit`. It loses a tick of the excess
   for each tick that it stays away, and all of the excess once it's idle.
+- Whether a holder keeps that excess is judged just before any request begins or ends, and at no
+  other time. An idle group that's still in debt counts as ahead.
 - A new group starts level with its share, and then earns credit as an idle one does.
 - A debt outlasts a group's turning idle, and wears off with time even if nobody uses the lock.
 - A timeout of 0s fails on a free lock too, if the slice is another's, or if the group is cooling

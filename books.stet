@@ -71,6 +71,7 @@ inline fn Books.request(
 
   granted.clear()
   @move_clock(now)
+  @drop_extra_credit()
   request = Request { group, mode, asked_at: now }
   @open_request(request)
 
@@ -131,7 +132,10 @@ inline fn Books.release(
   @move_clock(now)
   status = @requests.status(ticket)
   request = @requests.get(ticket)
-  if status != :finished { @finish(ticket, request, status) }
+  if status != :finished {
+    @drop_extra_credit()
+    @finish(ticket, request, status)
+  }
 
   // A sleeping thread takes far longer to wake than a brief hold lasts. So inside a slice, the lock
   // stays free until the next call, and a thread of the owner's that's awake may take it first.
@@ -298,6 +302,23 @@ fn Books.take_excess(edit self, group: Size) {
 
   @ledger.take_excess(group)
   @update_line(group)
+}
+
+// A holder keeps its credit beyond the limit only while another group is waiting or ahead. That
+// credit matters only once a request begins or ends, so it's enough to do this before each of
+// those.
+inline fn Books.drop_extra_credit(edit self) {
+  if not @ledger.may_hold_extra or @line.size() > 1 { return }
+
+  if @first_in_line() is some(waiter) {
+    is_owed = @ledger.meter.is_holding(waiter) and @ledger.extra_credit(waiter) > 0
+    if not is_owed or @ledger.is_anyone_ahead() { return }
+
+    @ledger.drop_extra_credit(waiter)
+    @update_line(waiter)
+  } else if not @ledger.is_anyone_ahead() {
+    @ledger.drop_holders_extra_credit()
+  }
 }
 
 inline fn Books.charge_holders(edit self, now: Ticks) {

@@ -9,6 +9,8 @@
 // A higher weight makes the same usage worth more ticks. What that adds past the group's limit is
 // *excess*, which keeps its place in line, but is taken off before the group can use it.
 //
+// Apart from that, credit beyond `max_credit` is *extra*. It comes only from being kept waiting.
+//
 // While a group has the lock on loan, its usage rises only as par does, so its debt stays the same.
 //
 // A group is *active* while it has a request open, and for `idle_after` ticks more.
@@ -44,6 +46,9 @@ data Reminder { at: Int, group: Size }
 // fastest pace, so that a quiet lock forgets every debt.
 type Active { groups: Size = 0, weight: Int = 0, pace: Int = full_tick }
 
+// A usage that a group has had.
+data Mark { group: Size = 0, usage: i128 = 0 }
+
 pub type Ledger {
   pub readonly max_credit: Ticks,
   pub readonly idle_after: Ticks,
@@ -59,6 +64,11 @@ pub type Ledger {
   reminders: Heap<Reminder> = Heap(),
   pub readonly open_writes: Size = 0,
   pub readonly writers_idle_at: Int = 0,
+
+  // These two save most calls from searching. Only a holder can be above both par and the mark, and
+  // no holder has extra credit unless the flag is set.
+  high_mark: Mark = Mark {},
+  pub readonly may_hold_extra: Bool = false,
 }
   claim @class_usage >= 0 and @active.pace >= 0 and @accounts.size == @meter.group_count()
   claim @active.groups == @accounts.count(account => account.is_active)
@@ -137,6 +147,38 @@ pub fn Ledger.is_ahead(self, group: Size) -> Bool { @usage(group) > @par }
 
 // How far a group is above par.
 pub fn Ledger.debt(self, group: Size) -> i128 { @usage(group) - @par }
+
+// Whether any group is ahead, even an idle one.
+pub fn Ledger.is_anyone_ahead(edit self) -> Bool {
+  claim identical(self, Ledger { ..old self, high_mark: @high_mark })
+
+  // A debt can be made smaller, as by a higher weight, so the mark may be too high.
+  if @high_mark.usage > @par and not @is_ahead(@high_mark.group) {
+    @high_mark = Mark {}
+    for group in 0..@accounts.size { @raise_mark(group) }
+  }
+
+  @high_mark.usage > @par or @meter.holders.any(holder => @is_ahead(holder))
+}
+
+inline fn Ledger.raise_mark(edit self, group: Size) {
+  usage = @usage(group)
+  if usage > @high_mark.usage { @high_mark = Mark { group, usage } }
+}
+
+// How far past `max_credit` the credit that a group could use is. It's negative if that's less.
+pub fn Ledger.extra_credit(self, group: Size) -> i128 {
+  -@debt(group) - @excess(group) - @full_credit(group)
+}
+
+pub fn Ledger.drop_extra_credit(edit self, group: Size) {
+  @accounts[group].usage += max(@extra_credit(group), 0)
+}
+
+pub fn Ledger.drop_holders_extra_credit(edit self) {
+  for holder in copy @meter.holders { @drop_extra_credit(holder) }
+  @may_hold_extra = false
+}
 
 // How far below par a group is if it has just `max_credit`.
 pub fn Ledger.full_credit(self, group: Size) -> i128 {
@@ -251,6 +293,7 @@ pub fn Ledger.set_weight(edit self, group: Size, weight: Weight) {
 
   account.weight = weight
   @meter.set_weight(group, weight)
+  @raise_mark(group)
 }
 
 fn Ledger.excess(self, group: Size) -> i128 { @excesses.get(group) else 0 }
@@ -393,13 +436,22 @@ pub fn Ledger.start_hold(edit self, group: Size) {
   claim @has_changed_holds(old self, group, 1)
 
   edit account = @accounts[group]
-  if @meter.start_hold(group, account.weight) { account.usage -= @class_usage }
+  if not @meter.start_hold(group, account.weight) { return }
+
+  // A group's credit doesn't grow while it holds the lock.
+  lag = @par - account.usage
+  account.usage -= @class_usage
+  if lag > @full_credit(group) { @may_hold_extra = true }
 }
 
 pub fn Ledger.end_hold(edit self, group: Size) {
   claim @has_changed_holds(old self, group, -1)
 
-  if @meter.end_hold(group) { @accounts[group].usage += @class_usage }
+  if not @meter.end_hold(group) { return }
+
+  @accounts[group].usage += @class_usage
+  @raise_mark(group)
+  if @meter.is_free() { @may_hold_extra = false }
 }
 
 // Charges the holders for the time up to `now`, and moves par on.
@@ -452,7 +504,7 @@ pub fn Ledger.advance_up_to_limit(edit self, now: Ticks, waiter: Size) {
   claim @class_usage == old @class_usage + (old self).cost_to_holders(now - old @now)
   claim every group: Int { @has_aged_since(old self, group) }
 
-  limit = max(@par, @usage(waiter) + @excess(waiter) + @full_credit(waiter))
+  limit = @par + max(-@extra_credit(waiter), 0)
   @advance(now)
   @par = min(@par, limit)
 }

@@ -59,6 +59,7 @@ pub fn Exact.add_group(edit self, weight: Int, is_borrower: Bool) {
 
 pub fn Exact.request(edit self, number: Int, is_write: Bool, now: Int) -> ExactRequest {
   @move_clock(now)
+  @drop_extra_credit()
   if not @has_request(number) {
     edit group = @groups[number]
     cost = i128(full_tick / group.weight)
@@ -88,6 +89,7 @@ pub fn Exact.request(edit self, number: Int, is_write: Bool, now: Int) -> ExactR
 pub fn Exact.release(edit self, serial: Int, now: Int) {
   @move_clock(now)
   if @open.find_where(request => request.serial == serial) is some(index) {
+    @drop_extra_credit()
     @finish(@open.remove(index))
   }
 
@@ -280,6 +282,16 @@ fn Exact.leave_free(edit self, now: Int) {
 fn Exact.extra_credit(self, number: Int) -> i128 {
   group = @groups[number]
   @par - group.usage - group.excess - @max_credit * i128(full_tick / group.weight)
+}
+
+fn Exact.drop_extra_credit(edit self) {
+  if @groups.any(group => group.usage > @par) { return }
+
+  for number in @holders {
+    if @open.all(request => request.is_holding or request.group == number) {
+      @groups[number].usage += max(0, @extra_credit(number))
+    }
+  }
 }
 
 fn Exact.raise_par(edit self, now: Int) {

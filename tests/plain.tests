@@ -121,7 +121,22 @@ fn Plain.end_slice_if_owner_has_gone(edit self) {
   }
 }
 
+// A holder loses its credit beyond `max_credit` if no other group is waiting or ahead.
+fn Plain.drop_extra_credit(edit self) {
+  for number in 0..@groups.size {
+    has_rival = any other in 0..@groups.size {
+      other != number
+        and (@groups[other].usage > @par or @waiting().any(i => @requests[i].group == other))
+    }
+
+    if @is_holding(number) and not has_rival {
+      @groups[number].usage += max(0, @extra_credit(number))
+    }
+  }
+}
+
 pub fn Plain.request(edit self, number: Int, is_write: Bool) {
+  @drop_extra_credit()
   own = @requests.filter(request => request.group == number)
   if not own.any(request => request.is_open()) {
     edit group = @groups[number]
@@ -144,6 +159,7 @@ pub fn Plain.request(edit self, number: Int, is_write: Bool) {
 pub fn Plain.release(edit self, index: Int) {
   if not @requests[index].is_open() { return }
 
+  @drop_extra_credit()
   @requests[index].ended_at = @now
   @requests[index].is_on_loan = false
   number = @requests[index].group
