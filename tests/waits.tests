@@ -128,3 +128,19 @@ test "once a long hold has been made up for, nobody is still owed for it" (
   run.until(9 * long + 2 * options.idle_after)
   expect run.wait_of_newcomer(1) <= 2 * (options.max_credit + options.slice) + 2 * max(hold, 70)
 }
+
+test "a reader that was often spared isn't shut out for all of it once writes are frequent" {
+  var run = Run.new(
+    [3, 1, 1],
+    [
+      Worker { group: export_job, hold: 200, mode: :read },
+      Worker { group: desk, hold: 0, pause: 500, stops_at: 60_000 },
+      Worker { group: 2, hold: 0, pause: 50, mode: :read },
+      Worker { group: desk, hold: 0, pause: 50, starts_at: 60_500 },
+    ],
+    chosen: Options { slice: 2, max_credit: 10, idle_after: 100, linger: 0 },
+  )
+
+  run.until(125_000)
+  expect run.longest_wait(export_job) <= 1000
+}
