@@ -363,3 +363,54 @@ test "credit beyond the limit comes only from being kept waiting, a tick for a t
     }
   }
 }
+
+// `added` is what the time for which it has been held has added to its group's debt.
+data Reading { ticket: Ticket, is_spared: Bool, added: i128 = 0 }
+
+// The export reads whenever it needn't wait, and its reads may overlap. Writers come and go, or
+// give up. The audit reads at every step, so that there's always a group to cool off for.
+test "spared reads leave a debt as it was, or else at what the costliest one adds" (seed: u32) {
+  set_time_limit(120s)
+  var rng = random.new(seed)
+  var arbiter = arbiter_for([1 + rng.below(3), 1 + rng.below(9), 1], rng.below(4), idle_after: 20)
+  arbiter.release(arbiter.request(desk, :write, 0), 0)
+  arbiter.release(arbiter.request(export_job, :write, 0), rng.below(100))
+
+  most_reads = each(1, 3)
+  var reads = List<Reading>(), most = arbiter.books.ledger.debt(export_job), least = most
+  for _ in 0..300 {
+    now = arbiter.now()
+    arbiter.release(arbiter.request(audit, :read, now), now)
+    debt = arbiter.books.ledger.debt(export_job)
+    if rng.below(12) == 0 {
+      arbiter.release(arbiter.request(desk, :write, now), now)
+    } else if rng.below(most_reads + 1) < reads.size {
+      read = reads.remove(rng.below(reads.size))
+      arbiter.release(read.ticket, now)
+      owed = arbiter.books.ledger.debt(export_job)
+      if not read.is_spared or reads.any(other => not other.is_spared) {
+        expect owed == debt
+        (least, most) = (owed, owed)
+      } else {
+        expect least <= owed <= most
+        if most_reads == 1 { expect owed == max(least, read.added) }
+      }
+    } else if reads.size < most_reads {
+      is_spared = arbiter.books.is_cooling_off(export_job, in_line: 1)
+      ticket = arbiter.request(export_job, :read, now)
+      if reads.is_empty() { least = arbiter.books.ledger.debt(export_job) }
+      if arbiter.status(ticket) == :holding {
+        reads.push(Reading { ticket, is_spared })
+      } else {
+        arbiter.release(ticket, now)
+      }
+    }
+
+    earlier = arbiter.books.ledger.debt(export_job)
+    arbiter.advance(now + rng.below(10))
+    for edit read in reads {
+      read.added += arbiter.books.ledger.debt(export_job) - earlier
+      if read.is_spared { most = max(most, read.added) }
+    }
+  }
+}
