@@ -13,7 +13,7 @@
 3. Once the current slice ends, a free lock goes to the waiting group that is furthest behind its
    weighted share.
 4. A heavy user sits out in proportion to how long it held the lock, so brief users get their
-   portion. Only a loan, before it's recalled, adds nothing to that.
+   portion. Only a loan, before it's recalled, adds nothing to that, and only spared reads add less.
 5. A group can't save up more than a fixed credit by being idle.
 6. Nobody is left waiting forever, or sleeps past the moment that the lock is due to it, beyond a
    timer's lateness. A caller that fails, panics or gives up doesn't keep the lock or its place in
@@ -40,6 +40,8 @@
     hold or slice.
 16. A group never gets to use more credit than `max_credit` plus the time for which other groups
     kept it waiting.
+17. A reader's debt doesn't grow with the number of times that it has been spared. After any number
+    of spared reads, its group owes no more than it did before them, or than the costliest one adds.
 
 ## Other rules that a user would notice
 - Apart from rule 10 and loans, a group that's cooling off sits out even if the lock stays free, as
@@ -60,6 +62,9 @@
 - A writer is active while any write holds or waits for the lock, and for `idle_after` more.
 - A read that's spared sitting out still waits for the end of a slice that another group's write
   won. It also goes on sitting out if a new write asks before its timer has fired.
+- A spared read's cost is set against the rest of its group's debt as it ends, and counts in full
+  until then. So does time in which the group also has a hold that wasn't spared. If a group's spared
+  reads overlap, what's added from the start of one to the start of the next is one read's cost.
 - While no writer is active and nobody is waiting, the level that shares are measured from keeps up
   with whoever is reading. So a group's debt stays as it is while it reads, and other groups' debts
   wear off faster.

@@ -9,6 +9,7 @@ import ./core/ledger { Ledger, Standing, rescale }
 import ./core/line { Entry, Line }
 import ./core/loans { Loans }
 import ./core/requests { Request, Requests }
+import ./core/spares { Spares }
 import ./core/units
 
 pub type Ticks = units.Ticks

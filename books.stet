@@ -16,6 +16,7 @@ type Books {
   requests: Requests,
   line: Line,
   loans: Loans,
+  spares: Spares,
   slice: Slice? = none,  // This is none once the slice has ended.
   has_writer: Bool = false,
   longest_ended_waits: List<Ticks> = [],
@@ -34,6 +35,7 @@ fn Books.new(options: Options) -> Books {
     requests: Requests.new(),
     line: Line.new(),
     loans: Loans.new(),
+    spares: Spares.new(),
   }
 }
 
@@ -196,6 +198,7 @@ fn Books.change_weight(edit self, group: Size, weight: Weight) {
     @loans.restate_limit(group, rescale(limit, from: @ledger.weight(group), to: weight))
   }
 
+  @spares.set_weight(group, from: @ledger.weight(group), to: weight)
   @ledger.set_weight(group, weight)
   @update_line(group)
 }
@@ -457,6 +460,7 @@ fn Books.grant(edit self, ticket: Ticket) {
   is_spared = @is_cooling_off(request.group, @line.size())
   @requests.promote(ticket)
   @start_turn(request, is_spared)
+  if is_spared { @note_spared(ticket, request.group) }
   @end_wait(request)
   proof @ledger.is_free_without_holds()
 }
@@ -525,9 +529,12 @@ inline fn Books.pass_line(edit self, request: Request) -> Ticket {
 
   proof @reflects_tickets()
   @recall_loan()
-  @start_turn(request, is_spared: @is_cooling_off(request.group, @line.size() + 1))
+  is_spared = @is_cooling_off(request.group, @line.size() + 1)
+  @start_turn(request, is_spared)
   proof @ledger.is_free_without_holds()
-  @requests.add_holder(request)
+  ticket = @requests.add_holder(request)
+  if is_spared { @note_spared(ticket, request.group) }
+  ticket
 }
 
 inline fn Books.join_line(edit self, request: Request) -> Ticket {
@@ -583,7 +590,7 @@ inline fn Books.finish(edit self, ticket: Ticket, request: Request, status: Stat
     @ledger.take_excess(request.group)
   }
 
-  if status == :holding { @end_hold(request) } else { @end_wait(request) }
+  if status == :holding { @end_hold(ticket, request.group) } else { @end_wait(request) }
   @ledger.close_request(request.group, request.mode)
   @end_slice_if_over()
 }
@@ -628,10 +635,19 @@ fn Books.start_turn(edit self, request: Request, is_spared: Bool) {
   @start_hold(request)
 }
 
+// Follows the start of a hold that was spared sitting out. If a writer is active, that's a loan.
+fn Books.note_spared(edit self, ticket: Ticket, group: Size) {
+  if @ledger.has_writers() { return }
+  @spares.start_read(ticket, group, @ledger.meter.hold_count(group), @ledger.debt(group))
+}
+
 // This takes as much off every other group's debt.
 fn Books.waive_cooling_off(edit self, group: Size) {
   @ledger.waive_cooling_off(group)
-  for holder in @ledger.meter.holders { @loans.note_waiver(holder, @ledger.debt(holder)) }
+  for holder in @ledger.meter.holders {
+    @loans.note_waiver(holder, @ledger.debt(holder))
+    @spares.note_waiver(holder, @ledger.debt(holder))
+  }
 }
 
 // Returns the only waiter that may be granted next. Nobody passes it, even if it can't enter yet,
@@ -765,9 +781,14 @@ fn Books.lift_limit_if_met(edit self, group: Size) {
   }
 }
 
-fn Books.end_hold(edit self, request: Request) {
+fn Books.end_hold(edit self, ticket: Ticket, group: Size) {
   @has_writer = false
   @loans.end()  // A loan is the only hold.
-  @ledger.end_hold(request.group)
-  if @requests.has_waiter(request.group) { @update_line(request.group) }
+  if @spares.has_read(group) {
+    debt = @spares.end_hold(ticket, group, @ledger.meter.hold_count(group), @ledger.debt(group))
+    @ledger.set_debt(group, debt)
+  }
+
+  @ledger.end_hold(group)
+  if @requests.has_waiter(group) { @update_line(group) }
 }

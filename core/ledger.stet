@@ -220,6 +220,11 @@ pub fn Ledger.waive_cooling_off(edit self, group: Size) {
   @par = max(@par, @usage(group))
 }
 
+// Gives a group the usage at which it has this debt.
+pub fn Ledger.set_debt(edit self, group: Size, debt: i128) {
+  @accounts[group].usage += debt - @debt(group)
+}
+
 // Raises a group's usage as holding the lock for `ticks` would, but not past an earlier par. So it
 // never makes a debt.
 pub fn Ledger.spend_credit(edit self, group: Size, ticks: Ticks, up_to: i128) {

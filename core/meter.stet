@@ -56,6 +56,8 @@ pub fn Meter.is_holding(self, group: Size) -> Bool {
   @tabs[group].holds > 0
 }
 
+pub fn Meter.hold_count(self, group: Size) -> Size { @tabs[group].holds }
+
 // The total weight of the groups that hold the lock.
 pub fn Meter.class_weight(self) -> Int { @edges.total_weight }
 

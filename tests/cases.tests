@@ -576,3 +576,26 @@ test "a brief wait behind a light reader isn't repaid many times over" {
 
   expect timeline.arbiter.status(newcomer) == :holding
 }
+
+// Beside D, of weight 100, A is about 19 ticks ahead when its reads are spared at 140. B tries to
+// write at 150, and A's reads end at these times. This returns how long A's next write sits out.
+fn sitting_out_after_spared_reads(ends: [Ticks]) -> Ticks? {
+  var (timeline, first) = with_reader_in_debt()
+  timeline.release(first, 135)
+  reads = ends.map(_ => timeline.ask(a, :read, 140))
+  timeline.poll(150, 150)
+  writer = timeline.ask(b, :write, 150)
+  timeline.release(writer, 150)
+  for index, end in ends { timeline.release(reads[index], end) }
+  again = timeline.ask(a, :write, 200)
+  timeline.poll(200, 9000)
+  timeline.granted_at(again).map(at => at - 200)
+}
+
+// Each tick of debt takes 101 to wear off. The reads cost nothing, 10 ticks or 49.
+test sitting_out_after_spared_reads {
+  [150]                     => 1836
+  [160]                     => 1846
+  [199]                     => 4910
+  [160, 170, 180, 190, 199] => 4910
+}

@@ -14,7 +14,11 @@ pub data ExactRequest {
   is_write: Bool,
   asked_at: Int,
   is_holding: Bool = false,
+  is_spared: Bool = false,
 }
+
+// The debt above `start` is the latest spared read's cost, and `kept` is owed in any case.
+pub data ExactSpared { kept: i128, start: i128 }
 
 pub data ExactGroup {
   weight: Int,
@@ -27,7 +31,8 @@ pub data ExactGroup {
   reminder: Int? = none,  // This is when to see whether it has turned idle. Alarms stop there too.
   held: Int = 0,
   borrowed: Int = 0,
-  debt_limit: i128? = none,  // It can't borrow until its debt is down to this.
+  debt_limit: i128? = none,     // It can't borrow until its debt is down to this.
+  spared: ExactSpared? = none,  // This is set while spared reads are all that it holds.
   longest_ended_wait: Int = 0,
 }
 
@@ -125,6 +130,11 @@ fn Exact.change_weight(edit self, number: Int, weight: Int) {
   }
 
   group.debt_limit = group.debt_limit.map(limit => same_ticks(limit, was, cost))
+  group.spared = group.spared.map(ExactSpared { kept, start } => ExactSpared {
+    kept: same_ticks(kept, was, cost),
+    start: same_ticks(start, was, cost),
+  })
+
   group.weight = weight
   if @holders.find(number) is some(index) {
     _ = @holders.swap_remove(index)
@@ -209,7 +219,7 @@ fn Exact.alarm_for(self, slice: ExactSlice) -> Int {
 fn Exact.finish(edit self, request: ExactRequest) {
   if @loan?.serial == request.serial { @loan = none }
   @vacant_slots.push(request.slot)
-  if not request.is_holding { @end_wait(request) }
+  if request.is_holding { @settle_spared_debt(request.group) } else { @end_wait(request) }
   if not @open.any(other => other.group == request.group and other.is_holding) {
     if @holders.find(request.group) is some(index) { _ = @holders.swap_remove(index) }
   }
@@ -225,6 +235,32 @@ fn Exact.finish(edit self, request: ExactRequest) {
   if edit @slice is some(slice) and slice.owner == request.group { slice.gone_at = @now + @linger }
 
   @retire_idle_groups()
+}
+
+// As a hold ends, a group is left with whichever is more: the latest spared read's cost, or the
+// rest.
+fn Exact.settle_spared_debt(edit self, number: Int) {
+  if @groups[number].spared is some(spared) {
+    cost = @debt(number) - spared.start
+    owed = max(spared.kept, cost)
+    @groups[number].usage = @par + owed
+    @groups[number].spared = ExactSpared { kept: owed, start: owed - cost }
+  }
+
+  @update_spared_debts()
+}
+
+fn Exact.update_spared_debts(edit self) {
+  for number in 0..@groups.size {
+    holds = @open.filter(request => request.group == number and request.is_holding)
+    debt = @debt(number)
+    was = @groups[number].spared else ExactSpared { kept: debt, start: debt }
+    @groups[number].spared = if holds.is_empty() or holds.any(request => not request.is_spared) {
+      none
+    } else {
+      ExactSpared { kept: min(was.kept, debt), start: min(was.start, debt) }
+    }
+  }
 }
 
 fn Exact.take_excess(edit self, number: Int) {
@@ -355,7 +391,7 @@ fn Exact.grant(edit self) {
     }
 
     @end_wait(request)
-    @start_hold(request)
+    @start_hold(request, is_spared)
     @granted.push(request.serial)
   }
 }
@@ -371,12 +407,18 @@ fn Exact.lend(edit self) {
   @granted.push(first.serial)
 }
 
-fn Exact.start_hold(edit self, request: ExactRequest) {
+fn Exact.start_hold(edit self, request: ExactRequest, is_spared: Bool = false) {
   for edit other in @open {
-    if other.serial == request.serial { other.is_holding = true }
+    if other.serial == request.serial { (other.is_holding, other.is_spared) = (true, is_spared) }
   }
 
   @holders.push_unique(request.group)
+  debt = @debt(request.group)
+  if edit @groups[request.group].spared is some(spared) {
+    spared = ExactSpared { kept: max(spared.kept, debt - spared.start), start: debt }
+  }
+
+  @update_spared_debts()
 }
 
 fn Exact.end_wait(edit self, request: ExactRequest) {

@@ -12,6 +12,7 @@ pub data PlainRequest {
   granted_at: Int? = none,
   ended_at: Int? = none,
   is_on_loan: Bool = false,  // This lasts until it's recalled or ends.
+  is_spared: Bool = false,
 }
 
 pub fn PlainRequest.is_open(self) -> Bool { @ended_at is none }
@@ -29,6 +30,11 @@ pub data PlainGroup {
   held_parts: Int = 0,
   borrowed: Int = 0,
   debt_since_recall: Int? = none,  // While this is set, the group can't borrow.
+
+  // While spared reads are all that it holds, these are the cost since the latest began, and the
+  // most that it owed before them or that an earlier one cost.
+  spared_cost: Int = 0,
+  kept_debt: Int? = none,
 }
 
 pub data Plain {
@@ -99,9 +105,14 @@ fn Plain.take_excess(edit self, number: Int) {
 
 fn Plain.debts(self) -> List<Int> { @groups.map(group => group.usage - @par) }
 
-// Counts what each recalled group's debt has gained or lost since it was as in `before`.
+// Counts what each recalled or spared group's debt has gained or lost since it was as in `before`.
 fn Plain.follow_debts(edit self, before: [Int]) {
   for number, debt in @debts() {
+    if @groups[number].kept_debt is some(kept) {
+      @groups[number].spared_cost = max(0, @groups[number].spared_cost + debt - before[number])
+      @groups[number].kept_debt = min(kept, debt)
+    }
+
     earlier = @groups[number].debt_since_recall else continue
     added = max(0, earlier + debt - before[number])
     has_worn_off = added == 0 and not @is_holding(number)
@@ -160,9 +171,11 @@ pub fn Plain.release(edit self, index: Int) {
   if not @requests[index].is_open() { return }
 
   @drop_extra_credit()
-  @requests[index].ended_at = @now
-  @requests[index].is_on_loan = false
   number = @requests[index].group
+  if @requests[index].is_holding() { @settle_spared_debt(number) }
+  @requests[index].ended_at = @now
+  @follow_spared_reads(number)
+  @requests[index].is_on_loan = false
   if not @requests.any(request => request.group == number and request.is_open()) {
     @take_excess(number)
   }
@@ -171,6 +184,25 @@ pub fn Plain.release(edit self, index: Int) {
   group.credit_on_leaving = (@par - group.usage) * group.weight
   @end_slice_if_owner_has_gone()
   @follow_debts(@debts())
+}
+
+fn Plain.settle_spared_debt(edit self, number: Int) {
+  (debts, cost) = (@debts(), @groups[number].spared_cost)
+  @groups[number].usage = @par + max(@groups[number].kept_debt else return, cost)
+  @follow_debts(debts)
+  (@groups[number].kept_debt, @groups[number].spared_cost) = (@debts()[number], cost)
+}
+
+// Starts or stops the count of what a group's spared reads cost.
+fn Plain.follow_spared_reads(edit self, number: Int) {
+  holds = @requests.filter(request => request.group == number and request.is_holding())
+  debt = @debts()[number]
+  edit group = @groups[number]
+  if holds.is_empty() or holds.any(request => not request.is_spared) {
+    (group.kept_debt, group.spared_cost) = (none, 0)
+  } else {
+    group.kept_debt = group.kept_debt else debt
+  }
 }
 
 // This changes nothing if the answer would have a fraction of a part.
@@ -185,7 +217,8 @@ pub fn Plain.set_weight(edit self, number: Int, weight: Int) {
   added = (group.debt_since_recall else 0) * group.weight
   away = (@now - (own.filter_map(request => request.ended_at).max() else @now)) * parts
   kept = group.credit_on_leaving - away
-  if ahead % weight != 0 or added % weight != 0 or kept % weight != 0 { return }
+  (cost, kept_debt) = (group.spared_cost * group.weight, (group.kept_debt else 0) * group.weight)
+  if [ahead, added, kept, cost, kept_debt].any(amount => amount % weight != 0) { return }
 
   if ahead > 0 {
     group.usage = @par + ahead / weight
@@ -199,6 +232,8 @@ pub fn Plain.set_weight(edit self, number: Int, weight: Int) {
   }
 
   if group.debt_since_recall is not none { group.debt_since_recall = added / weight }
+  if group.kept_debt is not none { group.kept_debt = kept_debt / weight }
+  group.spared_cost = cost / weight
   group.weight = weight
 }
 
@@ -225,7 +260,9 @@ pub fn Plain.grant(edit self) -> List<Int> {
   var granted = List<Int>()
   while @choose() is some(index) {
     group = @requests[index].group
-    if @running_slice()?.group != group and not @would_sit_out(group) {
+    is_owner = @running_slice()?.group == group
+    @requests[index].is_spared = not is_owner and @would_sit_out(group)
+    if not is_owner and not @would_sit_out(group) {
       debts = @debts()
       @par = max(@par, @groups[group].usage)
       @follow_debts(debts)
@@ -234,6 +271,10 @@ pub fn Plain.grant(edit self) -> List<Int> {
 
     @requests[index].granted_at = @now
     granted.push(index)
+    @groups[group].kept_debt =
+      @groups[group].kept_debt.map(kept => max(kept, @groups[group].spared_cost))
+    @groups[group].spared_cost = 0
+    @follow_spared_reads(group)
   }
 
   if @choose_borrower() is some(index) {
