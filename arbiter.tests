@@ -305,29 +305,27 @@ test "the largest debt can go between the lightest and the heaviest weights" {
 }
 
 // The credit that a group could use, in ticks of holding.
-fn Arbiter.credit(self, group: Size) -> Int {
-  ledger = @books.ledger
-  Int(-ledger.debt(group) / (219_060_189_739_591_200 / ledger.weight(group)))
+fn Books.credit(self, group: Size) -> Int {
+  Int(-@ledger.debt(group) / (219_060_189_739_591_200 / @ledger.weight(group)))
 }
 
 // Whether another group is what keeps a waiting group out: it holds the lock, owns the slice, or is
 // first in line.
-fn Arbiter.is_kept_waiting(self, group: Size) -> Bool {
-  @books.requests.has_waiter(group)
-    and (@books.ledger.meter.holders.any(holder => holder != group)
-      or (@books.slice?.owner else @books.first_in_line()) != group)
+fn Books.is_kept_waiting(self, group: Size) -> Bool {
+  @requests.has_waiter(group)
+    and (@ledger.meter.holders.any(holder => holder != group)
+      or (@slice?.owner else @first_in_line()) != group)
 }
 
 // Lets one tick pass without granting anything, as it does before a late alarm. Only being kept
 // waiting may take a group's credit past the limit, and only by that tick.
-fn Arbiter.tick_and_check_credit(edit self) {
-  @close_shortcut()
+fn Books.tick_and_check_credit(edit self) {
   before = copy self
-  @books.move_clock(@now() + 1)
-  for group in 0..@group_count() {
-    if @books.ledger.open_requests(group) == 0 { continue }
+  @move_clock(@now() + 1)
+  for group in 0..@ledger.group_count() {
+    if @ledger.open_requests(group) == 0 { continue }
 
-    limit = max(before.credit(group), @books.ledger.max_credit)
+    limit = max(before.credit(group), @ledger.max_credit)
     expect @credit(group) <= limit + Int(before.is_kept_waiting(group))
   }
 }
@@ -335,7 +333,7 @@ fn Arbiter.tick_and_check_credit(edit self) {
 test "credit beyond the limit comes only from being kept waiting, a tick for a tick" (seed: u32) {
   set_time_limit(120s)
   var rng = random.new(seed)
-  var arbiter = Arbiter.new(Options {
+  var books = Books.new(Options {
     slice: rng.below(30),
     max_credit: rng.below(10),
     idle_after: rng.below(40),
@@ -343,23 +341,23 @@ test "credit beyond the limit comes only from being kept waiting, a tick for a t
   })
 
   for _ in 0..3 {
-    _ = arbiter.add_group([1, 1, 3, 100, 10_000][rng.below(5)], rng.below(4) == 0)
+    books.add_group([1, 1, 3, 100, 10_000][rng.below(5)], rng.below(4) == 0)
   }
 
   has_late_alarms = each(false, true)
-  if rng.below(2) == 0 { arbiter.expect_late_alarms() }
-  var open = List<Ticket>()
+  books.has_late_alarms = rng.below(2) == 0
+  var open = List<Ticket>(), granted = List<Ticket>()
   for _ in 0..200 {
     if rng.below(5) >= open.size {
-      open.push(arbiter.request(rng.below(3), Mode.all[rng.below(2)], arbiter.now()))
+      open.push(books.request(rng.below(3), Mode.all[rng.below(2)], books.now(), edit granted))
     } else {
-      arbiter.release(open.remove(rng.below(open.size)), arbiter.now())
+      _ = books.release(open.remove(rng.below(open.size)), books.now(), edit granted)
     }
 
     is_late = has_late_alarms and rng.below(2) == 0
     for _ in 0..rng.below(1 << rng.below(6)) {
-      if not is_late { arbiter.advance(arbiter.now()) }
-      arbiter.tick_and_check_credit()
+      if not is_late { books.advance(books.now(), edit granted) }
+      books.tick_and_check_credit()
     }
   }
 }
