@@ -75,6 +75,31 @@ fn after_cooling_off() {
   })
 }
 
+// Two busy cores have a crowd each. On the idle one, the readers that asked first give up before
+// the write ends at 50 ms.
+fn behind_crowds() {
+  lock = Lock.new()
+  groups = ["W", "A", "B", "C"].map(name => lock.add_group(name))
+  start = new_start()
+  cores.each(3, core => if core < 2 {
+    compute_until(start, 1ms)
+    read_on_busy_core(lock, groups[1 + core], readers: 1000, start)
+  } else {
+    _ = tasks.all(
+      () => lock.write(groups[0], () => { _ = tasks.sleep(start + 50ms - Clock.monotonic()) }),
+      () => tasks.each_index(11, task => {
+        _ = tasks.sleep(start + 20ms + task * 1ms - Clock.monotonic())
+        timeout = if task < 10 { 15ms } else { forever }
+        lock.read(
+          groups[3],
+          timeout,
+          () => Entry.note(Clock.monotonic() - start),
+        ) catch :timed_out {}
+      }),
+    )
+  })
+}
+
 fn check(name: Str, limit: Duration, run: fn() fails CancelReason) {
   for _ in 0..tries {
     run()
@@ -89,5 +114,6 @@ fn main() {
   with Locks = fairlock.provider(), Entry = Stamp {} {
     check("after a write", 100ms, after_write)
     check("after cooling off", 200ms, after_cooling_off)
+    check("behind crowds", 200ms, behind_crowds)
   }
 }
