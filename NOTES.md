@@ -16,8 +16,8 @@
    portion. Only a loan, before it's recalled, adds nothing to that, and only spared reads add less.
 5. A group can't save up more than a fixed credit by being idle.
 6. Nobody is left waiting forever, or sleeps past the moment that the lock is due to it, beyond a
-   timer's lateness. A caller that fails, panics or gives up doesn't keep the lock or its place in
-   line.
+   timer's lateness, or a lookout's rest if the waiter before it can't run. A caller that fails,
+   panics or gives up doesn't keep the lock or its place in line.
 7. Any timeout or deadline turns naps off. Nobody naps while a caller waits for that lock with one,
    however long it is, and such a caller ends a nap that has begun.
 8. A group that hasn't used the lock waits only for what the others are owed and a turn each,
@@ -87,6 +87,10 @@
 - A waiter is slower to wake while another core of its group is making calls of under about 250 ns
   each. It naps for 125 µs and then for twice as long, at most until the slice ends. A group's
   waiters divide 20 ms of naps between them.
+- If the next waiter's core is busy, a waiter on another core keeps time for those who could be let
+  in beside it or before it. Such *lookouts* rest for 1 ms after looking, and 20 µs more for each
+  unit of work that's waiting: a core, a pool's task or an isolated call. A lookout may grant the
+  lock to the waiter on the busy core, as any call may.
 - Outside a slice, a reader doesn't join other readers if a writer is ahead of it in line, or if its
   own group is cooling off while a writer is active.
 - A group that was kept waiting can be owed more than `max_credit`. It loses a tick of the excess

@@ -325,6 +325,14 @@ pub fn Arbiter.next_alarm(self) -> Alarm? {
   @books.line_alarm()
 }
 
+// Given `next_alarm()`, returns a time before which no other waiter than the alarm's can be let in,
+// or none if time alone can't do that. A reader may be joined, and a writer only passed.
+internal fn Arbiter.others_due_at(self, alarm: Alarm) -> Ticks? {
+  Request { group, mode, .. } = @books.requests.get(alarm.ticket)
+  if mode == :write { return @books.stays_first_until(group) }
+  if @books.line.size() > 1 or @books.ledger.open_requests(group) > 1 { alarm.at } else { none }
+}
+
 // Whether a group holds the lock, and only holders keep out the next waiter, which is another
 // group's. That's as of `now()`, so call `advance` first if time has passed.
 pub fn Arbiter.should_give_way(self, group: Size) -> Bool {

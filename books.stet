@@ -255,7 +255,7 @@ fn Books.stays_first_until(self, group: Size) -> Ticks? {
   @ledger.stays_behind_until(group, (try @line.first_resting()).usage, @is_lent())
 }
 
-fn sooner(a: Ticks?, b: Ticks?) -> Ticks? {
+internal fn sooner(a: Ticks?, b: Ticks?) -> Ticks? {
   if a is some(first) and b is some(second) { min(first, second) } else { a else b }
 }
 

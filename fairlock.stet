@@ -10,10 +10,11 @@
 
 pub module
 
-part naps, stripe
+part lookouts, naps, stripe
 
 import tasks { CancelReason, Notify }
-import ./arbiter { Arbiter, Mode, Ticket }
+import ./arbiter { Alarm, Arbiter, Mode, Ticket, sooner }
+import ./core/roster { Roster }
 
 // Locks take turns at this many mutexes, so that unrelated ones seldom slow each other down.
 const stripe_count = 64

@@ -1,7 +1,7 @@
 // The state of some locks, behind one mutex. It tells their arbiters the time, and wakes waiters.
 //
 // No thread runs in the background. Instead, the waiter that the arbiter's alarm names sleeps only
-// until that alarm, and then advances the arbiter itself.
+// until that alarm, and then advances the arbiter itself. lookouts.stet has those who back it up.
 
 part of fairlock
 
@@ -16,6 +16,8 @@ type LockState {
   names: List<Text> = [],
   sleepers: List<Sleeper?> = [],
   passes: Int = 0,  // This counts the holds that were taken by the arbiter's shortcut.
+  roster: Roster = Roster.new(),
+  round: Round = Round {},
 
   // The serial numbers of the open requests that have had to wait with a timeout or a deadline.
   hurried: Set<Int> = Set(),
@@ -123,17 +125,27 @@ internal fn Stripe.time_to_sleep(
 
   edit lock = @lock(address)
   now = Clock.monotonic_micros()
-  lock.arbiter.advance(now)
-  wakes_at = if lock.arbiter.next_alarm() is some(alarm) and alarm.ticket == ticket {
-    some(alarm.at)
-  } else {
-    none
+
+  // A lookout leaves the arbiter alone until the round ends, or it would cut a waiter's nap short.
+  is_early = not is_hurried
+    and lock.watch_until(ticket, now) is not none
+    and lock.arbiter.status(ticket) == :waiting
+    and lock.alarm_for(ticket) is none
+  if not is_early {
+    lock.arbiter.advance(now)
+    lock.sleeper(ticket).wakes_at = now
+    lock.wake_waiters()
   }
 
+  if lock.arbiter.status(ticket) == :holding {
+    lock.relieve(ticket)
+    return none
+  }
+
+  if not lock.roster.has(ticket) { lock.roster.add(ticket, tasks.current_unit()) }
+  wakes_at = sooner(lock.alarm_for(ticket), lock.watch_until(ticket, now))
   lock.sleeper(ticket).wakes_at = wakes_at
   lock.sleeper(ticket).passes_seen = lock.passes
-  lock.wake_waiters()
-  if lock.arbiter.status(ticket) == :holding { return none }
   if is_hurried { lock.hurry(ticket) }
   if wakes_at is some(at) { (at - now) * 1us } else { forever }
 }
@@ -160,6 +172,7 @@ internal fn Stripe.release(edit self, _stripe: Int, address: Address, ticket: Ti
 
   if not lock.hurried.is_empty() { _ = lock.hurried.swap_remove(ticket.serial) }
   lock.arbiter.release(ticket, now)
+  lock.relieve(ticket)
   lock.wake_waiters()
 }
 
@@ -235,14 +248,26 @@ fn LockState.hurry(edit self, ticket: Ticket) {
   @hurried.add(ticket.serial)
 }
 
-// Wakes those who were just granted the lock, and the alarm's waiter if it would oversleep. This
-// has to follow every call that tells the arbiter the time, except by the shortcut.
+// Wakes those who were just granted the lock, and any who would oversleep. This has to follow every
+// call that tells the arbiter the time, except by the shortcut.
 fn LockState.wake_waiters(edit self) {
   for ticket in @arbiter.granted { @sleeper(ticket).wake.wake_all() }
 
   alarm = @arbiter.next_alarm() else return
-  edit sleeper = @sleeper(alarm.ticket)
-  if sleeper.wakes_at is some(at) and at <= alarm.at { return }
-  sleeper.wakes_at = alarm.at
+  @wake_by(alarm.ticket, alarm.at)
+  @call_lookouts(alarm)
+}
+
+// Makes sure that a waiter looks again by some time.
+inline fn LockState.wake_by(edit self, ticket: Ticket, time: Int) {
+  edit sleeper = @sleeper(ticket)
+  if sleeper.wakes_at is some(at) and at <= time { return }
+  sleeper.wakes_at = time
   sleeper.wake.wake_all()
+}
+
+// The time of the arbiter's alarm, if that names this waiter.
+fn LockState.alarm_for(self, ticket: Ticket) -> Int? {
+  alarm = try @arbiter.next_alarm()
+  if alarm.ticket == ticket { alarm.at } else { none }
 }
