@@ -311,6 +311,9 @@ fn Books.take_excess(edit self, group: Size) {
 // credit matters only once a request begins or ends, so it's enough to do this before each of
 // those.
 inline fn Books.drop_extra_credit(edit self) {
+  proved require @is_sound()
+  claim @is_sound() and @is_as_old_as(old self) and @ledger.has_only_lost_extra_since(old @ledger)
+
   if not @ledger.may_hold_extra or @line.size() > 1 { return }
 
   if @first_in_line() is some(waiter) {
@@ -369,14 +372,22 @@ fn Books.gone_at(self, group: Size) -> Int { @ledger.left_at(group) + @linger }
 // Lets time pass on a free lock that someone is waiting for. Nobody is keeping the next waiter out,
 // so however slow that one is to wake, its credit grows only as far as the limit.
 fn Books.leave_lock_free(edit self, now: Ticks) {
+  proved require @is_sound() and @is_free() and @has_no_excess_in_use()
+  claim @now() == now and @has_idled_since(old self)
+
   if @slice is some(slice) { @waste_slice(slice, now) }
-  if now > @now() and @first_in_line() is some(first) { @ledger.advance_up_to_limit(now, first) }
+  if now == @now() { return }
+
+  @ledger.advance_up_to_limit(now, @first_in_line() else panic("someone is waiting"))
 }
 
 // Moves the clock to `now` or the slice's end. That time uses up its owner's credit beyond the
 // limit, and if it keeps others from the lock, all the credit that the owner had on winning it.
 // Otherwise groups that barely use their slices would stay at the front of the line.
 fn Books.waste_slice(edit self, slice: Slice, now: Ticks) {
+  proved require @is_sound() and @is_free() and @has_no_excess_in_use() and @slice == slice
+  claim @has_idled_since(old self)
+
   end = min(now, @end_of(slice))
   is_late = end < now and @has_late_alarms and @has_ready_waiter()
   wasted = (if is_late { min(now, slice.ends_at) } else { end }) - @now()
@@ -786,7 +797,7 @@ fn Books.end_hold(edit self, ticket: Ticket, group: Size) {
   @loans.end()  // A loan is the only hold.
   if @spares.has_read(group) {
     debt = @spares.end_hold(ticket, group, @ledger.meter.hold_count(group), @ledger.debt(group))
-    @ledger.set_debt(group, debt)
+    @ledger.lower_debt(group, debt)
   }
 
   @ledger.end_hold(group)

@@ -168,15 +168,28 @@ inline fn Ledger.raise_mark(edit self, group: Size) {
 
 // How far past `max_credit` the credit that a group could use is. It's negative if that's less.
 pub fn Ledger.extra_credit(self, group: Size) -> i128 {
+  spec standing = @standing(group)
+  claim result == @lag(group) - standing.excess - standing.worth(@max_credit)
+
   -@debt(group) - @excess(group) - @full_credit(group)
 }
 
 pub fn Ledger.drop_extra_credit(edit self, group: Size) {
+  claim @standing(group) == (old self).without_extra(group)
+  claim @differs_in(old self, group) and @has_totals_of(old self)
+
   @accounts[group].usage += max(@extra_credit(group), 0)
 }
 
 pub fn Ledger.drop_holders_extra_credit(edit self) {
-  for holder in copy @meter.holders { @drop_extra_credit(holder) }
+  claim @has_only_lost_extra_since(old self)
+
+  for place in 0..@meter.holders.size {
+    invariant @has_only_lost_extra_since(old self)
+
+    @drop_extra_credit(@meter.holders[place])
+  }
+
   @may_hold_extra = false
 }
 
@@ -220,8 +233,11 @@ pub fn Ledger.waive_cooling_off(edit self, group: Size) {
   @par = max(@par, @usage(group))
 }
 
-// Gives a group the usage at which it has this debt.
-pub fn Ledger.set_debt(edit self, group: Size, debt: i128) {
+pub fn Ledger.lower_debt(edit self, group: Size, debt: i128) {
+  require debt <= @debt(group)
+  claim @standing(group) == Standing { ..(old self).standing(group), usage: @par + debt }
+  claim @differs_in(old self, group) and @has_totals_of(old self)
+
   @accounts[group].usage += debt - @debt(group)
 }
 
@@ -680,6 +696,34 @@ pub spec fn Ledger.credit_limit(self, standing: Standing) -> Int {
   away = @now - standing.left_at
   kept = if away < @idle_after { standing.kept_at(@now) } else { 0 }
   max(standing.worth(@max_credit), kept)
+}
+
+// A group's standing, if the credit that it could use were cut to `max_credit`.
+pub spec fn Ledger.without_extra(self, group: Int) -> Standing {
+  standing = @standing(group)
+  Standing {
+    ..standing,
+    usage: max(standing.usage, @par - standing.excess - standing.worth(@max_credit)),
+  }
+}
+
+// Whether all that has happened since `earlier` is that some groups' credit was cut that far.
+pub spec fn Ledger.has_only_lost_extra_since(self, earlier: Ledger) -> Bool {
+  @has_totals_of(earlier)
+    and @now == earlier.now
+    and @class_usage == earlier.class_usage
+    and @has_options_of(earlier)
+    and every group: Int {
+      @standing(group) == earlier.standing(group)
+        or @standing(group) == earlier.without_extra(group)
+    }
+}
+
+pub spec fn Ledger.has_totals_of(self, earlier: Ledger) -> Bool {
+  @par == earlier.par
+    and identical(@meter, earlier.meter)
+    and @group_count() == earlier.group_count()
+    and @active_groups() == earlier.active_groups()
 }
 
 pub spec fn Ledger.has_options_of(self, earlier: Ledger) -> Bool {

@@ -108,6 +108,20 @@ spec fn Books.has_only_lost_excess_since(self, earlier: Books) -> Bool {
   }
 }
 
+// Whether time has passed on a free lock since `earlier`, and nothing else but that some credit was
+// used up.
+spec fn Books.has_idled_since(self, earlier: Books) -> Bool {
+  @lines_up_waiters()
+    and @covers_excesses()
+    and @is_free()
+    and @has_charged_since(earlier)
+    and @now() >= earlier.now()
+    and every group: Int {
+      (standing, before) = (@ledger.standing(group), earlier.ledger.standing(group))
+      standing == Standing { ..before, usage: standing.usage, is_active: standing.is_active }
+    }
+}
+
 spec fn Books.is_gone(self, group: Int, time: Int) -> Bool {
   standing = @ledger.standing(group)
   standing.open_requests == 0 and time >= standing.left_at + @linger
