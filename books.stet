@@ -274,10 +274,34 @@ fn Books.move_clock(edit self, now: Ticks) {
     @ledger.standing(group).open_requests == (old @ledger).standing(group).open_requests
   }
 
+  // A waiter gains at most a tick of credit for each tick, whatever its weight.
+  claim every group: Int {
+    @requests.front(group) is none
+      or @ledger.lag(group)
+        <= (old @ledger).lag(group) + (old @ledger).standing(group).worth(now - (old self).now())
+  }
+
   if now == @now() { return }
 
   if @ledger.has_any_excess() { @take_excesses() }
+  proof @reflects_tickets()
+  spec taken = self
   if @is_free() and @line.size() > 0 { @leave_lock_free(now) } else { @charge_holders(now) }
+  prove every group: Int {
+    @requests.front(group) is none
+      or (taken.line.size() > 0 and taken.ledger.standing(group).open_requests > 0)
+  }
+
+  prove every group: Int {
+    @requests.front(group) is none or @usage(group) >= taken.usage(group) >= (old self).usage(group)
+  }
+
+  prove every group: Int {
+    @requests.front(group) is none
+      or @ledger.par - (old @ledger).par
+        <= (old @ledger).standing(group).worth(now - (old self).now())
+  }
+
   @end_slice_if_over()
 }
 
@@ -342,6 +366,9 @@ inline fn Books.charge_holders(edit self, now: Ticks) {
     }
   }
 
+  claim @line.size() == 0
+    or every group: Int { @ledger.has_gained_at_most(old @ledger, group, span) }
+
   // Just the time on loan counts as borrowed.
   claim every group: Size {
     @loans.borrowed(group)
@@ -374,6 +401,9 @@ fn Books.gone_at(self, group: Size) -> Int { @ledger.left_at(group) + @linger }
 fn Books.leave_lock_free(edit self, now: Ticks) {
   proved require @is_sound() and @is_free() and @has_no_excess_in_use()
   claim @now() == now and @has_idled_since(old self)
+  claim if @slice is none and (old self).first_in_line() is some(first) {
+    @ledger.has_gained_no_extra(old @ledger, first)
+  }
 
   if @slice is some(slice) { @waste_slice(slice, now) }
   if now == @now() { return }
@@ -387,13 +417,24 @@ fn Books.leave_lock_free(edit self, now: Ticks) {
 fn Books.waste_slice(edit self, slice: Slice, now: Ticks) {
   proved require @is_sound() and @is_free() and @has_no_excess_in_use() and @slice == slice
   claim @has_idled_since(old self)
+  claim @requests.front(slice.owner) is none
+    or @ledger.has_gained_no_extra(old @ledger, slice.owner)
 
   end = min(now, @end_of(slice))
   is_late = end < now and @has_late_alarms and @has_ready_waiter()
   wasted = (if is_late { min(now, slice.ends_at) } else { end }) - @now()
+  proof @reflects_tickets()
+  spec before = @ledger.standing(slice.owner)
   @ledger.advance(end)
 
   is_in_line = @requests.has_waiter(slice.owner)
+  prove if is_in_line {
+    before.open_requests > 0 and wasted == end - (old self).now()
+  }
+
+  prove if is_in_line { @ledger.par - (old @ledger).par <= before.worth(wasted) }
+  prove @ledger.standing(slice.owner).worth(wasted) == before.worth(wasted)
+    and @usage(slice.owner) == before.usage
   var up_to = @ledger.par - @ledger.full_credit(slice.owner)
   if @line.size() > Int(is_in_line) { up_to = max(up_to, slice.par) }
   @ledger.spend_credit(slice.owner, wasted, up_to)

@@ -71,6 +71,7 @@ pub type Ledger {
   pub readonly may_hold_extra: Bool = false,
 }
   claim @class_usage >= 0 and @active.pace >= 0 and @accounts.size == @meter.group_count()
+  claim @active.pace == full_tick / max(@active.weight, 1)
   claim @active.groups == @accounts.count(account => account.is_active)
   claim @active.weight
     == @accounts.sum(account => if account.is_active { account.weight } else { 0 })
@@ -488,6 +489,11 @@ pub inline fn Ledger.advance(edit self, now: Ticks, has_waiters: Bool = false) {
     @turns_idle_in_time(group)
   }
 
+  // A group that's waiting gains at most a tick of credit for each tick.
+  claim if has_waiters or @meter.is_free() {
+    every group: Int { @has_gained_at_most(old self, group, span) }
+  }
+
   @meter.charge(now - @now)
   if not @meter.is_free() {
     @class_usage += i128(now - @now) * tick_cost(@meter.class_weight())
@@ -496,6 +502,16 @@ pub inline fn Ledger.advance(edit self, now: Ticks, has_waiters: Bool = false) {
   spec charged = self
   while @now < now {
     invariant @now <= now and @par >= charged.par and @has_retired_since(charged, @now)
+    invariant if has_waiters or @meter.is_free() {
+      every account in charged.accounts {
+        account.open_requests == 0
+          or @par - charged.par <= (@now - charged.now) * (full_tick / account.weight)
+      }
+    }
+
+    prove every account in @accounts {
+      not account.is_active or @active.pace <= full_tick / account.weight
+    }
 
     until = min(now, @pace_lasts_until())
     @par += i128(until - @now) * @pace(has_waiters)
@@ -511,6 +527,9 @@ pub fn Ledger.advance_on_loan(edit self, now: Ticks, has_waiters: Bool) {
   claim @now == now and @has_charged_since(old self)
   claim @class_usage - old @class_usage == @par - old @par
   claim every group: Int { @has_aged_since(old self, group) }
+  claim if has_waiters {
+    every group: Int { @has_gained_at_most(old self, group, now - old @now) }
+  }
 
   lead = @class_usage - @par
   @advance(now, has_waiters)
@@ -524,6 +543,11 @@ pub fn Ledger.advance_up_to_limit(edit self, now: Ticks, waiter: Size) {
   claim @now == now and @par >= old @par and @has_charged_since(old self)
   claim @class_usage == old @class_usage + (old self).cost_to_holders(now - old @now)
   claim every group: Int { @has_aged_since(old self, group) }
+  claim if @meter.is_free() {
+    every group: Int { @has_gained_at_most(old self, group, now - old @now) }
+  }
+
+  claim @has_gained_no_extra(old self, waiter)
 
   limit = @par + max(-@extra_credit(waiter), 0)
   @advance(now)
@@ -717,6 +741,20 @@ pub spec fn Ledger.has_only_lost_extra_since(self, earlier: Ledger) -> Bool {
       @standing(group) == earlier.standing(group)
         or @standing(group) == earlier.without_extra(group)
     }
+}
+
+// Whether par has risen since `earlier` by no more than some ticks are worth to a group, if that
+// has a request open.
+pub spec fn Ledger.has_gained_at_most(self, earlier: Ledger, group: Int, ticks: Int) -> Bool {
+  before = earlier.standing(group)
+  before.open_requests == 0 or @par - earlier.par <= before.worth(ticks)
+}
+
+// Whether the credit that a group could use is within `max_credit`, or else hasn't grown since
+// `earlier`.
+pub spec fn Ledger.has_gained_no_extra(self, earlier: Ledger, group: Int) -> Bool {
+  standing = @standing(group)
+  @lag(group) <= max(earlier.lag(group), standing.excess + standing.worth(@max_credit))
 }
 
 pub spec fn Ledger.has_totals_of(self, earlier: Ledger) -> Bool {

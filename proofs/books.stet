@@ -119,6 +119,8 @@ spec fn Books.has_idled_since(self, earlier: Books) -> Bool {
     and every group: Int {
       (standing, before) = (@ledger.standing(group), earlier.ledger.standing(group))
       standing == Standing { ..before, usage: standing.usage, is_active: standing.is_active }
+        and standing.usage >= before.usage
+        and @ledger.has_gained_at_most(earlier.ledger, group, @now() - earlier.now())
     }
 }
 
