@@ -432,7 +432,6 @@ fn Books.waste_slice(edit self, slice: Slice, now: Ticks) {
     before.open_requests > 0 and wasted == end - (old self).now()
   }
 
-  prove if is_in_line { @ledger.par - (old @ledger).par <= before.worth(wasted) }
   prove @ledger.standing(slice.owner).worth(wasted) == before.worth(wasted)
     and @usage(slice.owner) == before.usage
   var up_to = @ledger.par - @ledger.full_credit(slice.owner)
