@@ -153,13 +153,17 @@ pub fn Ledger.debt(self, group: Size) -> i128 { @usage(group) - @par }
 pub fn Ledger.is_anyone_ahead(edit self) -> Bool {
   claim identical(self, Ledger { ..old self, high_mark: @high_mark })
 
-  // A debt can be made smaller, as by a higher weight, so the mark may be too high.
-  if @high_mark.usage > @par and not @is_ahead(@high_mark.group) {
+  if @is_ahead(@high_mark.group) { return true }
+
+  // The mark is too high if its group's debt has been made smaller, as by a higher weight.
+  if @high_mark.usage > @par {
     @high_mark = Mark {}
     for group in 0..@accounts.size { @raise_mark(group) }
+  } else {
+    for place in 0..@meter.holders.size { @raise_mark(@meter.holders[place]) }
   }
 
-  @high_mark.usage > @par or @meter.holders.any(holder => @is_ahead(holder))
+  @high_mark.usage > @par
 }
 
 inline fn Ledger.raise_mark(edit self, group: Size) {
