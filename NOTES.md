@@ -1,10 +1,13 @@
 # Notes
 
-## Open question
-- Should a higher weight multiply a group's credit? A group that isn't ahead keeps its place in
-  line, but a place that was worth 10 ms of holding at weight 1 is worth 10 s at weight 1,000. That
-  would break rule 5, and count the new weight for earlier time. So the group keeps the place until
-  its turn, and then loses the extra credit, as the rules on new weights below say.
+## Open questions
+- Should credit beyond `max_credit` wear off while another group is waiting? Today it doesn't, so
+  two groups that always have callers in line stay owed for a third's long hold until one of them
+  pauses. Dropping it sooner would take from a weighty group the credit that gets it its share.
+- Should a slice that's left empty put its owner ahead? Today it never makes a debt, so the group
+  that waited for it loses its credit beyond `max_credit` once the owner isn't waiting. With no
+  `linger` and a `slice` of twice `max_credit`, a busy group of weight 10 got 50% of the time beside
+  a light one that left its slices empty. The default options leave little of a slice empty.
 
 ## Rules that must always hold
 1. A writer never overlaps anyone.
@@ -63,8 +66,9 @@
 - A read that's spared sitting out still waits for the end of a slice that another group's write
   won. It also goes on sitting out if a new write asks before its timer has fired.
 - A spared read's cost is set against the rest of its group's debt as it ends, and counts in full
-  until then. So does time in which the group also has a hold that wasn't spared. If a group's spared
-  reads overlap, what's added from the start of one to the start of the next is one read's cost.
+  until then. So does time in which the group also has a hold that wasn't spared. If a group's
+  spared reads overlap, what's added from the start of one to the start of the next is one read's
+  cost.
 - While no writer is active and nobody is waiting, the level that shares are measured from keeps up
   with whoever is reading. So a group's debt stays as it is while it reads, and other groups' debts
   wear off faster.

@@ -1,5 +1,8 @@
 # Reviews
 
+Bugs 1, 2, 4 and 5 below have been fixed, and so has the debt that spared reads piled up. The owner
+chose to keep bug 3, and README.md warns of it.
+
 ## 2027-01-09, of 4914e18
 Three bugs were found, and each is in how much a group is owed. No writer was seen to overlap
 anyone, and no tick was lost or charged twice.
