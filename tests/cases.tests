@@ -599,3 +599,16 @@ test sitting_out_after_spared_reads {
   [199]                     => 4910
   [160, 170, 180, 190, 199] => 4910
 }
+
+test "nobody sits out for an empty slice" {
+  var timeline = Timeline {
+    arbiter: Arbiter.new(Options { slice: 100, max_credit: 50, idle_after: 1000 }),
+  }
+
+  for weight in [1, 10] { _ = timeline.arbiter.add_group(weight) }
+  timeline.write(a, 0, 0)
+  waiter = timeline.ask(b, :write, 0)
+  timeline.release(waiter, 110)
+  expect timeline.granted_at(waiter) == 100
+  timeline.write(a, 200, 200)
+}
