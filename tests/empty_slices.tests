@@ -1,7 +1,7 @@
 // Workloads in which light groups win slices and leave them empty, with no `linger` to end those.
 
 import ../arbiter { Options, Weight }
-import ./workload { Run, Worker }
+import ./workload { Run, Worker, never_again }
 
 const desk = 0
 
@@ -29,4 +29,72 @@ test "what the desk is owed for a poller's slices doesn't shut out a newcomer" {
   var run = beside_pollers(slice: 10, max_credit: 50, pollers: 1, pause: 30)
   run.until(100_000)
   expect run.wait_of_newcomer(10) <= 200
+}
+
+type SliceLength = Int where 10 <= it <= 100
+type Credit = Int where 0 <= it <= 100
+type DeskWeight = Int where 1 <= it <= 12
+type Desks = List<DeskWeight> where 1 <= it.size <= 2
+
+// A poller holds the lock for `percent` of a slice. The longer pauses let it turn idle.
+data Poller {
+  weight: Int where 1 <= it <= 2,
+  percent: Int where 0 <= it < 100,
+  pause: Int where 10 <= it <= 1200,
+}
+
+type Pollers = List<Poller> where 1 <= it.size <= 4
+
+// The desks come first, and are busy. The pollers stop asking at `stops_at`.
+fn mixed(options: Options, desks: Desks, pollers: Pollers, stops_at: Int) -> Run {
+  var workers = List.filled_by(desks.size, group => Worker { group, hold: 10, is_busy: true })
+  for Poller { percent, pause, .. } in pollers {
+    hold = options.slice * percent / 100
+    workers.push(Worker { group: workers.size, hold, pause, stops_at })
+  }
+
+  weights = desks.map(weight => Weight(weight)) + pollers.map(poller => Weight(poller.weight))
+  Run.new(weights, workers, chosen: options)
+}
+
+// The most that a group of weight 1 can be behind: its credit, a slice that's left empty, and a
+// turn of the others'.
+fn most_behind(options: Options) -> Int { options.max_credit + 2 * options.slice + 10 }
+
+test "busy groups get their shares, however little the others use their slices" (
+  slice: SliceLength,
+  max_credit: Credit,
+  desks: Desks,
+  pollers: Pollers,
+) {
+  set_time_limit(120s)
+  options = Options { slice, max_credit, idle_after: 1000 }
+  var run = mixed(options, desks, pollers, stops_at: never_again)
+  run.until(30_000)
+  whole = desks.sum() + pollers.sum(poller => poller.weight)
+  for group, weight in desks {
+    // Sitting out ends at a whole tick. With no credit at all, a write can lose the part that's
+    // over.
+    rounding = if max_credit == 0 { run.held(group) / 10 } else { 0 }
+    expect run.held(group) + rounding >= weight * (30_000 / whole - most_behind(options))
+  }
+}
+
+test "what's owed for empty slices has a limit, and is gone once it has been made up for" (
+  slice: SliceLength,
+  max_credit: Credit,
+  weight: DeskWeight,
+  pollers: Pollers,
+) {
+  set_time_limit(120s)
+  options = Options { slice, max_credit, idle_after: 1000 }
+  var run = mixed(options, [weight], pollers, stops_at: 20_000)
+  run.until(20_000)
+  limit = (weight + pollers.sum(poller => poller.weight)) * most_behind(options)
+  var trial = copy run
+  expect trial.wait_of_newcomer(1) <= limit
+
+  // The desk's turn's worth for all that is at most its weight times as long.
+  run.until(20_000 + 2 * options.idle_after + (weight + 1) * limit)
+  expect run.wait_of_newcomer(1) <= max_credit + 2 * (slice + 10)
 }
