@@ -5,7 +5,7 @@ pub module
 
 part books, shortcut, terms, proofs/books
 
-import ./core/ledger { Ledger, Standing, rescale }
+import ./core/ledger { Ledger, SliceStart, Standing, rescale }
 import ./core/line { Entry, Line }
 import ./core/loans { Loans }
 import ./core/requests { Request, Requests }

@@ -5,8 +5,8 @@
 part of arbiter
 
 // The turn of the group that last won the lock. `mode` is that of the request that won it, and
-// `par` is the ledger's at that moment. It ends before `ends_at` if its owner stays away.
-data Slice { owner: Size, mode: Mode, ends_at: Int, par: i128 }
+// `start` is how the ledger stood at that moment. It ends before `ends_at` if its owner stays away.
+data Slice { owner: Size, mode: Mode, ends_at: Int, start: SliceStart }
 
 type Books {
   slice_length: Ticks,
@@ -20,6 +20,10 @@ type Books {
   slice: Slice? = none,  // This is none once the slice has ended.
   has_writer: Bool = false,
   longest_ended_waits: List<Ticks> = [],
+
+  // The turns that have begun since credit was last reviewed, and what that left in the ledger.
+  turns_since_review: Size = 0,
+  unpaid_groups: Size = 0,
 }
 
 fn Books.new(options: Options) -> Books {
@@ -331,24 +335,43 @@ fn Books.take_excess(edit self, group: Size) {
   @update_line(group)
 }
 
-// A holder keeps its credit beyond the limit only while another group is waiting or ahead. That
-// credit matters only once a request begins or ends, so it's enough to do this before each of
-// those.
+// Extra credit goes once no group is ahead. It matters only once a request begins or ends, so it's
+// enough to do this before each of those. A review looks at many groups, so it waits for a turn to
+// begin for each, which keeps calls as fast however many there are.
 inline fn Books.drop_extra_credit(edit self) {
   proved require @is_sound()
-  claim @is_sound() and @is_as_old_as(old self) and @ledger.has_only_lost_extra_since(old @ledger)
+  claim @has_only_lost_credit_since(old self)
 
   if not @ledger.may_hold_extra or @line.size() > 1 { return }
+  if @line.resting_size() > 0 or @turns_since_review < @unpaid_groups { return }
+  if not @ledger.is_anyone_ahead() and @ledger.is_extra_held() { @review_credit() }
+}
 
-  if @first_in_line() is some(waiter) {
-    is_owed = @ledger.meter.is_holding(waiter) and @ledger.extra_credit(waiter) > 0
-    if not is_owed or @ledger.is_anyone_ahead() { return }
+// Leaves each holder with `max_credit` and the other groups' arrears.
+fn Books.review_credit(edit self) {
+  proved require @is_sound()
+  claim @has_only_lost_credit_since(old self)
 
-    @ledger.drop_extra_credit(waiter)
-    @update_line(waiter)
-  } else if not @ledger.is_anyone_ahead() {
-    @ledger.drop_holders_extra_credit()
+  arrears = @ledger.total_arrears()
+  (@turns_since_review, @unpaid_groups) = (0, @ledger.unpaid_groups())
+  for place in 0..@ledger.meter.holders.size {
+    invariant @has_only_lost_credit_since(old self)
+
+    holder = @ledger.meter.holders[place]
+    limit = @ledger.full_credit_with(holder, arrears - @ledger.arrears(holder))
+    @cut_credit(holder, @ledger.credit(holder) - limit)
   }
+}
+
+fn Books.cut_credit(edit self, group: Size, cut: i128) {
+  proved require @is_sound()
+  proved require cut <= 0 or cut <= @ledger.lag(group) - @ledger.standing(group).excess
+  claim @has_only_lost_credit_since(old self)
+
+  if cut <= 0 { return }
+
+  @ledger.cut_credit(group, cut)
+  @update_line(group)
 }
 
 inline fn Books.charge_holders(edit self, now: Ticks) {
@@ -435,7 +458,11 @@ fn Books.waste_slice(edit self, slice: Slice, now: Ticks) {
   prove @ledger.standing(slice.owner).worth(wasted) == before.worth(wasted)
     and @usage(slice.owner) == before.usage
   var up_to = @ledger.par - @ledger.full_credit(slice.owner)
-  if @line.size() > Int(is_in_line) { up_to = max(up_to, slice.par) }
+  if @line.size() > Int(is_in_line) {
+    up_to = max(up_to, slice.start.par)
+    @ledger.note_empty_ticks(slice.owner, wasted, up_to, slice.start, @slice_length)
+  }
+
   @ledger.spend_credit(slice.owner, wasted, up_to)
   if is_in_line { @update_line(slice.owner) }
 }
@@ -672,6 +699,7 @@ fn Books.start_turn(edit self, request: Request, is_spared: Bool) {
       and slice.ends_at == @now() + @slice_length
   }
 
+  if not @owns_slice(request.group) { @turns_since_review += 1 }
   if is_spared { return @start_hold(request) }
 
   if not @owns_slice(request.group) and @ledger.is_ahead(request.group) {
@@ -680,7 +708,8 @@ fn Books.start_turn(edit self, request: Request, is_spared: Bool) {
 
   if @slice is none and @slice_length > 0 {
     ends_at = @now() + @slice_length
-    @slice = Slice { owner: request.group, mode: request.mode, ends_at, par: @ledger.par }
+    start = @ledger.slice_start(request.group)
+    @slice = Slice { owner: request.group, mode: request.mode, ends_at, start }
   }
 
   @start_hold(request)

@@ -15,6 +15,8 @@
 //
 // A group is *active* while it has a request open, and for `idle_after` ticks more.
 
+part arrears
+
 import ./meter { Meter }
 import ./units { Mode, Ticks, Weight }
 
@@ -56,6 +58,7 @@ pub type Ledger {
   pub readonly meter: Meter,
   accounts: List<Account> = [],
   excesses: Map<Size, i128> = Map(),  // This has just the groups that have any.
+  unpaid: Map<Size, i128> = Map(),    // See arrears.stet.
   pub readonly par: i128 = 0,
 
   // All holders' usage rises alike. This is how much it has risen since the start.
@@ -171,31 +174,31 @@ inline fn Ledger.raise_mark(edit self, group: Size) {
   if usage > @high_mark.usage { @high_mark = Mark { group, usage } }
 }
 
-// How far past `max_credit` the credit that a group could use is. It's negative if that's less.
-pub fn Ledger.extra_credit(self, group: Size) -> i128 {
-  spec standing = @standing(group)
-  claim result == @lag(group) - standing.excess - standing.worth(@max_credit)
+// The credit that a group could use. It's negative if the group is ahead.
+pub fn Ledger.credit(self, group: Size) -> i128 {
+  claim result == @lag(group) - @standing(group).excess
 
-  -@debt(group) - @excess(group) - @full_credit(group)
+  -@debt(group) - @excess(group)
 }
 
-pub fn Ledger.drop_extra_credit(edit self, group: Size) {
-  claim @standing(group) == (old self).without_extra(group)
+// How far past `max_credit` that is. It's negative if that's less.
+fn Ledger.extra_credit(self, group: Size) -> i128 { @credit(group) - @full_credit(group) }
+
+// Whether any holder has extra credit.
+pub fn Ledger.is_extra_held(edit self) -> Bool {
+  claim identical(self, Ledger { ..old self, may_hold_extra: result })
+
+  @may_hold_extra = @meter.holders.any(holder => @extra_credit(holder) > 0)
+  @may_hold_extra
+}
+
+pub fn Ledger.cut_credit(edit self, group: Size, cut: i128) {
+  spec before = (old self).standing(group)
+  claim @standing(group) == Standing { ..before, usage: before.usage + cut }
   claim @differs_in(old self, group) and @has_totals_of(old self)
 
-  @accounts[group].usage += max(@extra_credit(group), 0)
-}
-
-pub fn Ledger.drop_holders_extra_credit(edit self) {
-  claim @has_only_lost_extra_since(old self)
-
-  for place in 0..@meter.holders.size {
-    invariant @has_only_lost_extra_since(old self)
-
-    @drop_extra_credit(@meter.holders[place])
-  }
-
-  @may_hold_extra = false
+  @accounts[group].usage += cut
+  @pay_off(group, cut)
 }
 
 // How far below par a group is if it has just `max_credit`.
@@ -300,6 +303,7 @@ pub fn Ledger.set_weight(edit self, group: Size, weight: Weight) {
     kept <= 0 or is_worth_no_more(kept, weight, earlier, before.weight)
   }
 
+  _ = @unpaid.swap_remove(group)
   (debt, excess) = (@debt(group), @excess(group))
   edit account = @accounts[group]
   if debt > 0 {
@@ -389,11 +393,12 @@ pub fn Ledger.open_request(edit self, group: Size, mode: Mode) {
   claim @open_writes == old @open_writes + Int(mode == :write)
 
   proof @turns_idle_in_time(group)
-  edit account = @accounts[group]
-  if account.open_requests == 0 {
-    account.usage = max(account.usage, @par - account.allowed_lag(@now, @max_credit))
+  if @accounts[group].open_requests == 0 {
+    lost = @par - @accounts[group].usage - @accounts[group].allowed_lag(@now, @max_credit)
+    if lost > 0 { @cut_credit(group, lost) }
   }
 
+  edit account = @accounts[group]
   account.open_requests += 1
   if not account.is_active {
     account.is_active = true
@@ -726,24 +731,19 @@ pub spec fn Ledger.credit_limit(self, standing: Standing) -> Int {
   max(standing.worth(@max_credit), kept)
 }
 
-// A group's standing, if the credit that it could use were cut to `max_credit`.
-pub spec fn Ledger.without_extra(self, group: Int) -> Standing {
-  standing = @standing(group)
-  Standing {
-    ..standing,
-    usage: max(standing.usage, @par - standing.excess - standing.worth(@max_credit)),
-  }
-}
-
-// Whether all that has happened since `earlier` is that some groups' credit was cut that far.
-pub spec fn Ledger.has_only_lost_extra_since(self, earlier: Ledger) -> Bool {
+// Whether all that has happened since `earlier` is that some holders' credit was cut, but not to
+// less than `max_credit`.
+pub spec fn Ledger.has_only_lost_credit_since(self, earlier: Ledger) -> Bool {
   @has_totals_of(earlier)
     and @now == earlier.now
     and @class_usage == earlier.class_usage
     and @has_options_of(earlier)
     and every group: Int {
-      @standing(group) == earlier.standing(group)
-        or @standing(group) == earlier.without_extra(group)
+      (standing, before) = (@standing(group), earlier.standing(group))
+      standing == Standing { ..before, usage: standing.usage }
+        and (standing.usage == before.usage
+          or (before.holds > 0
+            and before.usage < standing.usage <= @par - before.excess - before.worth(@max_credit)))
     }
 }
 

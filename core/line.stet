@@ -68,6 +68,9 @@ pub inline fn Line.first(self, class_usage: i128) -> Entry? {
   if other is some(entry) and goes_before(entry, holder) { entry } else { holder }
 }
 
+// How many of the groups don't hold the lock.
+pub fn Line.resting_size(self) -> Size { @resting.heap.size }
+
 // The first of the groups that don't hold the lock.
 pub fn Line.first_resting(self) -> Entry? { @resting.heap.first() }
 

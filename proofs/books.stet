@@ -108,6 +108,11 @@ spec fn Books.has_only_lost_excess_since(self, earlier: Books) -> Bool {
   }
 }
 
+// Whether all that has happened since `earlier` is that some groups' credit was cut.
+spec fn Books.has_only_lost_credit_since(self, earlier: Books) -> Bool {
+  @is_sound() and @is_as_old_as(earlier) and @ledger.has_only_lost_credit_since(earlier.ledger)
+}
+
 // Whether time has passed on a free lock since `earlier`, and nothing else but that some credit was
 // used up.
 spec fn Books.has_idled_since(self, earlier: Books) -> Bool {

@@ -25,7 +25,8 @@ pub data ExactGroup {
   is_borrower: Bool,
   usage: i128,
   left_at: Int,
-  excess: i128 = 0,  // This much of its credit only keeps its place in line.
+  excess: i128 = 0,      // This much of its credit only keeps its place in line.
+  unpaid: i128? = none,  // This is what its empty slices would have added to its usage.
   lag_on_leaving: i128 = 0,
   is_active: Bool = false,
   reminder: Int? = none,  // This is when to see whether it has turned idle. Alarms stop there too.
@@ -36,8 +37,16 @@ pub data ExactGroup {
   longest_ended_wait: Int = 0,
 }
 
-// `gone_at` is set while the owner is away.
-pub data ExactSlice { owner: Int, is_write: Bool, ends_at: Int, par: i128, gone_at: Int? = none }
+// `par`, `credit` and `active_weight` are as it began. `gone_at` is set while the owner is away.
+pub data ExactSlice {
+  owner: Int,
+  is_write: Bool,
+  ends_at: Int,
+  par: i128,
+  credit: i128,
+  active_weight: Int,
+  gone_at: Int? = none,
+}
 
 pub data Exact {
   slice_length: Int,
@@ -56,6 +65,8 @@ pub data Exact {
   slice: ExactSlice? = none,
   loan: ExactRequest? = none,  // This is none once it's recalled.
   granted: List<Int> = [],
+  turns_since_review: Int = 0,
+  unpaid_at_review: Int = 0,
 }
 
 pub fn Exact.add_group(edit self, weight: Int, is_borrower: Bool) {
@@ -73,8 +84,8 @@ pub fn Exact.request(edit self, number: Int, is_write: Bool, now: Int) -> ExactR
       allowed = max(allowed, group.lag_on_leaving - (now - group.left_at) * cost)
     }
 
-    group.usage = max(group.usage, @par - allowed)
     group.is_active = true
+    @cut_credit(number, @par - allowed - group.usage)
   }
 
   @slice = @running_slice()
@@ -135,6 +146,7 @@ fn Exact.change_weight(edit self, number: Int, weight: Int) {
     start: same_ticks(start, was, cost),
   })
 
+  group.unpaid = none
   group.weight = weight
   if @holders.find(number) is some(index) {
     _ = @holders.swap_remove(index)
@@ -300,12 +312,12 @@ fn Exact.leave_free(edit self, now: Int) {
     end = min(min(now, slice.ends_at), slice.gone_at else now)
     wasted = i128(end - @now) * (full_tick / @groups[slice.owner].weight)
     @raise_par(end)
-    var spent = @extra_credit(slice.owner)
-    if @open.any(request => request.group != slice.owner) {
-      spent = max(spent, slice.par - @groups[slice.owner].usage)
-    }
-
-    @groups[slice.owner].usage += max(0, min(spent, wasted))
+    others_wait = @open.any(request => request.group != slice.owner)
+    var credit = @extra_credit(slice.owner)
+    if others_wait { credit = max(credit, slice.par - @groups[slice.owner].usage) }
+    spent = max(0, min(credit, wasted))
+    @groups[slice.owner].usage += spent
+    if others_wait { @leave_unpaid(slice, let_off: wasted - spent) }
   }
 
   first = @first_in_line() else panic("someone is waiting")
@@ -313,6 +325,17 @@ fn Exact.leave_free(edit self, now: Int) {
   @raise_par(now)
   @par = max(par, @par - max(0, @extra_credit(first.group)))
 }
+
+fn Exact.leave_unpaid(edit self, slice: ExactSlice, let_off: i128) {
+  edit group = @groups[slice.owner]
+  cost = i128(full_tick / group.weight)
+  unpaid = max(group.unpaid else 0, min(slice.credit, @max_credit * cost))
+  groups = (slice.active_weight + group.weight - 1) / group.weight
+  limit = slice.credit.checked_mul(groups)?.checked_add(@slice_length * cost) else i128.max_value()
+  group.unpaid = if unpaid >= limit { unpaid } else { min(unpaid + let_off, limit) }
+}
+
+fn Exact.credit(self, number: Int) -> i128 { -@debt(number) - @groups[number].excess }
 
 // How far past `max_credit` the credit that a group could use is.
 fn Exact.extra_credit(self, number: Int) -> i128 {
@@ -322,12 +345,29 @@ fn Exact.extra_credit(self, number: Int) -> i128 {
 
 fn Exact.drop_extra_credit(edit self) {
   if @groups.any(group => group.usage > @par) { return }
+  if @holders.all(number => @extra_credit(number) <= 0) { return }
+  in_line = Set.of(@open.filter(request => not request.is_holding).map(request => request.group))
+  if in_line.size > 1 or in_line.any(number => not @holders.has(number)) { return }
+  if @turns_since_review < @unpaid_at_review { return }
 
-  for number in @holders {
-    if @open.all(request => request.is_holding or request.group == number) {
-      @groups[number].usage += max(0, @extra_credit(number))
-    }
+  arrears = @groups.map(group => max(0, group.usage + (group.unpaid else 0) - @par) * group.weight)
+  for number in 0..@groups.size {
+    if arrears[number] == 0 and not @has_request(number) { @groups[number].unpaid = none }
   }
+
+  (@turns_since_review, @unpaid_at_review) = (0, @groups.count(group => group.unpaid is not none))
+  for number in copy @holders {
+    ticks = (arrears.sum() - arrears[number] + full_tick - 1) / full_tick
+    @cut_credit(number, @extra_credit(number) - ticks * (full_tick / @groups[number].weight))
+  }
+}
+
+fn Exact.cut_credit(edit self, number: Int, cut: i128) {
+  if cut <= 0 { return }
+
+  edit group = @groups[number]
+  group.usage += cut
+  group.unpaid = group.unpaid.map(unpaid => max(0, unpaid - cut))
 }
 
 fn Exact.raise_par(edit self, now: Int) {
@@ -356,7 +396,11 @@ fn Exact.retire_idle_groups(edit self) {
 fn Exact.pace(self) -> Int {
   is_shared = not @has_writers() and @open.all(request => request.is_holding)
   if is_shared and not @holders.is_empty() { return full_tick / @class_weight() }
-  full_tick / max(1, @groups.sum(group => if group.is_active { group.weight } else { 0 }))
+  full_tick / max(1, @active_weight())
+}
+
+fn Exact.active_weight(self) -> Int {
+  @groups.sum(group => if group.is_active { group.weight } else { 0 })
 }
 
 fn Exact.has_writers(self) -> Bool {
@@ -379,6 +423,7 @@ fn Exact.grant(edit self) {
   while (@owners_waiter() else @first_in_line()) is some(request) {
     if not @fits(request) or @is_held_up(request) or @sits_out(request) { return @lend() }
 
+    @turns_since_review += Int(@owner() != request.group)
     is_spared = @is_cooling_off(request.group)
     if @owner() != request.group and not is_spared {
       @par = max(@par, @groups[request.group].usage)
@@ -387,7 +432,14 @@ fn Exact.grant(edit self) {
 
     if @owner() is none and not is_spared {
       ends_at = @now + @slice_length
-      @slice = ExactSlice { owner: request.group, is_write: request.is_write, ends_at, par: @par }
+      @slice = ExactSlice {
+        owner: request.group,
+        is_write: request.is_write,
+        ends_at,
+        par: @par,
+        credit: @credit(request.group),
+        active_weight: @active_weight(),
+      }
     }
 
     @end_wait(request)
@@ -402,6 +454,7 @@ fn Exact.lend(edit self) {
   if not @groups[first.group].is_borrower or @groups[first.group].debt_limit is not none { return }
 
   @loan = first
+  @turns_since_review += 1
   @end_wait(first)
   @start_hold(first)
   @granted.push(first.serial)

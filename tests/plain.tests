@@ -25,7 +25,8 @@ pub data PlainGroup {
   weight: Int,
   is_borrower: Bool,
   usage: Int,
-  excess: Int = 0,  // This much of its credit only keeps its place in line.
+  excess: Int = 0,      // This much of its credit only keeps its place in line.
+  unpaid: Int? = none,  // This is what its empty slices would have added to its usage.
   credit_on_leaving: Int = 0,
   held_parts: Int = 0,
   borrowed: Int = 0,
@@ -48,6 +49,10 @@ pub data Plain {
   requests: List<PlainRequest> = [],
   slice_winner: Int? = none,  // This is the request that won the latest slice.
   par_at_win: Int = 0,
+  credit_at_win: Int = 0,
+  weight_at_win: Int = 0,  // This is the active groups' total.
+  turns_since_review: Int = 0,
+  unpaid_at_review: Int = 0,
 }
 
 pub fn Plain.add_group(edit self, weight: Int, is_borrower: Bool) {
@@ -80,8 +85,10 @@ pub fn Plain.tick(edit self) {
       others_wait = @requests.any(request => request.is_waiting() and number != request.group)
       extra = @extra_credit(number)
       edit group = @groups[number]
-      spent = if others_wait { max(extra, @par_at_win - group.usage) } else { extra }
-      group.usage += spent.clamp(0, parts / group.weight)
+      credit = if others_wait { max(extra, @par_at_win - group.usage) } else { extra }
+      spent = credit.clamp(0, parts / group.weight)
+      group.usage += spent
+      if others_wait { @leave_unpaid(number, let_off: parts / group.weight - spent) }
     } else {
       @par -= @extra_credit(@requests[first].group).clamp(0, rise)
     }
@@ -91,6 +98,23 @@ pub fn Plain.tick(edit self) {
   @end_slice_if_owner_has_gone()
   @follow_debts(debts)
 }
+
+// Saved credit doesn't pay for an empty slice. What's let off adds up, as far as a slice and what
+// all the active groups would be owed if they were as far behind as its winner.
+fn Plain.leave_unpaid(edit self, number: Int, let_off: Int) {
+  edit group = @groups[number]
+  unpaid = max(group.unpaid else 0, min(@credit_at_win, @max_credit * parts / group.weight))
+  limit = @credit_at_win * @weight_at_win.ceil_div(group.weight) + @slice * parts / group.weight
+  group.unpaid = unpaid + (limit - unpaid).clamp(0, let_off)
+}
+
+// How far ahead a group would be but for what it has left unpaid, in parts of a tick of holding.
+fn Plain.arrears(self, number: Int) -> Int {
+  group = @groups[number]
+  max(0, group.usage + (group.unpaid else 0) - @par) * group.weight
+}
+
+fn Plain.credit(self, number: Int) -> Int { @par - @groups[number].usage - @groups[number].excess }
 
 // How far past `max_credit` the credit that a group could use is.
 fn Plain.extra_credit(self, number: Int) -> Int {
@@ -132,25 +156,46 @@ fn Plain.end_slice_if_owner_has_gone(edit self) {
   }
 }
 
-// A holder loses its credit beyond `max_credit` if no other group is waiting or ahead.
+// Once no other group is waiting or ahead, a holder loses its credit beyond `max_credit` and the
+// others' arrears.
 fn Plain.drop_extra_credit(edit self) {
-  for number in 0..@groups.size {
-    has_rival = any other in 0..@groups.size {
-      other != number
-        and (@groups[other].usage > @par or @waiting().any(i => @requests[i].group == other))
-    }
-
-    if @is_holding(number) and not has_rival {
-      @groups[number].usage += max(0, @extra_credit(number))
-    }
+  numbers = List.filled_by(@groups.size, number => number)
+  holders = numbers.filter(number => @is_holding(number))
+  in_line = numbers.filter(number => @waiting().any(index => @requests[index].group == number))
+  waiters = in_line.filter(number => not @is_holding(number))
+  if @debts().any(debt => debt > 0) or holders.all(number => @extra_credit(number) <= 0) { return }
+  if in_line.size > 1 or not waiters.is_empty() or @turns_since_review < @unpaid_at_review {
+    return
   }
+
+  for number in numbers {
+    if @arrears(number) == 0 and not @has_request(number) { @groups[number].unpaid = none }
+  }
+
+  (@turns_since_review, @unpaid_at_review) = (0, @groups.count(group => group.unpaid is not none))
+  for number in holders {
+    ticks = numbers.sum(other => if other == number { 0 } else { @arrears(other) }).ceil_div(parts)
+    @cut_credit(number, @extra_credit(number) - ticks * parts / @groups[number].weight)
+  }
+}
+
+fn Plain.cut_credit(edit self, number: Int, cut: Int) {
+  if cut <= 0 { return }
+
+  edit group = @groups[number]
+  group.usage += cut
+  group.unpaid = group.unpaid.map(unpaid => max(0, unpaid - cut))
+}
+
+fn Plain.has_request(self, group: Int) -> Bool {
+  @requests.any(request => request.group == group and request.is_open())
 }
 
 pub fn Plain.request(edit self, number: Int, is_write: Bool) {
   @drop_extra_credit()
   own = @requests.filter(request => request.group == number)
   if not own.any(request => request.is_open()) {
-    edit group = @groups[number]
+    group = @groups[number]
     var allowed = @max_credit * parts
     if own.filter_map(request => request.ended_at).max() is some(left_at) {
       away = @now - left_at
@@ -159,7 +204,7 @@ pub fn Plain.request(edit self, number: Int, is_write: Bool) {
       }
     }
 
-    group.usage = max(group.usage, @par - allowed / group.weight)
+    @cut_credit(number, @par - allowed / group.weight - group.usage)
   }
 
   reenters = @is_free() and @running_slice()?.group == number
@@ -176,10 +221,7 @@ pub fn Plain.release(edit self, index: Int) {
   @requests[index].ended_at = @now
   @follow_spared_reads(number)
   @requests[index].is_on_loan = false
-  if not @requests.any(request => request.group == number and request.is_open()) {
-    @take_excess(number)
-  }
-
+  if not @has_request(number) { @take_excess(number) }
   edit group = @groups[number]
   group.credit_on_leaving = (@par - group.usage) * group.weight
   @end_slice_if_owner_has_gone()
@@ -234,6 +276,7 @@ pub fn Plain.set_weight(edit self, number: Int, weight: Int) {
   if group.debt_since_recall is not none { group.debt_since_recall = added / weight }
   if group.kept_debt is not none { group.kept_debt = kept_debt / weight }
   group.spared_cost = cost / weight
+  group.unpaid = none
   group.weight = weight
 }
 
@@ -261,12 +304,16 @@ pub fn Plain.grant(edit self) -> List<Int> {
   while @choose() is some(index) {
     group = @requests[index].group
     is_owner = @running_slice()?.group == group
+    @turns_since_review += Int(not is_owner)
     @requests[index].is_spared = not is_owner and @would_sit_out(group)
     if not is_owner and not @would_sit_out(group) {
       debts = @debts()
       @par = max(@par, @groups[group].usage)
       @follow_debts(debts)
-      if @running_slice() is none { (@slice_winner, @par_at_win) = (index, @par) }
+      if @running_slice() is none {
+        (@slice_winner, @par_at_win, @credit_at_win) = (index, @par, @credit(group))
+        @weight_at_win = @weight_where(request => @is_recent(request))
+      }
     }
 
     @requests[index].granted_at = @now
@@ -280,6 +327,7 @@ pub fn Plain.grant(edit self) -> List<Int> {
   if @choose_borrower() is some(index) {
     @requests[index].granted_at = @now
     @requests[index].is_on_loan = true
+    @turns_since_review += 1
     granted.push(index)
   }
 
