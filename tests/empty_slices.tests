@@ -31,12 +31,21 @@ test "what the desk is owed for a poller's slices doesn't shut out a newcomer" {
   expect run.wait_of_newcomer(10) <= 200
 }
 
+test "a desk gets its turn's worth for an empty slice whose owner has turned idle" {
+  (weight, slice, max_credit, idle_after, pause) = each((1, 100, 10, 10, 150), (2, 10, 0, 0, 10))
+  workers = [Worker { group: desk, hold: 10, is_busy: true }, Worker { group: 1, hold: 0, pause }]
+  var run = Run.new([3, weight], workers, chosen: Options { slice, max_credit, idle_after })
+  run.until(100_000)
+  expect run.held(desk) >= 100_000 * 3 / (3 + weight) - 1000
+}
+
 type SliceLength = Int where 10 <= it <= 100
 type Credit = Int where 0 <= it <= 100
+type IdleAfter = Int where 0 <= it <= 1000
 type DeskWeight = Int where 1 <= it <= 12
 type Desks = List<DeskWeight> where 1 <= it.size <= 2
 
-// A poller holds the lock for `percent` of a slice. The longer pauses let it turn idle.
+// A poller holds the lock for `percent` of a slice.
 data Poller {
   weight: Int where 1 <= it <= 2,
   percent: Int where 0 <= it < 100,
@@ -64,11 +73,12 @@ fn most_behind(options: Options) -> Int { options.max_credit + 2 * options.slice
 test "busy groups get their shares, however little the others use their slices" (
   slice: SliceLength,
   max_credit: Credit,
+  idle_after: IdleAfter,
   desks: Desks,
   pollers: Pollers,
 ) {
   set_time_limit(120s)
-  options = Options { slice, max_credit, idle_after: 1000 }
+  options = Options { slice, max_credit, idle_after }
   var run = mixed(options, desks, pollers, stops_at: never_again)
   run.until(30_000)
   whole = desks.sum() + pollers.sum(poller => poller.weight)
@@ -83,11 +93,12 @@ test "busy groups get their shares, however little the others use their slices" 
 test "what's owed for empty slices has a limit, and is gone once it has been made up for" (
   slice: SliceLength,
   max_credit: Credit,
+  idle_after: IdleAfter,
   weight: DeskWeight,
   pollers: Pollers,
 ) {
   set_time_limit(120s)
-  options = Options { slice, max_credit, idle_after: 1000 }
+  options = Options { slice, max_credit, idle_after }
   var run = mixed(options, [weight], pollers, stops_at: 20_000)
   run.until(20_000)
   limit = (weight + pollers.sum(poller => poller.weight)) * most_behind(options)
