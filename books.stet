@@ -353,14 +353,19 @@ fn Books.review_credit(edit self) {
   claim @has_only_lost_credit_since(old self)
 
   arrears = @ledger.total_arrears()
-  (@turns_since_review, @unpaid_groups) = (0, @ledger.unpaid_groups())
+  var most: i128 = 0
   for place in 0..@ledger.meter.holders.size {
     invariant @has_only_lost_credit_since(old self)
 
     holder = @ledger.meter.holders[place]
-    limit = @ledger.full_credit_with(holder, arrears - @ledger.arrears(holder))
-    @cut_credit(holder, @ledger.credit(holder) - limit)
+    owed = arrears - @ledger.arrears(holder)
+    cut = @ledger.credit(holder) - @ledger.full_credit_with(holder, owed)
+    @cut_credit(holder, cut)
+    most = max(most, cut)
   }
+
+  @ledger.review_unpaid(most, @slice_length)
+  (@turns_since_review, @unpaid_groups) = (0, @ledger.unpaid_groups())
 }
 
 fn Books.cut_credit(edit self, group: Size, cut: i128) {

@@ -53,19 +53,7 @@ pub fn Ledger.arrears(self, group: Size) -> i128 {
   max(@debt(group) + (@unpaid.get(group) else return 0), 0) * @weight(group)
 }
 
-// Adds up the groups' arrears, and forgets the empty slices of any that's away and has none left.
-pub fn Ledger.total_arrears(edit self) -> i128 {
-  claim identical(self, Ledger { ..old self, unpaid: @unpaid })
-
-  var total: i128 = 0
-  for group in @unpaid.keys() {
-    arrears = @arrears(group)
-    if arrears == 0 and @open_requests(group) == 0 { _ = @unpaid.swap_remove(group) }
-    total += arrears
-  }
-
-  total
-}
+pub fn Ledger.total_arrears(self) -> i128 { @unpaid.keys().sum(group => @arrears(group)) }
 
 // How many groups `total_arrears` has to look at.
 pub fn Ledger.unpaid_groups(self) -> Size { @unpaid.size }
@@ -76,4 +64,22 @@ pub fn Ledger.full_credit_with(self, group: Size, arrears: i128) -> i128 {
   claim result >= @standing(group).worth(@max_credit) and result >= 0
 
   @full_credit(group) + (arrears + full_tick - 1) / full_tick * tick_cost(@weight(group))
+}
+
+// Follows a cut in the busy groups' credit, and forgets the empty slices that have been made up
+// for.
+//
+// Par rises faster once a group is idle, and gives the others credit that's then cut. That makes up
+// for nothing, so an idle group has as much more unpaid, up to a slice.
+pub fn Ledger.review_unpaid(edit self, cut: i128, slice_length: Ticks) {
+  claim identical(self, Ledger { ..old self, unpaid: @unpaid })
+
+  for group in @unpaid.keys() {
+    Account { weight, is_active, open_requests, .. } = @accounts[group]
+    if not is_active {
+      @unpaid[group] += min(cut, i128(slice_length) * tick_cost(weight))
+    }
+
+    if open_requests == 0 and @arrears(group) == 0 { _ = @unpaid.swap_remove(group) }
+  }
 }

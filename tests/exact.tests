@@ -351,15 +351,30 @@ fn Exact.drop_extra_credit(edit self) {
   if @turns_since_review < @unpaid_at_review { return }
 
   arrears = @groups.map(group => max(0, group.usage + (group.unpaid else 0) - @par) * group.weight)
+  var most: i128 = 0
+  for number in copy @holders {
+    ticks = (arrears.sum() - arrears[number] + full_tick - 1) / full_tick
+    cut = @extra_credit(number) - ticks * (full_tick / @groups[number].weight)
+    @cut_credit(number, cut)
+    most = max(most, cut)
+  }
+
+  @review_unpaid(most)
+}
+
+fn Exact.review_unpaid(edit self, cut: i128) {
   for number in 0..@groups.size {
-    if arrears[number] == 0 and not @has_request(number) { @groups[number].unpaid = none }
+    is_away = not @has_request(number)
+    edit group = @groups[number]
+    var unpaid = group.unpaid else continue
+    if not group.is_active {
+      unpaid += min(cut, @slice_length * i128(full_tick / group.weight))
+    }
+
+    group.unpaid = if is_away and group.usage + unpaid <= @par { none } else { unpaid }
   }
 
   (@turns_since_review, @unpaid_at_review) = (0, @groups.count(group => group.unpaid is not none))
-  for number in copy @holders {
-    ticks = (arrears.sum() - arrears[number] + full_tick - 1) / full_tick
-    @cut_credit(number, @extra_credit(number) - ticks * (full_tick / @groups[number].weight))
-  }
 }
 
 fn Exact.cut_credit(edit self, number: Int, cut: i128) {

@@ -168,15 +168,28 @@ fn Plain.drop_extra_credit(edit self) {
     return
   }
 
-  for number in numbers {
+  cuts = holders.map(number => {
+    ticks = numbers.sum(other => if other == number { 0 } else { @arrears(other) }).ceil_div(parts)
+    max(0, @extra_credit(number) - ticks * parts / @groups[number].weight)
+  })
+
+  for place, number in holders { @cut_credit(number, cuts[place]) }
+  @review_unpaid(cuts.max() else 0)
+}
+
+// A cut doesn't count toward an idle group's empty slices, up to a slice of it. A group that's away
+// is let off those that have been made up for.
+fn Plain.review_unpaid(edit self, cut: Int) {
+  for number in 0..@groups.size {
+    if not @requests.any(request => request.group == number and @is_recent(request)) {
+      more = min(cut, @slice * parts / @groups[number].weight)
+      @groups[number].unpaid = @groups[number].unpaid.map(unpaid => unpaid + more)
+    }
+
     if @arrears(number) == 0 and not @has_request(number) { @groups[number].unpaid = none }
   }
 
   (@turns_since_review, @unpaid_at_review) = (0, @groups.count(group => group.unpaid is not none))
-  for number in holders {
-    ticks = numbers.sum(other => if other == number { 0 } else { @arrears(other) }).ceil_div(parts)
-    @cut_credit(number, @extra_credit(number) - ticks * parts / @groups[number].weight)
-  }
 }
 
 fn Plain.cut_credit(edit self, number: Int, cut: Int) {
