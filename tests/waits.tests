@@ -98,6 +98,46 @@ test "an export that pauses gets no more than its share" {
   expect 49_000 <= run.held(export_job) <= 51_000
 }
 
+// The desks are busy. The export has weight 1 and comes after them, and is otherwise as above.
+fn with_desks(desks: [Weight], rest: Int) -> Run {
+  busy = List.filled_by(desks.size, group => Worker { group, hold: 10, is_busy: true })
+  long = Worker { group: desks.size, hold: 2000, pause: rest, starts_at: 5 }
+  Run.new(desks + [1], busy + [long], chosen: options)
+}
+
+fn wait_behind_desks(desks: List<Weight>, weight: Weight, comes_at: Int) -> Int {
+  var run = with_desks(desks, rest: never_again)
+  run.until(comes_at)
+  run.wait_of_newcomer(weight)
+}
+
+test "several busy groups don't stay owed for an old hold" {
+  expect wait_behind_desks([3, 3], weight: 3, comes_at: each(20_000, 50_000)) <= 150
+  expect wait_behind_desks([1, 2, 5], weight: 5, comes_at: 30_000) <= 150
+}
+
+test "a well-rested export doesn't wait longer each time that it runs beside two desks" {
+  var run = with_desks([3, 3], rest: 20_000)
+  run.until(8 * 22_000)
+  expect run.held(2) == 8 * 2000 and run.longest_wait(2) <= 150
+}
+
+test "an export that doesn't rest waits until both desks have had their shares" {
+  var run = with_desks([3, 3], rest: 0)
+  for (time, held) in [(20, 0), (21, 1), (14_000, 2000), (14_001, 2001)] {
+    run.until(time)
+    expect run.held(2) == held
+  }
+}
+
+test "an export that pauses gets no more than its share beside two desks" {
+  desks = List.filled_by(2, group => Worker { group, hold: 10, is_busy: true })
+  var run =
+    Run.new([1, 1, 1], desks + [Worker { group: 2, hold: 500, pause: 250 }], chosen: options)
+  run.until(100_000)
+  expect 32_000 <= run.held(2) <= 35_000
+}
+
 type Length = Int where 1 <= it <= 3000
 
 // The desk's two threads overlap if they read, and so does a third group's reader. The export may
