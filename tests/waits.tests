@@ -169,6 +169,30 @@ test "once a long hold has been made up for, nobody is still owed for it" (
   expect run.wait_of_newcomer(1) <= 2 * (options.max_credit + options.slice) + 2 * max(hold, 70)
 }
 
+// The second desk's holds may be as long as the export's, so it often owes the first a long turn as
+// their credit is cut.
+test "what busy groups owe one another outlasts what they're owed for an old hold" (
+  weights: [SmallWeight; 2],
+  hold: Length,
+  long: Length,
+) {
+  set_time_limit(120s)
+  rest = 10 * (long + hold + options.idle_after)
+  workers = [
+    Worker { group: 0, hold: 10, is_busy: true },
+    Worker { group: 1, hold, is_busy: true },
+    Worker { group: 2, hold: long, pause: rest, starts_at: 5 },
+  ]
+
+  var run = Run.new([weights[0], weights[1], 1], workers, chosen: options)
+  run.until(4 * rest)
+
+  // Each time that the export comes, the first desk's turn can be cut short to let it in.
+  lead = run.held(1) * weights[0] / weights[1] - run.held(0)
+  turn = (hold + options.slice) * weights[0] / weights[1]
+  expect lead.abs() <= turn + 4 * weights.sum() * (options.max_credit + options.slice)
+}
+
 test "a reader that was often spared isn't shut out for all of it once writes are frequent" {
   var run = Run.new(
     [3, 1, 1],
