@@ -3,7 +3,7 @@
 
 pub module
 
-part books, shortcut, terms, proofs/books
+part books, reviews, shortcut, terms, proofs/books
 
 import ./core/ledger { Ledger, SliceStart, Standing, rescale }
 import ./core/line { Entry, Line }

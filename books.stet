@@ -335,50 +335,6 @@ fn Books.take_excess(edit self, group: Size) {
   @update_line(group)
 }
 
-// Extra credit goes once no group is ahead. It matters only once a request begins or ends, so it's
-// enough to do this before each of those. A review looks at many groups, so it waits for a turn to
-// begin for each, which keeps calls as fast however many there are.
-inline fn Books.drop_extra_credit(edit self) {
-  proved require @is_sound()
-  claim @has_only_lost_credit_since(old self)
-
-  if not @ledger.may_hold_extra or @line.size() > 1 { return }
-  if @line.resting_size() > 0 or @turns_since_review < @unpaid_groups { return }
-  if not @ledger.is_anyone_ahead() and @ledger.is_extra_held() { @review_credit() }
-}
-
-// Leaves each holder with `max_credit` and the other groups' arrears.
-fn Books.review_credit(edit self) {
-  proved require @is_sound()
-  claim @has_only_lost_credit_since(old self)
-
-  arrears = @ledger.total_arrears()
-  var most: i128 = 0
-  for place in 0..@ledger.meter.holders.size {
-    invariant @has_only_lost_credit_since(old self)
-
-    holder = @ledger.meter.holders[place]
-    owed = arrears - @ledger.arrears(holder)
-    cut = @ledger.credit(holder) - @ledger.full_credit_with(holder, owed)
-    @cut_credit(holder, cut)
-    most = max(most, cut)
-  }
-
-  @ledger.review_unpaid(most, @slice_length)
-  (@turns_since_review, @unpaid_groups) = (0, @ledger.unpaid_groups())
-}
-
-fn Books.cut_credit(edit self, group: Size, cut: i128) {
-  proved require @is_sound()
-  proved require cut <= 0 or cut <= @ledger.lag(group) - @ledger.standing(group).excess
-  claim @has_only_lost_credit_since(old self)
-
-  if cut <= 0 { return }
-
-  @ledger.cut_credit(group, cut)
-  @update_line(group)
-}
-
 inline fn Books.charge_holders(edit self, now: Ticks) {
   proved require @has_lone_loan() and @has_no_excess_in_use()
   spec span = now - (old self).now()

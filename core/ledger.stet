@@ -32,6 +32,7 @@ type Account {
   open_requests: Size = 0,
   is_active: Bool = false,
   has_reminder: Bool = false,
+  is_newcomer: Bool = false,
 
   // When its last request ended, and how far below par it was then.
   left_at: Ticks,
@@ -131,6 +132,9 @@ pub fn Ledger.is_active(self, group: Size) -> Bool {
 
   @accounts[group].is_active
 }
+
+// Whether a group hasn't held the lock since it was added, or last turned idle.
+pub fn Ledger.is_newcomer(self, group: Size) -> Bool { @accounts[group].is_newcomer }
 
 pub fn Ledger.active_groups(self) -> Size { @active.groups }
 
@@ -402,6 +406,7 @@ pub fn Ledger.open_request(edit self, group: Size, mode: Mode) {
   account.open_requests += 1
   if not account.is_active {
     account.is_active = true
+    account.is_newcomer = true
     @active.join(account.weight)
   }
 
@@ -467,6 +472,7 @@ pub fn Ledger.start_hold(edit self, group: Size) {
   claim @has_changed_holds(old self, group, 1)
 
   edit account = @accounts[group]
+  account.is_newcomer = false
   if not @meter.start_hold(group, account.weight) { return }
 
   // A group's credit doesn't grow while it holds the lock.
@@ -696,6 +702,11 @@ pub spec fn Ledger.lag(self, group: Int) -> Int { @par - @standing(group).usage 
 // What holding the lock alone for some ticks adds to the group's usage.
 pub spec fn Standing.worth(self, ticks: Int) -> Int { ticks * (full_tick / max(@weight, 1)) }
 
+// The least credit that a cut may leave.
+pub spec fn Standing.least_after_cut(self, max_credit: Int) -> Int {
+  if @holds > 0 { @worth(max_credit) } else { 0 }
+}
+
 // The lag that a group left with, less a tick for each tick of its break.
 pub spec fn Standing.kept_at(self, now: Int) -> Int { @lag_on_leaving - @worth(now - @left_at) }
 
@@ -731,8 +742,8 @@ pub spec fn Ledger.credit_limit(self, standing: Standing) -> Int {
   max(standing.worth(@max_credit), kept)
 }
 
-// Whether all that has happened since `earlier` is that some holders' credit was cut, but not to
-// less than `max_credit`.
+// Whether all that has happened since `earlier` is that some credit was cut, which has made no
+// debt, and has left a holder at least `max_credit`.
 pub spec fn Ledger.has_only_lost_credit_since(self, earlier: Ledger) -> Bool {
   @has_totals_of(earlier)
     and @now == earlier.now
@@ -742,8 +753,9 @@ pub spec fn Ledger.has_only_lost_credit_since(self, earlier: Ledger) -> Bool {
       (standing, before) = (@standing(group), earlier.standing(group))
       standing == Standing { ..before, usage: standing.usage }
         and (standing.usage == before.usage
-          or (before.holds > 0
-            and before.usage < standing.usage <= @par - before.excess - before.worth(@max_credit)))
+          or before.usage
+            < standing.usage
+            <= @par - before.excess - before.least_after_cut(@max_credit))
     }
 }
 

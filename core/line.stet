@@ -71,6 +71,9 @@ pub inline fn Line.first(self, class_usage: i128) -> Entry? {
 // How many of the groups don't hold the lock.
 pub fn Line.resting_size(self) -> Size { @resting.heap.size }
 
+// Those groups, in no order.
+pub fn Line.resting_entries(self) -> [Entry] { @resting.heap }
+
 // The first of the groups that don't hold the lock.
 pub fn Line.first_resting(self) -> Entry? { @resting.heap.first() }
 

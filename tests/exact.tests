@@ -29,6 +29,7 @@ pub data ExactGroup {
   unpaid: i128? = none,  // This is what its empty slices would have added to its usage.
   lag_on_leaving: i128 = 0,
   is_active: Bool = false,
+  is_newcomer: Bool = false,  // This is set from its turning active until it holds the lock.
   reminder: Int? = none,  // This is when to see whether it has turned idle. Alarms stop there too.
   held: Int = 0,
   borrowed: Int = 0,
@@ -84,7 +85,7 @@ pub fn Exact.request(edit self, number: Int, is_write: Bool, now: Int) -> ExactR
       allowed = max(allowed, group.lag_on_leaving - (now - group.left_at) * cost)
     }
 
-    group.is_active = true
+    if not group.is_active { (group.is_active, group.is_newcomer) = (true, true) }
     @cut_credit(number, @par - allowed - group.usage)
   }
 
@@ -347,16 +348,27 @@ fn Exact.drop_extra_credit(edit self) {
   if @groups.any(group => group.usage > @par) { return }
   if @holders.all(number => @extra_credit(number) <= 0) { return }
   in_line = Set.of(@open.filter(request => not request.is_holding).map(request => request.group))
-  if in_line.size > 1 or in_line.any(number => not @holders.has(number)) { return }
-  if @turns_since_review < @unpaid_at_review { return }
+  waiters = in_line.filter(number => not @holders.has(number)).keys()
+  if @turns_since_review < waiters.size + @unpaid_at_review { return }
+
+  @turns_since_review = 0
+  if @holders.size > 1 and in_line.size > 1 and in_line.size > waiters.size { return }
 
   arrears = @groups.map(group => max(0, group.usage + (group.unpaid else 0) - @par) * group.weight)
+  least = waiters.map(number => @credit(number)).min()
+  newcomer = waiters.filter(number => @groups[number].is_newcomer).map(n => @credit(n)).max()
   var most: i128 = 0
   for number in copy @holders {
-    ticks = (arrears.sum() - arrears[number] + full_tick - 1) / full_tick
-    cut = @extra_credit(number) - ticks * (full_tick / @groups[number].weight)
+    owed = arrears.sum() - if waiters.is_empty() { arrears[number] } else { 0 }
+    ticks = (owed + full_tick - 1) / full_tick
+    lead = newcomer else max(0, @credit(number) - (least else @credit(number)))
+    cut = @extra_credit(number) - lead - ticks * (full_tick / @groups[number].weight)
     @cut_credit(number, cut)
     most = max(most, cut)
+  }
+
+  for number in waiters {
+    if not @groups[number].is_newcomer { @cut_credit(number, min(most, @credit(number))) }
   }
 
   @review_unpaid(most)
@@ -374,7 +386,7 @@ fn Exact.review_unpaid(edit self, cut: i128) {
     group.unpaid = if is_away and group.usage + unpaid <= @par { none } else { unpaid }
   }
 
-  (@turns_since_review, @unpaid_at_review) = (0, @groups.count(group => group.unpaid is not none))
+  @unpaid_at_review = @groups.count(group => group.unpaid is not none)
 }
 
 fn Exact.cut_credit(edit self, number: Int, cut: i128) {
@@ -481,6 +493,7 @@ fn Exact.start_hold(edit self, request: ExactRequest, is_spared: Bool = false) {
   }
 
   @holders.push_unique(request.group)
+  @groups[request.group].is_newcomer = false
   debt = @debt(request.group)
   if edit @groups[request.group].spared is some(spared) {
     spared = ExactSpared { kept: max(spared.kept, debt - spared.start), start: debt }

@@ -171,6 +171,15 @@ test "the arbiter agrees with its plain version" (
   for step in steps { pair.take_step(step) }
 }
 
+// Groups 0 and 1 both read and wait to write, and each has more than `max_credit`.
+test "a cut in credit doesn't take the turn of a group that another has given way for" {
+  var pair = Pair.new(slice: 0, max_credit: 1, idle_after: 0, linger: 0, borrowers: 0)
+  pair.take_step(Step { ticks: 1, call: :request(0, :read) })
+  calls: [Call] = [:request(2, :read), :request(0, :write), :request(1, :read), :request(1, :write)]
+  for call in calls { pair.take_step(Step { ticks: 0, call }) }
+  pair.take_step(Step { ticks: 2, call: :advance })
+}
+
 // Generated lists are short, and pile up requests. Here the lock is often free, as it has to be for
 // cooling off and credit to matter.
 test "they agree over a long run with few requests open" (seed: u32) {

@@ -25,8 +25,9 @@ pub data PlainGroup {
   weight: Int,
   is_borrower: Bool,
   usage: Int,
-  excess: Int = 0,      // This much of its credit only keeps its place in line.
-  unpaid: Int? = none,  // This is what its empty slices would have added to its usage.
+  excess: Int = 0,            // This much of its credit only keeps its place in line.
+  unpaid: Int? = none,        // This is what its empty slices would have added to its usage.
+  is_newcomer: Bool = false,  // It hasn't held the lock since it was last idle.
   credit_on_leaving: Int = 0,
   held_parts: Int = 0,
   borrowed: Int = 0,
@@ -156,25 +157,34 @@ fn Plain.end_slice_if_owner_has_gone(edit self) {
   }
 }
 
-// Once no other group is waiting or ahead, a holder loses its credit beyond `max_credit` and the
-// others' arrears.
+// Once no group is ahead, a holder keeps only `max_credit`, the arrears, and either a waiting
+// newcomer's credit or else what a waiter owes it. The other waiters lose as much as it does.
 fn Plain.drop_extra_credit(edit self) {
   numbers = List.filled_by(@groups.size, number => number)
   holders = numbers.filter(number => @is_holding(number))
   in_line = numbers.filter(number => @waiting().any(index => @requests[index].group == number))
   waiters = in_line.filter(number => not @is_holding(number))
   if @debts().any(debt => debt > 0) or holders.all(number => @extra_credit(number) <= 0) { return }
-  if in_line.size > 1 or not waiters.is_empty() or @turns_since_review < @unpaid_at_review {
-    return
-  }
+  if @turns_since_review < waiters.size + @unpaid_at_review { return }
 
+  @turns_since_review = 0
+  if holders.size > 1 and in_line.size > 1 and in_line.any(number => holders.has(number)) { return }
+
+  newcomer = waiters.filter(number => @groups[number].is_newcomer).map(n => @credit(n)).max()
   cuts = holders.map(number => {
-    ticks = numbers.sum(other => if other == number { 0 } else { @arrears(other) }).ceil_div(parts)
-    max(0, @extra_credit(number) - ticks * parts / @groups[number].weight)
+    arrears = numbers.filter(n => n != number or not waiters.is_empty()).sum(n => @arrears(n))
+    owed_by_waiter = waiters.map(other => max(0, @credit(number) - @credit(other))).max() else 0
+    kept = arrears.ceil_div(parts) * parts / @groups[number].weight + (newcomer else owed_by_waiter)
+    max(0, @extra_credit(number) - kept)
   })
 
+  most = cuts.max() else 0
   for place, number in holders { @cut_credit(number, cuts[place]) }
-  @review_unpaid(cuts.max() else 0)
+  for number in waiters {
+    if not @groups[number].is_newcomer { @cut_credit(number, min(most, @credit(number))) }
+  }
+
+  @review_unpaid(most)
 }
 
 // A cut doesn't count toward an idle group's empty slices, up to a slice of it. A group that's away
@@ -189,7 +199,7 @@ fn Plain.review_unpaid(edit self, cut: Int) {
     if @arrears(number) == 0 and not @has_request(number) { @groups[number].unpaid = none }
   }
 
-  (@turns_since_review, @unpaid_at_review) = (0, @groups.count(group => group.unpaid is not none))
+  @unpaid_at_review = @groups.count(group => group.unpaid is not none)
 }
 
 fn Plain.cut_credit(edit self, number: Int, cut: Int) {
@@ -221,6 +231,8 @@ pub fn Plain.request(edit self, number: Int, is_write: Bool) {
   }
 
   reenters = @is_free() and @running_slice()?.group == number
+  is_idle = not own.any(request => @is_recent(request))
+  @groups[number].is_newcomer = not reenters and (is_idle or @groups[number].is_newcomer)
   granted_at = if reenters { some(@now) } else { none }
   @requests.push(PlainRequest { group: number, is_write, asked_at: @now, granted_at })
 }
@@ -330,6 +342,7 @@ pub fn Plain.grant(edit self) -> List<Int> {
     }
 
     @requests[index].granted_at = @now
+    @groups[group].is_newcomer = false
     granted.push(index)
     @groups[group].kept_debt =
       @groups[group].kept_debt.map(kept => max(kept, @groups[group].spared_cost))
@@ -340,6 +353,7 @@ pub fn Plain.grant(edit self) -> List<Int> {
   if @choose_borrower() is some(index) {
     @requests[index].granted_at = @now
     @requests[index].is_on_loan = true
+    @groups[@requests[index].group].is_newcomer = false
     @turns_since_review += 1
     granted.push(index)
   }
