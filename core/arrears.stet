@@ -69,17 +69,14 @@ pub fn Ledger.full_credit_with(self, group: Size, arrears: i128) -> i128 {
 // Follows a cut in the busy groups' credit, and forgets the empty slices that have been made up
 // for.
 //
-// Par rises faster once a group is idle, and gives the others credit that's then cut. That makes up
-// for nothing, so an idle group has as much more unpaid, up to a slice.
+// Par rises faster while a group is idle, and gives the others credit that's then cut. That makes
+// up for nothing, so each group has as much more unpaid. A cut for an old hold can be of any size,
+// so only `max_credit` and a slice of it count.
 pub fn Ledger.review_unpaid(edit self, cut: i128, slice_length: Ticks) {
   claim identical(self, Ledger { ..old self, unpaid: @unpaid })
 
   for group in @unpaid.keys() {
-    Account { weight, is_active, open_requests, .. } = @accounts[group]
-    if not is_active {
-      @unpaid[group] += min(cut, i128(slice_length) * tick_cost(weight))
-    }
-
-    if open_requests == 0 and @arrears(group) == 0 { _ = @unpaid.swap_remove(group) }
+    @unpaid[group] += min(cut, i128(@max_credit + slice_length) * tick_cost(@weight(group)))
+    if @open_requests(group) == 0 and @arrears(group) == 0 { _ = @unpaid.swap_remove(group) }
   }
 }

@@ -39,6 +39,14 @@ test "a desk gets its turn's worth for an empty slice whose owner has turned idl
   expect run.held(desk) >= 100_000 * 3 / (3 + weight) - 1000
 }
 
+test "it does even if the owner is back in line when its credit is cut" {
+  pollers = [1, 2].map(group => Worker { group, hold: 0, pause: 10 })
+  workers = [Worker { group: desk, hold: 10, is_busy: true }] + pollers
+  var run = Run.new([3, 1, 1], workers, chosen: Options { slice: 14, max_credit: 1, idle_after: 0 })
+  run.until(30_000)
+  expect run.held(desk) >= 17_880
+}
+
 type SliceLength = Int where 10 <= it <= 100
 type Credit = Int where 0 <= it <= 100
 type IdleAfter = Int where 0 <= it <= 1000
@@ -86,7 +94,12 @@ test "busy groups get their shares, however little the others use their slices" 
     // Sitting out ends at a whole tick. With no credit at all, a write can lose the part that's
     // over.
     rounding = if max_credit == 0 { run.held(group) / 10 } else { 0 }
-    expect run.held(group) + rounding >= weight * (30_000 / whole - most_behind(options))
+
+    // A poller that's idle even in its own slice has no share then, so the desks gain too much, and
+    // are cut all the time. That's made up to them only afterward, and not quite in full.
+    shortfall = if idle_after < slice { 30_000 / 50 } else { 0 }
+    expect run.held(group) + rounding + shortfall
+      >= weight * (30_000 / whole - most_behind(options))
   }
 }
 

@@ -378,11 +378,8 @@ fn Exact.review_unpaid(edit self, cut: i128) {
   for number in 0..@groups.size {
     is_away = not @has_request(number)
     edit group = @groups[number]
-    var unpaid = group.unpaid else continue
-    if not group.is_active {
-      unpaid += min(cut, @slice_length * i128(full_tick / group.weight))
-    }
-
+    most = (@max_credit + @slice_length) * i128(full_tick / group.weight)
+    unpaid = (group.unpaid else continue) + min(cut, most)
     group.unpaid = if is_away and group.usage + unpaid <= @par { none } else { unpaid }
   }
 

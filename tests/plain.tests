@@ -187,15 +187,12 @@ fn Plain.drop_extra_credit(edit self) {
   @review_unpaid(most)
 }
 
-// A cut doesn't count toward an idle group's empty slices, up to a slice of it. A group that's away
-// is let off those that have been made up for.
+// A cut doesn't count toward a group's empty slices, up to `max_credit` and a slice of it. A group
+// that's away is let off those that have been made up for.
 fn Plain.review_unpaid(edit self, cut: Int) {
   for number in 0..@groups.size {
-    if not @requests.any(request => request.group == number and @is_recent(request)) {
-      more = min(cut, @slice * parts / @groups[number].weight)
-      @groups[number].unpaid = @groups[number].unpaid.map(unpaid => unpaid + more)
-    }
-
+    more = min(cut, (@max_credit + @slice) * parts / @groups[number].weight)
+    @groups[number].unpaid = @groups[number].unpaid.map(unpaid => unpaid + more)
     if @arrears(number) == 0 and not @has_request(number) { @groups[number].unpaid = none }
   }
 
