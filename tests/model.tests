@@ -142,10 +142,12 @@ fn Pair.check_alarm(self) {
   }
 }
 
-// Giving way is never in vain: if the holders let go now, another group gets the lock at once.
+// Giving way isn't in vain: if the holders let go now, another group gets the lock at once. Only a
+// spared read can put its group back in front as it ends, since part of its debt then goes.
 fn Pair.check_giving_way(self) {
   for group in 0..@plain.groups.size {
     if not @arbiter.should_give_way(group) { continue }
+    if @plain.groups[group].kept_debt is not none { continue }
 
     var trial = copy @arbiter
     for index, request in @plain.requests {
