@@ -53,10 +53,14 @@ fn Books.review_credit(edit self) {
 data WaitersCredit { least: i128, newcomer: i128? }
 
 fn Books.credit_of_waiters(self) -> WaitersCredit? {
+  claim result is not some(waiters) or (waiters.newcomer else 0) >= 0
+
   if @line.resting_size() == 0 { return none }
 
   var least = i128.max_value(), newcomer: i128? = none
   for Entry { group, .. } in @line.resting_entries() {
+    invariant (newcomer else 0) >= 0
+
     credit = @ledger.credit(group)
     least = min(least, credit)
     if @ledger.is_newcomer(group) { newcomer = max(newcomer else 0, credit) }
@@ -68,6 +72,10 @@ fn Books.credit_of_waiters(self) -> WaitersCredit? {
 // How much credit a holder loses, which is none if this is negative. Its own arrears count only
 // while others wait, since they're the ones who are owed.
 fn Books.cut_for(self, holder: Size, arrears: i128, waiters: WaitersCredit?) -> i128 {
+  proved require waiters is not some(credits) or (credits.newcomer else 0) >= 0
+  spec standing = @ledger.standing(holder)
+  claim result <= @ledger.lag(holder) - standing.excess - standing.worth(@ledger.max_credit)
+
   credit = @ledger.credit(holder)
   owed = if waiters is none { arrears - @ledger.arrears(holder) } else { arrears }
 
@@ -86,7 +94,9 @@ fn Books.cut_waiters_credit(edit self, cut: i128) {
   proved require @is_sound()
   claim @has_only_lost_credit_since(old self)
 
-  for group in @line.resting_entries().map(entry => entry.group) {
+  groups = @line.resting_entries().map(entry => entry.group)
+  prove every group in groups { @ledger.standing(group).holds <= 0 }
+  for group in groups {
     invariant @has_only_lost_credit_since(old self)
 
     if not @ledger.is_newcomer(group) { @cut_credit(group, min(cut, @ledger.credit(group))) }

@@ -72,7 +72,11 @@ pub inline fn Line.first(self, class_usage: i128) -> Entry? {
 pub fn Line.resting_size(self) -> Size { @resting.heap.size }
 
 // Those groups, in no order.
-pub fn Line.resting_entries(self) -> [Entry] { @resting.heap }
+pub fn Line.resting_entries(self) -> [Entry] {
+  claim every entry in result { @place(entry.group) is some(place) and not place.is_holding }
+
+  @resting.heap
+}
 
 // The first of the groups that don't hold the lock.
 pub fn Line.first_resting(self) -> Entry? { @resting.heap.first() }
