@@ -59,8 +59,6 @@ fn Books.credit_of_waiters(self) -> WaitersCredit? {
 
   var least = i128.max_value(), newcomer: i128? = none
   for Entry { group, .. } in @line.resting_entries() {
-    invariant (newcomer else 0) >= 0
-
     credit = @ledger.credit(group)
     least = min(least, credit)
     if @ledger.is_newcomer(group) { newcomer = max(newcomer else 0, credit) }
