@@ -50,10 +50,18 @@ inline fn Ledger.pay_off(edit self, group: Size, lost: i128) {
 }
 
 pub fn Ledger.arrears(self, group: Size) -> i128 {
-  max(@debt(group) + (@unpaid.get(group) else return 0), 0) * @weight(group)
+  @arrears_for(group, @unpaid.get(group) else return 0)
 }
 
-pub fn Ledger.total_arrears(self) -> i128 { @unpaid.keys().sum(group => @arrears(group)) }
+pub fn Ledger.total_arrears(self) -> i128 {
+  var total: i128 = 0
+  for group, unpaid in @unpaid { total += @arrears_for(group, unpaid) }
+  total
+}
+
+inline fn Ledger.arrears_for(self, group: Size, unpaid: i128) -> i128 {
+  max(@debt(group) + unpaid, 0) * @weight(group)
+}
 
 // How many groups `total_arrears` has to look at.
 pub fn Ledger.unpaid_groups(self) -> Size { @unpaid.size }
@@ -75,8 +83,13 @@ pub fn Ledger.full_credit_with(self, group: Size, arrears: i128) -> i128 {
 pub fn Ledger.review_unpaid(edit self, cut: i128, slice_length: Ticks) {
   claim identical(self, Ledger { ..old self, unpaid: @unpaid })
 
-  for group in @unpaid.keys() {
-    @unpaid[group] += min(cut, i128(@max_credit + slice_length) * tick_cost(@weight(group)))
-    if @open_requests(group) == 0 and @arrears(group) == 0 { _ = @unpaid.swap_remove(group) }
+  if cut > 0 {
+    for group, edit unpaid in @unpaid {
+      unpaid += min(cut, i128(@max_credit + slice_length) * tick_cost(@accounts[group].weight))
+    }
   }
+
+  @unpaid.retain((group, unpaid) => {
+    @accounts[group].open_requests > 0 or @accounts[group].usage + unpaid > @par
+  })
 }
