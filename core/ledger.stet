@@ -9,7 +9,8 @@
 // A higher weight makes the same usage worth more ticks. What that adds past the group's limit is
 // *excess*, which keeps its place in line, but is taken off before the group can use it.
 //
-// Apart from that, credit beyond `max_credit` is *extra*. It comes only from being kept waiting.
+// Apart from that, credit beyond `max_credit` is *extra*. It comes only from being kept waiting,
+// and reviews.stet says when it goes.
 //
 // While a group has the lock on loan, its usage rises only as par does, so its debt stays the same.
 //

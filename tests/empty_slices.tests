@@ -25,6 +25,13 @@ test "a busy desk keeps its share beside pollers" {
   expect run.held(desk) >= 1000 * percent
 }
 
+// Each poller has rested for long enough to pay for its slice from its own credit.
+test "a desk is owed for a burst of empty slices, even if none was let off" {
+  var run = beside_pollers(slice: 10, max_credit: 10, pollers: 20, pause: 800)
+  run.until(100_000)
+  expect run.held(desk) >= 33_000
+}
+
 test "what the desk is owed for a poller's slices doesn't shut out a newcomer" {
   var run = beside_pollers(slice: 10, max_credit: 50, pollers: 1, pause: 30)
   run.until(100_000)

@@ -116,6 +116,18 @@ test "several busy groups don't stay owed for an old hold" {
   expect wait_behind_desks([1, 2, 5], weight: 5, comes_at: 30_000) <= 150
 }
 
+// The export's debt wears off at about 12,700. The desks haven't yet let the latecomer in by then.
+test "a group that joined the line late doesn't keep the desks owed" {
+  var run = with_desks([3, 3], rest: never_again)
+  run.until(12_000)
+  run.workers.push(Worker { group: run.arbiter.add_group(3), hold: 10, is_busy: true })
+  run.activities.push(:pausing_until(12_000))
+  run.until(12_750)
+
+  // Each of the three has its credit and a slice, and one more turn before the next review.
+  expect run.wait_of_newcomer(3) <= 3 * (options.max_credit + 2 * options.slice)
+}
+
 test "a well-rested export doesn't wait longer each time that it runs beside two desks" {
   var run = with_desks([3, 3], rest: 20_000)
   run.until(8 * 22_000)
