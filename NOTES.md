@@ -1,13 +1,17 @@
 # Notes
 
 ## Open questions
-- Should credit beyond `max_credit` wear off while another group is waiting? Today it doesn't, so
-  two groups that always have callers in line stay owed for a third's long hold until one of them
-  pauses. Dropping it sooner would take from a weighty group the credit that gets it its share.
-- Should a slice that's left empty put its owner ahead? Today it never makes a debt, so the group
-  that waited for it loses its credit beyond `max_credit` once the owner isn't waiting. With no
-  `linger` and a `slice` of twice `max_credit`, a busy group of weight 10 got 50% of the time beside
-  a light one that left its slices empty. The default options leave little of a slice empty.
+- Should a busy group stay owed for holds that others paid for from saved credit? Nobody is ahead
+  after those, so today it isn't, unless they left some of their slices empty. But rule 19 then
+  fails if such holds come in bursts of more than `max_credit`. With a `linger` of 0, a desk of
+  weight 10 gets 71% of the time, and not 77%, beside three groups that ask together, write for
+  `max_credit` each and then rest. Beside 120 such groups, a desk has lost a fifth of its share.
+  Keeping that credit would lengthen newcomers' waits, by up to `max_credit` for each group in the
+  burst.
+- Should a newcomer wait for what busy groups owe one another? Today rule 18 comes first, so if one
+  is waiting as credit is cut, a group can lose what it's owed for another's last long turn.
+- Is rule 19 needed exactly if `idle_after` is shorter than `slice`? A group then has no share even
+  in its own empty slice, and a busy one can get about a point less than all the weights would give.
 
 ## Rules that must always hold
 1. A writer never overlaps anyone.
@@ -45,6 +49,11 @@
     kept it waiting.
 17. A reader's debt doesn't grow with the number of times that it has been spared. After any number
     of spared reads, its group owes no more than it did before them, or than the costliest one adds.
+18. Once no group is ahead, a newcomer's wait has a limit that doesn't depend on how long anyone
+    once held the lock, or on how long the lock has been running.
+19. A group that always has a caller in line gets its weight's share, however little the others use
+    their slices.
+20. An empty slice makes no debt, and what's owed for empty slices stays within a limit.
 
 ## Other rules that a user would notice
 - Apart from rule 10 and loans, a group that's cooling off sits out even if the lock stays free, as
@@ -99,8 +108,24 @@
   own group is cooling off while a writer is active.
 - A group that was kept waiting can be owed more than `max_credit`. It loses a tick of the excess
   for each tick that it stays away, and all of the excess once it's idle.
-- Whether a holder keeps that excess is judged just before any request begins or ends, and at no
-  other time. An idle group that's still in debt counts as ahead.
+- Credit beyond `max_credit` is reviewed just before a request begins or ends, if a holder has any
+  and no group is ahead. An idle group that's still in debt counts as ahead. After a review, the
+  next waits for a turn to begin for each group that only waits, and for each with empty slices on
+  record.
+- A review takes as much from each waiter, by place in line, as from the holder. So a light waiter
+  can be left with less than `max_credit`, but never with a debt. Groups that are away lose nothing.
+- A *newcomer* is a group that hasn't held the lock since it was added or was last idle. A review
+  takes nothing from it, and lets a holder stay as far behind as it is, and the limit further.
+- Overlapping readers are each cut by their own amount. A review cuts nothing while one of them is
+  also in line beside another group.
+- A group's *arrears* are how far ahead it would be if the empty time that others waited through in
+  its slices had counted in full, and it had had no saved credit. The limit is `max_credit` and all
+  groups' arrears, rounded up to a tick. A holder's own count only while another group waits.
+- What an empty slice is let off adds to arrears only as far as a slice, and what the active groups
+  would be owed if each were as far behind as its winner was. A cut in credit adds as much to them,
+  up to `max_credit` and a slice. A new weight clears that group's arrears.
+- A group that gives way during a spared read can be first in line again, since its debt may fall as
+  the read ends.
 - A new group starts level with its share, and then earns credit as an idle one does.
 - A debt outlasts a group's turning idle, and wears off with time even if nobody uses the lock.
 - A timeout of 0s fails on a free lock too, if the slice is another's, or if the group is cooling
