@@ -1,18 +1,5 @@
 # Notes
 
-## Open questions
-- Should a busy group stay owed for holds that others paid for from saved credit? Nobody is ahead
-  after those, so today it isn't, unless they left some of their slices empty. But rule 19 then
-  fails if such holds come in bursts of more than `max_credit`. With a `linger` of 0, a desk of
-  weight 10 gets 71% of the time, and not 77%, beside three groups that ask together, write for
-  `max_credit` each and then rest. Beside 120 such groups, a desk has lost a fifth of its share.
-  Keeping that credit would lengthen newcomers' waits, by up to `max_credit` for each group in the
-  burst.
-- Should a newcomer wait for what busy groups owe one another? Today rule 18 comes first, so if one
-  is waiting as credit is cut, a group can lose what it's owed for another's last long turn.
-- Is rule 19 needed exactly if `idle_after` is shorter than `slice`? A group then has no share even
-  in its own empty slice, and a busy one can get about a point less than all the weights would give.
-
 ## Rules that must always hold
 1. A writer never overlaps anyone.
 2. Each tick for which the lock is held is charged exactly once, however many readers overlap, and
@@ -52,7 +39,7 @@
 18. Once no group is ahead, a newcomer's wait has a limit that doesn't depend on how long anyone
     once held the lock, or on how long the lock has been running.
 19. A group that always has a caller in line gets its weight's share, however little the others use
-    their slices.
+    their slices, within the three limits that README.md gives for shares.
 20. An empty slice makes no debt, and what's owed for empty slices stays within a limit.
 
 ## Other rules that a user would notice
