@@ -9,6 +9,7 @@ pub data Worker {
   group: Size,
   hold: Int,
   pause: Int = 0,
+  period: Int? = none,  // If this is set, it pauses until the next multiple of it instead.
   mode: Mode = :write,
   starts_at: Int = 0,
   stops_at: Int = never_again,  // It asks only before this.
@@ -69,7 +70,13 @@ pub fn Run.until(edit self, end: Int) {
 fn Run.act(edit self, index: Int, now: Int) {
   worker = @workers[index]
   if @activities[index] is :holding_until(_, ticket) {
-    next_at = if now + worker.pause < worker.stops_at { now + worker.pause } else { never_again }
+    back_at = if worker.period is some(period) {
+      (now + 1).round_up(period)
+    } else {
+      now + worker.pause
+    }
+
+    next_at = if back_at < worker.stops_at { back_at } else { never_again }
     @activities[index] = if worker.is_busy {
       :waiting(@arbiter.request(worker.group, worker.mode, now))
     } else {
