@@ -93,8 +93,8 @@
   lock to the waiter on the busy core, as any call may.
 - Outside a slice, a reader doesn't join other readers if a writer is ahead of it in line, or if its
   own group is cooling off while a writer is active.
-- A group that was kept waiting can be owed more than `max_credit`. It loses a tick of the excess
-  for each tick that it stays away, and all of the excess once it's idle.
+- A group that was kept waiting can be owed more than `max_credit`. It loses a tick of that surplus
+  for each tick that it stays away, and all of it once it's idle.
 - Credit beyond `max_credit` is reviewed just before a request begins or ends, if a holder has any
   and no group is ahead. An idle group that's still in debt counts as ahead. After a review, the
   next waits for a turn to begin for each group that only waits, and for each with empty slices on

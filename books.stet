@@ -21,9 +21,9 @@ type Books {
   has_writer: Bool = false,
   longest_ended_waits: List<Ticks> = [],
 
-  // The turns that have begun since credit was last reviewed, and what that left in the ledger.
+  // The turns that have begun since the last review, and how many empty costs that left on record.
   turns_since_review: Size = 0,
-  unpaid_groups: Size = 0,
+  empty_costs_at_review: Size = 0,
 }
 
 fn Books.new(options: Options) -> Books {
@@ -77,7 +77,7 @@ inline fn Books.request(
 
   granted.clear()
   @move_clock(now)
-  @drop_extra_credit()
+  @review_credit_if_due()
   request = Request { group, mode, asked_at: now }
   @open_request(request)
 
@@ -128,7 +128,7 @@ inline fn Books.release(
     standing = @ledger.standing(group)
     if ended is some(request) and request.group == group and standing.open_requests == 0 {
       standing.left_at == now
-        and (standing.lag_on_leaving == @ledger.lag(group) or not granted.is_empty())
+        and (standing.credit_on_leaving == @ledger.lag(group) or not granted.is_empty())
     } else {
       @has_left_as(old self, group)
     }
@@ -139,7 +139,7 @@ inline fn Books.release(
   status = @requests.status(ticket)
   request = @requests.get(ticket)
   if status != :finished {
-    @drop_extra_credit()
+    @review_credit_if_due()
     @finish(ticket, request, status)
   }
 
@@ -255,7 +255,7 @@ fn Books.stays_first_until(self, group: Size) -> Ticks? {
   if @line.size() == 1 { return none }
   if @slice is some(slice) and slice.owner == group { return Ticks.of(slice.ends_at) }
   if not @ledger.meter.is_holding(group) { return none }
-  if @ledger.has_excess(group) { return Ticks.of(@now() + 1) }
+  if @ledger.has_padding(group) { return Ticks.of(@now() + 1) }
   @ledger.stays_behind_until(group, (try @line.first_resting()).usage, @is_lent())
 }
 
@@ -287,7 +287,7 @@ fn Books.move_clock(edit self, now: Ticks) {
 
   if now == @now() { return }
 
-  if @ledger.has_any_excess() { @take_excesses() }
+  if @ledger.has_any_padding() { @drop_paddings() }
   proof @reflects_tickets()
   spec taken = self
   if @is_free() and @line.size() > 0 { @leave_lock_free(now) } else { @charge_holders(now) }
@@ -309,34 +309,34 @@ fn Books.move_clock(edit self, now: Ticks) {
   @end_slice_if_over()
 }
 
-// Excess credit has kept a group's place until its turn. It's gone before any time passes in that.
-fn Books.take_excesses(edit self) {
+// Drops the padding of the groups whose turn it is, before any time passes in that turn.
+fn Books.drop_paddings(edit self) {
   proved require @is_sound()
-  claim @has_only_lost_excess_since(old self) and @has_no_excess_in_use()
+  claim @has_only_lost_padding_since(old self) and @has_no_padding_in_use()
 
-  if @slice is some(slice) { @take_excess(slice.owner) }
-  holders = @ledger.holders_with_excess()
+  if @slice is some(slice) { @drop_padding(slice.owner) }
+  holders = @ledger.holders_with_padding()
   for done, holder in holders {
-    invariant @has_only_lost_excess_since(old self)
-    invariant @slice is not some(slice) or @ledger.standing(slice.owner).excess == 0
-    invariant every at in 0..done { @ledger.standing(holders[at]).excess == 0 }
+    invariant @has_only_lost_padding_since(old self)
+    invariant @slice is not some(slice) or @ledger.standing(slice.owner).padding == 0
+    invariant every at in 0..done { @ledger.standing(holders[at]).padding == 0 }
 
-    @take_excess(holder)
+    @drop_padding(holder)
   }
 }
 
-fn Books.take_excess(edit self, group: Size) {
+fn Books.drop_padding(edit self, group: Size) {
   proved require @is_sound()
-  claim @has_only_lost_excess_since(old self) and @ledger.standing(group).excess == 0
+  claim @has_only_lost_padding_since(old self) and @ledger.standing(group).padding == 0
 
-  if not @ledger.has_excess(group) { return }
+  if not @ledger.has_padding(group) { return }
 
-  @ledger.take_excess(group)
+  @ledger.drop_padding(group)
   @update_line(group)
 }
 
 inline fn Books.charge_holders(edit self, now: Ticks) {
-  proved require @has_lone_loan() and @has_no_excess_in_use()
+  proved require @has_lone_loan() and @has_no_padding_in_use()
   spec span = now - (old self).now()
 
   // On loan, a holder's debt neither grows nor wears off. Any other hold counts in full.
@@ -381,12 +381,12 @@ fn Books.end_of(self, slice: Slice) -> Int {
 fn Books.gone_at(self, group: Size) -> Int { @ledger.left_at(group) + @linger }
 
 // Lets time pass on a free lock that someone is waiting for. Nobody is keeping the next waiter out,
-// so however slow that one is to wake, its credit grows only as far as the limit.
+// so however slow that one is to wake, it gains no surplus.
 fn Books.leave_lock_free(edit self, now: Ticks) {
-  proved require @is_sound() and @is_free() and @has_no_excess_in_use()
+  proved require @is_sound() and @is_free() and @has_no_padding_in_use()
   claim @now() == now and @has_idled_since(old self)
   claim if @slice is none and (old self).first_in_line() is some(first) {
-    @ledger.has_gained_no_extra(old @ledger, first)
+    @ledger.has_gained_no_surplus(old @ledger, first)
   }
 
   if @slice is some(slice) { @waste_slice(slice, now) }
@@ -395,14 +395,14 @@ fn Books.leave_lock_free(edit self, now: Ticks) {
   @ledger.advance_up_to_limit(now, @first_in_line() else panic("someone is waiting"))
 }
 
-// Moves the clock to `now` or the slice's end. That time uses up its owner's credit beyond the
-// limit, and if it keeps others from the lock, all the credit that the owner had on winning it.
+// Moves the clock to `now` or the slice's end. That time uses up its owner's surplus, and if it
+// keeps others from the lock, all the credit that the owner had on winning it.
 // Otherwise groups that barely use their slices would stay at the front of the line.
 fn Books.waste_slice(edit self, slice: Slice, now: Ticks) {
-  proved require @is_sound() and @is_free() and @has_no_excess_in_use() and @slice == slice
+  proved require @is_sound() and @is_free() and @has_no_padding_in_use() and @slice == slice
   claim @has_idled_since(old self)
   claim @requests.front(slice.owner) is none
-    or @ledger.has_gained_no_extra(old @ledger, slice.owner)
+    or @ledger.has_gained_no_surplus(old @ledger, slice.owner)
 
   end = min(now, @end_of(slice))
   is_late = end < now and @has_late_alarms and @has_ready_waiter()
@@ -616,7 +616,7 @@ inline fn Books.finish(edit self, ticket: Ticket, request: Request, status: Stat
   claim every group: Int {
     standing = @ledger.standing(group)
     if group == request.group and standing.open_requests == 0 {
-      standing.left_at == @now() and standing.lag_on_leaving == @ledger.lag(group)
+      standing.left_at == @now() and standing.credit_on_leaving == @ledger.lag(group)
     } else {
       @has_left_as(old self, group)
     }
@@ -625,8 +625,8 @@ inline fn Books.finish(edit self, ticket: Ticket, request: Request, status: Stat
   proof @reflects_tickets()
   @requests.finish(ticket)
   proof @requests.is_truthful()
-  if @ledger.has_any_excess() and @ledger.open_requests(request.group) == 1 {
-    @ledger.take_excess(request.group)
+  if @ledger.has_any_padding() and @ledger.open_requests(request.group) == 1 {
+    @ledger.drop_padding(request.group)
   }
 
   if status == :holding { @end_hold(ticket, request.group) } else { @end_wait(request) }

@@ -1,4 +1,4 @@
-// When credit beyond `max_credit` goes.
+// When surplus credit goes.
 //
 // Once no group is ahead, a *review* cuts the credit of all who hold or wait for the lock by the
 // same usage, until a holder has just `max_credit` and the arrears for empty slices. It stops short
@@ -10,13 +10,13 @@ part of arbiter
 // Credit matters only once a request begins or ends, so it's enough to do this before each of
 // those. A review looks at many groups, so it waits for a turn to begin for each of them. That
 // keeps calls as fast however many there are.
-inline fn Books.drop_extra_credit(edit self) {
+inline fn Books.review_credit_if_due(edit self) {
   proved require @is_sound()
   claim @has_only_lost_credit_since(old self)
 
-  if not @ledger.may_hold_extra { return }
-  if @turns_since_review < @line.resting_size() + @unpaid_groups { return }
-  if @ledger.is_anyone_ahead() or not @ledger.is_extra_held() { return }
+  if not @ledger.may_hold_surplus { return }
+  if @turns_since_review < @line.resting_size() + @empty_costs_at_review { return }
+  if @ledger.is_anyone_ahead() or not @ledger.is_surplus_held() { return }
 
   @turns_since_review = 0
   if not @could_cuts_swap_places() { @review_credit() }
@@ -45,8 +45,8 @@ fn Books.review_credit(edit self) {
   }
 
   if most > 0 { @cut_waiters_credit(most) }
-  @ledger.review_unpaid(most, @slice_length)
-  @unpaid_groups = @ledger.unpaid_groups()
+  @ledger.review_empty_costs(most, @slice_length)
+  @empty_costs_at_review = @ledger.empty_cost_count()
 }
 
 // The least credit of any group that only waits, and the most of any that's a newcomer.
@@ -72,7 +72,7 @@ fn Books.credit_of_waiters(self) -> WaitersCredit? {
 fn Books.cut_for(self, holder: Size, arrears: i128, waiters: WaitersCredit?) -> i128 {
   proved require waiters is not some(credits) or (credits.newcomer else 0) >= 0
   spec standing = @ledger.standing(holder)
-  claim result <= @ledger.lag(holder) - standing.excess - standing.worth(@ledger.max_credit)
+  claim result <= @ledger.lag(holder) - standing.padding - standing.worth(@ledger.max_credit)
 
   credit = @ledger.credit(holder)
   owed = if waiters is none { arrears - @ledger.arrears(holder) } else { arrears }
@@ -105,7 +105,7 @@ fn Books.cut_credit(edit self, group: Size, cut: i128) {
   proved require @is_sound()
   spec before = (old @ledger).standing(group)
   proved require cut <= 0
-    or cut <= @ledger.lag(group) - before.excess - before.least_after_cut(@ledger.max_credit)
+    or cut <= @ledger.lag(group) - before.padding - before.least_after_cut(@ledger.max_credit)
   claim @has_only_lost_credit_since(old self)
 
   if cut <= 0 { return }

@@ -141,5 +141,5 @@ spec fn Arbiter.has_sound_shortcut(self) -> Bool {
     and standing.is_active
     and (@shortcut is :open(_) or @books.requests.last_serial < Int.max_value())
     and (standing.open_requests > 0
-      or (standing.left_at == @now() and standing.lag_on_leaving == @lag(owner)))
+      or (standing.left_at == @now() and standing.credit_on_leaving == @lag(owner)))
 }

@@ -1,20 +1,28 @@
-// Works out how far each group is ahead of its weighted share, or behind it.
+// Works out how far each group is ahead of its weighted share, or behind it. The package's words
+// for that are all explained here.
 //
 // A group's *usage* is the time that it has held the lock, over its weight. *Par* is the usage that
 // every active group would have if each got exactly its share, so it rises with the time that
-// passes, over their total weight. A group above par has to cool off until par catches up with it.
-// For a hold of t ticks, that takes t * (the others' weight) / (its own weight).
+// passes, over their total weight. A group is *active* while it has a request open, and for
+// `idle_after` ticks more.
 //
-// A group below par has *credit*, which is measured in the ticks of holding that it's short of.
-// A higher weight makes the same usage worth more ticks. What that adds past the group's limit is
-// *excess*, which keeps its place in line, but is taken off before the group can use it.
+// These are amounts of usage, not of ticks. A tick is worth less usage the weightier its group is.
+// - *Debt* is how far a group is above par. It has to cool off until par catches up with it, and
+//   for a hold of t ticks, that takes t * (the others' weight) / (its own weight).
+// - *Lag* is how far a group is below par, and so the negative of its debt. It decides the order in
+//   line, and is made up of credit and padding.
+// - *Credit* is the lag that the group can use. `full_credit` is what `max_credit` ticks are worth.
+// - *Padding* is the lag that it can't use. A higher weight makes the same lag worth more ticks,
+//   and what that adds past the limit turns into padding. It keeps the group's place in line, and
+//   is dropped once time passes in the group's turn, or when it leaves.
+// - *Surplus* is the credit beyond `full_credit`. It comes only from being kept waiting, and lasts
+//   until a review cuts it (see reviews.stet) or the group stays away.
+// - *Empty cost* is what a group's empty slices would have added to its usage, had it had no saved
+//   credit and been let off nothing.
 //
-// Apart from that, credit beyond `max_credit` is *extra*. It comes only from being kept waiting,
-// and reviews.stet says when it goes.
-//
-// While a group has the lock on loan, its usage rises only as par does, so its debt stays the same.
-//
-// A group is *active* while it has a request open, and for `idle_after` ticks more.
+// A group's *arrears* are how far ahead its empty cost would put it, and so what it owes those who
+// waited through its empty slices. They're multiplied by its weight, so that different groups'
+// arrears can be added up, and a tick of them is always `full_tick`.
 
 part arrears
 
@@ -35,9 +43,9 @@ type Account {
   has_reminder: Bool = false,
   is_newcomer: Bool = false,
 
-  // When its last request ended, and how far below par it was then.
+  // When its last request ended, and its credit then. It had no padding left.
   left_at: Ticks,
-  lag_on_leaving: i128 = 0,
+  credit_on_leaving: i128 = 0,
 }
   claim @is_active or (@open_requests == 0 and not @has_reminder)
   claim if @is_active and @open_requests == 0 { @has_reminder }
@@ -59,8 +67,8 @@ pub type Ledger {
   pub readonly now: Ticks = 0,
   pub readonly meter: Meter,
   accounts: List<Account> = [],
-  excesses: Map<Size, i128> = Map(),  // This has just the groups that have any.
-  unpaid: Map<Size, i128> = Map(),    // See arrears.stet.
+  paddings: Map<Size, i128> = Map(),  // This has just the groups that have any.
+  empty_costs: Map<Size, i128> = Map(),
   pub readonly par: i128 = 0,
 
   // All holders' usage rises alike. This is how much it has risen since the start.
@@ -71,16 +79,16 @@ pub type Ledger {
   pub readonly writers_idle_at: Int = 0,
 
   // These two save most calls from searching. Only a holder can be above both par and the mark, and
-  // no holder has extra credit unless the flag is set.
+  // no holder has a surplus unless the flag is set.
   high_mark: Mark = Mark {},
-  pub readonly may_hold_extra: Bool = false,
+  pub readonly may_hold_surplus: Bool = false,
 }
   claim @class_usage >= 0 and @active.pace >= 0 and @accounts.size == @meter.group_count()
   claim @active.pace == full_tick / max(@active.weight, 1)
   claim @active.groups == @accounts.count(account => account.is_active)
   claim @active.weight
     == @accounts.sum(account => if account.is_active { account.weight } else { 0 })
-  claim every group, excess in @excesses { group < @accounts.size and excess > 0 }
+  claim every group, padding in @paddings { group < @accounts.size and padding > 0 }
 
   // A hold belongs to an open request, and shares in a charge by its group's weight.
   claim every group, account in @accounts {
@@ -154,7 +162,6 @@ pub fn Ledger.left_at(self, group: Size) -> Ticks {
 
 pub fn Ledger.is_ahead(self, group: Size) -> Bool { @usage(group) > @par }
 
-// How far a group is above par.
 pub fn Ledger.debt(self, group: Size) -> i128 { @usage(group) - @par }
 
 // Whether any group is ahead, even an idle one.
@@ -179,22 +186,22 @@ inline fn Ledger.raise_mark(edit self, group: Size) {
   if usage > @high_mark.usage { @high_mark = Mark { group, usage } }
 }
 
-// The credit that a group could use. It's negative if the group is ahead.
+// This is negative if the group is ahead.
 pub fn Ledger.credit(self, group: Size) -> i128 {
-  claim result == @lag(group) - @standing(group).excess
+  claim result == @lag(group) - @standing(group).padding
 
-  -@debt(group) - @excess(group)
+  -@debt(group) - @padding(group)
 }
 
-// How far past `max_credit` that is. It's negative if that's less.
-fn Ledger.extra_credit(self, group: Size) -> i128 { @credit(group) - @full_credit(group) }
+// This is negative if the group has less than its full credit.
+fn Ledger.surplus(self, group: Size) -> i128 { @credit(group) - @full_credit(group) }
 
-// Whether any holder has extra credit.
-pub fn Ledger.is_extra_held(edit self) -> Bool {
-  claim identical(self, Ledger { ..old self, may_hold_extra: result })
+// Whether any holder has a surplus.
+pub fn Ledger.is_surplus_held(edit self) -> Bool {
+  claim identical(self, Ledger { ..old self, may_hold_surplus: result })
 
-  @may_hold_extra = @meter.holders.any(holder => @extra_credit(holder) > 0)
-  @may_hold_extra
+  @may_hold_surplus = @meter.holders.any(holder => @surplus(holder) > 0)
+  @may_hold_surplus
 }
 
 pub fn Ledger.cut_credit(edit self, group: Size, cut: i128) {
@@ -206,7 +213,6 @@ pub fn Ledger.cut_credit(edit self, group: Size, cut: i128) {
   @pay_off(group, cut)
 }
 
-// How far below par a group is if it has just `max_credit`.
 pub fn Ledger.full_credit(self, group: Size) -> i128 {
   claim result == @standing(group).worth(@max_credit) and result >= 0
 
@@ -283,8 +289,8 @@ pub fn Ledger.set_weight(edit self, group: Size, weight: Weight) {
     ..before,
     weight,
     usage: @standing(group).usage,
-    excess: @standing(group).excess,
-    lag_on_leaving: @standing(group).lag_on_leaving,
+    padding: @standing(group).padding,
+    credit_on_leaving: @standing(group).credit_on_leaving,
   }
 
   claim @standing(group).keeps_lead_or_place(before, @par)
@@ -292,12 +298,12 @@ pub fn Ledger.set_weight(edit self, group: Size, weight: Weight) {
   claim @group_count() == (old self).group_count()
     and @active_groups() == (old self).active_groups()
   claim @meter.is_free() == (old @meter).is_free()
-  claim @standing(group).excess == before.excess
-    or (before.open_requests > 0 and @standing(group).excess <= @lag(group))
+  claim @standing(group).padding == before.padding
+    or (before.open_requests > 0 and @standing(group).padding <= @lag(group))
 
-  // Apart from its excess, its credit is worth at most `max_credit`, or else no more than it was.
+  // Its credit is worth at most `max_credit`, or else no more than it was.
   claim if before.open_requests > 0 and @lag(group) >= 0 {
-    (credit, earlier) = (@lag(group) - @standing(group).excess, @lag(group) - before.excess)
+    (credit, earlier) = (@lag(group) - @standing(group).padding, @lag(group) - before.padding)
     credit <= @standing(group).worth(@max_credit)
       or is_worth_no_more(credit, weight, earlier, before.weight)
   }
@@ -308,16 +314,16 @@ pub fn Ledger.set_weight(edit self, group: Size, weight: Weight) {
     kept <= 0 or is_worth_no_more(kept, weight, earlier, before.weight)
   }
 
-  _ = @unpaid.swap_remove(group)
-  (debt, excess) = (@debt(group), @excess(group))
+  _ = @empty_costs.swap_remove(group)
+  (debt, padding) = (@debt(group), @padding(group))
   edit account = @accounts[group]
   if debt > 0 {
     account.usage += rescale(debt, from: account.weight, to: weight) - debt
   } else if account.open_requests > 0 {
-    credit = -debt - excess
+    credit = -debt - padding
     kept = carry_credit(credit, from: account.weight, to: weight)
     allowed = max(kept, @max_credit * i128(tick_cost(weight)))
-    if credit > allowed { @excesses[group] = -debt - allowed }
+    if credit > allowed { @paddings[group] = -debt - allowed }
   }
 
   if account.open_requests == 0 { account.restate_break(weight, @now) }
@@ -331,43 +337,43 @@ pub fn Ledger.set_weight(edit self, group: Size, weight: Weight) {
   @raise_mark(group)
 }
 
-fn Ledger.excess(self, group: Size) -> i128 { @excesses.get(group) else 0 }
+fn Ledger.padding(self, group: Size) -> i128 { @paddings.get(group) else 0 }
 
-pub fn Ledger.has_any_excess(self) -> Bool {
-  claim result or every group: Int { @standing(group).excess == 0 }
+pub fn Ledger.has_any_padding(self) -> Bool {
+  claim result or every group: Int { @standing(group).padding == 0 }
 
-  not @excesses.is_empty()
+  not @paddings.is_empty()
 }
 
-pub fn Ledger.has_excess(self, group: Size) -> Bool {
-  claim result == (@standing(group).excess > 0)
+pub fn Ledger.has_padding(self, group: Size) -> Bool {
+  claim result == (@standing(group).padding > 0)
 
-  @excesses.has(group)
+  @paddings.has(group)
 }
 
-pub fn Ledger.holders_with_excess(self) -> List<Size> {
+pub fn Ledger.holders_with_padding(self) -> List<Size> {
   claim every group: Size {
-    @standing(group).holds == 0 or @standing(group).excess == 0 or result.has(group)
+    @standing(group).holds == 0 or @standing(group).padding == 0 or result.has(group)
   }
 
-  // Every call asks this while some waiter has excess, so it searches whichever are fewer.
+  // Every call asks this while some waiter has padding, so it searches whichever are fewer.
   proof @meter.lists_holders()
-  if @excesses.size < @meter.holders.size {
-    @excesses.keys().filter(group => @meter.is_holding(group))
+  if @paddings.size < @meter.holders.size {
+    @paddings.keys().filter(group => @meter.is_holding(group))
   } else {
-    @meter.holders.filter(group => @has_excess(group))
+    @meter.holders.filter(group => @has_padding(group))
   }
 }
 
-// Takes a group's excess off its credit.
-pub fn Ledger.take_excess(edit self, group: Size) {
+// Moves a group back in line by its padding, so that its lag is all credit.
+pub fn Ledger.drop_padding(edit self, group: Size) {
   spec before = (old self).standing(group)
-  claim @standing(group) == Standing { ..before, usage: before.usage + before.excess, excess: 0 }
+  claim @standing(group) == Standing { ..before, usage: before.usage + before.padding, padding: 0 }
   claim @differs_in(old self, group) and @par == old @par
   claim @group_count() == (old self).group_count()
     and @active_groups() == (old self).active_groups()
 
-  @accounts[group].usage += @excesses.swap_remove(group) else 0
+  @accounts[group].usage += @paddings.swap_remove(group) else 0
 }
 
 // Records that a group has asked for the lock.
@@ -399,7 +405,7 @@ pub fn Ledger.open_request(edit self, group: Size, mode: Mode) {
 
   proof @turns_idle_in_time(group)
   if @accounts[group].open_requests == 0 {
-    lost = @par - @accounts[group].usage - @accounts[group].allowed_lag(@now, @max_credit)
+    lost = @par - @accounts[group].usage - @accounts[group].allowed_credit(@now, @max_credit)
     if lost > 0 { @cut_credit(group, lost) }
   }
 
@@ -427,7 +433,7 @@ pub fn Ledger.close_request(edit self, group: Size, mode: Mode) {
         open_requests: 0,
         is_active: @idle_after > 0,
         left_at: @now,
-        lag_on_leaving: @par - before.usage,
+        credit_on_leaving: @par - before.usage,
       }
     }
 
@@ -448,7 +454,7 @@ pub fn Ledger.close_request(edit self, group: Size, mode: Mode) {
   if account.open_requests > 0 { return }
 
   account.left_at = @now
-  account.lag_on_leaving = @par - account.usage
+  account.credit_on_leaving = @par - account.usage
   if @idle_after == 0 {
     account.is_active = false
     @active.leave(account.weight)
@@ -479,7 +485,7 @@ pub fn Ledger.start_hold(edit self, group: Size) {
   // A group's credit doesn't grow while it holds the lock.
   lag = @par - account.usage
   account.usage -= @class_usage
-  if lag > @full_credit(group) { @may_hold_extra = true }
+  if lag > @full_credit(group) { @may_hold_surplus = true }
 }
 
 pub fn Ledger.end_hold(edit self, group: Size) {
@@ -489,7 +495,7 @@ pub fn Ledger.end_hold(edit self, group: Size) {
 
   @accounts[group].usage += @class_usage
   @raise_mark(group)
-  if @meter.is_free() { @may_hold_extra = false }
+  if @meter.is_free() { @may_hold_surplus = false }
 }
 
 // Charges the holders for the time up to `now`, and moves par on.
@@ -563,28 +569,28 @@ pub fn Ledger.advance_up_to_limit(edit self, now: Ticks, waiter: Size) {
     every group: Int { @has_gained_at_most(old self, group, now - old @now) }
   }
 
-  claim @has_gained_no_extra(old self, waiter)
+  claim @has_gained_no_surplus(old self, waiter)
 
-  limit = @par + max(-@extra_credit(waiter), 0)
+  limit = @par + max(-@surplus(waiter), 0)
   @advance(now)
   @par = min(@par, limit)
 }
 
-// How far below par a group may be when it comes back after having no request open.
-fn Account.allowed_lag(self, now: Ticks, max_credit: Ticks) -> i128 {
+// The most credit that a group may have when it comes back after having no request open.
+fn Account.allowed_credit(self, now: Ticks, max_credit: Ticks) -> i128 {
   cost = i128(tick_cost(@weight))
   if not @is_active { return max_credit * cost }
 
   // A group can be owed more than the limit if it was kept waiting. Cutting that at once would rob
   // a brief user at its first pause, so it loses a tick for each tick that it stays away.
-  max(max_credit * cost, @lag_on_leaving - (now - @left_at) * cost)
+  max(max_credit * cost, @credit_on_leaving - (now - @left_at) * cost)
 }
 
 // Restates what a group left with, so that only the rest of its break counts at a new weight.
 fn Account.restate_break(edit self, weight: Weight, now: Ticks) {
   away = i128(now - @left_at)
-  kept = @lag_on_leaving - away * tick_cost(@weight)
-  @lag_on_leaving = carry_credit(kept, from: @weight, to: weight) + away * tick_cost(weight)
+  kept = @credit_on_leaving - away * tick_cost(@weight)
+  @credit_on_leaving = carry_credit(kept, from: @weight, to: weight) + away * tick_cost(weight)
 }
 
 // How much par rises in a tick.
@@ -656,12 +662,12 @@ pub fn rescale(usage: i128, from: Weight, to: Weight) -> i128 {
 }
 
 // The same credit, unless a higher weight would make that worth more ticks.
-fn carry_credit(lag: i128, from: Weight, to: Weight) -> i128 {
-  claim if lag >= 0 {
-    0 <= result <= lag and is_worth_no_more(result, to, lag, from)
+fn carry_credit(credit: i128, from: Weight, to: Weight) -> i128 {
+  claim if credit >= 0 {
+    0 <= result <= credit and is_worth_no_more(result, to, credit, from)
   }
 
-  if lag > 0 and to > from { rescale(lag, from, to) } else { lag }
+  if credit > 0 and to > from { rescale(credit, from, to) } else { credit }
 }
 
 fn is_sooner(a: Reminder, b: Reminder) -> Bool { a.at < b.at }
@@ -670,34 +676,33 @@ fn is_sooner(a: Reminder, b: Reminder) -> Bool { a.at < b.at }
 pub spec data Standing {
   weight: Int = 1,
   usage: Int = 0,
-  excess: Int = 0,
+  padding: Int = 0,
   holds: Int = 0,
   open_requests: Int = 0,
   is_active: Bool = false,
   left_at: Int = 0,
-  lag_on_leaving: Int = 0,
+  credit_on_leaving: Int = 0,
 }
 
 pub spec fn Ledger.standing(self, group: Int) -> Standing {
   opaque
 
-  claim result.weight >= 1 and result.excess >= 0
+  claim result.weight >= 1 and result.padding >= 0
 
   account = @accounts.get(group) else return Standing {}
   holds = @meter.holds_of(group)
   Standing {
     weight: account.weight,
     usage: account.usage + if holds > 0 { @class_usage } else { 0 },
-    excess: @excesses.get(group) else 0,
+    padding: @paddings.get(group) else 0,
     holds,
     open_requests: account.open_requests,
     is_active: account.is_active,
     left_at: account.left_at,
-    lag_on_leaving: account.lag_on_leaving,
+    credit_on_leaving: account.credit_on_leaving,
   }
 }
 
-// How far a group is below par.
 pub spec fn Ledger.lag(self, group: Int) -> Int { @par - @standing(group).usage }
 
 // What holding the lock alone for some ticks adds to the group's usage.
@@ -708,8 +713,8 @@ pub spec fn Standing.least_after_cut(self, max_credit: Int) -> Int {
   if @holds > 0 { @worth(max_credit) } else { 0 }
 }
 
-// The lag that a group left with, less a tick for each tick of its break.
-pub spec fn Standing.kept_at(self, now: Int) -> Int { @lag_on_leaving - @worth(now - @left_at) }
+// The credit that a group left with, less a tick for each tick of its break.
+pub spec fn Standing.kept_at(self, now: Int) -> Int { @credit_on_leaving - @worth(now - @left_at) }
 
 // Whether `usage` at `weight` is no more ticks of holding than `earlier` is at the weight `was`, if
 // it's rounded up to a unit of usage.
@@ -735,7 +740,7 @@ pub spec fn Ledger.cost_to_holders(self, ticks: Int) -> Int {
   if @meter.is_free() { 0 } else { ticks * (full_tick / @meter.class_weight()) }
 }
 
-// How far below par a group may be if it comes back now. That's `max_credit` after a break of
+// The most credit that a group may have if it comes back now. That's `max_credit` after a break of
 // `idle_after`. Before then it may keep what it left with, less a tick for each tick of the break.
 pub spec fn Ledger.credit_limit(self, standing: Standing) -> Int {
   away = @now - standing.left_at
@@ -756,7 +761,7 @@ pub spec fn Ledger.has_only_lost_credit_since(self, earlier: Ledger) -> Bool {
         and (standing.usage == before.usage
           or before.usage
             < standing.usage
-            <= @par - before.excess - before.least_after_cut(@max_credit))
+            <= @par - before.padding - before.least_after_cut(@max_credit))
     }
 }
 
@@ -767,11 +772,10 @@ pub spec fn Ledger.has_gained_at_most(self, earlier: Ledger, group: Int, ticks: 
   before.open_requests == 0 or @par - earlier.par <= before.worth(ticks)
 }
 
-// Whether the credit that a group could use is within `max_credit`, or else hasn't grown since
-// `earlier`.
-pub spec fn Ledger.has_gained_no_extra(self, earlier: Ledger, group: Int) -> Bool {
+// Whether a group has no surplus, or else no more lag than in `earlier`.
+pub spec fn Ledger.has_gained_no_surplus(self, earlier: Ledger, group: Int) -> Bool {
   standing = @standing(group)
-  @lag(group) <= max(earlier.lag(group), standing.excess + standing.worth(@max_credit))
+  @lag(group) <= max(earlier.lag(group), standing.padding + standing.worth(@max_credit))
 }
 
 pub spec fn Ledger.has_totals_of(self, earlier: Ledger) -> Bool {
@@ -835,7 +839,7 @@ pub spec fn Ledger.has_changed_holds(self, earlier: Ledger, group: Int, change: 
 // Whether accounts have only turned idle since `earlier`, each of which was due to by `now`.
 spec fn Ledger.has_retired_since(self, earlier: Ledger, now: Int) -> Bool {
   identical(@meter, earlier.meter)
-    and identical(@excesses, earlier.excesses)
+    and identical(@paddings, earlier.paddings)
     and @class_usage == earlier.class_usage
     and @has_options_of(earlier)
     and @accounts.size == earlier.accounts.size
@@ -845,7 +849,7 @@ spec fn Ledger.has_retired_since(self, earlier: Ledger, now: Int) -> Bool {
         and after.usage == before.usage
         and after.open_requests == before.open_requests
         and after.left_at == before.left_at
-        and after.lag_on_leaving == before.lag_on_leaving
+        and after.credit_on_leaving == before.credit_on_leaving
         and (after.is_active == before.is_active
           or (before.is_active and now >= before.left_at + @idle_after))
     }

@@ -15,7 +15,7 @@ spec fn Books.is_sound_but(self, asking: Request?) -> Bool {
     and @keeps_writers_alone()
     and @has_timely_slice()
     and @has_lone_loan()
-    and @covers_excesses()
+    and @covers_paddings()
     and 0 <= @ledger.meter.total <= @now()
 }
 
@@ -83,28 +83,28 @@ spec fn Books.has_lone_loan(self) -> Bool {
     and every group: Int { group == borrower or @ledger.standing(group).holds == 0 }
 }
 
-// Excess is part of the credit of a group that has a request open, so taking it makes no debt.
-spec fn Books.covers_excesses(self) -> Bool {
+// Padding is part of the lag of a group that has a request open, so dropping it makes no debt.
+spec fn Books.covers_paddings(self) -> Bool {
   every group: Int {
     standing = @ledger.standing(group)
-    standing.excess == 0 or (standing.open_requests > 0 and standing.excess <= @ledger.lag(group))
+    standing.padding == 0 or (standing.open_requests > 0 and standing.padding <= @ledger.lag(group))
   }
 }
 
-// Whether no group that holds the lock or owns the slice has excess credit.
-spec fn Books.has_no_excess_in_use(self) -> Bool {
-  (@slice is not some(slice) or @ledger.standing(slice.owner).excess == 0) and every group: Int {
-    @ledger.standing(group).holds == 0 or @ledger.standing(group).excess == 0
+// Whether no group that holds the lock or owns the slice has padding.
+spec fn Books.has_no_padding_in_use(self) -> Bool {
+  (@slice is not some(slice) or @ledger.standing(slice.owner).padding == 0) and every group: Int {
+    @ledger.standing(group).holds == 0 or @ledger.standing(group).padding == 0
   }
 }
 
-// Whether all that has happened since `earlier` is that some groups' excess was taken off.
-spec fn Books.has_only_lost_excess_since(self, earlier: Books) -> Bool {
+// Whether all that has happened since `earlier` is that some groups' padding was dropped.
+spec fn Books.has_only_lost_padding_since(self, earlier: Books) -> Bool {
   @is_sound() and @is_as_old_as(earlier) and @is_free() == earlier.is_free() and every group: Int {
     before = earlier.ledger.standing(group)
     @ledger.standing(group) == before
       or @ledger.standing(group)
-        == Standing { ..before, usage: before.usage + before.excess, excess: 0 }
+        == Standing { ..before, usage: before.usage + before.padding, padding: 0 }
   }
 }
 
@@ -117,7 +117,7 @@ spec fn Books.has_only_lost_credit_since(self, earlier: Books) -> Bool {
 // used up.
 spec fn Books.has_idled_since(self, earlier: Books) -> Bool {
   @lines_up_waiters()
-    and @covers_excesses()
+    and @covers_paddings()
     and @is_free()
     and @has_charged_since(earlier)
     and @now() >= earlier.now()
@@ -290,7 +290,7 @@ spec fn Books.has_left_as(self, earlier: Books, group: Int) -> Bool {
   (standing, before) = (@ledger.standing(group), earlier.ledger.standing(group))
   standing.weight == before.weight
     and standing.left_at == before.left_at
-    and standing.lag_on_leaving == before.lag_on_leaving
+    and standing.credit_on_leaving == before.credit_on_leaving
 }
 
 // Whether a call that was told the time has kept the rules since `earlier`.

@@ -542,7 +542,7 @@ test "a write keeps its place when its group's read ends, since another has give
   expect timeline.arbiter.granted == [writer]
 }
 
-test "a reader joins as soon as the group before it has lost its excess credit" {
+test "a reader joins as soon as the group before it has lost its padding" {
   var timeline = Timeline.for_loans([2, 1], is_borrower: false)
   _ = timeline.ask(c, :read, 1000)
   _ = timeline.ask(a, :read, 1000)

@@ -25,9 +25,9 @@ pub data ExactGroup {
   is_borrower: Bool,
   usage: i128,
   left_at: Int,
-  excess: i128 = 0,      // This much of its credit only keeps its place in line.
-  unpaid: i128? = none,  // This is what its empty slices would have added to its usage.
-  lag_on_leaving: i128 = 0,
+  padding: i128 = 0,         // This much of its lag only keeps its place in line.
+  empty_cost: i128? = none,  // This is what its empty slices would have added to its usage.
+  credit_on_leaving: i128 = 0,
   is_active: Bool = false,
   is_newcomer: Bool = false,  // This is set from its turning active until it holds the lock.
   reminder: Int? = none,  // This is when to see whether it has turned idle. Alarms stop there too.
@@ -67,7 +67,7 @@ pub data Exact {
   loan: ExactRequest? = none,  // This is none once it's recalled.
   granted: List<Int> = [],
   turns_since_review: Int = 0,
-  unpaid_at_review: Int = 0,
+  empty_costs_at_review: Int = 0,
 }
 
 pub fn Exact.add_group(edit self, weight: Int, is_borrower: Bool) {
@@ -76,13 +76,13 @@ pub fn Exact.add_group(edit self, weight: Int, is_borrower: Bool) {
 
 pub fn Exact.request(edit self, number: Int, is_write: Bool, now: Int) -> ExactRequest {
   @move_clock(now)
-  @drop_extra_credit()
+  @review_credit_if_due()
   if not @has_request(number) {
     edit group = @groups[number]
     cost = i128(full_tick / group.weight)
     var allowed = @max_credit * cost
     if group.is_active {
-      allowed = max(allowed, group.lag_on_leaving - (now - group.left_at) * cost)
+      allowed = max(allowed, group.credit_on_leaving - (now - group.left_at) * cost)
     }
 
     if not group.is_active { (group.is_active, group.is_newcomer) = (true, true) }
@@ -106,7 +106,7 @@ pub fn Exact.request(edit self, number: Int, is_write: Bool, now: Int) -> ExactR
 pub fn Exact.release(edit self, serial: Int, now: Int) {
   @move_clock(now)
   if @open.find_where(request => request.serial == serial) is some(index) {
-    @drop_extra_credit()
+    @review_credit_if_due()
     @finish(@open.remove(index))
   }
 
@@ -128,17 +128,17 @@ fn Exact.change_weight(edit self, number: Int, weight: Int) {
   is_away = not @has_request(number)
   edit group = @groups[number]
   (was, cost) = (i128(full_tick / group.weight), i128(full_tick / weight))
-  credit = @par - group.usage - group.excess
+  credit = @par - group.usage - group.padding
   if credit < 0 {
     group.usage = @par + same_ticks(-credit, was, cost)
   } else if not is_away and cost < was {
-    group.excess += max(0, credit - max(@max_credit * cost, same_ticks(credit, was, cost)))
+    group.padding += max(0, credit - max(@max_credit * cost, same_ticks(credit, was, cost)))
   }
 
   if is_away {
-    var kept = group.lag_on_leaving - (@now - group.left_at) * was
+    var kept = group.credit_on_leaving - (@now - group.left_at) * was
     if kept > 0 and cost < was { kept = same_ticks(kept, was, cost) }
-    group.lag_on_leaving = kept + (@now - group.left_at) * cost
+    group.credit_on_leaving = kept + (@now - group.left_at) * cost
   }
 
   group.debt_limit = group.debt_limit.map(limit => same_ticks(limit, was, cost))
@@ -147,7 +147,7 @@ fn Exact.change_weight(edit self, number: Int, weight: Int) {
     start: same_ticks(start, was, cost),
   })
 
-  group.unpaid = none
+  group.empty_cost = none
   group.weight = weight
   if @holders.find(number) is some(index) {
     _ = @holders.swap_remove(index)
@@ -185,7 +185,7 @@ pub fn Exact.next_alarm(self) -> (Int, Int)? {
 
     if @running_slice() is some(slice) and slice.owner == first.group {
       at = min(at, slice.ends_at)
-    } else if @holders.has(first.group) and @groups[first.group].excess > 0 {
+    } else if @holders.has(first.group) and @groups[first.group].padding > 0 {
       at = min(at, @now + 1)
     } else if @holders.has(first.group) and not @holders.has(other.group) {
       gap = @groups[other.group].usage - @groups[first.group].usage
@@ -240,10 +240,10 @@ fn Exact.finish(edit self, request: ExactRequest) {
   if request.is_write { @writers_idle_at = @now + @idle_after }
   if @has_request(request.group) { return }
 
-  @take_excess(request.group)
+  @drop_padding(request.group)
   edit group = @groups[request.group]
   group.left_at = @now
-  group.lag_on_leaving = @par - group.usage
+  group.credit_on_leaving = @par - group.usage
   group.reminder = group.reminder else @now + @idle_after
   if edit @slice is some(slice) and slice.owner == request.group { slice.gone_at = @now + @linger }
 
@@ -276,15 +276,15 @@ fn Exact.update_spared_debts(edit self) {
   }
 }
 
-fn Exact.take_excess(edit self, number: Int) {
-  @groups[number].usage += @groups[number].excess
-  @groups[number].excess = 0
+fn Exact.drop_padding(edit self, number: Int) {
+  @groups[number].usage += @groups[number].padding
+  @groups[number].padding = 0
 }
 
 fn Exact.move_clock(edit self, now: Int) {
   @granted.clear()
   for number in 0..@groups.size {
-    if now > @now and (@holders.has(number) or @owner() == number) { @take_excess(number) }
+    if now > @now and (@holders.has(number) or @owner() == number) { @drop_padding(number) }
   }
 
   if @holders.is_empty() and not @open.is_empty() and now > @now { @leave_free(now) }
@@ -314,47 +314,48 @@ fn Exact.leave_free(edit self, now: Int) {
     wasted = i128(end - @now) * (full_tick / @groups[slice.owner].weight)
     @raise_par(end)
     others_wait = @open.any(request => request.group != slice.owner)
-    var credit = @extra_credit(slice.owner)
+    var credit = @surplus(slice.owner)
     if others_wait { credit = max(credit, slice.par - @groups[slice.owner].usage) }
     spent = max(0, min(credit, wasted))
     @groups[slice.owner].usage += spent
-    if others_wait { @leave_unpaid(slice, let_off: wasted - spent) }
+    if others_wait { @add_empty_cost(slice, let_off: wasted - spent) }
   }
 
   first = @first_in_line() else panic("someone is waiting")
   par = @par
   @raise_par(now)
-  @par = max(par, @par - max(0, @extra_credit(first.group)))
+  @par = max(par, @par - max(0, @surplus(first.group)))
 }
 
-fn Exact.leave_unpaid(edit self, slice: ExactSlice, let_off: i128) {
+fn Exact.add_empty_cost(edit self, slice: ExactSlice, let_off: i128) {
   edit group = @groups[slice.owner]
   cost = i128(full_tick / group.weight)
-  unpaid = max(group.unpaid else 0, min(slice.credit, @max_credit * cost))
+  empty_cost = max(group.empty_cost else 0, min(slice.credit, @max_credit * cost))
   groups = (slice.active_weight + group.weight - 1) / group.weight
   limit = slice.credit.checked_mul(groups)?.checked_add(@slice_length * cost) else i128.max_value()
-  group.unpaid = if unpaid >= limit { unpaid } else { min(unpaid + let_off, limit) }
+  group.empty_cost = if empty_cost >= limit { empty_cost } else { min(empty_cost + let_off, limit) }
 }
 
-fn Exact.credit(self, number: Int) -> i128 { -@debt(number) - @groups[number].excess }
+fn Exact.credit(self, number: Int) -> i128 { -@debt(number) - @groups[number].padding }
 
-// How far past `max_credit` the credit that a group could use is.
-fn Exact.extra_credit(self, number: Int) -> i128 {
+// How far past `max_credit` a group's credit is.
+fn Exact.surplus(self, number: Int) -> i128 {
   group = @groups[number]
-  @par - group.usage - group.excess - @max_credit * i128(full_tick / group.weight)
+  @par - group.usage - group.padding - @max_credit * i128(full_tick / group.weight)
 }
 
-fn Exact.drop_extra_credit(edit self) {
+fn Exact.review_credit_if_due(edit self) {
   if @groups.any(group => group.usage > @par) { return }
-  if @holders.all(number => @extra_credit(number) <= 0) { return }
+  if @holders.all(number => @surplus(number) <= 0) { return }
   in_line = Set.of(@open.filter(request => not request.is_holding).map(request => request.group))
   waiters = in_line.filter(number => not @holders.has(number)).keys()
-  if @turns_since_review < waiters.size + @unpaid_at_review { return }
+  if @turns_since_review < waiters.size + @empty_costs_at_review { return }
 
   @turns_since_review = 0
   if @holders.size > 1 and in_line.size > 1 and in_line.size > waiters.size { return }
 
-  arrears = @groups.map(group => max(0, group.usage + (group.unpaid else 0) - @par) * group.weight)
+  arrears =
+    @groups.map(group => max(0, group.usage + (group.empty_cost else 0) - @par) * group.weight)
   least = waiters.map(number => @credit(number)).min()
   newcomer = waiters.filter(number => @groups[number].is_newcomer).map(n => @credit(n)).max()
   var most: i128 = 0
@@ -362,7 +363,7 @@ fn Exact.drop_extra_credit(edit self) {
     owed = arrears.sum() - if waiters.is_empty() { arrears[number] } else { 0 }
     ticks = (owed + full_tick - 1) / full_tick
     lead = newcomer else max(0, @credit(number) - (least else @credit(number)))
-    cut = @extra_credit(number) - lead - ticks * (full_tick / @groups[number].weight)
+    cut = @surplus(number) - lead - ticks * (full_tick / @groups[number].weight)
     @cut_credit(number, cut)
     most = max(most, cut)
   }
@@ -371,19 +372,19 @@ fn Exact.drop_extra_credit(edit self) {
     if not @groups[number].is_newcomer { @cut_credit(number, min(most, @credit(number))) }
   }
 
-  @review_unpaid(most)
+  @review_empty_costs(most)
 }
 
-fn Exact.review_unpaid(edit self, cut: i128) {
+fn Exact.review_empty_costs(edit self, cut: i128) {
   for number in 0..@groups.size {
     is_away = not @has_request(number)
     edit group = @groups[number]
     most = (@max_credit + @slice_length) * i128(full_tick / group.weight)
-    unpaid = (group.unpaid else continue) + min(cut, most)
-    group.unpaid = if is_away and group.usage + unpaid <= @par { none } else { unpaid }
+    empty_cost = (group.empty_cost else continue) + min(cut, most)
+    group.empty_cost = if is_away and group.usage + empty_cost <= @par { none } else { empty_cost }
   }
 
-  @unpaid_at_review = @groups.count(group => group.unpaid is not none)
+  @empty_costs_at_review = @groups.count(group => group.empty_cost is not none)
 }
 
 fn Exact.cut_credit(edit self, number: Int, cut: i128) {
@@ -391,7 +392,7 @@ fn Exact.cut_credit(edit self, number: Int, cut: i128) {
 
   edit group = @groups[number]
   group.usage += cut
-  group.unpaid = group.unpaid.map(unpaid => max(0, unpaid - cut))
+  group.empty_cost = group.empty_cost.map(empty_cost => max(0, empty_cost - cut))
 }
 
 fn Exact.raise_par(edit self, now: Int) {

@@ -25,8 +25,8 @@ pub data PlainGroup {
   weight: Int,
   is_borrower: Bool,
   usage: Int,
-  excess: Int = 0,            // This much of its credit only keeps its place in line.
-  unpaid: Int? = none,        // This is what its empty slices would have added to its usage.
+  padding: Int = 0,           // This much of its lag only keeps its place in line.
+  empty_cost: Int? = none,    // This is what its empty slices would have added to its usage.
   is_newcomer: Bool = false,  // It hasn't held the lock since it was last idle.
   credit_on_leaving: Int = 0,
   held_parts: Int = 0,
@@ -53,7 +53,7 @@ pub data Plain {
   credit_at_win: Int = 0,
   weight_at_win: Int = 0,  // This is the active groups' total.
   turns_since_review: Int = 0,
-  unpaid_at_review: Int = 0,
+  empty_costs_at_review: Int = 0,
 }
 
 pub fn Plain.add_group(edit self, weight: Int, is_borrower: Bool) {
@@ -62,7 +62,7 @@ pub fn Plain.add_group(edit self, weight: Int, is_borrower: Bool) {
 
 pub fn Plain.tick(edit self) {
   for number in 0..@groups.size {
-    if @is_holding(number) or @running_slice()?.group == number { @take_excess(number) }
+    if @is_holding(number) or @running_slice()?.group == number { @drop_padding(number) }
   }
 
   debts = @debts()
@@ -84,14 +84,16 @@ pub fn Plain.tick(edit self) {
   if @is_free() and @first_in_line() is some(first) {
     if owner is some(number) {
       others_wait = @requests.any(request => request.is_waiting() and number != request.group)
-      extra = @extra_credit(number)
+      surplus = @surplus(number)
       edit group = @groups[number]
-      credit = if others_wait { max(extra, @par_at_win - group.usage) } else { extra }
+      credit = if others_wait { max(surplus, @par_at_win - group.usage) } else { surplus }
       spent = credit.clamp(0, parts / group.weight)
       group.usage += spent
-      if others_wait { @leave_unpaid(number, let_off: parts / group.weight - spent) }
+      if others_wait {
+        @add_empty_cost(number, let_off: parts / group.weight - spent)
+      }
     } else {
-      @par -= @extra_credit(@requests[first].group).clamp(0, rise)
+      @par -= @surplus(@requests[first].group).clamp(0, rise)
     }
   }
 
@@ -102,30 +104,30 @@ pub fn Plain.tick(edit self) {
 
 // Saved credit doesn't pay for an empty slice. What's let off adds up, as far as a slice and what
 // all the active groups would be owed if they were as far behind as its winner.
-fn Plain.leave_unpaid(edit self, number: Int, let_off: Int) {
+fn Plain.add_empty_cost(edit self, number: Int, let_off: Int) {
   edit group = @groups[number]
-  unpaid = max(group.unpaid else 0, min(@credit_at_win, @max_credit * parts / group.weight))
+  empty_cost = max(group.empty_cost else 0, min(@credit_at_win, @max_credit * parts / group.weight))
   limit = @credit_at_win * @weight_at_win.ceil_div(group.weight) + @slice * parts / group.weight
-  group.unpaid = unpaid + (limit - unpaid).clamp(0, let_off)
+  group.empty_cost = empty_cost + (limit - empty_cost).clamp(0, let_off)
 }
 
-// How far ahead a group would be but for what it has left unpaid, in parts of a tick of holding.
+// How far ahead a group's empty cost would put it, in parts of a tick of holding.
 fn Plain.arrears(self, number: Int) -> Int {
   group = @groups[number]
-  max(0, group.usage + (group.unpaid else 0) - @par) * group.weight
+  max(0, group.usage + (group.empty_cost else 0) - @par) * group.weight
 }
 
-fn Plain.credit(self, number: Int) -> Int { @par - @groups[number].usage - @groups[number].excess }
+fn Plain.credit(self, number: Int) -> Int { @par - @groups[number].usage - @groups[number].padding }
 
-// How far past `max_credit` the credit that a group could use is.
-fn Plain.extra_credit(self, number: Int) -> Int {
+// How far past `max_credit` a group's credit is.
+fn Plain.surplus(self, number: Int) -> Int {
   group = @groups[number]
-  @par - group.usage - group.excess - @max_credit * parts / group.weight
+  @par - group.usage - group.padding - @max_credit * parts / group.weight
 }
 
-fn Plain.take_excess(edit self, number: Int) {
-  @groups[number].usage += @groups[number].excess
-  @groups[number].excess = 0
+fn Plain.drop_padding(edit self, number: Int) {
+  @groups[number].usage += @groups[number].padding
+  @groups[number].padding = 0
 }
 
 fn Plain.debts(self) -> List<Int> { @groups.map(group => group.usage - @par) }
@@ -159,13 +161,13 @@ fn Plain.end_slice_if_owner_has_gone(edit self) {
 
 // Once no group is ahead, a holder keeps only `max_credit`, the arrears, and either a waiting
 // newcomer's credit or else what a waiter owes it. The other waiters lose as much as it does.
-fn Plain.drop_extra_credit(edit self) {
+fn Plain.review_credit_if_due(edit self) {
   numbers = List.filled_by(@groups.size, number => number)
   holders = numbers.filter(number => @is_holding(number))
   in_line = numbers.filter(number => @waiting().any(index => @requests[index].group == number))
   waiters = in_line.filter(number => not @is_holding(number))
-  if @debts().any(debt => debt > 0) or holders.all(number => @extra_credit(number) <= 0) { return }
-  if @turns_since_review < waiters.size + @unpaid_at_review { return }
+  if @debts().any(debt => debt > 0) or holders.all(number => @surplus(number) <= 0) { return }
+  if @turns_since_review < waiters.size + @empty_costs_at_review { return }
 
   @turns_since_review = 0
   if holders.size > 1 and in_line.size > 1 and in_line.any(number => holders.has(number)) { return }
@@ -175,7 +177,7 @@ fn Plain.drop_extra_credit(edit self) {
     arrears = numbers.filter(n => n != number or not waiters.is_empty()).sum(n => @arrears(n))
     owed_by_waiter = waiters.map(other => max(0, @credit(number) - @credit(other))).max() else 0
     kept = arrears.ceil_div(parts) * parts / @groups[number].weight + (newcomer else owed_by_waiter)
-    max(0, @extra_credit(number) - kept)
+    max(0, @surplus(number) - kept)
   })
 
   most = cuts.max() else 0
@@ -184,19 +186,19 @@ fn Plain.drop_extra_credit(edit self) {
     if not @groups[number].is_newcomer { @cut_credit(number, min(most, @credit(number))) }
   }
 
-  @review_unpaid(most)
+  @review_empty_costs(most)
 }
 
 // A cut doesn't count toward a group's empty slices, up to `max_credit` and a slice of it. A group
 // that's away is let off those that have been made up for.
-fn Plain.review_unpaid(edit self, cut: Int) {
+fn Plain.review_empty_costs(edit self, cut: Int) {
   for number in 0..@groups.size {
     more = min(cut, (@max_credit + @slice) * parts / @groups[number].weight)
-    @groups[number].unpaid = @groups[number].unpaid.map(unpaid => unpaid + more)
-    if @arrears(number) == 0 and not @has_request(number) { @groups[number].unpaid = none }
+    @groups[number].empty_cost = @groups[number].empty_cost.map(empty_cost => empty_cost + more)
+    if @arrears(number) == 0 and not @has_request(number) { @groups[number].empty_cost = none }
   }
 
-  @unpaid_at_review = @groups.count(group => group.unpaid is not none)
+  @empty_costs_at_review = @groups.count(group => group.empty_cost is not none)
 }
 
 fn Plain.cut_credit(edit self, number: Int, cut: Int) {
@@ -204,7 +206,7 @@ fn Plain.cut_credit(edit self, number: Int, cut: Int) {
 
   edit group = @groups[number]
   group.usage += cut
-  group.unpaid = group.unpaid.map(unpaid => max(0, unpaid - cut))
+  group.empty_cost = group.empty_cost.map(empty_cost => max(0, empty_cost - cut))
 }
 
 fn Plain.has_request(self, group: Int) -> Bool {
@@ -212,7 +214,7 @@ fn Plain.has_request(self, group: Int) -> Bool {
 }
 
 pub fn Plain.request(edit self, number: Int, is_write: Bool) {
-  @drop_extra_credit()
+  @review_credit_if_due()
   own = @requests.filter(request => request.group == number)
   if not own.any(request => request.is_open()) {
     group = @groups[number]
@@ -237,13 +239,13 @@ pub fn Plain.request(edit self, number: Int, is_write: Bool) {
 pub fn Plain.release(edit self, index: Int) {
   if not @requests[index].is_open() { return }
 
-  @drop_extra_credit()
+  @review_credit_if_due()
   number = @requests[index].group
   if @requests[index].is_holding() { @settle_spared_debt(number) }
   @requests[index].ended_at = @now
   @follow_spared_reads(number)
   @requests[index].is_on_loan = false
-  if not @has_request(number) { @take_excess(number) }
+  if not @has_request(number) { @drop_padding(number) }
   edit group = @groups[number]
   group.credit_on_leaving = (@par - group.usage) * group.weight
   @end_slice_if_owner_has_gone()
@@ -277,7 +279,7 @@ pub fn Plain.set_weight(edit self, number: Int, weight: Int) {
   edit group = @groups[number]
 
   // These are all in parts of a tick of holding.
-  ahead = (group.usage + group.excess - @par) * group.weight
+  ahead = (group.usage + group.padding - @par) * group.weight
   added = (group.debt_since_recall else 0) * group.weight
   away = (@now - (own.filter_map(request => request.ended_at).max() else @now)) * parts
   kept = group.credit_on_leaving - away
@@ -288,7 +290,7 @@ pub fn Plain.set_weight(edit self, number: Int, weight: Int) {
     group.usage = @par + ahead / weight
   } else if own.any(request => request.is_open()) {
     allowed = max(@max_credit * parts, -ahead) / weight
-    group.excess = max(group.excess, @par - group.usage - allowed)
+    group.padding = max(group.padding, @par - group.usage - allowed)
   }
 
   if weight < group.weight {
@@ -298,7 +300,7 @@ pub fn Plain.set_weight(edit self, number: Int, weight: Int) {
   if group.debt_since_recall is not none { group.debt_since_recall = added / weight }
   if group.kept_debt is not none { group.kept_debt = kept_debt / weight }
   group.spared_cost = cost / weight
-  group.unpaid = none
+  group.empty_cost = none
   group.weight = weight
 }
 
