@@ -485,6 +485,7 @@ inline fn Books.grant_waiters(edit self, edit granted: List<Ticket>) {
   proof @has_only_readers()
 }
 
+// Lets in a waiter that isn't sitting out. So if its group is cooling off, it's a spared read.
 fn Books.grant(edit self, ticket: Ticket) {
   proved require @is_sound() and not @is_lent()
   proved require @requests.waiter(ticket) is some(asked)
@@ -516,10 +517,15 @@ fn Books.lend(edit self, ticket: Ticket) {
   // It starts no slice, and changes nobody's debt or credit.
   claim @slice is none and every group: Int { @ledger.lag(group) == (old @ledger).lag(group) }
 
+  proof @reflects_tickets()
   proof @ledger.is_free_without_holds()
-  group = @requests.get(ticket).group
-  @grant(ticket)
-  @loans.lend(group)
+  request = @requests.get(ticket)
+  @requests.promote(ticket)
+  @turns_since_review += 1
+  @start_hold(request)
+  @end_wait(request)
+  @loans.lend(request.group)
+  proof @ledger.is_free_without_holds()
 }
 
 // Enters a request in the ledger. One of the next three functions has to follow.
@@ -634,8 +640,8 @@ inline fn Books.finish(edit self, ticket: Ticket, request: Request, status: Stat
   @end_slice_if_over()
 }
 
-// Starts the hold of the request that's next in line, and a slice if none is running. One that was
-// spared sitting out, as a read or by a loan, gets only the hold, so its group goes on cooling off.
+// Starts the hold of the request that's next in line, and a slice if none is running. A read that
+// was spared sitting out gets only the hold, so its group goes on cooling off.
 fn Books.start_turn(edit self, request: Request, is_spared: Bool) {
   proved require @ledger.standing(request.group).holds
     < @ledger.standing(request.group).open_requests
@@ -676,9 +682,8 @@ fn Books.start_turn(edit self, request: Request, is_spared: Bool) {
   @start_hold(request)
 }
 
-// Follows the start of a hold that was spared sitting out. If a writer is active, that's a loan.
+// Follows the start of a read that was spared sitting out.
 fn Books.note_spared(edit self, ticket: Ticket, group: Size) {
-  if @ledger.has_writers() { return }
   @spares.start_read(ticket, group, @ledger.meter.hold_count(group), @ledger.debt(group))
 }
 
