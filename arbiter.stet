@@ -5,7 +5,7 @@ pub module
 
 part books, reviews, shortcut, terms, proofs/books
 
-import ./core/ledger { Ledger, SliceStart, Standing, rescale }
+import ./core/ledger { Ledger, SliceStart, Standing }
 import ./core/line { Entry, Line }
 import ./core/loans { Loans }
 import ./core/requests { Request, Requests }

@@ -198,10 +198,7 @@ fn Books.change_weight(edit self, group: Size, weight: Weight) {
   claim identical(@requests, old @requests) and @slice == old @slice
   claim @loans.lent_to == (old @loans).lent_to and @ledger.standing(group).left_at == before.left_at
 
-  if @loans.debt_limit(group) is some(limit) {
-    @loans.restate_limit(group, rescale(limit, from: @ledger.weight(group), to: weight))
-  }
-
+  @loans.set_weight(group, from: @ledger.weight(group), to: weight)
   @spares.set_weight(group, from: @ledger.weight(group), to: weight)
   @ledger.set_weight(group, weight)
   @update_line(group)

@@ -20,6 +20,10 @@
 // - *Empty cost* is what a group's empty slices would have added to its usage, had it had no saved
 //   credit and been let off nothing.
 //
+// A *mark* divides a debt into an older part and a newer one, for loans.stet and spares.stet. When
+// some debt is waived, the newer part goes first, so a mark falls no further than to the new debt.
+// A new weight rescales a mark, so that both parts stay the same in ticks of holding.
+//
 // A group's *arrears* are how far ahead its empty cost would put it, and so what it owes those who
 // waited through its empty slices. They're multiplied by its weight, so that different groups'
 // arrears can be added up, and a tick of them is always `full_tick`.
@@ -58,8 +62,8 @@ data Reminder { at: Int, group: Size }
 // fastest pace, so that a quiet lock forgets every debt.
 type Active { groups: Size = 0, weight: Int = 0, pace: Int = full_tick }
 
-// A usage that a group has had.
-data Mark { group: Size = 0, usage: i128 = 0 }
+// The highest usage that has been noted, and whose it was.
+data Peak { group: Size = 0, usage: i128 = 0 }
 
 pub type Ledger {
   pub readonly max_credit: Ticks,
@@ -78,9 +82,9 @@ pub type Ledger {
   pub readonly open_writes: Size = 0,
   pub readonly writers_idle_at: Int = 0,
 
-  // These two save most calls from searching. Only a holder can be above both par and the mark, and
+  // These two save most calls from searching. Only a holder can be above both par and the peak, and
   // no holder has a surplus unless the flag is set.
-  high_mark: Mark = Mark {},
+  peak: Peak = Peak {},
   pub readonly may_hold_surplus: Bool = false,
 }
   claim @class_usage >= 0 and @active.pace >= 0 and @accounts.size == @meter.group_count()
@@ -166,24 +170,24 @@ pub fn Ledger.debt(self, group: Size) -> i128 { @usage(group) - @par }
 
 // Whether any group is ahead, even an idle one.
 pub fn Ledger.is_anyone_ahead(edit self) -> Bool {
-  claim identical(self, Ledger { ..old self, high_mark: @high_mark })
+  claim identical(self, Ledger { ..old self, peak: @peak })
 
-  if @is_ahead(@high_mark.group) { return true }
+  if @is_ahead(@peak.group) { return true }
 
-  // The mark is too high if its group's debt has been made smaller, as by a higher weight.
-  if @high_mark.usage > @par {
-    @high_mark = Mark {}
-    for group in 0..@accounts.size { @raise_mark(group) }
+  // The peak is too high if its group's debt has been made smaller, as by a higher weight.
+  if @peak.usage > @par {
+    @peak = Peak {}
+    for group in 0..@accounts.size { @raise_peak(group) }
   } else {
-    for place in 0..@meter.holders.size { @raise_mark(@meter.holders[place]) }
+    for place in 0..@meter.holders.size { @raise_peak(@meter.holders[place]) }
   }
 
-  @high_mark.usage > @par
+  @peak.usage > @par
 }
 
-inline fn Ledger.raise_mark(edit self, group: Size) {
+inline fn Ledger.raise_peak(edit self, group: Size) {
   usage = @usage(group)
-  if usage > @high_mark.usage { @high_mark = Mark { group, usage } }
+  if usage > @peak.usage { @peak = Peak { group, usage } }
 }
 
 // This is negative if the group is ahead.
@@ -334,7 +338,7 @@ pub fn Ledger.set_weight(edit self, group: Size, weight: Weight) {
 
   account.weight = weight
   @meter.set_weight(group, weight)
-  @raise_mark(group)
+  @raise_peak(group)
 }
 
 fn Ledger.padding(self, group: Size) -> i128 { @paddings.get(group) else 0 }
@@ -494,7 +498,7 @@ pub fn Ledger.end_hold(edit self, group: Size) {
   if not @meter.end_hold(group) { return }
 
   @accounts[group].usage += @class_usage
-  @raise_mark(group)
+  @raise_peak(group)
   if @meter.is_free() { @may_hold_surplus = false }
 }
 

@@ -1,13 +1,15 @@
 // Knows which groups are borrowers, which of them has the lock on loan, and which may borrow.
 //
 // After a recall, a group can't borrow until the debt that it adds from then on has worn off. That
-// part of a debt wears off first, so it's enough to remember how much the rest is. Debts are in the
-// ledger's units of usage.
+// part of a debt wears off first, so it's enough to mark how much the rest is. ledger.stet explains
+// debts and marks.
 
-import ./units { Ticks }
+import ./ledger { rescale }
+import ./units { Ticks, Weight }
 
-// `old_debt` is set from a recall until the group next begins to hold the lock with no more debt.
-type Borrower { borrowed: Int = 0, old_debt: i128? = none }
+// The mark `debt_limit` is set from a recall until the group next begins to hold the lock with no
+// more debt.
+type Borrower { borrowed: Int = 0, debt_limit: i128? = none }
 
 pub type Loans {
   // This reaches only as far as the last borrower, so a lock without any pays nothing for it.
@@ -34,7 +36,7 @@ pub fn Loans.borrowed(self, group: Size) -> Int { @find(group)?.borrowed else 0 
 pub fn Loans.is_borrower(self, group: Size) -> Bool { @find(group) is not none }
 
 // The most debt with which a borrower may borrow, or none if there's no limit.
-pub fn Loans.debt_limit(self, group: Size) -> i128? { try @find(group)?.old_debt }
+pub fn Loans.debt_limit(self, group: Size) -> i128? { try @find(group)?.debt_limit }
 
 pub fn Loans.lend(edit self, group: Size) { @lent_to = group }
 
@@ -46,21 +48,24 @@ pub fn Loans.end(edit self) { @lent_to = none }
 // Makes the loan an ordinary hold, given the debt that its group has now.
 pub fn Loans.recall(edit self, group: Size, debt: i128) {
   @lent_to = none
-  @borrower(group).old_debt = debt
+  @borrower(group).debt_limit = debt
 }
 
-// Records that some of a holder's debt was waived, which is no excuse for what it adds later.
+// Lowers a holder's mark to its debt, once some has been waived. Otherwise the waiver would excuse
+// what it adds later.
 pub fn Loans.note_waiver(edit self, group: Size, debt: i128) {
-  if @debt_limit(group) is some(limit) and debt < limit { @borrower(group).old_debt = debt }
+  limit = @debt_limit(group) else return
+  @borrower(group).debt_limit = min(limit, debt)
 }
 
-// Restates a group's limit, which it has to have, for its new weight.
-pub fn Loans.restate_limit(edit self, group: Size, limit: i128) {
-  @borrower(group).old_debt = limit
+// Rescales a group's mark for its new weight.
+pub fn Loans.set_weight(edit self, group: Size, from: Weight, to: Weight) {
+  limit = @debt_limit(group) else return
+  @borrower(group).debt_limit = rescale(limit, from, to)
 }
 
 // Lifts a group's limit, so that debt from its later turns doesn't stop it borrowing.
-pub fn Loans.lift_limit(edit self, group: Size) { @borrower(group).old_debt = none }
+pub fn Loans.lift_limit(edit self, group: Size) { @borrower(group).debt_limit = none }
 
 inline fn Loans.find(self, group: Size) -> edit Borrower? {
   if group >= @borrowers.size { return none }

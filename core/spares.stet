@@ -2,15 +2,16 @@
 //
 // Such a read adds to its group's debt like any hold. But as it ends, the group keeps only the
 // larger of what was added and what it owed before. If a group's reads overlap, what's added from
-// the start of one to the start of the next counts as one read's cost. Debts are in the ledger's
-// units of usage.
+// the start of one to the start of the next counts as one read's cost. ledger.stet explains debts
+// and marks.
 
 import ./ledger { rescale }
 import ./requests { Ticket }
 import ./units { Weight }
 
-// The group's debt above `start` is the latest read's cost, and it owes `kept` whatever that is.
-// Both are 0 unless all its holds are spared reads, so that any other hold counts in full.
+// `kept` and `start` are marks. The group's debt above `start` is the latest read's cost, and it
+// owes `kept` whatever that is. Both are 0 unless all its holds are spared reads, so that any other
+// hold counts in full.
 type Reader { spared_reads: Size = 0, kept: i128 = 0, start: i128 = 0 }
 
 // These reach only as far as they've been needed. `serials` is indexed by tickets' slots.
@@ -46,7 +47,7 @@ pub fn Spares.end_hold(edit self, ticket: Ticket, group: Size, holds: Size, debt
   owed
 }
 
-// Records that some of a holder's debt was waived. The latest read's cost goes first.
+// Lowers a holder's marks to its debt, once some has been waived.
 pub fn Spares.note_waiver(edit self, group: Size, debt: i128) {
   if not @has_read(group) { return }
 
@@ -54,7 +55,7 @@ pub fn Spares.note_waiver(edit self, group: Size, debt: i128) {
   (reader.kept, reader.start) = (min(reader.kept, debt), min(reader.start, debt))
 }
 
-// Keeps each part of a group's debt at the same ticks of holding, for its new weight.
+// Rescales a group's marks for its new weight.
 pub fn Spares.set_weight(edit self, group: Size, from: Weight, to: Weight) {
   if not @has_read(group) { return }
 
