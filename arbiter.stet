@@ -3,7 +3,14 @@
 
 pub module
 
-part books, reviews, shortcut, terms, proofs/books
+part books, shortcut, terms, proofs/books
+part books/alarms
+part books/clock
+part books/grants
+part books/lending
+part books/reviews
+part books/tickets
+part books/weights
 
 import ./core/ledger { Ledger, SliceStart, Standing }
 import ./core/line { Entry, Line }

@@ -16,7 +16,7 @@
 //   and what that adds past the limit turns into padding. It keeps the group's place in line, and
 //   is dropped once time passes in the group's turn, or when it leaves.
 // - *Surplus* is the credit beyond `full_credit`. It comes only from being kept waiting, and lasts
-//   until a review cuts it (see reviews.stet) or the group stays away.
+//   until a review cuts it (see books/reviews.stet) or the group stays away.
 // - *Empty cost* is what a group's empty slices would have added to its usage, had it had no saved
 //   credit and been let off nothing.
 //
