@@ -60,8 +60,7 @@ fn Books.start_turn(edit self, request: Request, is_spared: Bool) {
   claim @ledger.standing(request.group) == Standing { ..before, holds: before.holds + 1 }
   claim @ledger.differs_in(old @ledger, request.group) and @has_writer == (request.mode == :write)
   claim @loans.lent_to == (old @loans).lent_to
-  claim @group_count() == (old self).group_count()
-    and @ledger.active_groups() == (old @ledger).active_groups()
+  claim @ledger.has_counts_of(old @ledger)
   claim @ledger.par
     == if is_spared or (old self).owns_slice(request.group) {
       (old @ledger).par

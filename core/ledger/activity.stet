@@ -56,9 +56,7 @@ pub fn Ledger.has_writers(self) -> Bool { @open_writes > 0 or @now < @writers_id
 
 // Records that a write has just ended.
 pub fn Ledger.note_writer(edit self) {
-  claim @differs_in(old self, group: -1) and @par == old @par
-  claim @group_count() == (old self).group_count()
-    and @active_groups() == (old self).active_groups()
+  claim @differs_in(old self, group: -1) and @has_totals_of(old self)
   claim @writers_idle_at == @now + @idle_after
 
   @writers_idle_at = @now + @idle_after

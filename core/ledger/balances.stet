@@ -31,8 +31,7 @@ inline fn Ledger.raise_peak(edit self, group: Size) {
 // Raises par to a group's usage, if it's ahead, and so ends its cooling-off period.
 pub fn Ledger.waive_cooling_off(edit self, group: Size) {
   claim @par == max(old @par, @standing(group).usage) and @differs_in(old self, group: -1)
-  claim @group_count() == (old self).group_count()
-    and @active_groups() == (old self).active_groups()
+  claim @has_counts_of(old self)
 
   @par = max(@par, @usage(group))
 }
@@ -98,9 +97,7 @@ pub fn Ledger.spend_credit(edit self, group: Size, ticks: Ticks, up_to: i128) {
     usage: max(before.usage, min(before.usage + before.worth(ticks), up_to)),
   }
 
-  claim @differs_in(old self, group) and @par == old @par
-  claim @group_count() == (old self).group_count()
-    and @active_groups() == (old self).active_groups()
+  claim @differs_in(old self, group) and @has_totals_of(old self)
 
   credit = up_to - @usage(group)
   edit account = @accounts[group]

@@ -15,9 +15,7 @@ pub fn Ledger.set_weight(edit self, group: Size, weight: Weight) {
   }
 
   claim @standing(group).keeps_lead_or_place(before, @par)
-  claim @differs_in(old self, group) and @par == old @par
-  claim @group_count() == (old self).group_count()
-    and @active_groups() == (old self).active_groups()
+  claim @differs_in(old self, group) and @par == old @par and @has_counts_of(old self)
   claim @meter.is_free() == (old @meter).is_free()
   claim @standing(group).padding == before.padding
     or (before.open_requests > 0 and @standing(group).padding <= @lag(group))
@@ -114,9 +112,7 @@ pub fn Ledger.holders_with_padding(self) -> List<Size> {
 pub fn Ledger.drop_padding(edit self, group: Size) {
   spec before = (old self).standing(group)
   claim @standing(group) == Standing { ..before, usage: before.usage + before.padding, padding: 0 }
-  claim @differs_in(old self, group) and @par == old @par
-  claim @group_count() == (old self).group_count()
-    and @active_groups() == (old self).active_groups()
+  claim @differs_in(old self, group) and @has_totals_of(old self)
 
   @accounts[group].usage += @paddings.swap_remove(group) else 0
 }

@@ -108,11 +108,14 @@ pub spec fn Ledger.has_gained_no_surplus(self, earlier: Ledger, group: Int) -> B
   @lag(group) <= max(earlier.lag(group), standing.padding + standing.worth(@max_credit))
 }
 
+// Whether there are as many groups as in `earlier`, and as many active ones.
+pub spec fn Ledger.has_counts_of(self, earlier: Ledger) -> Bool {
+  @group_count() == earlier.group_count() and @active_groups() == earlier.active_groups()
+}
+
+// The same, and with the same par, holds and charges too.
 pub spec fn Ledger.has_totals_of(self, earlier: Ledger) -> Bool {
-  @par == earlier.par
-    and identical(@meter, earlier.meter)
-    and @group_count() == earlier.group_count()
-    and @active_groups() == earlier.active_groups()
+  @has_counts_of(earlier) and @par == earlier.par and identical(@meter, earlier.meter)
 }
 
 pub spec fn Ledger.has_options_of(self, earlier: Ledger) -> Bool {
@@ -162,8 +165,7 @@ pub spec fn Ledger.has_changed_holds(self, earlier: Ledger, group: Int, change: 
   @standing(group) == Standing { ..before, holds: before.holds + change }
     and @differs_in(earlier, group)
     and @par == earlier.par
-    and @group_count() == earlier.group_count()
-    and @active_groups() == earlier.active_groups()
+    and @has_counts_of(earlier)
 }
 
 // Whether accounts have only turned idle since `earlier`, each of which was due to by `now`.
