@@ -1,31 +1,9 @@
 import cores
 import sim
+import ./support/room { Occupants, Room }
+import ./support/timing { time_of }
 
-with Locks = provider()
-
-// Stands for the data that a lock protects, and notices if a writer overlaps anyone.
-locked port Room = Occupants { enter, leave, visits, most_inside }
-
-type Occupants { inside: Int = 0, writers: Int = 0, entered: Int = 0, peak: Int = 0 }
-
-fn Occupants.enter(edit self, mode: Mode) {
-  @inside += 1
-  @entered += 1
-  if mode == :write { @writers += 1 }
-  @peak = max(@peak, @inside)
-  expect @writers == 0 or @inside == 1
-}
-
-fn Occupants.leave(edit self, mode: Mode) {
-  @inside -= 1
-  if mode == :write { @writers -= 1 }
-}
-
-fn Occupants.visits(self) -> Int { @entered }
-
-fn Occupants.most_inside(self) -> Int { @peak }
-
-with Room = Occupants {}
+with Locks = provider(), Room = Occupants {}
 
 fn Lock.visit(self, group: Group, mode: Mode, length: Duration, timeout: Duration = forever) {
   match mode {
@@ -38,12 +16,6 @@ fn stay(mode: Mode, length: Duration) {
   Room.enter(mode)
   _ = tasks.sleep(length)
   Room.leave(mode)
-}
-
-fn time_of<E>(work: fn() fails E) -> Duration fails E {
-  start = Clock.monotonic()
-  work()
-  Clock.monotonic() - start
 }
 
 fn after<R: Any, E>(delay: Duration, work: fn() -> R fails E) -> R fails E {

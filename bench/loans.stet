@@ -3,6 +3,7 @@
 
 import cores
 import fairlock { Group, Lock, Locks }
+import ../support/timing { compute_for }
 
 const run_length = 3s
 const row_length = 100us
@@ -16,16 +17,11 @@ data User {
   gives_way: Bool = false,
 }
 
-fn work_for(length: Duration) {
-  start = Clock.monotonic()
-  while Clock.monotonic() - start < length {}
-}
-
 fn User.work(self, lock: Lock, group: Group) {
-  if not @gives_way { return work_for(@hold) }
+  if not @gives_way { return compute_for(@hold) }
 
   for _ in 0..@hold.micros() / row_length.micros() {
-    work_for(row_length)
+    compute_for(row_length)
     if lock.should_give_way(group) { return }
   }
 }

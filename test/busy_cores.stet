@@ -4,6 +4,7 @@
 import cores
 import fairlock { Group, Lock, Locks }
 import tasks { CancelReason }
+import ../support/timing { compute_until }
 
 const busy_for = 500ms
 
@@ -22,23 +23,19 @@ fn Stamp.noted(self) -> Duration { @time }
 // Times are from a start that leaves the cores long enough to get going.
 fn new_start() -> MonotonicTime { Clock.monotonic() + 20ms }
 
-fn compute_until(start: MonotonicTime, time: Duration) {
-  while Clock.monotonic() < start + time {}
-}
-
 // Some readers get in line, and then another task on their core computes.
 fn read_on_busy_core(lock: Lock, group: Group, readers: Int, start: MonotonicTime) {
   _ = tasks.all(
     () => tasks.each_index(readers, _ => lock.read(group, () => {})),
     () => {
       _ = tasks.sleep(50us)
-      compute_until(start, busy_for)
+      compute_until(start + busy_for)
     },
   )
 }
 
 fn read_on_idle_core(lock: Lock, group: Group, start: MonotonicTime, asks_at: Duration) {
-  compute_until(start, asks_at)
+  compute_until(start + asks_at)
   lock.read(group, () => Entry.note(Clock.monotonic() - start))
 }
 
@@ -49,11 +46,11 @@ fn after_write() {
   start = new_start()
   cores.each(3, core => match core {
     0 => {
-      compute_until(start, 0s)
-      lock.write(groups[0], () => compute_until(start, 1ms))
+      compute_until(start)
+      lock.write(groups[0], () => compute_until(start + 1ms))
     }
     1 => {
-      compute_until(start, 200us)
+      compute_until(start + 200us)
       read_on_busy_core(lock, groups[1], readers: 1, start)
     }
     else => read_on_idle_core(lock, groups[2], start, asks_at: 600us)
@@ -66,9 +63,9 @@ fn after_cooling_off() {
   (desk, export_job) = (lock.add_group("desk", weight: 3), lock.add_group("export"))
   start = new_start()
   cores.each(2, core => if core == 0 {
-    compute_until(start, 0s)
+    compute_until(start)
     lock.write(desk, () => {})
-    lock.write(export_job, () => compute_until(start, 20ms))
+    lock.write(export_job, () => compute_until(start + 20ms))
     read_on_busy_core(lock, export_job, readers: 1, start)
   } else {
     read_on_idle_core(lock, export_job, start, asks_at: 30ms)
@@ -82,7 +79,7 @@ fn behind_crowds() {
   groups = ["W", "A", "B", "C"].map(name => lock.add_group(name))
   start = new_start()
   cores.each(3, core => if core < 2 {
-    compute_until(start, 1ms)
+    compute_until(start + 1ms)
     read_on_busy_core(lock, groups[1 + core], readers: 1000, start)
   } else {
     _ = tasks.all(

@@ -6,17 +6,12 @@
 import fairlock { Lock, Locks, Options }
 import random
 import tasks { CancelReason }
+import ../support/timing { time_of }
 
 const tries = 200
 
 // How much later than a plain sleep a wait may end.
 const margin = 150us
-
-fn time_of<E>(work: fn() fails E) -> Duration fails E {
-  start = Clock.monotonic()
-  work()
-  Clock.monotonic() - start
-}
 
 // `measure` returns how long it took for something that was due after `length`.
 fn check(name: Str, length: Duration, measure: fn() -> Duration fails CancelReason) {

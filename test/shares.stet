@@ -4,16 +4,12 @@
 
 import cores
 import fairlock { Lock, Locks }
+import ../support/timing { compute_for }
 
 const run_length = 1s
 
 // A busy machine can keep the desk from asking, so one good run is enough.
 const tries = 10
-
-fn work_for(length: Duration) {
-  start = Clock.monotonic()
-  while Clock.monotonic() - start < length {}
-}
 
 // Returns the part of the run for which the desk held the lock.
 fn desk_percent() -> Int {
@@ -22,7 +18,7 @@ fn desk_percent() -> Int {
   start = Clock.monotonic()
   cores.each(users.size, user => {
     (group, length) = users[user]
-    while Clock.monotonic() - start < run_length { lock.write(group, () => work_for(length)) }
+    while Clock.monotonic() - start < run_length { lock.write(group, () => compute_for(length)) }
   })
 
   lock.report().groups[1].held * 100 / run_length

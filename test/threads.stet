@@ -5,35 +5,19 @@ import cores
 import fairlock { Group, Lock, Locks, Options }
 import random
 import tasks
+import fairlock/arbiter { Mode }
+import ../support/room { Occupants, Room }
 
 const threads = 4
 
-locked port Room = Occupants { enter, leave, visits }
-
-type Occupants { inside: Int = 0, writers: Int = 0, entered: Int = 0 }
-
-fn Occupants.enter(edit self, is_writer: Bool) {
-  @inside += 1
-  @entered += 1
-  @writers += Int(is_writer)
-  if @writers > 0 and @inside > 1 { panic("a writer overlapped someone") }
-}
-
-fn Occupants.leave(edit self, is_writer: Bool) {
-  @inside -= 1
-  @writers -= Int(is_writer)
-}
-
-fn Occupants.visits(self) -> Int { @entered }
-
-fn stay(lock: Lock, group: Group, is_writer: Bool, length: Duration) {
-  Room.enter(is_writer)
+fn stay(lock: Lock, group: Group, mode: Mode, length: Duration) {
+  Room.enter(mode)
   if length > 0s {
     _ = Timer.sleep(length / 2)
     if not lock.should_give_way(group) { _ = Timer.sleep(length / 2) }
   }
 
-  Room.leave(is_writer)
+  Room.leave(mode)
 }
 
 // Makes one visit of a random kind, and returns false if it chose to give up waiting.
@@ -44,9 +28,9 @@ fn visit(lock: Lock, groups: [Group], may_sleep: Bool, edit rng: random.Rng) -> 
   timeout = if is_patient { forever } else { rng.below(300) * 1us }
   {
     if rng.below(3) == 0 {
-      lock.write(group, timeout, () => stay(lock, group, true, length))
+      lock.write(group, timeout, () => stay(lock, group, :write, length))
     } else {
-      lock.read(group, timeout, () => stay(lock, group, false, length))
+      lock.read(group, timeout, () => stay(lock, group, :read, length))
     }
   } catch reason {
     if is_patient or reason != :timed_out { panic("a caller was turned away: {reason}") }
