@@ -1,4 +1,5 @@
 import random
+import ./core/ledger { full_tick }
 import ./tests/workload { Run, Worker, never_again }
 
 const export_job = 0
@@ -273,7 +274,7 @@ fn credit_used(expects_lateness: Bool, is_export_ahead: Bool, woken_at: Ticks) -
 
   before = arbiter.books.ledger.usage(desk)
   arbiter.advance(woken_at)
-  Int((arbiter.books.ledger.usage(desk) - before) / 219_060_189_739_591_200)
+  Int((arbiter.books.ledger.usage(desk) - before) / full_tick)
 }
 
 test credit_used {
@@ -305,9 +306,9 @@ test "the largest debt can go between the lightest and the heaviest weights" {
   expect arbiter.follow_alarms(again) == last and arbiter.total_held() == last - 1
 }
 
-// The credit that a group could use, in ticks of holding.
-fn Books.credit(self, group: Size) -> Int {
-  Int(-@ledger.debt(group) / (219_060_189_739_591_200 / @ledger.weight(group)))
+// No weight changes here, so a group's lag is all credit.
+fn Books.credit_in_ticks(self, group: Size) -> Int {
+  Int(-@ledger.debt(group) / (full_tick / @ledger.weight(group)))
 }
 
 // Whether another group is what keeps a waiting group out: it holds the lock, owns the slice, or is
@@ -326,8 +327,8 @@ fn Books.tick_and_check_credit(edit self) {
   for group in 0..@ledger.group_count() {
     if @ledger.open_requests(group) == 0 { continue }
 
-    limit = max(before.credit(group), @ledger.max_credit)
-    expect @credit(group) <= limit + Int(before.is_kept_waiting(group))
+    limit = max(before.credit_in_ticks(group), @ledger.max_credit)
+    expect @credit_in_ticks(group) <= limit + Int(before.is_kept_waiting(group))
   }
 }
 

@@ -2,6 +2,7 @@ import cores
 import sim
 import ./support/room { Occupants, Room }
 import ./support/timing { time_of }
+import ./tests/inputs { WeightUpTo3 }
 
 with Locks = provider(), Room = Occupants {}
 
@@ -690,13 +691,11 @@ test "on several cores, a writer overlaps nobody and every patient caller is ser
   expect lock.visit(desk, :write, 0s, timeout: 1s) succeeds
 }
 
-type SmallWeight = Int where 1 <= it <= 3
-
 type Errand =
   | pause(Millis)
-  | add_group(SmallWeight, Bool)
+  | add_group(WeightUpTo3, Bool)
   | visit(u8, Mode, Millis)
-  | set_weight(u8, SmallWeight)
+  | set_weight(u8, WeightUpTo3)
 
 // Runs errands one after another, and returns how long each took.
 fn run_errands(errands: [Errand], options: Options, is_watched: Bool) -> List<Duration> {

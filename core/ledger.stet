@@ -35,7 +35,7 @@ import ./units { Mode, Ticks, Weight }
 
 // What one tick adds to the usage of a group of weight 1. Every number up to 42 divides it, so
 // small weights need no rounding, and the largest weight loses under one part in 10^11.
-const full_tick = 219_060_189_739_591_200
+pub const full_tick = 219_060_189_739_591_200
 
 type Account {
   weight: Weight,

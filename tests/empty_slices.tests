@@ -58,7 +58,7 @@ type SliceLength = Int where 10 <= it <= 100
 type Credit = Int where 0 <= it <= 100
 type IdleAfter = Int where 0 <= it <= 1000
 type DeskWeight = Int where 1 <= it <= 12
-type Desks = List<DeskWeight> where 1 <= it.size <= 2
+type DeskWeights = List<DeskWeight> where 1 <= it.size <= 2
 
 // A poller holds the lock for `percent` of a slice.
 data Poller {
@@ -70,7 +70,7 @@ data Poller {
 type Pollers = List<Poller> where 1 <= it.size <= 4
 
 // The desks come first, and are busy. The pollers stop asking at `stops_at`.
-fn mixed(options: Options, desks: Desks, pollers: Pollers, stops_at: Int) -> Run {
+fn mixed(options: Options, desks: DeskWeights, pollers: Pollers, stops_at: Int) -> Run {
   var workers = List.filled_by(desks.size, group => Worker { group, hold: 10, is_busy: true })
   for Poller { percent, pause, .. } in pollers {
     hold = options.slice * percent / 100
@@ -89,7 +89,7 @@ test "busy groups get their shares, however little the others use their slices" 
   slice: SliceLength,
   max_credit: Credit,
   idle_after: IdleAfter,
-  desks: Desks,
+  desks: DeskWeights,
   pollers: Pollers,
 ) {
   set_time_limit(120s)

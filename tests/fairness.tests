@@ -2,13 +2,13 @@
 // version, these tests know nothing of how the arbiter decides.
 
 import ../arbiter { Mode, Weight }
+import ./inputs { WeightUpTo3, WeightUpTo9 }
 import ./workload { Run, Worker, options }
 
-type SmallWeight = Int where 1 <= it <= 9
-type Length = Int where 5 <= it <= 500
+type TicksUpTo500 = Int where 5 <= it <= 500
 
 test "busy groups get their weights' shares, however long their holds are" (
-  groups: [(SmallWeight, Length); 3],
+  groups: [(WeightUpTo9, TicksUpTo500); 3],
 ) {
   weights = groups.map(((weight, _)) => Weight(weight))
   var run = Run.new(weights, List.filled_by(3, group => Worker { group, hold: groups[group].1 }))
@@ -55,13 +55,13 @@ test "a group that's back from a long rest can't shut the others out" {
   expect run.longest_wait(0) <= 2 * (options.max_credit + options.slice)
 }
 
-test "a group that has the lock to itself never waits" (hold: Length, pause: u8, mode: Mode) {
+test "a group that has the lock to itself never waits" (hold: TicksUpTo500, pause: u8, mode: Mode) {
   var run = Run.new([1, 9], [Worker { group: 0, hold, pause, mode }])
   run.until(20_000)
   expect run.longest_wait(0) == 0
 }
 
-test "readers never wait if nobody writes" (groups: [(SmallWeight, Length, u8); 3]) {
+test "readers never wait if nobody writes" (groups: [(WeightUpTo9, TicksUpTo500, u8); 3]) {
   readers = List.filled_by(3, group => {
     Worker { group, hold: groups[group].1, pause: groups[group].2, mode: :read }
   })
@@ -80,9 +80,9 @@ test "readers that always overlap don't starve a writer, even one who comes late
   for group in 0..3 { expect run.longest_wait(group) <= 1000 }
 }
 
-data Habit { group: Int where 0 <= it < 3, hold: Length, pause: u16, mode: Mode }
+data Habit { group: Int where 0 <= it < 3, hold: TicksUpTo500, pause: u16, mode: Mode }
 
-test "no mix of workers starves a group" (weights: [SmallWeight; 3], habits: [Habit; 5]) {
+test "no mix of workers starves a group" (weights: [WeightUpTo9; 3], habits: [Habit; 5]) {
   workers = habits.map(Habit { group, hold, pause, mode } => Worker { group, hold, pause, mode })
   var run = Run.new(weights.map(weight => Weight(weight)), workers, borrowers: each(0, 2))
   run.until(200_000)
@@ -96,7 +96,7 @@ test "no mix of workers starves a group" (weights: [SmallWeight; 3], habits: [Ha
 
 type BriefLength = Int where 1 <= it <= 2 * options.slice
 
-data Regular { weight: Int where 1 <= it <= 3, hold: BriefLength, pause: BriefLength, mode: Mode }
+data Regular { weight: WeightUpTo3, hold: BriefLength, pause: BriefLength, mode: Mode }
 
 test "a newcomer of any weight waits only for what the others can be owed" (
   regulars: [Regular; 3],
@@ -121,7 +121,7 @@ test "a newcomer of any weight waits only for what the others can be owed" (
 }
 
 test "once the writers have gone no reader waits, however far ahead its group is" (
-  groups: [(SmallWeight, Length, u8); 3],
+  groups: [(WeightUpTo9, TicksUpTo500, u8); 3],
   debt: u16,
 ) {
   readers = List.filled_by(3, group => {
@@ -138,7 +138,9 @@ test "once the writers have gone no reader waits, however far ahead its group is
 }
 
 // No worker here ever gives way.
-test "borrowers can't keep a busy group from its share" (groups: [(SmallWeight, Length, Mode); 3]) {
+test "borrowers can't keep a busy group from its share" (
+  groups: [(WeightUpTo9, TicksUpTo500, Mode); 3],
+) {
   set_time_limit(120s)
   weights = groups.map(((weight, _, _)) => Weight(weight))
   workers = List.filled_by(3, group => {
@@ -156,10 +158,10 @@ test "borrowers can't keep a busy group from its share" (groups: [(SmallWeight, 
 type ThreadCount = Int where 1 <= it <= 3
 
 test "a borrower's time after recalls stays within its share, however the desk pauses" (
-  weights: [SmallWeight; 2],
-  long: Length,
+  weights: [WeightUpTo9; 2],
+  long: TicksUpTo500,
   brief: BriefLength,
-  pause: Length,
+  pause: TicksUpTo500,
   mode: Mode,
   threads: ThreadCount,
 ) {
@@ -186,7 +188,7 @@ test "a busy borrower uses the time that a far weightier group leaves idle" {
 }
 
 test "busy groups get the shares of their new weights, from the moment of the change" (
-  groups: [(SmallWeight, SmallWeight, Length); 3],
+  groups: [(WeightUpTo9, WeightUpTo9, TicksUpTo500); 3],
 ) {
   set_time_limit(120s)
   workers = List.filled_by(3, group => Worker { group, hold: groups[group].2 })

@@ -1,15 +1,14 @@
 // Exact answers for the long waits and the short shares that README.md warns of.
 
-import ../arbiter { Options, Weight }
+import ../arbiter { Weight }
+import ./inputs { case_options }
 import ./workload { Run, Worker, never_again }
-
-const options = Options { slice: 10, max_credit: 50, idle_after: 1000, linger: 0 }
 
 // Two desks are busy. An export asks at 5, and writes once, for 2,000.
 fn newcomer_granted_after_export(comes_at: Int) -> Int {
   desks = List.filled_by(2, group => Worker { group, hold: 10, is_busy: true })
   export_job = Worker { group: 2, hold: 2000, pause: never_again, starts_at: 5 }
-  var run = Run.new([3, 3, 1], desks + [export_job], chosen: options)
+  var run = Run.new([3, 3, 1], desks + [export_job], chosen: case_options)
   run.until(comes_at)
   comes_at + run.wait_of_newcomer(3)
 }
@@ -23,7 +22,7 @@ test newcomer_granted_after_export {
 test "a busy group doesn't stay owed for holds that others paid for from saved credit" {
   desk = Worker { group: 0, hold: 10, is_busy: true }
   others = [1, 2, 3].map(group => Worker { group, hold: 50, period: 1000, starts_at: 1000 })
-  var run = Run.new([10, 1, 1, 1], [desk] + others, chosen: options)
+  var run = Run.new([10, 1, 1, 1], [desk] + others, chosen: case_options)
   run.until(100_000)
   expect (run.held(0) + 500) / 1000 == 71
 }
@@ -36,7 +35,7 @@ fn newcomer_granted_after_new_weights(weights: [Weight]) -> Int {
     Worker { group: 0, hold: 10, is_busy: true, starts_at: 1000 },
   ]
 
-  var run = Run.new([1, 1], workers, chosen: options)
+  var run = Run.new([1, 1], workers, chosen: case_options)
   run.until(2000)
   for weight in weights { run.set_weight(0, weight) }
   2000 + run.wait_of_newcomer(1)
@@ -50,7 +49,7 @@ test newcomer_granted_after_new_weights {
 test "a weighty group that hardly uses the lock keeps a light one off it" {
   (admin, desk) = (0, 1)
   workers = [Worker { group: admin, hold: 0, period: 900 }, Worker { group: desk, hold: 30 }]
-  var run = Run.new([40, 1], workers, chosen: options)
+  var run = Run.new([40, 1], workers, chosen: case_options)
   run.until(1230)
   expect run.busy_ticks == 30
   run.until(1231)
@@ -60,7 +59,7 @@ test "a weighty group that hardly uses the lock keeps a light one off it" {
 test "a weighty group waits until light ones have used up their credit" {
   light = List.filled_by(5, group => Worker { group, hold: 10, is_busy: true, starts_at: 1000 })
   weighty = Worker { group: 5, hold: 0, pause: never_again, starts_at: 1000 }
-  var run = Run.new([1, 1, 1, 1, 1, 100], light + [weighty], chosen: options)
+  var run = Run.new([1, 1, 1, 1, 1, 100], light + [weighty], chosen: case_options)
   run.until(2000)
   expect run.longest_wait(5) == 1250 - 1000
 }

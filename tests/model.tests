@@ -2,11 +2,10 @@
 
 import random
 import ../arbiter { Arbiter, Mode, Options, Ticket }
+import ./inputs { WeightUpTo3 }
 import ./plain { Plain, parts }
 
 type Few = Int where 0 <= it <= 12
-
-type SmallWeight = Int where 1 <= it <= 3
 
 // A u8 picks a group, or one of the open requests.
 type Call =
@@ -15,7 +14,7 @@ type Call =
   | release_again(u8)
   | advance
   | add_group
-  | set_weight(u8, SmallWeight)
+  | set_weight(u8, WeightUpTo3)
 
 // The call is made after `ticks` have passed.
 data Step { ticks: Few, call: Call }

@@ -1,9 +1,8 @@
 // Long workloads in which nobody may be kept waiting for more than the others are rightly owed.
 
 import ../arbiter { Mode, Options, Weight }
+import ./inputs { WeightUpTo4, case_options }
 import ./workload { Run, Worker, never_again }
-
-const options = Options { slice: 10, max_credit: 50, idle_after: 1000, linger: 0 }
 
 fn poller(group: Size) -> Worker { Worker { group, hold: 0, pause: 500 } }
 
@@ -11,19 +10,18 @@ test "a group that had the lock to itself, and was slow to wake, doesn't shut ou
   (weight, has_poller, comes_at) = each((1, false, 10_000), (1, false, 50_000), (100, true, 10_000))
   var workers: List<Worker> = [Worker { group: 0, hold: 1, is_busy: true }]
   if has_poller { workers.push(poller(1)) }
-  var run = Run { ..Run.new([weight, 1], workers, chosen: options), lateness: 3 }
+  var run = Run { ..Run.new([weight, 1], workers, chosen: case_options), lateness: 3 }
   run.until(comes_at)
   expect run.wait_of_newcomer(weight) <= 100
 }
 
-type SmallWeight = Int where 1 <= it <= 4
-type Weights = List<SmallWeight> where 1 <= it.size <= 3
-type Brief = Int where 1 <= it <= options.slice
+type Weights = List<WeightUpTo4> where 1 <= it.size <= 3
+type Brief = Int where 1 <= it <= case_options.slice
 
 // Each group is busy with writes of the same length.
 fn slow_to_wake(weights: Weights, hold: Brief, lateness: Brief) -> Run {
   workers = List.filled_by(weights.size, group => Worker { group, hold, is_busy: true })
-  Run { ..Run.new(weights.map(weight => Weight(weight)), workers, chosen: options), lateness }
+  Run { ..Run.new(weights.map(weight => Weight(weight)), workers, chosen: case_options), lateness }
 }
 
 test "busy groups that are slow to wake don't come to be owed more and more" (
@@ -37,8 +35,8 @@ test "busy groups that are slow to wake don't come to be owed more and more" (
 
   // A group can be as far behind in line as the lightest one's credit and a turn would put it. Each
   // of its turns lasts for up to `turn`, and counts for a slice at least.
-  turn = options.slice + hold + lateness
-  turns = weights.sum() * (options.max_credit + turn) / options.slice + weights.size
+  turn = case_options.slice + hold + lateness
+  turns = weights.sum() * (case_options.max_credit + turn) / case_options.slice + weights.size
   expect run.wait_of_newcomer(1) <= turns * turn
 }
 
@@ -66,7 +64,7 @@ fn with_export(weights: [Weight], rest: Int) -> Run {
   ]
 
   if weights.size > 2 { workers.push(poller(2)) }
-  Run.new(weights, workers, chosen: options)
+  Run.new(weights, workers, chosen: case_options)
 }
 
 test "a busy group that was once kept waiting doesn't stay owed for it" {
@@ -93,7 +91,7 @@ test "an export that pauses gets no more than its share" {
     Worker { group: export_job, hold: 500, pause: 250 },
   ]
 
-  var run = Run.new([1, 1], workers, chosen: options)
+  var run = Run.new([1, 1], workers, chosen: case_options)
   run.until(100_000)
   expect 49_000 <= run.held(export_job) <= 51_000
 }
@@ -102,7 +100,7 @@ test "an export that pauses gets no more than its share" {
 fn with_desks(desks: [Weight], rest: Int) -> Run {
   busy = List.filled_by(desks.size, group => Worker { group, hold: 10, is_busy: true })
   long = Worker { group: desks.size, hold: 2000, pause: rest, starts_at: 5 }
-  Run.new(desks + [1], busy + [long], chosen: options)
+  Run.new(desks + [1], busy + [long], chosen: case_options)
 }
 
 fn wait_behind_desks(desks: List<Weight>, weight: Weight, comes_at: Int) -> Int {
@@ -125,7 +123,7 @@ test "a group that joined the line late doesn't keep the desks owed" {
   run.until(12_750)
 
   // Each of the three has its credit and a slice, and one more turn before the next review.
-  expect run.wait_of_newcomer(3) <= 3 * (options.max_credit + 2 * options.slice)
+  expect run.wait_of_newcomer(3) <= 3 * (case_options.max_credit + 2 * case_options.slice)
 }
 
 test "a well-rested export doesn't wait longer each time that it runs beside two desks" {
@@ -145,19 +143,19 @@ test "an export that doesn't rest waits until both desks have had their shares" 
 test "an export that pauses gets no more than its share beside two desks" {
   desks = List.filled_by(2, group => Worker { group, hold: 10, is_busy: true })
   var run =
-    Run.new([1, 1, 1], desks + [Worker { group: 2, hold: 500, pause: 250 }], chosen: options)
+    Run.new([1, 1, 1], desks + [Worker { group: 2, hold: 500, pause: 250 }], chosen: case_options)
   run.until(100_000)
   expect 32_000 <= run.held(2) <= 35_000
 }
 
-type Length = Int where 1 <= it <= 3000
+type TicksUpTo3000 = Int where 1 <= it <= 3000
 
 // The desk's two threads overlap if they read, and so does a third group's reader. The export may
 // get a new weight while it's in debt.
 test "once a long hold has been made up for, nobody is still owed for it" (
-  weights: [SmallWeight; 3],
-  long: Length,
-  hold: Length,
+  weights: [WeightUpTo4; 3],
+  long: TicksUpTo3000,
+  hold: TicksUpTo3000,
   mode: Mode,
   new_weight: Weight,
 ) {
@@ -172,37 +170,38 @@ test "once a long hold has been made up for, nobody is still owed for it" (
     workers.push(Worker { group: 2, hold: 70, mode, starts_at: 1 })
   }
 
-  var run = Run.new(weights.map(weight => Weight(weight)), workers, chosen: options)
-  run.until(long + options.idle_after + 1)
+  var run = Run.new(weights.map(weight => Weight(weight)), workers, chosen: case_options)
+  run.until(long + case_options.idle_after + 1)
   run.set_weight(export_job, new_weight)
 
   // No debt takes longer than this to wear off, even at weight 1.
-  run.until(9 * long + 2 * options.idle_after)
-  expect run.wait_of_newcomer(1) <= 2 * (options.max_credit + options.slice) + 2 * max(hold, 70)
+  run.until(9 * long + 2 * case_options.idle_after)
+  expect run.wait_of_newcomer(1)
+    <= 2 * (case_options.max_credit + case_options.slice) + 2 * max(hold, 70)
 }
 
 // The second desk's holds may be as long as the export's, so it often owes the first a long turn as
 // their credit is cut.
 test "what busy groups owe one another outlasts what they're owed for an old hold" (
-  weights: [SmallWeight; 2],
-  hold: Length,
-  long: Length,
+  weights: [WeightUpTo4; 2],
+  hold: TicksUpTo3000,
+  long: TicksUpTo3000,
 ) {
   set_time_limit(120s)
-  rest = 10 * (long + hold + options.idle_after)
+  rest = 10 * (long + hold + case_options.idle_after)
   workers = [
     Worker { group: 0, hold: 10, is_busy: true },
     Worker { group: 1, hold, is_busy: true },
     Worker { group: 2, hold: long, pause: rest, starts_at: 5 },
   ]
 
-  var run = Run.new([weights[0], weights[1], 1], workers, chosen: options)
+  var run = Run.new([weights[0], weights[1], 1], workers, chosen: case_options)
   run.until(4 * rest)
 
   // Each time that the export comes, the first desk's turn can be cut short to let it in.
   lead = run.held(1) * weights[0] / weights[1] - run.held(0)
-  turn = (hold + options.slice) * weights[0] / weights[1]
-  expect lead.abs() <= turn + 4 * weights.sum() * (options.max_credit + options.slice)
+  turn = (hold + case_options.slice) * weights[0] / weights[1]
+  expect lead.abs() <= turn + 4 * weights.sum() * (case_options.max_credit + case_options.slice)
 }
 
 test "a reader that was often spared isn't shut out for all of it once writes are frequent" {
