@@ -2,6 +2,7 @@
 // at no other time.
 
 import ../arbiter { Alarm, Arbiter, GroupReport, Mode, Options, Ticket, Ticks, Weight }
+import ./inputs { case_options }
 
 const a = 0
 const b = 1
@@ -11,22 +12,22 @@ const d = 3
 // `grants` has the time at which each ticket, by its serial number, got the lock.
 type Timeline { arbiter: Arbiter, grants: Map<Int, Ticks> = Map() }
 
-fn Timeline.new(linger: Ticks?, weights: [Weight] = [1, 1, 1]) -> Timeline {
-  var options = Options { slice: 10, max_credit: 50, idle_after: 100 }
-  if linger is some(ticks) { options.linger = ticks }
+// A is the only group that may be a borrower.
+fn Timeline.new(
+  weights: [Weight],
+  options: Options = case_options,
+  is_borrower: Bool = false,
+) -> Timeline {
   var arbiter = Arbiter.new(options)
-  for weight in weights { _ = arbiter.add_group(weight) }
+  for group, weight in weights { _ = arbiter.add_group(weight, is_borrower and group == a) }
   Timeline { arbiter }
 }
 
-// A has weight 1, and is the only group that may be a borrower.
-fn Timeline.for_loans(others: [Weight], is_borrower: Bool = true, linger: Ticks? = 0) -> Timeline {
-  var options = Options { slice: 10, max_credit: 50, idle_after: 1000 }
+// With none, `linger` is left at its default.
+fn lingering(linger: Ticks?, idle_after: Ticks = 100) -> Options {
+  var options = Options { slice: 10, max_credit: 50, idle_after }
   if linger is some(ticks) { options.linger = ticks }
-  var arbiter = Arbiter.new(options)
-  _ = arbiter.add_group(1, is_borrower)
-  for weight in others { _ = arbiter.add_group(weight) }
-  Timeline { arbiter }
+  options
 }
 
 fn Timeline.note_grants(edit self) {
@@ -90,7 +91,7 @@ fn Timeline.told_at(edit self, at: Ticks) -> List<Int> {
 
 // A writes from 0 to 4, and B asks to write at 1.
 fn after_first_write(linger: Ticks?) -> (Timeline, Ticket) {
-  var timeline = Timeline.new(linger)
+  var timeline = Timeline.new([1, 1, 1], lingering(linger))
   first = timeline.ask(a, :write, 0)
   waiter = timeline.ask(b, :write, 1)
   timeline.release(first, 4)
@@ -128,7 +129,7 @@ test "an owner that's back after exactly linger is too late" {
 }
 
 test "an owner that still has a caller waiting hasn't gone" {
-  var timeline = Timeline.new(linger: 0)
+  var timeline = Timeline.new([1, 1, 1], lingering(0))
   first = timeline.ask(a, :write, 0)
   waiter = timeline.ask(b, :write, 1)
   second = timeline.ask(a, :write, 2)
@@ -138,7 +139,7 @@ test "an owner that still has a caller waiting hasn't gone" {
 }
 
 test "linger is timed from the owner's last request, even one that's given up" {
-  var timeline = Timeline.new(linger: 3)
+  var timeline = Timeline.new([1, 1, 1], lingering(3))
   first = timeline.ask(a, :read, 0)
   other = timeline.ask(c, :read, 0)
   timeline.release(first, 1)
@@ -149,7 +150,7 @@ test "linger is timed from the owner's last request, even one that's given up" {
 }
 
 fn handover_after_readers(linger: Ticks?) -> Ticks? {
-  var timeline = Timeline.new(linger)
+  var timeline = Timeline.new([1, 1, 1], lingering(linger))
   first = timeline.ask(a, :read, 0)
   other = timeline.ask(c, :read, 0)
   timeline.release(first, 1)
@@ -165,7 +166,7 @@ test handover_after_readers {
 }
 
 test "a heavy user still sits out on a free lock" {
-  var timeline = Timeline.new(linger: 3, weights: [1, 3])
+  var timeline = Timeline.new([1, 3], lingering(3))
   timeline.release(timeline.ask(b, :write, 0), 0)
   first = timeline.ask(a, :write, 0)
   timeline.release(first, 23)
@@ -195,7 +196,7 @@ fn Timeline.poll(edit self, from: Ticks, to: Ticks) {
 
 // Beside D, of weight 100, A writes from 10 to 30, and asks to read at 31. This stops at 100.
 fn with_reader_in_debt() -> (Timeline, Ticket) {
-  var timeline = Timeline.new(linger: none, weights: [1, 1, 1, 100])
+  var timeline = Timeline.new([1, 1, 1, 100], lingering(none))
   timeline.poll(0, 0)
   timeline.release(timeline.ask(a, :write, 10), 30)
   reader = timeline.ask(a, :read, 31)
@@ -233,7 +234,7 @@ test "a reader that was spared sits out again while a writer is active" {
 }
 
 test "a holder is told to give way when its slice ends, until the waiter gives up" {
-  var timeline = Timeline.new(linger: none)
+  var timeline = Timeline.new([1, 1, 1], lingering(none))
   _ = timeline.ask(a, each(Mode.all), 0)
   waiter = timeline.ask(b, :write, 1)
   expect timeline.told_at(9) == [] and timeline.told_at(10) == [a]
@@ -243,7 +244,7 @@ test "a holder is told to give way when its slice ends, until the waiter gives u
 }
 
 test "a group isn't told to give way to its own waiter, but another reader is" {
-  var timeline = Timeline.new(linger: none)
+  var timeline = Timeline.new([1, 1, 1], lingering(none))
   _ = timeline.ask(a, :read, 0)
   _ = timeline.ask(c, :read, 0)
   _ = timeline.ask(a, :write, 1)
@@ -253,7 +254,7 @@ test "a group isn't told to give way to its own waiter, but another reader is" {
 
 // B, of weight 3, makes an empty write at 0. A writes from 0 to 20, and then asks again.
 fn after_long_write(mode: Mode, is_borrower: Bool = true) -> (Timeline, Ticket) {
-  var timeline = Timeline.for_loans([3], is_borrower)
+  var timeline = Timeline.new([1, 3], is_borrower: is_borrower)
   timeline.write(b, 0, 0)
   timeline.write(a, 0, 20)
   again = timeline.ask(a, mode, 20)
@@ -350,7 +351,7 @@ test "a borrower's second reader isn't let in beside its loan" {
 // B has weight 2. A and then B make an empty write at 0. C writes until `ends_at`, and then A for
 // 20.
 fn after_two_long_writes(ends_at: Ticks) -> Timeline {
-  var timeline = Timeline.for_loans([2, 1])
+  var timeline = Timeline.new([1, 2, 1], is_borrower: true)
   for group in [a, b] { timeline.write(group, 0, 0) }
   timeline.write(c, 0, ends_at)
   timeline.write(a, ends_at, ends_at + 20)
@@ -382,7 +383,7 @@ test "an alarm recalls a loan when a waiter has finished sitting out" {
 }
 
 test "a loan waits for the end of a slice" {
-  var timeline = Timeline.for_loans([3], linger: none)
+  var timeline = Timeline.new([1, 3], lingering(none, idle_after: 1000), is_borrower: true)
   first = timeline.ask(a, :write, 0)
   waiter = timeline.ask(b, :write, 0)
   expect timeline.told_at(9) == [] and timeline.told_at(10) == [a]
@@ -413,7 +414,7 @@ test "a group that's ahead works off the same ticks at its new share" {
 
 // When A's second write is granted. C has weight 100, and never asks for the lock.
 fn turn_after_new_weight(group: Size, weight: Weight, at: Ticks) -> Ticks? {
-  var timeline = Timeline.for_loans([3, 100], is_borrower: false)
+  var timeline = Timeline.new([1, 3, 100])
   timeline.write(b, 0, 0)
   timeline.write(a, 0, 20)
   again = timeline.ask(a, :write, 20)
@@ -430,7 +431,7 @@ test turn_after_new_weight {
 }
 
 test "a new weight counts from partway through a hold" {
-  var timeline = Timeline.for_loans([3], is_borrower: false)
+  var timeline = Timeline.new([1, 3])
   timeline.write(b, 0, 0)
   first = timeline.ask(a, :write, 0)
   timeline.set_weight(a, 3, at: 8)
@@ -452,7 +453,7 @@ test "a new weight counts from partway through a loan, which goes on" {
 }
 
 test "overlapping readers split only later time by a new weight" {
-  var timeline = Timeline.for_loans([3], is_borrower: false)
+  var timeline = Timeline.new([1, 3])
   readers = [a, b].map(group => timeline.ask(group, :read, 0))
   timeline.set_weight(b, 1, at: 40)
   for reader in readers { timeline.release(reader, 60) }
@@ -461,7 +462,7 @@ test "overlapping readers split only later time by a new weight" {
 }
 
 test "a group that isn't ahead keeps its place in line" {
-  var timeline = Timeline.for_loans([2, 2], is_borrower: false)
+  var timeline = Timeline.new([1, 2, 2])
   timeline.set_weight(a, 2, at: 0)
   timeline.write(b, 0, 4)
   holder = timeline.ask(a, :write, 4)
@@ -492,7 +493,7 @@ type Stage = idle | waiting | given_up | holding | away
 
 // After those stages, A keeps the lock for as long as it can, beside a newcomer of weight 100.
 fn newcomers_turn_after(stage: Stage) -> Ticks? {
-  var timeline = Timeline.for_loans([1], is_borrower: false)
+  var timeline = Timeline.new([1, 1])
   if stage == :idle { timeline.set_weight(a, 100, at: 1000) }
   blocker = timeline.ask(b, :write, 1000)
   first = timeline.ask(a, :write, 1000)
@@ -520,7 +521,7 @@ test "a higher weight doesn't multiply the credit that a group has saved by bein
 }
 
 test "a group with all its credit keeps its place in line, however high its new weight" {
-  var timeline = Timeline.for_loans([1, 1], is_borrower: false)
+  var timeline = Timeline.new([1, 1, 1])
   holder = timeline.ask(c, :write, 1000)
   first = timeline.ask(a, :write, 1000)
   impatient = timeline.ask(a, :write, 1000)
@@ -532,7 +533,7 @@ test "a group with all its credit keeps its place in line, however high its new 
 }
 
 test "a write keeps its place when its group's read ends, since another has given way for it" {
-  var timeline = Timeline.for_loans([1], is_borrower: false)
+  var timeline = Timeline.new([1, 1])
   (other, own) = (timeline.ask(b, :read, 1000), timeline.ask(a, :read, 1000))
   writer = timeline.ask(a, :write, 1020)
   _ = timeline.ask(b, :write, 1020)
@@ -543,7 +544,7 @@ test "a write keeps its place when its group's read ends, since another has give
 }
 
 test "a reader joins as soon as the group before it has lost its padding" {
-  var timeline = Timeline.for_loans([2, 1], is_borrower: false)
+  var timeline = Timeline.new([1, 2, 1])
   _ = timeline.ask(c, :read, 1000)
   _ = timeline.ask(a, :read, 1000)
   _ = timeline.ask(a, :write, 1000)
@@ -555,11 +556,7 @@ test "a reader joins as soon as the group before it has lost its padding" {
 // A's write wins a slice that outlasts `idle_after`, and A reads for all of it while B waits.
 test "a brief wait behind a light reader isn't repaid many times over" {
   weight = each(100, 10_000)
-  var timeline = Timeline {
-    arbiter: Arbiter.new(Options { slice: 100, max_credit: 50, idle_after: 50 }),
-  }
-
-  for each_weight in [1, weight] { _ = timeline.arbiter.add_group(each_weight) }
+  var timeline = Timeline.new([1, weight], Options { slice: 100, max_credit: 50, idle_after: 50 })
   timeline.write(a, 0, 0)
   reader = timeline.ask(a, :read, 0)
   var holder = timeline.ask(b, :read, 0)
@@ -601,11 +598,7 @@ test sitting_out_after_spared_reads {
 }
 
 test "nobody sits out for an empty slice" {
-  var timeline = Timeline {
-    arbiter: Arbiter.new(Options { slice: 100, max_credit: 50, idle_after: 1000 }),
-  }
-
-  for weight in [1, 10] { _ = timeline.arbiter.add_group(weight) }
+  var timeline = Timeline.new([1, 10], Options { slice: 100, max_credit: 50, idle_after: 1000 })
   timeline.write(a, 0, 0)
   waiter = timeline.ask(b, :write, 0)
   timeline.release(waiter, 110)
