@@ -1,7 +1,7 @@
 // Workloads in which light groups win slices and leave them empty, with no `linger` to end those.
 
 import ../arbiter { Options, Weight }
-import ./workload { Run, Worker, never_again }
+import ./workload { Run, Worker, busy_workers, never_again }
 
 const desk = 0
 
@@ -71,7 +71,7 @@ type Pollers = List<Poller> where 1 <= it.size <= 4
 
 // The desks come first, and are busy. The pollers stop asking at `stops_at`.
 fn mixed(options: Options, desks: DeskWeights, pollers: Pollers, stops_at: Int) -> Run {
-  var workers = List.filled_by(desks.size, group => Worker { group, hold: 10, is_busy: true })
+  var workers = busy_workers(desks.size, hold: 10)
   for Poller { percent, pause, .. } in pollers {
     hold = options.slice * percent / 100
     workers.push(Worker { group: workers.size, hold, pause, stops_at })

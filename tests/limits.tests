@@ -1,22 +1,9 @@
-// Exact answers for the long waits and the short shares that README.md warns of.
+// Exact answers for the long waits and the short shares that README.md warns of. The wait after a
+// long hold is in waits.tests.
 
 import ../arbiter { Weight }
 import ./inputs { case_options }
-import ./workload { Run, Worker, never_again }
-
-// Two desks are busy. An export asks at 5, and writes once, for 2,000.
-fn newcomer_granted_after_export(comes_at: Int) -> Int {
-  desks = List.filled_by(2, group => Worker { group, hold: 10, is_busy: true })
-  export_job = Worker { group: 2, hold: 2000, pause: never_again, starts_at: 5 }
-  var run = Run.new([3, 3, 1], desks + [export_job], chosen: case_options)
-  run.until(comes_at)
-  comes_at + run.wait_of_newcomer(3)
-}
-
-test newcomer_granted_after_export {
-  6000   => 7580  // The export is still ahead, so the desks are still owed for its hold.
-  20_000 => 20_100
-}
+import ./workload { Run, Worker, busy_workers, never_again }
 
 // The weights alone would give the desk 77%.
 test "a busy group doesn't stay owed for holds that others paid for from saved credit" {
@@ -57,7 +44,7 @@ test "a weighty group that hardly uses the lock keeps a light one off it" {
 }
 
 test "a weighty group waits until light ones have used up their credit" {
-  light = List.filled_by(5, group => Worker { group, hold: 10, is_busy: true, starts_at: 1000 })
+  light = busy_workers(5, hold: 10, starts_at: 1000)
   weighty = Worker { group: 5, hold: 0, pause: never_again, starts_at: 1000 }
   var run = Run.new([1, 1, 1, 1, 1, 100], light + [weighty], chosen: case_options)
   run.until(2000)

@@ -2,7 +2,7 @@
 
 import ../arbiter { Mode, Options, Weight }
 import ./inputs { WeightUpTo4, case_options }
-import ./workload { Run, Worker, never_again }
+import ./workload { Run, Worker, busy_workers, never_again }
 
 fn poller(group: Size) -> Worker { Worker { group, hold: 0, pause: 500 } }
 
@@ -20,7 +20,7 @@ type Brief = Int where 1 <= it <= case_options.slice
 
 // Each group is busy with writes of the same length.
 fn slow_to_wake(weights: Weights, hold: Brief, lateness: Brief) -> Run {
-  workers = List.filled_by(weights.size, group => Worker { group, hold, is_busy: true })
+  workers = busy_workers(weights.size, hold)
   Run { ..Run.new(weights.map(weight => Weight(weight)), workers, chosen: case_options), lateness }
 }
 
@@ -53,70 +53,51 @@ test "busy groups that are slow to wake still get their weights' shares" (
   }
 }
 
-const desk = 0
-const export_job = 1
+// The desks are busy. The export is the next group, and asks at 5, writes for 2,000, and rests
+// before it asks again. Any poller is the last group, and has weight 1.
+fn desks_and_export(
+  desks: [Weight],
+  rest: Int,
+  export_weight: Weight = 1,
+  has_poller: Bool = false,
+) -> Run {
+  var weights = desks + [export_weight], workers = busy_workers(desks.size, hold: 10)
+  workers.push(Worker { group: desks.size, hold: 2000, pause: rest, starts_at: 5 })
+  if has_poller {
+    workers.push(poller(weights.size))
+    weights.push(1)
+  }
 
-// The desk is busy. The export asks at 5, writes for 2,000, and rests before it asks again.
-fn with_export(weights: [Weight], rest: Int) -> Run {
-  var workers: List<Worker> = [
-    Worker { group: desk, hold: 10, is_busy: true },
-    Worker { group: export_job, hold: 2000, pause: rest, starts_at: 5 },
-  ]
-
-  if weights.size > 2 { workers.push(poller(2)) }
   Run.new(weights, workers, chosen: case_options)
 }
 
-test "a busy group that was once kept waiting doesn't stay owed for it" {
-  var run = with_export(if each(false, true) { [100, 100, 1] } else { [3, 1] }, rest: never_again)
-  run.until(20_000)
-  expect run.wait_of_newcomer(run.arbiter.report(desk).weight) <= 60
-}
-
-test "a well-rested export doesn't wait longer each time that it runs" {
-  var run = with_export([3, 1], rest: 20_000)
-  run.until(8 * 22_000)
-  expect run.held(export_job) == 8 * 2000 and run.longest_wait(export_job) <= 60
-}
-
-test "an export that doesn't rest waits until the desk has had its share" {
-  var run = with_export([3, 1], rest: 0)
-  run.until(8001)
-  expect run.held(export_job) == 2001 and run.longest_wait(export_job) == 8000 - 2010
-}
-
-test "an export that pauses gets no more than its share" {
-  workers = [
-    Worker { group: desk, hold: 10, is_busy: true },
-    Worker { group: export_job, hold: 500, pause: 250 },
-  ]
-
-  var run = Run.new([1, 1], workers, chosen: case_options)
-  run.until(100_000)
-  expect 49_000 <= run.held(export_job) <= 51_000
-}
-
-// The desks are busy. The export has weight 1 and comes after them, and is otherwise as above.
-fn with_desks(desks: [Weight], rest: Int) -> Run {
-  busy = List.filled_by(desks.size, group => Worker { group, hold: 10, is_busy: true })
-  long = Worker { group: desks.size, hold: 2000, pause: rest, starts_at: 5 }
-  Run.new(desks + [1], busy + [long], chosen: case_options)
-}
-
-fn wait_behind_desks(desks: List<Weight>, weight: Weight, comes_at: Int) -> Int {
-  var run = with_desks(desks, rest: never_again)
+// The newcomer has the last desk's weight.
+fn wait_after_old_hold(
+  desks: [Weight],
+  comes_at: Int,
+  export_weight: Weight = 1,
+  has_poller: Bool = false,
+) -> Int {
+  var run = desks_and_export(desks, rest: never_again, export_weight, has_poller)
   run.until(comes_at)
-  run.wait_of_newcomer(weight)
+  run.wait_of_newcomer(desks[desks.size - 1])
 }
 
-test "several busy groups don't stay owed for an old hold" {
-  expect wait_behind_desks([3, 3], weight: 3, comes_at: each(20_000, 50_000)) <= 150
-  expect wait_behind_desks([1, 2, 5], weight: 5, comes_at: 30_000) <= 150
+test "busy groups that were once kept waiting don't stay owed for it" {
+  expect wait_after_old_hold([3], comes_at: 20_000) <= 60
+  expect wait_after_old_hold([100], comes_at: 20_000, export_weight: 100, has_poller: true) <= 60
+  expect wait_after_old_hold([3, 3], comes_at: each(20_000, 50_000)) <= 150
+  expect wait_after_old_hold([1, 2, 5], comes_at: 30_000) <= 150
+}
+
+test "busy groups stay owed for a long hold while the group that made it is ahead" {
+  (comes_at, granted_at) = each((6000, 7580), (20_000, 20_100))
+  expect comes_at + wait_after_old_hold([3, 3], comes_at) == granted_at
 }
 
 // The export's debt wears off at about 12,700. The desks haven't yet let the latecomer in by then.
 test "a group that joined the line late doesn't keep the desks owed" {
-  var run = with_desks([3, 3], rest: never_again)
+  var run = desks_and_export([3, 3], rest: never_again)
   run.until(12_000)
   run.workers.push(Worker { group: run.arbiter.add_group(3), hold: 10, is_busy: true })
   run.activities.push(:pausing_until(12_000))
@@ -126,26 +107,33 @@ test "a group that joined the line late doesn't keep the desks owed" {
   expect run.wait_of_newcomer(3) <= 3 * (case_options.max_credit + 2 * case_options.slice)
 }
 
-test "a well-rested export doesn't wait longer each time that it runs beside two desks" {
-  var run = with_desks([3, 3], rest: 20_000)
+test "a well-rested export doesn't wait longer each time that it runs" {
+  (desks, longest_wait) = each((1, 60), (2, 150))
+  var run = desks_and_export(List.filled(desks, Weight(3)), rest: 20_000)
   run.until(8 * 22_000)
-  expect run.held(2) == 8 * 2000 and run.longest_wait(2) <= 150
+  export_job = desks
+  expect run.held(export_job) == 8 * 2000 and run.longest_wait(export_job) <= longest_wait
 }
 
-test "an export that doesn't rest waits until both desks have had their shares" {
-  var run = with_desks([3, 3], rest: 0)
-  for (time, held) in [(20, 0), (21, 1), (14_000, 2000), (14_001, 2001)] {
+test "an export that doesn't rest waits until every desk has had its share" {
+  (desks, first_at, second_at) = each((1, 10, 8000), (2, 20, 14_000))
+  var run = desks_and_export(List.filled(desks, Weight(3)), rest: 0)
+  export_job = desks
+  for (time, held) in [(first_at, 0), (first_at + 1, 1), (second_at, 2000), (second_at + 1, 2001)] {
     run.until(time)
-    expect run.held(2) == held
+    expect run.held(export_job) == held
   }
+
+  expect run.longest_wait(export_job) == second_at - (first_at + 2000)
 }
 
-test "an export that pauses gets no more than its share beside two desks" {
-  desks = List.filled_by(2, group => Worker { group, hold: 10, is_busy: true })
-  var run =
-    Run.new([1, 1, 1], desks + [Worker { group: 2, hold: 500, pause: 250 }], chosen: case_options)
+test "an export that pauses gets no more than its share" {
+  (desks, least, most) = each((1, 49_000, 51_000), (2, 32_000, 35_000))
+  export_job = desks
+  workers = busy_workers(desks, hold: 10) + [Worker { group: export_job, hold: 500, pause: 250 }]
+  var run = Run.new(List.filled(desks + 1, Weight(1)), workers, chosen: case_options)
   run.until(100_000)
-  expect 32_000 <= run.held(2) <= 35_000
+  expect least <= run.held(export_job) <= most
 }
 
 type TicksUpTo3000 = Int where 1 <= it <= 3000
@@ -160,6 +148,7 @@ test "once a long hold has been made up for, nobody is still owed for it" (
   new_weight: Weight,
 ) {
   set_time_limit(120s)
+  (desk, export_job) = (0, 1)
   var workers: List<Worker> = [
     Worker { group: export_job, hold: long, pause: never_again },
     Worker { group: desk, hold, mode, is_busy: true, starts_at: 1 },
@@ -205,6 +194,7 @@ test "what busy groups owe one another outlasts what they're owed for an old hol
 }
 
 test "a reader that was often spared isn't shut out for all of it once writes are frequent" {
+  (desk, export_job) = (0, 1)
   var run = Run.new(
     [3, 1, 1],
     [

@@ -18,6 +18,11 @@ pub data Worker {
 
 pub const never_again = 1 << 60
 
+// A busy writer for each of the first groups.
+pub fn busy_workers(groups: Size, hold: Int, starts_at: Int = 0) -> List<Worker> {
+  List.filled_by(groups, group => Worker { group, hold, starts_at, is_busy: true })
+}
+
 pub type Activity = pausing_until(Int) | waiting(Ticket) | holding_until(Int, Ticket)
 
 // `advance` is called `lateness` after each alarm, as a slow wake would have it.
