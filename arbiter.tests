@@ -1,6 +1,5 @@
 import random
 import ./core/ledger { full_tick }
-import ./tests/workload { Run, Worker, never_again }
 
 const export_job = 0
 const desk = 1
@@ -415,52 +414,5 @@ test "spared reads leave a debt as it was, or else at what the costliest one add
   }
 }
 
-type LongHold = Int where 1 <= it <= 10_000
-type Pause = Int where 1 <= it <= 500
-
-// A desk asks first at `percent` of the long hold. If it has no pause, it's always in line.
-data Desk {
-  weight: Int where 1 <= it <= 5,
-  hold: Int where 1 <= it <= 10,
-  mode: Mode,
-  pause: Pause?,
-  percent: Int where 0 <= it <= 600,
-}
-
-type Desks = List<Desk> where 1 <= it.size <= 4
-
-fn Run.is_anyone_ahead(self) -> Bool {
-  any group in 0..@arbiter.group_count() { @arbiter.books.ledger.is_ahead(group) }
-}
-
-// The newcomer comes as soon as no group is ahead, when a desk may have only just joined the line.
-test "once no group is ahead, no old hold keeps a newcomer waiting" (
-  long: LongHold,
-  desks: Desks,
-  weight: Weight,
-) {
-  set_time_limit(120s)
-  var workers: List<Worker> = [Worker { group: export_job, hold: long, pause: never_again }]
-  for Desk { hold, mode, pause, percent, .. } in desks {
-    workers.push(Worker {
-      group: workers.size,
-      hold,
-      mode,
-      pause: pause else 0,
-      is_busy: pause is none,
-      starts_at: 1 + long * percent / 100,
-    })
-  }
-
-  options = Options { slice: 10, max_credit: 50, idle_after: 1000, linger: 0 }
-  var run = Run.new([Weight(1)] + desks.map(each => Weight(each.weight)), workers, chosen: options)
-  run.until(long)
-  while run.arbiter.books.ledger.is_ahead(export_job) { run.until(run.arbiter.now() + 50) }
-  for _ in 0..50 {
-    if run.is_anyone_ahead() { run.until(run.arbiter.now() + 1) }
-  }
-
-  // Each desk has its credit and a few turns, and may again after each that had only just joined.
-  most = desks.size * desks.size * (options.max_credit + 3 * options.slice)
-  expect run.is_anyone_ahead() or run.wait_of_newcomer(weight) <= most
-}
+// This lets the tests in tests/ see what the arbiter's callers can't.
+pub fn is_ahead(arbiter: Arbiter, group: Size) -> Bool { arbiter.books.ledger.is_ahead(group) }

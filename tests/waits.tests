@@ -1,6 +1,6 @@
 // Long workloads in which nobody may be kept waiting for more than the others are rightly owed.
 
-import ../arbiter { Mode, Options, Weight }
+import ../arbiter { Mode, Options, Weight, is_ahead }
 import ./inputs { WeightUpTo4, case_options }
 import ./workload { Run, Worker, busy_workers, never_again }
 
@@ -167,6 +167,57 @@ test "once a long hold has been made up for, nobody is still owed for it" (
   run.until(9 * long + 2 * case_options.idle_after)
   expect run.wait_of_newcomer(1)
     <= 2 * (case_options.max_credit + case_options.slice) + 2 * max(hold, 70)
+}
+
+type LongHold = Int where 1 <= it <= 10_000
+type Pause = Int where 1 <= it <= 500
+
+// A desk asks first at `percent` of the long hold. If it has no pause, it's always in line.
+data Desk {
+  weight: Int where 1 <= it <= 5,
+  hold: Int where 1 <= it <= 10,
+  mode: Mode,
+  pause: Pause?,
+  percent: Int where 0 <= it <= 600,
+}
+
+type Desks = List<Desk> where 1 <= it.size <= 4
+
+fn Run.is_anyone_ahead(self) -> Bool {
+  any group in 0..@arbiter.group_count() { is_ahead(@arbiter, group) }
+}
+
+// The newcomer comes as soon as no group is ahead, when a desk may have only just joined the line.
+test "once no group is ahead, no old hold keeps a newcomer waiting" (
+  long: LongHold,
+  desks: Desks,
+  weight: Weight,
+) {
+  set_time_limit(120s)
+  export_job = 0
+  var workers: List<Worker> = [Worker { group: export_job, hold: long, pause: never_again }]
+  for Desk { hold, mode, pause, percent, .. } in desks {
+    workers.push(Worker {
+      group: workers.size,
+      hold,
+      mode,
+      pause: pause else 0,
+      is_busy: pause is none,
+      starts_at: 1 + long * percent / 100,
+    })
+  }
+
+  var run =
+    Run.new([Weight(1)] + desks.map(each => Weight(each.weight)), workers, chosen: case_options)
+  run.until(long)
+  while is_ahead(run.arbiter, export_job) { run.until(run.arbiter.now() + 50) }
+  for _ in 0..50 {
+    if run.is_anyone_ahead() { run.until(run.arbiter.now() + 1) }
+  }
+
+  // Each desk has its credit and a few turns, and may again after each that had only just joined.
+  most = desks.size * desks.size * (case_options.max_credit + 3 * case_options.slice)
+  expect run.is_anyone_ahead() or run.wait_of_newcomer(weight) <= most
 }
 
 // The second desk's holds may be as long as the export's, so it often owes the first a long turn as

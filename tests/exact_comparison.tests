@@ -1,4 +1,4 @@
-// Runs the arbiter beside its exact plain version, and compares every answer after every call.
+// Runs the arbiter beside the version in exact.tests, and compares every answer after every call.
 
 import random
 import ../arbiter { Arbiter, GroupReport, Mode, Options, Ticket }

@@ -1,4 +1,4 @@
-// Runs the arbiter beside its plain version, and compares them after every call.
+// Runs the arbiter beside the plain version in plain.tests, and compares them after every call.
 
 import random
 import ../arbiter { Arbiter, Mode, Options, Ticket }
