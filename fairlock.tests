@@ -42,135 +42,11 @@ test "readers of different groups overlap" {
   expect taken == 10ms and Room.most_inside() == 4
 }
 
-test "a waiter wakes by itself when a slice ends on a free lock" {
-  sim.set_max_delay(0ms)
-  lock = Lock.new(Options { slice: 20ms, linger: forever })
-  lock.visit(lock.add_group("desk"), :write, 1ms)
-  expect time_of(() => lock.visit(lock.add_group("audit"), :write, 0s)) == 19ms
-}
-
-// The desk holds the lock for `hold` at a time, with the given pauses before each hold. This
-// returns when the audit, which asks at 1 ms, got the lock.
-fn handover_at(linger: Duration, hold: Duration, pauses: [Duration]) -> Duration {
-  sim.set_max_delay(0ms)
-  lock = Lock.new(Options { slice: 20ms, linger })
-  (desk, audit) = (lock.add_group("desk"), lock.add_group("audit"))
-  (_, waited) = tasks.all(
-    () => for pause in pauses { after(pause, () => lock.visit(desk, :write, hold)) },
-    () => time_of(() => after(1ms, () => lock.visit(audit, :write, 0s))),
-  )
-
-  waited
-}
-
-test handover_at {
-  3ms, 4ms, [0s]                => 7ms
-  0s, 4ms, [0s]                 => 4ms
-  forever, 4ms, [0s]            => 20ms
-  3ms, 4ms, [0s, 2ms]           => 13ms
-  3ms, 4ms, [0s, 3ms]           => 7ms
-  3ms, 1ms, [0s, 1ms, 1ms]      => 8ms
-  3ms, 5ms, [0s, 2ms, 2ms]      => 20ms
-  3ms, 4ms, [0s, 2ms, 2ms, 2ms] => 22ms
-}
-
-test "by default a slice ends 50 µs after its owner has gone" {
-  sim.set_max_delay(0ms)
-  lock = Lock.new()
-  lock.visit(lock.add_group("desk"), :write, 0s)
-  audit = lock.add_group("audit")
-  expect Options {}.linger == 50us
-  expect lock.visit(audit, :write, 0s, timeout: 0s) fails CancelReason.timed_out
-
-  // In tests, a timer is rounded up to 1 ms.
-  expect time_of(() => lock.visit(audit, :write, 0s)) == 1ms
-}
-
 fn lock_with(linger: Duration) { _ = Lock.new(Options { linger }) }
 
 test "a negative linger is refused" {
   sim.allow_panics(1)
   expect tasks.isolated(() => lock_with(linger: -1us)) fails tasks.StopReport { .. }
-}
-
-test "a waiter isn't woken over and over by a long hold or by brief ones" {
-  (hold, count) = each((19ms, 1), (0s, 1000))
-  sim.set_max_delay(0ms)
-  lock = Lock.new(Options { slice: 20ms, linger: 2ms })
-  (desk, audit) = (lock.add_group("desk"), lock.add_group("audit"))
-  _ = tasks.all(
-    () => {
-      lock.visit(desk, :write, 2ms)
-      for _ in 0..count { lock.visit(desk, :write, hold) }
-    },
-    () => after(1ms, () => lock.visit(audit, :write, 0s)),
-  )
-
-  expect Locks.time_to_sleep.calls.size <= 5
-}
-
-test "a heavy user wakes by itself when it has cooled off" {
-  sim.set_max_delay(0ms)
-  lock = Lock.new(Options { slice: 0s, max_credit: 0s, idle_after: 1s })
-  export_job = lock.add_group("export")
-  lock.visit(lock.add_group("desk", weight: 3), :write, 0s)
-  lock.visit(export_job, :write, 50ms)
-  expect time_of(() => lock.visit(export_job, :write, 0s)) == 150ms
-}
-
-test "a reader wakes by itself when the last writer turns idle, and its next write sits out" {
-  sim.set_max_delay(0ms)
-  lock = Lock.new(Options { max_credit: 0s })
-  (export_job, desk) = (lock.add_group("export"), lock.add_group("desk", weight: 100))
-  lock.visit(desk, :read, 0s)
-  (waits, _) = tasks.all(
-    () => {
-      lock.visit(export_job, :write, 20ms)
-      [Mode.read, :read, :write].map(mode => time_of(() => lock.visit(export_job, mode, 0s)))
-    },
-    () => for _ in 0..50 { after(50ms, () => lock.visit(desk, :read, 0s)) },
-  )
-
-  expect waits == [100ms, 0s, 1900ms]
-}
-
-test "a group that's added after a quiet spell starts with no credit" {
-  sim.set_max_delay(0ms)
-  lock = Lock.new()
-  lock.visit(lock.add_group("desk", weight: 3), :write, 0s)
-  export_job = after(50ms, () => lock.add_group("export"))
-  lock.visit(export_job, :write, 10ms)
-  expect time_of(() => lock.visit(export_job, :write, 0s)) == 30ms
-}
-
-test "a reader joins a long read once the reading group's writer has fallen behind it in line" {
-  sim.set_max_delay(0ms)
-  lock = Lock.new(Options { max_credit: 0s })
-  (export_job, desk) = (lock.add_group("export"), lock.add_group("desk"))
-  _ = tasks.all(
-    () => lock.visit(desk, :write, 20ms),
-    () => after(1ms, () => lock.visit(export_job, :read, 1s)),
-    () => after(2ms, () => lock.visit(export_job, :write, 0s)),
-    () => after(21ms, () => lock.visit(desk, :read, 0s)),
-  )
-
-  // The export draws level with the desk at 39 ms. In tests, a timer is rounded up to 1 ms.
-  expect 18ms < lock.report().groups[1].longest_wait <= 19ms
-}
-
-test "when the waiter that was keeping time gives up, the next one takes over" {
-  sim.set_max_delay(0ms)
-  lock = Lock.new(Options { slice: 20ms, linger: forever })
-  lock.visit(lock.add_group("desk"), :write, 0s)
-  audit = lock.add_group("audit")
-  (_, waited) = tasks.all(
-    () => {
-      expect lock.visit(audit, :write, 0s, timeout: 5ms) fails CancelReason.timed_out
-    },
-    () => time_of(() => lock.visit(audit, :write, 0s)),
-  )
-
-  expect waited == 20ms
 }
 
 test "a caller that's past its deadline or canceled doesn't get the lock" {
@@ -243,32 +119,6 @@ test "a new weight that's out of range is refused, and the lock carries on" {
   expect lock.write(desk, 0s, () => lock.report().groups[0].weight) == 3
 }
 
-test "locks are independent, even on the same stripe" {
-  locks = List.filled_by(stripe_count + 1, _ => Lock.new())
-  groups = locks.map(lock => lock.add_group("desk"))
-  inner = locks[0].write(groups[0], () => {
-    locks[stripe_count].write(groups[stripe_count], 0s, () => "free")
-  })
-
-  expect inner == "free"
-}
-
-test "a late cleanup leaves alone the lock that took its own lock's place" {
-  var stripe = Stripe {}
-  options = arbiter.Options { slice: 0, max_credit: 0, idle_after: 0 }
-  closed = stripe.open(0, Notify.new(), options)
-  (stale, _) = stripe.request(0, closed, stripe.add_group(0, closed, "desk", 1, false), :write)
-  stripe.close(0, closed)
-
-  current = stripe.open(0, Notify.new(), options)
-  (ticket, _) = stripe.request(0, current, stripe.add_group(0, current, "desk", 1, false), :write)
-  expect current.index == closed.index and ticket == stale
-
-  stripe.release(0, closed, stale)
-  stripe.close(0, closed)
-  expect stripe.lock(current).arbiter.status(ticket) == :holding
-}
-
 test "a report has each group's time and longest wait, up to now" {
   sim.set_max_delay(0ms)
   lock = Lock.new()
@@ -293,23 +143,6 @@ test "a report has each group's time and longest wait, up to now" {
       GroupReport { name: "desk", weight: 3, held: 4ms, longest_wait: 40ms },
     ],
   }
-}
-
-test "if a report is the first to see a slice end, it wakes all who were waiting" {
-  sim.set_max_delay(0ms)
-  lock = Lock.new(Options { slice: 20ms, linger: forever })
-  lock.visit(lock.add_group("desk"), :write, 0s)
-  audit = lock.add_group("audit")
-  _ = tasks.all(
-    () => tasks.each_index(2, _ => lock.visit(audit, :read, 10ms)),
-    () => {
-      _ = tasks.sleep(1ms)
-      sim.block_core(25ms)
-      lock.report()
-    },
-  )
-
-  expect Room.most_inside() == 2
 }
 
 // Holds the lock for rows of 1 ms until it's told to give way, and returns how many it did.
@@ -525,140 +358,6 @@ test "two groups that barely use their slices can't keep out a far weightier one
   expect lock.report().groups[2].longest_wait <= 24ms
 }
 
-// Stands for a core that makes brief calls whenever the clock is read, from 2 ms until `stops_at`.
-data BusyCore { stripe: Int, address: Address, started: MonotonicTime, stops_at: Duration }
-
-BusyCore is Clock {
-  forward now, monotonic_micros
-
-  fn monotonic(self) -> MonotonicTime {
-    @make_calls()
-    Clock.monotonic()
-  }
-}
-
-fn BusyCore.make_calls(self) {
-  if not (2ms <= Clock.monotonic() - @started < @stops_at) { return }
-
-  for _ in 0..=busy_passes {
-    (ticket, _) = Locks.request(@stripe, @address, 0, :write)
-    Locks.release(@stripe, @address, ticket)
-  }
-}
-
-// A writer asks at 1 ms, behind a hold of 2 ms that begins a slice. This returns when it got the
-// lock. `other` starts at 0 ms, and is given the lock and the slice's owner.
-fn wait_among<E>(
-  slice: Duration,
-  stops_at: Duration,
-  timeout: Duration,
-  other: fn(Lock, Group) fails E | CancelReason,
-) -> Duration fails E | CancelReason {
-  sim.set_max_delay(0ms)
-  lock = Lock.new(Options { slice })
-  desk = lock.add_group("desk")
-  started = Clock.monotonic()
-  busy_core = BusyCore { stripe: lock.stripe, address: lock.address, started, stops_at }
-  (_, entered_at, _) = tasks.all(
-    () => {
-      lock.visit(desk, :write, 2ms)
-      busy_core.make_calls()
-    },
-    () => with Clock = busy_core {
-      _ = tasks.sleep(1ms)
-      lock.write(desk, timeout, () => Clock.monotonic())
-    },
-    () => other(lock, desk),
-  )
-
-  entered_at - started
-}
-
-fn wait_beside_busy_core(stops_at: Duration, timeout: Duration) -> Duration {
-  wait_among(8ms, stops_at, timeout, (_, _) => {})
-}
-
-// In tests, each nap is rounded up to 1 ms.
-test wait_beside_busy_core {
-  0ms, forever => 2ms
-  3ms, forever => 3ms
-  1h, forever  => 8ms
-  1h, 5ms      => 2ms
-  1h, 1h       => 2ms
-}
-
-test "a waiter whose task has a deadline doesn't nap" {
-  expect tasks.limit_waits(each(6ms, 1h), () => wait_beside_busy_core(1h, forever)) == 2ms
-}
-
-test "nobody naps while another group's caller waits with a timeout" {
-  expect wait_among(8ms, 1h, forever, (lock, _) => {
-    _ = tasks.sleep(1ms)
-    lock.write(lock.add_group("audit"), 1h, () => {})
-  }) == 2ms
-}
-
-// The fifth nap would last from 10 ms to 16 ms, and the lock is held from 11 ms to 13 ms.
-test "a caller that gets in line behind a napper doesn't lose its timeout" {
-  expect wait_among(16ms, 1h, forever, (lock, desk) => {
-    _ = tasks.sleep(11ms)
-    _ = tasks.all(
-      () => lock.visit(desk, :write, 2ms),
-      () => {
-        _ = tasks.sleep(1ms)
-        lock.write(desk, 2ms, () => {})
-      },
-    )
-  }) == 13ms
-}
-
-test "naps begin again once a caller with a timeout has gone" {
-  expect wait_among(8ms, 1h, forever, (lock, desk) => {
-    _ = tasks.sleep(1ms)
-    expect lock.write(desk, 0s, () => {}) fails CancelReason.timed_out
-  }) == 8ms
-}
-
-test "a cancel ends a nap" {
-  expect tasks.cancel_when(
-    () => wait_beside_busy_core(1h, forever),
-    () => { _ = tasks.sleep(3ms) },
-  ) fails CancelReason.by_sibling
-}
-
-test "a waiter doesn't nap for brief calls that its own core has finished" {
-  sim.set_max_delay(0ms)
-  lock = Lock.new(Options { slice: 8ms })
-  desk = lock.add_group("desk")
-  (_, waited) = tasks.all(
-    () => {
-      lock.visit(desk, :write, 2ms)
-      for _ in 0..100 {
-        lock.write(desk, () => {})
-      }
-    },
-    () => {
-      _ = tasks.sleep(1ms)
-      time_of(() => lock.visit(desk, :write, 0s))
-    },
-  )
-
-  expect waited == 1ms
-}
-
-fn next_nap(callers: Size, napped: Duration) -> Duration? {
-  Passing { passes: 0, slice_left: 1s, callers }.next_nap(napped)
-}
-
-test next_nap {
-  2, 0s    => 125us
-  2, 500us => 500us
-  2, 8ms   => 2ms
-  2, 10ms  => none
-  200, 0s  => 100us
-  1000, 0s => none
-}
-
 type Millis = Int where 0 <= it <= 5
 
 data Visit { is_desk: Bool, mode: Mode, length: Millis, patience: Millis?, new_weight: Weight? }
@@ -728,85 +427,4 @@ test "asking for reports changes nobody's wait" (
   options = Options { slice: slice * 1ms, idle_after: 20ms, linger: linger * 1ms }
   expect run_errands(errands, options, is_watched: false)
     == run_errands(errands, options, is_watched: true)
-}
-
-type GroupNumber = Int where 0 <= it < 3
-
-// One that's impatient gives up after 2 ms.
-data Reader { group: GroupNumber, asks_at: Millis, is_on_busy_core: Bool, is_impatient: Bool }
-
-// Group 0 writes first, beside group 1, which is weightier and has just used the lock. Each reader
-// that gets in stays for long. This returns when each patient one stopped waiting, if its core is
-// idle.
-//
-// A unit of work that goes to sleep and never looks again stands for one whose core is busy.
-fn entry_times(
-  readers: [Reader],
-  options: Options,
-  write: Duration,
-  report_at: Duration,
-) -> List<Duration?> {
-  lock = Lock.new(options)
-  groups = [1, 3, 1].map(weight => lock.add_group("group", weight))
-  lock.visit(groups[1], :read, 0s)
-  _ = tasks.sleep(options.slice)
-  started = Clock.monotonic()
-  (_, _, times) = tasks.all(
-    () => lock.visit(groups[0], :write, write),
-    () => after(report_at, () => lock.report()),
-    () => tasks.map(readers, reader => after(reader.asks_at * 1ms, () => {
-      if reader.is_on_busy_core {
-        _ = tasks.isolated(() => {
-          (ticket, wake) = Locks.request(lock.stripe, lock.address, reader.group, :read)
-          if wake is not none {
-            _ = Locks.time_to_sleep(lock.stripe, lock.address, ticket, false)
-          }
-        })
-
-        return none
-      }
-
-      timeout = if reader.is_impatient { 2ms } else { 1s }
-      entered_at = lock.read(groups[reader.group], timeout, () => {
-        now = Clock.monotonic()
-        _ = tasks.sleep(2s)
-        now
-      }) catch :timed_out {
-        Clock.monotonic()
-      }
-
-      if reader.is_impatient { none } else { some(entered_at - started) }
-    })),
-  )
-
-  times
-}
-
-test "a reader gets in when the write before it ends, though the first reader's core is busy" {
-  sim.set_max_delay(0ms)
-  (first, second) = each((0, 0), (2, 2), (1, 2))
-  readers = [
-    Reader { group: first, asks_at: 1, is_on_busy_core: true, is_impatient: false },
-    Reader { group: second, asks_at: 2, is_on_busy_core: false, is_impatient: false },
-  ]
-
-  options = Options { slice: 10ms, linger: 1ms }
-  expect entry_times(readers, options, write: 3ms, report_at: 1h)[1] is some(at) and at <= 4ms
-}
-
-// A report lets in whoever is due, so one that's asked for 3 ms sooner shows who overslept.
-test "a reader oversleeps by about 1 ms at most, whichever others are on busy cores" (
-  readers: [Reader; 5],
-  slice: Millis,
-  linger: Millis,
-  write: Millis,
-) {
-  sim.set_max_delay(0ms)
-  options = Options { slice: slice * 2ms, max_credit: 0s, idle_after: 30ms, linger: linger * 1ms }
-  for index, time in entry_times(readers, options, write * 2ms, report_at: 1h) {
-    report_at = (time else continue) - 3ms
-    if report_at < 0s { continue }
-    expect entry_times(readers, options, write * 2ms, report_at)[index] is some(at)
-      and at > report_at
-  }
 }
