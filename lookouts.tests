@@ -2,6 +2,7 @@
 
 import sim
 import ./support/room { Occupants, Room }
+import ./tests/visits { after, visit }
 
 with Locks = provider(), Room = Occupants {}
 
@@ -23,11 +24,11 @@ fn entry_times(
 ) -> List<Duration?> {
   lock = Lock.new(options)
   groups = [1, 3, 1].map(weight => lock.add_group("group", weight))
-  lock.visit(groups[1], :read, 0s)
+  visit(lock, groups[1], :read, 0s)
   _ = tasks.sleep(options.slice)
   started = Clock.monotonic()
   (_, _, times) = tasks.all(
-    () => lock.visit(groups[0], :write, write),
+    () => visit(lock, groups[0], :write, write),
     () => after(report_at, () => lock.report()),
     () => tasks.map(readers, reader => after(reader.asks_at * 1ms, () => {
       if reader.is_on_busy_core {

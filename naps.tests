@@ -3,6 +3,7 @@
 import sim
 import ./support/room { Occupants, Room }
 import ./support/timing { time_of }
+import ./tests/visits { visit }
 
 with Locks = provider(), Room = Occupants {}
 
@@ -42,7 +43,7 @@ fn wait_among<E>(
   busy_core = BusyCore { stripe: lock.stripe, address: lock.address, started, stops_at }
   (_, entered_at, _) = tasks.all(
     () => {
-      lock.visit(desk, :write, 2ms)
+      visit(lock, desk, :write, 2ms)
       busy_core.make_calls()
     },
     () => with Clock = busy_core {
@@ -84,7 +85,7 @@ test "a caller that gets in line behind a napper doesn't lose its timeout" {
   expect wait_among(16ms, 1h, forever, (lock, desk) => {
     _ = tasks.sleep(11ms)
     _ = tasks.all(
-      () => lock.visit(desk, :write, 2ms),
+      () => visit(lock, desk, :write, 2ms),
       () => {
         _ = tasks.sleep(1ms)
         lock.write(desk, 2ms, () => {})
@@ -113,14 +114,14 @@ test "a waiter doesn't nap for brief calls that its own core has finished" {
   desk = lock.add_group("desk")
   (_, waited) = tasks.all(
     () => {
-      lock.visit(desk, :write, 2ms)
+      visit(lock, desk, :write, 2ms)
       for _ in 0..100 {
         lock.write(desk, () => {})
       }
     },
     () => {
       _ = tasks.sleep(1ms)
-      time_of(() => lock.visit(desk, :write, 0s))
+      time_of(() => visit(lock, desk, :write, 0s))
     },
   )
 

@@ -3,14 +3,15 @@
 import sim
 import ./support/room { Occupants, Room }
 import ./support/timing { time_of }
+import ./tests/visits { after, visit }
 
 with Locks = provider(), Room = Occupants {}
 
 test "a waiter wakes by itself when a slice ends on a free lock" {
   sim.set_max_delay(0ms)
   lock = Lock.new(Options { slice: 20ms, linger: forever })
-  lock.visit(lock.add_group("desk"), :write, 1ms)
-  expect time_of(() => lock.visit(lock.add_group("audit"), :write, 0s)) == 19ms
+  visit(lock, lock.add_group("desk"), :write, 1ms)
+  expect time_of(() => visit(lock, lock.add_group("audit"), :write, 0s)) == 19ms
 }
 
 // The desk holds the lock for `hold` at a time, with the given pauses before each hold. This
@@ -20,8 +21,8 @@ fn handover_at(linger: Duration, hold: Duration, pauses: [Duration]) -> Duration
   lock = Lock.new(Options { slice: 20ms, linger })
   (desk, audit) = (lock.add_group("desk"), lock.add_group("audit"))
   (_, waited) = tasks.all(
-    () => for pause in pauses { after(pause, () => lock.visit(desk, :write, hold)) },
-    () => time_of(() => after(1ms, () => lock.visit(audit, :write, 0s))),
+    () => for pause in pauses { after(pause, () => visit(lock, desk, :write, hold)) },
+    () => time_of(() => after(1ms, () => visit(lock, audit, :write, 0s))),
   )
 
   waited
@@ -41,13 +42,13 @@ test handover_at {
 test "by default a slice ends 50 µs after its owner has gone" {
   sim.set_max_delay(0ms)
   lock = Lock.new()
-  lock.visit(lock.add_group("desk"), :write, 0s)
+  visit(lock, lock.add_group("desk"), :write, 0s)
   audit = lock.add_group("audit")
   expect Options {}.linger == 50us
-  expect lock.visit(audit, :write, 0s, timeout: 0s) fails CancelReason.timed_out
+  expect visit(lock, audit, :write, 0s, timeout: 0s) fails CancelReason.timed_out
 
   // In tests, a timer is rounded up to 1 ms.
-  expect time_of(() => lock.visit(audit, :write, 0s)) == 1ms
+  expect time_of(() => visit(lock, audit, :write, 0s)) == 1ms
 }
 
 test "a waiter isn't woken over and over by a long hold or by brief ones" {
@@ -57,10 +58,10 @@ test "a waiter isn't woken over and over by a long hold or by brief ones" {
   (desk, audit) = (lock.add_group("desk"), lock.add_group("audit"))
   _ = tasks.all(
     () => {
-      lock.visit(desk, :write, 2ms)
-      for _ in 0..count { lock.visit(desk, :write, hold) }
+      visit(lock, desk, :write, 2ms)
+      for _ in 0..count { visit(lock, desk, :write, hold) }
     },
-    () => after(1ms, () => lock.visit(audit, :write, 0s)),
+    () => after(1ms, () => visit(lock, audit, :write, 0s)),
   )
 
   expect Locks.time_to_sleep.calls.size <= 5
@@ -70,22 +71,22 @@ test "a heavy user wakes by itself when it has cooled off" {
   sim.set_max_delay(0ms)
   lock = Lock.new(Options { slice: 0s, max_credit: 0s, idle_after: 1s })
   export_job = lock.add_group("export")
-  lock.visit(lock.add_group("desk", weight: 3), :write, 0s)
-  lock.visit(export_job, :write, 50ms)
-  expect time_of(() => lock.visit(export_job, :write, 0s)) == 150ms
+  visit(lock, lock.add_group("desk", weight: 3), :write, 0s)
+  visit(lock, export_job, :write, 50ms)
+  expect time_of(() => visit(lock, export_job, :write, 0s)) == 150ms
 }
 
 test "a reader wakes by itself when the last writer turns idle, and its next write sits out" {
   sim.set_max_delay(0ms)
   lock = Lock.new(Options { max_credit: 0s })
   (export_job, desk) = (lock.add_group("export"), lock.add_group("desk", weight: 100))
-  lock.visit(desk, :read, 0s)
+  visit(lock, desk, :read, 0s)
   (waits, _) = tasks.all(
     () => {
-      lock.visit(export_job, :write, 20ms)
-      [Mode.read, :read, :write].map(mode => time_of(() => lock.visit(export_job, mode, 0s)))
+      visit(lock, export_job, :write, 20ms)
+      [Mode.read, :read, :write].map(mode => time_of(() => visit(lock, export_job, mode, 0s)))
     },
-    () => for _ in 0..50 { after(50ms, () => lock.visit(desk, :read, 0s)) },
+    () => for _ in 0..50 { after(50ms, () => visit(lock, desk, :read, 0s)) },
   )
 
   expect waits == [100ms, 0s, 1900ms]
@@ -94,10 +95,10 @@ test "a reader wakes by itself when the last writer turns idle, and its next wri
 test "a group that's added after a quiet spell starts with no credit" {
   sim.set_max_delay(0ms)
   lock = Lock.new()
-  lock.visit(lock.add_group("desk", weight: 3), :write, 0s)
+  visit(lock, lock.add_group("desk", weight: 3), :write, 0s)
   export_job = after(50ms, () => lock.add_group("export"))
-  lock.visit(export_job, :write, 10ms)
-  expect time_of(() => lock.visit(export_job, :write, 0s)) == 30ms
+  visit(lock, export_job, :write, 10ms)
+  expect time_of(() => visit(lock, export_job, :write, 0s)) == 30ms
 }
 
 test "a reader joins a long read once the reading group's writer has fallen behind it in line" {
@@ -105,10 +106,10 @@ test "a reader joins a long read once the reading group's writer has fallen behi
   lock = Lock.new(Options { max_credit: 0s })
   (export_job, desk) = (lock.add_group("export"), lock.add_group("desk"))
   _ = tasks.all(
-    () => lock.visit(desk, :write, 20ms),
-    () => after(1ms, () => lock.visit(export_job, :read, 1s)),
-    () => after(2ms, () => lock.visit(export_job, :write, 0s)),
-    () => after(21ms, () => lock.visit(desk, :read, 0s)),
+    () => visit(lock, desk, :write, 20ms),
+    () => after(1ms, () => visit(lock, export_job, :read, 1s)),
+    () => after(2ms, () => visit(lock, export_job, :write, 0s)),
+    () => after(21ms, () => visit(lock, desk, :read, 0s)),
   )
 
   // The export draws level with the desk at 39 ms. In tests, a timer is rounded up to 1 ms.
@@ -118,13 +119,13 @@ test "a reader joins a long read once the reading group's writer has fallen behi
 test "when the waiter that was keeping time gives up, the next one takes over" {
   sim.set_max_delay(0ms)
   lock = Lock.new(Options { slice: 20ms, linger: forever })
-  lock.visit(lock.add_group("desk"), :write, 0s)
+  visit(lock, lock.add_group("desk"), :write, 0s)
   audit = lock.add_group("audit")
   (_, waited) = tasks.all(
     () => {
-      expect lock.visit(audit, :write, 0s, timeout: 5ms) fails CancelReason.timed_out
+      expect visit(lock, audit, :write, 0s, timeout: 5ms) fails CancelReason.timed_out
     },
-    () => time_of(() => lock.visit(audit, :write, 0s)),
+    () => time_of(() => visit(lock, audit, :write, 0s)),
   )
 
   expect waited == 20ms
@@ -133,10 +134,10 @@ test "when the waiter that was keeping time gives up, the next one takes over" {
 test "if a report is the first to see a slice end, it wakes all who were waiting" {
   sim.set_max_delay(0ms)
   lock = Lock.new(Options { slice: 20ms, linger: forever })
-  lock.visit(lock.add_group("desk"), :write, 0s)
+  visit(lock, lock.add_group("desk"), :write, 0s)
   audit = lock.add_group("audit")
   _ = tasks.all(
-    () => tasks.each_index(2, _ => lock.visit(audit, :read, 10ms)),
+    () => tasks.each_index(2, _ => visit(lock, audit, :read, 10ms)),
     () => {
       _ = tasks.sleep(1ms)
       sim.block_core(25ms)
