@@ -370,6 +370,20 @@ pub fn Plain.should_give_way(self, group: Int) -> Bool {
   @is_holding(group) and @next_if_due() is some(index) and @requests[index].group != group
 }
 
+// Whether a group's debt would fall as its spared reads end, so far that its own waiter is next.
+pub fn Plain.would_fall_to_front(self, group: Int) -> Bool {
+  if @groups[group].kept_debt is none { return false }
+
+  var future = copy self
+  for index, request in @requests {
+    if request.is_holding() { future.release(index) }
+  }
+
+  future.debts()[group] < @debts()[group]
+    and future.next_if_due() is some(next)
+    and @requests[next].group == group
+}
+
 fn Plain.choose(self) -> Int? {
   index = try @next_if_due()
   if @fits(@requests[index]) { index } else { none }

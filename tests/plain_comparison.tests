@@ -141,12 +141,11 @@ fn Pair.check_alarm(self) {
   }
 }
 
-// Giving way isn't in vain: if the holders let go now, another group gets the lock at once. Only a
-// spared read can put its group back in front as it ends, since part of its debt then goes.
+// Giving way isn't in vain: if the holders let go now, another group gets the lock at once. The
+// group that gave way may get it back only if the end of a spared read has put it first in line.
 fn Pair.check_giving_way(self) {
   for group in 0..@plain.groups.size {
     if not @arbiter.should_give_way(group) { continue }
-    if @plain.groups[group].kept_debt is not none { continue }
 
     var trial = copy @arbiter
     for index, request in @plain.requests {
@@ -154,8 +153,9 @@ fn Pair.check_giving_way(self) {
     }
 
     trial.advance(@plain.now)
+    is_excused = @plain.would_fall_to_front(group)
     expect any index, request in @plain.requests {
-      request.group != group and trial.status(@tickets[index]) == :holding
+      (request.group != group or is_excused) and trial.status(@tickets[index]) == :holding
     }
   }
 }
@@ -179,6 +179,40 @@ test "a cut in credit doesn't take the turn of a group that another has given wa
   calls: [Call] = [:request(2, :read), :request(0, :write), :request(1, :read), :request(1, :write)]
   for call in calls { pair.take_step(Step { ticks: 0, call }) }
   pair.take_step(Step { ticks: 2, call: :advance })
+}
+
+// Groups 2 and 0 get ahead, by writing for 10 and 5 ticks while group 1 waits. Group 0 then makes a
+// spared read, and both ask to write. After `ticks` more, that read has put group 0 behind group 2,
+// so it's told to give way. This returns the group that's granted the lock when it does.
+fn granted_after_spared_read(ticks: Few) -> Int {
+  var pair = Pair.new(slice: 0, max_credit: 0, idle_after: 0, linger: 0, borrowers: 0)
+  steps: [(Few, Call)] = [
+    (0, :request(2, :write)),
+    (0, :request(0, :write)),
+    (0, :request(1, :read)),
+    (10, :release(0)),
+    (5, :release(0)),
+    (0, :request(0, :read)),
+    (0, :release(0)),
+    (0, :request(2, :write)),
+    (0, :request(0, :write)),
+    (ticks, :advance),
+  ]
+
+  for (pause, call) in steps { pair.take_step(Step { ticks: pause, call }) }
+  expect pair.arbiter.should_give_way(0) and pair.plain.groups[0].kept_debt is not none
+
+  is_excused = pair.plain.would_fall_to_front(0)
+  pair.take_step(Step { ticks: 0, call: :release(0) })
+  holder = pair.plain.requests.first_where(request => request.is_holding()) else panic("it's free")
+  expect is_excused == (holder.group == 0)
+  holder.group
+}
+
+// Its debt falls in both cases, but only in the first is that enough.
+test granted_after_spared_read {
+  6 => 0
+  9 => 2
 }
 
 // Generated lists are short, and pile up requests. Here the lock is often free, as it has to be for
