@@ -76,9 +76,9 @@ fn Books.start_turn(edit self, request: Request, is_spared: Bool) {
       and slice.ends_at == @now() + @slice_length
   }
 
-  if not @owns_slice(request.group) { @turns_since_review += 1 }
-  if is_spared { return @start_hold(request) }
+  if is_spared { return @start_bare_hold(request) }
 
+  if not @owns_slice(request.group) { @turns_since_review += 1 }
   if not @owns_slice(request.group) and @ledger.is_ahead(request.group) {
     @waive_cooling_off(request.group)
   }
@@ -89,6 +89,17 @@ fn Books.start_turn(edit self, request: Request, is_spared: Bool) {
     @slice = Slice { owner: request.group, mode: request.mode, ends_at, start }
   }
 
+  @start_hold(request)
+}
+
+// Starts a hold for a group that goes on cooling off. That counts as a turn, but wins no slice.
+fn Books.start_bare_hold(edit self, request: Request) {
+  proved require @ledger.standing(request.group).holds
+    < @ledger.standing(request.group).open_requests
+  claim @ledger.has_changed_holds(old @ledger, request.group, 1)
+  claim @has_writer == (request.mode == :write) and @loans.lent_to == (old @loans).lent_to
+
+  @turns_since_review += 1
   @start_hold(request)
 }
 

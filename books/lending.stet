@@ -23,11 +23,11 @@ fn Books.lend(edit self, ticket: Ticket) {
   proof @ledger.is_free_without_holds()
   request = @requests.get(ticket)
   @requests.promote(ticket)
-  @turns_since_review += 1
-  @start_hold(request)
+  @start_bare_hold(request)
   @end_wait(request)
-  @loans.lend(request.group)
   proof @ledger.is_free_without_holds()
+  prove @is_sound() and @has_granted_since(old self, [ticket])
+  @loans.lend(request.group)
 }
 
 fn Books.is_lent(self) -> Bool { @loans.lent_to is not none }
